@@ -1,0 +1,105 @@
+// One train's journey from end to end. Every time is in whole minutes since midnight.
+import json { Json }
+import ./line { Mile, Stretch, last_mile, stretch_count, stretch_miles }
+
+// A pace is the minutes that one mile takes.
+pub table Kind | pace: Int | title: Str {
+  express      | 3         | "Express"
+  local        | 5         | "Local"
+  goods        | 7         | "Goods"
+}
+
+pub Kind is Json
+
+pub fn Kind.stretch_minutes(self) -> Int { @pace * stretch_miles }
+
+// A down train runs from the town to the port, which is also down the chart.
+pub type Direction = down | up
+pub Direction is Json
+
+// Legs are the stretches in the order that a train meets them.
+pub type Leg = Int where 0 <= it < stretch_count
+
+// Turns a milepost into the miles that a train has gone when it's there, or the reverse.
+pub fn Direction.along(self, mile: Mile) -> Mile {
+  if self == :down { mile } else { last_mile - mile }
+}
+
+// Turns a leg into its stretch, or the reverse.
+pub fn Direction.stretch(self, leg: Leg) -> Stretch {
+  if self == :down { leg } else { stretch_count - 1 - leg }
+}
+
+// A train holds only the minute at which it starts each leg. So there's no way to write one that
+// changes speed, or stops anywhere but at a siding.
+pub data Train { kind: Kind, direction: Direction, starts: List<Int> }
+  where starts.size == stretch_count
+    and every leg in 1..starts.size { starts[leg - 1] + kind.stretch_minutes() <= starts[leg] }
+
+pub Train is Json
+
+pub fn nonstop(kind: Kind, direction: Direction, departure: Int) -> Train {
+  starts = List.filled_by(stretch_count, leg => departure + leg * kind.stretch_minutes())
+  Train { kind, direction, starts }
+}
+
+pub fn Train.departure(self) -> Int { @starts[0] }
+
+pub fn Train.arrival(self) -> Int { @starts[stretch_count - 1] + @kind.stretch_minutes() }
+
+pub fn Train.enters(self, stretch: Stretch) -> Int { @starts[@direction.stretch(stretch)] }
+
+pub fn Train.clears(self, stretch: Stretch) -> Int { @enters(stretch) + @kind.stretch_minutes() }
+
+pub fn Train.reaches(self, mile: Mile) -> Int {
+  gone = @direction.along(mile)
+  if gone == 0 { return @departure() }
+  leg = (gone - 1) / stretch_miles
+  @starts[leg] + (gone - leg * stretch_miles) * @kind.pace
+}
+
+pub fn Train.leaves(self, mile: Mile) -> Int {
+  gone = @direction.along(mile)
+  if gone == last_mile { return @arrival() }
+  @starts[gone / stretch_miles] + gone % stretch_miles * @kind.pace
+}
+
+pub fn Train.wait_at(self, mile: Mile) -> Int { @leaves(mile) - @reaches(mile) }
+
+// The siding or terminus from which the train starts this leg.
+pub fn Train.start_of(self, leg: Leg) -> Mile { @direction.along(leg * stretch_miles) }
+
+// One train may enter a stretch in the very minute that another clears it.
+pub fn share(a: Train, b: Train, stretch: Stretch) -> Bool {
+  a.enters(stretch) < b.clears(stretch) and b.enters(stretch) < a.clears(stretch)
+}
+
+pub spec fn never_share(trains: [Train]) -> Bool {
+  every i, a in trains {
+    every j, b in trains {
+      i == j or every stretch in 0..stretch_count { not share(a, b, stretch) }
+    }
+  }
+}
+
+pub proof fn keeps_a_steady_speed(train: Train, gone: Mile) {
+  require gone < last_mile
+
+  spec here = train.direction.along(gone)
+  spec next = train.direction.along(gone + 1)
+  claim train.reaches(next) - train.leaves(here) == train.kind.pace
+}
+
+pub proof fn waits_only_at_sidings(train: Train, mile: Mile) {
+  claim if line.is_siding(mile) { train.wait_at(mile) >= 0 } else { train.wait_at(mile) == 0 }
+}
+
+// This is the harm that `share` is there to prevent. Of two trains that don't share a stretch, one
+// is the first to every place inside it, so they neither collide nor pass there.
+pub proof fn pass_only_at_sidings(a: Train, b: Train, stretch: Stretch) {
+  require not share(a, b, stretch)
+
+  spec from = stretch * stretch_miles
+  claim (every mile in from + 1..from + stretch_miles { a.leaves(mile) < b.reaches(mile) })
+    or (every mile in from + 1..from + stretch_miles { b.leaves(mile) < a.reaches(mile) })
+}
