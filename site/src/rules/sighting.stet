@@ -1,0 +1,92 @@
+// What the dog sees in an hour beside the line, and when a drawn train contradicts it.
+import json { Json }
+import ./line { Mile }
+import ./train { Direction, Kind, Train }
+
+pub type Hour = Int where 0 <= it < 24
+
+// A watch includes the minute at which it begins, and not the one at which it ends.
+pub data Watch { mile: Mile, hour: Hour }
+pub Watch is Json
+
+pub fn Watch.begins(self) -> Int { @hour * 60 }
+
+pub fn Watch.ends(self) -> Int { @begins() + 60 }
+
+// One train's visit to the place that was watched. `arrived` is none if it was already standing
+// there when the watch began, and `left` is none if it was still there at the end.
+pub data Sighting { mile: Mile, kind: Kind, direction: Direction, arrived: Int?, left: Int? }
+
+// One day's page of the notebook.
+pub data Entry { key day: Int, watch: Watch, sightings: List<Sighting> }
+
+pub fn sighting_of(train: Train, watch: Watch) -> Sighting? {
+  claim (result is not none) == any minute in watch.hour * 60..watch.hour * 60 + 60 {
+    train.reaches(watch.mile) <= minute <= train.leaves(watch.mile)
+  }
+
+  (arrived, left) = (train.reaches(watch.mile), train.leaves(watch.mile))
+  if left < watch.begins() or arrived >= watch.ends() { return none }
+  Sighting {
+    mile: watch.mile,
+    kind: train.kind,
+    direction: train.direction,
+    arrived: if arrived >= watch.begins() { arrived } else { none },
+    left: if left < watch.ends() { left } else { none },
+  }
+}
+
+pub fn Watch.first_minute_of(self, sighting: Sighting) -> Int { sighting.arrived else @begins() }
+
+// This isn't told which day it is, so the timetable can't differ from one day to the next.
+pub fn observe(timetable: [Train], watch: Watch) -> List<Sighting> {
+  seen = timetable.filter_map(train => sighting_of(train, watch))
+  seen.sorted_by(sighting => watch.first_minute_of(sighting))
+}
+
+// The page as it stood at this minute of its watch.
+pub fn Entry.as_of(self, minute: Int) -> Entry {
+  var sightings = @sightings.filter(sighting => @watch.first_minute_of(sighting) <= minute)
+  for edit sighting in sightings {
+    if sighting.left is some(left) and left > minute { sighting.left = none }
+  }
+
+  Entry { day: @day, watch: @watch, sightings }
+}
+
+pub fn Entry.is_explained(self, sighting: Sighting, drawn: [Train]) -> Bool {
+  drawn.any(train => sighting_of(train, @watch) == sighting)
+}
+
+// `drawn` is what the dog would have seen if the drawn train were real. `seen` is what she saw
+// instead, and is none if nothing came in that hour.
+pub data Contradiction { day: Int, watch: Watch, drawn: Sighting, seen: Sighting? }
+
+pub fn contradiction(train: Train, entry: Entry) -> Contradiction? {
+  claim (result is not none)
+    == (sighting_of(train, entry.watch) is some(expected) and not entry.sightings.has(expected))
+  claim if result is some(found) {
+    if found.seen is some(seen) { entry.sightings.has(seen) } else { entry.sightings.is_empty() }
+  }
+
+  drawn = try sighting_of(train, entry.watch)
+  if entry.sightings.has(drawn) { return none }
+  nearest = entry.sightings.min_by(other => difference(drawn, other, entry.watch))
+  Contradiction { day: entry.day, watch: entry.watch, drawn, seen: nearest }
+}
+
+// Ranks the sightings that a drawn train may have been meant for: first by how many of their
+// details differ, and then by the minutes between them.
+fn difference(a: Sighting, b: Sighting, watch: Watch) -> (Int, Int) {
+  shares_a_time =
+    (a.arrived is not none and a.arrived == b.arrived) or (a.left is not none and a.left == b.left)
+  details = [a.kind == b.kind, a.direction == b.direction, shares_a_time]
+  minutes = (watch.first_minute_of(a) - watch.first_minute_of(b)).abs()
+  (details.count(is_same => not is_same), minutes)
+}
+
+// A flag on a train that's right would send the player away from the answer.
+pub proof fn a_real_train_is_never_flagged(timetable: [Train], train: Train, entry: Entry) {
+  require timetable.has(train) and entry.sightings == observe(timetable, entry.watch)
+  claim contradiction(train, entry) is none
+}
