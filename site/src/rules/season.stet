@@ -1,6 +1,7 @@
 // The seasons are the game's three sizes of puzzle.
 import json { Json }
 import ./sighting { Hour }
+import ./train { Train }
 
 // `holds` is the least number of times that a train is held at a siding in a day. `par` is the
 // number of days in which a good player charts every train.
@@ -16,3 +17,7 @@ pub Season is Json
 pub fn Season.opens(self) -> Int { @first_hour * 60 }
 
 pub fn Season.closes(self) -> Int { @end_hour * 60 }
+
+pub fn Season.has_room_for(self, train: Train) -> Bool {
+  @opens() <= train.departure() and train.arrival() < @closes()
+}
