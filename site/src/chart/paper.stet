@@ -1,0 +1,46 @@
+// Where things go on the chart. Time runs across it, and the mileposts run down it.
+import ../rules/line { Mile, last_mile }
+import ../rules/season { Season }
+import ../rules/sighting { Watch }
+
+pub const row_height = 30.0
+pub const left = 20.0
+pub const right = 860.0
+pub const top = 40.0
+pub const bottom = top + F64(last_mile) * row_height
+pub const width = right + 20.0
+pub const height = bottom + 22.0
+
+pub fn x(season: Season, minute: F64) -> F64 {
+  left + (minute - F64(season.opens())) * minute_width(season)
+}
+
+pub fn y(mile: F64) -> F64 { top + mile * row_height }
+
+pub fn minute_width(season: Season) -> F64 {
+  (right - left) / F64(season.closes() - season.opens())
+}
+
+// A point as SVG writes it, for a path, a polyline or a translation.
+pub fn point(season: Season, minute: Int, mile: Mile) -> Text {
+  "{x(season, F64(minute)).to_fixed(1)},{y(F64(mile)).to_fixed(0)}"
+}
+
+// A moment and a position on the line, which may be between minutes and mileposts, or off the
+// chart.
+pub data Spot { minute: F64, mile: F64 }
+
+pub fn spot_under(event: PointerEvent, season: Season) -> Spot {
+  scale = width / event.width
+  Spot {
+    minute: F64(season.opens()) + (event.x * scale - left) / minute_width(season),
+    mile: (event.y * scale - top) / row_height,
+  }
+}
+
+pub fn Spot.nearest_mile(self) -> Mile { @mile.round().to_int_clamped(0, last_mile) }
+
+pub fn Spot.watch(self, season: Season) -> Watch {
+  hour = (@minute / 60.0).floor().to_int_clamped(season.first_hour, season.end_hour - 1)
+  Watch { mile: @nearest_mile(), hour }
+}

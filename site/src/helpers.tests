@@ -1,0 +1,28 @@
+// The page tests play the first puzzle. These are its trains, with their times at each siding.
+//
+//                  town    Barkham       Fetcham   Houndsley     port
+//   down local     10:10   10:25         10:40     10:55         11:10
+//   up express     11:35   11:13–11:26   11:04     10:42–10:55   10:33
+//   down goods     11:05   11:26         11:47     12:08         12:29
+//   down express   12:21   12:30         12:39     12:48         12:57
+//
+// On the chart, 10:00 is at x = 20 and a minute is 3.5 wide. The town is at y = 40, and a mile
+// is 30.
+import test_tabs { BrowserTab, css }
+
+pub fn watch(tab: BrowserTab, place: Str, hour: Int) {
+  tab.type("Wait at", place)
+  tab.type("during", "{hour}:00–{hour + 1}:00")
+  tab.click("Watch the line")
+}
+
+// Moves the pointer to a milepost on the chart, at this many minutes after 10:00.
+pub fn point_at(tab: BrowserTab, minutes: F64, mile: F64) {
+  tab.point_at(css("#chart"), 20.0 + minutes * 3.5, 40.0 + mile * 30.0)
+}
+
+pub fn click_at(tab: BrowserTab, minutes: F64, mile: F64) {
+  point_at(tab, minutes, mile)
+  tab.pointer_down()
+  tab.pointer_up()
+}

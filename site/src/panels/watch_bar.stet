@@ -1,0 +1,37 @@
+// The controls that send the dog out for the day.
+import icons { Icon }
+import ../rules/line { Place, place_at }
+import ../rules/sighting { Watch }
+import ../state/session
+import ../state/watching
+import ../words
+
+pub view WatchBar() {
+  live choice = watching.choice
+  live is_repeat = session.game.has_watched(@choice)
+
+  <form class="bar" on.submit={watching.start()}>
+    <strong class="day">"Day {session.game.days.size + 1}"</strong>
+    <label>
+      "Wait at"
+      <select
+        value={place_at(@choice.mile)}
+        on.change={watching.pick(Watch { ..@choice, mile: Int(value) })}
+      >
+        for place in Place.all { <option value={place.name}>{place.title}</option> }
+      </select>
+    </label>
+    <label>
+      "during"
+      <select value={@choice.hour} on.change={watching.pick(Watch { ..@choice, hour: value })}>
+        for hour in session.season.first_hour..session.season.end_hour {
+          <option value={hour}>{words.hours(Watch { ..@choice, hour })}</option>
+        }
+      </select>
+    </label>
+    <button class.primary={not @is_repeat}>
+      <Icon name={icons.binoculars}/>
+      if @is_repeat { "Replay for free" } else { "Watch the line" }
+    </button>
+  </form>
+}

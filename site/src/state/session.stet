@@ -1,0 +1,15 @@
+// The saved game, and what follows from it.
+import storage
+import ../rules/game as rules { Game }
+import ../rules/puzzle as puzzles { Puzzle }
+import ../rules/sighting { Watch }
+
+live saved = storage.slot("game", Game {})
+
+pub live game = @saved.value
+pub live season = @game.season
+pub live number = @game.number
+pub live puzzle = Puzzle(@season, @number)
+pub live notebook = rules.notebook(@game.days, @puzzle.timetable)
+
+pub fn record_watch(watch: Watch) { @saved.change(it => it.watch(watch)) }
