@@ -3,13 +3,14 @@ import widgets/tooltips
 import ./chart/chart { Chart }
 import ./panels/notebook { Notebook }
 import ./panels/watch_bar { WatchBar }
+import ./scene/scene { Scene }
 
 const config = site.Config { base: "./" }
 
 view Page() {
   <main>
     <header class="masthead"><h1>"The Dog's Railway Timetable"</h1></header>
-    <section class="lineside"><WatchBar/></section>
+    <section class="lineside"><Scene/><WatchBar/></section>
     <Chart/>
     <Notebook/>
     <tooltips.Tooltips/>

@@ -1,0 +1,6 @@
+.scene { position: relative; }
+svg { display: block; width: 100%; min-height: 170px; }
+
+.spring { --zenith: #92c8ea; --haze: #eaf5ee; --hills: #93bf78; --grass: #a9cf7c; --leaves: #5d9e55; --fruit: #fbd3df; }
+.summer { --zenith: #62b1ea; --haze: #dcf1fa; --hills: #76a857; --grass: #93bd5b; --leaves: #367640; --fruit: #c4dd62; }
+.harvest { --zenith: #9dbfd6; --haze: #fbe6bd; --hills: #d8b45e; --grass: #b5b765; --leaves: #c5742f; --fruit: #a5231d; }
