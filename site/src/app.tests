@@ -28,6 +28,7 @@ test "watching the same hour again costs no day" {
   tab = open_tab("/")
   watch(tab, "Home Farm", 11)
   tab.click("Replay for free")
+  tab.click("Skip to the end")
   expect tab.is_visible("Day 2") and tab.count(css(".sighting")) == 2
 }
 

@@ -14,6 +14,7 @@ pub fn watch(tab: BrowserTab, place: Str, hour: Int) {
   tab.type("Wait at", place)
   tab.type("during", "{hour}:00–{hour + 1}:00")
   tab.click("Watch the line")
+  tab.click("Skip to the end")
 }
 
 // Moves the pointer to a milepost on the chart, at this many minutes after 10:00.

@@ -1,4 +1,5 @@
 // The time-and-distance chart.
+import ../state/playback
 import ../state/session
 import ../state/watching
 import ./grid { Grid, Places }
@@ -19,12 +20,23 @@ pub view Chart() {
         on.click={watching.pick(paper.spot_under(event, @season).watch(@season))}
       >
         <Grid season={@season}/>
-        for entry in session.notebook { <WatchedHour season={@season} entry={entry}/> }
+        for entry in playback.notebook { <WatchedHour season={@season} entry={entry}/> }
         <ChosenHour season={@season} watch={watching.choice}/>
-        for entry in session.notebook {
+        for entry in playback.notebook {
           for i, sighting in entry.sightings key i {
-            <SightingMark season={@season} watch={entry.watch} sighting={sighting}/>
+            <SightingMark
+              season={@season}
+              watch={entry.watch}
+              sighting={sighting}
+              watched_until={playback.watched_until(entry)}
+            />
           }
+        }
+        if playback.show is not none {
+          <path
+            class="now"
+            d="M {paper.x(@season, playback.minute)} {paper.top - 14.0} V {paper.bottom + 14.0}"
+          />
         }
       </svg>
     </div>

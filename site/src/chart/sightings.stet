@@ -21,9 +21,9 @@ pub view ChosenHour(season: Season, watch: Watch) {
 
 // A dot where the train was first seen, a bar for as long as it stood there, and an arrow at the
 // slope of its speed.
-pub view SightingMark(season: Season, watch: Watch, sighting: Sighting) {
+pub view SightingMark(season: Season, watch: Watch, sighting: Sighting, watched_until: Int) {
   live first = watch.first_minute_of(sighting)
-  live stood = F64((sighting.left else watch.ends()) - @first) * paper.minute_width(season)
+  live stood = F64((sighting.left else watched_until) - @first) * paper.minute_width(season)
   live run = F64(sighting.kind.pace) * paper.minute_width(season)
   live rise = if sighting.direction == :down { paper.row_height } else { -paper.row_height }
 

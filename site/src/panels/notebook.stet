@@ -2,7 +2,7 @@
 import fields
 import extra/data_table { column }
 import ../rules/sighting { Entry }
-import ../state/session
+import ../state/playback
 import ../words
 
 data Note { id: Text, day: Int, place: Text, hour: Text, train: Text, seen: Text }
@@ -15,7 +15,7 @@ fn notes_of(entry: Entry) -> List<Note> {
     place: words.place(entry.watch.mile),
     hour: words.hours(entry.watch),
     train: "—",
-    seen: "nothing came",
+    seen: if playback.is_playing(entry) { "nothing yet" } else { "nothing came" },
   }
 
   if entry.sightings.is_empty() { return [quiet] }
@@ -39,7 +39,7 @@ pub view Notebook() {
     column("seen", "What it did", sortable: false),
   ]
   live table = data_table.table(
-    session.notebook.flat_map(notes_of),
+    playback.notebook.flat_map(entry => notes_of(entry)),
     note => note.id,
     @columns,
     default_sort: "-day",

@@ -2,6 +2,7 @@
 import icons { Icon }
 import ../rules/line { Place, place_at }
 import ../rules/sighting { Watch }
+import ../state/playback
 import ../state/session
 import ../state/watching
 import ../words
@@ -9,9 +10,10 @@ import ../words
 pub view WatchBar() {
   live choice = watching.choice
   live is_repeat = session.game.has_watched(@choice)
+  live playing = session.notebook.first_where(entry => playback.is_playing(entry))
 
-  <form class="bar" on.submit={watching.start()}>
-    <strong class="day">"Day {session.game.days.size + 1}"</strong>
+  <form class="bar" on.submit={if @playing is none { watching.start() } else { playback.stop() }}>
+    <strong class="day">"Day {@playing?.day else (session.game.days.size + 1)}"</strong>
     <label>
       "Wait at"
       <select
@@ -31,7 +33,13 @@ pub view WatchBar() {
     </label>
     <button class.primary={not @is_repeat}>
       <Icon name={icons.binoculars}/>
-      if @is_repeat { "Replay for free" } else { "Watch the line" }
+      if @playing is not none {
+        "Skip to the end"
+      } else if @is_repeat {
+        "Replay for free"
+      } else {
+        "Watch the line"
+      }
     </button>
   </form>
 }

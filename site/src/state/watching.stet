@@ -1,12 +1,19 @@
 // The place and the hour that the player has picked for the next watch.
 import ../rules/line { farm_mile }
 import ../rules/sighting { Watch }
+import ./playback
 import ./session
 
 var picked: Watch? = none
 
 pub live choice = @picked else Watch { mile: farm_mile, hour: session.season.first_hour + 1 }
 
-pub fn pick(watch: Watch) { @picked = watch }
+pub fn pick(watch: Watch) {
+  playback.stop()
+  @picked = watch
+}
 
-pub fn start() { session.record_watch(@choice) }
+pub fn start() {
+  session.record_watch(@choice)
+  if playback.is_motion_wanted() { playback.play(:hour(@choice)) }
+}

@@ -1,0 +1,53 @@
+// Where things are between the whole minutes that the rules deal in.
+import ../rules/line { last_mile, stretch_miles }
+import ../rules/train { Direction, Train }
+
+pub type Gait = sitting | barking | trotting | racing
+
+pub data Pose { mile: F64, facing: Direction, gait: Gait }
+
+// A train stands at its terminus for these minutes before and after its journey.
+const platform_minutes = 4.0
+
+pub fn train_mile(train: Train, minute: F64) -> F64 {
+  var gone = 0.0
+  for start in train.starts {
+    gone += ((minute - F64(start)) / F64(train.kind.pace)).clamp(0.0, F64(stretch_miles))
+  }
+
+  if train.direction == :down { gone } else { F64(last_mile) - gone }
+}
+
+// A train fades in before it sets out, and fades away once it has arrived.
+pub fn presence(train: Train, minute: F64) -> F64 {
+  idle = max(F64(train.departure()) - minute, minute - F64(train.arrival()))
+  (1.0 - idle / platform_minutes).clamp(0.0, 1.0)
+}
+
+pub fn is_moving(train: Train, minute: F64) -> Bool {
+  train.starts.any(start => F64(start) <= minute < F64(start + train.kind.stretch_minutes()))
+}
+
+// The fastest train that can be seen moving from this mile.
+pub fn train_in_sight(trains: [Train], mile: F64, minute: F64) -> Train? {
+  trains
+    .filter(train => is_moving(train, minute) and (train_mile(train, minute) - mile).abs() < 0.8)
+    .min_by(train => train.kind.pace)
+}
+
+// She sits until a train comes, and then turns to bark at it.
+pub fn watching_pose(trains: [Train], mile: F64, minute: F64) -> Pose {
+  train = train_in_sight(trains, mile, minute)
+    else return Pose { mile, facing: :down, gait: :sitting }
+  Pose { mile, facing: toward(mile, train_mile(train, minute)), gait: :barking }
+}
+
+pub fn toward(from: F64, to: F64) -> Direction {
+  if to < from { :up } else { :down }
+}
+
+test "a held train stays at its siding" {
+  held = Train { kind: :local, direction: :up, starts: [600, 630, 645, 660] }
+  expect [590.0, 607.5, 615.0, 629.0, 635.0, 700.0].map(minute => train_mile(held, minute))
+    == [12.0, 10.5, 9.0, 9.0, 8.0, 0.0]
+}

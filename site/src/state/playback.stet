@@ -1,0 +1,73 @@
+// Plays a watch out in the scene. The watch is saved before it starts, so stopping loses nothing.
+import ../rules/sighting { Entry, Watch, sighting_of }
+import ../rules/train { Train }
+import ../scene/motion { Pose }
+import ./session
+
+pub type Show = hour(Watch)
+
+// These are the railway's minutes that go by in a second while there's nothing to see.
+const idle_rate = 28.0
+
+pub var show: Show? = none
+pub var minute = 0.0
+
+pub live whole_minute = @minute.floor().to_int_clamped(0, 24 * 60)
+
+pub live trains: List<Train> = match @show {
+  some(:hour(watch)) =>
+    session.puzzle.timetable.filter(train => sighting_of(train, watch) is not none)
+  none => []
+}
+
+pub live pose: Pose? = match @show {
+  some(:hour(watch)) => motion.watching_pose(@trains, F64(watch.mile), @minute)
+  none => none
+}
+
+// The notebook as far as it has been written.
+pub live notebook = session.notebook.map(entry => entry.as_of(watched_until(entry)))
+
+pub fn is_playing(entry: Entry) -> Bool { @show == :hour(entry.watch) }
+
+pub fn watched_until(entry: Entry) -> Int {
+  if is_playing(entry) { @whole_minute } else { entry.watch.ends() }
+}
+
+fn span(of: Show) -> (Int, Int) {
+  match of {
+    :hour(watch) => (watch.begins(), watch.ends())
+  }
+}
+
+pub fn play(next: Show) {
+  @minute = F64(span(next).0)
+  @show = next
+}
+
+pub fn is_motion_wanted() -> Bool { not Window.matches_media("(prefers-reduced-motion: reduce)") }
+
+pub fn stop() { @show = none }
+
+// Time slows down while a train goes by.
+fn rate() -> F64 {
+  dog = @pose else return idle_rate
+  passing = motion.train_in_sight(@trains, dog.mile, @minute) else return idle_rate
+  1.5 + F64(passing.kind.pace) * 0.45
+}
+
+task advance {
+  restart on @show
+
+  (_, end) = span(@show else return)
+  var last_frame = await Window.next_frame()
+  while @minute < F64(end) {
+    now = await Window.next_frame()
+
+    // A hidden tab gets no frames, so a long gap counts as a short one.
+    @minute += rate() * min(now - last_frame, 100.0) / 1000.0
+    last_frame = now
+  }
+
+  stop()
+}
