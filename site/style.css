@@ -28,13 +28,24 @@ main { display: grid; grid-template-columns: minmax(0, 1fr); gap: 12px; max-widt
 .lineside { overflow: hidden; }
 .panel { display: grid; grid-template-columns: minmax(0, 1fr); align-content: start; gap: 8px; padding: 12px 14px; }
 .panel h2 { margin: 0; font: 700 1.2rem var(--font-heading); }
+.panel > header { display: flex; align-items: center; gap: 2px; }
+.panel > header h2 { flex: 1; }
+.kind { color: var(--kind); font-weight: 700; }
 .panel p { margin: 0; }
+
+.desk { display: grid; grid-template: auto 1fr / minmax(0, 1fr) 330px; align-items: start; gap: 12px; }
+.desk aside { grid-row: span 2; display: grid; grid-template-columns: minmax(0, 1fr); gap: 8px; outline: none; }
 
 .bar { display: flex; flex-flow: row wrap; align-items: center; gap: 8px 12px; max-width: none; min-height: 54px; padding: 8px 14px; }
 .bar label { display: flex; align-items: center; gap: 8px; font-weight: 400; white-space: nowrap; }
 .bar button { align-self: center; }
 .bar select { width: auto; }
 .bar .day { font: 700 1.3rem var(--font-heading); }
+
+@media (max-width: 1000px) {
+  .desk { grid-template: none / minmax(0, 1fr); }
+  .desk aside { grid-row: auto; }
+}
 
 @media (max-width: 600px) {
   main { padding-inline: 8px; }

@@ -1,9 +1,14 @@
 import site
+import widgets/toasts
 import widgets/tooltips
 import ./chart/chart { Chart }
-import ./panels/notebook { Notebook }
+import ./panels/editor { Editor }
+import ./panels/findings { Findings }
+import ./panels/records { Records }
+import ./panels/roster { Roster }
 import ./panels/watch_bar { WatchBar }
 import ./scene/scene { Scene }
+import ./state/drawing
 
 const config = site.Config { base: "./" }
 
@@ -11,8 +16,16 @@ view Page() {
   <main>
     <header class="masthead"><h1>"The Dog's Railway Timetable"</h1></header>
     <section class="lineside"><Scene/><WatchBar/></section>
-    <Chart/>
-    <Notebook/>
+    <div class="desk">
+      <Chart/>
+      <aside tabindex="-1">
+        <Roster/>
+        if drawing.selected_train is some(train) { <Editor train={train}/> }
+        <Findings/>
+      </aside>
+      <Records/>
+    </div>
+    <toasts.ToastList/>
     <tooltips.Tooltips/>
   </main>
 }

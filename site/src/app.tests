@@ -8,9 +8,9 @@ test "a watch takes a day, and notes what passed in the notebook and on the char
   expect tab.is_visible("Fly hasn't been out yet.") and tab.is_visible("Day 1")
   watch(tab, "Houndsley Siding", 10)
   expect tab.is_visible("Day 2")
-  expect tab.texts(css("#notebook td")).chunks(5).map(row => row.join("|")) == [
-    "1|Houndsley Siding|10:00–11:00|up express|waited from 10:42 to 10:55",
-    "1|Houndsley Siding|10:00–11:00|down local|passed at 10:55",
+  expect tab.texts(css("#notebook td")).chunks(6).map(row => row.join("|")) == [
+    "Houndsley Siding|10:00–11:00|up express|waited from 10:42 to 10:55|Draw it|1",
+    "Houndsley Siding|10:00–11:00|down local|passed at 10:55|Draw it|1",
   ]
   expect tab.attribute(css(".sighting.express"), "transform") == "translate(167.0,310)"
   expect tab.attribute(css(".sighting.express .stood"), "d") == "M 0 0 h 45.5"

@@ -27,3 +27,8 @@ pub fn click_at(tab: BrowserTab, minutes: F64, mile: F64) {
   tab.pointer_down()
   tab.pointer_up()
 }
+
+// The corners of the one drawn train of this kind.
+pub fn corners(tab: BrowserTab, kind: Str) -> Text? {
+  tab.attribute(css(".train.{kind} .line"), "points")
+}

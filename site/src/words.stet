@@ -1,12 +1,17 @@
 // How the page words times, trains and sightings.
 import ./rules/line { Mile, last_mile, place_at }
 import ./rules/sighting { Sighting, Watch }
+import ./rules/train as trains { Train }
 
 pub fn clock(minute: Int) -> Text { "{(minute / 60).zero_pad(2)}:{(minute % 60).zero_pad(2)}" }
 
 pub fn place(mile: Mile) -> Text { place_at(mile).title }
 
 pub fn hours(watch: Watch) -> Text { "{clock(watch.begins())}–{clock(watch.ends())}" }
+
+pub fn train(drawn: Train) -> Text {
+  "{clock(drawn.departure())} {drawn.direction.name} {drawn.kind.name}"
+}
 
 pub fn train_in(sighting: Sighting) -> Text { "{sighting.direction.name} {sighting.kind.name}" }
 

@@ -1,14 +1,17 @@
 // The time-and-distance chart.
+import ../state/drawing
 import ../state/playback
 import ../state/session
 import ../state/watching
+import ./gesture
 import ./grid { Grid, Places }
 import ./paper
 import ./sightings { ChosenHour, SightingMark, WatchedHour }
+import ./trains { Flag, TrainLine }
+
+live season = session.season
 
 pub view Chart() {
-  live season = session.season
-
   <div class="sheet">
     <div class="layout">
       <Places/>
@@ -17,21 +20,12 @@ pub view Chart() {
         viewBox="0 0 {paper.width} {paper.height}"
         role="img"
         aria-label="The time-and-distance chart"
-        on.click={watching.pick(paper.spot_under(event, @season).watch(@season))}
+        on.pointerdown={gesture.begin(event)}
+        on.pointerup={gesture.finish(event)}
+        on.pointercancel={gesture.cancel()}
       >
         <Grid season={@season}/>
-        for entry in playback.notebook { <WatchedHour season={@season} entry={entry}/> }
-        <ChosenHour season={@season} watch={watching.choice}/>
-        for entry in playback.notebook {
-          for i, sighting in entry.sightings key i {
-            <SightingMark
-              season={@season}
-              watch={entry.watch}
-              sighting={sighting}
-              watched_until={playback.watched_until(entry)}
-            />
-          }
-        }
+        <Workings/>
         if playback.show is not none {
           <path
             class="now"
@@ -41,4 +35,33 @@ pub view Chart() {
       </svg>
     </div>
   </div>
+}
+
+// The watches, the drawn trains and the marks on them, from the bottom layer to the top.
+view Workings() {
+  for entry in session.notebook { <WatchedHour season={@season} entry={entry}/> }
+  <ChosenHour season={@season} watch={watching.choice}/>
+  for i, train in drawing.pencil key i {
+    <TrainLine
+      season={@season}
+      train={train}
+      is_selected={drawing.selected == i}
+      on.pointerdown={gesture.aim_at(:train(i))}
+    />
+  }
+  for entry in playback.notebook {
+    for i, sighting in entry.sightings key i {
+      <SightingMark
+        season={@season}
+        watch={entry.watch}
+        sighting={sighting}
+        watched_until={playback.watched_until(entry)}
+        is_explained={entry.is_explained(sighting, drawing.pencil)}
+        on.pointerdown={gesture.aim_at(:sighting(entry.day, i))}
+      />
+    }
+  }
+  for i, train in drawing.pencil key i {
+    for flag in drawing.flags_on(train) key flag.day { <Flag season={@season} flag={flag}/> }
+  }
 }

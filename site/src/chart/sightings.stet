@@ -21,7 +21,14 @@ pub view ChosenHour(season: Season, watch: Watch) {
 
 // A dot where the train was first seen, a bar for as long as it stood there, and an arrow at the
 // slope of its speed.
-pub view SightingMark(season: Season, watch: Watch, sighting: Sighting, watched_until: Int) {
+pub view SightingMark(
+  season: Season,
+  watch: Watch,
+  sighting: Sighting,
+  watched_until: Int,
+  is_explained: Bool,
+  ...g,
+) {
   live first = watch.first_minute_of(sighting)
   live stood = F64((sighting.left else watched_until) - @first) * paper.minute_width(season)
   live run = F64(sighting.kind.pace) * paper.minute_width(season)
@@ -31,7 +38,10 @@ pub view SightingMark(season: Season, watch: Watch, sighting: Sighting, watched_
     class="sighting {sighting.kind.name}"
     transform="translate({paper.point(season, @first, sighting.mile)})"
     data-tip="The {words.train_in(sighting)} {words.movement(sighting)}"
+    class.explained={is_explained}
+    ...
   >
+    <circle class="reach" r="11"/>
     <path class="stood" d="M 0 0 h {@stood}"/>
     <path
       d="M 0 0 h 18 m -5 -4 l 5 4 l -5 4"

@@ -2,16 +2,18 @@
 import fields
 import extra/data_table { column }
 import ../rules/sighting { Entry }
+import ../state/drawing
 import ../state/playback
 import ../words
 
-data Note { id: Text, day: Int, place: Text, hour: Text, train: Text, seen: Text }
+// `position` says which of that day's sightings this is.
+data Note { day: Int, position: Int, place: Text, hour: Text, train: Text, seen: Text }
 Note is fields.Fields
 
 fn notes_of(entry: Entry) -> List<Note> {
   quiet = Note {
-    id: "{entry.day}",
     day: entry.day,
+    position: 0,
     place: words.place(entry.watch.mile),
     hour: words.hours(entry.watch),
     train: "—",
@@ -19,40 +21,51 @@ fn notes_of(entry: Entry) -> List<Note> {
   }
 
   if entry.sightings.is_empty() { return [quiet] }
-  List.filled_by(entry.sightings.size, i => {
-    sighting = entry.sightings[i]
-    Note {
-      ..quiet,
-      id: "{entry.day}-{i}",
-      train: words.train_in(sighting),
-      seen: words.movement(sighting),
-    }
+  List.filled_by(entry.sightings.size, position => {
+    sighting = entry.sightings[position]
+    Note { ..quiet, position, train: words.train_in(sighting), seen: words.movement(sighting) }
   })
 }
 
 pub view Notebook() {
   live columns = [
-    column("day", "Day"),
     column("place", "Place"),
     column("hour", "Hour"),
     column("train", "Train"),
     column("seen", "What it did", sortable: false),
+    column("drawn", "On the chart", has_data: false),
+    column("day", "Day"),
   ]
   live table = data_table.table(
     playback.notebook.flat_map(entry => notes_of(entry)),
-    note => note.id,
+    note => "{note.day}-{note.position}",
     @columns,
     default_sort: "-day",
     is_paged: false,
   )
 
-  <section id="notebook" class="panel">
-    <h2>"Fly's notebook"</h2>
-    <data_table.Table
-      table={@table}
-      label="Sightings"
-      empty="Fly hasn't been out yet."
-      style.max-height="26rem"
-    />
-  </section>
+  <data_table.Table
+    id="notebook"
+    table={@table}
+    label="Sightings"
+    empty="Fly hasn't been out yet."
+    style.max-height="26rem"
+  >
+    view cell(note, field) {
+      if field == "drawn" { <DrawButton note={note}/> } else { {@table.cell_text(note, field)} }
+    }
+  </data_table.Table>
+}
+
+view DrawButton(note: Note) {
+  if playback.notebook.first_where(page => page.day == note.day) is some(entry) {
+    sighting = entry.sightings.get(note.position) else return
+    if entry.is_explained(sighting, drawing.pencil) {
+      <span class="muted">"Drawn"</span>
+    } else {
+      <button class="link" on.click={drawing.add_through(note.day, note.position)}>
+        "Draw it"
+      </button>
+    }
+  }
 }

@@ -9,7 +9,13 @@ pub type Day = watched(Watch)
 pub Day is Json
 
 // The first game is one in which the suggested watch shows two trains that have to pass each other.
-pub data Game { season: Season = :spring, number: Number = 6, days: List<Day> = [] }
+pub data Game {
+  season: Season = :spring,
+  number: Number = 6,
+  days: List<Day> = [],
+  pencil: List<Train> = [],
+} where pencil.all(train => season.has_room_for(train))
+
 pub Game is Json
 
 pub fn Game.has_watched(self, watch: Watch) -> Bool { @days.has(:watched(watch)) }

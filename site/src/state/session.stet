@@ -3,8 +3,10 @@ import storage
 import ../rules/game as rules { Game }
 import ../rules/puzzle as puzzles { Puzzle }
 import ../rules/sighting { Watch }
+import ../rules/train { Train }
+import ./drawing
 
-live saved = storage.slot("game", Game {})
+live saved = storage.slot("game", Game {}, on.outside_change: drawing.forget())
 
 pub live game = @saved.value
 pub live season = @game.season
@@ -13,3 +15,5 @@ pub live puzzle = Puzzle(@season, @number)
 pub live notebook = rules.notebook(@game.days, @puzzle.timetable)
 
 pub fn record_watch(watch: Watch) { @saved.change(it => it.watch(watch)) }
+
+pub fn set_pencil(trains: List<Train>) { @saved.change(it => it.pencil = copy trains) }

@@ -1,0 +1,61 @@
+import test_tabs { css, in_row, open_tab }
+import ./helpers { click_at, corners, watch }
+
+with test_tabs
+
+test "a click on a sighting draws a train through it" {
+  tab = open_tab("/")
+  watch(tab, "Houndsley Siding", 10)
+  click_at(tab, 42.0, 9.0)
+  expect corners(tab, "express") == "135.5,400 167.0,310 212.5,310 244.0,220 275.5,130 307.0,40"
+  expect tab.count(css(".sighting.explained")) == 1
+  expect tab.texts(css(".roster b")) == ["1 of 2", "0 of 1", "0 of 1"]
+  tab.click("Timetable")
+  expect tab.texts(css("#timetable td"))
+    == ["10:33 up express", "11:22", "11:13", "11:04", "10:42–10:55", "10:33"]
+}
+
+test "a second click on a sighting doesn't draw its train twice" {
+  tab = open_tab("/")
+  watch(tab, "Home Farm", 11)
+  for _ in 0..2 { click_at(tab, 100.0, 5.0) }
+  expect tab.count(css(".train")) == 1
+}
+
+test "a train can be drawn from the notebook, and rubbed out from the timetable" {
+  tab = open_tab("/")
+  watch(tab, "Home Farm", 11)
+  tab.click(in_row("down goods", "Draw it"))
+  tab.click(in_row("up express", "Draw it"))
+  tab.reload()
+  tab.click("Timetable")
+  tab.click("11:05 down goods")
+  tab.click("Rub out")
+  expect tab.texts(css(".train text")) == ["10:46"]
+}
+
+test "a drawn train that contradicts a sighting is flagged with that sighting" {
+  tab = open_tab("/")
+  tab.click(css(".roster .goods"))
+  tab.click("Watch the line")
+  expect tab.count(css(".flag")) == 0
+  tab.click("Skip to the end")
+  expect tab.texts(css(".contradiction p")) == [
+    "At Home Farm, your 10:55 down goods passed at 11:30. On day 1, the down goods passed at 11:40.",
+  ]
+  expect tab.attribute(css(".flag"), "transform") == "translate(335.0,190)"
+  expect tab.attribute(css(".flag circle"), "cx") == "35"
+}
+
+test "a train that's drawn through an empty hour is flagged with that hour" {
+  tab = open_tab("/")
+  watch(tab, "Home Farm", 13)
+  tab.click(css(".roster .express"))
+  expect tab.texts(css(".contradiction b")) == ["On day 1, nothing came during 13:00–14:00."]
+}
+
+test "no more trains can be drawn than run" {
+  tab = open_tab("/")
+  for _ in 0..5 { tab.click(css(".roster .local")) }
+  expect tab.count(css(".train")) == 4 and tab.has_text(css(".toast"), "Only 4 trains run")
+}
