@@ -1,7 +1,9 @@
 import site
+import widgets/shortcuts
 import widgets/toasts
 import widgets/tooltips
 import ./chart/chart { Chart }
+import ./commands
 import ./panels/editor { Editor }
 import ./panels/findings { Findings }
 import ./panels/records { Records }
@@ -13,7 +15,9 @@ import ./state/drawing
 const config = site.Config { base: "./" }
 
 view Page() {
-  <main>
+  var listener = shortcuts.Listener()
+
+  <main on.keydown={if @listener.press(event, commands.available) is some(id) { commands.run(id) }}>
     <header class="masthead"><h1>"The Dog's Railway Timetable"</h1></header>
     <section class="lineside"><Scene/><WatchBar/></section>
     <div class="desk">

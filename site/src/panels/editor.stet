@@ -1,5 +1,7 @@
-// The selected train's card.
+// The selected train's card, with buttons that move each of its times by a minute.
 import icons { Icon }
+import ../rules/line { last_mile, stretch_count }
+import ../rules/pencil { Grip }
 import ../rules/train { Train }
 import ../state/drawing
 import ../words
@@ -10,6 +12,14 @@ pub view Editor(train: Train) {
       <h2 class="kind">{words.train(train)}</h2>
       <button
         class="ghost icon small"
+        aria-label="Turn round"
+        data-tip="Turn round"
+        on.click={drawing.turn_round()}
+      >
+        <Icon name={icons.arrow_up_down}/>
+      </button>
+      <button
+        class="ghost icon small"
         aria-label="Rub out"
         data-tip="Rub out"
         on.click={drawing.rub_out()}
@@ -17,5 +27,46 @@ pub view Editor(train: Train) {
         <Icon name={icons.eraser}/>
       </button>
     </header>
+    <div class="times">
+      <small class="arrives">"arrives"</small>
+      <small class="leaves">"leaves"</small>
+      origin = words.place(train.start_of(0))
+      <span class="place">{origin}</span>
+      <Stepper class="leaves" label="Leave {origin}" minute={train.departure()} grip={:whole}/>
+      for leg in 1..stretch_count {
+        mile = train.start_of(leg)
+        siding = words.place(mile)
+        <span class="place" class.kind={train.wait_at(mile) > 0}>
+          {siding.replace(" Siding", "")}
+        </span>
+        <Stepper
+          class="arrives"
+          label="Reach {siding}"
+          minute={train.reaches(mile)}
+          grip={:arrival(leg)}
+        />
+        <Stepper
+          class="leaves"
+          label="Leave {siding}"
+          minute={train.leaves(mile)}
+          grip={:departure(leg)}
+        />
+      }
+      terminus = words.place(train.direction.along(last_mile))
+      <span class="place">{terminus}</span>
+      <Stepper class="arrives" label="Reach {terminus}" minute={train.arrival()} grip={:whole}/>
+    </div>
   </section>
+}
+
+view Stepper(label: Str, minute: Int, grip: Grip, ...span) {
+  <span class="stepper" ...>
+    <button class="plain" aria-label="{label} earlier" on.click={drawing.shift(grip, -1)}>
+      <Icon name={icons.chevron_left}/>
+    </button>
+    <time>{words.clock(minute)}</time>
+    <button class="plain" aria-label="{label} later" on.click={drawing.shift(grip, 1)}>
+      <Icon name={icons.chevron_right}/>
+    </button>
+  </span>
 }

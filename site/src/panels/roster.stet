@@ -14,7 +14,27 @@ fn draw_one(kind: Kind) {
 
 pub view Roster() {
   <section class="panel">
-    <header><h2>"{session.season.trains} trains to find"</h2></header>
+    <header>
+      <h2>"{session.season.trains} trains to find"</h2>
+      <button
+        class="ghost icon small"
+        aria-label="Undo"
+        data-tip="Undo"
+        disabled={not drawing.can_undo}
+        on.click={drawing.undo()}
+      >
+        <Icon name={icons.undo_2}/>
+      </button>
+      <button
+        class="ghost icon small"
+        aria-label="Redo"
+        data-tip="Redo"
+        disabled={not drawing.can_redo}
+        on.click={drawing.redo()}
+      >
+        <Icon name={icons.redo_2}/>
+      </button>
+    </header>
     <div class="roster">
       for kind in Kind.all {
         drawn = drawing.pencil.count(train => train.kind == kind)

@@ -34,3 +34,45 @@ pub proof fn a_train_drawn_through_a_sighting_fits_it(real: Train, watch: Watch,
     }
   }
 }
+
+// The part of a train that's being moved. Moving its arrival at a siding moves all that comes
+// before, and moving its departure moves all that follows. Each names the leg after that siding.
+pub type Grip = whole | arrival(LaterLeg) | departure(LaterLeg)
+pub type LaterLeg = Int where 1 <= it < stretch_count
+
+pub fn Grip.holds(self, leg: Int) -> Bool {
+  match self {
+    :whole => true
+    :arrival(next) => leg < next
+    :departure(next) => leg >= next
+  }
+}
+
+// How many minutes earlier and later that part can go, before a wait runs out or the line closes.
+pub fn slack(train: Train, grip: Grip, season: Season) -> (Int, Int) {
+  after_opening = train.departure() - season.opens()
+  before_closing = season.closes() - 1 - train.arrival()
+  match grip {
+    :whole => (after_opening, before_closing)
+    :arrival(leg) => (after_opening, train.wait_at(train.start_of(leg)))
+    :departure(leg) => (train.wait_at(train.start_of(leg)), before_closing)
+  }
+}
+
+pub fn shifted(train: Train, grip: Grip, minutes: Int, season: Season) -> Train {
+  require season.has_room_for(train)
+  claim season.has_room_for(result)
+  claim every leg in 0..stretch_count { grip.holds(leg) or result.starts[leg] == train.starts[leg] }
+
+  (earlier, later) = slack(train, grip, season)
+  change = minutes.clamp(-earlier, later)
+  starts = List.filled_by(
+    stretch_count,
+    leg => train.starts[leg] + (if grip.holds(leg) { change } else { 0 }),
+  )
+  Train { kind: train.kind, direction: train.direction, starts }
+}
+
+pub fn turned_round(train: Train) -> Train {
+  Train { ..train, direction: if train.direction == :down { :up } else { :down } }
+}

@@ -1,6 +1,7 @@
 // The trains that the player has drawn in pencil.
+import extra/undo as histories { History }
 import widgets/toasts
-import ../rules/pencil as rules { through }
+import ../rules/pencil as rules { Grip, shifted, through, turned_round }
 import ../rules/sighting { Contradiction, contradiction }
 import ../rules/train { Train }
 import ./playback
@@ -9,6 +10,10 @@ import ./session
 // The selected train's position in `pencil`.
 pub var selected: Int? = none
 
+var history = History<List<Train>>.new()
+
+pub live can_undo = @history.can_undo()
+pub live can_redo = @history.can_redo()
 pub live pencil = session.game.pencil
 
 pub live selected_train = if @selected is some(i) { @pencil.get(i) } else { none }
@@ -40,6 +45,20 @@ pub fn add_through(day: Int, position: Int) {
   add(through(entry.sightings[position], entry.watch))
 }
 
+pub fn shift(grip: Grip, minutes: Int) {
+  redraw(shifted(@selected_train else return, grip, minutes, session.season))
+}
+
+pub fn turn_round() { redraw(turned_round(@selected_train else return)) }
+
+// Puts this train in the selected one's place.
+pub fn redraw(train: Train) {
+  position = @selected else return
+  var trains = copy @pencil
+  trains[position] = train
+  save(trains)
+}
+
 pub fn rub_out() {
   position = @selected else return
   var trains = copy @pencil
@@ -48,7 +67,30 @@ pub fn rub_out() {
   save(trains)
 }
 
-fn save(trains: List<Train>) { session.set_pencil(trains) }
+fn save(trains: List<Train>) {
+  if trains == session.game.pencil { return }
+  @history.record(session.game.pencil)
+  session.set_pencil(trains)
+}
+
+pub fn undo() {
+  var trains = copy session.game.pencil
+  if @history.undo(edit trains) { restore(trains) }
+}
+
+pub fn redo() {
+  var trains = copy session.game.pencil
+  if @history.redo(edit trains) { restore(trains) }
+}
+
+// When a train comes or goes, the selected position may no longer be the same train's.
+fn restore(trains: List<Train>) {
+  if trains.size != @pencil.size { select(none) }
+  session.set_pencil(trains)
+}
 
 // This is for when the trains have been changed from elsewhere.
-pub fn forget() { @selected = none }
+pub fn forget() {
+  select(none)
+  @history.clear()
+}

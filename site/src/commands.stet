@@ -1,0 +1,30 @@
+// The keyboard's shortcuts.
+import widgets/shortcuts { Command }
+import ./state/drawing
+
+pub type Action = undo | redo | earlier | later | rub_out | deselect
+
+pub const general: List<Command<Action>> = [
+  Command { id: Action.undo, label: "Undo", keys: "mod+z" },
+  Command { id: Action.redo, label: "Redo", keys: "mod+shift+z" },
+]
+
+pub const for_a_train: List<Command<Action>> = [
+  Command { id: Action.earlier, label: "Move the train a minute earlier", keys: "left" },
+  Command { id: Action.later, label: "Move the train a minute later", keys: "right" },
+  Command { id: Action.rub_out, label: "Rub the train out", keys: "delete" },
+  Command { id: Action.deselect, label: "Let go of the train", keys: "escape" },
+]
+
+pub live available = if drawing.selected is none { general } else { general + for_a_train }
+
+pub fn run(chosen: Action) {
+  match chosen {
+    :undo => drawing.undo()
+    :redo => drawing.redo()
+    :earlier => drawing.shift(:whole, -1)
+    :later => drawing.shift(:whole, 1)
+    :rub_out => drawing.rub_out()
+    :deselect => drawing.select(none)
+  }
+}

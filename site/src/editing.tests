@@ -1,0 +1,44 @@
+import test_tabs { BrowserTab, css, open_tab }
+
+with test_tabs
+
+// This draws the 11:05 down local, which passes the farm at 11:30.
+fn open_with_a_local() -> BrowserTab {
+  tab = open_tab("/")
+  tab.click(css(".roster .local"))
+  tab
+}
+
+fn times(tab: BrowserTab) -> Text { tab.texts(css("#editor time")).join(" ") }
+
+test "the card's buttons hold a train at a siding, from either side" {
+  tab = open_with_a_local()
+  expect times(tab) == "11:05 11:20 11:20 11:35 11:35 11:50 11:50 12:05"
+  tab.click("Leave Houndsley Siding later")
+  tab.click("Reach Barkham Siding earlier")
+  tab.click("Leave Fetcham Siding earlier")
+  expect times(tab) == "11:04 11:19 11:20 11:35 11:35 11:50 11:51 12:06"
+  tab.click("Turn round")
+  expect tab.texts(css("#editor h2")) == ["11:04 up local"]
+  expect tab.texts(css("#editor .place"))
+    == ["Port Biscuit", "Houndsley", "Fetcham", "Barkham", "Market Wagging"]
+}
+
+test "the keys move a train and rub it out, and each change can be undone" {
+  tab = open_with_a_local()
+  tab.press("right")
+  tab.press("delete")
+  expect tab.count(css(".train")) == 0
+  tab.click("Undo")
+  expect tab.texts(css(".train text")) == ["11:06"]
+  tab.press("ctrl+z")
+  expect tab.texts(css(".train text")) == ["11:05"]
+  tab.click("Redo")
+  expect tab.texts(css(".train text")) == ["11:06"]
+}
+
+test "a change in another tab can't be undone from this one" {
+  tab = open_with_a_local()
+  _ = open_with_a_local()
+  expect tab.count(css(".train")) == 2 and tab.is_disabled("Undo")
+}
