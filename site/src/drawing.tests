@@ -59,3 +59,30 @@ test "no more trains can be drawn than run" {
   for _ in 0..5 { tab.click(css(".roster .local")) }
   expect tab.count(css(".train")) == 4 and tab.has_text(css(".toast"), "Only 4 trains run")
 }
+
+test "two trains on one stretch are pointed out, and one can be held at the siding" {
+  tab = open_tab("/")
+  watch(tab, "Home Farm", 11)
+  click_at(tab, 67.0, 5.0)
+  click_at(tab, 100.0, 5.0)
+  expect tab.texts(css(".clash p")) == [
+    "The 11:05 down goods and the 10:46 up express are both between Market Wagging and Barkham Siding at 11:13.",
+  ]
+  expect tab.attribute(css(".clash-zone"), "transform") == "translate(275.5,40)"
+  expect tab.attribute(css(".clash-zone"), "width") == "31.5"
+  tab.click("Hold the up express until 11:26")
+  expect corners(tab, "express") == "181.0,400 212.5,310 244.0,220 275.5,130 321.0,130 352.5,40"
+  expect tab.count(css(".finding")) == 0
+}
+
+test "a wait points to an unseen train, until that train is drawn" {
+  tab = open_tab("/")
+  watch(tab, "Houndsley Siding", 10)
+  click_at(tab, 42.0, 9.0)
+  expect tab.texts(css(".clue p")) == [
+    "If the 10:33 up express is held until 10:55, another train clears the track between Fetcham Siding and Houndsley Siding in that very minute.",
+  ]
+  expect tab.attribute(css(".clue-mark + .clue-mark"), "transform") == "translate(212.5,220)"
+  click_at(tab, 55.0, 9.0)
+  expect tab.count(css(".clue, .clue-mark")) == 0
+}

@@ -1,11 +1,15 @@
 // How the page words times, trains and sightings.
-import ./rules/line { Mile, last_mile, place_at }
+import ./rules/line { Mile, Stretch, last_mile, place_at, stretch_miles }
 import ./rules/sighting { Sighting, Watch }
 import ./rules/train as trains { Train }
 
 pub fn clock(minute: Int) -> Text { "{(minute / 60).zero_pad(2)}:{(minute % 60).zero_pad(2)}" }
 
 pub fn place(mile: Mile) -> Text { place_at(mile).title }
+
+pub fn stretch(number: Stretch) -> Text {
+  "between {place(number * stretch_miles)} and {place((number + 1) * stretch_miles)}"
+}
 
 pub fn hours(watch: Watch) -> Text { "{clock(watch.begins())}–{clock(watch.ends())}" }
 

@@ -1,4 +1,5 @@
 // The time-and-distance chart.
+import ../rules/audit
 import ../state/drawing
 import ../state/playback
 import ../state/session
@@ -7,7 +8,7 @@ import ./gesture
 import ./grid { Grid, Places }
 import ./paper
 import ./sightings { ChosenHour, SightingMark, WatchedHour }
-import ./trains { Flag, TrainLine }
+import ./trains { ClashZone, ClueMarks, Flag, TrainLine }
 
 live season = session.season
 
@@ -41,6 +42,14 @@ pub view Chart() {
 view Workings() {
   for entry in session.notebook { <WatchedHour season={@season} entry={entry}/> }
   <ChosenHour season={@season} watch={watching.choice}/>
+  for i, clash in drawing.clashes key i {
+    <ClashZone
+      season={@season}
+      first={drawing.pencil[clash.first]}
+      second={drawing.pencil[clash.second]}
+      stretch={clash.stretch}
+    />
+  }
   for i, train in drawing.pencil key i {
     <TrainLine
       season={@season}
@@ -63,5 +72,8 @@ view Workings() {
   }
   for i, train in drawing.pencil key i {
     for flag in drawing.flags_on(train) key flag.day { <Flag season={@season} flag={flag}/> }
+    for leg in audit.unexplained_waits(train, drawing.pencil) {
+      <ClueMarks season={@season} train={train} leg={leg}/>
+    }
   }
 }

@@ -9,3 +9,9 @@ polyline { fill: none; stroke: var(--kind); stroke-linecap: round; stroke-linejo
 .flag { stroke: var(--trouble); stroke-width: 2; pointer-events: none; }
 .tie { fill: none; stroke-dasharray: 3 2; }
 .pennant { fill: var(--trouble); stroke-linejoin: round; }
+
+.clash-zone { fill: var(--trouble); fill-opacity: 0.2; stroke: var(--trouble); pointer-events: none; }
+
+.clue-mark { pointer-events: none; }
+.clue-mark circle { fill: none; stroke: var(--dog); stroke-width: 1.6; stroke-dasharray: 2 2.7; }
+.clue-mark text { fill: var(--dog); font: 700 16px var(--font-heading); }

@@ -1,8 +1,8 @@
 // A drawn train, and the marks that show what's wrong with it.
-import ../rules/line { last_mile, stretch_miles }
+import ../rules/line { Stretch, last_mile, stretch_miles }
 import ../rules/season { Season }
 import ../rules/sighting { Contradiction }
-import ../rules/train { Train }
+import ../rules/train { Leg, Train }
 import ../words
 import ./paper
 
@@ -42,4 +42,30 @@ pub view Flag(season: Season, flag: Contradiction) {
     }
     <path class="pennant" d="M 0 0 v -24 l 15 5.5 l -15 5.5"/>
   </g>
+}
+
+// This covers the stretch for the minutes in which both trains are on it.
+pub view ClashZone(season: Season, first: Train, second: Train, stretch: Stretch) {
+  live from = second.enters(stretch)
+  live minutes = min(first.clears(stretch), second.clears(stretch)) - @from
+
+  <rect
+    class="clash-zone"
+    transform="translate({paper.point(season, @from, stretch * stretch_miles)})"
+    width={F64(@minutes) * paper.minute_width(season)}
+    height={F64(stretch_miles) * paper.row_height}
+  />
+}
+
+// The unseen train clears the stretch at one end or the other, so both ends are marked.
+pub view ClueMarks(season: Season, train: Train, leg: Leg) {
+  for gone in [leg * stretch_miles, (leg + 1) * stretch_miles] {
+    <g
+      class="clue-mark"
+      transform="translate({paper.point(season, train.starts[leg], train.direction.along(gone))})"
+    >
+      <circle r="9"/>
+      <text x="-17" y="-8">"?"</text>
+    </g>
+  }
 }

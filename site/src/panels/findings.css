@@ -7,3 +7,4 @@
 }
 h3 { display: flex; align-items: center; gap: 6px; margin: 0; color: var(--tone); font: 700 1rem var(--font-heading); }
 p { margin: 0; }
+.clue { --tone: var(--dog); }

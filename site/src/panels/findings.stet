@@ -1,14 +1,23 @@
 // What's wrong with the chart, in words.
 import icons { Icon }
+import ../rules/audit { Clash }
 import ../rules/sighting { Contradiction }
-import ../rules/train { Train }
+import ../rules/train { Leg, Train }
 import ../state/drawing
+import ../state/playback
+import ../state/session
 import ../words
 
 pub view Findings() {
   <div class="findings">
     for i, train in drawing.pencil key i {
       for flag in drawing.flags_on(train) key flag.day { <FlagCard train={train} flag={flag}/> }
+    }
+    for clash in drawing.clashes key "{clash.first}-{clash.second}" { <ClashCard clash={clash}/> }
+    for i, train in drawing.pencil key i {
+      for leg in audit.unexplained_waits(train, drawing.pencil) {
+        <ClueCard train={train} leg={leg}/>
+      }
     }
   </div>
 }
@@ -25,6 +34,39 @@ view FlagCard(train: Train, flag: Contradiction) {
     <p>
       "At {words.place(flag.watch.mile)}, your {words.train(train)} {words.movement(flag.drawn)}. "
       <b>"On day {flag.day}, {@truth}."</b>
+    </p>
+  </article>
+}
+
+view ClashCard(clash: Clash) {
+  live first = drawing.pencil[clash.first]
+  live second = drawing.pencil[clash.second]
+
+  <article class="finding clash">
+    <h3><Icon name={icons.triangle_alert}/>"Two trains on one track"</h3>
+    <p>
+      "The {words.train(@first)} and the {words.train(@second)} are both {words.stretch(clash.stretch)} at {words.clock(@second.enters(clash.stretch))}."
+    </p>
+    if audit.held(clash, drawing.pencil, playback.notebook, session.season) is some(later) {
+      <button
+        class="small"
+        on.click={
+          drawing.select(clash.second)
+          drawing.redraw(later)
+        }
+      >
+        "Hold the {later.direction.name} {later.kind.name} until {words.clock(later.enters(clash.stretch))}"
+      </button>
+    }
+  </article>
+}
+
+view ClueCard(train: Train, leg: Leg) {
+  <article class="finding clue">
+    <h3><Icon name={icons.search}/>"What is it waiting for?"</h3>
+    <p>
+      "If the {words.train(train)} is held until {words.clock(train.starts[leg])}, another train "
+      "clears the track {words.stretch(train.direction.stretch(leg))} in that very minute."
     </p>
   </article>
 }

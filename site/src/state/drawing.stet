@@ -1,6 +1,7 @@
 // The trains that the player has drawn in pencil.
 import extra/undo as histories { History }
 import widgets/toasts
+import ../rules/audit
 import ../rules/pencil as rules { Grip, shifted, through, turned_round }
 import ../rules/sighting { Contradiction, contradiction }
 import ../rules/train { Train }
@@ -16,6 +17,7 @@ pub live can_undo = @history.can_undo()
 pub live can_redo = @history.can_redo()
 pub live pencil = session.game.pencil
 
+pub live clashes = audit.clashes(@pencil)
 pub live selected_train = if @selected is some(i) { @pencil.get(i) } else { none }
 
 // A train's contradictions. A watch that's still playing isn't held against it until it's over.

@@ -1,0 +1,73 @@
+// What the drawn trains say about each other. None of this looks at the real timetable.
+import ./line { Stretch, stretch_count }
+import ./pencil { LaterLeg, shifted }
+import ./season { Season }
+import ./sighting { Entry, sighting_of }
+import ./train { Train, never_share, share }
+
+// The trains at these positions are on one stretch at once, and `second` didn't enter it first.
+pub data Clash { first: Int, second: Int, stretch: Stretch }
+
+// Gives each pair's earliest clash, since mending that one often mends the rest.
+pub fn clashes(trains: [Train]) -> List<Clash> {
+  claim result.is_empty() == never_share(trains)
+
+  var found = List<Clash>()
+  for i, a in trains {
+    invariant found.is_empty() == never_share(trains[..i])
+
+    for j, b in trains[..i] {
+      invariant found.is_empty()
+        == (never_share(trains[..i]) and every other in trains[..j] {
+          every stretch in 0..stretch_count { not share(a, other, stretch) }
+        })
+
+      stretch = first_shared(a, b) else continue
+      (first, second) = if a.enters(stretch) < b.enters(stretch) { (i, j) } else { (j, i) }
+      found.push(Clash { first, second, stretch })
+    }
+  }
+
+  found
+}
+
+fn first_shared(a: Train, b: Train) -> Stretch? {
+  for leg in 0..stretch_count {
+    stretch = a.direction.stretch(leg)
+    if share(a, b, stretch) { return stretch }
+  }
+
+  none
+}
+
+pub fn count_fits(train: Train, notebook: [Entry]) -> Int {
+  notebook.count(
+    entry => sighting_of(train, entry.watch) is some(seen) and entry.sightings.has(seen)
+  )
+}
+
+// The second train of a clash, held at the siding before it until the first is out of the way. It's
+// none if there's no such siding, or if that would take the train off one of its sightings.
+pub fn held(clash: Clash, trains: [Train], notebook: [Entry], season: Season) -> Train? {
+  (first, second) = (trains[clash.first], trains[clash.second])
+  leg = try LaterLeg.of(second.direction.stretch(clash.stretch))
+  wait = first.clears(clash.stretch) - second.enters(clash.stretch)
+  later = shifted(second, :departure(leg), wait, season)
+  if share(first, later, clash.stretch) { return none }
+  if count_fits(later, notebook) < count_fits(second, notebook) { return none }
+  later
+}
+
+// A held train leaves in the minute that another clears the stretch ahead. These are the legs
+// before which this train waits, though no drawn train does that. Each points to one that's still
+// unseen.
+pub fn unexplained_waits(train: Train, trains: [Train]) -> List<LaterLeg> {
+  var legs = List<LaterLeg>()
+  for leg in 1..stretch_count {
+    ahead = train.direction.stretch(leg)
+    is_explained = trains.any(other => other.clears(ahead) == train.enters(ahead))
+    if train.wait_at(train.start_of(leg)) > 0 and not is_explained { legs.push(leg) }
+  }
+
+  legs
+}

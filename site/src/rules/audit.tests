@@ -1,0 +1,30 @@
+import ./puzzle { Number, Puzzle }
+import ./sighting { Watch, observe }
+import ./train { nonstop }
+
+// The goods is on stretch 1 from 621 to 642, and the express from 628 to 637.
+const meeting = [nonstop(:express, :up, 610), nonstop(:goods, :down, 600)]
+const clash = Clash { first: 1, second: 0, stretch: 1 }
+
+test "the train that comes second to a stretch is the one that's held" {
+  expect clashes(meeting) == [clash]
+  expect held(clash, meeting, [], :spring) == Train { ..meeting[0], starts: [610, 619, 642, 651] }
+}
+
+test "no hold is offered that would take a train off its sighting" {
+  watch = Watch { mile: 1, hour: 10 }
+  entry = Entry { day: 1, watch, sightings: observe(meeting, watch) }
+  expect held(clash, meeting, [entry], :spring) is none
+}
+
+test "no hold is offered at a terminus, or past the end of the day" {
+  twins = [meeting[0], meeting[0]]
+  expect held(clashes(twins)[0], twins, [], :spring) is none
+  late = [nonstop(:goods, :down, 755), nonstop(:express, :down, 800)]
+  expect held(clashes(late)[0], late, [], :spring) is none
+}
+
+test "a real timetable has a reason for every wait" (season: Season, number: Number) {
+  timetable = Puzzle(season, number).timetable
+  expect timetable.all(train => unexplained_waits(train, timetable).is_empty())
+}
