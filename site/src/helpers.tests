@@ -32,3 +32,10 @@ pub fn click_at(tab: BrowserTab, minutes: F64, mile: F64) {
 pub fn corners(tab: BrowserTab, kind: Str) -> Text? {
   tab.attribute(css(".train.{kind} .line"), "points")
 }
+
+pub fn drag(tab: BrowserTab, from: (F64, F64), to: (F64, F64)) {
+  point_at(tab, from.0, from.1)
+  tab.pointer_down()
+  point_at(tab, to.0, to.1)
+  tab.pointer_up()
+}

@@ -8,7 +8,7 @@ import ./gesture
 import ./grid { Grid, Places }
 import ./paper
 import ./sightings { ChosenHour, SightingMark, WatchedHour }
-import ./trains { ClashZone, ClueMarks, Flag, TrainLine }
+import ./trains { ClashZone, ClueMarks, Flag, Handles, TrainLine }
 
 live season = session.season
 
@@ -22,6 +22,8 @@ pub view Chart() {
         role="img"
         aria-label="The time-and-distance chart"
         on.pointerdown={gesture.begin(event)}
+        on.pointermove={gesture.follow(event)}
+        on.touchmove={if gesture.is_holding_a_train { event.prevent_default() }}
         on.pointerup={gesture.finish(event)}
         on.pointercancel={gesture.cancel()}
       >
@@ -55,8 +57,14 @@ view Workings() {
       season={@season}
       train={train}
       is_selected={drawing.selected == i}
-      on.pointerdown={gesture.aim_at(:train(i))}
+      on.pointerdown={gesture.aim_at(:train(i, :whole))}
     />
+  }
+  if gesture.ruled is some(train) {
+    <TrainLine season={@season} train={train} is_selected={true}/>
+  }
+  if drawing.selected is some(i) and drawing.selected_train is some(train) {
+    <Handles season={@season} train={train} on.grab={gesture.aim_at(:train(i, value))}/>
   }
   for entry in playback.notebook {
     for i, sighting in entry.sightings key i {

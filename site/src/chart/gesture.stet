@@ -1,38 +1,103 @@
-// What a press on the chart does.
+// What a press on the chart does. Nothing is saved until the pointer is let go.
+import ../rules/pencil { Grip, passing }
+import ../rules/snap { Magnets }
+import ../rules/train { Kind, Train }
 import ../state/drawing
+import ../state/playback
 import ../state/session
 import ../state/watching
 import ./paper { Spot }
 
-pub type Target = blank | sighting(day: Int, position: Int) | train(position: Int)
+pub type Target = blank | sighting(day: Int, position: Int) | train(position: Int, grip: Grip)
 
-data Press { pointer: Int, target: Target, from: Spot }
+// `to` is none until the pointer has gone far enough to count as a drag.
+data Press { pointer: Int, target: Target, from: Spot, to: Spot? = none }
+
+// A click may wander this far, in the chart's units.
+const wobble = 4.0
 
 // A mark on the chart hears a press first, and names itself here. The press then bubbles up to the
 // chart, which can tell where it is.
 var aimed_at = Target.blank
 var press: Press? = none
 
+// A finger scrolls the chart unless it's on a train. Styles can't say that, since browsers ignore
+// `touch-action` on the parts of an SVG.
+pub live is_holding_a_train = @press?.target is some(:train(_, _))
+
+// The train that's being dragged, as it would be if it were let go now.
+pub live dragged: Train? = match @press {
+  some(Press { target: :train(position, grip), from, to: some(to), .. }) =>
+    slide(position, grip, to.minute - from.minute)
+  else => none
+}
+
+// The new train that's being ruled across blank paper, or from a sighting.
+pub live ruled: Train? = match @press {
+  some(Press { target: :blank | :sighting(_, _), from, to: some(to), .. }) => rule(from, to)
+  else => none
+}
+
+fn whole(minutes: F64) -> Int { minutes.round().to_int_clamped(-1440, 1440) }
+
+fn magnets(others: List<Train>) -> Magnets {
+  Magnets { notebook: playback.notebook, others, season: session.season }
+}
+
+fn slide(position: Int, grip: Grip, minutes: F64) -> Train {
+  var others = copy session.game.pencil
+  held = others.remove(position)
+  magnets(others).drag(held, grip, whole(minutes))
+}
+
+// The stroke's slope picks the kind of train and its direction, once it's a mile long.
+fn rule(from: Spot, to: Spot) -> Train? {
+  (minutes, miles) = (to.minute - from.minute, to.mile - from.mile)
+  if miles.abs() < 1.0 { return none }
+  kind = try Kind.all.min_by(choice => (F64(choice.pace) - (minutes / miles).abs()).abs())
+  is_down = (miles > 0.0) == (minutes >= 0.0)
+  rough = passing(
+    kind,
+    if is_down { :down } else { :up },
+    from.nearest_mile(),
+    whole(from.minute),
+    session.season,
+  )
+  magnets(session.game.pencil).drag(rough, :whole, 0)
+}
+
 pub fn aim_at(target: Target) { @aimed_at = target }
 
 pub fn begin(event: PointerEvent) {
   target = replace(edit @aimed_at, :blank)
   if event.button != 0 { return }
+  if target is :train(position, _) { drawing.select(position) }
   @press = Press { pointer: event.id, target, from: paper.spot_under(event, session.season) }
-  if target is :train(position) { drawing.select(position) }
+}
+
+pub fn follow(event: PointerEvent) {
+  held = @press else return
+  if held.pointer != event.id { return }
+  to = paper.spot_under(event, session.season)
+  if held.to is not none or held.from.distance_to(to, session.season) > wobble {
+    @press = Press { ..held, to }
+  }
 }
 
 pub fn finish(event: PointerEvent) {
   ended = @press else return
   if ended.pointer != event.id { return }
+  (moved, new_train) = (@dragged, @ruled)
   cancel()
+  if moved is some(train) { return drawing.redraw(train) }
+  if new_train is some(train) { return drawing.add(train) }
   match ended.target {
     :blank => {
       drawing.select(none)
       watching.pick(ended.from.watch(session.season))
     }
     :sighting(day, position) => drawing.add_through(day, position)
-    :train(_) => {}
+    :train(_, _) => {}
   }
 }
 

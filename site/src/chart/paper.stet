@@ -44,3 +44,7 @@ pub fn Spot.watch(self, season: Season) -> Watch {
   hour = (@minute / 60.0).floor().to_int_clamped(season.first_hour, season.end_hour - 1)
   Watch { mile: @nearest_mile(), hour }
 }
+
+pub fn Spot.distance_to(self, other: Spot, season: Season) -> F64 {
+  ((other.minute - @minute) * minute_width(season)).hypot((other.mile - @mile) * row_height)
+}

@@ -15,3 +15,7 @@ polyline { fill: none; stroke: var(--kind); stroke-linecap: round; stroke-linejo
 .clue-mark { pointer-events: none; }
 .clue-mark circle { fill: none; stroke: var(--dog); stroke-width: 1.6; stroke-dasharray: 2 2.7; }
 .clue-mark text { fill: var(--dog); font: 700 16px var(--font-heading); }
+
+.handle { cursor: ew-resize; }
+.handle path { fill: var(--paper); stroke: var(--kind); stroke-width: 2; stroke-linejoin: round; }
+.handle:hover path { fill: var(--kind); }

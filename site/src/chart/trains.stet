@@ -1,5 +1,6 @@
 // A drawn train, and the marks that show what's wrong with it.
-import ../rules/line { Stretch, last_mile, stretch_miles }
+import ../rules/line { Stretch, last_mile, stretch_count, stretch_miles }
+import ../rules/pencil { Grip }
 import ../rules/season { Season }
 import ../rules/sighting { Contradiction }
 import ../rules/train { Leg, Train }
@@ -68,4 +69,28 @@ pub view ClueMarks(season: Season, train: Train, leg: Leg) {
       <text x="-17" y="-8">"?"</text>
     </g>
   }
+}
+
+// The selected train has two handles at each siding. Pulling them apart makes it wait there.
+pub view Handles(season: Season, train: Train, on.grab: Grip) {
+  for leg in 1..stretch_count {
+    mile = train.start_of(leg)
+    <g class={train.kind.name}>
+      <Handle
+        transform="translate({paper.point(season, train.reaches(mile), mile)}) scale(-1 1)"
+        on.pointerdown={on.grab(:arrival(leg))}
+      />
+      <Handle
+        transform="translate({paper.point(season, train.leaves(mile), mile)})"
+        on.pointerdown={on.grab(:departure(leg))}
+      />
+    </g>
+  }
+}
+
+view Handle(...g) {
+  <g class="handle" ...>
+    <rect y="-15" width="28" height="30" fill="transparent"/>
+    <path d="M 9 -7 l 11 7 l -11 7 z"/>
+  </g>
 }

@@ -32,9 +32,9 @@ pub view Notebook() {
     column("place", "Place"),
     column("hour", "Hour"),
     column("train", "Train"),
-    column("seen", "What it did", sortable: false),
+    column("seen", "What it did", sortable: false, width: 240),
     column("drawn", "On the chart", has_data: false),
-    column("day", "Day"),
+    column("day", "Day", width: 80),
   ]
   live table = data_table.table(
     playback.notebook.flat_map(entry => notes_of(entry)),

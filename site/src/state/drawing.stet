@@ -1,6 +1,7 @@
 // The trains that the player has drawn in pencil.
 import extra/undo as histories { History }
 import widgets/toasts
+import ../chart/gesture
 import ../rules/audit
 import ../rules/pencil as rules { Grip, shifted, through, turned_round }
 import ../rules/sighting { Contradiction, contradiction }
@@ -15,7 +16,13 @@ var history = History<List<Train>>.new()
 
 pub live can_undo = @history.can_undo()
 pub live can_redo = @history.can_redo()
-pub live pencil = session.game.pencil
+
+// The trains as they're shown, which differs from what's saved while one is being dragged.
+pub live pencil = if gesture.dragged is some(train) {
+  with_selected(train)
+} else {
+  session.game.pencil
+}
 
 pub live clashes = audit.clashes(@pencil)
 pub live selected_train = if @selected is some(i) { @pencil.get(i) } else { none }
@@ -27,7 +34,11 @@ pub fn flags_on(train: Train) -> List<Contradiction> {
     .filter_map(entry => contradiction(train, entry))
 }
 
-pub fn select(position: Int?) { @selected = position }
+// This ends any drag, as every change to the trains does, so a drag never outlives its train.
+pub fn select(position: Int?) {
+  gesture.cancel()
+  @selected = position
+}
 
 pub fn add(train: Train) {
   if @pencil.size >= session.season.trains {
@@ -54,22 +65,24 @@ pub fn shift(grip: Grip, minutes: Int) {
 pub fn turn_round() { redraw(turned_round(@selected_train else return)) }
 
 // Puts this train in the selected one's place.
-pub fn redraw(train: Train) {
-  position = @selected else return
-  var trains = copy @pencil
-  trains[position] = train
-  save(trains)
+pub fn redraw(train: Train) { save(with_selected(train)) }
+
+fn with_selected(train: Train) -> List<Train> {
+  var trains = session.game.pencil
+  if @selected is some(position) { trains[position] = train }
+  trains
 }
 
 pub fn rub_out() {
   position = @selected else return
   var trains = copy @pencil
   _ = trains.remove(position)
-  @selected = none
+  select(none)
   save(trains)
 }
 
 fn save(trains: List<Train>) {
+  gesture.cancel()
   if trains == session.game.pencil { return }
   @history.record(session.game.pencil)
   session.set_pencil(trains)
@@ -87,7 +100,7 @@ pub fn redo() {
 
 // When a train comes or goes, the selected position may no longer be the same train's.
 fn restore(trains: List<Train>) {
-  if trains.size != @pencil.size { select(none) }
+  select(if trains.size == @pencil.size { @selected } else { none })
   session.set_pencil(trains)
 }
 
