@@ -42,6 +42,11 @@ main { display: grid; grid-template-columns: minmax(0, 1fr); gap: 12px; max-widt
 .bar select { width: auto; }
 .bar .day { font: 700 1.3rem var(--font-heading); }
 
+.announcement { text-align: center; }
+.announcement > button { align-self: center; justify-self: center; }
+dialog { background: var(--paper); }
+dialog h2 { color: var(--primary-text); font: 700 1.6rem var(--font-heading); }
+
 @media (max-width: 1000px) {
   .desk { grid-template: none / minmax(0, 1fr); }
   .desk aside { grid-row: auto; }

@@ -8,18 +8,26 @@ import ./panels/editor { Editor }
 import ./panels/findings { Findings }
 import ./panels/records { Records }
 import ./panels/roster { Roster }
+import ./panels/verdict { Verdict }
 import ./panels/watch_bar { WatchBar }
 import ./scene/scene { Scene }
 import ./state/drawing
+import ./state/session
 
 const config = site.Config { base: "./" }
 
 view Page() {
   var listener = shortcuts.Listener()
+  var shows_verdict = false
+
+  fn ask_stationmaster() {
+    session.ask_stationmaster()
+    @shows_verdict = true
+  }
 
   <main on.keydown={if @listener.press(event, commands.available) is some(id) { commands.run(id) }}>
     <header class="masthead"><h1>"The Dog's Railway Timetable"</h1></header>
-    <section class="lineside"><Scene/><WatchBar/></section>
+    <section class="lineside"><Scene/><WatchBar on.ask={ask_stationmaster()}/></section>
     <div class="desk">
       <Chart/>
       <aside tabindex="-1">
@@ -29,6 +37,7 @@ view Page() {
       </aside>
       <Records/>
     </div>
+    if @shows_verdict { <Verdict on.close={@shows_verdict = false}/> }
     <toasts.ToastList/>
     <tooltips.Tooltips/>
   </main>

@@ -39,3 +39,16 @@ pub fn drag(tab: BrowserTab, from: (F64, F64), to: (F64, F64)) {
   point_at(tab, to.0, to.1)
   tab.pointer_up()
 }
+
+// This ends with the stationmaster's verdict open.
+pub fn chart_every_train(tab: BrowserTab) {
+  watch(tab, "Houndsley Siding", 10)
+  watch(tab, "Home Farm", 11)
+  watch(tab, "Market Wagging", 12)
+  for (minutes, mile) in [(42.0, 9.0), (55.0, 9.0), (100.0, 5.0), (141.0, 0.0)] {
+    click_at(tab, minutes, mile)
+  }
+
+  tab.click("Hold the up express until 11:26")
+  tab.click("Show the stationmaster")
+}

@@ -47,10 +47,13 @@ view Workings() {
   for i, clash in drawing.clashes key i {
     <ClashZone
       season={@season}
-      first={drawing.pencil[clash.first]}
-      second={drawing.pencil[clash.second]}
+      first={drawing.all[clash.first]}
+      second={drawing.all[clash.second]}
       stretch={clash.stretch}
     />
+  }
+  for i, train in session.game.inked key i {
+    <TrainLine season={@season} train={train} is_inked={true}/>
   }
   for i, train in drawing.pencil key i {
     <TrainLine
@@ -73,14 +76,14 @@ view Workings() {
         watch={entry.watch}
         sighting={sighting}
         watched_until={playback.watched_until(entry)}
-        is_explained={entry.is_explained(sighting, drawing.pencil)}
+        is_explained={entry.is_explained(sighting, drawing.all)}
         on.pointerdown={gesture.aim_at(:sighting(entry.day, i))}
       />
     }
   }
   for i, train in drawing.pencil key i {
     for flag in drawing.flags_on(train) key flag.day { <Flag season={@season} flag={flag}/> }
-    for leg in audit.unexplained_waits(train, drawing.pencil) {
+    for leg in audit.unexplained_waits(train, drawing.all) {
       <ClueMarks season={@season} train={train} leg={leg}/>
     }
   }

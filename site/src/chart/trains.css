@@ -5,6 +5,8 @@ polyline { fill: none; stroke: var(--kind); stroke-linecap: round; stroke-linejo
 .halo { stroke-width: 15; opacity: 0; }
 .train:hover .halo { opacity: 0.1; }
 .train.selected .halo { opacity: 0.2; }
+.inked { pointer-events: none; }
+.inked .line { stroke-width: 2.8; stroke-dasharray: none; }
 
 .flag { stroke: var(--trouble); stroke-width: 2; pointer-events: none; }
 .tie { fill: none; stroke-dasharray: 3 2; }

@@ -18,8 +18,14 @@ fn points(season: Season, train: Train) -> Text {
   corners.join(" ")
 }
 
-pub view TrainLine(season: Season, train: Train, is_selected: Bool = false, ...g) {
-  <g class="train {train.kind.name}" class.selected={is_selected} ...>
+pub view TrainLine(
+  season: Season,
+  train: Train,
+  is_selected: Bool = false,
+  is_inked: Bool = false,
+  ...g,
+) {
+  <g class="train {train.kind.name}" class.selected={is_selected} class.inked={is_inked} ...>
     <polyline class="halo" points={points(season, train)}/>
     <polyline class="line" points={points(season, train)}/>
     <text

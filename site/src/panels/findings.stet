@@ -15,9 +15,12 @@ pub view Findings() {
     }
     for clash in drawing.clashes key "{clash.first}-{clash.second}" { <ClashCard clash={clash}/> }
     for i, train in drawing.pencil key i {
-      for leg in audit.unexplained_waits(train, drawing.pencil) {
+      for leg in audit.unexplained_waits(train, drawing.all) {
         <ClueCard train={train} leg={leg}/>
       }
+    }
+    for i, train in drawing.pencil if session.game.refused.has(train) key i {
+      <RefusalCard train={train}/>
     }
   </div>
 }
@@ -39,15 +42,16 @@ view FlagCard(train: Train, flag: Contradiction) {
 }
 
 view ClashCard(clash: Clash) {
-  live first = drawing.pencil[clash.first]
-  live second = drawing.pencil[clash.second]
+  live first = drawing.all[clash.first]
+  live second = drawing.all[clash.second]
 
   <article class="finding clash">
     <h3><Icon name={icons.triangle_alert}/>"Two trains on one track"</h3>
     <p>
       "The {words.train(@first)} and the {words.train(@second)} are both {words.stretch(clash.stretch)} at {words.clock(@second.enters(clash.stretch))}."
     </p>
-    if audit.held(clash, drawing.pencil, playback.notebook, session.season) is some(later) {
+    if clash.second < drawing.pencil.size
+        and audit.held(clash, drawing.all, playback.notebook, session.season) is some(later) {
       <button
         class="small"
         on.click={
@@ -68,5 +72,12 @@ view ClueCard(train: Train, leg: Leg) {
       "If the {words.train(train)} is held until {words.clock(train.starts[leg])}, another train "
       "clears the track {words.stretch(train.direction.stretch(leg))} in that very minute."
     </p>
+  </article>
+}
+
+view RefusalCard(train: Train) {
+  <article class="finding refusal">
+    <h3><Icon name={icons.circle_x}/>"Not quite right"</h3>
+    <p>"The stationmaster has no {words.train(train)} that runs just like yours."</p>
   </article>
 }

@@ -60,7 +60,7 @@ pub view Notebook() {
 view DrawButton(note: Note) {
   if playback.notebook.first_where(page => page.day == note.day) is some(entry) {
     sighting = entry.sightings.get(note.position) else return
-    if entry.is_explained(sighting, drawing.pencil) {
+    if entry.is_explained(sighting, drawing.all) {
       <span class="muted">"Drawn"</span>
     } else {
       <button class="link" on.click={drawing.add_through(note.day, note.position)}>

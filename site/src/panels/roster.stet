@@ -37,7 +37,7 @@ pub view Roster() {
     </header>
     <div class="roster">
       for kind in Kind.all {
-        drawn = drawing.pencil.count(train => train.kind == kind)
+        drawn = drawing.all.count(train => train.kind == kind)
         real = session.puzzle.timetable.count(train => train.kind == kind)
         <button
           class="plain {kind.name}"

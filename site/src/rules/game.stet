@@ -5,7 +5,8 @@ import ./season { Season }
 import ./sighting { Entry, Watch, observe }
 import ./train { Train }
 
-pub type Day = watched(Watch)
+// A day is spent beside the line, or in showing the stationmaster an unfinished chart.
+pub type Day = watched(Watch) | asked
 pub Day is Json
 
 // The first game is one in which the suggested watch shows two trains that have to pass each other.
@@ -14,6 +15,8 @@ pub data Game {
   number: Number = 6,
   days: List<Day> = [],
   pencil: List<Train> = [],
+  inked: List<Train> = [],
+  refused: List<Train> = [],
 } where pencil.all(train => season.has_room_for(train))
 
 pub Game is Json
@@ -26,6 +29,29 @@ pub fn Game.watch(edit self, watch: Watch) {
   claim @days.size == old @days.size + (if old @has_watched(watch) { 0 } else { 1 })
 
   if not @has_watched(watch) { @days.push(:watched(watch)) }
+}
+
+pub fn Game.is_charted(self) -> Bool { @inked.size == @season.trains }
+
+pub fn Game.has_something_new(self) -> Bool { @pencil.any(train => not @refused.has(train)) }
+
+// He inks the trains that are exactly right, and refuses the rest.
+pub fn Game.ask_stationmaster(edit self, timetable: [Train]) {
+  require timetable.size == @season.trains
+  claim every train in @inked { timetable.has(train) }
+  claim every train in @pencil { not timetable.has(train) }
+  claim @is_charted()
+    == every train in timetable { (old @inked).has(train) or (old @pencil).has(train) }
+  claim @days.size == old @days.size + (if @is_charted() { 0 } else { 1 })
+
+  @inked = timetable.filter(train => @inked.has(train) or @pencil.has(train))
+  @pencil.retain(train => not timetable.has(train))
+  @refused += @pencil.filter(train => not @refused.has(train))
+  if not @is_charted() { @days.push(:asked) }
+}
+
+pub fn Game.bones(self) -> Int {
+  if @days.size <= @season.par { 3 } else if @days.size <= 2 * @season.par { 2 } else { 1 }
 }
 
 pub fn notebook(days: [Day], timetable: [Train]) -> List<Entry> {

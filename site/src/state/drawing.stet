@@ -1,4 +1,4 @@
-// The trains that the player has drawn in pencil.
+// The trains that the player has drawn. Only those that are still in pencil can be changed.
 import extra/undo as histories { History }
 import widgets/toasts
 import ../chart/gesture
@@ -24,7 +24,9 @@ pub live pencil = if gesture.dragged is some(train) {
   session.game.pencil
 }
 
-pub live clashes = audit.clashes(@pencil)
+// The pencilled trains come first, so each has the same position here as in `pencil`.
+pub live all = @pencil + session.game.inked
+pub live clashes = audit.clashes(@all)
 pub live selected_train = if @selected is some(i) { @pencil.get(i) } else { none }
 
 // A train's contradictions. A watch that's still playing isn't held against it until it's over.
@@ -41,7 +43,7 @@ pub fn select(position: Int?) {
 }
 
 pub fn add(train: Train) {
-  if @pencil.size >= session.season.trains {
+  if @all.size >= session.season.trains {
     toasts.show(
       "Only {session.season.trains} trains run each day. Move one that you've drawn, or rub it out."
     )

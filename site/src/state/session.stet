@@ -17,3 +17,9 @@ pub live notebook = rules.notebook(@game.days, @puzzle.timetable)
 pub fn record_watch(watch: Watch) { @saved.change(it => it.watch(watch)) }
 
 pub fn set_pencil(trains: List<Train>) { @saved.change(it => it.pencil = copy trains) }
+
+pub fn ask_stationmaster() {
+  timetable = @puzzle.timetable
+  drawing.forget()
+  @saved.change(it => it.ask_stationmaster(timetable))
+}

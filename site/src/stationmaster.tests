@@ -1,0 +1,33 @@
+import test_tabs { css, open_tab }
+import ./helpers { chart_every_train, click_at, drag, watch }
+
+with test_tabs
+
+test "the first puzzle can be charted in three days" {
+  tab = open_tab("/")
+  expect tab.is_disabled("Show the stationmaster")
+  chart_every_train(tab)
+  expect tab.texts(css("dialog .score")) == ["You charted 4 trains in 3 days. Par is 5."]
+  expect tab.count(css(".earned")) == 3 and tab.count(css(".train.inked")) == 4
+}
+
+test "a chart that's partly right costs a day, and its right trains can't be moved again" {
+  tab = open_tab("/")
+  watch(tab, "Home Farm", 11)
+  click_at(tab, 67.0, 5.0)
+  click_at(tab, 100.0, 5.0)
+  tab.click("Show the stationmaster")
+  expect tab.texts(css("dialog h2")) == ["“1 of my 4 trains, so far.”"]
+  tab.click("Back to the line")
+  expect tab.is_visible("Day 3") and tab.is_disabled("Undo")
+  expect tab.texts(css(".train.inked text")) == ["11:05"]
+  expect tab.texts(css(".roster b")) == ["1 of 2", "0 of 1", "1 of 1"]
+  expect tab.has_text(css(".refusal"), "10:46 up express")
+  drag(tab, (135.0, 10.0), (150.0, 10.0))
+  expect tab.texts(css(".train text")) == ["11:05", "10:46"]
+
+  // He won't look at the same chart twice, and a clash with an inked train can still be mended.
+  expect tab.is_disabled("Show the stationmaster")
+  tab.click("Hold the up express until 11:26")
+  expect not tab.is_disabled("Show the stationmaster") and tab.count(css(".refusal")) == 0
+}
