@@ -6,6 +6,8 @@ import ./chart/chart { Chart }
 import ./commands
 import ./panels/editor { Editor }
 import ./panels/findings { Findings }
+import ./panels/plan_bar { PlanBar }
+import ./panels/race_card { RaceCard }
 import ./panels/records { Records }
 import ./panels/roster { Roster }
 import ./panels/verdict { Verdict }
@@ -27,13 +29,20 @@ view Page() {
 
   <main on.keydown={if @listener.press(event, commands.available) is some(id) { commands.run(id) }}>
     <header class="masthead"><h1>"The Dog's Railway Timetable"</h1></header>
-    <section class="lineside"><Scene/><WatchBar on.ask={ask_stationmaster()}/></section>
+    <section class="lineside">
+      <Scene/>
+      if session.game.is_charted() { <PlanBar/> } else { <WatchBar on.ask={ask_stationmaster()}/> }
+    </section>
     <div class="desk">
       <Chart/>
       <aside tabindex="-1">
-        <Roster/>
-        if drawing.selected_train is some(train) { <Editor train={train}/> }
-        <Findings/>
+        if session.game.is_charted() {
+          <RaceCard/>
+        } else {
+          <Roster/>
+          if drawing.selected_train is some(train) { <Editor train={train}/> }
+          <Findings/>
+        }
       </aside>
       <Records/>
     </div>

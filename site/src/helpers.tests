@@ -8,7 +8,11 @@
 //
 // On the chart, 10:00 is at x = 20 and a minute is 3.5 wide. The town is at y = 40, and a mile
 // is 30.
-import test_tabs { BrowserTab, css }
+import json
+import test_tabs { BrowserTab, css, open_tab }
+import ./rules/game { Game }
+import ./rules/puzzle { Number, Puzzle }
+import ./rules/season { Season }
 
 pub fn watch(tab: BrowserTab, place: Str, hour: Int) {
   tab.type("Wait at", place)
@@ -51,4 +55,17 @@ pub fn chart_every_train(tab: BrowserTab) {
 
   tab.click("Hold the up express until 11:26")
   tab.click("Show the stationmaster")
+}
+
+// Opens a saved game in which every train has been found.
+pub fn open_charted(season: Season, number: Number) -> BrowserTab {
+  tab = open_tab("/")
+  tab.store(:local, "game", json.encode(Game {
+    season,
+    number,
+    inked: Puzzle(season, number).timetable,
+  }))
+
+  tab.reload()
+  tab
 }

@@ -1,5 +1,6 @@
 // How the page words times, trains and sightings.
 import ./rules/line { Mile, Stretch, last_mile, place_at, stretch_miles }
+import ./rules/outing { Race }
 import ./rules/sighting { Sighting, Watch }
 import ./rules/train as trains { Train }
 
@@ -18,6 +19,8 @@ pub fn train(drawn: Train) -> Text {
 }
 
 pub fn train_in(sighting: Sighting) -> Text { "{sighting.direction.name} {sighting.kind.name}" }
+
+pub fn race(run: Race) -> Text { "{clock(run.starts)} {place(run.from)}" }
 
 // What the train did, as in "waited from 10:42 to 10:55".
 pub fn movement(sighting: Sighting) -> Text {

@@ -3,5 +3,6 @@
 /* The columns are in the ratio of the two pictures' widths, so that their rows line up. */
 .layout { display: grid; grid-template-columns: 150fr 880fr; min-width: 760px; padding: 8px 8px 4px 0; user-select: none; }
 
-svg { width: 100%; cursor: crosshair; }
+svg { width: 100%; }
+.drawable { cursor: crosshair; }
 .now { stroke: var(--dog); stroke-width: 1.5; pointer-events: none; }

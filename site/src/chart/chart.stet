@@ -7,6 +7,7 @@ import ../state/watching
 import ./gesture
 import ./grid { Grid, Places }
 import ./paper
+import ./route { Route }
 import ./sightings { ChosenHour, SightingMark, WatchedHour }
 import ./trains { ClashZone, ClueMarks, Flag, Handles, TrainLine }
 
@@ -16,28 +17,41 @@ pub view Chart() {
   <div class="sheet">
     <div class="layout">
       <Places/>
-      <svg
-        id="chart"
-        viewBox="0 0 {paper.width} {paper.height}"
-        role="img"
-        aria-label="The time-and-distance chart"
-        on.pointerdown={gesture.begin(event)}
-        on.pointermove={gesture.follow(event)}
-        on.touchmove={if gesture.is_holding_a_train { event.prevent_default() }}
-        on.pointerup={gesture.finish(event)}
-        on.pointercancel={gesture.cancel()}
-      >
-        <Grid season={@season}/>
-        <Workings/>
-        if playback.show is not none {
-          <path
-            class="now"
-            d="M {paper.x(@season, playback.minute)} {paper.top - 14.0} V {paper.bottom + 14.0}"
-          />
-        }
-      </svg>
+      if session.game.is_charted() {
+        <Plot><Route/></Plot>
+      } else {
+        <Plot
+          class="drawable"
+          on.pointerdown={gesture.begin(event)}
+          on.pointermove={gesture.follow(event)}
+          on.touchmove={if gesture.is_holding_a_train { event.prevent_default() }}
+          on.pointerup={gesture.finish(event)}
+          on.pointercancel={gesture.cancel()}
+        >
+          <Workings/>
+        </Plot>
+      }
     </div>
   </div>
+}
+
+view Plot(children: view(), ...svg) {
+  <svg
+    id="chart"
+    viewBox="0 0 {paper.width} {paper.height}"
+    role="img"
+    aria-label="The time-and-distance chart"
+    ...
+  >
+    <Grid season={@season}/>
+    children()
+    if playback.show is not none {
+      <path
+        class="now"
+        d="M {paper.x(@season, playback.minute)} {paper.top - 14.0} V {paper.bottom + 14.0}"
+      />
+    }
+  </svg>
 }
 
 // The watches, the drawn trains and the marks on them, from the bottom layer to the top.

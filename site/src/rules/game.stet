@@ -1,5 +1,6 @@
 // All that the player has done in one puzzle. This is what's saved.
 import json { Json }
+import ./outing { Plan }
 import ./puzzle { Number }
 import ./season { Season }
 import ./sighting { Entry, Watch, observe }
@@ -17,6 +18,7 @@ pub data Game {
   pencil: List<Train> = [],
   inked: List<Train> = [],
   refused: List<Train> = [],
+  plan: Plan = Map(),
 } where pencil.all(train => season.has_room_for(train))
 
 pub Game is Json

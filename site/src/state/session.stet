@@ -1,6 +1,7 @@
 // The saved game, and what follows from it.
 import storage
 import ../rules/game as rules { Game }
+import ../rules/outing { Course }
 import ../rules/puzzle as puzzles { Puzzle }
 import ../rules/sighting { Watch }
 import ../rules/train { Train }
@@ -22,4 +23,12 @@ pub fn ask_stationmaster() {
   timetable = @puzzle.timetable
   drawing.forget()
   @saved.change(it => it.ask_stationmaster(timetable))
+}
+
+pub fn set_race(train: Int, course: Course?) {
+  @saved.change(it => if course is some(chosen) {
+    it.plan[train] = chosen
+  } else {
+    _ = it.plan.swap_remove(train)
+  })
 }

@@ -1,0 +1,68 @@
+// The chart on which the dog's day is planned.
+import ../rules/line { last_mile }
+import ../rules/outing { Race, Trot }
+import ../state/planning
+import ../state/session
+import ../words
+import ./paper
+import ./trains { TrainLine }
+
+live season = session.season
+
+fn path_of(race: Race) -> Text {
+  "M {paper.point(@season, race.starts, race.from)} L {paper.point(@season, race.ends, race.to)}"
+}
+
+pub view Route() {
+  for i, race in planning.races {
+    <rect
+      class="used"
+      class.wrong={outing.is_repeat(planning.races, i)}
+      x={paper.left}
+      y={paper.y(F64(race.course))}
+      width={paper.right - paper.left}
+      height={paper.row_height}
+    />
+  }
+  for i, train in session.puzzle.timetable key i {
+    <TrainLine season={@season} train={train} is_inked={true}/>
+    for course in 0..last_mile {
+      race = outing.race_on(course, train, i)
+      <path
+        class="course"
+        d={path_of(race)}
+        data-tip={words.race(race)}
+        on.click={planning.toggle(i, course)}
+      />
+    }
+  }
+  if not planning.races.is_empty() {
+    for i, trot in planning.trots key i { <TrotLine trot={trot}/> }
+  }
+  for race in planning.races {
+    <path
+      class="trot"
+      d="M {paper.point(@season, race.ends, race.to)} L {paper.point(@season, race.rest().minute, race.to)}"
+    />
+    <path class="race" d={path_of(race)}/>
+  }
+  for minute in [@season.opens(), @season.closes()] {
+    <path
+      class="kennel"
+      transform="translate({paper.point(@season, minute, line.farm_mile)})"
+      d="M -9 8 v -11 h -3 l 12 -10 l 12 10 h -3 v 11 h -5 v -6 a 4 4 0 0 0 -8 0 v 6 z"
+    />
+  }
+}
+
+// She's drawn at her true pace, so a trot that's late overshoots its race by just that much.
+view TrotLine(trot: Trot) {
+  live start = paper.point(@season, trot.from.minute, trot.from.mile)
+  live end = paper.point(@season, trot.arrives(), trot.to)
+
+  <path
+    class="trot"
+    class.wrong={trot.is_late()}
+    d="M {@start} L {@end} L {paper.point(@season, trot.due, trot.to)}"
+  />
+}
