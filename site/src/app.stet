@@ -5,6 +5,7 @@ import widgets/tooltips
 import ./chart/chart { Chart }
 import ./commands
 import ./panels/editor { Editor }
+import ./panels/finale { Finale }
 import ./panels/findings { Findings }
 import ./panels/plan_bar { PlanBar }
 import ./panels/race_card { RaceCard }
@@ -14,6 +15,7 @@ import ./panels/verdict { Verdict }
 import ./panels/watch_bar { WatchBar }
 import ./scene/scene { Scene }
 import ./state/drawing
+import ./state/playback
 import ./state/session
 
 const config = site.Config { base: "./" }
@@ -47,6 +49,7 @@ view Page() {
       <Records/>
     </div>
     if @shows_verdict { <Verdict on.close={@shows_verdict = false}/> }
+    if playback.is_celebrating { <Finale on.close={playback.stop_celebrating()}/> }
     <toasts.ToastList/>
     <tooltips.Tooltips/>
   </main>

@@ -1,4 +1,4 @@
-import test_tabs { css }
+import test_tabs { BrowserTab, becomes_true, css }
 import ./helpers { click_at, open_charted }
 
 with test_tabs
@@ -35,4 +35,39 @@ test "hints turn a bad plan into a perfect one" {
   for _ in 0..4 { tab.click("Let Fly pick one") }
   expect tab.is_visible("4 of 4 races planned") and tab.count(css(".snag")) == 0
   expect tab.is_disabled("Let Fly pick one")
+}
+
+fn open_with_a_perfect_day() -> BrowserTab {
+  tab = open_charted(:spring, 6)
+  tab.type("10:10 down local", "10:40 Fetcham Siding")
+  tab.type("10:33 up express", "11:04 Fetcham Siding")
+  tab.type("11:05 down goods", "11:33 Badger Wood")
+  expect tab.is_disabled("Run the day")
+  tab.type("12:21 down express", "12:45 Cider Orchard")
+  tab
+}
+
+test "a perfect day is played out, with the dog beside each train" {
+  set_time_limit(120s)
+  tab = open_with_a_perfect_day()
+  tab.set_frame_rate(10)
+  tab.click("Run the day")
+  expect becomes_true(10s, () => tab.texts(css(".clock")) == ["10:42"])
+  expect tab.count(css(".dog.racing")) == 1 and tab.is_visible("0 of 4 trains raced")
+  expect becomes_true(10s, () => tab.is_visible("1 of 4 trains raced"))
+  expect becomes_true(60s, () => tab.count(css(".story")) == 1)
+
+  // She trots 1, 1, 1 and 3 miles to her races, and 4 home from the last, which ends at 12:48.
+  expect tab.texts(css(".story"))
+    == ["Fly raced all 4 trains, covered 14 miles, and was home at 13:25."]
+}
+
+test "changing the plan stops the day, and skipping ends it" {
+  tab = open_with_a_perfect_day()
+  tab.click("Run the day")
+  tab.type("12:21 down express", "12:42 Duck Pond")
+  expect tab.count(css(".clock, .story")) == 0
+  tab.click("Run the day")
+  tab.click("Skip to the end")
+  expect tab.count(css(".story")) == 1
 }

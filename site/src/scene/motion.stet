@@ -1,5 +1,6 @@
 // Where things are between the whole minutes that the rules deal in.
-import ../rules/line { last_mile, stretch_miles }
+import ../rules/line { Mile, farm_mile, last_mile, stretch_miles }
+import ../rules/outing { Trot }
 import ../rules/train { Direction, Train }
 
 pub type Gait = sitting | barking | trotting | racing
@@ -40,6 +41,41 @@ pub fn watching_pose(trains: [Train], mile: F64, minute: F64) -> Pose {
   train = train_in_sight(trains, mile, minute)
     else return Pose { mile, facing: :down, gait: :sitting }
   Pose { mile, facing: toward(mile, train_mile(train, minute)), gait: :barking }
+}
+
+// Where she is in a day whose trots are all on time. She barks after each train as she pants.
+pub fn racing_pose(trots: [Trot], minute: F64) -> Pose {
+  var facing = Direction.down
+  for trot in trots {
+    if minute < F64(trot.from.minute) {
+      return Pose { mile: F64(trot.from.mile), facing, gait: :barking }
+    }
+
+    if minute < F64(trot.arrives()) {
+      return between(
+        trot.from.mile,
+        trot.to,
+        progress(minute, trot.from.minute, trot.arrives()),
+        :trotting,
+      )
+    }
+
+    race = trot.race else break
+    if minute < F64(race.starts) { return between(race.from, race.to, 0.0, :sitting) }
+    if minute < F64(race.ends) {
+      return between(race.from, race.to, progress(minute, race.starts, race.ends), :racing)
+    }
+
+    facing = toward(F64(race.from), F64(race.to))
+  }
+
+  Pose { mile: F64(farm_mile), facing, gait: :sitting }
+}
+
+fn progress(minute: F64, from: Int, to: Int) -> F64 { (minute - F64(from)) / F64(to - from) }
+
+fn between(from: Mile, to: Mile, part: F64, gait: Gait) -> Pose {
+  Pose { mile: F64(from) + F64(to - from) * part, facing: toward(F64(from), F64(to)), gait }
 }
 
 pub fn toward(from: F64, to: F64) -> Direction {

@@ -1,4 +1,5 @@
 // The view from beside the line, which keeps the dog in its middle.
+import ../rules/line { farm_mile }
 import ../state/playback
 import ../state/session
 import ../state/watching
@@ -12,7 +13,7 @@ import ./stage { mile_width }
 pub view Scene() {
   var strolled_to = F64(watching.choice.mile)
 
-  live goal = F64(watching.choice.mile)
+  live goal = F64(if session.game.is_charted() { farm_mile } else { watching.choice.mile })
   live stroll = Pose {
     mile: @strolled_to,
     facing: motion.toward(@strolled_to, @goal),

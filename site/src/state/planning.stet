@@ -1,5 +1,6 @@
 // The dog's day as the player has planned it so far.
 import ../rules/outing { Course }
+import ./playback
 import ./session
 
 live timetable = session.puzzle.timetable
@@ -8,7 +9,10 @@ pub live races = outing.races(@timetable, session.game.plan)
 pub live trots = outing.trots(@races, session.season)
 pub live is_perfect = outing.is_perfect(@timetable, session.game.plan, session.season)
 
-pub fn choose(train: Int, course: Course?) { session.set_race(train, course) }
+pub fn choose(train: Int, course: Course?) {
+  playback.stop()
+  session.set_race(train, course)
+}
 
 pub fn toggle(train: Int, course: Course) {
   choose(train, if session.game.plan.get(train) == course { none } else { course })

@@ -1,27 +1,33 @@
-// Plays a watch out in the scene. The watch is saved before it starts, so stopping loses nothing.
+// Plays a watch or the perfect day out in the scene. A watch is saved before it starts, so stopping
+// loses nothing.
 import ../rules/sighting { Entry, Watch, sighting_of }
 import ../rules/train { Train }
 import ../scene/motion { Pose }
+import ./planning
 import ./session
 
-pub type Show = hour(Watch)
+pub type Show = hour(Watch) | perfect_day
 
-// These are the railway's minutes that go by in a second while there's nothing to see.
+// These are the railway's minutes that go by in a second while there's no train to see.
 const idle_rate = 28.0
+const trotting_rate = 9.0
 
 pub var show: Show? = none
 pub var minute = 0.0
+pub var is_celebrating = false
 
 pub live whole_minute = @minute.floor().to_int_clamped(0, 24 * 60)
 
 pub live trains: List<Train> = match @show {
   some(:hour(watch)) =>
     session.puzzle.timetable.filter(train => sighting_of(train, watch) is not none)
+  some(:perfect_day) => session.puzzle.timetable
   none => []
 }
 
 pub live pose: Pose? = match @show {
   some(:hour(watch)) => motion.watching_pose(@trains, F64(watch.mile), @minute)
+  some(:perfect_day) => motion.racing_pose(planning.trots, @minute)
   none => none
 }
 
@@ -37,6 +43,7 @@ pub fn watched_until(entry: Entry) -> Int {
 fn span(of: Show) -> (Int, Int) {
   match of {
     :hour(watch) => (watch.begins(), watch.ends())
+    :perfect_day => (session.season.opens(), session.season.closes())
   }
 }
 
@@ -49,11 +56,19 @@ pub fn is_motion_wanted() -> Bool { not Window.matches_media("(prefers-reduced-m
 
 pub fn stop() { @show = none }
 
+pub fn finish() {
+  @is_celebrating = @show == :perfect_day
+  stop()
+}
+
+pub fn stop_celebrating() { @is_celebrating = false }
+
 // Time slows down while a train goes by.
 fn rate() -> F64 {
   dog = @pose else return idle_rate
+  if dog.gait == :trotting { return trotting_rate }
   passing = motion.train_in_sight(@trains, dog.mile, @minute) else return idle_rate
-  1.5 + F64(passing.kind.pace) * 0.45
+  F64(passing.kind.pace) * 0.45 + (if dog.gait == :racing { 0.2 } else { 1.5 })
 }
 
 task advance {
@@ -69,5 +84,5 @@ task advance {
     last_frame = now
   }
 
-  stop()
+  finish()
 }
