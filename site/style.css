@@ -44,6 +44,7 @@ main { display: grid; grid-template-columns: minmax(0, 1fr); gap: 12px; max-widt
 
 .announcement { text-align: center; }
 .announcement > button { align-self: center; justify-self: center; }
+.announcement .row { justify-content: center; }
 dialog { background: var(--paper); }
 dialog h2 { color: var(--primary-text); font: 700 1.6rem var(--font-heading); }
 

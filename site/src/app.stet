@@ -1,3 +1,4 @@
+// The page's layout. The rules are in rules/, and what the player has done is in state/.
 import site
 import widgets/shortcuts
 import widgets/toasts
@@ -7,6 +8,9 @@ import ./commands
 import ./panels/editor { Editor }
 import ./panels/finale { Finale }
 import ./panels/findings { Findings }
+import ./panels/help { Help }
+import ./panels/masthead { Masthead }
+import ./panels/new_game { NewGame }
 import ./panels/plan_bar { PlanBar }
 import ./panels/race_card { RaceCard }
 import ./panels/records { Records }
@@ -14,43 +18,51 @@ import ./panels/roster { Roster }
 import ./panels/verdict { Verdict }
 import ./panels/watch_bar { WatchBar }
 import ./scene/scene { Scene }
+import ./state/dialogs
 import ./state/drawing
-import ./state/playback
 import ./state/session
 
 const config = site.Config { base: "./" }
 
 view Page() {
   var listener = shortcuts.Listener()
-  var shows_verdict = false
-
-  fn ask_stationmaster() {
-    session.ask_stationmaster()
-    @shows_verdict = true
-  }
 
   <main on.keydown={if @listener.press(event, commands.available) is some(id) { commands.run(id) }}>
-    <header class="masthead"><h1>"The Dog's Railway Timetable"</h1></header>
+    <Masthead/>
     <section class="lineside">
       <Scene/>
-      if session.game.is_charted() { <PlanBar/> } else { <WatchBar on.ask={ask_stationmaster()}/> }
+      if session.game.is_charted() { <PlanBar/> } else { <WatchBar/> }
     </section>
     <div class="desk">
       <Chart/>
-      <aside tabindex="-1">
-        if session.game.is_charted() {
-          <RaceCard/>
-        } else {
-          <Roster/>
-          if drawing.selected_train is some(train) { <Editor train={train}/> }
-          <Findings/>
-        }
-      </aside>
+      <Sidebar/>
       <Records/>
     </div>
-    if @shows_verdict { <Verdict on.close={@shows_verdict = false}/> }
-    if playback.is_celebrating { <Finale on.close={playback.stop_celebrating()}/> }
+    <OpenDialog/>
     <toasts.ToastList/>
     <tooltips.Tooltips/>
   </main>
+}
+
+view Sidebar() {
+  <aside tabindex="-1">
+    if session.game.is_charted() {
+      <RaceCard/>
+    } else {
+      <Roster/>
+      if drawing.selected_train is some(train) { <Editor train={train}/> }
+      <Findings/>
+    }
+  </aside>
+}
+
+view OpenDialog() {
+  shown = dialogs.shown else return
+
+  match shown {
+    :help => <Help on.close={dialogs.close()}/>
+    :new_game => <NewGame on.close={dialogs.close()}/>
+    :verdict => <Verdict on.close={dialogs.close()}/>
+    :finale => <Finale on.close={dialogs.close()}/>
+  }
 }

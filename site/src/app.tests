@@ -1,4 +1,4 @@
-import test_tabs { css, open_tab }
+import test_tabs { BrowserTab, css, open_tab }
 import ./helpers { click_at, watch }
 
 with test_tabs
@@ -37,4 +37,55 @@ test "a click on the chart picks a place and an hour, without spending the day" 
   click_at(tab, 175.0, 7.8)
   expect (tab.value("Wait at"), tab.value("during")) == ("orchard", "12")
   expect tab.is_visible("Day 1")
+}
+
+fn start(tab: BrowserTab, season: Str, number: Str) {
+  tab.click("New timetable")
+  tab.click(css(".season-{season}"))
+  tab.type(css("dialog input"), number)
+  tab.click("Start")
+}
+
+test "a new timetable leaves nothing of the old one, even in the middle of a watch" {
+  tab = open_tab("/")
+  start(tab, "harvest", "42")
+  expect tab.is_visible("Harvest No. 42 · par 11 days") and tab.is_visible("10 trains to find")
+  tab.type("during", "08:00–09:00")
+  tab.click(css(".roster .goods"))
+  tab.click("Watch the line")
+  start(if each(true, false) { tab } else { open_tab("/") }, "spring", "1")
+  expect tab.is_visible("Day 1") and tab.value("during") == "11" and tab.is_disabled("Undo")
+  expect tab.count(css(".train, .watched, .clock, dialog")) == 0
+}
+
+test "a number that's out of range can't be started, and Cancel keeps the game" {
+  tab = open_tab("/")
+  watch(tab, "Home Farm", 11)
+  tab.click("New timetable")
+  for number in ["1000", "0", "", "six"] {
+    tab.type(css("dialog input"), number)
+    expect tab.is_disabled("Start")
+  }
+
+  tab.click("Cancel")
+  expect tab.is_visible("Day 2")
+}
+
+test "a saved game that's damaged gives way to a new one" {
+  tab = open_tab("/")
+  tab.store(
+    :local,
+    "game",
+    `{"number":3,"pencil":[{"kind":"local","direction":"up","starts":[0,15,30,45]}]}`,
+  )
+  tab.reload()
+  expect tab.is_visible("Spring No. 6 · par 5 days")
+}
+
+test "the help gives the trains' speeds" {
+  tab = open_tab("/")
+  tab.click("How to play")
+  expect tab.has_text(css("dialog"), "an express 3 minutes, a local 5 and a goods 7")
+  tab.click("Off we go")
+  expect tab.count(css("dialog")) == 0
 }

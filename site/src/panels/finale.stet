@@ -1,5 +1,6 @@
 // The end of the game.
 import widgets/dialog
+import ../state/dialogs
 import ../state/planning
 import ../state/session
 import ../words
@@ -15,6 +16,9 @@ pub view Finale(on.close) {
       "Fly raced all {session.season.trains} trains, covered {@miles} miles, and was home at {words.clock(@home_at)}."
     </p>
     <Score/>
-    <button on.click={on.close()}>"Admire the chart"</button>
+    <div class="row">
+      <button on.click={on.close()}>"Admire the chart"</button>
+      <button class="primary" on.click={dialogs.open(:new_game)}>"Try another timetable"</button>
+    </div>
   </dialog.AlertDialog>
 }

@@ -7,7 +7,7 @@ import ../state/session
 import ../state/watching
 import ../words
 
-pub view WatchBar(on.ask) {
+pub view WatchBar() {
   live choice = watching.choice
   live is_repeat = session.game.has_watched(@choice)
   live playing = session.notebook.first_where(entry => playback.is_playing(entry))
@@ -46,7 +46,7 @@ pub view WatchBar(on.ask) {
       class="end"
       data-tip="He inks in the trains that are right. It takes a day, unless you have them all."
       disabled={@playing is not none or not session.game.has_something_new()}
-      on.click={on.ask()}
+      on.click={session.ask_stationmaster()}
     >
       <Icon name={icons.stamp}/>"Show the stationmaster"
     </button>

@@ -3,6 +3,7 @@
 import ../rules/sighting { Entry, Watch, sighting_of }
 import ../rules/train { Train }
 import ../scene/motion { Pose }
+import ./dialogs
 import ./planning
 import ./session
 
@@ -14,7 +15,6 @@ const trotting_rate = 9.0
 
 pub var show: Show? = none
 pub var minute = 0.0
-pub var is_celebrating = false
 
 pub live whole_minute = @minute.floor().to_int_clamped(0, 24 * 60)
 
@@ -57,11 +57,9 @@ pub fn is_motion_wanted() -> Bool { not Window.matches_media("(prefers-reduced-m
 pub fn stop() { @show = none }
 
 pub fn finish() {
-  @is_celebrating = @show == :perfect_day
+  if @show == :perfect_day { dialogs.open(:finale) }
   stop()
 }
-
-pub fn stop_celebrating() { @is_celebrating = false }
 
 // Time slows down while a train goes by.
 fn rate() -> F64 {

@@ -13,6 +13,11 @@ pub fn pick(watch: Watch) {
   @picked = watch
 }
 
+pub fn forget() {
+  playback.stop()
+  @picked = none
+}
+
 pub fn start() {
   session.record_watch(@choice)
   if playback.is_motion_wanted() { playback.play(:hour(@choice)) }
