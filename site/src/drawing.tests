@@ -86,3 +86,21 @@ test "a wait points to an unseen train, until that train is drawn" {
   click_at(tab, 55.0, 9.0)
   expect tab.count(css(".clue, .clue-mark")) == 0
 }
+
+test "the advice follows the chart, and a flagged train can be moved to fit" {
+  set_time_limit(120s)
+  tab = open_tab("/")
+  expect tab.has_text(css(".coach"), "Send her to watch")
+  watch(tab, "Home Farm", 11)
+  expect tab.has_text(css(".coach"), "Click a hollow dot")
+  click_at(tab, 67.0, 5.0)
+  click_at(tab, 100.0, 5.0)
+  expect tab.has_text(css(".coach"), "can't share a stretch")
+  tab.click("Hold the up express until 11:26")
+  expect tab.has_text(css(".coach"), "more to find")
+  watch(tab, "Houndsley Siding", 10)
+  expect tab.has_text(css(".coach"), "A red flag")
+  tab.click("Move it to fit")
+  expect corners(tab, "express")
+    == "135.5,400 167.0,310 212.5,310 244.0,220 275.5,130 321.0,130 352.5,40"
+}

@@ -1,4 +1,5 @@
 // The time-and-distance chart.
+import ../panels/coach { Coach }
 import ../rules/audit
 import ../state/drawing
 import ../state/playback
@@ -15,6 +16,7 @@ live season = session.season
 
 pub view Chart() {
   <div class="sheet">
+    <Coach/>
     <div class="layout">
       <Places/>
       if session.game.is_charted() {

@@ -11,7 +11,9 @@ import ../words
 pub view Findings() {
   <div class="findings">
     for i, train in drawing.pencil key i {
-      for flag in drawing.flags_on(train) key flag.day { <FlagCard train={train} flag={flag}/> }
+      for flag in drawing.flags_on(train) key flag.day {
+        <FlagCard position={i} train={train} flag={flag}/>
+      }
     }
     for clash in drawing.clashes key "{clash.first}-{clash.second}" { <ClashCard clash={clash}/> }
     for i, train in drawing.pencil key i {
@@ -25,7 +27,12 @@ pub view Findings() {
   </div>
 }
 
-view FlagCard(train: Train, flag: Contradiction) {
+fn mend(position: Int, train: Train) {
+  drawing.select(position)
+  drawing.redraw(train)
+}
+
+view FlagCard(position: Int, train: Train, flag: Contradiction) {
   live truth = if flag.seen is some(seen) {
     "the {words.train_in(seen)} {words.movement(seen)}"
   } else {
@@ -38,6 +45,9 @@ view FlagCard(train: Train, flag: Contradiction) {
       "At {words.place(flag.watch.mile)}, your {words.train(train)} {words.movement(flag.drawn)}. "
       <b>"On day {flag.day}, {@truth}."</b>
     </p>
+    if audit.refitted(train, flag, playback.notebook, session.season) is some(moved) {
+      <button class="small" on.click={mend(position, moved)}>"Move it to fit"</button>
+    }
   </article>
 }
 
@@ -52,13 +62,7 @@ view ClashCard(clash: Clash) {
     </p>
     if clash.second < drawing.pencil.size
         and audit.held(clash, drawing.all, playback.notebook, session.season) is some(later) {
-      <button
-        class="small"
-        on.click={
-          drawing.select(clash.second)
-          drawing.redraw(later)
-        }
-      >
+      <button class="small" on.click={mend(clash.second, later)}>
         "Hold the {later.direction.name} {later.kind.name} until {words.clock(later.enters(clash.stretch))}"
       </button>
     }

@@ -1,8 +1,8 @@
 // What the drawn trains say about each other. None of this looks at the real timetable.
 import ./line { Stretch, stretch_count }
-import ./pencil { LaterLeg, shifted }
+import ./pencil { LaterLeg, grips, shifted }
 import ./season { Season }
-import ./sighting { Entry, sighting_of }
+import ./sighting { Contradiction, Entry, Sighting, sighting_of }
 import ./train { Train, never_share, share }
 
 // The trains at these positions are on one stretch at once, and `second` didn't enter it first.
@@ -40,10 +40,37 @@ fn first_shared(a: Train, b: Train) -> Stretch? {
   none
 }
 
-pub fn count_fits(train: Train, notebook: [Entry]) -> Int {
-  notebook.count(
-    entry => sighting_of(train, entry.watch) is some(seen) and entry.sightings.has(seen)
-  )
+fn keeps_its_sightings(was: Train, now: Train, notebook: [Entry]) -> Bool {
+  notebook.all(entry => entry.confirms(now) or not entry.confirms(was))
+}
+
+// The flagged train, moved onto the sighting that it contradicts without leaving any other. It's
+// none if there's more than one siding where it could have waited, since that's for the player to
+// work out.
+pub fn refitted(train: Train, flag: Contradiction, notebook: [Entry], season: Season) -> Train? {
+  seen = try flag.seen
+  var ways = List<Train>()
+  for grip in grips {
+    for gap in gaps(train, seen) {
+      moved = shifted(train, grip, gap, season)
+      if sighting_of(moved, flag.watch) != seen or not keeps_its_sightings(train, moved, notebook) {
+        continue
+      }
+
+      if grip == :whole { return moved }
+      if not ways.has(moved) { ways.push(moved) }
+    }
+  }
+
+  if ways.size == 1 { ways[0] } else { none }
+}
+
+// How far the train is from each time that was seen.
+fn gaps(train: Train, seen: Sighting) -> List<Int> {
+  var found = List<Int>()
+  if seen.arrived is some(minute) { found.push(minute - train.reaches(seen.mile)) }
+  if seen.left is some(minute) { found.push(minute - train.leaves(seen.mile)) }
+  found
 }
 
 // The second train of a clash, held at the siding before it until the first is out of the way. It's
@@ -54,7 +81,7 @@ pub fn held(clash: Clash, trains: [Train], notebook: [Entry], season: Season) ->
   wait = first.clears(clash.stretch) - second.enters(clash.stretch)
   later = shifted(second, :departure(leg), wait, season)
   if share(first, later, clash.stretch) { return none }
-  if count_fits(later, notebook) < count_fits(second, notebook) { return none }
+  if not keeps_its_sightings(second, later, notebook) { return none }
   later
 }
 

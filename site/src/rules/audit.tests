@@ -1,5 +1,5 @@
 import ./puzzle { Number, Puzzle }
-import ./sighting { Watch, observe }
+import ./sighting { Watch, contradiction, observe }
 import ./train { nonstop }
 
 // The goods is on stretch 1 from 621 to 642, and the express from 628 to 637.
@@ -27,4 +27,17 @@ test "no hold is offered at a terminus, or past the end of the day" {
 test "a real timetable has a reason for every wait" (season: Season, number: Number) {
   timetable = Puzzle(season, number).timetable
   expect timetable.all(train => unexplained_waits(train, timetable).is_empty())
+}
+
+test "a flagged train is refitted only if the sightings say where it waited" {
+  real = Train { ..meeting[0], starts: [610, 619, 642, 651] }
+  (mile, expected) = each((7, some(real)), (11, none))
+  notebook = [5, mile].map(at => {
+    watch = Watch { mile: at, hour: 10 }
+    Entry { day: at, watch, sightings: observe([real], watch) }
+  })
+
+  flag = contradiction(meeting[0], notebook[0]) else panic("no flag")
+  expect refitted(meeting[0], flag, notebook, :spring) == expected
+  expect refitted(meeting[0], flag, notebook[..1], :spring) == nonstop(:express, :up, 624)
 }

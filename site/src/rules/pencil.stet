@@ -40,6 +40,10 @@ pub proof fn a_train_drawn_through_a_sighting_fits_it(real: Train, watch: Watch,
 pub type Grip = whole | arrival(LaterLeg) | departure(LaterLeg)
 pub type LaterLeg = Int where 1 <= it < stretch_count
 
+pub const grips: List<Grip> = [
+  :whole, :arrival(1), :departure(1), :arrival(2), :departure(2), :arrival(3), :departure(3),
+]
+
 pub fn Grip.holds(self, leg: Int) -> Bool {
   match self {
     :whole => true

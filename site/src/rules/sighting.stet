@@ -54,6 +54,10 @@ pub fn Entry.as_of(self, minute: Int) -> Entry {
   Entry { day: @day, watch: @watch, sightings }
 }
 
+pub fn Entry.confirms(self, train: Train) -> Bool {
+  sighting_of(train, @watch) is some(seen) and @sightings.has(seen)
+}
+
 pub fn Entry.is_explained(self, sighting: Sighting, drawn: [Train]) -> Bool {
   drawn.any(train => sighting_of(train, @watch) == sighting)
 }

@@ -1,5 +1,4 @@
 // A hand can't place a line to the minute, so a dragged train is drawn to the times that matter.
-import ./audit { count_fits }
 import ./line { stretch_count }
 import ./pencil { Grip, shifted }
 import ./season { Season }
@@ -13,7 +12,11 @@ pub data Magnets { notebook: List<Entry>, others: List<Train>, season: Season }
 
 pub fn Magnets.drag(self, train: Train, grip: Grip, minutes: Int) -> Train {
   choices = nudges.map(nudge => shifted(train, grip, minutes + nudge, @season))
-  choices.sorted_by(choice => (-count_fits(choice, @notebook), -@count_meetings(choice)))[0]
+  choices.sorted_by(choice => (-@count_sightings(choice), -@count_meetings(choice)))[0]
+}
+
+fn Magnets.count_sightings(self, train: Train) -> Int {
+  @notebook.count(entry => entry.confirms(train))
 }
 
 // How often this train takes over a stretch from another, or hands one over, with no minute to

@@ -7,6 +7,7 @@ live timetable = session.puzzle.timetable
 
 pub live races = outing.races(@timetable, session.game.plan)
 pub live trots = outing.trots(@races, session.season)
+pub live has_snag = not outing.is_possible(@races, session.season)
 pub live is_perfect = outing.is_perfect(@timetable, session.game.plan, session.season)
 
 pub fn choose(train: Int, course: Course?) {
