@@ -56,4 +56,6 @@ dialog h2 { color: var(--primary-text); font: 700 1.6rem var(--font-heading); }
 @media (max-width: 600px) {
   main { padding-inline: 8px; }
   .masthead h1 { font-size: 1.4rem; }
+  .masthead .row { margin-inline: -10px auto; }
+  .bar button { flex: 1 0 auto; }
 }

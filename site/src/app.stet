@@ -12,6 +12,7 @@ import ./panels/help { Help }
 import ./panels/masthead { Masthead }
 import ./panels/new_game { NewGame }
 import ./panels/plan_bar { PlanBar }
+import ./panels/primer { Primer }
 import ./panels/race_card { RaceCard }
 import ./panels/records { Records }
 import ./panels/roster { Roster }
@@ -52,6 +53,7 @@ view Sidebar() {
       <Roster/>
       if drawing.selected_train is some(train) { <Editor train={train}/> }
       <Findings/>
+      if drawing.selected is none { <Primer/> }
     }
   </aside>
 }

@@ -89,3 +89,20 @@ test "the help gives the trains' speeds" {
   tab.click("Off we go")
   expect tab.count(css("dialog")) == 0
 }
+
+test "the page fits a phone, where the chart scrolls to the hour that's picked" {
+  tab = open_tab("/")
+  tab.resize(390, 800)
+  tab.click(css(".roster .goods"))
+  tab.type("during", "13:00–14:00")
+  expect not tab.overflows_horizontally(css("html"))
+  chosen = tab.bounding_box(css(".chosen"))
+  expect 120.0 < chosen.x and chosen.x + chosen.width < 390.0
+}
+
+test "someone who wants less motion gets a watch's sightings at once" {
+  tab = open_tab("/")
+  tab.set_reduced_motion(true)
+  tab.click("Watch the line")
+  expect tab.count(css(".sighting")) == 2
+}

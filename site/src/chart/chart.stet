@@ -12,27 +12,40 @@ import ./route { Route }
 import ./sightings { ChosenHour, SightingMark, WatchedHour }
 import ./trains { ClashZone, ClueMarks, Flag, Handles, TrainLine }
 
+// This is how far chart.css lets the chart shrink before it scrolls.
+const smallest_scale = 0.73
+
 live season = session.season
 
 pub view Chart() {
+  // On a phone the chart scrolls sideways, so this brings the hour that's picked into view.
+  task follow_the_hour {
+    restart on watching.choice.hour
+
+    x = paper.x(@season, F64(watching.choice.begins())) * smallest_scale
+    Window.scroll("scroller", (x - 40.0).to_int_clamped(0, 1000), 0)
+  }
+
   <div class="sheet">
     <Coach/>
-    <div class="layout">
-      <Places/>
-      if session.game.is_charted() {
-        <Plot><Route/></Plot>
-      } else {
-        <Plot
-          class="drawable"
-          on.pointerdown={gesture.begin(event)}
-          on.pointermove={gesture.follow(event)}
-          on.touchmove={if gesture.is_holding_a_train { event.prevent_default() }}
-          on.pointerup={gesture.finish(event)}
-          on.pointercancel={gesture.cancel()}
-        >
-          <Workings/>
-        </Plot>
-      }
+    <div id="scroller">
+      <div class="layout">
+        <Places/>
+        if session.game.is_charted() {
+          <Plot><Route/></Plot>
+        } else {
+          <Plot
+            class="drawable"
+            on.pointerdown={gesture.begin(event)}
+            on.pointermove={gesture.follow(event)}
+            on.touchmove={if gesture.is_holding_a_train { event.prevent_default() }}
+            on.pointerup={gesture.finish(event)}
+            on.pointercancel={gesture.cancel()}
+          >
+            <Workings/>
+          </Plot>
+        }
+      </div>
     </div>
   </div>
 }

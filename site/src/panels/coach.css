@@ -1,6 +1,6 @@
 /* Its height doesn't follow its words, or the chart would move under a drag that changes them. */
 .coach {
-  position: sticky; left: 0; display: flex; align-items: center; gap: 8px; height: 2.7rem; margin: 0; padding: 0 14px;
+  display: flex; align-items: center; gap: 8px; height: 2.7rem; margin: 0; padding: 0 14px;
   border-bottom: 1px solid var(--rule); color: var(--dog); font: italic 1.04rem/1.15 var(--font-heading);
 }
 .coach span { color: var(--foreground); }

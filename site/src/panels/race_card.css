@@ -1,4 +1,5 @@
-.rules, .snag, label { font-size: 0.84rem; line-height: 1.4; }
+.rules, .snag { font-size: 0.84rem; line-height: 1.4; }
 .snag { color: var(--trouble); }
-label { grid-template-columns: 8.3rem minmax(0, 1fr); align-items: center; gap: 4px; }
-select { height: auto; min-height: 28px; padding-block: 2px; padding-left: 6px; font-size: 0.8rem; }
+label { display: flex; align-items: center; gap: 4px; font-size: 0.8rem; }
+label span { flex: 0 0 7.8rem; }
+select { min-width: 0; height: auto; min-height: 28px; padding: 2px 24px 2px 6px; font-size: 0.8rem; }

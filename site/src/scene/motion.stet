@@ -1,4 +1,5 @@
 // Where things are between the whole minutes that the rules deal in.
+import math { pi }
 import ../rules/line { Mile, farm_mile, last_mile, stretch_miles }
 import ../rules/outing { Trot }
 import ../rules/train { Direction, Train }
@@ -63,7 +64,7 @@ pub fn racing_pose(trots: [Trot], minute: F64) -> Pose {
     race = trot.race else break
     if minute < F64(race.starts) { return between(race.from, race.to, 0.0, :sitting) }
     if minute < F64(race.ends) {
-      return between(race.from, race.to, progress(minute, race.starts, race.ends), :racing)
+      return between(race.from, race.to, surge(progress(minute, race.starts, race.ends)), :racing)
     }
 
     facing = toward(F64(race.from), F64(race.to))
@@ -73,6 +74,9 @@ pub fn racing_pose(trots: [Trot], minute: F64) -> Pose {
 }
 
 fn progress(minute: F64, from: Int, to: Int) -> F64 { (minute - F64(from)) / F64(to - from) }
+
+// In a race she draws level with the engine, and then tires and drops back.
+fn surge(part: F64) -> F64 { part + 0.18 * (part * pi).sin() }
 
 fn between(from: Mile, to: Mile, part: F64, gait: Gait) -> Pose {
   Pose { mile: F64(from) + F64(to - from) * part, facing: toward(F64(from), F64(to)), gait }

@@ -13,3 +13,7 @@ svg { display: block; width: 100%; min-height: 170px; }
   border: 2px solid #fbf3dc; border-radius: 8px; background: #22593f; color: #fbf3dc;
   font: 700 1.4rem var(--font-heading); font-variant-numeric: tabular-nums lining-nums;
 }
+
+@media (max-width: 700px) {
+  .way.down { display: none; }
+}
