@@ -1,5 +1,5 @@
 import test_tabs { BrowserTab, css, open_tab }
-import ./helpers { click_at, watch }
+import ./helpers { click_at, open_charted, watch }
 
 with test_tabs
 
@@ -105,4 +105,11 @@ test "someone who wants less motion gets a watch's sightings at once" {
   tab.set_reduced_motion(true)
   tab.click("Watch the line")
   expect tab.count(css(".sighting")) == 2
+}
+
+test "random clicks and keys break nothing, while charting or while planning" {
+  set_time_limit(5m)
+  tab = if each(true, false) { open_tab("/") } else { open_charted(:harvest, 42) }
+  tab.set_frame_rate(4)
+  tab.run_random_steps(60)
 }

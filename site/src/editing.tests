@@ -27,7 +27,7 @@ test "the card's buttons hold a train at a siding, from either side" {
 test "the keys move a train and rub it out, and each change can be undone" {
   tab = open_with_a_local()
   tab.press("right")
-  tab.press("delete")
+  tab.press(each("delete", "backspace"))
   expect tab.count(css(".train")) == 0
   tab.click("Undo")
   expect tab.texts(css(".train text")) == ["11:06"]
@@ -41,4 +41,10 @@ test "a change in another tab can't be undone from this one" {
   tab = open_with_a_local()
   _ = open_with_a_local()
   expect tab.count(css(".train")) == 2 and tab.is_disabled("Undo")
+}
+
+test "the arrow keys don't move a train while they're working the tabs" {
+  tab = open_with_a_local()
+  tab.press_in("Fly's notebook", "right")
+  expect tab.count(css("#timetable")) == 1 and tab.texts(css(".train text")) == ["11:05"]
 }

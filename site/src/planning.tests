@@ -71,3 +71,11 @@ test "changing the plan stops the day, and skipping ends it" {
   tab.click("Skip to the end")
   expect tab.count(css(".story")) == 1
 }
+
+test "a plan that gets the dog home late says so" {
+  // This express reaches the port at 13:47, which is seven miles from the farm.
+  tab = open_charted(:spring, 7)
+  tab.type("12:36 down express", "13:44 Castle Mound")
+  expect tab.texts(css(".snag")) == ["She gets to Home Farm at 14:48, 48 minutes late."]
+  expect tab.has_text(css(".coach"), "can't manage")
+}

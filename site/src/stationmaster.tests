@@ -4,6 +4,7 @@ import ./helpers { chart_every_train, click_at, drag, watch }
 with test_tabs
 
 test "the first puzzle can be charted in three days" {
+  set_time_limit(120s)
   tab = open_tab("/")
   expect tab.is_disabled("Show the stationmaster")
   chart_every_train(tab)

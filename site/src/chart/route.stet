@@ -27,9 +27,11 @@ pub view Route() {
   for i, train in session.puzzle.timetable key i {
     <TrainLine season={@season} train={train} is_inked={true}/>
     for course in 0..last_mile {
+      // The race card offers the same choice to a keyboard or a screen reader.
       race = outing.race_on(course, train, i)
       <path
         class="course"
+        role="presentation"
         d={path_of(race)}
         data-tip={words.race(race)}
         on.click={planning.toggle(i, course)}

@@ -38,7 +38,7 @@ pub view Help(on.close) {
       <li>"Drag a train to retime it. Pull its ◁ ▷ handles apart to make it wait at a siding."</li>
     </ul>
     <details>
-      <summary>"Keys"</summary><shortcuts.Sheet commands={commands.general + commands.for_a_train}/>
+      <summary>"Keys"</summary><shortcuts.Sheet commands={commands.listed}/>
     </details>
     <footer><button class="primary" on.click={on.close()}>"Off we go"</button></footer>
   </dialog.Dialog>

@@ -25,4 +25,8 @@ test "a number always gives the same timetable" {
     Train { kind: :goods, direction: :down, starts: [665, 686, 707, 728] },
     Train { kind: :express, direction: :down, starts: [741, 750, 759, 768] },
   ]
+  expect Puzzle(:summer, 42).timetable.map(train => train.departure())
+    == [565, 587, 627, 652, 753, 774, 797]
+  expect Puzzle(:harvest, 42).timetable.map(train => train.departure())
+    == [519, 532, 571, 622, 658, 684, 724, 785, 842, 865]
 }

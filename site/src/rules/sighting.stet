@@ -25,6 +25,20 @@ pub fn sighting_of(train: Train, watch: Watch) -> Sighting? {
     train.reaches(watch.mile) <= minute <= train.leaves(watch.mile)
   }
 
+  claim if result is some(seen) {
+    (seen.mile, seen.kind, seen.direction) == (watch.mile, train.kind, train.direction)
+      and (if seen.arrived is some(minute) {
+        minute == train.reaches(watch.mile)
+      } else {
+        train.reaches(watch.mile) < watch.hour * 60
+      })
+      and (if seen.left is some(minute) {
+        minute == train.leaves(watch.mile)
+      } else {
+        train.leaves(watch.mile) >= watch.hour * 60 + 60
+      })
+  }
+
   (arrived, left) = (train.reaches(watch.mile), train.leaves(watch.mile))
   if left < watch.begins() or arrived >= watch.ends() { return none }
   Sighting {
@@ -40,6 +54,14 @@ pub fn Watch.first_minute_of(self, sighting: Sighting) -> Int { sighting.arrived
 
 // This isn't told which day it is, so the timetable can't differ from one day to the next.
 pub fn observe(timetable: [Train], watch: Watch) -> List<Sighting> {
+  claim every train in timetable {
+    if sighting_of(train, watch) is some(noted) { result.has(noted) }
+  }
+
+  claim every noted in result {
+    any train in timetable { sighting_of(train, watch) == noted }
+  }
+
   seen = timetable.filter_map(train => sighting_of(train, watch))
   seen.sorted_by(sighting => watch.first_minute_of(sighting))
 }
