@@ -104,3 +104,11 @@ test "the advice follows the chart, and a flagged train can be moved to fit" {
   expect corners(tab, "express")
     == "135.5,400 167.0,310 212.5,310 244.0,220 275.5,130 321.0,130 352.5,40"
 }
+
+test "the advice asks about a wait that has no reason" {
+  tab = open_tab("/")
+  watch(tab, "Market Wagging", 12)
+  click_at(tab, 141.0, 0.0)
+  tab.click("Leave Fetcham Siding later")
+  expect tab.has_text(css(".coach"), "No train waits for nothing")
+}

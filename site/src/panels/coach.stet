@@ -1,5 +1,6 @@
 // One line above the chart, which says what to try next.
 import icons { Icon }
+import ../rules/audit { unexplained_waits }
 import ../state/drawing
 import ../state/planning
 import ../state/playback
@@ -25,6 +26,8 @@ fn charting_advice() -> Str {
     "Click a hollow dot to draw its train. Speeds are steady, so one sighting gives you a whole line."
   } else if not drawing.clashes.is_empty() {
     "Two trains can't share a stretch, so one of them must wait at a siding. Click it, and pull its ◁ ▷ handles."
+  } else if drawing.pencil.any(train => not unexplained_waits(train, drawing.all).is_empty()) {
+    "No train waits for nothing. Either another one goes through a question mark, or that wait is wrong."
   } else if drawing.all.size < session.season.trains {
     "There's more to find. Click the chart where a train could be hiding, and watch there next."
   } else if drawing.pencil.any(train => session.game.refused.has(train)) {
