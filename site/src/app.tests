@@ -14,6 +14,10 @@ test "a watch takes a day, and notes what passed in the notebook and on the char
   ]
   expect tab.attribute(css(".sighting.express"), "transform") == "translate(167.0,310)"
   expect tab.attribute(css(".sighting.express .stood"), "d") == "M 0 0 h 45.5"
+
+  // The arrow climbs a mile, which is 30, in three minutes, which are 10.5.
+  arrow = tab.attribute(css(".sighting.express .stood + path"), "transform") else ""
+  expect arrow.starts_with("translate(45.5 0) rotate(-70.7")
 }
 
 test "an empty hour is noted too, and is still there after a reload" {

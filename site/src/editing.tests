@@ -48,3 +48,15 @@ test "the arrow keys don't move a train while they're working the tabs" {
   tab.press_in("Fly's notebook", "right")
   expect tab.count(css("#timetable")) == 1 and tab.texts(css(".train text")) == ["11:05"]
 }
+
+test "an undo that brings back a train doesn't pass the selection to it" {
+  tab = open_with_a_local()
+  tab.click(css(".roster .goods"))
+  tab.click("Timetable")
+  tab.click("11:05 down local")
+  tab.click("Rub out")
+  tab.click("10:55 down goods")
+  expect tab.count(css("#editor")) == 1
+  tab.click("Undo")
+  expect tab.count(css("#editor")) == 0 and tab.count(css(".train")) == 2
+}

@@ -32,3 +32,24 @@ test "a chart that's partly right costs a day, and its right trains can't be mov
   tab.click("Hold the up express until 11:26")
   expect not tab.is_disabled("Show the stationmaster") and tab.count(css(".refusal")) == 0
 }
+
+test "the notebook counts the day at the station, and the limit on trains counts those in ink" {
+  tab = open_tab("/")
+  watch(tab, "Home Farm", 11)
+  click_at(tab, 100.0, 5.0)
+  tab.click("Show the stationmaster")
+  tab.click("Back to the line")
+  watch(tab, "Home Farm", 13)
+  for _ in 0..4 { tab.click(css(".roster .express")) }
+  expect tab.texts(css(".contradiction b"))
+    == List.filled(3, "On day 3, nothing came during 13:00–14:00.")
+}
+
+test "a day over par loses a bone" {
+  set_time_limit(120s)
+  tab = open_tab("/")
+  for place in ["Duck Pond", "Home Farm", "Badger Wood"] { watch(tab, place, 13) }
+  chart_every_train(tab)
+  expect tab.texts(css("dialog .score")) == ["You charted 4 trains in 6 days. Par is 5."]
+  expect tab.count(css(".earned")) == 2
+}
