@@ -1,3 +1,6 @@
+import codec
+import sha256 { sha256 }
+
 test "a timetable follows from its departures, in any order" (season: Season, number: Number) {
   set_time_limit(120s)
   timetable = Puzzle(season, number).timetable.reversed()
@@ -8,16 +11,30 @@ test "a timetable follows from its departures, in any order" (season: Season, nu
   expect schedule(bookings) == timetable
 }
 
-test "every puzzle that can be chosen gets made, with all three kinds of train" {
+// Saved games hold only a season and a number, so these fingerprints must never change. If one
+// does, undo the change to how puzzles are made, and don't write in the new one.
+table fingerprint(season: Season) -> Str {
+  :spring  => "6dcafe712bec9688422a2ba92caa1b7124220195f5e44a5e95253a5d5a308468"
+  :summer  => "4302795e30a6e3d66248a4caa329911475050351ea6d2072aec5cfd5eccd427b"
+  :harvest => "f09a807b7cfbe89f84c29a1664bd8319c6403fcb8513b112f8964c5d1e093430"
+}
+
+test "every puzzle is made as it first was, with all three kinds of train" {
   set_time_limit(5m)
   season = each(Season.spring, Season.summer, Season.harvest)
+  var listing = ""
   for number in 1..=last_number {
     timetable = Puzzle(season, number).timetable
     expect Kind.all.all(kind => timetable.any(train => train.kind == kind))
+    for train in timetable {
+      starts = train.starts.map(minute => "{minute}").join(" ")
+      listing.add("{number} {train.direction.name} {train.kind.name} {starts}\n")
+    }
   }
+
+  expect codec.hex(sha256(listing)) == fingerprint(season)
 }
 
-// Saved games hold only a season and a number, so a change here would spoil them.
 test "a number always gives the same timetable" {
   expect Puzzle(:spring, 6).timetable == [
     Train { kind: :local, direction: :down, starts: [610, 625, 640, 655] },
