@@ -89,6 +89,13 @@ pub fn held(clash: Clash, trains: [Train], notebook: [Entry], season: Season) ->
 // before which this train waits, though no drawn train does that. Each points to one that's still
 // unseen.
 pub fn unexplained_waits(train: Train, trains: [Train]) -> List<LaterLeg> {
+  claim every leg in 1..stretch_count {
+    ahead = train.direction.stretch(leg)
+    result.has(leg)
+      == (train.starts[leg - 1] + train.kind.stretch_minutes() < train.starts[leg]
+        and every other in trains { other.clears(ahead) != train.starts[leg] })
+  }
+
   var legs = List<LaterLeg>()
   for leg in 1..stretch_count {
     ahead = train.direction.stretch(leg)

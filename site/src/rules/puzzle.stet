@@ -6,7 +6,7 @@ import ./outing { Plan }
 import ./planner
 import ./scheduler { Booking, schedule }
 import ./season { Season }
-import ./train { Direction, Kind, Train, never_share }
+import ./train { Direction, Kind, Train, never_share, wait_only_for_the_track }
 
 pub const last_number = 999
 pub type Number = Int where 1 <= it <= last_number, "Choose a number from 1 to 999."
@@ -21,6 +21,7 @@ pub type Puzzle {
   pub readonly perfect_day: Plan,
 }
   claim never_share(@timetable)
+  claim wait_only_for_the_track(@timetable)
   claim @timetable.size == @season.trains
   // The line is empty overnight, so one day's trains can't meet the next day's.
   claim every train in @timetable {
@@ -29,6 +30,8 @@ pub type Puzzle {
   claim outing.is_perfect(@timetable, @perfect_day, @season)
 
 pub fn Puzzle.new(season: Season, number: Number) -> Puzzle {
+  claim result.season == season
+
   var rng = random.stream(number, Int(season))
   loop {
     timetable = schedule(book_trains(season, edit rng))

@@ -82,6 +82,21 @@ pub spec fn never_share(trains: [Train]) -> Bool {
   }
 }
 
+pub spec fn is_taken(trains: [Train], stretch: Int, minute: Int) -> Bool {
+  any train in trains { train.enters(stretch) <= minute < train.clears(stretch) }
+}
+
+// In every minute that a train stands at a siding, there's a train on the stretch ahead of it.
+pub spec fn wait_only_for_the_track(trains: [Train]) -> Bool {
+  every train in trains {
+    every leg in 1..stretch_count {
+      every minute in train.starts[leg - 1] + train.kind.stretch_minutes()..train.starts[leg] {
+        is_taken(trains, train.direction.stretch(leg), minute)
+      }
+    }
+  }
+}
+
 pub proof fn keeps_a_steady_speed(train: Train, gone: Mile) {
   require gone < last_mile
 
@@ -94,6 +109,14 @@ pub proof fn waits_only_at_sidings(train: Train, mile: Mile) {
   claim if line.is_siding(mile) { train.wait_at(mile) >= 0 } else { train.wait_at(mile) == 0 }
 }
 
+// The rules about stretches are about the same times that the dog sees at the mileposts.
+pub proof fn is_on_a_stretch_between_its_ends(train: Train, stretch: Stretch) {
+  spec top = stretch * stretch_miles
+  spec bottom = top + stretch_miles
+  claim train.enters(stretch) == train.leaves(if train.direction == :down { top } else { bottom })
+  claim train.clears(stretch) == train.reaches(if train.direction == :down { bottom } else { top })
+}
+
 // This is the harm that `share` is there to prevent. Of two trains that don't share a stretch, one
 // is the first to every place inside it, so they neither collide nor pass there.
 pub proof fn pass_only_at_sidings(a: Train, b: Train, stretch: Stretch) {
@@ -102,4 +125,18 @@ pub proof fn pass_only_at_sidings(a: Train, b: Train, stretch: Stretch) {
   spec from = stretch * stretch_miles
   claim (every mile in from + 1..from + stretch_miles { a.leaves(mile) < b.reaches(mile) })
     or (every mile in from + 1..from + stretch_miles { b.leaves(mile) < a.reaches(mile) })
+}
+
+// This is what lets the player work out an unseen train from a wait.
+pub proof fn a_held_train_leaves_as_another_clears(trains: [Train], train: Train, leg: Leg) {
+  require never_share(trains) and wait_only_for_the_track(trains) and trains.has(train)
+
+  spec ahead = train.direction.stretch(leg)
+  claim if train.wait_at(train.start_of(leg)) > 0 {
+    any other in trains { other.clears(ahead) == train.enters(ahead) }
+  }
+
+  prove if leg > 0 and train.wait_at(train.start_of(leg)) > 0 {
+    is_taken(trains, ahead, train.starts[leg] - 1)
+  }
 }
