@@ -1,5 +1,8 @@
 import test_tabs { css, in_row, open_tab }
-import ./helpers { click_at, corners, watch }
+import ./helpers { click_at, corners, open_saved, watch }
+import ./rules/game { Game }
+import ./rules/sighting { Watch }
+import ./rules/train { nonstop }
 
 with test_tabs
 
@@ -45,6 +48,32 @@ test "a drawn train that contradicts a sighting is flagged with that sighting" {
   ]
   expect tab.attribute(css(".flag"), "transform") == "translate(335.0,190)"
   expect tab.attribute(css(".flag circle"), "cx") == "35"
+}
+
+test "every train is flagged by every day that it contradicts, even while another watch plays" {
+  set_time_limit(120s)
+  tab = open_saved(Game {
+    days: [
+      :watched(Watch { mile: 5, hour: 11 }),
+      :asked,
+      :watched(Watch { mile: 12, hour: 12 }),
+      :watched(Watch { mile: 0, hour: 13 }),
+    ],
+    pencil: [nonstop(:goods, :down, 655), nonstop(:express, :down, 742)],
+  })
+
+  flags: List<Text> = [
+    "At Home Farm, your 10:55 down goods passed at 11:30. On day 1, the down goods passed at 11:40.",
+    "At Port Biscuit, your 10:55 down goods arrived at 12:19. On day 3, the down goods arrived at 12:29.",
+    "At Port Biscuit, your 12:22 down express arrived at 12:58. On day 3, the down express arrived at 12:57.",
+  ]
+  expect tab.texts(css(".contradiction p")) == flags and tab.count(css(".flag")) == 3
+  tab.type("Wait at", "Duck Pond")
+  tab.click("Watch the line")
+  expect tab.texts(css(".contradiction p")) == flags and tab.count(css(".flag")) == 3
+  tab.click("Skip to the end")
+  expect tab.texts(css(".contradiction b"))[2] == "On day 5, the down goods passed at 11:54."
+  expect tab.count(css(".flag")) == 4
 }
 
 test "a train that's drawn through an empty hour is flagged with that hour" {

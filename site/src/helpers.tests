@@ -57,15 +57,14 @@ pub fn chart_every_train(tab: BrowserTab) {
   tab.click("Show the stationmaster")
 }
 
-// Opens a saved game in which every train has been found.
-pub fn open_charted(season: Season, number: Number) -> BrowserTab {
+pub fn open_saved(game: Game) -> BrowserTab {
   tab = open_tab("/")
-  tab.store(:local, "game", json.encode(Game {
-    season,
-    number,
-    inked: Puzzle(season, number).timetable,
-  }))
-
+  tab.store(:local, "game", json.encode(game))
   tab.reload()
   tab
+}
+
+// Opens a saved game in which every train has been found.
+pub fn open_charted(season: Season, number: Number) -> BrowserTab {
+  open_saved(Game { season, number, inked: Puzzle(season, number).timetable })
 }

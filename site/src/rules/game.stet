@@ -57,6 +57,20 @@ pub fn Game.bones(self) -> Int {
 }
 
 pub fn notebook(days: [Day], timetable: [Train]) -> List<Entry> {
+  // Each watch has one page, which bears its day's number. The pages are in the order of the days.
+  claim every i, day in days {
+    if day is :watched(_) {
+      any entry in result { entry.day == i + 1 }
+    }
+  }
+
+  claim every entry in result {
+    1 <= entry.day <= days.size and days[entry.day - 1] == :watched(entry.watch)
+  }
+
+  claim every i in 1..result.size { result[i - 1].day < result[i].day }
+  claim every entry in result { entry.sightings == observe(timetable, entry.watch) }
+
   var entries = List<Entry>()
   for i, day in days {
     if day is :watched(watch) {
@@ -65,4 +79,13 @@ pub fn notebook(days: [Day], timetable: [Train]) -> List<Entry> {
   }
 
   entries
+}
+
+// The same watch shows the same trains on any day of any game, whatever else the player has done.
+pub proof fn the_timetable_repeats_each_day(timetable: [Train], days: [Day], other_days: [Day]) {
+  claim every entry in notebook(days, timetable) {
+    every other in notebook(other_days, timetable) {
+      if entry.watch == other.watch { entry.sightings == other.sightings }
+    }
+  }
 }

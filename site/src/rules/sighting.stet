@@ -52,7 +52,6 @@ pub fn sighting_of(train: Train, watch: Watch) -> Sighting? {
 
 pub fn Watch.first_minute_of(self, sighting: Sighting) -> Int { sighting.arrived else @begins() }
 
-// This isn't told which day it is, so the timetable can't differ from one day to the next.
 pub fn observe(timetable: [Train], watch: Watch) -> List<Sighting> {
   claim every train in timetable {
     if sighting_of(train, watch) is some(noted) { result.has(noted) }
@@ -60,6 +59,13 @@ pub fn observe(timetable: [Train], watch: Watch) -> List<Sighting> {
 
   claim every noted in result {
     any train in timetable { sighting_of(train, watch) == noted }
+  }
+
+  // No train is noted twice, and they're noted in the order that they came.
+  claim is_permutation(result, timetable.filter_map(train => sighting_of(train, watch)))
+  claim result.size == timetable.count(train => sighting_of(train, watch) is not none)
+  claim every i in 1..result.size {
+    (result[i - 1].arrived else (watch.hour * 60)) <= (result[i].arrived else (watch.hour * 60))
   }
 
   seen = timetable.filter_map(train => sighting_of(train, watch))
@@ -95,10 +101,38 @@ pub fn contradiction(train: Train, entry: Entry) -> Contradiction? {
     if found.seen is some(seen) { entry.sightings.has(seen) } else { entry.sightings.is_empty() }
   }
 
+  claim if result is some(found) {
+    found.day == entry.day
+      and found.watch == entry.watch
+      and sighting_of(train, entry.watch) == found.drawn
+  }
+
+  // No other sighting in that watch is more like the drawn train than the one that's named.
+  claim if result is some(found) and found.seen is some(seen) {
+    every other in entry.sightings {
+      difference(found.drawn, seen, entry.watch) <= difference(found.drawn, other, entry.watch)
+    }
+  }
+
   drawn = try sighting_of(train, entry.watch)
   if entry.sightings.has(drawn) { return none }
   nearest = entry.sightings.min_by(other => difference(drawn, other, entry.watch))
   Contradiction { day: entry.day, watch: entry.watch, drawn, seen: nearest }
+}
+
+// A train's flags: one from each page that it contradicts, however long ago that was written.
+pub fn contradictions(train: Train, notebook: [Entry]) -> List<Contradiction> {
+  claim every entry in notebook {
+    if contradiction(train, entry) is some(flag) { result.has(flag) }
+  }
+
+  claim every flag in result {
+    any entry in notebook { contradiction(train, entry) == flag }
+  }
+
+  claim result.size == notebook.count(entry => contradiction(train, entry) is not none)
+
+  notebook.filter_map(entry => contradiction(train, entry))
 }
 
 // Ranks the sightings that a drawn train may have been meant for: first by how many of their

@@ -41,6 +41,22 @@ test "a train of the wrong kind is flagged with the one that passed in that minu
   expect contradiction(nonstop(:goods, :up, 626), entry)?.seen == entry.sightings[1]
 }
 
+test "of two trains that are alike, the flag names the one that's nearer in time" {
+  watch = Watch { mile: 0, hour: 10 }
+  locals = [nonstop(:local, :down, 610), nonstop(:local, :down, 640)]
+  entry = Entry { day: 1, watch, sightings: observe(locals, watch) }
+  expect contradiction(nonstop(:local, :down, 624), entry)?.seen == entry.sightings[0]
+  expect contradiction(nonstop(:local, :down, 626), entry)?.seen == entry.sightings[1]
+}
+
+test "a flag names a train that goes the same way, unless another has more in common" {
+  watch = Watch { mile: 5, hour: 11 }
+  passing = [nonstop(:local, :down, 640), nonstop(:express, :up, 680)]
+  entry = Entry { day: 1, watch, sightings: observe(passing, watch) }
+  expect contradiction(nonstop(:goods, :up, 617), entry)?.seen == entry.sightings[1]
+  expect contradiction(nonstop(:local, :up, 630), entry)?.seen == entry.sightings[0]
+}
+
 test "a train that's drawn through an empty hour is flagged with no sighting" {
   flag = contradiction(nonstop(:local, :down, 720), entry_for(5, 12)) else panic("no flag")
   expect flag.seen is none and flag.drawn.arrived == 745

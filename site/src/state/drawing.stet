@@ -4,7 +4,7 @@ import widgets/toasts
 import ../chart/gesture
 import ../rules/audit
 import ../rules/pencil as rules { Grip, shifted, through, turned_round }
-import ../rules/sighting { Contradiction, contradiction }
+import ../rules/sighting { Contradiction, contradictions }
 import ../rules/train { Train }
 import ./playback
 import ./session
@@ -31,9 +31,7 @@ pub live selected_train = if @selected is some(i) { @pencil.get(i) } else { none
 
 // A train's contradictions. A watch that's still playing isn't held against it until it's over.
 pub fn flags_on(train: Train) -> List<Contradiction> {
-  session.notebook
-    .filter(entry => not playback.is_playing(entry))
-    .filter_map(entry => contradiction(train, entry))
+  contradictions(train, session.notebook.filter(entry => not playback.is_playing(entry)))
 }
 
 // This ends any drag, as every change to the trains does, so a drag never outlives its train.
