@@ -104,6 +104,28 @@ test "two trains on one stretch are pointed out, and one can be held at the sidi
   expect tab.count(css(".finding")) == 0
 }
 
+test "every pair of trains on one stretch is pointed out, whether in pencil or in ink" {
+  tab = open_saved(Game {
+    pencil: [nonstop(:goods, :down, 600), nonstop(:express, :up, 610), nonstop(:local, :up, 640)],
+    inked: [nonstop(:local, :down, 610)],
+  })
+
+  expect tab.texts(css(".clash p")) == [
+    "The 10:00 down goods and the 10:10 up express are both between Barkham Siding and Fetcham Siding at 10:28.",
+    "The 10:00 down goods and the 10:40 up local are both between Fetcham Siding and Houndsley Siding at 10:55.",
+    "The 10:00 down goods and the 10:10 down local are both between Market Wagging and Barkham Siding at 10:10.",
+    "The 10:10 down local and the 10:10 up express are both between Barkham Siding and Fetcham Siding at 10:28.",
+  ]
+  expect tab.count(css(".clash-zone")) == 4
+
+  // The third has no button, since the train that would have to wait is in ink.
+  expect tab.texts(css(".clash button")) == [
+    "Hold the up express until 10:42",
+    "Hold the up local until 11:03",
+    "Hold the up express until 10:40",
+  ]
+}
+
 test "a wait points to an unseen train, until that train is drawn" {
   tab = open_tab("/")
   watch(tab, "Houndsley Siding", 10)

@@ -8,19 +8,69 @@ import ./train { Train, never_share, share }
 // The trains at these positions are on one stretch at once, and `second` didn't enter it first.
 pub data Clash { first: Int, second: Int, stretch: Stretch }
 
+spec fn Clash.pair(self) -> (Int, Int) { (min(@first, @second), max(@first, @second)) }
+
+// The two trains are on that stretch when the second enters it, and are never together any sooner.
+spec fn is_real(clash: Clash, trains: [Train]) -> Bool {
+  Clash { first, second, stretch } = clash
+  0 <= first < trains.size
+    and 0 <= second < trains.size
+    and first != second
+    and trains[first].enters(stretch)
+      <= trains[second].enters(stretch)
+      < trains[first].clears(stretch)
+    and every other in 0..stretch_count {
+      if share(trains[first], trains[second], other) {
+        trains[second].enters(stretch)
+          <= max(trains[first].enters(other), trains[second].enters(other))
+      }
+    }
+}
+
+// If these two trains share a stretch, there's a clash that names them.
+spec fn is_covered(found: [Clash], trains: [Train], earlier: Int, later: Int) -> Bool {
+  (every stretch in 0..stretch_count { not share(trains[later], trains[earlier], stretch) })
+    or any clash in found { clash.pair() == (earlier, later) }
+}
+
+spec fn has_no_pair_twice(found: [Clash]) -> Bool {
+  every i in 0..found.size {
+    every j in 0..i { found[i].pair() != found[j].pair() }
+  }
+}
+
 // Gives each pair's earliest clash, since mending that one often mends the rest.
 pub fn clashes(trains: [Train]) -> List<Clash> {
   claim result.is_empty() == never_share(trains)
+  claim every clash in result { is_real(clash, trains) }
+
+  claim every later in 0..trains.size {
+    every earlier in 0..later { is_covered(result, trains, earlier, later) }
+  }
+
+  claim has_no_pair_twice(result)
 
   var found = List<Clash>()
   for i, a in trains {
-    invariant found.is_empty() == never_share(trains[..i])
+    invariant every clash in found { is_real(clash, trains) and clash.pair().1 < i }
+    invariant every later in 0..i {
+      every earlier in 0..later { is_covered(found, trains, earlier, later) }
+    }
+
+    invariant has_no_pair_twice(found)
 
     for j, b in trains[..i] {
-      invariant found.is_empty()
-        == (never_share(trains[..i]) and every other in trains[..j] {
-          every stretch in 0..stretch_count { not share(a, other, stretch) }
-        })
+      invariant every clash in found {
+        is_real(clash, trains)
+          and (clash.pair().1 < i or (clash.pair().1 == i and clash.pair().0 < j))
+      }
+
+      invariant every later in 0..i {
+        every earlier in 0..later { is_covered(found, trains, earlier, later) }
+      }
+
+      invariant every earlier in 0..j { is_covered(found, trains, earlier, i) }
+      invariant has_no_pair_twice(found)
 
       stretch = first_shared(a, b) else continue
       (first, second) = if a.enters(stretch) < b.enters(stretch) { (i, j) } else { (j, i) }
@@ -32,6 +82,15 @@ pub fn clashes(trains: [Train]) -> List<Clash> {
 }
 
 fn first_shared(a: Train, b: Train) -> Stretch? {
+  claim (result is none) == every stretch in 0..stretch_count { not share(a, b, stretch) }
+  claim if result is some(first) {
+    share(a, b, first) and every stretch in 0..stretch_count {
+      if share(a, b, stretch) {
+        max(a.enters(first), b.enters(first)) <= max(a.enters(stretch), b.enters(stretch))
+      }
+    }
+  }
+
   for leg in 0..stretch_count {
     stretch = a.direction.stretch(leg)
     if share(a, b, stretch) { return stretch }
