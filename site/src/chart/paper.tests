@@ -1,0 +1,53 @@
+import test_tabs { css }
+import ../helpers { open_saved }
+import ../rules/game { Game }
+
+test "each season's day runs from one edge of the chart to the other" {
+  for season in Season.all {
+    expect x(season, F64(season.first_hour * 60)) == left
+    expect (x(season, F64(season.end_hour * 60)) - right).abs() < 0.001
+  }
+}
+
+test "every minute and milepost belongs to the watch that would see it" {
+  for season in Season.all {
+    for minute in season.opens()..season.closes() {
+      for mile in 0..=last_mile {
+        expect Spot { minute: F64(minute), mile: F64(mile) }.watch(season)
+          == Watch { mile, hour: minute / 60 }
+      }
+    }
+  }
+}
+
+test "a click in the chart's margin picks the nearest hour and place" {
+  expect Spot { minute: 475.0, mile: -1.2 }.watch(:harvest) == Watch { mile: 0, hour: 8 }
+  expect Spot { minute: 965.0, mile: 12.7 }.watch(:harvest) == Watch { mile: 12, hour: 15 }
+}
+
+// The chart runs from x = 20 to 860. An hour is 140 wide in Summer, and 105 in Harvest.
+test "a longer day's last hour can be picked, watched and drawn in" with test_tabs {
+  set_time_limit(120s)
+  (season, hour, begins, hour_width, dragged_to) =
+    each((Season.summer, 14, 720, 140, "13:30"), (Season.harvest, 15, 755, 105, "14:20"))
+  tab = open_saved(Game { season, number: 42 })
+  expect tab.attribute(css(".hour", text: "{hour + 1}:00"), "x") == "860"
+
+  tab.point_at(css("#chart"), 850.0, 340.0)
+  tab.pointer_down()
+  tab.pointer_up()
+  expect (tab.value("Wait at"), tab.value("during")) == ("pasture", "{hour}")
+  tab.click("Watch the line")
+  tab.click("Skip to the end")
+  expect tab.attribute(css(".watched"), "transform") == "translate({begins}.0,340)"
+  expect tab.attribute(css(".watched rect"), "width") == "{hour_width}"
+
+  // This express leaves the town on the hour.
+  tab.click(css(".roster .express"))
+  expect tab.attribute(css(".train text"), "x") == "{begins}"
+  tab.point_at(css("#chart"), F64(begins) + 7.0, 75.0)
+  tab.pointer_down()
+  tab.point_at(css("#chart"), F64(begins) - 63.0, 75.0)
+  tab.pointer_up()
+  expect tab.texts(css(".train text")) == [dragged_to]
+}
