@@ -29,6 +29,9 @@ pub fn Game.has_watched(self, watch: Watch) -> Bool { @days.has(:watched(watch))
 pub fn Game.watch(edit self, watch: Watch) {
   claim @has_watched(watch)
   claim @days.size == old @days.size + (if old @has_watched(watch) { 0 } else { 1 })
+  claim @days
+    == if (old @days).has(:watched(watch)) { old @days } else { old @days + [Day.watched(watch)] }
+  claim identical(self, Game { ..old self, days: @days })
 
   if not @has_watched(watch) { @days.push(:watched(watch)) }
 }
@@ -45,6 +48,23 @@ pub fn Game.ask_stationmaster(edit self, timetable: [Train]) {
   claim @is_charted()
     == every train in timetable { (old @inked).has(train) or (old @pencil).has(train) }
   claim @days.size == old @days.size + (if @is_charted() { 0 } else { 1 })
+
+  // Every right train is inked, even if others are missing, and he gives away none that wasn't
+  // drawn.
+  claim every train in timetable {
+    @inked.has(train) == ((old @inked).has(train) or (old @pencil).has(train))
+  }
+
+  // The wrong trains stay in pencil as they were, and are the only new ones that he refuses.
+  claim @pencil == (old @pencil).filter(train => not timetable.has(train))
+  claim every train: Train {
+    @refused.has(train) == ((old @refused).has(train) or @pencil.has(train))
+  }
+
+  claim not @has_something_new()
+
+  claim @days == if @is_charted() { old @days } else { old @days + [Day.asked] }
+  claim @season == old @season and @number == old @number and identical(@plan, old @plan)
 
   @inked = timetable.filter(train => @inked.has(train) or @pencil.has(train))
   @pencil.retain(train => not timetable.has(train))

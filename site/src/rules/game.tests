@@ -1,4 +1,5 @@
 import ./puzzle { Puzzle }
+import ./train { nonstop }
 
 test "drawing one right train four times doesn't chart the line" {
   timetable = Puzzle(:spring, 6).timetable
@@ -10,4 +11,18 @@ test "drawing one right train four times doesn't chart the line" {
 test "par earns three bones, and up to twice par earns two" {
   expect [5, 6, 10, 11].map(days => Game { days: List.filled(days, Day.asked) }.bones())
     == [3, 2, 2, 1]
+}
+
+test "he won't look at a chart again until one of its trains is new to him" {
+  timetable = Puzzle(:spring, 6).timetable
+  wrong = nonstop(:local, :up, 600)
+  var game = Game { pencil: [wrong, timetable[2]] }
+  game.ask_stationmaster(timetable)
+  expect game.inked == [timetable[2]] and game.pencil == [wrong] and not game.has_something_new()
+  game.pencil.push(timetable[0])
+  expect game.has_something_new()
+}
+
+test "par is one day more than there are trains" {
+  expect Season.all.map(season => (season.trains, season.par)) == [(4, 5), (7, 8), (10, 11)]
 }
