@@ -23,6 +23,28 @@ pub data Game {
 
 pub Game is Json
 
+// A save may have been damaged, or written by hand. This drops any ink or refusal that the
+// stationmaster couldn't have given, and keeps the rest of the player's work.
+pub fn Game.checked_against(self, timetable: [Train]) -> Game {
+  require timetable.size == @season.trains
+  claim every train: Train {
+    result.inked.has(train) == (@inked.has(train) and timetable.has(train))
+  }
+
+  claim result.is_charted() == every train in timetable { @inked.has(train) }
+  claim every train: Train {
+    result.refused.has(train) == (@refused.has(train) and not timetable.has(train))
+  }
+
+  claim identical(result, Game { ..self, inked: result.inked, refused: result.refused })
+
+  Game {
+    ..self,
+    inked: timetable.filter(train => @inked.has(train)),
+    refused: @refused.filter(train => not timetable.has(train)),
+  }
+}
+
 pub fn Game.has_watched(self, watch: Watch) -> Bool { @days.has(:watched(watch)) }
 
 // The timetable repeats, so a second look at the same hour shows nothing new, and costs nothing.

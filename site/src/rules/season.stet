@@ -1,5 +1,6 @@
 // The seasons are the game's three sizes of puzzle.
 import json { Json }
+import ./line { stretch_count }
 import ./sighting { Hour }
 import ./train { Train }
 
@@ -19,5 +20,11 @@ pub fn Season.opens(self) -> Int { @first_hour * 60 }
 pub fn Season.closes(self) -> Int { @end_hour * 60 }
 
 pub fn Season.has_room_for(self, train: Train) -> Bool {
-  @opens() <= train.departure() and train.arrival() < @closes()
+  claim result
+    == (@first_hour * 60 <= train.starts[0]
+      and train.starts[3] + 3 * train.kind.pace < @end_hour * 60)
+
+  // A saved train's times may be so large that working out its arrival would overflow.
+  @opens() <= train.departure()
+    and train.starts[stretch_count - 1] < @closes() - train.kind.stretch_minutes()
 }

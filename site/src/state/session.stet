@@ -12,10 +12,10 @@ import ./watching
 
 live saved = storage.slot("game", Game {}, on.outside_change: drop_unsaved_state())
 
-pub live game = @saved.value
-pub live season = @game.season
-pub live number = @game.number
+pub live season = @saved.value.season
+pub live number = @saved.value.number
 pub live puzzle = Puzzle(@season, @number)
+pub live game = @saved.value.checked_against(@puzzle.timetable)
 pub live notebook = rules.notebook(@game.days, @puzzle.timetable)
 
 pub fn start_over(next_season: Season, next_number: Number) {

@@ -1,0 +1,65 @@
+import test_tabs { BrowserTab, css, open_tab }
+import ./helpers { open_saved }
+import ./rules/game { Game }
+import ./rules/puzzle { Puzzle }
+import ./rules/sighting { Watch }
+import ./rules/train { nonstop }
+
+with test_tabs
+
+// These are two of the first puzzle's trains, and one that doesn't run.
+const local = nonstop(:local, :down, 610)
+const goods = nonstop(:goods, :down, 665)
+const phantom = nonstop(:local, :up, 600)
+
+fn open_text(saved: Str) -> BrowserTab {
+  tab = open_tab("/")
+  tab.store(:local, "game", saved)
+  tab.reload()
+  tab
+}
+
+test "a save isn't charted by inking a train that doesn't run, or a real one four times" {
+  (train, shown) = each((phantom, 0), (local, 1))
+  tab = open_saved(Game { inked: List.filled(4, train) })
+  expect tab.is_visible("4 trains to find") and not tab.is_visible("Run the day")
+  expect tab.count(css(".train.inked")) == shown
+}
+
+test "a save keeps its days and its true ink, and a right train that it refused can be inked" {
+  tab = open_saved(Game {
+    days: [:watched(Watch { mile: 5, hour: 11 })],
+    pencil: [goods],
+    inked: [phantom, local],
+    refused: [goods],
+  })
+
+  expect tab.is_visible("Day 2") and tab.texts(css(".train.inked text")) == ["10:10"]
+  expect tab.count(css(".refusal")) == 0
+  tab.click("Show the stationmaster")
+  expect tab.texts(css("dialog h2")) == ["“2 of my 4 trains, so far.”"]
+}
+
+test "another tab's ink is checked too" {
+  tab = open_saved(Game { inked: Puzzle(:spring, 6).timetable })
+  expect tab.is_visible("Run the day")
+  tab.store(
+    :local,
+    "game",
+    (tab.stored(:local, "game") else "").replace(`"number":6`, `"number":7`),
+  )
+  expect tab.is_visible("Spring No. 7 · par 5 days") and not tab.is_visible("Run the day")
+}
+
+test "a saved time that's far too large doesn't stop the page" {
+  field = each("pencil", "inked", "refused")
+  starts = each("600,615,630,9223372036854775807", "600,615,9223372036854775807,645")
+  tab = open_text(
+    `{"FIELD":[{"kind":"local","direction":"up","starts":[STARTS]}]}`
+      .replace("FIELD", field)
+      .replace("STARTS", starts)
+  )
+  expect tab.is_visible("Spring No. 6 · par 5 days") and tab.count(css(".train")) == 0
+  tab.click(css(".roster .goods"))
+  expect tab.count(css(".train")) == 1
+}
