@@ -103,10 +103,27 @@ fn keeps_its_sightings(was: Train, now: Train, notebook: [Entry]) -> Bool {
   notebook.all(entry => entry.confirms(now) or not entry.confirms(was))
 }
 
+// A button's mend is the same train, within the line's hours, and still fits every page that it
+// did.
+spec fn is_a_fair_mend(was: Train, now: Train, notebook: [Entry], season: Season) -> Bool {
+  now.kind == was.kind
+    and now.direction == was.direction
+    and season.has_room_for(now)
+    and every entry in notebook {
+      if entry.confirms(was) { entry.confirms(now) }
+    }
+}
+
 // The flagged train, moved onto the sighting that it contradicts without leaving any other. It's
 // none if there's more than one siding where it could have waited, since that's for the player to
 // work out.
 pub fn refitted(train: Train, flag: Contradiction, notebook: [Entry], season: Season) -> Train? {
+  claim if result is some(moved) {
+    flag.seen is not none
+      and sighting_of(moved, flag.watch) == flag.seen
+      and is_a_fair_mend(train, moved, notebook, season)
+  }
+
   seen = try flag.seen
   var ways = List<Train>()
   for grip in grips {
@@ -135,6 +152,12 @@ fn gaps(train: Train, seen: Sighting) -> List<Int> {
 // The second train of a clash, held at the siding before it until the first is out of the way. It's
 // none if there's no such siding, or if that would take the train off one of its sightings.
 pub fn held(clash: Clash, trains: [Train], notebook: [Entry], season: Season) -> Train? {
+  claim if result is some(later) and is_real(clash, trains) {
+    later.enters(clash.stretch) == trains[clash.first].clears(clash.stretch)
+      and later.departure() == trains[clash.second].departure()
+      and is_a_fair_mend(trains[clash.second], later, notebook, season)
+  }
+
   (first, second) = (trains[clash.first], trains[clash.second])
   leg = try LaterLeg.of(second.direction.stretch(clash.stretch))
   wait = first.clears(clash.stretch) - second.enters(clash.stretch)

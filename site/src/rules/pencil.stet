@@ -1,5 +1,5 @@
 // The ways that the player draws a train and changes it.
-import ./line { Mile, stretch_count, stretch_miles }
+import ./line { Mile, last_mile, stretch_count, stretch_miles }
 import ./season { Season }
 import ./sighting { Sighting, Watch, sighting_of }
 import ./train { Direction, Kind, Train, nonstop }
@@ -7,6 +7,11 @@ import ./train { Direction, Kind, Train, nonstop }
 // A train that never waits, and passes this mile as near this minute as the line's hours allow.
 pub fn passing(kind: Kind, direction: Direction, mile: Mile, minute: Int, season: Season) -> Train {
   claim season.has_room_for(result)
+  claim result.kind == kind and result.direction == direction
+  claim result.arrival() - result.departure() == last_mile * kind.pace
+  claim result.reaches(mile) == minute
+    or (result.reaches(mile) > minute and result.departure() == season.opens())
+    or (result.reaches(mile) < minute and result.arrival() == season.closes() - 1)
 
   departure = minute - direction.along(mile) * kind.pace
   latest = season.closes() - 1 - stretch_count * kind.stretch_minutes()
@@ -63,10 +68,39 @@ pub fn slack(train: Train, grip: Grip, season: Season) -> (Int, Int) {
   }
 }
 
+spec fn start_after(train: Train, grip: Grip, minutes: Int, leg: Int) -> Int {
+  match grip {
+    :arrival(next) if leg >= next => train.starts[leg]
+    :departure(next) if leg < next => train.starts[leg]
+    else => train.starts[leg] + minutes
+  }
+}
+
+// After this move, the train would be within the line's hours and leave no siding before it got
+// there.
+spec fn can_move(train: Train, grip: Grip, minutes: Int, season: Season) -> Bool {
+  run = train.kind.stretch_minutes()
+  season.opens() <= start_after(train, grip, minutes, 0)
+    and start_after(train, grip, minutes, stretch_count - 1) + run < season.closes()
+    and every leg in 1..stretch_count {
+      start_after(train, grip, minutes, leg - 1) + run <= start_after(train, grip, minutes, leg)
+    }
+}
+
 pub fn shifted(train: Train, grip: Grip, minutes: Int, season: Season) -> Train {
   require season.has_room_for(train)
   claim season.has_room_for(result)
   claim every leg in 0..stretch_count { grip.holds(leg) or result.starts[leg] == train.starts[leg] }
+  claim result.kind == train.kind and result.direction == train.direction
+
+  // The part that's gripped moves as one, by all the minutes that were asked for. It stops short
+  // only where one minute more wouldn't fit.
+  spec gripped = if grip is :departure(leg) { leg } else { 0 }
+  spec moved = result.starts[gripped] - train.starts[gripped]
+  claim every leg in 0..stretch_count { result.starts[leg] == start_after(train, grip, moved, leg) }
+  claim min(minutes, 0) <= moved <= max(minutes, 0)
+  claim moved == minutes
+    or not can_move(train, grip, moved + (if minutes > 0 { 1 } else { -1 }), season)
 
   (earlier, later) = slack(train, grip, season)
   change = minutes.clamp(-earlier, later)
@@ -78,5 +112,8 @@ pub fn shifted(train: Train, grip: Grip, minutes: Int, season: Season) -> Train 
 }
 
 pub fn turned_round(train: Train) -> Train {
+  claim result.direction != train.direction
+  claim result.kind == train.kind and result.starts == train.starts
+
   Train { ..train, direction: if train.direction == :down { :up } else { :down } }
 }
