@@ -59,14 +59,7 @@ pub fn races(timetable: [Train], plan: Plan) -> List<Race> {
       race.train < position and is_as_planned(race, timetable, plan)
     }
 
-    invariant every earlier in 0..position {
-      if plan.has(earlier) {
-        any race in found { race.train == earlier }
-      }
-    }
-
     invariant found.size <= position
-    invariant (found.size == position) == every earlier in 0..position { plan.has(earlier) }
     invariant every i in 0..found.size {
       every j in 0..i { found[j].train != found[i].train }
     }

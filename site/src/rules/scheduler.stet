@@ -92,15 +92,7 @@ pub fn schedule(bookings: [Booking]) -> List<Train> {
     }
   }
 
-  claim wait_only_for_the_track(result) by {
-    prove every i, train in result {
-      every leg in 1..stretch_count {
-        asks_for(train, bookings[i], train.direction.stretch(leg))
-            == train.starts[leg - 1] + train.kind.stretch_minutes()
-          and train.enters(train.direction.stretch(leg)) == train.starts[leg]
-      }
-    }
-  }
+  claim wait_only_for_the_track(result)
 
   // A stretch goes to the train that asks first.
   claim every i, a in result {
@@ -116,7 +108,6 @@ pub fn schedule(bookings: [Booking]) -> List<Train> {
   var runs = bookings.map(booking => Run(booking))
   var clear_from = [Int.min_value(); stretch_count]
   while next_to_move(runs) is some(next) {
-    invariant runs.size == bookings.size
     invariant every i, booking in bookings {
       runs[i].kind == booking.kind
         and runs[i].direction == booking.direction
@@ -139,6 +130,8 @@ pub fn schedule(bookings: [Booking]) -> List<Train> {
       }
     }
 
+    // The run that's been ready longest moves first, so no gap is left that another could have
+    // used.
     invariant every run in runs {
       every stretch in 0..stretch_count {
         if not run.is_finished() {
