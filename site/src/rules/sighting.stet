@@ -74,6 +74,22 @@ pub fn observe(timetable: [Train], watch: Watch) -> List<Sighting> {
 
 // The page as it stood at this minute of its watch.
 pub fn Entry.as_of(self, minute: Int) -> Entry {
+  claim result.day == @day and result.watch == @watch
+  claim result.sightings.size
+    == @sightings.count(seen => (seen.arrived else (@watch.hour * 60)) <= minute)
+
+  // It gives away nothing that's still to come.
+  claim every seen in result.sightings {
+    (seen.arrived else minute) <= minute and (seen.left else minute) <= minute
+  }
+
+  // It holds back nothing that has already happened.
+  claim if @sightings.all(
+    seen => (seen.arrived else (@watch.hour * 60)) <= minute and (seen.left else minute) <= minute
+  ) {
+    result == self
+  }
+
   var sightings = @sightings.filter(sighting => @watch.first_minute_of(sighting) <= minute)
   for edit sighting in sightings {
     if sighting.left is some(left) and left > minute { sighting.left = none }
@@ -83,6 +99,8 @@ pub fn Entry.as_of(self, minute: Int) -> Entry {
 }
 
 pub fn Entry.confirms(self, train: Train) -> Bool {
+  claim result == (sighting_of(train, @watch) is not none and contradiction(train, self) is none)
+
   sighting_of(train, @watch) is some(seen) and @sightings.has(seen)
 }
 
@@ -149,4 +167,10 @@ fn difference(a: Sighting, b: Sighting, watch: Watch) -> (Int, Int) {
 pub proof fn a_real_train_is_never_flagged(timetable: [Train], train: Train, entry: Entry) {
   require timetable.has(train) and entry.sightings == observe(timetable, entry.watch)
   claim contradiction(train, entry) is none
+}
+
+// The page is always drawn through `as_of`, so that mustn't change one whose watch is over.
+pub proof fn a_finished_page_is_shown_whole(timetable: [Train], entry: Entry) {
+  require entry.sightings == observe(timetable, entry.watch)
+  claim entry.as_of(entry.watch.ends()) == entry
 }

@@ -71,6 +71,10 @@ pub fn Train.start_of(self, leg: Leg) -> Mile { @direction.along(leg * stretch_m
 
 // One train may enter a stretch in the very minute that another clears it.
 pub fn share(a: Train, b: Train, stretch: Stretch) -> Bool {
+  claim result == any minute in a.enters(stretch)..a.clears(stretch) {
+    b.enters(stretch) <= minute < b.clears(stretch)
+  }
+
   a.enters(stretch) < b.clears(stretch) and b.enters(stretch) < a.clears(stretch)
 }
 
