@@ -2,7 +2,7 @@ import test_tabs { css, in_row, open_tab }
 import ./helpers { click_at, corners, open_saved, watch }
 import ./rules/game { Game }
 import ./rules/sighting { Watch }
-import ./rules/train { nonstop }
+import ./rules/train { Train, nonstop }
 
 with test_tabs
 
@@ -136,6 +136,23 @@ test "a wait points to an unseen train, until that train is drawn" {
   expect tab.attribute(css(".clue-mark + .clue-mark"), "transform") == "translate(212.5,220)"
   click_at(tab, 55.0, 9.0)
   expect tab.count(css(".clue, .clue-mark")) == 0
+}
+
+test "every wait that has no reason gets a clue, and a train in ink is a reason" {
+  tab = open_saved(Game {
+    pencil: [
+      Train { kind: :express, direction: :up, starts: [633, 655, 664, 686] },
+      Train { kind: :express, direction: :down, starts: [741, 755, 764, 780] },
+    ],
+    inked: [nonstop(:local, :down, 610)],
+  })
+
+  expect tab.texts(css(".clue p")).map(clue => clue.cut(',').0.replace("If the ", "")) == [
+    "10:33 up express is held until 11:26",
+    "12:21 down express is held until 12:35",
+    "12:21 down express is held until 13:00",
+  ]
+  expect tab.count(css(".clue-mark")) == 6
 }
 
 test "the advice follows the chart, and a flagged train can be moved to fit" {

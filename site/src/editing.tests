@@ -37,6 +37,15 @@ test "the keys move a train and rub it out, and each change can be undone" {
   expect tab.texts(css(".train text")) == ["11:06"]
 }
 
+test "the left key moves a train earlier, and a key redoes that" {
+  tab = open_with_a_local()
+  tab.press("left")
+  tab.press("ctrl+z")
+  expect tab.texts(css(".train text")) == ["11:05"]
+  tab.press("ctrl+shift+z")
+  expect tab.texts(css(".train text")) == ["11:04"]
+}
+
 test "a change in another tab can't be undone from this one" {
   tab = open_with_a_local()
   _ = open_with_a_local()

@@ -47,6 +47,20 @@ fn open_with_a_perfect_day() -> BrowserTab {
   tab
 }
 
+test "a day that has a race with every train can't be run if it has a snag" {
+  tab = open_with_a_perfect_day()
+  expect not tab.is_disabled("Run the day")
+
+  // The first is a mile that she has raced on, and the second is too far from the race before.
+  (train, race) = each(
+    ("12:21 down express", "12:39 Fetcham Siding"),
+    ("11:05 down goods", "11:05 Market Wagging"),
+  )
+  tab.type(train, race)
+  expect tab.is_visible("4 of 4 races planned") and tab.is_disabled("Run the day")
+  expect tab.has_text(css(".coach"), "can't manage")
+}
+
 test "a perfect day is played out, with the dog beside each train" {
   set_time_limit(120s)
   tab = open_with_a_perfect_day()

@@ -1,5 +1,8 @@
 import test_tabs { css, open_tab }
-import ./helpers { chart_every_train, click_at, drag, watch }
+import ./helpers { chart_every_train, click_at, drag, open_saved, watch }
+import ./rules/game { Game }
+import ./rules/sighting { Watch }
+import ./rules/train { nonstop }
 
 with test_tabs
 
@@ -52,4 +55,22 @@ test "a day over par loses a bone" {
   chart_every_train(tab)
   expect tab.texts(css("dialog .score")) == ["You charted 4 trains in 6 days. Par is 5."]
   expect tab.count(css(".earned")) == 2
+}
+
+test "each wrong train is refused, and the advice doesn't then say that everything fits" {
+  tab = open_saved(Game {
+    pencil: [
+      nonstop(:local, :down, 610),
+      nonstop(:express, :up, 670),
+      nonstop(:goods, :down, 706),
+      nonstop(:express, :down, 790),
+    ],
+    days: [:watched(Watch { mile: 0, hour: 10 })],
+  })
+
+  expect tab.has_text(css(".coach"), "Everything fits")
+  tab.click("Show the stationmaster")
+  expect tab.has_text(css("dialog"), "shakes his head at 3 trains")
+  tab.click("Back to the line")
+  expect tab.count(css(".refusal")) == 3 and tab.has_text(css(".coach"), "may have waited")
 }

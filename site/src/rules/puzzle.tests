@@ -1,14 +1,17 @@
 import codec
 import sha256 { sha256 }
 
-test "a timetable follows from its departures, in any order" (season: Season, number: Number) {
-  set_time_limit(120s)
-  timetable = Puzzle(season, number).timetable.reversed()
-  bookings = timetable.map(train => {
-    Booking { kind: train.kind, direction: train.direction, departure: train.departure() }
-  })
+test "every timetable follows from its departures, in any order" {
+  set_time_limit(5m)
+  season = each(Season.spring, Season.summer, Season.harvest)
+  for number in 1..=last_number {
+    timetable = Puzzle(season, number).timetable.reversed()
+    bookings = timetable.map(train => {
+      Booking { kind: train.kind, direction: train.direction, departure: train.departure() }
+    })
 
-  expect schedule(bookings) == timetable
+    expect schedule(bookings) == timetable
+  }
 }
 
 // Saved games hold only a season and a number, so these fingerprints must never change. If one

@@ -86,6 +86,19 @@ pub fn toward(from: F64, to: F64) -> Direction {
   if to < from { :up } else { :down }
 }
 
+test "a train is shown at each milepost in the minutes that the notebook gives" {
+  held = Train {
+    kind: :goods,
+    direction: each(Direction.down, Direction.up),
+    starts: [600, 630, 651, 680],
+  }
+
+  for mile in 0..=last_mile {
+    expect train_mile(held, F64(held.reaches(mile))) == F64(mile)
+    expect train_mile(held, F64(held.leaves(mile))) == F64(mile)
+  }
+}
+
 test "a held train stays at its siding" {
   held = Train { kind: :local, direction: :up, starts: [600, 630, 645, 660] }
   expect [590.0, 607.5, 615.0, 629.0, 635.0, 700.0].map(minute => train_mile(held, minute))
