@@ -34,43 +34,66 @@ The brief leaves these details open, so they were chosen here.
   twice par earns two, and any more earns one.
 - On her perfect day, Fly leaves the farm when the line opens and is home by the time it closes. She
   pants for 5 minutes after a race, trots at 8 minutes a mile, and never races on the same mile twice.
+- A saved game that can't be read gives way to a new one. One that has inked a train that doesn't run,
+  inked one twice or refused one that does run, loses just those marks.
 
 ## What's proved
 
-These are claims in site/src/rules. They cover the calls that return, and don't rule out a panic.
+These are claims in site/src/rules. They cover the calls that return, and don't rule out a panic. They
+stop at the rules: that the page passes them the right trains and days, and draws all that they
+answer, is only tested.
 
-- A train takes the same time over every mile, and waits only at sidings.
-- The scheduler runs every train that's booked, none of them early, and never puts two on a stretch
-  at once. Trains that don't share a stretch can't meet or pass at a place inside it.
-- A watch notes just the trains that are at its place in its hour, with their true times.
-- A drawn train gets a flag from a watch exactly when it would have been seen there and the notebook
-  has no such sighting. The flag names one of that watch's sightings, if there are any. A train that's
-  right never gets one. Which of several sightings it names is only tested.
-- A clash is found exactly when some two drawn trains share a stretch. Which pair and which stretch
-  it names is only tested.
-- A train that's drawn through a sighting fits it. Moving one side of a wait leaves the other side's
-  times alone, and keeps the train within the line's hours.
-- The stationmaster inks only real trains, and calls the chart complete exactly when all are drawn.
-- A list of races is accepted exactly when Fly can get to each and home in time, with no mile used
-  twice. Working out the races' times from the trains is only tested.
+- **Trains.** A train takes the same time over every mile, and waits only at sidings. Times are whole
+  minutes by their type.
+- **The scheduler** runs every train that's booked, none of them early, and never puts two on a stretch
+  at once. Trains that don't share a stretch can't meet or pass at a place inside it. A stretch goes to
+  the train that asks first. Who wins a tie is only tested.
+- **Waits.** In every puzzle, a train waits at a siding only while the stretch ahead is taken, and
+  leaves in the minute that another train clears it. A drawn wait gets a clue exactly when no drawn
+  train does that.
+- **A watch** notes just the trains that are at its place in its hour, once each, in order and with
+  their true times. While it plays, its page shows no time that's still to come, and at the end it's whole.
+- **The notebook** has one page for each day's watch, with that day's number. The same watch shows the
+  same trains on every day. Watching an hour again costs nothing, and changes nothing.
+- **Flags.** A drawn train gets one flag from each page on which it would have been seen, and that has
+  no such sighting. The flag gives that page's day and watch, what the train would have been seen
+  doing, and the page's most similar sighting, if it has any. A train that's right never gets one. How
+  similarity is measured is only tested.
+- **Clashes.** Each pair of drawn trains that share a stretch is listed once, at the first stretch
+  where they do, and no other pair is.
+- **Drawing.** A train that's drawn through a sighting fits it. A move keeps the train's kind and
+  direction, leaves the other side of a wait alone, and goes the whole way unless the wait or the
+  line's hours run out. A train that's moved to fit then fits that sighting, and one that's held leaves
+  as the other clears. Neither loses a sighting that it had. When those buttons are offered is only tested.
+- **The stationmaster** inks every right train that's drawn and no other, and leaves the wrong ones in
+  pencil, refused. He calls the chart complete exactly when all are drawn, and otherwise takes a day.
+- **A save** that has been checked against its timetable has only real trains in ink, and keeps all of
+  those. It's charted exactly when every real train was inked, and has refused none of them.
+- **The perfect day.** A plan is accepted exactly when it races every train on a mile of its own, and
+  by the trains' real times, Fly can get from the farm to each race, from each to the next, and home.
 
-Each puzzle is checked as it's made, to see that its trains fit the line's hours and that it has a
-perfect day. Times are whole minutes by their type. The timetable repeats because the code that says
-what Fly sees isn't told which day it is.
+## What's checked as it runs
+
+A puzzle is made again until it has its season's number of trains, they fit the line's hours, and it
+has a perfect day. So no puzzle lacks those, but that the search ends is only tested. A saved game is
+checked as it's read, for trains that go too fast and pencilled ones outside the line's hours.
 
 ## What's only tested
 
-- A train is held no longer than it has to be. The scheduler is compared with a minute-by-minute model.
-- All 2,997 puzzles get made. For a sample of them, the departures alone give the whole timetable,
-  and every wait has a train that explains it.
-- Snapping, the clues, the hints, and the buttons that hold a train or move it to fit.
-- Everything that the page draws or says, and its dragging, touch, undo, saving and second tabs.
+- All 2,997 puzzles get made, each has all three kinds of train, and its departures alone give its whole
+  timetable. A fingerprint of each season pins every train's times.
+- The scheduler agrees with a minute-by-minute model.
+- The figures in the rules above, such as the trains' speeds, par and the bones.
+- Snapping, the hints and the advice.
+- Everything that the page draws or says, including the chart's scale in each season, and its dragging,
+  touch, undo, saving and second tabs.
 
 ## The code
 
 In site/src, rules/ has the railway and the game, with no vars or views. state/ has the saved game and
 what's in progress. chart/, scene/ and panels/ draw the page. A saved game holds its puzzle's season
-and number and not its trains, so a change to how puzzles are made would spoil saved games.
+and number and not its trains, so a change to how puzzles are made would spoil saved games. The
+fingerprints in rules/puzzle.tests are there to stop one.
 
 The page uses Stet's look, icons, dialog, toasts, tabs, tooltips, shortcuts, extra/data_table and
 extra/undo. It leaves out extra/zoomable, which pans by dragging, because a drag on the chart draws or
