@@ -1,3 +1,4 @@
+import json
 import test_tabs { BrowserTab, css, open_tab }
 import ./helpers { open_saved }
 import ./rules/game { Game }
@@ -62,4 +63,34 @@ test "a saved time that's far too large doesn't stop the page" {
   expect tab.is_visible("Spring No. 6 · par 5 days") and tab.count(css(".train")) == 0
   tab.click(css(".roster .goods"))
   expect tab.count(css(".train")) == 1
+}
+
+// Another tab saves this game while this tab is frozen, or just before it's clicked.
+fn save_unheard(tab: BrowserTab, game: Game) {
+  tab.store(:local, "game", json.encode(game), is_heard: false)
+}
+
+fn saved_game(tab: BrowserTab) -> Game? { json.try_decode<Game>(try tab.stored(:local, "game")) }
+
+test "a tab that's out of date doesn't have another tab's game marked against its own timetable" {
+  tab = open_saved(Game { pencil: [goods] })
+  trains = Puzzle(:spring, 7).timetable
+  newest = Game { number: 7, inked: [trains[0], trains[1]], pencil: [trains[2]] }
+  save_unheard(tab, newest)
+  tab.click("Show the stationmaster")
+  expect saved_game(tab) == newest
+}
+
+test "a tab that's out of date doesn't rub out a train that another tab drew" {
+  tab = open_saved(Game { pencil: [goods] })
+  save_unheard(tab, Game { pencil: [goods, phantom] })
+  tab.click(css(".roster .express"))
+  expect saved_game(tab)?.pencil.has(phantom) == true
+}
+
+test "a tab that's out of date doesn't draw a Harvest train before Spring's line opens" {
+  tab = open_saved(Game { season: :harvest })
+  save_unheard(tab, Game {})
+  tab.click(css(".roster .express"))
+  expect saved_game(tab) == Game {}
 }
