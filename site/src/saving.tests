@@ -94,3 +94,47 @@ test "a tab that's out of date doesn't draw a Harvest train before Spring's line
   tab.click(css(".roster .express"))
   expect saved_game(tab) == Game {}
 }
+
+// These are all the ways in which the page saves.
+type Control = watch | draw | move | rub_out | undo | ask | race | hint | start_over
+
+// This takes the steps that lead up to a control, and stops short of the one that saves.
+fn reach_for(tab: BrowserTab, control: Control) {
+  match control {
+    :move | :rub_out | :undo | :ask => tab.click(css(".roster .express"))
+    :start_over => tab.click("New timetable")
+    else => {}
+  }
+}
+
+fn work(tab: BrowserTab, control: Control) {
+  match control {
+    :watch => tab.click("Watch the line")
+    :draw => tab.click(css(".roster .express"))
+    :move => tab.press("right")
+    :rub_out => tab.click("Rub out")
+    :undo => tab.click("Undo")
+    :ask => tab.click("Show the stationmaster")
+    :race => tab.type("10:10 down local", "10:40 Fetcham Siding")
+    :hint => tab.click("Let Fly pick one")
+    :start_over => tab.click("Start")
+  }
+}
+
+test "no control changes a game that its tab hasn't shown, and the tab then catches up" {
+  set_time_limit(5m)
+  control = Control.all[each(0..Control.all.size)]
+  inked = if control is :race | :hint { Puzzle(:spring, 6).timetable } else { [] }
+  tab = open_saved(Game { inked })
+  reach_for(tab, control)
+  seen = saved_game(tab) else panic("nothing is saved")
+  newest = each(Game { ..seen, days: [:asked] }, Game { number: 7 })
+  save_unheard(tab, newest)
+  work(tab, control)
+  expect saved_game(tab) == newest
+  expect tab.is_visible("Spring No. {newest.number} · par 5 days")
+  expect tab.has_text(css(".toast"), "another tab")
+
+  // Nothing goes on as if the change had been made.
+  expect tab.count(css("dialog, .clock, #editor, [aria-label=Undo]:enabled")) == 0
+}
