@@ -36,6 +36,8 @@ The brief leaves these details open, so they were chosen here.
   pants for 5 minutes after a race, trots at 8 minutes a mile, and never races on the same mile twice.
 - A saved game that can't be read gives way to a new one. One that has inked a train that doesn't run,
   inked one twice or refused one that does run, loses just those marks.
+- Every tab plays the same game. One that has missed another's save drops the player's next change,
+  shows the newest game and says so.
 
 ## What's proved
 

@@ -25,6 +25,9 @@ import ./state/session
 
 const config = site.Config { base: "./" }
 
+// Only `change` checks that this tab has seen the newest game, so nothing else may save.
+claim never uses Storage.set except [session.change]
+
 view Page() {
   var listener = shortcuts.Listener()
 

@@ -48,8 +48,7 @@ pub fn add(train: Train) {
     return
   }
 
-  save(@pencil + [train])
-  @selected = @pencil.size - 1
+  if save(@pencil + [train]) { @selected = @pencil.size - 1 }
 }
 
 // Draws a train through one of a day's sightings.
@@ -65,7 +64,7 @@ pub fn shift(grip: Grip, minutes: Int) {
 pub fn turn_round() { redraw(turned_round(@selected_train else return)) }
 
 // Puts this train in the selected one's place.
-pub fn redraw(train: Train) { save(with_selected(train)) }
+pub fn redraw(train: Train) { _ = save(with_selected(train)) }
 
 fn with_selected(train: Train) -> List<Train> {
   var trains = session.game.pencil
@@ -78,14 +77,17 @@ pub fn rub_out() {
   var trains = copy @pencil
   _ = trains.remove(position)
   select(none)
-  save(trains)
+  _ = save(trains)
 }
 
-fn save(trains: List<Train>) {
+// Returns false if nothing has changed.
+fn save(trains: List<Train>) -> Bool {
   gesture.cancel()
-  if trains == session.game.pencil { return }
-  @history.record(session.game.pencil)
-  session.set_pencil(trains)
+  if trains == session.game.pencil { return false }
+  before = copy session.game.pencil
+  if not session.set_pencil(trains) { return false }
+  @history.record(before)
+  true
 }
 
 pub fn undo() {
@@ -101,7 +103,7 @@ pub fn redo() {
 // When a train comes or goes, the selected position may no longer be the same train's.
 fn restore(trains: List<Train>) {
   select(if trains.size == @pencil.size { @selected } else { none })
-  session.set_pencil(trains)
+  _ = session.set_pencil(trains)
 }
 
 // This is for when the trains have been changed from elsewhere.

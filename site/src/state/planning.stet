@@ -12,7 +12,7 @@ pub live is_perfect = outing.is_perfect(@timetable, session.game.plan, session.s
 
 pub fn choose(train: Int, course: Course?) {
   playback.stop()
-  session.set_race(train, course)
+  _ = session.set_race(train, course)
 }
 
 pub fn toggle(train: Int, course: Course) {

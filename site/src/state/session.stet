@@ -1,5 +1,6 @@
 // The saved game, and what follows from it.
 import storage
+import widgets/toasts
 import ../rules/game as rules { Game }
 import ../rules/outing { Course }
 import ../rules/puzzle as puzzles { Number, Puzzle }
@@ -18,9 +19,22 @@ pub live puzzle = Puzzle(@season, @number)
 pub live game = @saved.value.checked_against(@puzzle.timetable)
 pub live notebook = rules.notebook(@game.days, @puzzle.timetable)
 
-pub fn start_over(next_season: Season, next_number: Number) {
-  drop_unsaved_state()
-  @saved.set(Game { season: next_season, number: next_number })
+// Every save goes through here. A tab that was frozen may not have heard of another's, and a change
+// that was meant for an older game could spoil the newest. So then this changes nothing, takes up
+// the newest game and returns false.
+fn change(make_change: pure fn(edit Game)) -> Bool {
+  seen = copy @saved.value
+  is_made = @saved.change(it => {
+    if it != seen { return false }
+    make_change(edit it)
+    true
+  })
+
+  if not is_made {
+    toasts.show("The game has changed in another tab. This is how it stands now, so try again.")
+  }
+
+  is_made
 }
 
 // A selection, a drag or a watch in progress may make no sense in a game that has been replaced.
@@ -30,19 +44,23 @@ fn drop_unsaved_state() {
   watching.forget()
 }
 
-pub fn record_watch(watch: Watch) { @saved.change(it => it.watch(watch)) }
+pub fn start_over(next_season: Season, next_number: Number) {
+  drop_unsaved_state()
+  _ = change(it => it = Game { season: next_season, number: next_number })
+}
 
-pub fn set_pencil(trains: List<Train>) { @saved.change(it => it.pencil = copy trains) }
+pub fn record_watch(watch: Watch) -> Bool { change(it => it.watch(watch)) }
+
+pub fn set_pencil(trains: List<Train>) -> Bool { change(it => it.pencil = copy trains) }
 
 pub fn ask_stationmaster() {
   timetable = @puzzle.timetable
   drawing.forget()
-  @saved.change(it => it.ask_stationmaster(timetable))
-  dialogs.open(:verdict)
+  if change(it => it.ask_stationmaster(timetable)) { dialogs.open(:verdict) }
 }
 
-pub fn set_race(train: Int, course: Course?) {
-  @saved.change(it => if course is some(chosen) {
+pub fn set_race(train: Int, course: Course?) -> Bool {
+  change(it => if course is some(chosen) {
     it.plan[train] = chosen
   } else {
     _ = it.plan.swap_remove(train)

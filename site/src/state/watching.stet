@@ -19,6 +19,6 @@ pub fn forget() {
 }
 
 pub fn start() {
-  session.record_watch(@choice)
+  if not session.record_watch(@choice) { return }
   if playback.is_motion_wanted() { playback.play(:hour(@choice)) }
 }
