@@ -93,3 +93,12 @@ test "a plan that gets the dog home late says so" {
   expect tab.texts(css(".snag")) == ["She gets to Home Farm at 14:48, 48 minutes late."]
   expect tab.has_text(css(".coach"), "can't manage")
 }
+
+test "a hint for the last train leaves the player's other races alone" {
+  tab = open_with_a_perfect_day()
+  tab.type("12:21 down express", "Not raced yet")
+  tab.click("Let Fly pick one")
+  expect ["10:10 down local", "10:33 up express", "11:05 down goods"].map(train => tab.value(train))
+    == ["6", "5", "4"]
+  expect not tab.is_disabled("Run the day")
+}
