@@ -1,4 +1,5 @@
 // The dog's day as the player has planned it so far.
+import ../rules/hint as hints { next_hint }
 import ../rules/outing { Course }
 import ./playback
 import ./session
@@ -19,9 +20,7 @@ pub fn toggle(train: Int, course: Course) {
   choose(train, if session.game.plan.get(train) == course { none } else { course })
 }
 
-// Each hint takes one more race from a day that's known to be perfect, so enough of them finish it.
 pub fn hint() {
-  known = outing.races(@timetable, session.puzzle.perfect_day)
-  race = known.first_where(candidate => not @races.has(candidate)) else return
+  race = next_hint(session.puzzle, session.game.plan) else return
   choose(race.train, race.course)
 }
