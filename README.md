@@ -34,6 +34,8 @@ The brief leaves these details open, so they were chosen here.
   twice par earns two, and any more earns one.
 - On her perfect day, Fly leaves the farm when the line opens and is home by the time it closes. She
   pants for 5 minutes after a race, trots at 8 minutes a mile, and never races on the same mile twice.
+- A hint plans one more race. It moves one of the player's only if no perfect day has them all, and
+  then says so.
 - A saved game that can't be read gives way to a new one. One that has inked a train that doesn't run,
   inked one twice or refused one that does run, loses just those marks.
 - Every tab plays the same game. One that has missed another's save drops the player's next change,

@@ -100,5 +100,13 @@ test "a hint for the last train leaves the player's other races alone" {
   tab.click("Let Fly pick one")
   expect ["10:10 down local", "10:33 up express", "11:05 down goods"].map(train => tab.value(train))
     == ["6", "5", "4"]
+  expect not tab.is_disabled("Run the day") and tab.count(css(".toast")) == 0
+}
+
+test "a hint moves only the race that's in the way, and says so" {
+  tab = open_with_a_perfect_day()
+  tab.type("11:05 down goods", "11:05 Market Wagging")
+  tab.click("Let Fly pick one")
+  expect tab.has_text(css(".toast"), "moved the one with the 11:05 down goods.")
   expect not tab.is_disabled("Run the day")
 }

@@ -1,6 +1,8 @@
 // The dog's day as the player has planned it so far.
+import widgets/toasts
 import ../rules/hint as hints { next_hint }
 import ../rules/outing { Course }
+import ../words
 import ./playback
 import ./session
 
@@ -11,9 +13,9 @@ pub live trots = outing.trots(@races, session.season)
 pub live has_snag = not outing.is_possible(@races, session.season)
 pub live is_perfect = outing.is_perfect(@timetable, session.game.plan, session.season)
 
-pub fn choose(train: Int, course: Course?) {
+pub fn choose(train: Int, course: Course?) -> ignorable Bool {
   playback.stop()
-  _ = session.set_race(train, course)
+  session.set_race(train, course)
 }
 
 pub fn toggle(train: Int, course: Course) {
@@ -22,5 +24,10 @@ pub fn toggle(train: Int, course: Course) {
 
 pub fn hint() {
   race = next_hint(session.puzzle, session.game.plan) else return
-  choose(race.train, race.course)
+  was_planned = session.game.plan.has(race.train)
+  if choose(race.train, race.course) and was_planned {
+    toasts.show(
+      "No perfect day has all of your races, so Fly has moved the one with the {words.train(@timetable[race.train])}."
+    )
+  }
 }
