@@ -117,3 +117,10 @@ test "random clicks and keys break nothing, while charting or while planning" {
   tab.set_frame_rate(4)
   tab.run_random_steps(60)
 }
+
+test "a new timetable warns of losing trains that were drawn before any watch" {
+  tab = open_tab("/")
+  tab.click(css(".roster .goods"))
+  tab.click("New timetable")
+  expect tab.has_text(css("dialog"), "This replaces the chart that you have now.")
+}
