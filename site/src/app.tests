@@ -1,5 +1,7 @@
 import test_tabs { BrowserTab, css, open_tab }
-import ./helpers { click_at, open_charted, watch }
+import ./helpers { click_at, open_charted, open_saved, watch }
+import ./rules/game { Game }
+import ./rules/puzzle { Puzzle }
 
 with test_tabs
 
@@ -123,4 +125,21 @@ test "a new timetable warns of losing trains that were drawn before any watch" {
   tab.click(css(".roster .goods"))
   tab.click("New timetable")
   expect tab.has_text(css("dialog"), "This replaces the chart that you have now.")
+}
+
+test "a new timetable warns exactly when the game holds any of the player's work" {
+  set_time_limit(120s)
+  timetable = Puzzle(:summer, 42).timetable
+  fresh = Game { season: :summer, number: 42 }
+  game = each(
+    fresh,
+    Game { ..fresh, days: [:asked] },
+    Game { ..fresh, pencil: [timetable[0]] },
+    Game { ..fresh, inked: timetable },
+    Game { ..fresh, plan: Puzzle(:summer, 42).perfect_day },
+  )
+
+  tab = open_saved(game)
+  tab.click("New timetable")
+  expect tab.has_text(css("dialog"), "This replaces the chart") == (game != fresh)
 }
