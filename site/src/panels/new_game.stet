@@ -35,7 +35,7 @@ pub view NewGame(on.close) {
           "From 1 to {last_number}. A friend who picks the same season and number gets the same trains."
         </small>
       </label>
-      if not session.game.days.is_empty() {
+      if not session.game.is_untouched() {
         <p class="muted">"This replaces the chart that you have now."</p>
       }
       <footer>

@@ -45,6 +45,8 @@ pub fn Game.checked_against(self, timetable: [Train]) -> Game {
   }
 }
 
+pub fn Game.is_untouched(self) -> Bool { self == Game { season: @season, number: @number } }
+
 pub fn Game.has_watched(self, watch: Watch) -> Bool { @days.has(:watched(watch)) }
 
 // The timetable repeats, so a second look at the same hour shows nothing new, and costs nothing.
