@@ -1,4 +1,4 @@
-import test_tabs { css, in_row, open_tab }
+import test_tabs { becomes_true, css, in_row, open_tab }
 import ./helpers { click_at, corners, open_saved, watch }
 import ./rules/game { Game }
 import ./rules/sighting { Watch }
@@ -179,4 +179,29 @@ test "the advice asks about a wait that has no reason" {
   click_at(tab, 141.0, 0.0)
   tab.click("Leave Fetcham Siding later")
   expect tab.has_text(css(".coach"), "No train waits for nothing")
+}
+
+test "a replay offers no hold that would take a train off its sighting" {
+  // The express passes the farm at 11:07, as Fly saw, while this goods is on its stretch.
+  tab = open_saved(Game {
+    days: [:watched(Watch { mile: 5, hour: 11 })],
+    pencil: [nonstop(:express, :up, 646), nonstop(:goods, :down, 640)],
+  })
+
+  expect tab.count(css(".clash")) == 1 and tab.count(css(".clash button")) == 0
+  tab.click("Replay for free")
+  expect tab.count(css(".clash")) == 1 and tab.count(css(".clash button")) == 0
+}
+
+test "a train that's drawn while Fly watches it wait isn't offered to be drawn again" {
+  set_time_limit(120s)
+  tab = open_tab("/")
+  tab.set_frame_rate(10)
+  tab.type("Wait at", "Houndsley Siding")
+  tab.type("during", "10:00–11:00")
+  tab.click("Watch the line")
+  expect becomes_true(10s, () => tab.is_visible("stopped at 10:42 and stayed"))
+  tab.click("Draw it")
+  expect tab.is_visible("stopped at 10:42 and stayed")
+  expect tab.is_visible("Drawn") and tab.count(css(".sighting.explained")) == 1
 }
