@@ -72,8 +72,12 @@ pub fn observe(timetable: [Train], watch: Watch) -> List<Sighting> {
   seen.sorted_by(sighting => watch.first_minute_of(sighting))
 }
 
+// A page as far as it has been written, which is only for showing. It has a type of its own so that
+// no train can be judged by it, since it may lack a sighting that the train has.
+pub data Glimpse { key day: Int, watch: Watch, sightings: List<Sighting> }
+
 // The page as it stood at this minute of its watch.
-pub fn Entry.as_of(self, minute: Int) -> Entry {
+pub fn Entry.as_of(self, minute: Int) -> Glimpse {
   claim result.day == @day and result.watch == @watch
   claim result.sightings.size
     == @sightings.count(seen => (seen.arrived else (@watch.hour * 60)) <= minute)
@@ -87,7 +91,7 @@ pub fn Entry.as_of(self, minute: Int) -> Entry {
   claim if @sightings.all(
     seen => (seen.arrived else (@watch.hour * 60)) <= minute and (seen.left else minute) <= minute
   ) {
-    result == self
+    result.sightings == @sightings
   }
 
   var sightings = @sightings.filter(sighting => @watch.first_minute_of(sighting) <= minute)
@@ -95,7 +99,7 @@ pub fn Entry.as_of(self, minute: Int) -> Entry {
     if sighting.left is some(left) and left > minute { sighting.left = none }
   }
 
-  Entry { day: @day, watch: @watch, sightings }
+  Glimpse { day: @day, watch: @watch, sightings }
 }
 
 pub fn Entry.confirms(self, train: Train) -> Bool {
@@ -172,5 +176,5 @@ pub proof fn a_real_train_is_never_flagged(timetable: [Train], train: Train, ent
 // The page is always drawn through `as_of`, so that mustn't change one whose watch is over.
 pub proof fn a_finished_page_is_shown_whole(timetable: [Train], entry: Entry) {
   require entry.sightings == observe(timetable, entry.watch)
-  claim entry.as_of(entry.watch.ends()) == entry
+  claim entry.as_of(entry.watch.ends()).sightings == entry.sightings
 }

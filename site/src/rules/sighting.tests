@@ -26,8 +26,9 @@ test "a train that passes on the hour belongs to the hour that begins then" {
 }
 
 test "a page that's still being written gives nothing away" {
-  expect times(entry_for(6, 11).as_of(671)) == [(:express, none, none)]
-  expect entry_for(6, 11).as_of(672) == entry_for(6, 11)
+  entry = entry_for(6, 11)
+  expect entry.as_of(671).sightings == [Sighting { ..entry.sightings[0], left: none }]
+  expect entry.as_of(672) == Glimpse { day: 1, watch: entry.watch, sightings: entry.sightings }
 }
 
 // At the farm, the goods passes at 11:05 and the express at 11:15.
