@@ -143,3 +143,18 @@ test "a new timetable warns exactly when the game holds any of the player's work
   tab.click("New timetable")
   expect tab.has_text(css("dialog"), "This replaces the chart") == (game != fresh)
 }
+
+test "a new timetable takes the old one's sightings off the chart and out of the notebook" {
+  tab = open_tab("/")
+  watch(tab, "Home Farm", 11)
+  expect tab.count(css(".sighting")) == 2
+  start(if each(true, false) { tab } else { open_tab("/") }, "spring", "1")
+  expect tab.count(css(".sighting")) == 0 and tab.is_visible("Fly hasn't been out yet.")
+}
+
+test "a sighting goes when another tab's game has a quieter watch on that day" {
+  tab = open_tab("/")
+  watch(tab, "Home Farm", 11)
+  tab.store(:local, "game", `{"days":[{"watched":{"mile":7,"hour":13}}]}`)
+  expect tab.count(css(".sighting")) == 0 and tab.is_visible("nothing came")
+}

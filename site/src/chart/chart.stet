@@ -104,8 +104,8 @@ view Workings() {
         season={@season}
         watch={entry.watch}
         sighting={sighting}
-        watched_until={playback.watched_until(entry)}
-        is_explained={entry.is_explained(sighting, drawing.all)}
+        watched_until={playback.watched_until(entry.watch)}
+        is_explained={drawing.is_drawn(entry.day, i)}
         on.pointerdown={gesture.aim_at(:sighting(entry.day, i))}
       />
     }

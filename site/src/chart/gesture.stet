@@ -3,7 +3,6 @@ import ../rules/pencil { Grip, passing }
 import ../rules/snap { Magnets }
 import ../rules/train { Kind, Train }
 import ../state/drawing
-import ../state/playback
 import ../state/session
 import ../state/watching
 import ./paper { Spot }
@@ -41,7 +40,7 @@ pub live ruled: Train? = match @press {
 fn whole(minutes: F64) -> Int { minutes.round().to_int_clamped(-1440, 1440) }
 
 fn magnets(others: List<Train>) -> Magnets {
-  Magnets { notebook: playback.notebook, others, season: session.season }
+  Magnets { notebook: session.notebook, others, season: session.season }
 }
 
 fn slide(position: Int, grip: Grip, minutes: F64) -> Train {

@@ -4,7 +4,6 @@ import ../rules/audit { Clash }
 import ../rules/sighting { Contradiction }
 import ../rules/train { Leg, Train }
 import ../state/drawing
-import ../state/playback
 import ../state/session
 import ../words
 
@@ -45,7 +44,7 @@ view FlagCard(position: Int, train: Train, flag: Contradiction) {
       "At {words.place(flag.watch.mile)}, your {words.train(train)} {words.movement(flag.drawn)}. "
       <b>"On day {flag.day}, {@truth}."</b>
     </p>
-    if audit.refitted(train, flag, playback.notebook, session.season) is some(moved) {
+    if audit.refitted(train, flag, session.notebook, session.season) is some(moved) {
       <button class="small" on.click={mend(position, moved)}>"Move it to fit"</button>
     }
   </article>
@@ -61,7 +60,7 @@ view ClashCard(clash: Clash) {
       "The {words.train(@first)} and the {words.train(@second)} are both {words.stretch(clash.stretch)} at {words.clock(@second.enters(clash.stretch))}."
     </p>
     if clash.second < drawing.pencil.size
-        and audit.held(clash, drawing.all, playback.notebook, session.season) is some(later) {
+        and audit.held(clash, drawing.all, session.notebook, session.season) is some(later) {
       <button class="small" on.click={mend(clash.second, later)}>
         "Hold the {later.direction.name} {later.kind.name} until {words.clock(later.enters(clash.stretch))}"
       </button>

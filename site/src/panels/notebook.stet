@@ -1,7 +1,7 @@
 // Everything that the dog has seen, as a table.
 import fields
 import extra/data_table { column }
-import ../rules/sighting { Entry }
+import ../rules/sighting { Glimpse }
 import ../state/drawing
 import ../state/playback
 import ../words
@@ -10,14 +10,14 @@ import ../words
 data Note { day: Int, position: Int, place: Text, hour: Text, train: Text, seen: Text }
 Note is fields.Fields
 
-fn notes_of(entry: Entry) -> List<Note> {
+fn notes_of(entry: Glimpse) -> List<Note> {
   quiet = Note {
     day: entry.day,
     position: 0,
     place: words.place(entry.watch.mile),
     hour: words.hours(entry.watch),
     train: "—",
-    seen: if playback.is_playing(entry) { "nothing yet" } else { "nothing came" },
+    seen: if playback.is_playing(entry.watch) { "nothing yet" } else { "nothing came" },
   }
 
   if entry.sightings.is_empty() { return [quiet] }
@@ -58,9 +58,8 @@ pub view Notebook() {
 }
 
 view DrawButton(note: Note) {
-  if playback.notebook.first_where(page => page.day == note.day) is some(entry) {
-    sighting = entry.sightings.get(note.position) else return
-    if entry.is_explained(sighting, drawing.all) {
+  if playback.notebook.any(page => page.day == note.day and note.position < page.sightings.size) {
+    if drawing.is_drawn(note.day, note.position) {
       <span class="muted">"Drawn"</span>
     } else {
       <button class="link" on.click={drawing.add_through(note.day, note.position)}>

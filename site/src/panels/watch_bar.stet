@@ -10,7 +10,7 @@ import ../words
 pub view WatchBar() {
   live choice = watching.choice
   live is_repeat = session.game.has_watched(@choice)
-  live playing = session.notebook.first_where(entry => playback.is_playing(entry))
+  live playing = session.notebook.first_where(entry => playback.is_playing(entry.watch))
 
   <form class="bar" on.submit={if @playing is none { watching.start() } else { playback.stop() }}>
     <strong class="day">"Day {@playing?.day else (session.game.days.size + 1)}"</strong>

@@ -1,3 +1,5 @@
+import ./puzzle { Number, Puzzle }
+import ./season { Season }
 import ./train { nonstop }
 
 // The express stands at Fetcham, which is mile 6, from 10:58 until the goods passes at 11:12.
@@ -71,4 +73,20 @@ test "a train that's drawn standing at a siding contradicts having seen it leave
 
 test "a wrong train isn't flagged by an hour that it stays out of" {
   expect contradiction(nonstop(:local, :down, 720), entry_for(5, 11)) is none
+}
+
+// The page finds a sighting in the whole notebook by its position in a glimpse.
+test "a sighting has the same position in a glimpse as on its page" (
+  season: Season,
+  number: Number,
+  mile: Mile,
+) {
+  timetable = Puzzle(season, number).timetable
+  for minute in season.opens()..season.closes() {
+    watch = Watch { mile, hour: minute / 60 }
+    entry = Entry { day: 1, watch, sightings: observe(timetable, watch) }
+    for i, seen in entry.as_of(minute).sightings {
+      expect seen == entry.sightings[i] or seen == Sighting { ..entry.sightings[i], left: none }
+    }
+  }
 }

@@ -4,7 +4,7 @@ import widgets/toasts
 import ../chart/gesture
 import ../rules/audit
 import ../rules/pencil as rules { Grip, shifted, through, turned_round }
-import ../rules/sighting { Contradiction, contradictions }
+import ../rules/sighting { Contradiction, Entry, contradictions }
 import ../rules/train { Train }
 import ./playback
 import ./session
@@ -31,7 +31,7 @@ pub live selected_train = if @selected is some(i) { @pencil.get(i) } else { none
 
 // A train's contradictions. A watch that's still playing isn't held against it until it's over.
 pub fn flags_on(train: Train) -> List<Contradiction> {
-  contradictions(train, session.notebook.filter(entry => not playback.is_playing(entry)))
+  contradictions(train, session.notebook.filter(entry => not playback.is_playing(entry.watch)))
 }
 
 // This ends any drag, as every change to the trains does, so a drag never outlives its train.
@@ -51,10 +51,19 @@ pub fn add(train: Train) {
   if save(@pencil + [train]) { @selected = @pencil.size - 1 }
 }
 
+fn page_of(day: Int) -> Entry {
+  session.notebook.first_where(page => page.day == day) else panic("that day has a page")
+}
+
 // Draws a train through one of a day's sightings.
 pub fn add_through(day: Int, position: Int) {
-  entry = session.notebook.first_where(page => page.day == day) else return
+  entry = page_of(day)
   add(through(entry.sightings[position], entry.watch))
+}
+
+pub fn is_drawn(day: Int, position: Int) -> Bool {
+  entry = page_of(day)
+  entry.is_explained(entry.sightings[position], @all)
 }
 
 pub fn shift(grip: Grip, minutes: Int) {

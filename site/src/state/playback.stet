@@ -1,6 +1,6 @@
 // Plays a watch or the perfect day out in the scene. A watch is saved before it starts, so stopping
 // loses nothing.
-import ../rules/sighting { Entry, Watch, sighting_of }
+import ../rules/sighting { Watch, sighting_of }
 import ../rules/train { Train }
 import ../scene/motion { Pose }
 import ./dialogs
@@ -32,12 +32,12 @@ pub live pose: Pose? = match @show {
 }
 
 // The notebook as far as it has been written.
-pub live notebook = session.notebook.map(entry => entry.as_of(watched_until(entry)))
+pub live notebook = session.notebook.map(entry => entry.as_of(watched_until(entry.watch)))
 
-pub fn is_playing(entry: Entry) -> Bool { @show == :hour(entry.watch) }
+pub fn is_playing(watch: Watch) -> Bool { @show == :hour(watch) }
 
-pub fn watched_until(entry: Entry) -> Int {
-  if is_playing(entry) { @whole_minute } else { entry.watch.ends() }
+pub fn watched_until(watch: Watch) -> Int {
+  if is_playing(watch) { @whole_minute } else { watch.ends() }
 }
 
 fn span(of: Show) -> (Int, Int) {
