@@ -2,7 +2,7 @@ import test_tabs { css, open_tab }
 import ./helpers { chart_every_train, click_at, drag, open_saved, watch }
 import ./rules/game { Game }
 import ./rules/sighting { Watch }
-import ./rules/train { nonstop }
+import ./rules/train { Train, nonstop }
 
 with test_tabs
 
@@ -73,4 +73,36 @@ test "each wrong train is refused, and the advice doesn't then say that everythi
   expect tab.has_text(css("dialog"), "shakes his head at 3 trains")
   tab.click("Back to the line")
   expect tab.count(css(".refusal")) == 3 and tab.has_text(css(".coach"), "may have waited")
+}
+
+// All that Fly has seen is the down local setting out at 10:10, so that's drawn beside these.
+fn advice_on(pencil: List<Train>, inked: List<Train> = []) -> Text {
+  tab = open_saved(Game {
+    days: [:watched(Watch { mile: 0, hour: 10 })],
+    pencil: pencil + [nonstop(:local, :down, 610)],
+    inked,
+  })
+
+  tab.texts(css(".coach")).join("")
+}
+
+const last_express = nonstop(:express, :down, 800)
+
+test "the advice questions a train that stops at a siding when the track ahead is empty" {
+  // It gets to Houndsley at 10:29, and the local doesn't take the stretch ahead until 10:40.
+  early = Train { kind: :express, direction: :up, starts: [620, 655, 664, 686] }
+  expect advice_on([early, nonstop(:goods, :down, 665), last_express])
+    .starts_with("No train waits for nothing")
+}
+
+test "the advice questions an inked train's wait, if no drawn train is the reason" {
+  // It waits at Barkham for the goods, which is drawn an hour late.
+  real = Train { kind: :express, direction: :up, starts: [633, 655, 664, 686] }
+  expect advice_on([nonstop(:goods, :down, 725), last_express], inked: [real])
+    .starts_with("No train waits for nothing")
+}
+
+test "the advice questions two locals, when only one runs" {
+  expect advice_on([nonstop(:local, :down, 670), nonstop(:goods, :down, 700), last_express])
+    .starts_with("You've drawn more of one kind")
 }
