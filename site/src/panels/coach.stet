@@ -1,6 +1,7 @@
 // One line above the chart, which says what to try next.
 import icons { Icon }
-import ../rules/audit { unexplained_waits }
+import ../rules/advice { advise }
+import ../rules/game as games { Game }
 import ../state/drawing
 import ../state/planning
 import ../state/playback
@@ -17,30 +18,21 @@ pub view Coach() {
 
 fn charting_advice() -> Str {
   if playback.show is not none {
-    "Fly is watching. Each train goes on the chart as it comes by."
-  } else if session.notebook.is_empty() {
-    "Fly wants to race every train, but can't read the timetable. Send her to watch the line, and work it out for her."
-  } else if drawing.pencil.any(train => not drawing.flags_on(train).is_empty()) {
-    "A red flag marks a train that Fly didn't see. Drag it to fit, or pull its ◁ ▷ handles to make it wait at a siding."
-  } else if has_undrawn_sighting() {
-    "Click a hollow dot to draw its train. Speeds are steady, so one sighting gives you a whole line."
-  } else if not drawing.clashes.is_empty() {
-    "Two trains can't share a stretch, so one of them must wait at a siding. Click it, and pull its ◁ ▷ handles."
-  } else if drawing.pencil.any(train => not unexplained_waits(train, drawing.all).is_empty()) {
-    "No train waits for nothing. Either another one goes through a question mark, or that wait is wrong."
-  } else if drawing.all.size < session.season.trains {
-    "There's more to find. Click the chart where a train could be hiding, and watch there next."
-  } else if drawing.pencil.any(train => session.game.refused.has(train)) {
-    "A train may have waited before Fly saw it, or after. Watch near the ends of its journey to find out."
-  } else {
-    "Everything fits what Fly has seen. If no train could be hiding a wait, show the stationmaster."
+    return "Fly is watching. Each train goes on the chart as it comes by."
   }
-}
 
-fn has_undrawn_sighting() -> Bool {
-  session.notebook.any(
-    entry => entry.sightings.any(seen => not entry.is_explained(seen, drawing.all))
-  )
+  game = Game { ..session.game, pencil: drawing.pencil }
+  match advise(game, session.notebook, session.puzzle.timetable) {
+    :watch_first => "Fly wants to race every train, but can't read the timetable. Send her to watch the line, and work it out for her."
+    :fit_a_flagged_train => "A red flag marks a train that Fly didn't see. Drag it to fit, or pull its ◁ ▷ handles to make it wait at a siding."
+    :draw_a_sighting => "Click a hollow dot to draw its train. Speeds are steady, so one sighting gives you a whole line."
+    :mend_a_clash => "Two trains can't share a stretch, so one of them must wait at a siding. Click it, and pull its ◁ ▷ handles."
+    :explain_a_wait => "No train waits for nothing. Either another one goes through a question mark, or that wait is wrong."
+    :find_more =>
+      "There's more to find. Click the chart where a train could be hiding, and watch there next."
+    :look_for_a_hidden_wait => "A train may have waited before Fly saw it, or after. Watch near the ends of its journey to find out."
+    :show_the_stationmaster => "Everything fits what Fly has seen. If no train could be hiding a wait, show the stationmaster."
+  }
 }
 
 fn planning_advice() -> Str {

@@ -1,0 +1,61 @@
+// What the player should try next, while there are trains to find.
+import ./audit { clashes, unexplained_waits }
+import ./game as games { Game }
+import ./sighting { Entry, contradiction, contradictions, sighting_of }
+import ./train { Kind, Train, never_share, wait_only_for_the_track }
+
+pub type Advice =
+  | watch_first
+  | fit_a_flagged_train
+  | draw_a_sighting
+  | mend_a_clash
+  | explain_a_wait
+  | find_more
+  | look_for_a_hidden_wait
+  | show_the_stationmaster
+
+// Of the timetable, this uses only what the player is told: how many there are of each kind.
+pub fn advise(game: Game, notebook: [Entry], timetable: [Train]) -> Advice {
+  // A visit costs a day, so it's never advised for a chart that the player could know to be wrong.
+  claim if result == :show_the_stationmaster { could_be_right(game, notebook, timetable) }
+
+  drawn = game.pencil + game.inked
+  if notebook.is_empty() {
+    :watch_first
+  } else if game.pencil.any(train => not contradictions(train, notebook).is_empty()) {
+    :fit_a_flagged_train
+  } else if notebook.any(
+    entry => entry.sightings.any(seen => not entry.is_explained(seen, drawn))
+  ) {
+    :draw_a_sighting
+  } else if not clashes(drawn).is_empty() {
+    :mend_a_clash
+  } else if game.pencil.any(train => not unexplained_waits(train, drawn).is_empty()) {
+    :explain_a_wait
+  } else if drawn.size < timetable.size {
+    :find_more
+  } else if game.pencil.any(train => game.refused.has(train)) {
+    :look_for_a_hidden_wait
+  } else {
+    :show_the_stationmaster
+  }
+}
+
+spec fn could_be_right(game: Game, notebook: [Entry], timetable: [Train]) -> Bool {
+  drawn = game.pencil + game.inked
+  never_share(drawn)
+    and wait_only_for_the_track(drawn)
+    and drawn.size >= timetable.size
+    and (every kind: Kind {
+      drawn.count(train => train.kind == kind) <= timetable.count(train => train.kind == kind)
+    })
+    and (every train in game.pencil {
+      not game.refused.has(train)
+        and every entry in notebook { contradiction(train, entry) is none }
+    })
+    and every entry in notebook {
+      every seen in entry.sightings {
+        any train in drawn { sighting_of(train, entry.watch) == seen }
+      }
+    }
+}

@@ -1,0 +1,23 @@
+import ./puzzle { Number, Puzzle }
+import ./season { Season }
+import ./sighting { Watch }
+import ./line
+
+test "the right chart is sent to the stationmaster, however much of it is in ink" (
+  season: Season,
+  number: Number,
+  mile: line.Mile,
+  ink: u8,
+) {
+  timetable = Puzzle(season, number).timetable
+  split = Int(ink) % timetable.size
+  game = Game {
+    season,
+    number,
+    days: [:watched(Watch { mile, hour: 11 })],
+    pencil: timetable[split..],
+    inked: timetable[..split],
+  }
+
+  expect advise(game, games.notebook(game.days, timetable), timetable) == :show_the_stationmaster
+}
