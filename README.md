@@ -53,8 +53,12 @@ answer, is only tested.
   at once. Trains that don't share a stretch can't meet or pass at a place inside it. A stretch goes to
   the train that asks first. Who wins a tie is only tested.
 - **Waits.** In every puzzle, a train waits at a siding only while the stretch ahead is taken, and
-  leaves in the minute that another train clears it. A drawn wait gets a clue exactly when no drawn
-  train does that.
+  leaves in the minute that another train clears it. A drawn wait gets one clue exactly when no drawn
+  train clears the stretch as it ends. Its first minute with no drawn train on the stretch, which is the
+  other clue, is found if there is one.
+- **The advice** to show the stationmaster is given only when the drawn trains share no stretch, wait
+  only while the track is taken, include every sighting and are enough in number with none of a kind too
+  many, and no pencilled one is flagged or refused. That the right chart gets it is only tested.
 - **A watch** notes just the trains that are at its place in its hour, once each, in order and with
   their true times. While it plays, its page shows no time that's still to come, and at the end it's whole.
 - **The notebook** has one page for each day's watch, with that day's number. The same watch shows the
@@ -88,7 +92,7 @@ checked as it's read, for trains that go too fast and pencilled ones outside the
   timetable. A fingerprint of each season pins every train's times.
 - The scheduler agrees with a minute-by-minute model.
 - The figures in the rules above, such as the trains' speeds, par and the bones.
-- Snapping, the hints and the advice.
+- Snapping, the hints and the rest of the advice.
 - Everything that the page draws or says, including the chart's scale in each season, and its dragging,
   touch, undo, saving and second tabs.
 

@@ -155,6 +155,31 @@ test "every wait that has no reason gets a clue, and a train in ink is a reason"
   expect tab.count(css(".clue-mark")) == 6
 }
 
+test "a train's clue stays once it's in ink" {
+  tab = open_saved(Game {
+    pencil: [nonstop(:local, :down, 610)],
+    inked: [Train { kind: :express, direction: :up, starts: [633, 655, 664, 686] }],
+  })
+
+  expect tab.has_text(css(".clue"), "10:33 up express is held until 11:26")
+  expect tab.count(css(".clue")) == 1 and tab.count(css(".clue-mark")) == 2
+}
+
+test "a train that waits for one that comes later is pointed out" {
+  tab = open_saved(Game {
+    pencil: [Train { kind: :express, direction: :up, starts: [630, 655, 664, 673] }],
+    inked: [nonstop(:local, :down, 610)],
+  })
+
+  expect tab.texts(css(".clue p")) == [
+    "The 10:30 up express stands at Houndsley Siding at 10:39, when no drawn train is between Fetcham Siding and Houndsley Siding. It wouldn't wait for one that comes later.",
+  ]
+  tab.click("Timetable")
+  tab.click("10:30 up express")
+  tab.click("Reach Houndsley Siding later")
+  expect tab.count(css(".clue")) == 0
+}
+
 test "the advice follows the chart, and a flagged train can be moved to fit" {
   set_time_limit(120s)
   tab = open_tab("/")

@@ -112,6 +112,8 @@ view Workings() {
   }
   for i, train in drawing.pencil key i {
     for flag in drawing.flags_on(train) key flag.day { <Flag season={@season} flag={flag}/> }
+  }
+  for i, train in drawing.all key i {
     for leg in audit.unexplained_waits(train, drawing.all) {
       <ClueMarks season={@season} train={train} leg={leg}/>
     }

@@ -28,6 +28,10 @@ fn charting_advice() -> Str {
     :draw_a_sighting => "Click a hollow dot to draw its train. Speeds are steady, so one sighting gives you a whole line."
     :mend_a_clash => "Two trains can't share a stretch, so one of them must wait at a siding. Click it, and pull its ◁ ▷ handles."
     :explain_a_wait => "No train waits for nothing. Either another one goes through a question mark, or that wait is wrong."
+    :end_an_idle_wait =>
+      "No train waits for nothing. One of yours stands at a siding while the track ahead is empty."
+    :rub_out_an_extra_train =>
+      "You've drawn more of one kind of train than run each day. Rub one out."
     :find_more =>
       "There's more to find. Click the chart where a train could be hiding, and watch there next."
     :look_for_a_hidden_wait => "A train may have waited before Fly saw it, or after. Watch near the ends of its journey to find out."

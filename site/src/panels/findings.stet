@@ -1,6 +1,8 @@
 // What's wrong with the chart, in words.
 import icons { Icon }
 import ../rules/audit { Clash }
+import ../rules/line { stretch_count }
+import ../rules/pencil { LaterLeg }
 import ../rules/sighting { Contradiction }
 import ../rules/train { Leg, Train }
 import ../state/drawing
@@ -15,10 +17,8 @@ pub view Findings() {
       }
     }
     for clash in drawing.clashes key "{clash.first}-{clash.second}" { <ClashCard clash={clash}/> }
-    for i, train in drawing.pencil key i {
-      for leg in audit.unexplained_waits(train, drawing.all) {
-        <ClueCard train={train} leg={leg}/>
-      }
+    for i, train in drawing.all key i {
+      for leg in 1..stretch_count { <WaitFinding train={train} leg={leg}/> }
     }
     for i, train in drawing.pencil if session.game.refused.has(train) key i {
       <RefusalCard train={train}/>
@@ -68,12 +68,31 @@ view ClashCard(clash: Clash) {
   </article>
 }
 
+view WaitFinding(train: Train, leg: LaterLeg) {
+  if audit.unexplained_waits(train, drawing.all).has(leg) {
+    <ClueCard train={train} leg={leg}/>
+  } else if audit.first_idle_minute(train, leg, drawing.all) is some(minute) {
+    <IdleCard train={train} leg={leg} minute={minute}/>
+  }
+}
+
 view ClueCard(train: Train, leg: Leg) {
   <article class="finding clue">
     <h3><Icon name={icons.search}/>"What is it waiting for?"</h3>
     <p>
       "If the {words.train(train)} is held until {words.clock(train.starts[leg])}, another train "
       "clears the track {words.stretch(train.direction.stretch(leg))} in that very minute."
+    </p>
+  </article>
+}
+
+view IdleCard(train: Train, leg: Leg, minute: Int) {
+  <article class="finding clue">
+    <h3><Icon name={icons.search}/>"Why doesn't it go on?"</h3>
+    <p>
+      "The {words.train(train)} stands at {words.place(train.start_of(leg))} at {words.clock(minute)}, "
+      "when no drawn train is {words.stretch(train.direction.stretch(leg))}. "
+      "It wouldn't wait for one that comes later."
     </p>
   </article>
 }

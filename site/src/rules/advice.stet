@@ -1,8 +1,9 @@
 // What the player should try next, while there are trains to find.
-import ./audit { clashes, unexplained_waits }
+import ./audit { clashes, first_idle_minute, unexplained_waits }
 import ./game as games { Game }
+import ./line { stretch_count }
 import ./sighting { Entry, contradiction, contradictions, sighting_of }
-import ./train { Kind, Train, never_share, wait_only_for_the_track }
+import ./train { Kind, Train, is_taken, never_share, wait_only_for_the_track }
 
 pub type Advice =
   | watch_first
@@ -10,6 +11,8 @@ pub type Advice =
   | draw_a_sighting
   | mend_a_clash
   | explain_a_wait
+  | end_an_idle_wait
+  | rub_out_an_extra_train
   | find_more
   | look_for_a_hidden_wait
   | show_the_stationmaster
@@ -30,8 +33,12 @@ pub fn advise(game: Game, notebook: [Entry], timetable: [Train]) -> Advice {
     :draw_a_sighting
   } else if not clashes(drawn).is_empty() {
     :mend_a_clash
-  } else if game.pencil.any(train => not unexplained_waits(train, drawn).is_empty()) {
+  } else if drawn.any(train => not unexplained_waits(train, drawn).is_empty()) {
     :explain_a_wait
+  } else if drawn.any(train => stands_idle(train, drawn)) {
+    :end_an_idle_wait
+  } else if Kind.all.any(kind => count_of(kind, drawn) > count_of(kind, timetable)) {
+    :rub_out_an_extra_train
   } else if drawn.size < timetable.size {
     :find_more
   } else if game.pencil.any(train => game.refused.has(train)) {
@@ -40,6 +47,22 @@ pub fn advise(game: Game, notebook: [Entry], timetable: [Train]) -> Advice {
     :show_the_stationmaster
   }
 }
+
+fn stands_idle(train: Train, drawn: [Train]) -> Bool {
+  claim result != every leg in 1..stretch_count {
+    every minute in train.starts[leg - 1] + train.kind.stretch_minutes()..train.starts[leg] {
+      is_taken(drawn, train.direction.stretch(leg), minute)
+    }
+  }
+
+  for leg in 1..stretch_count {
+    if first_idle_minute(train, leg, drawn) is not none { return true }
+  }
+
+  false
+}
+
+fn count_of(kind: Kind, trains: [Train]) -> Int { trains.count(train => train.kind == kind) }
 
 spec fn could_be_right(game: Game, notebook: [Entry], timetable: [Train]) -> Bool {
   drawn = game.pencil + game.inked

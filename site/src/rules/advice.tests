@@ -1,12 +1,12 @@
 import ./puzzle { Number, Puzzle }
 import ./season { Season }
 import ./sighting { Watch }
-import ./line
+import ./line { Mile }
 
 test "the right chart is sent to the stationmaster, however much of it is in ink" (
   season: Season,
   number: Number,
-  mile: line.Mile,
+  mile: Mile,
   ink: u8,
 ) {
   timetable = Puzzle(season, number).timetable

@@ -3,7 +3,7 @@ import ./line { Stretch, stretch_count }
 import ./pencil { LaterLeg, grips, shifted }
 import ./season { Season }
 import ./sighting { Contradiction, Entry, Sighting, sighting_of }
-import ./train { Train, never_share, share }
+import ./train { Train, is_taken, never_share, share }
 
 // The trains at these positions are on one stretch at once, and `second` didn't enter it first.
 pub data Clash { first: Int, second: Int, stretch: Stretch }
@@ -186,4 +186,27 @@ pub fn unexplained_waits(train: Train, trains: [Train]) -> List<LaterLeg> {
   }
 
   legs
+}
+
+// The first minute in which this train stands at the siding before this leg, though no drawn train
+// is on the stretch ahead. A real one would have gone on.
+pub fn first_idle_minute(train: Train, leg: LaterLeg, trains: [Train]) -> Int? {
+  spec arrives = train.starts[leg - 1] + train.kind.stretch_minutes()
+  spec stretch = train.direction.stretch(leg)
+  claim every minute in arrives..(result else train.starts[leg]) {
+    is_taken(trains, stretch, minute)
+  }
+
+  claim if result is some(minute) {
+    arrives <= minute < train.starts[leg] and not is_taken(trains, stretch, minute)
+  }
+
+  ahead = train.direction.stretch(leg)
+  for minute in train.reaches(train.start_of(leg))..train.starts[leg] {
+    if not trains.any(other => other.enters(ahead) <= minute < other.clears(ahead)) {
+      return minute
+    }
+  }
+
+  none
 }

@@ -41,3 +41,18 @@ test "a flagged train is refitted only if the sightings say where it waited" {
   expect refitted(meeting[0], flag, notebook, :spring) == expected
   expect refitted(meeting[0], flag, notebook[..1], :spring) == nonstop(:express, :up, 624)
 }
+
+test "real trains never wait for one that comes later, whichever of them are drawn" (
+  season: Season,
+  number: Number,
+  missing: u8,
+) {
+  var drawn = copy Puzzle(season, number).timetable
+  _ = drawn.remove(Int(missing) % drawn.size)
+  for train in drawn {
+    for leg in 1..stretch_count {
+      expect unexplained_waits(train, drawn).has(leg)
+        or first_idle_minute(train, leg, drawn) is none
+    }
+  }
+}
