@@ -26,3 +26,8 @@ test "he won't look at a chart again until one of its trains is new to him" {
 test "par is one day more than there are trains" {
   expect Season.all.map(season => (season.trains, season.par)) == [(4, 5), (7, 8), (10, 11)]
 }
+
+test "a pencilled copy of a train that he has inked isn't new to him" {
+  inked = Puzzle(:spring, 6).timetable[0]
+  expect not Game { pencil: [inked], inked: [inked] }.has_something_new()
+}
