@@ -87,6 +87,15 @@ pub fn Game.ask_stationmaster(edit self, timetable: [Train]) {
 
   claim not @has_something_new()
 
+  // If his earlier marks were true, a visit is offered exactly when it adds to them.
+  claim if (every train in old @inked { timetable.has(train) })
+      and (every train in old @refused { not timetable.has(train) }) {
+    (old self).has_something_new() == any train in old @pencil {
+      (@inked.has(train) and not (old @inked).has(train))
+        or (@refused.has(train) and not (old @refused).has(train))
+    }
+  }
+
   claim @days == if @is_charted() { old @days } else { old @days + [Day.asked] }
   claim @season == old @season and @number == old @number and identical(@plan, old @plan)
 
