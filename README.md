@@ -75,6 +75,7 @@ answer, is only tested.
   as the other clears. Neither loses a sighting that it had. When those buttons are offered is only tested.
 - **The stationmaster** inks every right train that's drawn and no other, and leaves the wrong ones in
   pencil, refused. He calls the chart complete exactly when all are drawn, and otherwise takes a day.
+  A chart counts as new to him exactly when he'd ink or refuse another train.
 - **A save** that has been checked against its timetable has only real trains in ink, and keeps all of
   those. It's charted exactly when every real train was inked, and has refused none of them.
 - **The perfect day.** A plan is accepted exactly when it races every train on a mile of its own, and

@@ -62,7 +62,9 @@ pub fn Game.watch(edit self, watch: Watch) {
 
 pub fn Game.is_charted(self) -> Bool { @inked.size == @season.trains }
 
-pub fn Game.has_something_new(self) -> Bool { @pencil.any(train => not @refused.has(train)) }
+pub fn Game.has_something_new(self) -> Bool {
+  @pencil.any(train => not @refused.has(train) and not @inked.has(train))
+}
 
 // He inks the trains that are exactly right, and refuses the rest.
 pub fn Game.ask_stationmaster(edit self, timetable: [Train]) {
