@@ -1,5 +1,7 @@
 import test_tabs { BrowserTab, css, open_blank_tab, open_tab }
-import ../helpers { corners, drag, point_at, watch }
+import ../helpers { click_at, corners, drag, open_saved, point_at, watch }
+import ../rules/game { Game }
+import ../rules/train { nonstop }
 
 with test_tabs
 
@@ -76,4 +78,16 @@ test "a finger drags a train, where it would otherwise scroll the chart" {
   for x in [350.0, 380.0, 405.0] { tab.finger_move(css("#chart"), x, 190.0) }
   tab.finger_up()
   expect departures(tab) == ["11:25"]
+}
+
+test "a wait snaps to the minute that an inked train clears the stretch" {
+  // The goods gets to Barkham at 11:26, and the express is let go there at 11:25.
+  tab = open_saved(Game {
+    pencil: [nonstop(:express, :up, 646)],
+    inked: [nonstop(:goods, :down, 665)],
+  })
+
+  click_at(tab, 50.5, 10.5)
+  drag(tab, (77.0, 3.0), (89.0, 3.0))
+  expect corners(tab, "express") == "181.0,400 212.5,310 244.0,220 275.5,130 321.0,130 352.5,40"
 }
