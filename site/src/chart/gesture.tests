@@ -91,3 +91,20 @@ test "a wait snaps to the minute that an inked train clears the stretch" {
   drag(tab, (77.0, 3.0), (89.0, 3.0))
   expect corners(tab, "express") == "181.0,400 212.5,310 244.0,220 275.5,130 321.0,130 352.5,40"
 }
+
+test "every gesture snaps to another train, whether that's in pencil or in ink" {
+  set_time_limit(120s)
+  goods = nonstop(:goods, :down, 665)
+  express = nonstop(:express, :up, 640)
+  tab = open_saved(
+    each(Game { pencil: [express, goods] }, Game { pencil: [express], inked: [goods] })
+  )
+
+  // The goods is between the town and Barkham from 11:05 to 11:26. Each gesture ends a minute out.
+  drag(tab, (44.5, 10.5), (32.5, 10.5))
+  expect tab.texts(css("#editor h2")) == ["10:29 up express"]
+  drag(tab, (60.0, 3.0), (89.0, 3.0))
+  expect tab.texts(css("#editor time"))[6] == "11:26"
+  drag(tab, (87.0, 0.0), (107.0, 4.0))
+  expect tab.texts(css("#editor h2")) == ["11:26 down local"]
+}
