@@ -39,7 +39,8 @@ pub live ruled: Train? = match @press {
 
 fn whole(minutes: F64) -> Int { minutes.round().to_int_clamped(-1440, 1440) }
 
-fn magnets(others: List<Train>) -> Magnets {
+fn magnets(in_pencil: List<Train>) -> Magnets {
+  others = in_pencil + session.game.inked
   Magnets { notebook: session.notebook, others, season: session.season }
 }
 
