@@ -68,7 +68,8 @@ test "the handles at a siding pull a wait out on either side" {
     == "226.5,40 279.0,130 300.0,130 352.5,220 387.5,220 440.0,310 492.5,400"
 }
 
-test "a finger drags a train, where it would otherwise scroll the chart" {
+// This leaves a finger holding the 11:05 down local twenty minutes later.
+fn open_in_a_finger_drag() -> BrowserTab {
   tab = open_blank_tab()
   tab.add_touch_screen()
   tab.resize(700, 1000)
@@ -76,6 +77,19 @@ test "a finger drags a train, where it would otherwise scroll the chart" {
   tab.click(css(".roster .local"))
   tab.finger_down(css("#chart"), 335.0, 190.0)
   for x in [350.0, 380.0, 405.0] { tab.finger_move(css("#chart"), x, 190.0) }
+  tab
+}
+
+test "a finger drags a train, where it would otherwise scroll the chart" {
+  tab = open_in_a_finger_drag()
+  tab.finger_up()
+  expect departures(tab) == ["11:25"]
+}
+
+test "a second finger that brushes the paper doesn't undo a drag" {
+  tab = open_in_a_finger_drag()
+  tab.finger_down(css("#chart"), 200.0, 350.0, finger: 2)
+  tab.finger_up(finger: 2)
   tab.finger_up()
   expect departures(tab) == ["11:25"]
 }
