@@ -94,6 +94,20 @@ test "a second finger that brushes the paper doesn't undo a drag" {
   expect departures(tab) == ["11:25"]
 }
 
+test "a drag belongs to its finger, wherever another lands and whichever lifts first" {
+  set_time_limit(120s)
+  tab = open_in_a_finger_drag()
+
+  // These are on blank paper, on the train and on one of its handles.
+  (x, y) = each((200.0, 350.0), (440.0, 250.0), (490.0, 310.0))
+  tab.finger_down(css("#chart"), x, y, finger: 2)
+  tab.finger_move(css("#chart"), 440.0, 190.0)
+  for finger in each([1, 2], [2, 1]) { tab.finger_up(finger: finger) }
+  expect tab.texts(css("#editor time")).join(" ")
+    == "11:35 11:50 11:50 12:05 12:05 12:20 12:20 12:35"
+  expect (tab.value("Wait at"), tab.value("during")) == ("farm", "11")
+}
+
 test "a wait snaps to the minute that an inked train clears the stretch" {
   // The goods gets to Barkham at 11:26, and the express is let go there at 11:25.
   tab = open_saved(Game {
