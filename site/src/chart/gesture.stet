@@ -71,6 +71,9 @@ pub fn aim_at(target: Target) { @aimed_at = target }
 pub fn begin(event: PointerEvent) {
   target = replace(edit @aimed_at, :blank)
   if event.button != 0 { return }
+
+  // A second finger mustn't take over. A mouse may press again, if its release was never heard.
+  if @press is some(held) and held.pointer != event.id { return }
   if target is :train(position, _) { drawing.select(position) }
   @press = Press { pointer: event.id, target, from: paper.spot_under(event, session.season) }
 }
