@@ -1,4 +1,4 @@
-import test_tabs { BrowserTab, becomes_true, css }
+import test_tabs { BrowserTab, becomes_true, css, wait }
 import ./helpers { click_at, open_charted }
 
 with test_tabs
@@ -109,4 +109,16 @@ test "a hint moves only the race that's in the way, and says so" {
   tab.click("Let Fly pick one")
   expect tab.has_text(css(".toast"), "moved the one with the 11:05 down goods.")
   expect not tab.is_disabled("Run the day")
+}
+
+test "the end of the day doesn't close a new timetable that's being chosen" {
+  set_time_limit(120s)
+  tab = open_with_a_perfect_day()
+  tab.set_frame_rate(10)
+  tab.click("Run the day")
+  tab.click("New timetable")
+  tab.type(css("dialog input"), "12")
+  wait(60s)
+  expect tab.texts(css("dialog h2")) == ["A new timetable"]
+  expect tab.value(css("dialog input")) == "12"
 }
