@@ -1,4 +1,7 @@
 import test_tabs { becomes_true, css, open_tab, wait }
+import ../helpers { open_saved }
+import ../rules/game { Game }
+import ../rules/puzzle { Puzzle }
 
 with test_tabs
 
@@ -32,4 +35,25 @@ test "a watch that's cut short by a reload or another pick still notes its whole
   tab.click("Watch the line")
   tab.type("Wait at", "Duck Pond")
   expect tab.count(css(".sighting")) == 3 and tab.is_visible("Day 3")
+}
+
+test "whatever is playing waits for any dialog, and goes on once it's closed" {
+  set_time_limit(120s)
+  puzzle = Puzzle(:spring, 6)
+  (game, button) = each(
+    (Game {}, "Watch the line"),
+    (Game { inked: puzzle.timetable, plan: puzzle.perfect_day }, "Run the day"),
+  )
+
+  tab = open_saved(game)
+  tab.set_frame_rate(10)
+  tab.click(button)
+  wait(500ms)
+  tab.click(each("How to play", "New timetable"))
+  clock = tab.texts(css(".clock"))
+  wait(2s)
+  expect clock.size == 1 and tab.texts(css(".clock")) == clock
+  tab.press("escape")
+  wait(500ms)
+  expect tab.texts(css(".clock")) > clock
 }
