@@ -28,6 +28,7 @@ The brief leaves these details open, so they were chosen here.
 - A stretch of single track holds one train, even if two are going the same way. It goes to the train
   that asks first, and the next may enter in the very minute that it clears.
 - A watch from 10:00 includes 10:00, and not 11:00. Replaying a watch costs nothing.
+  A watch or a perfect day that's playing waits while a dialog is open.
 - A drawn train is flagged if it would have been seen during a watch, and wasn't seen doing just
   that. The flag gives that watch's most similar sighting, or says that nothing came.
 - Showing the stationmaster costs a day, unless the chart is complete. Par earns three bones, up to

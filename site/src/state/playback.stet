@@ -69,7 +69,9 @@ fn rate() -> F64 {
   F64(passing.kind.pace) * 0.45 + (if dog.gait == :racing { 0.2 } else { 1.5 })
 }
 
+// This waits for any dialog, which the finale would otherwise replace.
 task advance {
+  run while dialogs.shown is none
   restart on @show
 
   (_, end) = span(@show else return)
