@@ -91,7 +91,7 @@ checked as it's read, for trains that go too fast and pencilled ones outside the
 ## What's only tested
 
 - All 2,997 puzzles get made, each has all three kinds of train, and its departures alone give its whole
-  timetable. A fingerprint of each season pins every train's times.
+  timetable. A fingerprint of each season pins every train's times, natively and as JavaScript.
 - The scheduler agrees with a minute-by-minute model.
 - The figures in the rules above, such as the trains' speeds, par and the bones.
 - Snapping, the hints and the rest of the advice.
