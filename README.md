@@ -73,7 +73,8 @@ answer, is only tested.
 - **Drawing.** A train that's drawn through a sighting fits it. A move keeps the train's kind and
   direction, leaves the other side of a wait alone, and goes the whole way unless the wait or the
   line's hours run out. A train that's moved to fit then fits that sighting, and one that's held leaves
-  as the other clears. Neither loses a sighting that it had. When those buttons are offered is only tested.
+  as the other clears. Neither loses a sighting that it had. A hold is found whenever a wait at the
+  siding before would do. When a move to fit is found is only tested.
 - **The stationmaster** inks every right train that's drawn and no other, and leaves the wrong ones in
   pencil, refused. He calls the chart complete exactly when all are drawn, and otherwise takes a day.
   A chart counts as new to him exactly when he'd ink or refuse another train.

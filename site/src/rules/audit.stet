@@ -149,6 +149,14 @@ fn gaps(train: Train, seen: Sighting) -> List<Int> {
   found
 }
 
+// `now` is `was`, with this leg and all that follow it moved by the same number of minutes.
+spec fn is_moved_from(leg: Int, was: Train, now: Train) -> Bool {
+  every other in 0..stretch_count {
+    now.starts[other] - was.starts[other]
+      == (if other < leg { 0 } else { now.starts[leg] - was.starts[leg] })
+  }
+}
+
 // The second train of a clash, held at the siding before it until the first is out of the way. It's
 // none if there's no such siding, or if that would take the train off one of its sightings.
 pub fn held(clash: Clash, trains: [Train], notebook: [Entry], season: Season) -> Train? {
@@ -156,6 +164,17 @@ pub fn held(clash: Clash, trains: [Train], notebook: [Entry], season: Season) ->
     later.enters(clash.stretch) == trains[clash.first].clears(clash.stretch)
       and later.departure() == trains[clash.second].departure()
       and is_a_fair_mend(trains[clash.second], later, notebook, season)
+  }
+
+  // There's always one if a wait at that siding will do.
+  claim if result is none and is_real(clash, trains) {
+    was = trains[clash.second]
+    leg = was.direction.stretch(clash.stretch)
+    leg == 0 or every later: Train {
+      not (is_moved_from(leg, was, later)
+        and later.starts[leg] == trains[clash.first].clears(clash.stretch)
+        and is_a_fair_mend(was, later, notebook, season))
+    }
   }
 
   (first, second) = (trains[clash.first], trains[clash.second])

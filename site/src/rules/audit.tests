@@ -1,3 +1,4 @@
+import ./line { Mile }
 import ./puzzle { Number, Puzzle }
 import ./sighting { Watch, contradiction, observe }
 import ./train { nonstop }
@@ -54,5 +55,20 @@ test "real trains never wait for one that comes later, whichever of them are dra
       expect unexplained_waits(train, drawn).has(leg)
         or first_idle_minute(train, leg, drawn) is none
     }
+  }
+}
+
+test "a real train that's drawn early or late is moved back by its own sighting" (
+  season: Season,
+  number: Number,
+  mile: Mile,
+  minutes: i8,
+) {
+  for real in Puzzle(season, number).timetable {
+    watch = Watch { mile, hour: real.reaches(mile) / 60 }
+    entry = Entry { day: 1, watch, sightings: observe([real], watch) }
+    drawn = shifted(real, :whole, minutes, season)
+    flag = contradiction(drawn, entry) else continue
+    expect refitted(drawn, flag, [entry], season) == real
   }
 }
