@@ -86,6 +86,10 @@ test "a tab that's out of date doesn't rub out a train that another tab drew" {
   save_unheard(tab, Game { pencil: [goods, phantom] })
   tab.click(css(".roster .express"))
   expect saved_game(tab)?.pencil.has(phantom) == true
+
+  // It has now caught up, so the next try works.
+  tab.click(css(".roster .express"))
+  expect saved_game(tab)?.pencil == [goods, phantom, nonstop(:express, :down, 675)]
 }
 
 test "a tab that's out of date doesn't draw a Harvest train before Spring's line opens" {

@@ -19,7 +19,7 @@ pub type Advice =
 
 // Of the timetable, this uses only what the player is told: how many there are of each kind.
 pub fn advise(game: Game, notebook: [Entry], timetable: [Train]) -> Advice {
-  // A visit costs a day, so it's never advised for a chart that the player could know to be wrong.
+  // A visit costs a day, so it's advised only for a chart that fits all that the player is told.
   claim if result == :show_the_stationmaster { could_be_right(game, notebook, timetable) }
 
   drawn = game.pencil + game.inked
