@@ -19,6 +19,20 @@ There are three sizes of puzzle, with 999 timetables of each. The game is saved 
 
 It's written in Stet, whose pages are experimental. It has only been tried in Chromium.
 
+## Open questions for the owner
+
+1. **Should a train be flagged for missing a sighting altogether?** In Spring No. 6, Fly sees the day's
+   only goods pass the farm at 11:40. A goods that's drawn there at 11:59 is flagged, but one at 12:00
+   isn't, since it stays out of her hour. The dot just stays hollow. The alternative is to flag it once
+   every train of that kind is drawn, though with several the page can't know which to blame.
+2. **Should "Move it to fit" be offered for a sighting that another drawn train already has?** It is, and
+   the two then clash. The alternative is to hide the button, or to name another sighting in the flag.
+3. **Should the player be told when a save can't be read?** A new game starts with no notice, even if
+   only one pencilled train was damaged. The old text is kept in the browser, under `game.unread`.
+4. **Should a save outlast a browser's crash?** The kind of storage that's used can lose the last minute
+   of play. Stet has one that doesn't, but the games that are already saved would have to be moved to it.
+5. **Should the plan for the perfect day have Undo?** Only the drawn trains do.
+
 ## The rules
 
 The brief leaves these details open, so they were chosen here.
@@ -30,7 +44,8 @@ The brief leaves these details open, so they were chosen here.
 - A watch from 10:00 includes 10:00, and not 11:00. Replaying a watch costs nothing.
   A watch or a perfect day that's playing waits while a dialog is open.
 - A drawn train is flagged if it would have been seen during a watch, and wasn't seen doing just
-  that. The flag gives that watch's most similar sighting, or says that nothing came.
+  that. The flag gives that watch's most similar sighting, or says that nothing came. A watch's flags
+  are held back while it plays.
 - Showing the stationmaster costs a day, unless the chart is complete. Par earns three bones, up to
   twice par earns two, and any more earns one.
 - On her perfect day, Fly leaves the farm when the line opens and is home by the time it closes. She
@@ -54,9 +69,9 @@ answer, is only tested.
   at once. Trains that don't share a stretch can't meet or pass at a place inside it. A stretch goes to
   the train that asks first. Who wins a tie is only tested.
 - **Waits.** In every puzzle, a train waits at a siding only while the stretch ahead is taken, and
-  leaves in the minute that another train clears it. A drawn wait gets one clue exactly when no drawn
-  train clears the stretch as it ends. Its first minute with no drawn train on the stretch, which is the
-  other clue, is found if there is one.
+  leaves in the minute that another train clears it. A drawn wait gets question marks exactly when no
+  drawn train clears the stretch as it ends. If there's a minute of the wait in which no drawn train is
+  on that stretch, the first such minute is found.
 - **The advice** to show the stationmaster is given only when the drawn trains share no stretch, wait
   only while the track is taken, include every sighting and are enough in number with none of a kind too
   many, and no pencilled one is flagged or refused. That the right chart gets it is only tested.
@@ -87,7 +102,8 @@ answer, is only tested.
 
 A puzzle is made again until it has its season's number of trains, they fit the line's hours, and it
 has a perfect day. So no puzzle lacks those, but that the search ends is only tested. A saved game is
-checked as it's read, for trains that go too fast and pencilled ones outside the line's hours.
+checked as it's read, for trains that go too fast and pencilled ones outside the line's hours. Each change
+is checked against the newest save before it's made, and the compiler allows no other way to save.
 
 ## What's only tested
 
