@@ -10,7 +10,7 @@ import ./grid { Grid, Places }
 import ./paper
 import ./route { Route }
 import ./sightings { ChosenHour, SightingMark, WatchedHour }
-import ./trains { ClashZone, ClueMarks, Flag, Handles, TrainLine }
+import ./trains { ClashZone, ClueMarks, FlagMark, Handles, TrainLine }
 
 // This is how far chart.css lets the chart shrink before it scrolls.
 const smallest_scale = 0.73
@@ -111,7 +111,7 @@ view Workings() {
     }
   }
   for i, train in drawing.pencil key i {
-    for flag in drawing.flags_on(train) key flag.day { <Flag season={@season} flag={flag}/> }
+    for flag in drawing.flags_on(train) key flag.day { <FlagMark season={@season} flag={flag}/> }
   }
   for i, train in drawing.all key i {
     for leg in audit.unexplained_waits(train, drawing.all) {

@@ -1,8 +1,8 @@
 // A drawn train, and the marks that show what's wrong with it.
+import ../rules/flag as flags { Flag }
 import ../rules/line { Stretch, last_mile, stretch_count, stretch_miles }
 import ../rules/pencil { Grip }
 import ../rules/season { Season }
-import ../rules/sighting { Contradiction }
 import ../rules/train { Leg, Train }
 import ../words
 import ./paper
@@ -38,11 +38,13 @@ pub view TrainLine(
 }
 
 // The flag stands where the drawn train would have been seen, and is tied to what was seen instead.
-pub view Flag(season: Season, flag: Contradiction) {
-  live drawn_at = flag.watch.first_minute_of(flag.drawn)
+pub view FlagMark(season: Season, flag: Flag) {
+  live drawn_at = match flag.reason {
+    :unseen(found) => flag.watch.first_minute_of(found.drawn)
+  }
 
   <g class="flag" transform="translate({paper.point(season, @drawn_at, flag.watch.mile)})">
-    if flag.seen is some(seen) {
+    if flag.seen() is some(seen) {
       x = F64(flag.watch.first_minute_of(seen) - @drawn_at) * paper.minute_width(season)
       <path class="tie" d="M 0 0 H {x}"/>
       <circle class="tie" cx={x} r="10"/>

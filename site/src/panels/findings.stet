@@ -1,9 +1,9 @@
 // What's wrong with the chart, in words.
 import icons { Icon }
 import ../rules/audit { Clash }
+import ../rules/flag as flags { Flag }
 import ../rules/line { stretch_count }
 import ../rules/pencil { LaterLeg }
-import ../rules/sighting { Contradiction }
 import ../rules/train { Leg, Train }
 import ../state/drawing
 import ../state/session
@@ -31,19 +31,23 @@ fn mend(position: Int, train: Train) {
   drawing.redraw(train)
 }
 
-view FlagCard(position: Int, train: Train, flag: Contradiction) {
-  live truth = if flag.seen is some(seen) {
+view FlagCard(position: Int, train: Train, flag: Flag) {
+  live truth = if flag.seen() is some(seen) {
     "the {words.train_in(seen)} {words.movement(seen)}"
   } else {
     "nothing came during {words.hours(flag.watch)}"
   }
 
   <article class="finding contradiction">
-    <h3><Icon name={icons.flag}/>"That isn't what Fly saw"</h3>
-    <p>
-      "At {words.place(flag.watch.mile)}, your {words.train(train)} {words.movement(flag.drawn)}. "
-      <b>"On day {flag.day}, {@truth}."</b>
-    </p>
+    match flag.reason {
+      :unseen(found) => {
+        <h3><Icon name={icons.flag}/>"That isn't what Fly saw"</h3>
+        <p>
+          "At {words.place(flag.watch.mile)}, your {words.train(train)} {words.movement(found.drawn)}. "
+          <b>"On day {flag.day}, {@truth}."</b>
+        </p>
+      }
+    }
     if audit.refitted(train, flag, session.notebook, session.season) is some(moved) {
       <button class="small" on.click={mend(position, moved)}>"Move it to fit"</button>
     }

@@ -1,8 +1,9 @@
 // What the player should try next, while there are trains to find.
 import ./audit { clashes, first_idle_minute, unexplained_waits }
+import ./flag { flag_from, flags }
 import ./game as games { Game }
 import ./line { stretch_count }
-import ./sighting { Entry, contradiction, contradictions, sighting_of }
+import ./sighting { Entry, sighting_of }
 import ./train { Kind, Train, is_taken, never_share, wait_only_for_the_track }
 
 pub type Advice =
@@ -25,7 +26,7 @@ pub fn advise(game: Game, notebook: [Entry], timetable: [Train]) -> Advice {
   drawn = game.pencil + game.inked
   if notebook.is_empty() {
     :watch_first
-  } else if game.pencil.any(train => not contradictions(train, notebook).is_empty()) {
+  } else if game.pencil.any(train => not flags(train, notebook).is_empty()) {
     :fit_a_flagged_train
   } else if notebook.any(
     entry => entry.sightings.any(seen => not entry.is_explained(seen, drawn))
@@ -73,8 +74,7 @@ spec fn could_be_right(game: Game, notebook: [Entry], timetable: [Train]) -> Boo
       drawn.count(train => train.kind == kind) <= timetable.count(train => train.kind == kind)
     })
     and (every train in game.pencil {
-      not game.refused.has(train)
-        and every entry in notebook { contradiction(train, entry) is none }
+      not game.refused.has(train) and every entry in notebook { flag_from(entry, train) is none }
     })
     and every entry in notebook {
       every seen in entry.sightings {

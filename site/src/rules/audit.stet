@@ -1,8 +1,9 @@
 // What the drawn trains say about each other. None of this looks at the real timetable.
+import ./flag { Flag }
 import ./line { Stretch, stretch_count }
 import ./pencil { LaterLeg, grips, shifted }
 import ./season { Season }
-import ./sighting { Contradiction, Entry, Sighting, sighting_of }
+import ./sighting { Entry, Sighting, sighting_of }
 import ./train { Train, is_taken, never_share, share }
 
 // The trains at these positions are on one stretch at once, and `second` didn't enter it first.
@@ -117,14 +118,14 @@ spec fn is_a_fair_mend(was: Train, now: Train, notebook: [Entry], season: Season
 // The flagged train, moved onto the sighting that it contradicts without leaving any other. It's
 // none if there's more than one siding where it could have waited, since that's for the player to
 // work out.
-pub fn refitted(train: Train, flag: Contradiction, notebook: [Entry], season: Season) -> Train? {
+pub fn refitted(train: Train, flag: Flag, notebook: [Entry], season: Season) -> Train? {
   claim if result is some(moved) {
-    flag.seen is not none
-      and sighting_of(moved, flag.watch) == flag.seen
+    flag.seen() is not none
+      and sighting_of(moved, flag.watch) == flag.seen()
       and is_a_fair_mend(train, moved, notebook, season)
   }
 
-  seen = try flag.seen
+  seen = try flag.seen()
   var ways = List<Train>()
   for grip in grips {
     for gap in gaps(train, seen) {

@@ -114,7 +114,7 @@ pub fn Entry.is_explained(self, sighting: Sighting, drawn: [Train]) -> Bool {
 
 // `drawn` is what the dog would have seen if the drawn train were real. `seen` is what she saw
 // instead, and is none if nothing came in that hour.
-pub data Contradiction { day: Int, watch: Watch, drawn: Sighting, seen: Sighting? }
+pub data Contradiction { drawn: Sighting, seen: Sighting? }
 
 pub fn contradiction(train: Train, entry: Entry) -> Contradiction? {
   claim (result is not none)
@@ -123,11 +123,7 @@ pub fn contradiction(train: Train, entry: Entry) -> Contradiction? {
     if found.seen is some(seen) { entry.sightings.has(seen) } else { entry.sightings.is_empty() }
   }
 
-  claim if result is some(found) {
-    found.day == entry.day
-      and found.watch == entry.watch
-      and sighting_of(train, entry.watch) == found.drawn
-  }
+  claim if result is some(found) { sighting_of(train, entry.watch) == found.drawn }
 
   // No other sighting in that watch is more like the drawn train than the one that's named.
   claim if result is some(found) and found.seen is some(seen) {
@@ -139,22 +135,7 @@ pub fn contradiction(train: Train, entry: Entry) -> Contradiction? {
   drawn = try sighting_of(train, entry.watch)
   if entry.sightings.has(drawn) { return none }
   nearest = entry.sightings.min_by(other => difference(drawn, other, entry.watch))
-  Contradiction { day: entry.day, watch: entry.watch, drawn, seen: nearest }
-}
-
-// A train's flags: one from each page that it contradicts, however long ago that was written.
-pub fn contradictions(train: Train, notebook: [Entry]) -> List<Contradiction> {
-  claim every entry in notebook {
-    if contradiction(train, entry) is some(flag) { result.has(flag) }
-  }
-
-  claim every flag in result {
-    any entry in notebook { contradiction(train, entry) == flag }
-  }
-
-  claim result.size == notebook.count(entry => contradiction(train, entry) is not none)
-
-  notebook.filter_map(entry => contradiction(train, entry))
+  Contradiction { drawn, seen: nearest }
 }
 
 // Ranks the sightings that a drawn train may have been meant for: first by how many of their

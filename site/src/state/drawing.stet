@@ -3,8 +3,9 @@ import extra/undo as histories { History }
 import widgets/toasts
 import ../chart/gesture
 import ../rules/audit
+import ../rules/flag { Flag, flags }
 import ../rules/pencil as rules { Grip, shifted, through, turned_round }
-import ../rules/sighting { Contradiction, Entry, contradictions }
+import ../rules/sighting { Entry }
 import ../rules/train { Train }
 import ./playback
 import ./session
@@ -29,9 +30,9 @@ pub live all = @pencil + session.game.inked
 pub live clashes = audit.clashes(@all)
 pub live selected_train = if @selected is some(i) { @pencil.get(i) } else { none }
 
-// A train's contradictions. A watch that's still playing isn't held against it until it's over.
-pub fn flags_on(train: Train) -> List<Contradiction> {
-  contradictions(train, session.notebook.filter(entry => not playback.is_playing(entry.watch)))
+// A watch that's still playing isn't held against a train until it's over.
+pub fn flags_on(train: Train) -> List<Flag> {
+  flags(train, session.notebook.filter(entry => not playback.is_playing(entry.watch)))
 }
 
 // This ends any drag, as every change to the trains does, so a drag never outlives its train.
