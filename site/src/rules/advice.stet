@@ -1,10 +1,10 @@
 // What the player should try next, while there are trains to find.
 import ./audit { clashes, first_idle_minute, unexplained_waits }
-import ./flag { flag_from, flags }
+import ./flag { Evidence }
 import ./game as games { Game }
 import ./line { stretch_count }
 import ./sighting { Entry, sighting_of }
-import ./train { Kind, Train, is_taken, never_share, wait_only_for_the_track }
+import ./train { Kind, Train, count_of, is_taken, never_share, wait_only_for_the_track }
 
 pub type Advice =
   | watch_first
@@ -24,9 +24,10 @@ pub fn advise(game: Game, notebook: [Entry], timetable: [Train]) -> Advice {
   claim if result == :show_the_stationmaster { could_be_right(game, notebook, timetable) }
 
   drawn = game.pencil + game.inked
+  evidence = Evidence(notebook, game.inked, timetable)
   if notebook.is_empty() {
     :watch_first
-  } else if game.pencil.any(train => not flags(train, notebook).is_empty()) {
+  } else if game.pencil.any(train => not evidence.flags_on(train).is_empty()) {
     :fit_a_flagged_train
   } else if notebook.any(
     entry => entry.sightings.any(seen => not entry.is_explained(seen, drawn))
@@ -63,10 +64,9 @@ fn stands_idle(train: Train, drawn: [Train]) -> Bool {
   false
 }
 
-fn count_of(kind: Kind, trains: [Train]) -> Int { trains.count(train => train.kind == kind) }
-
 spec fn could_be_right(game: Game, notebook: [Entry], timetable: [Train]) -> Bool {
   drawn = game.pencil + game.inked
+  evidence = Evidence(notebook, game.inked, timetable)
   never_share(drawn)
     and wait_only_for_the_track(drawn)
     and drawn.size >= timetable.size
@@ -74,7 +74,8 @@ spec fn could_be_right(game: Game, notebook: [Entry], timetable: [Train]) -> Boo
       drawn.count(train => train.kind == kind) <= timetable.count(train => train.kind == kind)
     })
     and (every train in game.pencil {
-      not game.refused.has(train) and every entry in notebook { flag_from(entry, train) is none }
+      not game.refused.has(train)
+        and every entry in notebook { evidence.flag_from(entry, train) is none }
     })
     and every entry in notebook {
       every seen in entry.sightings {

@@ -1,4 +1,4 @@
-import ./flag { flag_from }
+import ./flag { Evidence }
 import ./line { Mile }
 import ./puzzle { Number, Puzzle }
 import ./sighting { Watch, observe }
@@ -39,7 +39,7 @@ test "a flagged train is refitted only if the sightings say where it waited" {
     Entry { day: at, watch, sightings: observe([real], watch) }
   })
 
-  flag = flag_from(notebook[0], meeting[0]) else panic("no flag")
+  flag = Evidence(notebook, [], [real]).flag_from(notebook[0], meeting[0]) else panic("no flag")
   expect refitted(meeting[0], flag, notebook, :spring) == expected
   expect refitted(meeting[0], flag, notebook[..1], :spring) == nonstop(:express, :up, 624)
 }
@@ -69,7 +69,7 @@ test "a real train that's drawn early or late is moved back by its own sighting"
     watch = Watch { mile, hour: real.reaches(mile) / 60 }
     entry = Entry { day: 1, watch, sightings: observe([real], watch) }
     drawn = shifted(real, :whole, minutes, season)
-    flag = flag_from(entry, drawn) else continue
+    flag = Evidence([entry], [], [real]).flag_from(entry, drawn) else continue
     expect refitted(drawn, flag, [entry], season) == real
   }
 }

@@ -1,6 +1,17 @@
 // The flags on a pencilled train, each of which says why a page of the notebook rules it out.
-import ./sighting { Contradiction, Entry, Sighting, Watch, contradiction }
-import ./train { Train }
+import ./game as games { Game }
+import ./puzzle as puzzles { Puzzle }
+import ./sighting { Contradiction, Entry, Sighting, Watch, contradiction, observe, sighting_of }
+import ./train { Kind, Train, count_of }
+
+// All that a flag may be worked out from. `one_left` has the kinds of which just one train isn't
+// yet in ink.
+pub type Evidence { notebook: List<Entry>, inked: List<Train>, one_left: List<Kind> }
+
+pub fn Evidence.new(notebook: [Entry], inked: [Train], timetable: [Train]) -> Evidence {
+  one_left = Kind.all.filter(kind => count_of(kind, timetable) - count_of(kind, inked) == 1)
+  Evidence { notebook, inked, one_left }
+}
 
 pub data Flag { day: Int, watch: Watch, reason: Reason }
 
@@ -15,25 +26,71 @@ pub fn Flag.seen(self) -> Sighting? {
   }
 }
 
-pub fn flag_from(entry: Entry, train: Train) -> Flag? {
+pub fn Evidence.flag_from(self, entry: Entry, train: Train) -> Flag? {
   claim if result is some(flag) { flag.day == entry.day and flag.watch == entry.watch }
-  claim (result is none) == (contradiction(train, entry) is none)
   claim if contradiction(train, entry) is some(found) { result?.reason == some(:unseen(found)) }
 
   Flag { day: entry.day, watch: entry.watch, reason: :unseen(try contradiction(train, entry)) }
 }
 
 // A train's flags: one from each page that rules it out, however long ago that was written.
-pub fn flags(train: Train, notebook: [Entry]) -> List<Flag> {
-  claim every entry in notebook {
-    if flag_from(entry, train) is some(flag) { result.has(flag) }
+pub fn Evidence.flags_on(self, train: Train) -> List<Flag> {
+  claim every entry in @notebook {
+    if @flag_from(entry, train) is some(flag) { result.has(flag) }
   }
 
   claim every flag in result {
-    any entry in notebook { flag_from(entry, train) == flag }
+    any entry in @notebook { @flag_from(entry, train) == flag }
   }
 
-  claim result.size == notebook.count(entry => flag_from(entry, train) is not none)
+  claim result.size == @notebook.count(entry => @flag_from(entry, train) is not none)
 
-  notebook.filter_map(entry => flag_from(entry, train))
+  @notebook.filter_map(entry => @flag_from(entry, train))
+}
+
+// The stationmaster inks only trains that run, and each of them once.
+spec fn is_true_ink(inked: [Train], timetable: [Train]) -> Bool {
+  inked == timetable.filter(train => inked.has(train))
+}
+
+// A flag on a train that's right would send the player away from the answer.
+pub proof fn a_right_train_is_never_flagged(puzzle: Puzzle, saved: Game, train: Train) {
+  require saved.season == puzzle.season and puzzle.timetable.has(train)
+
+  spec game = saved.checked_against(puzzle.timetable)
+  spec notebook = games.notebook(game.days, puzzle.timetable)
+  claim Evidence(notebook, game.inked, puzzle.timetable).flags_on(train).is_empty()
+}
+
+// Once the rest of its kind are in ink, a new train of that kind can only be meant for `last`. So
+// it has to do all that Fly saw `last` do, wherever and whenever it's drawn.
+pub proof fn the_last_of_a_kind_has_to_fit(
+  timetable: [Train],
+  inked: [Train],
+  notebook: [Entry],
+  last: Train,
+  train: Train,
+) {
+  require is_true_ink(inked, timetable)
+  require timetable.filter(real => real.kind == train.kind and not inked.has(real)) == [last]
+  require not inked.has(train)
+  claim every entry in notebook {
+    if entry.sightings == observe(timetable, entry.watch)
+        and sighting_of(last, entry.watch) is some(seen)
+        and every other in inked { sighting_of(other, entry.watch) != seen } {
+      sighting_of(train, entry.watch) == seen
+        or Evidence(notebook, inked, timetable).flag_from(entry, train) is not none
+    }
+  }
+}
+
+// Two timetables that the player can't tell apart get the same flags.
+pub proof fn flags_give_nothing_away(game: Game, one: [Train], other: [Train], train: Train) {
+  require games.notebook(game.days, one) == games.notebook(game.days, other)
+  require every kind: Kind {
+    one.count(real => real.kind == kind) == other.count(real => real.kind == kind)
+  }
+
+  claim Evidence(games.notebook(game.days, one), game.inked, one).flags_on(train)
+    == Evidence(games.notebook(game.days, other), game.inked, other).flags_on(train)
 }

@@ -148,12 +148,6 @@ fn difference(a: Sighting, b: Sighting, watch: Watch) -> (Int, Int) {
   (details.count(is_same => not is_same), minutes)
 }
 
-// A flag on a train that's right would send the player away from the answer.
-pub proof fn a_real_train_is_never_flagged(timetable: [Train], train: Train, entry: Entry) {
-  require timetable.has(train) and entry.sightings == observe(timetable, entry.watch)
-  claim contradiction(train, entry) is none
-}
-
 // The page is always drawn through `as_of`, so that mustn't change one whose watch is over.
 pub proof fn a_finished_page_is_shown_whole(timetable: [Train], entry: Entry) {
   require entry.sightings == observe(timetable, entry.watch)

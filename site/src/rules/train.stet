@@ -69,6 +69,8 @@ pub fn Train.wait_at(self, mile: Mile) -> Int { @leaves(mile) - @reaches(mile) }
 // The siding or terminus from which the train starts this leg.
 pub fn Train.start_of(self, leg: Leg) -> Mile { @direction.along(leg * stretch_miles) }
 
+pub fn count_of(kind: Kind, trains: [Train]) -> Int { trains.count(train => train.kind == kind) }
+
 // One train may enter a stretch in the very minute that another clears it.
 pub fn share(a: Train, b: Train, stretch: Stretch) -> Bool {
   claim result == any minute in a.enters(stretch)..a.clears(stretch) {

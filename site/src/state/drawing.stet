@@ -3,7 +3,7 @@ import extra/undo as histories { History }
 import widgets/toasts
 import ../chart/gesture
 import ../rules/audit
-import ../rules/flag { Flag, flags }
+import ../rules/flag { Flag }
 import ../rules/pencil as rules { Grip, shifted, through, turned_round }
 import ../rules/sighting { Entry }
 import ../rules/train { Train }
@@ -32,7 +32,7 @@ pub live selected_train = if @selected is some(i) { @pencil.get(i) } else { none
 
 // A watch that's still playing isn't held against a train until it's over.
 pub fn flags_on(train: Train) -> List<Flag> {
-  flags(train, session.notebook.filter(entry => not playback.is_playing(entry.watch)))
+  session.evidence.flags_on(train).filter(flag => not playback.is_playing(flag.watch))
 }
 
 // This ends any drag, as every change to the trains does, so a drag never outlives its train.

@@ -1,6 +1,7 @@
 // The saved game, and what follows from it.
 import storage
 import widgets/toasts
+import ../rules/flag { Evidence }
 import ../rules/game as rules { Game }
 import ../rules/outing { Course }
 import ../rules/puzzle as puzzles { Number, Puzzle }
@@ -18,6 +19,7 @@ pub live number = @saved.value.number
 pub live puzzle = Puzzle(@season, @number)
 pub live game = @saved.value.checked_against(@puzzle.timetable)
 pub live notebook = rules.notebook(@game.days, @puzzle.timetable)
+pub live evidence = Evidence(@notebook, @game.inked, @puzzle.timetable)
 
 // Every save goes through here. A tab that was frozen may not have heard of another's, and a change
 // that was meant for an older game could spoil the newest. So then this changes nothing, takes up
