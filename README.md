@@ -21,17 +21,13 @@ It's written in Stet, whose pages are experimental. It has only been tried in Ch
 
 ## Open questions for the owner
 
-1. **Should a train be flagged for missing a sighting altogether?** In Spring No. 6, Fly sees the day's
-   only goods pass the farm at 11:40. A goods that's drawn there at 11:59 is flagged, but one at 12:00
-   isn't, since it stays out of her hour. The dot just stays hollow. The alternative is to flag it once
-   every train of that kind is drawn, though with several the page can't know which to blame.
-2. **Should "Move it to fit" be offered for a sighting that another drawn train already has?** It is, and
+1. **Should "Move it to fit" be offered for a sighting that another drawn train already has?** It is, and
    the two then clash. The alternative is to hide the button, or to name another sighting in the flag.
-3. **Should the player be told when a save can't be read?** A new game starts with no notice, even if
+2. **Should the player be told when a save can't be read?** A new game starts with no notice, even if
    only one pencilled train was damaged. The old text is kept in the browser, under `game.unread`.
-4. **Should a save outlast a browser's crash?** The kind of storage that's used can lose the last minute
+3. **Should a save outlast a browser's crash?** The kind of storage that's used can lose the last minute
    of play. Stet has one that doesn't, but the games that are already saved would have to be moved to it.
-5. **Should the plan for the perfect day have Undo?** Only the drawn trains do.
+4. **Should the plan for the perfect day have Undo?** Only the drawn trains do.
 
 ## The rules
 
@@ -43,9 +39,12 @@ The brief leaves these details open, so they were chosen here.
   that asks first, and the next may enter in the very minute that it clears.
 - A watch from 10:00 includes 10:00, and not 11:00. Replaying a watch costs nothing.
   A watch or a perfect day that's playing waits while a dialog is open.
-- A drawn train is flagged if it would have been seen during a watch, and wasn't seen doing just
-  that. The flag gives that watch's most similar sighting, or says that nothing came. A watch's flags
-  are held back while it plays.
+- A pencilled train gets one flag at most from each watch, for the first of these reasons that holds.
+  A watch's flags are held back while it plays.
+  1. It would have been seen during the watch, and wasn't seen doing just that. The flag gives that
+     watch's most similar sighting, or says that nothing came.
+  2. Just one train of its kind isn't yet in ink, so a sighting of that kind that no inked train fits
+     must be of that one, and the pencilled train doesn't fit it. A copy of an inked train is let off.
 - Showing the stationmaster costs a day, unless the chart is complete. Par earns three bones, up to
   twice par earns two, and any more earns one.
 - On her perfect day, Fly leaves the farm when the line opens and is home by the time it closes. She

@@ -102,7 +102,12 @@ test "the advice questions an inked train's wait, if no drawn train is the reaso
     .starts_with("No train waits for nothing")
 }
 
-test "the advice questions two locals, when only one runs" {
-  expect advice_on([nonstop(:local, :down, 670), nonstop(:goods, :down, 700), last_express])
+test "the advice questions two goods, when only one runs" {
+  expect advice_on([nonstop(:goods, :down, 670), nonstop(:goods, :down, 700), last_express])
     .starts_with("You've drawn more of one kind")
+}
+
+test "the advice points to the flag on a second local, when Fly has seen the only one" {
+  expect advice_on([nonstop(:local, :down, 670), nonstop(:goods, :down, 700), last_express])
+    .starts_with("A red flag marks a train that Fly's notebook rules out.")
 }

@@ -111,7 +111,9 @@ view Workings() {
     }
   }
   for i, train in drawing.pencil key i {
-    for flag in drawing.flags_on(train) key flag.day { <FlagMark season={@season} flag={flag}/> }
+    for flag in drawing.flags_on(train) key flag.day {
+      <FlagMark season={@season} train={train} flag={flag}/>
+    }
   }
   for i, train in drawing.all key i {
     for leg in audit.unexplained_waits(train, drawing.all) {

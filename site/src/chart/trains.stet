@@ -37,10 +37,11 @@ pub view TrainLine(
   </g>
 }
 
-// The flag stands where the drawn train would have been seen, and is tied to what was seen instead.
-pub view FlagMark(season: Season, flag: Flag) {
+// The flag stands where the drawn train comes to the watched place, and is tied to what was seen.
+pub view FlagMark(season: Season, train: Train, flag: Flag) {
   live drawn_at = match flag.reason {
     :unseen(found) => flag.watch.first_minute_of(found.drawn)
+    else => train.reaches(flag.watch.mile)
   }
 
   <g class="flag" transform="translate({paper.point(season, @drawn_at, flag.watch.mile)})">

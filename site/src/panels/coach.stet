@@ -24,7 +24,7 @@ fn charting_advice() -> Str {
   game = Game { ..session.game, pencil: drawing.pencil }
   match advise(game, session.notebook, session.puzzle.timetable) {
     :watch_first => "Fly wants to race every train, but can't read the timetable. Send her to watch the line, and work it out for her."
-    :fit_a_flagged_train => "A red flag marks a train that Fly didn't see. Drag it to fit, or pull its ◁ ▷ handles to make it wait at a siding."
+    :fit_a_flagged_train => "A red flag marks a train that Fly's notebook rules out. Move it, or pull its ◁ ▷ handles to make it wait at a siding."
     :draw_a_sighting => "Click a hollow dot to draw its train. Speeds are steady, so one sighting gives you a whole line."
     :mend_a_clash => "Two trains can't share a stretch, so one of them must wait at a siding. Click it, and pull its ◁ ▷ handles."
     :explain_a_wait => "No train waits for nothing. Either another one goes through a question mark, or that wait is wrong."

@@ -32,6 +32,7 @@ fn mend(position: Int, train: Train) {
 }
 
 view FlagCard(position: Int, train: Train, flag: Flag) {
+  live place = words.place(flag.watch.mile)
   live truth = if flag.seen() is some(seen) {
     "the {words.train_in(seen)} {words.movement(seen)}"
   } else {
@@ -43,8 +44,15 @@ view FlagCard(position: Int, train: Train, flag: Flag) {
       :unseen(found) => {
         <h3><Icon name={icons.flag}/>"That isn't what Fly saw"</h3>
         <p>
-          "At {words.place(flag.watch.mile)}, your {words.train(train)} {words.movement(found.drawn)}. "
+          "At {@place}, your {words.train(train)} {words.movement(found.drawn)}. "
           <b>"On day {flag.day}, {@truth}."</b>
+        </p>
+      }
+      :misses(_) => {
+        <h3><Icon name={icons.flag}/>"Fly has already seen that train"</h3>
+        <p>
+          <b>"On day {flag.day}, at {@place}, {@truth}."</b>
+          " That's the only {train.kind.name} that isn't in ink, so your {words.train(train)} would have to do just that, and it doesn't."
         </p>
       }
     }

@@ -1,6 +1,5 @@
 // The flags on a pencilled train, each of which says why a page of the notebook rules it out.
-import ./game as games { Game }
-import ./puzzle as puzzles { Puzzle }
+import ./game as games { Game, is_true_ink }
 import ./sighting { Contradiction, Entry, Sighting, Watch, contradiction, observe, sighting_of }
 import ./train { Kind, Train, count_of }
 
@@ -18,19 +17,45 @@ pub data Flag { day: Int, watch: Watch, reason: Reason }
 pub type Reason =
   // The train would have come by during the watch, and wasn't seen doing just that.
   | unseen(Contradiction)
+  // This sighting has to be of the train, which doesn't fit it.
+  | misses(Sighting)
 
 // The sighting that the flag names, which is none if nothing came in that hour.
 pub fn Flag.seen(self) -> Sighting? {
   match @reason {
     :unseen(found) => found.seen
+    :misses(seen) => seen
   }
 }
 
+// A page gives a train one flag at most, for the first reason that holds.
 pub fn Evidence.flag_from(self, entry: Entry, train: Train) -> Flag? {
   claim if result is some(flag) { flag.day == entry.day and flag.watch == entry.watch }
   claim if contradiction(train, entry) is some(found) { result?.reason == some(:unseen(found)) }
 
-  Flag { day: entry.day, watch: entry.watch, reason: :unseen(try contradiction(train, entry)) }
+  // It names only what's on that page.
+  claim if result is some(flag) {
+    if flag.seen() is some(seen) { entry.sightings.has(seen) } else { entry.sightings.is_empty() }
+  }
+
+  reason: Reason = if contradiction(train, entry) is some(found) {
+    :unseen(found)
+  } else {
+    :misses(try @first_missed(entry, train))
+  }
+
+  Flag { day: entry.day, watch: entry.watch, reason }
+}
+
+// With one train of a kind left to ink, a sighting of that kind that no inked train fits is of that
+// one.
+fn Evidence.first_missed(self, entry: Entry, train: Train) -> Sighting? {
+  if not @one_left.has(train.kind) or @inked.has(train) { return none }
+  entry.sightings.first_where(
+    seen => seen.kind == train.kind
+      and not entry.is_explained(seen, @inked)
+      and sighting_of(train, entry.watch) != seen
+  )
 }
 
 // A train's flags: one from each page that rules it out, however long ago that was written.
@@ -48,18 +73,29 @@ pub fn Evidence.flags_on(self, train: Train) -> List<Flag> {
   @notebook.filter_map(entry => @flag_from(entry, train))
 }
 
-// The stationmaster inks only trains that run, and each of them once.
-spec fn is_true_ink(inked: [Train], timetable: [Train]) -> Bool {
-  inked == timetable.filter(train => inked.has(train))
+spec fn left_to_ink(kind: Kind, inked: [Train], timetable: [Train]) -> [Train] {
+  timetable.filter(real => real.kind == kind and not inked.has(real))
+}
+
+// The numbers that the player is told do show how many trains of a kind are left to ink.
+proof fn counts_those_left(kind: Kind, inked: [Train], timetable: [Train]) {
+  claim count_of(kind, timetable) - count_of(kind, timetable.filter(real => inked.has(real)))
+    == left_to_ink(kind, inked, timetable).size
 }
 
 // A flag on a train that's right would send the player away from the answer.
-pub proof fn a_right_train_is_never_flagged(puzzle: Puzzle, saved: Game, train: Train) {
-  require saved.season == puzzle.season and puzzle.timetable.has(train)
+pub proof fn a_right_train_is_never_flagged(
+  timetable: [Train],
+  inked: [Train],
+  notebook: [Entry],
+  entry: Entry,
+  train: Train,
+) {
+  require is_true_ink(inked, timetable) and timetable.has(train)
+  require entry.sightings == observe(timetable, entry.watch)
+  claim Evidence(notebook, inked, timetable).flag_from(entry, train) is none
 
-  spec game = saved.checked_against(puzzle.timetable)
-  spec notebook = games.notebook(game.days, puzzle.timetable)
-  claim Evidence(notebook, game.inked, puzzle.timetable).flags_on(train).is_empty()
+  counts_those_left(train.kind, inked, timetable)
 }
 
 // Once the rest of its kind are in ink, a new train of that kind can only be meant for `last`. So
@@ -72,7 +108,7 @@ pub proof fn the_last_of_a_kind_has_to_fit(
   train: Train,
 ) {
   require is_true_ink(inked, timetable)
-  require timetable.filter(real => real.kind == train.kind and not inked.has(real)) == [last]
+  require left_to_ink(train.kind, inked, timetable) == [last]
   require not inked.has(train)
   claim every entry in notebook {
     if entry.sightings == observe(timetable, entry.watch)
@@ -82,6 +118,8 @@ pub proof fn the_last_of_a_kind_has_to_fit(
         or Evidence(notebook, inked, timetable).flag_from(entry, train) is not none
     }
   }
+
+  counts_those_left(train.kind, inked, timetable)
 }
 
 // Two timetables that the player can't tell apart get the same flags.

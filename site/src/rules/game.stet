@@ -23,6 +23,11 @@ pub data Game {
 
 pub Game is Json
 
+// The stationmaster inks only trains that run, and each of them once.
+pub spec fn is_true_ink(inked: [Train], timetable: [Train]) -> Bool {
+  inked == timetable.filter(train => inked.has(train))
+}
+
 // A save may have been damaged, or written by hand. This drops any ink or refusal that the
 // stationmaster couldn't have given, and keeps the rest of the player's work.
 pub fn Game.checked_against(self, timetable: [Train]) -> Game {
@@ -31,6 +36,7 @@ pub fn Game.checked_against(self, timetable: [Train]) -> Game {
     result.inked.has(train) == (@inked.has(train) and timetable.has(train))
   }
 
+  claim is_true_ink(result.inked, timetable)
   claim result.is_charted() == every train in timetable { @inked.has(train) }
   claim every train: Train {
     result.refused.has(train) == (@refused.has(train) and not timetable.has(train))
