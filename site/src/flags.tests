@@ -65,3 +65,51 @@ test "a pencil copy of an inked train isn't flagged" {
   tab = open_after(farm_at_12, [up_express], inked: [up_express])
   expect tab.count(css(".train")) == 2 and tab.count(css(".flag, .contradiction")) == 0
 }
+
+test "a train on the stretch that Fly's express had is flagged with it, drawn or not" {
+  (departure, times) = each((620, "10:50 to 11:05"), (624, "10:54 to 11:09"))
+  local = nonstop(:local, :up, departure)
+  tab = open_after(farm_at_11, each([local], [local, nonstop(:express, :up, 646)]))
+  expect cards(tab) == [
+    "On day 1, at Home Farm, the up express passed at 11:07. So the track between Barkham Siding and Fetcham Siding was taken from 11:04 to 11:13. Your 10:{departure - 600} up local is on it from {times}, and two trains can't share it.",
+  ]
+  expect tab.count(css(".flag")) == 1 and not tab.is_visible("Move it to fit")
+  expect tab.has_text(css(".coach"), "A red flag")
+}
+
+test "a train that clears the stretch as Fly's express enters isn't flagged, nor is the express" {
+  tab = open_after(farm_at_11, [nonstop(:local, :up, 619), nonstop(:express, :up, 646)])
+  expect tab.count(css(".train")) == 2 and tab.count(css(".flag, .contradiction")) == 0
+}
+
+test "an arrival at a siding shows that the stretch behind was taken" {
+  tab = open_after(Watch { mile: 3, hour: 11 }, [nonstop(:local, :down, 635)])
+  expect cards(tab) == [
+    "On day 1, at Barkham Siding, the up express waited from 11:13 to 11:26. So the track between Barkham Siding and Fetcham Siding was taken from 11:04 to 11:13. Your 10:35 down local is on it from 10:50 to 11:05, and two trains can't share it.",
+  ]
+
+  // It passes Barkham at 10:50, which is 23 minutes before the express gets there.
+  expect tab.attribute(css(".flag"), "transform") == "translate(195.0,130)"
+  expect tab.attribute(css(".flag circle"), "cx") == "80.5"
+  tab.click("Timetable")
+  tab.click("10:35 down local")
+  tab.click("Leave Market Wagging earlier")
+  expect tab.count(css(".flag, .contradiction")) == 0
+}
+
+test "a train that's in the way of the one that it's meant for can be moved to fit" {
+  tab = open_after(farm_at_11, [nonstop(:express, :up, 638)])
+  expect tab.has_text(css(".contradiction"), "was taken from 11:04 to 11:13")
+  tab.click("Move it to fit")
+  expect tab.texts(css("#editor h2")) == ["10:46 up express"] and tab.count(css(".flag")) == 0
+}
+
+test "no flag shows while its watch plays, whatever its reason" {
+  tab = open_saved(Game { pencil: [nonstop(:goods, :down, 705), nonstop(:local, :up, 624)] })
+  for control in ["Watch the line", "Replay for free"] {
+    tab.click(control)
+    expect tab.count(css(".flag, .contradiction")) == 0
+    tab.click("Skip to the end")
+    expect tab.count(css(".flag")) == 2 and cards(tab).size == 2
+  }
+}
