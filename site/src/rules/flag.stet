@@ -1,7 +1,8 @@
 // The flags on a pencilled train, each of which says why a page of the notebook rules it out.
 import ./game as games { Game, is_true_ink }
+import ./line { Stretch, stretch_miles }
 import ./sighting { Contradiction, Entry, Sighting, Watch, contradiction, observe, sighting_of }
-import ./train { Kind, Train, count_of }
+import ./train { Kind, Train, count_of, share }
 
 // All that a flag may be worked out from. `one_left` has the kinds of which just one train isn't
 // yet in ink.
@@ -120,6 +121,29 @@ pub proof fn the_last_of_a_kind_has_to_fit(
   }
 
   counts_those_left(train.kind, inked, timetable)
+}
+
+// During this watch, Fly sees the train enter the stretch, clear it or go along it.
+spec fn is_seen_on(stretch: Stretch, real: Train, watch: Watch) -> Bool {
+  miles_in = real.direction.along(watch.mile) - real.direction.stretch(stretch) * stretch_miles
+  0 <= miles_in <= stretch_miles
+    and watch.begins() <= real.enters(stretch) + miles_in * real.kind.pace < watch.ends()
+}
+
+// A train can't share a stretch with one that Fly saw on it, unless it could be that very train.
+pub proof fn a_train_in_the_way_is_flagged(
+  evidence: Evidence,
+  entry: Entry,
+  real: Train,
+  stretch: Stretch,
+  train: Train,
+) {
+  require sighting_of(real, entry.watch) is some(seen) and entry.sightings.has(seen)
+  require is_seen_on(stretch, real, entry.watch) and share(train, real, stretch)
+  claim evidence.flag_from(entry, train) is not none
+    or (train.kind == real.kind
+      and train.direction == real.direction
+      and train.enters(stretch) == real.enters(stretch))
 }
 
 // Two timetables that the player can't tell apart get the same flags.
