@@ -45,6 +45,15 @@ The brief leaves these details open, so they were chosen here.
      watch's most similar sighting, or says that nothing came.
   2. Just one train of its kind isn't yet in ink, so a sighting of that kind that no inked train fits
      must be of that one, and the pencilled train doesn't fit it. A copy of an inked train is let off.
+  3. It's on a stretch while a train that Fly saw had it, whether or not that one is drawn. A sighting
+     between sidings shows when its train entered and cleared that stretch. At a siding or an end of the
+     line, an arrival shows this for the stretch behind, and a departure for the stretch ahead. A train
+     of the same kind and direction that enters in the same minute is let off.
+
+  For the last two, the flag gives the first such sighting on the page, and the stretch behind before
+  the one ahead. Nothing that takes longer reasoning is flagged, such as putting two watches together,
+  following a train past a siding or working out who was waited for. So a train with no flag may still
+  be one that the notebook rules out.
 - Showing the stationmaster costs a day, unless the chart is complete. Par earns three bones, up to
   twice par earns two, and any more earns one.
 - On her perfect day, Fly leaves the farm when the line opens and is home by the time it closes. She

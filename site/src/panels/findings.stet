@@ -55,6 +55,15 @@ view FlagCard(position: Int, train: Train, flag: Flag) {
           " That's the only {train.kind.name} that isn't in ink, so your {words.train(train)} would have to do just that, and it doesn't."
         </p>
       }
+      :obstructs(_, passage) => {
+        <h3><Icon name={icons.flag}/>"That track was taken"</h3>
+        <p>
+          <b>"On day {flag.day}, at {@place}, {@truth}."</b>
+          " So the track {words.stretch(passage.stretch)} was taken from {words.clock(passage.enters)} to {words.clock(passage.clears)}. "
+          "Your {words.train(train)} is on it from {words.clock(train.enters(passage.stretch))} to {words.clock(train.clears(passage.stretch))}, "
+          "and two trains can't share it."
+        </p>
+      }
     }
     if audit.refitted(train, flag, session.notebook, session.season) is some(moved) {
       <button class="small" on.click={mend(position, moved)}>"Move it to fit"</button>

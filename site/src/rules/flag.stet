@@ -1,8 +1,10 @@
 // The flags on a pencilled train, each of which says why a page of the notebook rules it out.
 import ./game as games { Game, is_true_ink }
 import ./line { Stretch, stretch_miles }
-import ./sighting { Contradiction, Entry, Sighting, Watch, contradiction, observe, sighting_of }
-import ./train { Kind, Train, count_of, share }
+import ./sighting {
+  Contradiction, Entry, Passage, Sighting, Watch, contradiction, observe, sighting_of,
+}
+import ./train { Kind, Train, count_of, never_share, share }
 
 // All that a flag may be worked out from. `one_left` has the kinds of which just one train isn't
 // yet in ink.
@@ -20,12 +22,14 @@ pub type Reason =
   | unseen(Contradiction)
   // This sighting has to be of the train, which doesn't fit it.
   | misses(Sighting)
+  // The train is on a stretch while the one that was seen had it.
+  | obstructs(Sighting, Passage)
 
 // The sighting that the flag names, which is none if nothing came in that hour.
 pub fn Flag.seen(self) -> Sighting? {
   match @reason {
     :unseen(found) => found.seen
-    :misses(seen) => seen
+    :misses(seen) | :obstructs(seen, _) => seen
   }
 }
 
@@ -41,8 +45,10 @@ pub fn Evidence.flag_from(self, entry: Entry, train: Train) -> Flag? {
 
   reason: Reason = if contradiction(train, entry) is some(found) {
     :unseen(found)
+  } else if @first_missed(entry, train) is some(seen) {
+    :misses(seen)
   } else {
-    :misses(try @first_missed(entry, train))
+    try first_obstruction(entry, train)
   }
 
   Flag { day: entry.day, watch: entry.watch, reason }
@@ -57,6 +63,21 @@ fn Evidence.first_missed(self, entry: Entry, train: Train) -> Sighting? {
       and not entry.is_explained(seen, @inked)
       and sighting_of(train, entry.watch) != seen
   )
+}
+
+fn first_obstruction(entry: Entry, train: Train) -> Reason? {
+  for seen in entry.sightings {
+    for passage in seen.passages() {
+      (enters, clears) = (train.enters(passage.stretch), train.clears(passage.stretch))
+      could_be_it =
+        train.kind == seen.kind and train.direction == seen.direction and enters == passage.enters
+      if enters < passage.clears and passage.enters < clears and not could_be_it {
+        return :obstructs(seen, passage)
+      }
+    }
+  }
+
+  none
 }
 
 // A train's flags: one from each page that rules it out, however long ago that was written.
@@ -92,11 +113,21 @@ pub proof fn a_right_train_is_never_flagged(
   entry: Entry,
   train: Train,
 ) {
-  require is_true_ink(inked, timetable) and timetable.has(train)
+  require never_share(timetable) and is_true_ink(inked, timetable) and timetable.has(train)
   require entry.sightings == observe(timetable, entry.watch)
   claim Evidence(notebook, inked, timetable).flag_from(entry, train) is none
 
   counts_those_left(train.kind, inked, timetable)
+  if first_obstruction(entry, train) returns some(:obstructs(seen, passage)) {
+    real = timetable.first_where(other => sighting_of(other, entry.watch) == seen) else return
+    sighting.a_passage_has_its_true_times(real, entry.watch)
+    prove share(train, real, passage.stretch)
+    prove train != real
+    i = timetable.find(train) else return
+    j = timetable.find(real) else return
+    prove not share(timetable[i], timetable[j], passage.stretch)
+    prove false
+  }
 }
 
 // Once the rest of its kind are in ink, a new train of that kind can only be meant for `last`. So
