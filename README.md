@@ -21,13 +21,11 @@ It's written in Stet, whose pages are experimental. It has only been tried in Ch
 
 ## Open questions for the owner
 
-1. **Should "Move it to fit" be offered for a sighting that another drawn train already has?** It is, and
-   the two then clash. The alternative is to hide the button, or to name another sighting in the flag.
-2. **Should the player be told when a save can't be read?** A new game starts with no notice, even if
+1. **Should the player be told when a save can't be read?** A new game starts with no notice, even if
    only one pencilled train was damaged. The old text is kept in the browser, under `game.unread`.
-3. **Should a save outlast a browser's crash?** The kind of storage that's used can lose the last minute
+2. **Should a save outlast a browser's crash?** The kind of storage that's used can lose the last minute
    of play. Stet has one that doesn't, but the games that are already saved would have to be moved to it.
-4. **Should the plan for the perfect day have Undo?** Only the drawn trains do.
+3. **Should the plan for the perfect day have Undo?** Only the drawn trains do.
 
 ## The rules
 
@@ -54,6 +52,8 @@ The brief leaves these details open, so they were chosen here.
   the one ahead. Nothing that takes longer reasoning is flagged, such as putting two watches together,
   following a train past a siding or working out who was waited for. So a train with no flag may still
   be one that the notebook rules out.
+- A flag offers "Move it to fit" if moving the whole train, or one side of just one siding, would put it
+  on the flag's sighting and lose it no other. It doesn't if another drawn train already fits that sighting.
 - Showing the stationmaster costs a day, unless the chart is complete. Par earns three bones, up to
   twice par earns two, and any more earns one.
 - On her perfect day, Fly leaves the farm when the line opens and is home by the time it closes. She

@@ -113,3 +113,20 @@ test "no flag shows while its watch plays, whatever its reason" {
     expect tab.count(css(".flag")) == 2 and cards(tab).size == 2
   }
 }
+
+test "a train isn't offered a move onto a sighting until the train that has it is rubbed out" {
+  tab = open_after(farm_at_11, [nonstop(:goods, :down, 665), nonstop(:goods, :down, 675)])
+  flagged: List<Text> = [
+    "At Home Farm, your 11:15 down goods passed at 11:50. On day 1, the down goods passed at 11:40.",
+  ]
+  expect cards(tab) == flagged and not tab.is_visible("Move it to fit")
+  tab.click("Timetable")
+  tab.click("11:05 down goods")
+  tab.click("Rub out")
+  expect cards(tab) == flagged and tab.is_visible("Move it to fit")
+}
+
+test "a train isn't offered a move onto an inked train's sighting" {
+  tab = open_after(farm_at_11, [nonstop(:goods, :down, 675)], inked: [nonstop(:goods, :down, 665)])
+  expect cards(tab).size == 1 and not tab.is_visible("Move it to fit")
+}

@@ -65,7 +65,7 @@ view FlagCard(position: Int, train: Train, flag: Flag) {
         </p>
       }
     }
-    if audit.refitted(train, flag, session.notebook, session.season) is some(moved) {
+    if audit.refitted(train, flag, drawing.all, session.notebook, session.season) is some(moved) {
       <button class="small" on.click={mend(position, moved)}>"Move it to fit"</button>
     }
   </article>

@@ -117,15 +117,23 @@ spec fn is_a_fair_mend(was: Train, now: Train, notebook: [Entry], season: Season
 
 // The flagged train, moved onto the sighting that it contradicts without leaving any other. It's
 // none if there's more than one siding where it could have waited, since that's for the player to
-// work out.
-pub fn refitted(train: Train, flag: Flag, notebook: [Entry], season: Season) -> Train? {
+// work out. It's none too if that sighting already has a drawn train.
+pub fn refitted(
+  train: Train,
+  flag: Flag,
+  drawn: [Train],
+  notebook: [Entry],
+  season: Season,
+) -> Train? {
   claim if result is some(moved) {
     flag.seen() is not none
       and sighting_of(moved, flag.watch) == flag.seen()
       and is_a_fair_mend(train, moved, notebook, season)
+      and every other in drawn { sighting_of(other, flag.watch) != flag.seen() }
   }
 
   seen = try flag.seen()
+  if drawn.any(other => sighting_of(other, flag.watch) == seen) { return none }
   var ways = List<Train>()
   for grip in grips {
     for gap in gaps(train, seen) {

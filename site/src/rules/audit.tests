@@ -40,8 +40,8 @@ test "a flagged train is refitted only if the sightings say where it waited" {
   })
 
   flag = Evidence(notebook, [], [real]).flag_from(notebook[0], meeting[0]) else panic("no flag")
-  expect refitted(meeting[0], flag, notebook, :spring) == expected
-  expect refitted(meeting[0], flag, notebook[..1], :spring) == nonstop(:express, :up, 624)
+  expect refitted(meeting[0], flag, meeting, notebook, :spring) == expected
+  expect refitted(meeting[0], flag, meeting, notebook[..1], :spring) == nonstop(:express, :up, 624)
 }
 
 test "real trains never wait for one that comes later, whichever of them are drawn" (
@@ -59,7 +59,7 @@ test "real trains never wait for one that comes later, whichever of them are dra
   }
 }
 
-test "a real train that's drawn early or late is moved back by its own sighting" (
+test "a real train that's drawn early or late is moved back, unless another has its sighting" (
   season: Season,
   number: Number,
   mile: Mile,
@@ -70,6 +70,7 @@ test "a real train that's drawn early or late is moved back by its own sighting"
     entry = Entry { day: 1, watch, sightings: observe([real], watch) }
     drawn = shifted(real, :whole, minutes, season)
     flag = Evidence([entry], [], [real]).flag_from(entry, drawn) else continue
-    expect refitted(drawn, flag, [entry], season) == real
+    expect refitted(drawn, flag, [drawn], [entry], season) == real
+    expect refitted(drawn, flag, [drawn, real], [entry], season) is none
   }
 }
