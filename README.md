@@ -21,11 +21,9 @@ It's written in Stet, whose pages are experimental. It has only been tried in Ch
 
 ## Open questions for the owner
 
-1. **Should the player be told when a save can't be read?** A new game starts with no notice, even if
-   only one pencilled train was damaged. The old text is kept in the browser, under `game.unread`.
-2. **Should a save outlast a browser's crash?** The kind of storage that's used can lose the last minute
+1. **Should a save outlast a browser's crash?** The kind of storage that's used can lose the last minute
    of play. Stet has one that doesn't, but the games that are already saved would have to be moved to it.
-3. **Should the plan for the perfect day have Undo?** Only the drawn trains do.
+2. **Should the plan for the perfect day have Undo?** Only the drawn trains do.
 
 ## The rules
 
@@ -60,8 +58,11 @@ The brief leaves these details open, so they were chosen here.
   pants for 5 minutes after a race, trots at 8 minutes a mile, and never races on the same mile twice.
 - A hint plans one more race. It moves one of the player's only if no perfect day has them all, and
   then says so.
-- A saved game that can't be read gives way to a new one. One that has inked a train that doesn't run,
-  inked one twice or refused one that does run, loses just those marks.
+- A saved game that can't be read gives way to a new one, and a notice says so until it's dismissed or
+  the player makes a move, such as a watch or a drawn train. The save is only replaced by a move, so a
+  reload before then brings the notice back. Its text is then kept in the browser, under `game.unread`.
+- A saved game that has inked a train that doesn't run, inked one twice or refused one that does run,
+  loses just those marks.
 - Every tab plays the same game. One that has missed another's save drops the player's next change,
   shows the newest game and says so.
 

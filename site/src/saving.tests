@@ -1,5 +1,5 @@
 import json
-import test_tabs { BrowserTab, css, open_tab }
+import test_tabs { BrowserTab, css, open_tab, wait }
 import ./helpers { open_saved }
 import ./rules/game { Game }
 import ./rules/puzzle { Puzzle }
@@ -63,6 +63,58 @@ test "a saved time that's far too large doesn't stop the page" {
   expect tab.is_visible("Spring No. 6 · par 5 days") and tab.count(css(".train")) == 0
   tab.click(css(".roster .goods"))
   expect tab.count(css(".train")) == 1
+}
+
+// This goods goes far too fast.
+const damaged = `{"season":"harvest","number":7,"pencil":[{"kind":"goods","direction":"down","starts":[600,601,602,603]}]}`
+
+fn has_notice(tab: BrowserTab) -> Bool {
+  tab.is_visible("Your saved game couldn't be read, so a new one has begun.")
+}
+
+test "a save that can't be read gets a notice, which a watch ends for good" {
+  tab = open_text(each(damaged, "not a game"))
+  expect tab.is_visible("Spring No. 6 · par 5 days") and has_notice(tab)
+  tab.click("Watch the line")
+  expect not has_notice(tab)
+  tab.reload()
+  expect tab.is_visible("Day 2") and not has_notice(tab)
+}
+
+test "the notice stays while the player only looks around, until it's dismissed" {
+  tab = open_text(damaged)
+  wait(10m)
+  tab.type("Wait at", "Duck Pond")
+  tab.click("How to play")
+  tab.click("Off we go")
+  expect has_notice(tab)
+  tab.click(each("Carry on", "Dismiss"))
+  expect not has_notice(tab)
+}
+
+test "the notice goes with a move that can't be saved" {
+  tab = open_text(damaged)
+  tab.set_storage_full(true)
+  tab.click(css(".roster .goods"))
+  expect tab.count(css(".train")) == 1 and not has_notice(tab)
+}
+
+test "the notice goes when the same timetable is started again, which changes nothing" {
+  tab = open_text(damaged)
+  tab.click("New timetable")
+  tab.type(css("dialog input"), "6")
+  tab.click("Start")
+  expect tab.is_visible("Spring No. 6 · par 5 days") and not has_notice(tab)
+}
+
+test "there's no notice on a first visit, or while the player still has their game" {
+  tab = open_tab("/")
+  expect tab.count(css(".toast")) == 0
+  tab.store(:local, "game", json.encode(Game { pencil: [goods], inked: [phantom] }))
+  tab.reload()
+  expect tab.count(css(".toast")) == 0
+  tab.store(:local, "game", damaged)
+  expect tab.count(css(".train")) == 1 and tab.count(css(".toast")) == 0
 }
 
 // Another tab saves this game while this tab is frozen, or just before it's clicked.

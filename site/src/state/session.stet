@@ -21,6 +21,21 @@ pub live game = @saved.value.checked_against(@puzzle.timetable)
 pub live notebook = rules.notebook(@game.days, @puzzle.timetable)
 pub live evidence = Evidence(@notebook, @game.inked, @puzzle.timetable)
 
+var has_moved = false
+
+// A tab that's open when its save is damaged goes on with the game that it found, so it has lost
+// nothing. The toast has a button because that's the kind that goes when its task is stopped.
+task report_a_lost_game {
+  run while @saved.is_unreadable and @saved.found is none and not @has_moved
+
+  _ = await toasts.show_with_button(
+    "Your saved game couldn't be read, so a new one has begun.",
+    "Carry on",
+    kind: :warning,
+    duration: 0s,
+  )
+}
+
 // Every save goes through here. A tab that was frozen may not have heard of another's, and a change
 // that was meant for an older game could spoil the newest. So then this changes nothing, takes up
 // the newest game and returns false.
@@ -32,7 +47,9 @@ fn change(make_change: pure fn(edit Game)) -> Bool {
     true
   })
 
-  if not is_made {
+  if is_made {
+    @has_moved = true
+  } else {
     toasts.show("The game has changed in another tab. This is how it stands now, so try again.")
   }
 
