@@ -10,7 +10,8 @@ read the timetable. Work it out for her from the few trains that she sees.
 3. **Show the stationmaster.** He inks in each train that's exactly right.
 4. **Plan Fly's perfect day,** with a mile of racing beside every train, and watch her run it.
 
-There are three sizes of puzzle, with 999 timetables of each. The game is saved in the browser.
+There are three sizes of puzzle, with 999 timetables of each. The game is saved in the browser, whose
+crash can lose the last minute of play.
 
     stet run --watch    # serves the page, and needs Node 22.15 or later
     stet test           # runs the tests, some of which need Chromium
@@ -18,12 +19,6 @@ There are three sizes of puzzle, with 999 timetables of each. The game is saved 
     stet release        # writes the site to site/dist
 
 It's written in Stet, whose pages are experimental. It has only been tried in Chromium.
-
-## Open questions for the owner
-
-1. **Should a save outlast a browser's crash?** The kind of storage that's used can lose the last minute
-   of play. Stet has one that doesn't, but the games that are already saved would have to be moved to it.
-2. **Should the plan for the perfect day have Undo?** Only the drawn trains do.
 
 ## The rules
 
@@ -57,7 +52,7 @@ The brief leaves these details open, so they were chosen here.
 - On her perfect day, Fly leaves the farm when the line opens and is home by the time it closes. She
   pants for 5 minutes after a race, trots at 8 minutes a mile, and never races on the same mile twice.
 - A hint plans one more race. It moves one of the player's only if no perfect day has them all, and
-  then says so.
+  then says so. The plan has no Undo.
 - A saved game that can't be read gives way to a new one, and a notice says so until it's dismissed or
   the player makes a move, such as a watch or a drawn train. The save is only replaced by a move, so a
   reload before then brings the notice back. Its text is then kept in the browser, under `game.unread`.
@@ -88,17 +83,27 @@ answer, is only tested.
   their true times. While it plays, its page shows no time that's still to come, and at the end it's whole.
 - **The notebook** has one page for each day's watch, with that day's number. The same watch shows the
   same trains on every day. Watching an hour again costs nothing, and changes nothing.
-- **Flags.** A drawn train gets one flag from each page on which it would have been seen, and that has
-  no such sighting. The flag gives that page's day and watch, what the train would have been seen
-  doing, and the page's most similar sighting, if it has any. A train that's right never gets one. How
-  similarity is measured is only tested.
+- **Flags.** A train that's right never gets one, whatever has been watched or inked. Two timetables
+  that give the same notebook and the same number of each kind give the same flags, with the same ink.
+  A train gets one at most from each page, which gives that page's day and watch, and names a sighting
+  on it, or none if nothing came. It does get one:
+  - if it would have been seen, and the page has no such sighting. That reason comes first, and gives
+    what the train would have been seen doing and the most similar sighting.
+  - if one train of its kind is left to ink, and it isn't a copy of an inked one, and doesn't fit a
+    sighting of that train that no inked train fits.
+  - if it shares a stretch with a train that Fly saw enter it, clear it or go along it, unless they have
+    the same kind and direction and enter together. The times that a sighting gives for a stretch are true.
+
+  It's only tested that a wrong train gets no other flags, which of the last two reasons and which
+  sighting they give, and how similarity is measured.
 - **Clashes.** Each pair of drawn trains that share a stretch is listed once, at the first stretch
   where they do, and no other pair is.
 - **Drawing.** A train that's drawn through a sighting fits it. A move keeps the train's kind and
   direction, leaves the other side of a wait alone, and goes the whole way unless the wait or the
   line's hours run out. A train that's moved to fit then fits that sighting, and one that's held leaves
   as the other clears. Neither loses a sighting that it had. A hold is found whenever a wait at the
-  siding before would do. When a move to fit is found is only tested.
+  siding before would do. No move is offered onto a sighting that a drawn train fits. When a move to fit
+  is found is only tested.
 - **The stationmaster** inks every right train that's drawn and no other, and leaves the wrong ones in
   pencil, refused. He calls the chart complete exactly when all are drawn, and otherwise takes a day.
   A chart counts as new to him exactly when he'd ink or refuse another train.
@@ -118,11 +123,11 @@ is checked against the newest save before it's made, and the compiler allows no 
 
 - All 2,997 puzzles get made, each has all three kinds of train, and its departures alone give its whole
   timetable. A fingerprint of each season pins every train's times, natively and as JavaScript.
-- The scheduler agrees with a minute-by-minute model.
+- The scheduler and the flags each agree with a minute-by-minute model.
 - The figures in the rules above, such as the trains' speeds, par and the bones.
 - Snapping, the hints and the rest of the advice.
 - Everything that the page draws or says, including the chart's scale in each season, and its dragging,
-  touch, undo, saving and second tabs.
+  touch, undo, saving, second tabs and the notice of a save that can't be read.
 
 ## The code
 
