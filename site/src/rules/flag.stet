@@ -118,6 +118,8 @@ pub proof fn a_right_train_is_never_flagged(
   claim Evidence(notebook, inked, timetable).flag_from(entry, train) is none
 
   counts_those_left(train.kind, inked, timetable)
+
+  // If it were in the way of one that Fly saw, two real trains would share a stretch.
   if first_obstruction(entry, train) returns some(:obstructs(seen, passage)) {
     real = timetable.first_where(other => sighting_of(other, entry.watch) == seen) else return
     sighting.a_passage_has_its_true_times(real, entry.watch)
