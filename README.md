@@ -6,7 +6,8 @@ read the timetable. Work it out for her from the few trains that she sees.
 1. **Watch.** Each day, pick one place and one hour. Whatever comes by goes in the notebook and on a
    time-and-distance chart.
 2. **Draw.** Click a sighting to draw its train, or rule one across the paper. Drag a train to retime
-   it, and pull its handles apart to make it wait at a siding. Buttons do all of this too.
+   it, and pull its handles apart to make it wait at a siding. Buttons do all of this too. If you're
+   stuck, ask the signalman what's certain.
 3. **Show the stationmaster.** He inks in each train that's exactly right.
 4. **Plan Fly's perfect day,** with a mile of racing beside every train, and watch her run it.
 
@@ -27,7 +28,8 @@ The brief leaves these details open, so they were chosen here.
 - The line is 12 miles long, with a siding every 3. A mile takes an express 3 minutes, a local 5 and
   a goods 7. Every train runs from one end to the other. The player is told how many of each there are.
 - A stretch of single track holds one train, even if two are going the same way. It goes to the train
-  that asks first, and the next may enter in the very minute that it clears.
+  that asks first, and the next may enter in the very minute that it clears. A train only ever waits for
+  one other, which entered the stretch ahead before the wait began and clears it as the wait ends.
 - A watch from 10:00 includes 10:00, and not 11:00. Replaying a watch costs nothing.
   A watch or a perfect day that's playing waits while a dialog is open.
 - A pencilled train gets one flag at most from each watch, for the first of these reasons that holds.
@@ -45,10 +47,13 @@ The brief leaves these details open, so they were chosen here.
   the one ahead. Nothing that takes longer reasoning is flagged, such as putting two watches together,
   following a train past a siding or working out who was waited for. So a train with no flag may still
   be one that the notebook rules out.
+- The chart always shades the track that a sighting shows to be taken, as in the third reason. That
+  includes the finished chart, on which the perfect day is planned.
 - A flag offers "Move it to fit" if moving the whole train, or one side of just one siding, would put it
   on the flag's sighting and lose it no other. It doesn't if another drawn train already fits that sighting.
 - Showing the stationmaster costs a day, unless the chart is complete. Par earns three bones, up to
-  twice par earns two, and any more earns one.
+  twice par earns two, and any more earns one. A game in which the signalman has ever been on earns two
+  at most, and its score says why.
 - On her perfect day, Fly leaves the farm when the line opens and is home by the time it closes. She
   pants for 5 minutes after a race, trots at 8 minutes a mile, and never races on the same mile twice.
 - A hint plans one more race. It moves one of the player's only if no perfect day has them all, and
@@ -60,6 +65,52 @@ The brief leaves these details open, so they were chosen here.
   loses just those marks.
 - Every tab plays the same game. One that has missed another's save drops the player's next change,
   shows the newest game and says so.
+- On a phone, the chart scrolls to keep the picked hour in view, and a row of the notebook takes two lines.
+
+## The signalman
+
+"Ask the signalman" is a switch that's offered until the chart is complete. It costs no day. The first
+time in a game, it warns of the bone that it costs, and the player may cancel. The switch and its cost
+are saved with the game. A new game starts with neither, even of the same timetable, and so does an old save.
+
+A run is a train's trip over one stretch: its kind, direction and entering minute. He starts with every
+train that keeps to the line's hours and would get no flag, and strikes trains out until nothing changes.
+A train is certain if it's in ink, or is the only one left that fits some sighting. A run is known if a
+certain train makes it, or if every train left that fits some sighting does. A train is struck out if:
+
+1. it shares a stretch with another train that's certain, or with a known run that it doesn't make; or
+2. some stretch has as many known runs of its kind as there are trains of that kind, and it makes none
+   of them; or
+3. it has a wait, and no train left enters the stretch ahead before that wait begins and clears it as
+   the wait ends.
+
+**He goes no further.** He never supposes a train to see what would follow, or tries to put a whole
+timetable together, and the pencil and the stationmaster's refusals play no part. So a train that he
+calls possible may be in no timetable that fits the notebook, and open track may be sure to be empty.
+
+While he's on:
+
+- Each minute of each stretch is taken if a known run has it, or else open if a train left is on it, or
+  else empty. The chart shows which, and the Track tab lists the times. A span includes its first minute
+  and not its last, and those that touch are joined.
+- Each pencilled train is marked "certain", "possible" or "ruled out". It's ruled out if it isn't among
+  those left, or the stationmaster has refused it.
+- "Where next?" picks the unwatched place and hour at which the trains left that aren't certain could give
+  the most different sightings. Ties go to the earliest hour, then the place nearest Market Wagging. It's
+  disabled once every train is certain. Like any pick, it ends a watch that's playing, which then counts.
+- The page says how many trains are certain. Where the advice would suggest the stationmaster but a
+  pencilled train isn't certain, it says to move one that's ruled out, or else to watch again.
+
+A new watch counts for none of this, nor for the shading, until it stops playing. One that's being
+replayed goes on counting.
+
+These must always hold:
+
+- He's never wrong. No real train is ruled out, a certain train is real, taken track has a train on it,
+  and empty track has none.
+- He and the shading give away nothing beyond the notebook, the stationmaster's marks and the number of
+  each kind.
+- A game that has had his help never earns three bones.
 
 ## What's proved
 
