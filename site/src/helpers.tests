@@ -13,6 +13,7 @@ import test_tabs { BrowserTab, css, open_tab }
 import ./rules/game { Game }
 import ./rules/puzzle { Number, Puzzle }
 import ./rules/season { Season }
+import ./words
 
 pub fn watch(tab: BrowserTab, place: Str, hour: Int) {
   tab.type("Wait at", place)
@@ -35,6 +36,22 @@ pub fn click_at(tab: BrowserTab, minutes: F64, mile: F64) {
 // The corners of the one drawn train of this kind.
 pub fn corners(tab: BrowserTab, kind: Str) -> Text? {
   tab.attribute(css(".train.{kind} .line"), "points")
+}
+
+// Reads a Spring chart's shading of this class back from where it's drawn. Each span is given after
+// the number of its stretch, as in "1 11:04–11:13".
+pub fn shaded(tab: BrowserTab, class: Str) -> List<Text> {
+  List.filled_by(tab.count(css("#chart .{class}")), i => {
+    shade = css("#chart :nth-child({i + 1} of .{class})")
+    [x, y, width, height] = ["x", "y", "width", "height"].map(name => {
+      tab.attribute(shade, name)?.to_float() else panic("a shade has no {name}")
+    }) else panic("there are four")
+    expect height == 90.0
+    [from, to] = [x, x + width].map(edge => {
+      words.clock(600 + ((edge - 20.0) / 3.5).round().to_int_clamped(0, 240))
+    }) else panic("there are two")
+    "{(y - 40.0) / 90.0} {from}–{to}"
+  })
 }
 
 pub fn drag(tab: BrowserTab, from: (F64, F64), to: (F64, F64)) {

@@ -1,6 +1,7 @@
 // The time-and-distance chart.
 import ../panels/coach { Coach }
 import ../rules/audit
+import ../rules/track
 import ../state/drawing
 import ../state/playback
 import ../state/session
@@ -9,6 +10,7 @@ import ./gesture
 import ./grid { Grid, Places }
 import ./paper
 import ./route { Route }
+import ./shading { Key, Shading }
 import ./sightings { ChosenHour, SightingMark, WatchedHour }
 import ./trains { ClashZone, ClueMarks, FlagMark, Handles, TrainLine }
 
@@ -16,6 +18,7 @@ import ./trains { ClashZone, ClueMarks, FlagMark, Handles, TrainLine }
 const smallest_scale = 0.73
 
 live season = session.season
+live tracks = track.as_seen(watching.finished_pages)
 
 pub view Chart() {
   // On a phone the chart scrolls sideways, so this brings the hour that's picked into view.
@@ -47,6 +50,7 @@ pub view Chart() {
         }
       </div>
     </div>
+    <Key/>
   </div>
 }
 
@@ -59,6 +63,7 @@ view Plot(children: view(), ...svg) {
     ...
   >
     <Grid season={@season}/>
+    <Shading season={@season} tracks={@tracks}/>
     children()
     if playback.show is not none {
       <path

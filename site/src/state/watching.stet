@@ -8,6 +8,12 @@ var picked: Watch? = none
 
 pub live choice = @picked else Watch { mile: farm_mile, hour: session.season.first_hour + 1 }
 
+var is_first_time = false
+
+// A new watch counts for nothing until it stops playing. One that's being replayed has been seen.
+pub live finished_pages =
+  session.notebook.filter(entry => not (@is_first_time and playback.is_playing(entry.watch)))
+
 pub fn pick(watch: Watch) {
   playback.stop()
   @picked = watch
@@ -19,6 +25,7 @@ pub fn forget() {
 }
 
 pub fn start() {
+  @is_first_time = not session.game.has_watched(@choice)
   if not session.record_watch(@choice) { return }
   if playback.is_motion_wanted() { playback.play(:hour(@choice)) }
 }
