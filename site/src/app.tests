@@ -88,10 +88,11 @@ test "a saved game that's damaged gives way to a new one" {
   expect tab.is_visible("Spring No. 6 · par 5 days")
 }
 
-test "the help gives the trains' speeds" {
+test "the help gives the trains' speeds, and says what every wait is like" {
   tab = open_tab("/")
   tab.click("How to play")
   expect tab.has_text(css("dialog"), "an express 3 minutes, a local 5 and a goods 7")
+  expect tab.has_text(css("dialog"), "before the wait began, and clears it as the wait ends")
   tab.click("Off we go")
   expect tab.count(css("dialog")) == 0
 }

@@ -28,6 +28,9 @@ pub view Help(on.close) {
         <b>"leaves in the very minute that it clears"</b>
         ". So a wait gives away another train, and a train that takes over the track with no minute to spare has probably been waiting."
       </li>
+      <li>
+        "Every wait is for just one train, which entered the track ahead before the wait began, and clears it as the wait ends."
+      </li>
     </ul>
     <h3>"Working the chart"</h3>
     <ul>

@@ -6,7 +6,9 @@ import ./outing { Plan }
 import ./planner
 import ./scheduler { Booking, schedule }
 import ./season { Season }
-import ./train { Direction, Kind, Train, never_share, wait_only_for_the_track }
+import ./train {
+  Direction, Kind, Train, each_wait_is_for_one_train, never_share, wait_only_for_the_track,
+}
 
 pub const last_number = 999
 pub type Number = Int where 1 <= it <= last_number, "Choose a number from 1 to 999."
@@ -22,6 +24,7 @@ pub type Puzzle {
 }
   claim never_share(@timetable)
   claim wait_only_for_the_track(@timetable)
+  claim each_wait_is_for_one_train(@timetable)
   claim @timetable.size == @season.trains
   // The line is empty overnight, so one day's trains can't meet the next day's.
   claim every train in @timetable {
@@ -37,6 +40,9 @@ pub fn Puzzle.new(season: Season, number: Number) -> Puzzle {
     timetable = schedule(book_trains(season, edit rng))
     if timetable.size != season.trains or timetable.sum(count_holds) < season.holds { continue }
     if not timetable.all(train => season.has_room_for(train)) { continue }
+
+    // `is_fair` has seen to this already, but the signalman would be wrong without it.
+    if not each_wait_is_for_one_train(timetable) { continue }
     perfect_day = planner.find_plan(timetable, season) else continue
     if outing.is_perfect(timetable, perfect_day, season) {
       return Puzzle { season, timetable, perfect_day }

@@ -103,6 +103,20 @@ pub spec fn wait_only_for_the_track(trains: [Train]) -> Bool {
   }
 }
 
+// Each wait is for just one train, which entered the stretch ahead before the wait began, and
+// clears it as the wait ends.
+pub fn each_wait_is_for_one_train(trains: [Train]) -> Bool {
+  trains.all(train => {
+    every leg in 1..stretch_count {
+      arrives = train.starts[leg - 1] + train.kind.stretch_minutes()
+      ahead = train.direction.stretch(leg)
+      arrives == train.starts[leg] or trains.any(other => {
+        other.enters(ahead) < arrives and other.clears(ahead) == train.starts[leg]
+      })
+    }
+  })
+}
+
 pub proof fn keeps_a_steady_speed(train: Train, gone: Mile) {
   require gone < last_mile
 

@@ -21,3 +21,12 @@ test "a saved train that runs too fast can't be read" {
   expect json.try_decode<Train>(json.encode(goods)) == goods
   expect json.try_decode<Train>(json.encode(goods).replace("621", "620")) is none
 }
+
+test "a wait is for a train that was already on the stretch ahead, and ends as that clears it" {
+  // The goods has the first stretch from 10:00 to 10:21.
+  ahead = nonstop(:goods, :down, 600)
+  expect [(601, 621), (600, 621), (601, 622), (601, 620)].map(((arrives, leaves)) => {
+    starts: List<Int> = [arrives - 27, arrives - 18, arrives - 9, leaves]
+    each_wait_is_for_one_train([ahead, Train { kind: :express, direction: :up, starts }])
+  }) == [true, false, false, false]
+}
