@@ -39,14 +39,25 @@ pub fn sighting_of(train: Train, watch: Watch) -> Sighting? {
       })
   }
 
-  (arrived, left) = (train.reaches(watch.mile), train.leaves(watch.mile))
-  if left < watch.begins() or arrived >= watch.ends() { return none }
+  visit_of(train, watch.mile).seen_in(watch)
+}
+
+// A train's times at one place, whether or not anyone is watching.
+pub data Visit { mile: Mile, kind: Kind, direction: Direction, arrives: Int, leaves: Int }
+
+pub fn visit_of(train: Train, mile: Mile) -> Visit {
+  (arrives, leaves) = (train.reaches(mile), train.leaves(mile))
+  Visit { mile, kind: train.kind, direction: train.direction, arrives, leaves }
+}
+
+pub fn Visit.seen_in(self, watch: Watch) -> Sighting? {
+  if @mile != watch.mile or @leaves < watch.begins() or @arrives >= watch.ends() { return none }
   Sighting {
-    mile: watch.mile,
-    kind: train.kind,
-    direction: train.direction,
-    arrived: if arrived >= watch.begins() { arrived } else { none },
-    left: if left < watch.ends() { left } else { none },
+    mile: @mile,
+    kind: @kind,
+    direction: @direction,
+    arrived: if @arrives >= watch.begins() { @arrives } else { none },
+    left: if @leaves < watch.ends() { @leaves } else { none },
   }
 }
 
