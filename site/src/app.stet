@@ -16,6 +16,7 @@ import ./panels/primer { Primer }
 import ./panels/race_card { RaceCard }
 import ./panels/records { Records }
 import ./panels/roster { Roster }
+import ./panels/signal_box { SignalmanWarning }
 import ./panels/verdict { Verdict }
 import ./panels/watch_bar { WatchBar }
 import ./scene/scene { Scene }
@@ -67,6 +68,7 @@ view OpenDialog() {
   match shown {
     :help => <Help on.close={dialogs.close()}/>
     :new_game => <NewGame on.close={dialogs.close()}/>
+    :signalman => <SignalmanWarning on.close={dialogs.close()}/>
     :verdict => <Verdict on.close={dialogs.close()}/>
     :finale => <Finale on.close={dialogs.close()}/>
   }

@@ -1,5 +1,5 @@
-import test_tabs { BrowserTab, css, open_tab }
-import ./helpers { click_at, open_charted, open_saved, watch }
+import test_tabs { css, open_tab }
+import ./helpers { click_at, open_charted, open_saved, start, watch }
 import ./rules/game { Game }
 import ./rules/puzzle { Puzzle }
 
@@ -43,13 +43,6 @@ test "a click on the chart picks a place and an hour, without spending the day" 
   click_at(tab, 175.0, 7.8)
   expect (tab.value("Wait at"), tab.value("during")) == ("orchard", "12")
   expect tab.is_visible("Day 1")
-}
-
-fn start(tab: BrowserTab, season: Str, number: Str) {
-  tab.click("New timetable")
-  tab.click(css(".season-{season}"))
-  tab.type(css("dialog input"), number)
-  tab.click("Start")
 }
 
 test "a new timetable leaves nothing of the old one, even in the middle of a watch" {
@@ -137,6 +130,7 @@ test "a new timetable warns exactly when the game holds any of the player's work
     Game { ..fresh, days: [:asked] },
     Game { ..fresh, pencil: [timetable[0]] },
     Game { ..fresh, inked: timetable },
+    Game { ..fresh, signalman: :off },
     Game { ..fresh, plan: Puzzle(:summer, 42).perfect_day },
   )
 

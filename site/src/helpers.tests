@@ -85,3 +85,10 @@ pub fn open_saved(game: Game) -> BrowserTab {
 pub fn open_charted(season: Season, number: Number) -> BrowserTab {
   open_saved(Game { season, number, inked: Puzzle(season, number).timetable })
 }
+
+pub fn start(tab: BrowserTab, season: Str, number: Str) {
+  tab.click("New timetable")
+  tab.click(css(".season-{season}"))
+  tab.type(css("dialog input"), number)
+  tab.click("Start")
+}

@@ -6,6 +6,7 @@ import ../state/playback
 import ../state/session
 import ../state/watching
 import ../words
+import ./signal_box { SignalmanSwitch }
 
 pub view WatchBar() {
   live choice = watching.choice
@@ -41,9 +42,9 @@ pub view WatchBar() {
         "Watch the line"
       }
     </button>
+    <SignalmanSwitch/>
     <button
       type="button"
-      class="end"
       data-tip="He inks in the trains that are right. It takes a day, unless you have them all."
       disabled={@playing is not none or not session.game.has_something_new()}
       on.click={session.ask_stationmaster()}

@@ -10,6 +10,10 @@ import ./train { Train }
 pub type Day = watched(Watch) | asked
 pub Day is Json
 
+// The signalman's switch. Once it has been on, it never goes back to `unasked`.
+pub type Switch = unasked | on | off
+pub Switch is Json
+
 // The first game is one in which the suggested watch shows two trains that have to pass each other.
 pub data Game {
   season: Season = :spring,
@@ -19,6 +23,7 @@ pub data Game {
   inked: List<Train> = [],
   refused: List<Train> = [],
   plan: Plan = Map(),
+  signalman: Switch = :unasked,
 } where pencil.all(train => season.has_room_for(train))
 
 pub Game is Json
@@ -106,6 +111,7 @@ pub fn Game.ask_stationmaster(edit self, timetable: [Train]) {
 
   claim @days == if @is_charted() { old @days } else { old @days + [Day.asked] }
   claim @season == old @season and @number == old @number and identical(@plan, old @plan)
+  claim @signalman == old @signalman
 
   @inked = timetable.filter(train => @inked.has(train) or @pencil.has(train))
   @pencil.retain(train => not timetable.has(train))
@@ -113,8 +119,33 @@ pub fn Game.ask_stationmaster(edit self, timetable: [Train]) {
   if not @is_charted() { @days.push(:asked) }
 }
 
+pub fn Game.has_had_help(self) -> Bool { @signalman != :unasked }
+
+// He has nothing to add to a chart that's complete.
+pub fn Game.is_signalman_on(self) -> Bool {
+  claim if result { @has_had_help() }
+
+  @signalman == :on and not @is_charted()
+}
+
+pub fn Game.switch_signalman(edit self, is_on: Bool) {
+  claim @is_signalman_on() == (is_on and not @is_charted())
+  claim @has_had_help() == (is_on or (old self).has_had_help())
+  claim identical(self, Game { ..old self, signalman: @signalman })
+
+  if is_on { @signalman = :on } else if @has_had_help() { @signalman = :off }
+}
+
 pub fn Game.bones(self) -> Int {
-  if @days.size <= @season.par { 3 } else if @days.size <= 2 * @season.par { 2 } else { 1 }
+  claim (result >= 3) == (@days.size <= @season.par and not @has_had_help())
+
+  if @days.size <= @season.par and not @has_had_help() {
+    3
+  } else if @days.size <= 2 * @season.par {
+    2
+  } else {
+    1
+  }
 }
 
 pub fn notebook(days: [Day], timetable: [Train]) -> List<Entry> {

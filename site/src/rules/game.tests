@@ -31,3 +31,9 @@ test "a pencilled copy of a train that he has inked isn't new to him" {
   inked = Puzzle(:spring, 6).timetable[0]
   expect not Game { pencil: [inked], inked: [inked] }.has_something_new()
 }
+
+test "the signalman's help costs only the third bone, even once he's off again" {
+  signalman = each(Switch.on, Switch.off)
+  expect [0, 5, 10, 11].map(days => Game { days: List.filled(days, Day.asked), signalman }.bones())
+    == [2, 2, 2, 1]
+}

@@ -1,5 +1,5 @@
 // Which dialog is open.
-pub type Topic = help | new_game | verdict | finale
+pub type Topic = help | new_game | signalman | verdict | finale
 
 pub var shown: Topic? = none
 

@@ -78,6 +78,8 @@ pub fn ask_stationmaster() {
   if change(it => it.ask_stationmaster(timetable)) { dialogs.open(:verdict) }
 }
 
+pub fn switch_signalman(is_on: Bool) { _ = change(it => it.switch_signalman(is_on)) }
+
 pub fn set_race(train: Int, course: Course?) -> Bool {
   change(it => if course is some(chosen) {
     it.plan[train] = chosen
