@@ -1,6 +1,6 @@
 import json
 import test_tabs { BrowserTab, css, open_tab }
-import ./helpers { start }
+import ./helpers { open_saved, shaded, start, watch }
 import ./rules/game { Game }
 import ./rules/puzzle { Puzzle }
 
@@ -61,4 +61,54 @@ test "his help in one tab counts in all, and a warning doesn't outlive its game"
   expect tab.is_checked(switch) and tab.count(css("dialog")) == 0
   tab.click(switch)
   expect not other.is_checked(switch) and bones_to_be_had(other) == 2
+}
+
+fn open_with_him_on() -> BrowserTab { open_saved(Game { signalman: :on }) }
+
+fn track_rows(tab: BrowserTab) -> List<Text> {
+  tab.click("Track")
+  tab.texts(css("#track td")).chunks(3).map(row => row.join(" | "))
+}
+
+fn certainty(tab: BrowserTab) -> Text { tab.texts(css(".certainty")).join("") }
+
+test "he shades the track and lists it, only while he's on" {
+  set_time_limit(120s)
+  tab = open_tab("/")
+  watch(tab, "Home Farm", 11)
+  expect not tab.is_visible("Track") and certainty(tab) == "" and shaded(tab, "open") == []
+  tab.click(switch)
+  tab.click("Ask him")
+  expect certainty(tab) == "0 of 4 trains are certain." and tab.is_visible("Day 2")
+  expect track_rows(tab) == [
+    "Market Wagging to Barkham | 11:05–11:35 | 10:00–11:05, 11:35–13:59",
+    "Barkham to Fetcham | 11:04–11:13, 11:26–11:47 | 10:09–11:04, 11:50–13:50",
+    "Fetcham to Houndsley | none | 10:09–11:33, 11:36–13:50",
+    "Houndsley to Port Biscuit | none | 10:00–13:59",
+  ]
+  expect shaded(tab, "taken") == ["0 11:05–11:35", "1 11:04–11:13", "1 11:26–11:47"]
+  expect shaded(tab, "open") == [
+    "0 10:00–11:05", "0 11:35–13:59", "1 10:09–11:04", "1 11:50–13:50",
+    "2 10:09–11:33", "2 11:36–13:50", "3 10:00–13:59",
+  ]
+  expect tab.texts(css(".key li"))
+    == ["Taken: a train is on it", "Open: one may be", "Empty: none is"]
+
+  tab.click(switch)
+  expect shaded(tab, "taken") == ["1 11:04–11:13", "1 11:26–11:47"] and shaded(tab, "open") == []
+  expect not tab.is_visible("Track") and tab.is_visible("passed at 11:07")
+}
+
+test "he learns nothing from a new watch until it stops playing, and forgets nothing in a replay" {
+  set_time_limit(120s)
+  tab = open_with_him_on()
+  for hour in [10, 11] { watch(tab, "Home Farm", hour) }
+  before = (certainty(tab), track_rows(tab))
+  tab.type("during", "12:00–13:00")
+  tab.click("Watch the line")
+  expect (certainty(tab), track_rows(tab)) == before
+  tab.click("Skip to the end")
+  expect certainty(tab) == "3 of 4 trains are certain." and shaded(tab, "open") == ["3 10:32–10:55"]
+  tab.click("Replay for free")
+  expect certainty(tab) == "3 of 4 trains are certain." and tab.is_visible("Skip to the end")
 }

@@ -2,6 +2,7 @@
 import ./rules/line { Mile, Stretch, last_mile, place_at, stretch_miles }
 import ./rules/outing { Race }
 import ./rules/sighting { Sighting, Watch }
+import ./rules/track { Span }
 import ./rules/train as trains { Train }
 
 pub fn clock(minute: Int) -> Text { "{(minute / 60).zero_pad(2)}:{(minute % 60).zero_pad(2)}" }
@@ -13,6 +14,8 @@ pub fn stretch(number: Stretch) -> Text {
 }
 
 pub fn hours(watch: Watch) -> Text { "{clock(watch.begins())}–{clock(watch.ends())}" }
+
+pub fn span(minutes: Span) -> Text { "{clock(minutes.from)}–{clock(minutes.to)}" }
 
 pub fn train(drawn: Train) -> Text {
   "{clock(drawn.departure())} {drawn.direction.name} {drawn.kind.name}"

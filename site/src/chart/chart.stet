@@ -1,7 +1,6 @@
 // The time-and-distance chart.
 import ../panels/coach { Coach }
 import ../rules/audit
-import ../rules/track
 import ../state/drawing
 import ../state/playback
 import ../state/session
@@ -18,7 +17,6 @@ import ./trains { ClashZone, ClueMarks, FlagMark, Handles, TrainLine }
 const smallest_scale = 0.73
 
 live season = session.season
-live tracks = track.as_seen(watching.finished_pages)
 
 pub view Chart() {
   // On a phone the chart scrolls sideways, so this brings the hour that's picked into view.
@@ -63,7 +61,7 @@ view Plot(children: view(), ...svg) {
     ...
   >
     <Grid season={@season}/>
-    <Shading season={@season} tracks={@tracks}/>
+    <Shading season={@season}/>
     children()
     if playback.show is not none {
       <path

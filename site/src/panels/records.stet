@@ -1,23 +1,28 @@
-// The two tables under the chart.
+// The tables under the chart.
 import widgets/tabs
+import ../state/asking
 import ./notebook { Notebook }
 import ./timetable { Timetable }
+import ./track_table { TrackTable }
 
 table Record | title: Str {
   notebook   | "Fly's notebook"
   timetable  | "Timetable"
+  track | "Track"
 }
 
 pub view Records() {
-  var shown = Record.notebook
+  var chosen = Record.notebook
+  live offered = Record.all.filter(record => record != :track or asking.is_on)
+  live shown = if @offered.has(@chosen) { @chosen } else { Record.notebook }
 
   <section class="panel records">
     <tabs.Tabs
       id="records"
       aria-label="Records"
-      items={Record.all}
+      items={@offered}
       selected={@shown}
-      on.select={@shown = value}
+      on.select={@chosen = value}
     >
       view label(record) { {record.title} }
     </tabs.Tabs>
@@ -25,6 +30,7 @@ pub view Records() {
       match @shown {
         :notebook => <Notebook/>
         :timetable => <Timetable/>
+        :track => <TrackTable/>
       }
     </tabs.Panel>
   </section>

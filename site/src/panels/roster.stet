@@ -2,6 +2,7 @@
 import icons { Icon }
 import ../rules/pencil
 import ../rules/train { Kind }
+import ../state/asking
 import ../state/drawing
 import ../state/session
 import ../state/watching
@@ -50,5 +51,10 @@ pub view Roster() {
         </button>
       }
     </div>
+    if asking.signalman?.certain.size is some(certain) {
+      <p class="certainty" role="status">
+        "{certain} of {session.season.trains} trains {if certain == 1 { "is" } else { "are" }} certain."
+      </p>
+    }
   </section>
 }

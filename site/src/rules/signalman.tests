@@ -14,9 +14,7 @@ pub fn after(season: Season, number: Number, watches: [Watch], inked: [Train] = 
   Signalman(Clues(season, notebook, inked, timetable))
 }
 
-fn times(spans: [Span]) -> Text {
-  spans.map(span => "{words.clock(span.from)}–{words.clock(span.to)}").join(" ")
-}
+fn times(spans: [Span]) -> Text { spans.map(words.span).join(" ") }
 
 fn open_times(signalman: Signalman) -> List<Text> {
   signalman.tracks().map(track => times(track.open))

@@ -1,0 +1,14 @@
+// What the signalman has to say, while he's on.
+import ../rules/signalman as rules { Clues, Signalman }
+import ../rules/track
+import ./session
+import ./watching
+
+// He reasons again only when these change, which the pencil never makes them do.
+live clues =
+  Clues(session.season, watching.finished_pages, session.game.inked, session.puzzle.timetable)
+
+pub live is_on = session.game.is_signalman_on()
+pub live signalman: Signalman? = if @is_on { Signalman(@clues) } else { none }
+
+pub live tracks = @signalman?.tracks() else track.as_seen(watching.finished_pages)
