@@ -18,6 +18,10 @@
 .local { --kind: light-dark(#24793f, #6fd08c); }
 .goods { --kind: light-dark(#96570f, #e5ab5c); }
 
+.certain { --tone: var(--foreground); }
+.possible { --tone: var(--dog); }
+.ruled_out { --tone: var(--trouble); }
+
 body { background: var(--desk); }
 main { display: grid; grid-template-columns: minmax(0, 1fr); gap: 12px; max-width: 1440px; margin: 0 auto; padding: 10px 20px 40px; }
 

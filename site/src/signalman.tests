@@ -1,8 +1,10 @@
 import json
 import test_tabs { BrowserTab, css, open_tab }
-import ./helpers { open_saved, shaded, start, watch }
-import ./rules/game { Game }
+import ./helpers { click_at, open_saved, point_at, shaded, start, watch }
+import ./rules/game { Day, Game }
 import ./rules/puzzle { Puzzle }
+import ./rules/sighting { Watch }
+import ./rules/train { Train, nonstop }
 
 with test_tabs
 
@@ -111,4 +113,73 @@ test "he learns nothing from a new watch until it stops playing, and forgets not
   expect certainty(tab) == "3 of 4 trains are certain." and shaded(tab, "open") == ["3 10:32–10:55"]
   tab.click("Replay for free")
   expect certainty(tab) == "3 of 4 trains are certain." and tab.is_visible("Skip to the end")
+}
+
+// Fly has watched Home Farm from 10:00 to 13:00. The three trains that this makes certain are
+// drawn, and so is the up express, which may set out at any time from 10:32 to 10:46.
+fn open_with_the_express_at(departure: Int) -> BrowserTab {
+  open_saved(Game {
+    days: [10, 11, 12].map(hour => Day.watched(Watch { mile: 5, hour })),
+    pencil: [
+      nonstop(:local, :down, 610),
+      nonstop(:goods, :down, 665),
+      nonstop(:express, :down, 741),
+      Train { kind: :express, direction: :up, starts: [departure, 655, 664, 686] },
+    ],
+    signalman: :on,
+  })
+}
+
+fn marks(tab: BrowserTab) -> Text { tab.texts(css("#chart .standing")).join(", ") }
+
+fn advice(tab: BrowserTab) -> Text { tab.texts(css(".coach")).join("") }
+
+test "a pencilled train is marked on the chart and in its panel, though it has no flag" {
+  tab = open_with_the_express_at(632)
+  click_at(tab, 59.5, 7.5)
+  expect marks(tab) == "certain, certain, certain, possible"
+  expect tab.texts(css("#editor .standing")) == ["possible"]
+  tab.click("Reach Houndsley Siding earlier")
+  expect tab.texts(css("#editor h2")) == ["10:31 up express"] and tab.count(css(".flag")) == 0
+  expect marks(tab) == "certain, certain, certain, ruled out"
+  expect tab.texts(css("#editor .standing")) == ["ruled out"]
+  tab.click(switch)
+  expect tab.count(css(".standing")) == 0
+}
+
+test "a train's mark follows it as it's dragged, or ruled across the paper" {
+  tab = open_with_the_express_at(646)
+  point_at(tab, 17.5, 1.5)
+  tab.pointer_down()
+  expect tab.texts(css("#editor .standing")) == ["certain"]
+  point_at(tab, 25.0, 1.5)
+  expect marks(tab) == "ruled out, certain, certain, possible"
+  expect tab.texts(css("#editor .standing")) == ["ruled out"]
+  point_at(tab, 17.5, 1.5)
+  tab.pointer_up()
+  point_at(tab, 190.0, 1.0)
+  tab.pointer_down()
+  point_at(tab, 205.0, 4.0)
+  expect marks(tab) == "certain, certain, certain, possible, ruled out"
+}
+
+test "the advice is to watch again, but the player may go, and a refusal rules out just that train" {
+  set_time_limit(120s)
+  tab = open_with_the_express_at(646)
+  before = track_rows(tab)
+  expect advice(tab).ends_with("Watch again to find out.")
+  tab.click(switch)
+  expect advice(tab).ends_with("show the stationmaster.")
+  tab.click(switch)
+  tab.click("Show the stationmaster")
+  expect tab.texts(css("dialog h2")) == ["“3 of my 4 trains, so far.”"]
+  tab.click("Back to the line")
+  expect marks(tab) == "ruled out" and track_rows(tab) == before
+}
+
+test "the advice is to move a train that he rules out, where it would be to show the stationmaster" {
+  tab = open_with_the_express_at(631)
+  expect advice(tab).starts_with("Move a train that the signalman has ruled out")
+  tab.click(switch)
+  expect advice(tab).ends_with("show the stationmaster.")
 }

@@ -1,6 +1,7 @@
 // The time-and-distance chart.
 import ../panels/coach { Coach }
 import ../rules/audit
+import ../state/asking
 import ../state/drawing
 import ../state/playback
 import ../state/session
@@ -11,7 +12,7 @@ import ./paper
 import ./route { Route }
 import ./shading { Key, Shading }
 import ./sightings { ChosenHour, SightingMark, WatchedHour }
-import ./trains { ClashZone, ClueMarks, FlagMark, Handles, TrainLine }
+import ./trains { ClashZone, ClueMarks, FlagMark, Handles, StandingMark, TrainLine }
 
 // This is how far chart.css lets the chart shrink before it scrolls.
 const smallest_scale = 0.73
@@ -98,6 +99,7 @@ view Workings() {
   if gesture.ruled is some(train) {
     <TrainLine season={@season} train={train} is_selected={true}/>
   }
+  <Standings/>
   if drawing.selected is some(i) and drawing.selected_train is some(train) {
     <Handles season={@season} train={train} on.grab={gesture.aim_at(:train(i, value))}/>
   }
@@ -121,6 +123,16 @@ view Workings() {
   for i, train in drawing.all key i {
     for leg in audit.unexplained_waits(train, drawing.all) {
       <ClueMarks season={@season} train={train} leg={leg}/>
+    }
+  }
+}
+
+view Standings() {
+  live trains = if gesture.ruled is some(train) { drawing.pencil + [train] } else { drawing.pencil }
+
+  for i, train in @trains key i {
+    if asking.standing_of(train) is some(standing) {
+      <StandingMark season={@season} train={train} standing={standing}/>
     }
   }
 }

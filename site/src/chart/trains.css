@@ -8,6 +8,11 @@ polyline { fill: none; stroke: var(--kind); stroke-linecap: round; stroke-linejo
 .inked { pointer-events: none; }
 .inked .line { stroke-width: 2.8; stroke-dasharray: none; }
 
+.standing {
+  fill: var(--tone); font: 700 14px var(--font-heading); text-anchor: middle; pointer-events: none;
+  stroke: var(--paper); stroke-width: 3; stroke-linejoin: round; paint-order: stroke;
+}
+
 .flag { stroke: var(--trouble); stroke-width: 2; pointer-events: none; }
 .tie { fill: none; stroke-dasharray: 3 2; }
 .pennant { fill: var(--trouble); stroke-linejoin: round; }

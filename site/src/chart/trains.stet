@@ -3,6 +3,7 @@ import ../rules/flag as flags { Flag }
 import ../rules/line { Stretch, last_mile, stretch_count, stretch_miles }
 import ../rules/pencil { Grip }
 import ../rules/season { Season }
+import ../rules/signalman { Standing }
 import ../rules/train { Leg, Train }
 import ../words
 import ./paper
@@ -35,6 +36,21 @@ pub view TrainLine(
       {words.clock(train.departure())}
     </text>
   </g>
+}
+
+// The signalman's word runs along the train's first stretch, so that it's clear whose it is.
+pub view StandingMark(season: Season, train: Train, standing: Standing) {
+  live run = F64(train.kind.pace) * paper.minute_width(season)
+  live rise = if train.direction == :down { paper.row_height } else { -paper.row_height }
+
+  <text
+    class="standing {standing.name}"
+    transform="translate({paper.point(season, train.departure(), train.start_of(0))}) rotate({@rise.atan2(@run).to_degrees()})"
+    x={1.5 * @run.hypot(@rise)}
+    y="-6"
+  >
+    {standing.title}
+  </text>
 }
 
 // The flag stands where the drawn train comes to the watched place, and is tied to what was seen.

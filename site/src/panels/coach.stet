@@ -2,6 +2,7 @@
 import icons { Icon }
 import ../rules/advice { advise }
 import ../rules/game as games { Game }
+import ../state/asking
 import ../state/drawing
 import ../state/planning
 import ../state/playback
@@ -22,7 +23,7 @@ fn charting_advice() -> Str {
   }
 
   game = Game { ..session.game, pencil: drawing.pencil }
-  match advise(game, session.notebook, session.puzzle.timetable) {
+  match advise(game, session.notebook, session.puzzle.timetable, asking.signalman) {
     :watch_first => "Fly wants to race every train, but can't read the timetable. Send her to watch the line, and work it out for her."
     :fit_a_flagged_train => "A red flag marks a train that Fly's notebook rules out. Move it, or pull its ◁ ▷ handles to make it wait at a siding."
     :draw_a_sighting => "Click a hollow dot to draw its train. Speeds are steady, so one sighting gives you a whole line."
@@ -35,6 +36,8 @@ fn charting_advice() -> Str {
     :find_more =>
       "There's more to find. Click the chart where a train could be hiding, and watch there next."
     :look_for_a_hidden_wait => "A train may have waited before Fly saw it, or after. Watch near the ends of its journey to find out."
+    :move_a_ruled_out_train => "Move a train that the signalman has ruled out, or pull its ◁ ▷ handles to change a wait."
+    :watch_again => "Everything fits, but the signalman isn't certain of every train yet. Watch again to find out."
     :show_the_stationmaster => "Everything fits what Fly has seen. If no train could be hiding a wait, show the stationmaster."
   }
 }

@@ -1,5 +1,6 @@
 .times { display: grid; grid-template-columns: 1fr auto auto; align-items: center; gap: 2px 6px; font-size: 0.84rem; }
 .times small { color: var(--muted-foreground); line-height: 1; text-align: center; }
+.standing { color: var(--tone); }
 .place { grid-column: 1; white-space: nowrap; }
 .arrives { grid-column: 2; }
 .leaves { grid-column: 3; }

@@ -3,6 +3,7 @@ import icons { Icon }
 import ../rules/line { last_mile, stretch_count }
 import ../rules/pencil { Grip }
 import ../rules/train { Train }
+import ../state/asking
 import ../state/drawing
 import ../words
 
@@ -28,6 +29,9 @@ pub view Editor(train: Train) {
       </button>
     </header>
     <div class="times">
+      if asking.standing_of(train) is some(standing) {
+        <b class="standing {standing.name}" role="status">{standing.title}</b>
+      }
       <small class="arrives">"arrives"</small>
       <small class="leaves">"leaves"</small>
       origin = words.place(train.start_of(0))

@@ -4,6 +4,7 @@ import ./flag { Evidence }
 import ./game as games { Game }
 import ./line { stretch_count }
 import ./sighting { Entry, sighting_of }
+import ./signalman as signalmen { Signalman }
 import ./train { Kind, Train, count_of, is_taken, never_share, wait_only_for_the_track }
 
 pub type Advice =
@@ -16,12 +17,22 @@ pub type Advice =
   | rub_out_an_extra_train
   | find_more
   | look_for_a_hidden_wait
+  | move_a_ruled_out_train
+  | watch_again
   | show_the_stationmaster
 
 // Of the timetable, this uses only what the player is told: how many there are of each kind.
-pub fn advise(game: Game, notebook: [Entry], timetable: [Train]) -> Advice {
+pub fn advise(
+  game: Game,
+  notebook: [Entry],
+  timetable: [Train],
+  signalman: read Signalman? = none,
+) -> Advice {
   // A visit costs a day, so it's advised only for a chart that fits all that the player is told.
   claim if result == :show_the_stationmaster { could_be_right(game, notebook, timetable) }
+  claim if result == :show_the_stationmaster and signalman is some(asked) {
+    every train in game.pencil { asked.certain.has(train) }
+  }
 
   drawn = game.pencil + game.inked
   evidence = Evidence(notebook, game.inked, timetable)
@@ -45,6 +56,12 @@ pub fn advise(game: Game, notebook: [Entry], timetable: [Train]) -> Advice {
     :find_more
   } else if game.pencil.any(train => game.refused.has(train)) {
     :look_for_a_hidden_wait
+  } else if signalman is some(asked) and not game.pencil.all(train => asked.certain.has(train)) {
+    if game.pencil.all(train => asked.is_left(train)) {
+      :watch_again
+    } else {
+      :move_a_ruled_out_train
+    }
   } else {
     :show_the_stationmaster
   }

@@ -142,6 +142,23 @@ pub fn Signalman.is_left(self, train: Train) -> Bool {
       and every leg in 1..stretch_count { @may_stop(run_of(train, leg - 1), run_of(train, leg)) })
 }
 
+pub table Standing | title: Str {
+  certain | "certain"
+  possible | "possible"
+  ruled_out | "ruled out"
+}
+
+// A refusal plays no part in his reasoning, but it does rule out that one train.
+pub fn Signalman.standing_of(self, train: Train, refused: [Train]) -> Standing {
+  if refused.has(train) or not @is_left(train) {
+    :ruled_out
+  } else if @certain.has(train) {
+    :certain
+  } else {
+    :possible
+  }
+}
+
 pub fn Signalman.tracks(self) -> List<Track> {
   unknown = @runs.difference(@known)
   List.filled_by(stretch_count, stretch => Track {

@@ -1,6 +1,7 @@
 // What the signalman has to say, while he's on.
-import ../rules/signalman as rules { Clues, Signalman }
+import ../rules/signalman as rules { Clues, Signalman, Standing }
 import ../rules/track
+import ../rules/train { Train }
 import ./session
 import ./watching
 
@@ -12,3 +13,5 @@ pub live is_on = session.game.is_signalman_on()
 pub live signalman: Signalman? = if @is_on { Signalman(@clues) } else { none }
 
 pub live tracks = @signalman?.tracks() else track.as_seen(watching.finished_pages)
+
+pub fn standing_of(train: Train) -> Standing? { @signalman?.standing_of(train, session.game.refused) }
