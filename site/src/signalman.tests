@@ -1,7 +1,7 @@
 import json
 import test_tabs { BrowserTab, css, open_tab }
 import ./helpers { click_at, open_saved, point_at, shaded, start, watch }
-import ./rules/game { Day, Game }
+import ./rules/game { Day, Game, Switch }
 import ./rules/puzzle { Puzzle }
 import ./rules/sighting { Watch }
 import ./rules/train { Train, nonstop }
@@ -74,13 +74,20 @@ fn track_rows(tab: BrowserTab) -> List<Text> {
 
 fn certainty(tab: BrowserTab) -> Text { tab.texts(css(".certainty")).join("") }
 
+fn where_next(tab: BrowserTab) -> Text {
+  tab.click("Where next?")
+  "{tab.value("Wait at")} {tab.value("during")}"
+}
+
 test "he shades the track and lists it, only while he's on" {
   set_time_limit(120s)
   tab = open_tab("/")
   watch(tab, "Home Farm", 11)
   expect not tab.is_visible("Track") and certainty(tab) == "" and shaded(tab, "open") == []
+  expect not tab.is_visible("Where next?")
   tab.click(switch)
   tab.click("Ask him")
+  expect where_next(tab) == "houndsley 12"
   expect certainty(tab) == "0 of 4 trains are certain." and tab.is_visible("Day 2")
   expect track_rows(tab) == [
     "Market Wagging to Barkham | 11:05–11:35 | 10:00–11:05, 11:35–13:59",
@@ -182,4 +189,40 @@ test "the advice is to move a train that he rules out, where it would be to show
   expect advice(tab).starts_with("Move a train that the signalman has ruled out")
   tab.click(switch)
   expect advice(tab).ends_with("show the stationmaster.")
+}
+
+test "four days of watching where he says make every train certain, and earn two bones" {
+  set_time_limit(120s)
+  tab = open_with_him_on()
+  days = [("fetcham 11", 0), ("houndsley 12", 2), ("fetcham 13", 2), ("houndsley 10", 4)]
+  for (picked, certain) in days {
+    expect where_next(tab) == picked
+    tab.click("Watch the line")
+    tab.click("Skip to the end")
+    expect certainty(tab) == "{certain} of 4 trains are certain."
+  }
+
+  expect shaded(tab, "open") == [] and tab.is_disabled("Where next?")
+  game = json.decode<Game>(tab.stored(:local, "game") else "")
+  (signalman, bones, reason) = each(
+    (Switch.on, 2, " You asked the signalman, so this game earns two bones at most."),
+    (Switch.unasked, 3, ""),
+  )
+  tab.store(:local, "game", json.encode(Game {
+    ..game,
+    pencil: Puzzle(:spring, 6).timetable,
+    signalman,
+  }))
+
+  expect advice(tab).ends_with("show the stationmaster.")
+  tab.click("Show the stationmaster")
+  expect tab.texts(css(".score")) == ["You charted 4 trains in 4 days. Par is 5.{reason}"]
+  expect tab.count(css(".earned")) == bones and not tab.is_visible("Track")
+}
+
+test "asking where next ends the watch that's playing, and doesn't pick it again" {
+  tab = open_with_him_on()
+  expect where_next(tab) == "fetcham 11"
+  tab.click("Watch the line")
+  expect where_next(tab) == "houndsley 12" and tab.is_visible("Watch the line")
 }

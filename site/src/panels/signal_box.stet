@@ -1,5 +1,7 @@
 // The controls for the signalman.
+import icons { Icon }
 import widgets/dialog
+import ../state/asking
 import ../state/dialogs
 import ../state/session
 
@@ -21,6 +23,19 @@ pub view SignalmanSwitch() {
     />
     "Ask the signalman"
   </label>
+}
+
+pub view WhereNext() {
+  certain = asking.signalman?.certain.size else return
+
+  <button
+    type="button"
+    data-tip="The signalman picks the place and the hour that could show the most."
+    disabled={certain == session.season.trains}
+    on.click={asking.pick_the_next_watch()}
+  >
+    <Icon name={icons.signpost}/>"Where next?"
+  </button>
 }
 
 pub view SignalmanWarning(on.close) {

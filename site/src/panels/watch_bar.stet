@@ -6,7 +6,7 @@ import ../state/playback
 import ../state/session
 import ../state/watching
 import ../words
-import ./signal_box { SignalmanSwitch }
+import ./signal_box { SignalmanSwitch, WhereNext }
 
 pub view WatchBar() {
   live choice = watching.choice
@@ -42,6 +42,7 @@ pub view WatchBar() {
         "Watch the line"
       }
     </button>
+    <WhereNext/>
     <SignalmanSwitch/>
     <button
       type="button"

@@ -167,3 +167,17 @@ pub fn Signalman.tracks(self) -> List<Track> {
     open: spans(unknown, stretch),
   })
 }
+
+// Every visit that's made by a train that's left and isn't certain.
+pub fn Signalman.uncertain_visits(self) -> List<Visit> {
+  var visits = List<Visit>()
+  for run in @runs {
+    visits += run.visits()
+    next = Leg.of(run.leg + 1) else continue
+    for wait in 0..=longest_wait {
+      if @joins(run, next, wait) { visits.push(stop_between(run, run.beside(next, wait))) }
+    }
+  }
+
+  visits
+}

@@ -6,12 +6,12 @@ import ./sighting { Watch }
 import ./track { Span }
 import ./train { nonstop }
 
-pub fn at(place: Place, hour: sighting.Hour) -> Watch { Watch { mile: Int(place), hour } }
+fn at(place: Place, hour: sighting.Hour) -> Watch { Watch { mile: Int(place), hour } }
 
-pub fn after(season: Season, number: Number, watches: [Watch], inked: [Train] = []) -> Signalman {
+fn after(season: Season, number: Number, watches: [Watch]) -> Signalman {
   timetable = Puzzle(season, number).timetable
   notebook = games.notebook(watches.map(watch => Day.watched(watch)), timetable)
-  Signalman(Clues(season, notebook, inked, timetable))
+  Signalman(Clues(season, notebook, [], timetable))
 }
 
 fn times(spans: [Span]) -> Text { spans.map(words.span).join(" ") }

@@ -2,8 +2,9 @@
 // out one at a time.
 import random
 import ./flag { Evidence }
-import ./game as games { Day }
+import ./game as games { Day, Game }
 import ./line { last_mile, stretch_count }
+import ./next_watch { where_next }
 import ./puzzle { Number, Puzzle }
 import ./season { Season }
 import ./sighting { Entry, Watch, sighting_of }
@@ -113,6 +114,20 @@ fn reason(trains: [Train], notebook: [Entry], inked: [Train], timetable: [Train]
   }
 }
 
+fn Model.where_next(self, game: Game) -> Watch? {
+  uncertain = @left.filter(train => not @certain.has(train))
+  if uncertain.is_empty() { return none }
+  var watches = List<Watch>()
+  for mile in 0..=last_mile {
+    for hour in game.season.first_hour..game.season.end_hour { watches.push(Watch { mile, hour }) }
+  }
+
+  watches.filter(watch => not game.has_watched(watch)).min_by(watch => {
+    sightings = Set.of(uncertain.filter_map(train => sighting_of(train, watch)))
+    (-sightings.size, watch.hour, watch.mile)
+  })
+}
+
 fn has(trips: Set<Trip>, stretch: Int, minute: Int) -> Bool {
   trips.any(one => one.stretch == stretch and one.enters <= minute < one.clears)
 }
@@ -140,6 +155,8 @@ fn compare(season: Season, number: Number, limit: Int) {
     expect signalman.certain.size == model.certain.size
     expect model.certain.all(train => signalman.certain.has(train))
     expect trains.filter(train => signalman.is_left(train)) == model.left
+    game = Game { season, number, days, inked }
+    expect where_next(signalman, game) == model.where_next(game)
 
     made = trips(model.left)
     for track in signalman.tracks() {

@@ -1,7 +1,9 @@
 // What the signalman has to say, while he's on.
+import ../rules/next_watch { where_next }
 import ../rules/signalman as rules { Clues, Signalman, Standing }
 import ../rules/track
 import ../rules/train { Train }
+import ./playback
 import ./session
 import ./watching
 
@@ -15,3 +17,9 @@ pub live signalman: Signalman? = if @is_on { Signalman(@clues) } else { none }
 pub live tracks = @signalman?.tracks() else track.as_seen(watching.finished_pages)
 
 pub fn standing_of(train: Train) -> Standing? { @signalman?.standing_of(train, session.game.refused) }
+
+pub fn pick_the_next_watch() {
+  // Any pick ends a watch that's playing, so that one has to count.
+  playback.stop()
+  watching.pick(where_next(@signalman else return, session.game) else return)
+}
