@@ -22,10 +22,16 @@ live season = session.season
 pub view Chart() {
   // On a phone the chart scrolls sideways, so this brings the hour that's picked into view.
   task follow_the_hour {
-    restart on watching.choice.hour
+    restart on watching.picks
 
-    x = paper.x(@season, F64(watching.choice.begins())) * smallest_scale
-    Window.scroll("scroller", (x - 40.0).to_int_clamped(0, 1000), 0)
+    loop {
+      x = paper.x(@season, F64(watching.choice.begins())) * smallest_scale
+      Window.scroll("scroller", (x - 24.0).to_int_clamped(0, 1000), 0)
+
+      // Turning the phone can lose the hour. A change of height is only its address bar moving.
+      (width, _) = Window.size()
+      while Window.size().0 == width { await Window.wait_for(["resize"]) }
+    }
   }
 
   <div class="sheet">
