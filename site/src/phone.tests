@@ -1,6 +1,7 @@
 import test_tabs { BrowserTab, css, open_tab, wait }
 import ./helpers { open_saved, start }
-import ./rules/game { Game }
+import ./rules/game { Day, Game }
+import ./rules/sighting { Watch }
 
 with test_tabs
 
@@ -42,4 +43,22 @@ test "the picked hour comes back into view when it's picked again or watched, an
   scroll_away(tab)
   start(tab, "spring", "7")
   expect is_hour_in_view(tab) and not tab.overflows_horizontally(css("html"))
+}
+
+test "each row of the notebook takes two lines, however long its words" {
+  set_time_limit(120s)
+  days = List.filled_by(104, i => Day.watched(Watch { mile: (i / 8 + 10) % 13, hour: 8 + i % 8 }))
+  tab = open_saved(Game { season: :harvest, number: 1, days })
+  tab.resize(each(320, 390), 800)
+  expect tab.has_text(css("#notebook"), "Houndsley Siding")
+    and tab.has_text(css("#notebook"), "waited from")
+  for cells in tab.bounding_boxes(css("#notebook td[data-label]")).chunks(6) {
+    [place, hour, train, seen, button, day] = cells else panic("a row has six cells")
+    expect [hour, button, day].all(cell => (cell.y - place.y).abs() < 16.0) and seen.y == train.y
+    expect place.y + place.height <= train.y and train.y + train.height < place.y + 48.0
+    expect seen.height == train.height and place.height < 24.0
+  }
+
+  expect not tab.overflows_horizontally(css("#notebook"))
+    and not tab.overflows_horizontally(css("html"))
 }

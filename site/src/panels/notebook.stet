@@ -46,6 +46,7 @@ pub view Notebook() {
 
   <data_table.Table
     id="notebook"
+    class="notebook"
     table={@table}
     label="Sightings"
     empty="Fly hasn't been out yet."
