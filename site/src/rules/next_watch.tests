@@ -1,5 +1,5 @@
-import ./line { Place }
-import ./puzzle { Puzzle }
+import ./line { Mile, Place }
+import ./puzzle { Number, Puzzle }
 import ./sighting { Hour }
 import ./signalman { Clues }
 
@@ -23,4 +23,19 @@ test "a tie goes to the earliest hour, though a later one has a nearer place" {
 
 test "there's nowhere to go once every train is certain" {
   expect next_after(Game { inked: Puzzle(:spring, 6).timetable }, []) is none
+}
+
+// The first leaves him the most trains, and a search found the others to take him the most turns.
+const hardest: List<(Number, List<(Mile, Hour)>)> = [
+  (1, []),
+  (42, [(10, 10), (2, 10), (4, 15), (10, 12)]),
+  (63, [(11, 9), (2, 14), (10, 14), (3, 8), (7, 9), (8, 9)]),
+]
+
+// Each takes under half a second, and the limit allows for a busy machine.
+test "he answers soon in the hardest Harvest games" {
+  set_time_limit(5s)
+  (number, watched) = hardest[each(0..hardest.size)]
+  watches = watched.map(((mile, hour)) => Watch { mile, hour })
+  expect next_after(Game { season: :harvest, number }, watches) is not none
 }

@@ -45,9 +45,21 @@ pub fn Signalman.new(clues: Clues) -> Signalman {
   seen = seen_runs(clues.notebook)
   loop {
     for run in seen { signalman.follow(run) }
-    left = signalman.runs.filter(run => not signalman.strikes_out(run))
-    if left.size == signalman.runs.size { return signalman }
-    signalman.runs = left
+    struck = signalman.runs.keys().filter(run => signalman.strikes_out(run))
+    if struck.is_empty() { return signalman }
+    signalman.strike(struck)
+  }
+}
+
+// One strike can lead to another for dozens of turns, and nearly always close by. Chasing those
+// down here saves going over the whole day for each.
+fn Signalman.strike(edit self, take first: List<Run>) {
+  var struck = first
+  while not struck.is_empty() {
+    for run in struck { @runs.swap_remove(run) }
+    nearby =
+      Set.of(struck.flat_map(run => [-1, 0, 1].map(step => run.enters / longest_wait + step)))
+    struck = @runs.keys().filter(run => nearby.has(run.enters / longest_wait) and @strikes_out(run))
   }
 }
 
@@ -143,9 +155,9 @@ pub fn Signalman.is_left(self, train: Train) -> Bool {
 }
 
 pub table Standing | title: Str {
-  certain | "certain"
-  possible | "possible"
-  ruled_out | "ruled out"
+  certain          | "certain"
+  possible         | "possible"
+  ruled_out        | "ruled out"
 }
 
 // A refusal plays no part in his reasoning, but it does rule out that one train.
