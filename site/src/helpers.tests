@@ -46,10 +46,12 @@ pub fn shaded(tab: BrowserTab, class: Str) -> List<Text> {
     [x, y, width, height] = ["x", "y", "width", "height"].map(name => {
       tab.attribute(shade, name)?.to_float() else panic("a shade has no {name}")
     }) else panic("there are four")
+
     expect height == 90.0
     [from, to] = [x, x + width].map(edge => {
       words.clock(600 + ((edge - 20.0) / 3.5).round().to_int_clamped(0, 240))
     }) else panic("there are two")
+
     "{(y - 40.0) / 90.0} {from}–{to}"
   })
 }

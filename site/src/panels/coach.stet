@@ -36,7 +36,8 @@ fn charting_advice() -> Str {
     :find_more =>
       "There's more to find. Click the chart where a train could be hiding, and watch there next."
     :look_for_a_hidden_wait => "A train may have waited before Fly saw it, or after. Watch near the ends of its journey to find out."
-    :move_a_ruled_out_train => "Move a train that the signalman has ruled out, or pull its ◁ ▷ handles to change a wait."
+    :move_a_ruled_out_train =>
+      "Move a train that the signalman has ruled out, or pull its ◁ ▷ handles to change a wait."
     :watch_again => "Everything fits, but the signalman isn't certain of every train yet. Watch again to find out."
     :show_the_stationmaster => "Everything fits what Fly has seen. If no train could be hiding a wait, show the stationmaster."
   }

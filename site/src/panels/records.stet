@@ -8,7 +8,7 @@ import ./track_table { TrackTable }
 table Record | title: Str {
   notebook   | "Fly's notebook"
   timetable  | "Timetable"
-  track | "Track"
+  track      | "Track"
 }
 
 pub view Records() {

@@ -41,6 +41,8 @@ pub view Score() {
   </div>
   <p class="score">
     "You charted {@game.season.trains} trains in {@game.days.size.with_noun("day", "days")}. Par is {@game.season.par}."
-    if @game.has_had_help() { " You asked the signalman, so this game earns two bones at most." }
+    if @game.has_had_help() {
+      " You asked the signalman, so this game earns two bones at most."
+    }
   </p>
 }

@@ -3,7 +3,7 @@ import json { Json }
 import ./outing { Plan }
 import ./puzzle { Number }
 import ./season { Season }
-import ./sighting { Entry, Watch, observe }
+import ./sighting { Entry, Watch, is_true_notebook, observe }
 import ./train { Train }
 
 // A day is spent beside the line, or in showing the stationmaster an unfinished chart.
@@ -162,6 +162,7 @@ pub fn notebook(days: [Day], timetable: [Train]) -> List<Entry> {
 
   claim every i in 1..result.size { result[i - 1].day < result[i].day }
   claim every entry in result { entry.sightings == observe(timetable, entry.watch) }
+  claim is_true_notebook(result, timetable)
 
   var entries = List<Entry>()
   for i, day in days {

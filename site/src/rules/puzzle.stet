@@ -8,6 +8,7 @@ import ./scheduler { Booking, schedule }
 import ./season { Season }
 import ./train {
   Direction, Kind, Train, each_wait_is_for_one_train, never_share, wait_only_for_the_track,
+  waits_are_for_one_train,
 }
 
 pub const last_number = 999
@@ -24,7 +25,7 @@ pub type Puzzle {
 }
   claim never_share(@timetable)
   claim wait_only_for_the_track(@timetable)
-  claim each_wait_is_for_one_train(@timetable)
+  claim waits_are_for_one_train(@timetable)
   claim @timetable.size == @season.trains
   // The line is empty overnight, so one day's trains can't meet the next day's.
   claim every train in @timetable {

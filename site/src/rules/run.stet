@@ -1,7 +1,7 @@
 // A run is a train's trip over one stretch.
 import ./line { Stretch, is_siding, stretch_count, stretch_miles }
 import ./season { Season }
-import ./sighting { Entry, Visit }
+import ./sighting { Entry, Visit, is_true_notebook, visit_of }
 import ./train { Direction, Kind, Leg, Train }
 
 pub data Run { kind: Kind, direction: Direction, leg: Leg, enters: Int }
@@ -14,6 +14,10 @@ pub fn run_of(train: Train, leg: Leg) -> Run {
   Run { kind: train.kind, direction: train.direction, leg, enters: train.starts[leg] }
 }
 
+pub spec fn Run.is_real(self, timetable: [Train]) -> Bool {
+  any real in timetable { run_of(real, @leg) == self }
+}
+
 pub fn Run.overlaps(self, other: Run) -> Bool {
   @stretch() == other.stretch() and @enters < other.clears() and other.enters < @clears()
 }
@@ -21,11 +25,22 @@ pub fn Run.overlaps(self, other: Run) -> Bool {
 // The same train's run on the leg just before or just after this one, with this wait between them.
 pub fn Run.beside(self, leg: Leg, wait: Int) -> Run {
   gap = @kind.stretch_minutes() + wait
-  Run { kind: @kind, direction: @direction, leg, enters: if leg > @leg { @enters + gap } else { @enters - gap } }
+  Run {
+    kind: @kind,
+    direction: @direction,
+    leg,
+    enters: if leg > @leg { @enters + gap } else { @enters - gap },
+  }
 }
 
 // Its visits to the places where it can't wait, which are all but the sidings.
 pub fn Run.visits(self) -> List<Visit> {
+  claim every train: Train {
+    if run_of(train, @leg) == self {
+      every visit in result { visit == visit_of(train, visit.mile) }
+    }
+  }
+
   var visits = List<Visit>()
   for miles_in in 0..=stretch_miles {
     mile = @direction.along(@leg * stretch_miles + miles_in)
@@ -49,16 +64,32 @@ pub fn stop_between(before: Run, after: Run) -> Visit {
 }
 
 // Every run that starts and ends within the line's hours.
-pub fn all_runs(season: Season) -> Set<Run> {
-  var runs = Set<Run>()
-  for kind in Kind.all {
-    for direction in Direction.all {
-      for leg in 0..stretch_count {
-        for enters in season.opens()..season.closes() - kind.stretch_minutes() {
-          runs.add(Run { kind, direction, leg, enters })
-        }
-      }
+pub fn all_runs(season: Season) -> List<Run> {
+  claim every run: Run {
+    result.has(run) == (season.opens() <= run.enters < season.closes() - run.kind.stretch_minutes())
+  }
+
+  Kind.all.flat_map(kind => Direction.all.flat_map(direction => runs_of(kind, direction, season)))
+}
+
+fn runs_of(kind: Kind, direction: Direction, season: Season) -> List<Run> {
+  claim every run: Run {
+    result.has(run)
+      == (run.kind == kind
+        and run.direction == direction
+        and season.opens() <= run.enters < season.closes() - kind.stretch_minutes())
+  }
+
+  var runs = List<Run>()
+  for enters in season.opens()..season.closes() - kind.stretch_minutes() {
+    invariant every run: Run {
+      runs.has(run)
+        == (run.kind == kind
+          and run.direction == direction
+          and season.opens() <= run.enters < enters)
     }
+
+    for leg in 0..stretch_count { runs.push(Run { kind, direction, leg, enters }) }
   }
 
   runs
@@ -66,6 +97,12 @@ pub fn all_runs(season: Season) -> Set<Run> {
 
 // The runs that the sightings show, each of which is a real train's.
 pub fn seen_runs(notebook: [Entry]) -> Set<Run> {
+  claim every timetable: List<Train> {
+    if is_true_notebook(notebook, timetable) {
+      every run in result { run.is_real(timetable) }
+    }
+  }
+
   var runs = Set<Run>()
   for entry in notebook {
     for seen in entry.sightings {

@@ -102,6 +102,18 @@ pub fn observe(timetable: [Train], watch: Watch) -> List<Sighting> {
   seen.sorted_by(sighting => watch.first_minute_of(sighting))
 }
 
+// Each page has all that its watch would show, and nothing else.
+pub spec fn is_true_notebook(notebook: [Entry], timetable: [Train]) -> Bool {
+  every entry in notebook {
+    (every seen in entry.sightings {
+      any real in timetable { sighting_of(real, entry.watch) == seen }
+    })
+      and every real in timetable {
+        if sighting_of(real, entry.watch) is some(seen) { entry.sightings.has(seen) }
+      }
+  }
+}
+
 // A page as far as it has been written, which is only for showing. It has a type of its own so that
 // no train can be judged by it, since it may lack a sighting that the train has.
 pub data Glimpse { key day: Int, watch: Watch, sightings: List<Sighting> }

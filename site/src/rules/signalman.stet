@@ -6,9 +6,12 @@
 import ./line { stretch_count }
 import ./run { Run, all_runs, run_of, seen_runs, stop_between }
 import ./season { Season }
-import ./sighting { Entry, Visit }
+import ./sighting { Entry, Visit, is_true_notebook, visit_of }
 import ./track { Track, spans }
-import ./train { Direction, Kind, Leg, Train, count_of }
+import ./train {
+  Direction, Kind, Leg, Train, count_of, is_held_by, never_share, wait_before,
+  waits_are_for_one_train,
+}
 
 // A wait begins after another train has entered the stretch ahead, and ends as that one clears it.
 const longest_wait = Kind.goods.stretch_minutes() - 1
@@ -20,9 +23,67 @@ pub fn Clues.new(season: Season, notebook: [Entry], inked: [Train], timetable: [
   Clues { season, notebook, inked, numbers: Kind.all.map(kind => count_of(kind, timetable)) }
 }
 
+// For all that he's told, this could be the real timetable.
+spec fn Clues.fit(self, timetable: [Train]) -> Bool {
+  opaque
+  (every train in timetable { @has_room_for(train) })
+    and (every a in timetable {
+      every b in timetable { a == b or keep_apart(a, b) }
+    })
+    and waits_are_for_one_train(timetable)
+    and is_true_notebook(@notebook, timetable)
+    and (every train in @inked { timetable.has(train) })
+    and every kind: Kind {
+      @numbers.get(Int(kind)) == timetable.count(train => train.kind == kind)
+    }
+}
+
+spec fn Clues.has_room_for(self, train: Train) -> Bool {
+  every leg in 0..stretch_count {
+    @season.opens() <= train.starts[leg] < @season.closes() - train.kind.stretch_minutes()
+  }
+}
+
+spec fn keep_apart(a: Train, b: Train) -> Bool {
+  every leg in 0..stretch_count {
+    every other_leg in 0..stretch_count { are_apart(run_of(a, leg), run_of(b, other_leg)) }
+  }
+}
+
+spec fn are_apart(a: Run, b: Run) -> Bool {
+  a.stretch() != b.stretch()
+    or a.enters + a.kind.stretch_minutes() <= b.enters
+    or b.enters + b.kind.stretch_minutes() <= a.enters
+}
+
+spec fn Clues.may_run(self, train: Train) -> Bool {
+  claim if result { @has_room_for(train) }
+  claim if result {
+    every leg in 1..stretch_count { 0 <= wait_before(leg, train) <= longest_wait }
+  }
+
+  any timetable: List<Train> { @fit(timetable) and timetable.has(train) }
+}
+
+spec fn Clues.must_run(self, train: Train) -> Bool {
+  every timetable: List<Train> {
+    if @fit(timetable) { timetable.has(train) }
+  }
+}
+
+spec fn Clues.must_be_made(self, run: Run) -> Bool {
+  every timetable: List<Train> {
+    if @fit(timetable) { run.is_real(timetable) }
+  }
+}
+
 // This is the first reason for a flag. A train that has either of the others is struck out anyway,
 // since the runs that Fly saw are known.
 fn Clues.allow(self, visit: Visit) -> Bool {
+  claim every train: Train {
+    if @may_run(train) and visit == visit_of(train, visit.mile) { result }
+  }
+
   @notebook.all(entry => if visit.seen_in(entry.watch) is some(seen) {
     entry.sightings.has(seen)
   } else {
@@ -37,9 +98,37 @@ pub type Signalman {
   pub readonly known: Set<Run>,
   pub readonly runs: Set<Run>,
 }
+  // At every step, he's right about each timetable that fits his clues.
+  claim every train in @certain { @clues.must_run(train) }
+  claim every run in @known { @clues.must_be_made(run) }
+  claim every train: Train {
+    if @clues.may_run(train) and not @certain.has(train) {
+      every leg in 0..stretch_count { @runs.has(run_of(train, leg)) }
+    }
+  }
+  claim every train in @certain {
+    every leg in 0..stretch_count { @known.has(run_of(train, leg)) }
+  }
+
+// The train may be real, isn't yet certain and makes this run.
+spec fn Signalman.may_make(self, train: Train, run: Run) -> Bool {
+  @clues.may_run(train) and not @certain.has(train) and run_of(train, run.leg) == run
+}
+
+spec fn Signalman.needs(self, run: Run) -> Bool {
+  any train: Train { @may_make(train, run) }
+}
 
 pub fn Signalman.new(clues: Clues) -> Signalman {
-  runs = all_runs(clues.season).filter(run => run.visits().all(visit => clues.allow(visit)))
+  claim result.clues == clues
+
+  runs = Set.of(all_runs(clues.season).filter(run => run.visits().all(visit => clues.allow(visit))))
+  prove every train: Train {
+    if clues.may_run(train) {
+      every leg in 0..stretch_count { runs.has(run_of(train, leg)) }
+    }
+  }
+
   var signalman = Signalman { clues, certain: [], known: Set(), runs }
   for train in clues.inked { signalman.add_certain(train) }
   seen = seen_runs(clues.notebook)
@@ -54,8 +143,13 @@ pub fn Signalman.new(clues: Clues) -> Signalman {
 // One strike can lead to another for dozens of turns, and nearly always close by. Chasing those
 // down here saves going over the whole day for each.
 fn Signalman.strike(edit self, take first: List<Run>) {
+  proved require every run in first { not @needs(run) }
+  claim @clues == old @clues
+
   var struck = first
   while not struck.is_empty() {
+    invariant every run in struck { not @needs(run) }
+
     for run in struck { @runs.swap_remove(run) }
     nearby =
       Set.of(struck.flat_map(run => [-1, 0, 1].map(step => run.enters / longest_wait + step)))
@@ -64,6 +158,9 @@ fn Signalman.strike(edit self, take first: List<Run>) {
 }
 
 fn Signalman.add_certain(edit self, train: Train) {
+  proved require @clues.must_run(train)
+  claim @clues == old @clues
+
   @certain.push(train)
   for leg in 0..stretch_count { @known.add(run_of(train, leg)) }
 }
@@ -75,27 +172,67 @@ fn Signalman.is_made_by_a_certain_train(self, run: Run) -> Bool {
 // Learns what's common to all the trains left that make this run, which Fly saw. Those are just the
 // ones that fit her sighting.
 fn Signalman.follow(edit self, seen: Run) {
+  proved require @clues.must_be_made(seen)
+  claim @clues == old @clues
+
   if @is_made_by_a_certain_train(seen) { return }
   var starts = List<Int>()
   for leg in 0..stretch_count {
+    invariant starts.size <= leg and @certain == old @certain
+    invariant every train: Train {
+      if starts.size == leg and @may_make(train, seen) {
+        every done in 0..leg { starts[done] == train.starts[done] }
+      }
+    }
+
     [only] = @reachable(seen, leg).keys() else continue
+    prove every train: Train {
+      if @may_make(train, seen) { run_of(train, leg) == only }
+    }
+
+    prove @clues.must_be_made(only)
     @known.add(only)
     starts.push(only.enters)
   }
 
   if starts.size == stretch_count {
-    @add_certain(Train { kind: seen.kind, direction: seen.direction, starts })
+    only = Train { kind: seen.kind, direction: seen.direction, starts }
+    prove every train: Train {
+      if @may_make(train, seen) { train == only }
+    }
+
+    @add_certain(only)
   }
 }
 
 // The runs that a train may make on this leg, if it makes `from`.
 fn Signalman.reachable(self, from: Run, leg: Leg) -> Set<Run> {
+  claim every train: Train {
+    if @may_make(train, from) { result.has(run_of(train, leg)) }
+  }
+
   if leg == from.leg { return Set.of([from]) }
-  var found = Set<Run>()
-  for nearer in @reachable(from, if leg > from.leg { leg - 1 } else { leg + 1 }) {
-    for wait in 0..=longest_wait {
-      if @joins(nearer, leg, wait) { found.add(nearer.beside(leg, wait)) }
+  nearer = if leg > from.leg { leg - 1 } else { leg + 1 }
+  Set.of(@reachable(from, nearer).keys().flat_map(run => @neighbours(run, leg)))
+}
+
+// The runs on the leg just before or just after this one that a train may make as well.
+fn Signalman.neighbours(self, run: Run, leg: Leg) -> List<Run> {
+  claim every train: Train {
+    if @may_make(train, run) and (leg - run.leg).abs() == 1 { result.has(run_of(train, leg)) }
+  }
+
+  var found = List<Run>()
+  for wait in 0..longest_wait + 1 {
+    invariant every train: Train {
+      if @may_make(train, run)
+          and (leg - run.leg).abs() == 1
+          and wait_before(max(leg, run.leg), train) < wait {
+        found.has(run_of(train, leg))
+      }
     }
+
+    if @joins(run, leg, wait) { found.push(run.beside(leg, wait)) }
   }
 
   found
@@ -103,17 +240,50 @@ fn Signalman.reachable(self, from: Run, leg: Leg) -> Set<Run> {
 
 // Whether a train that makes this run may also make the one beside it on that leg.
 fn Signalman.joins(self, run: Run, leg: Leg, wait: Int) -> Bool {
+  claim every train: Train {
+    if @may_make(train, run)
+        and (leg - run.leg).abs() == 1
+        and wait == wait_before(max(leg, run.leg), train) {
+      result and run_of(train, leg) == run.beside(leg, wait)
+    }
+  }
+
   other = run.beside(leg, wait)
   @runs.has(other) and if leg > run.leg { @may_stop(run, other) } else { @may_stop(other, run) }
 }
 
 fn Signalman.may_stop(self, before: Run, after: Run) -> Bool {
+  claim every train: Train {
+    if @clues.may_run(train)
+        and after.leg == before.leg + 1
+        and run_of(train, before.leg) == before
+        and run_of(train, after.leg) == after {
+      result
+    }
+  }
+
+  prove every train: Train {
+    if @clues.may_run(train) and after.leg > 0 and wait_before(after.leg, train) > 0 {
+      any other: Train {
+        @clues.may_run(other) and is_held_by(other, train, after.leg)
+      }
+    }
+  }
+
   (before.clears() == after.enters or @may_be_held(before.clears(), after))
     and @clues.allow(stop_between(before, after))
 }
 
 // Whether a train left enters the stretch before this minute, and clears it as `held` enters.
 fn Signalman.may_be_held(self, from: Int, held: Run) -> Bool {
+  claim every other: Train {
+    if @clues.may_run(other)
+        and other.enters(held.stretch()) < from
+        and other.enters(held.stretch()) + other.kind.stretch_minutes() == held.enters {
+      result
+    }
+  }
+
   Kind.all.any(kind => {
     enters = held.enters - kind.stretch_minutes()
     enters < from and Direction.all.any(direction => {
@@ -125,6 +295,9 @@ fn Signalman.may_be_held(self, from: Int, held: Run) -> Bool {
 
 // Whether every train that makes this run is struck out, unless it's certain.
 fn Signalman.strikes_out(self, run: Run) -> Bool {
+  claim if result { not @needs(run) }
+
+  proof real_runs_keep_apart(self, run)
   if @known.has(run) {
     if @is_made_by_a_certain_train(run) { return true }
   } else if @known.any(other => other.overlaps(run)) or @has_no_train_to_spare(run) {
@@ -136,12 +309,34 @@ fn Signalman.strikes_out(self, run: Run) -> Bool {
 }
 
 fn Signalman.has_no_train_to_spare(self, run: Run) -> Bool {
+  claim if result and @needs(run) { @known.has(run) }
+
+  spec made =
+    @known.keys().filter(other => other.kind == run.kind and other.stretch() == run.stretch())
+  prove every timetable: List<Train> {
+    if @clues.fit(timetable)
+        and @clues.numbers.get(Int(run.kind)) == made.size
+        and run.is_real(timetable) {
+      made.has(run)
+    }
+  } by {
+    no_run_is_left_over(timetable, made, run)
+  }
+
   @known.count(other => other.kind == run.kind and other.stretch() == run.stretch())
     == @clues.numbers[Int(run.kind)]
 }
 
 fn Signalman.is_a_dead_end(self, run: Run, leg: Leg) -> Bool {
-  for wait in 0..=longest_wait {
+  claim if result and (leg - run.leg).abs() == 1 { not @needs(run) }
+
+  for wait in 0..longest_wait + 1 {
+    invariant every train: Train {
+      if @may_make(train, run) and (leg - run.leg).abs() == 1 {
+        wait_before(max(leg, run.leg), train) >= wait
+      }
+    }
+
     if @joins(run, leg, wait) { return false }
   }
 
@@ -149,6 +344,8 @@ fn Signalman.is_a_dead_end(self, run: Run, leg: Leg) -> Bool {
 }
 
 pub fn Signalman.is_left(self, train: Train) -> Bool {
+  claim if @clues.may_run(train) { result }
+
   @certain.has(train)
     or ((every leg in 0..stretch_count { @runs.has(run_of(train, leg)) })
       and every leg in 1..stretch_count { @may_stop(run_of(train, leg - 1), run_of(train, leg)) })
@@ -172,6 +369,13 @@ pub fn Signalman.standing_of(self, train: Train, refused: [Train]) -> Standing {
 }
 
 pub fn Signalman.tracks(self) -> List<Track> {
+  claim result.size == stretch_count
+  claim every stretch, track in result {
+    track.stretch == stretch and every timetable: List<Train> {
+      if @clues.fit(timetable) { track.is_true_of(timetable) }
+    }
+  }
+
   unknown = @runs.difference(@known)
   List.filled_by(stretch_count, stretch => Track {
     stretch,
@@ -192,4 +396,92 @@ pub fn Signalman.uncertain_visits(self) -> List<Visit> {
   }
 
   visits
+}
+
+// A real train is in the way of no certain train and no known run, unless that run is its own.
+proof fn real_runs_keep_apart(signalman: Signalman, run: Run) {
+  claim if signalman.needs(run) {
+    (every other in signalman.certain { run_of(other, run.leg) != run })
+      and every other in signalman.known { other == run or are_apart(other, run) }
+  }
+
+  prove every timetable: List<Train> {
+    if signalman.clues.fit(timetable) {
+      every train in timetable {
+        if run_of(train, run.leg) == run and not signalman.certain.has(train) {
+          (every other in signalman.certain { run_of(other, run.leg) != run })
+            and every other in signalman.known { other == run or are_apart(other, run) }
+        }
+      }
+    }
+  } by {
+    prove every a in timetable {
+      every b in timetable { a == b or keep_apart(a, b) }
+    }
+
+    prove every other in signalman.certain { timetable.has(other) }
+    prove every other in signalman.known { other.is_real(timetable) }
+  }
+}
+
+// Each train of a kind makes one run on a stretch, so if that many are known, there's no other.
+proof fn no_run_is_left_over(timetable: [Train], made: [Run], run: Run) {
+  require made.all_distinct(other => other) and run.is_real(timetable)
+  require every other in made {
+    other.kind == run.kind and other.stretch() == run.stretch() and other.is_real(timetable)
+  }
+
+  require made.size == timetable.count(train => train.kind == run.kind)
+  claim made.has(run)
+
+  spec all = timetable
+    .filter(train => train.kind == run.kind)
+    .map(train => run_of(train, train.direction.stretch(run.stretch())))
+  prove all.has(run)
+  prove every other in made { all.has(other) }
+  pigeonhole(made, other => other, all)
+}
+
+// This holds of every puzzle, with any of its notebook's pages and the marks of a checked save.
+pub proof fn he_is_never_wrong(
+  season: Season,
+  notebook: [Entry],
+  inked: [Train],
+  refused: [Train],
+  timetable: List<Train>,
+) {
+  require never_share(timetable) and waits_are_for_one_train(timetable)
+  require every train in timetable { season.has_room_for(train) and not refused.has(train) }
+  require is_true_notebook(notebook, timetable)
+  require every train in inked { timetable.has(train) }
+  claim if Clues(season, notebook, inked, timetable) returns clues
+      and Signalman(clues) returns signalman {
+    (every train in timetable { signalman.standing_of(train, refused) != :ruled_out })
+      and (every train: Train {
+        if signalman.standing_of(train, refused) == :certain { timetable.has(train) }
+      })
+      and (every train in signalman.certain { timetable.has(train) })
+      and every track in signalman.tracks() { track.is_true_of(timetable) }
+  }
+
+  prove every a in timetable {
+    every b in timetable { a == b or keep_apart(a, b) }
+  }
+
+  prove if Clues(season, notebook, inked, timetable) returns clues { clues.fit(timetable) }
+}
+
+// His reasoning has only his clues to go on, and the shading only the notebook.
+pub proof fn he_gives_nothing_away(
+  season: Season,
+  notebook: [Entry],
+  inked: [Train],
+  one: [Train],
+  other: [Train],
+) {
+  require every kind: Kind {
+    one.count(real => real.kind == kind) == other.count(real => real.kind == kind)
+  }
+
+  claim identical(Clues(season, notebook, inked, one), Clues(season, notebook, inked, other))
 }

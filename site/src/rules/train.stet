@@ -103,18 +103,48 @@ pub spec fn wait_only_for_the_track(trains: [Train]) -> Bool {
   }
 }
 
-// Each wait is for just one train, which entered the stretch ahead before the wait began, and
-// clears it as the wait ends.
-pub fn each_wait_is_for_one_train(trains: [Train]) -> Bool {
-  trains.all(train => {
+pub spec fn wait_before(leg: Int, train: Train) -> Int {
+  train.starts[leg] - train.starts[leg - 1] - train.kind.stretch_minutes()
+}
+
+// `other` entered the stretch ahead before the wait began, and clears it as the wait ends.
+pub spec fn is_held_by(other: Train, train: Train, leg: Int) -> Bool {
+  enters = other.enters(train.direction.stretch(leg))
+  enters < train.starts[leg] - wait_before(leg, train)
+    and enters + other.kind.stretch_minutes() == train.starts[leg]
+}
+
+pub spec fn waits_are_for_one_train(trains: [Train]) -> Bool {
+  every train in trains {
     every leg in 1..stretch_count {
-      arrives = train.starts[leg - 1] + train.kind.stretch_minutes()
-      ahead = train.direction.stretch(leg)
-      arrives == train.starts[leg] or trains.any(other => {
-        other.enters(ahead) < arrives and other.clears(ahead) == train.starts[leg]
-      })
+      wait_before(leg, train) == 0 or any other in trains { is_held_by(other, train, leg) }
     }
-  })
+  }
+}
+
+pub fn each_wait_is_for_one_train(trains: [Train]) -> Bool {
+  claim result == waits_are_for_one_train(trains)
+
+  for train in trains {
+    for leg in 1..stretch_count {
+      if not is_explained(train, leg, trains) { return false }
+    }
+  }
+
+  true
+}
+
+fn is_explained(train: Train, leg: Leg, trains: [Train]) -> Bool {
+  require leg > 0
+  claim result
+    == (wait_before(leg, train) == 0 or any other in trains { is_held_by(other, train, leg) })
+
+  arrives = train.starts[leg - 1] + train.kind.stretch_minutes()
+  ahead = train.direction.stretch(leg)
+  arrives == train.starts[leg]
+    or trains.any(
+      other => other.enters(ahead) < arrives and other.clears(ahead) == train.starts[leg]
+    )
 }
 
 pub proof fn keeps_a_steady_speed(train: Train, gone: Mile) {

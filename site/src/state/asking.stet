@@ -16,7 +16,9 @@ pub live signalman: Signalman? = if @is_on { Signalman(@clues) } else { none }
 
 pub live tracks = @signalman?.tracks() else track.as_seen(watching.finished_pages)
 
-pub fn standing_of(train: Train) -> Standing? { @signalman?.standing_of(train, session.game.refused) }
+pub fn standing_of(train: Train) -> Standing? {
+  @signalman?.standing_of(train, session.game.refused)
+}
 
 pub fn pick_the_next_watch() {
   // Any pick ends a watch that's playing, so that one has to count.
