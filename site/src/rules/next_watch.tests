@@ -1,7 +1,7 @@
+import ./clues { Clues }
 import ./line { Mile, Place }
 import ./puzzle { Number, Puzzle }
 import ./sighting { Hour }
-import ./signalman { Clues }
 
 fn at(place: Place, hour: Hour) -> Watch { Watch { mile: Int(place), hour } }
 

@@ -1,6 +1,7 @@
 // A slow model of the signalman, from the ticket's words. It lists whole trains, and strikes them
 // out one at a time.
 import random
+import ./clues { Clues }
 import ./flag { Evidence }
 import ./game as games { Day, Game }
 import ./line { last_mile, stretch_count }
@@ -8,7 +9,7 @@ import ./next_watch { where_next }
 import ./puzzle { Number, Puzzle }
 import ./season { Season }
 import ./sighting { Entry, Watch, sighting_of }
-import ./signalman { Clues, Signalman }
+import ./signalman { Signalman }
 import ./track { Span }
 import ./train { Direction, Kind, Train, count_of, nonstop, share }
 

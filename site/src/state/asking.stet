@@ -1,6 +1,7 @@
 // What the signalman has to say, while he's on.
+import ../rules/clues as facts { Clues }
 import ../rules/next_watch { where_next }
-import ../rules/signalman as rules { Clues, Signalman, Standing }
+import ../rules/signalman as rules { Signalman, Standing }
 import ../rules/track
 import ../rules/train { Train }
 import ./playback
