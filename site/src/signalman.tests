@@ -226,3 +226,9 @@ test "asking where next ends the watch that's playing, and doesn't pick it again
   tab.click("Watch the line")
   expect where_next(tab) == "houndsley 12" and tab.is_visible("Watch the line")
 }
+
+test "Enter works the switch, and doesn't send Fly out for the day" {
+  tab = open_with_him_on()
+  tab.press_in(switch, "enter")
+  expect not tab.is_checked(switch) and tab.is_visible("Watch the line") and tab.is_visible("Day 1")
+}

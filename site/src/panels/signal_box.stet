@@ -13,13 +13,15 @@ fn flip(is_on: Bool) {
   }
 }
 
+// This is in the watch's form, which Enter would otherwise submit.
 pub view SignalmanSwitch() {
   <label class="end">
     <input
       type="checkbox"
       role="switch"
-      checked={session.game.is_signalman_on()}
+      checked={asking.is_on}
       on.change={flip(checked)}
+      on.keydown.enter.prevent={flip(not asking.is_on)}
     />
     "Ask the signalman"
   </label>
