@@ -39,6 +39,9 @@ pub view Help(on.close) {
         "Click a sighting to draw its train, or drag across the paper to rule one of your own."
       </li>
       <li>"Drag a train to retime it. Pull its ◁ ▷ handles apart to make it wait at a siding."</li>
+      <li>
+        "Track is shaded where a sighting shows it to be taken. Ask the signalman to find out what else is certain, though you'll then earn two bones at most."
+      </li>
     </ul>
     <details>
       <summary>"Keys"</summary><shortcuts.Sheet commands={commands.listed}/>
