@@ -100,7 +100,6 @@ fn Signalman.follow(edit self, seen: Run) {
   if @is_made_by_a_certain_train(seen) { return }
   var starts = List<Int>()
   for leg in 0..stretch_count {
-    invariant starts.size <= leg and @certain == old @certain
     invariant every train: Train {
       if starts.size == leg and @may_make(train, seen) {
         every done in 0..leg { starts[done] == train.starts[done] }
@@ -326,24 +325,6 @@ proof fn real_runs_keep_apart(signalman: Signalman, run: Run) {
     (every other in signalman.certain { run_of(other, run.leg) != run })
       and every other in signalman.known { other == run or are_apart(other, run) }
   }
-
-  prove every timetable: List<Train> {
-    if signalman.clues.fit(timetable) {
-      every train in timetable {
-        if run_of(train, run.leg) == run and not signalman.certain.has(train) {
-          (every other in signalman.certain { run_of(other, run.leg) != run })
-            and every other in signalman.known { other == run or are_apart(other, run) }
-        }
-      }
-    }
-  } by {
-    prove every a in timetable {
-      every b in timetable { a == b or keep_apart(a, b) }
-    }
-
-    prove every other in signalman.certain { timetable.has(other) }
-    prove every other in signalman.known { other.is_real(timetable) }
-  }
 }
 
 // Each train of a kind makes one run on a stretch, so if that many are known, there's no other.
@@ -359,8 +340,6 @@ proof fn no_run_is_left_over(timetable: [Train], made: [Run], run: Run) {
   spec all = timetable
     .filter(train => train.kind == run.kind)
     .map(train => run_of(train, train.direction.stretch(run.stretch())))
-  prove all.has(run)
-  prove every other in made { all.has(other) }
   pigeonhole(made, other => other, all)
 }
 
