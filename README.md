@@ -129,7 +129,8 @@ answer, is only tested.
   on that stretch, the first such minute is found.
 - **The advice** to show the stationmaster is given only when the drawn trains share no stretch, wait
   only while the track is taken, include every sighting and are enough in number with none of a kind too
-  many, and no pencilled one is flagged or refused. That the right chart gets it is only tested.
+  many, and no pencilled one is flagged or refused. With the signalman on, every pencilled train is
+  certain too. That the right chart gets it is only tested.
 - **A watch** notes just the trains that are at its place in its hour, once each, in order and with
   their true times. While it plays, its page shows no time that's still to come, and at the end it's whole.
 - **The notebook** has one page for each day's watch, with that day's number. The same watch shows the
@@ -147,6 +148,19 @@ answer, is only tested.
 
   It's only tested that a wrong train gets no other flags, which of the last two reasons and which
   sighting they give, and how similarity is measured.
+- **The signalman is never wrong,** in any puzzle, with any pages of its notebook and any true marks. He
+  rules out no real train, and a train that he calls certain is real. Taken track has a train on it, and
+  track that's neither taken nor open has none. The track that's shaded without him has a train on it too.
+  "Where next?" picks only an unwatched hour in which the line is open.
+
+  It's only tested that he strikes out all that his rules say and no more, and so finds each train that
+  they make certain, that the shading misses no sighting, and that "Where next?" picks the best watch.
+- **He gives nothing away.** He's told only the season, the notebook, the ink and the number of each kind,
+  and two timetables with the same numbers tell him the same. His marks also use the refusals, and the
+  shading without him uses only the notebook. Holding back a watch that's playing is only tested.
+- **The cost of his help.** A game earns three bones exactly when it's within par and has had no help. He's
+  on only in a game that has had help. No use of the switch, watch, visit to the stationmaster or check of a
+  save takes that back. That it lasts through a reload and reaches other tabs is only tested.
 - **Clashes.** Each pair of drawn trains that share a stretch is listed once, at the first stretch
   where they do, and no other pair is.
 - **Drawing.** A train that's drawn through a sighting fits it. A move keeps the train's kind and
@@ -165,16 +179,22 @@ answer, is only tested.
 
 ## What's checked as it runs
 
-A puzzle is made again until it has its season's number of trains, they fit the line's hours, and it
-has a perfect day. So no puzzle lacks those, but that the search ends is only tested. A saved game is
-checked as it's read, for trains that go too fast and pencilled ones outside the line's hours. Each change
-is checked against the newest save before it's made, and the compiler allows no other way to save.
+A puzzle is made again until it has its season's number of trains, they fit the line's hours, each
+wait is for one train, and it has a perfect day. So no puzzle lacks those, but that the search ends is only
+tested. A saved game is checked as it's read, for trains that go too fast and pencilled ones outside the
+line's hours. Each change is checked against the newest save before it's made, and the compiler allows no
+other way to save.
 
 ## What's only tested
 
 - All 2,997 puzzles get made, each has all three kinds of train, and its departures alone give its whole
   timetable. A fingerprint of each season pins every train's times, natively and as JavaScript.
 - The scheduler and the flags each agree with a minute-by-minute model.
+- The signalman and "Where next?" agree with a model that lists every train, in twelve games that leave
+  few enough to list.
+- His speed. In the hardest Harvest games that a search found, he took under 0.4 seconds in Chromium on a
+  desktop machine, and so did "Where next?". The gate fails only if the two take 5 seconds. Drawing and
+  dragging don't make him reason again, which was checked by hand with `stet profile`.
 - The figures in the rules above, such as the trains' speeds, par and the bones.
 - Snapping, the hints and the rest of the advice.
 - Everything that the page draws or says, including the chart's scale in each season, and its dragging,
@@ -189,4 +209,5 @@ fingerprints in rules/puzzle.tests are there to stop one.
 
 The page uses Stet's look, icons, dialog, toasts, tabs, tooltips, shortcuts, extra/data_table and
 extra/undo. It leaves out extra/zoomable, which pans by dragging, because a drag on the chart draws or
-moves a train. On a phone the chart scrolls sideways instead.
+moves a train. On a phone the chart scrolls sideways instead. The signalman's warning is a dialog like the
+others and not `dialog.confirm`, so that it pauses a watch, and closes if another tab changes the game.
