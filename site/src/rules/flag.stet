@@ -154,6 +154,10 @@ pub proof fn the_last_of_a_kind_has_to_fit(
   }
 
   counts_those_left(train.kind, inked, timetable)
+
+  // The notebook has each of its sightings, and the evidence says that it's the last of its kind.
+  prove timetable.has(last) and last.kind == train.kind
+  prove Evidence(notebook, inked, timetable).one_left.has(train.kind)
 }
 
 // During this watch, Fly sees the train enter the stretch, clear it or go along it.
