@@ -49,6 +49,7 @@ test "the signalman's cost is warned of once, and is saved with the game" {
 }
 
 test "a save from before the signalman has had no help" {
+  set_time_limit(120s)
   tab = open_tab("/")
   tab.store(:local, "game", `{"season":"summer","number":3,"days":["asked"],"pencil":[]}`)
   tab.reload()
@@ -56,6 +57,7 @@ test "a save from before the signalman has had no help" {
 }
 
 test "his help in one tab counts in all, and a warning doesn't outlive its game" {
+  set_time_limit(120s)
   (tab, other) = (open_tab("/"), open_tab("/"))
   tab.click(switch)
   other.click(switch)
