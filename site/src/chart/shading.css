@@ -1,5 +1,4 @@
-/* This has a layer of its own, so that a drag doesn't paint the dots again. */
-.shading { pointer-events: none; will-change: transform; }
+.shading { pointer-events: none; }
 .taken { fill: var(--foreground); fill-opacity: 0.13; stroke: var(--foreground); stroke-opacity: 0.4; stroke-width: 0.8; }
 .open { stroke: var(--dog); stroke-opacity: 0.25; stroke-width: 0.8; }
 pattern rect { fill: var(--dog); fill-opacity: 0.04; }
