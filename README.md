@@ -6,8 +6,8 @@ read the timetable. Work it out for her from the few trains that she sees.
 1. **Watch.** Each day, pick one place and one hour. Whatever comes by goes in the notebook and on a
    time-and-distance chart.
 2. **Draw.** Click a sighting to draw its train, or rule one across the paper. Drag a train to retime
-   it, and pull its handles apart to make it wait at a siding. Buttons do all of this too. If you're
-   stuck, ask the signalman what's certain.
+   it, and pull its handles apart to make it wait at a siding. Buttons do all of this too. Ink a train
+   that you've finished with, so that it can't be knocked. If you're stuck, ask the signalman what's certain.
 3. **Show the stationmaster.** He inks in each train that's exactly right.
 4. **Plan Fly's perfect day,** with a mile of racing beside every train, and watch her run it.
 
@@ -47,8 +47,10 @@ The brief leaves these details open, so they were chosen here.
   the one ahead. Nothing that takes longer reasoning is flagged, such as putting two watches together,
   following a train past a siding or working out who was waited for. So a train with no flag may still
   be one that the notebook rules out.
-- The chart always shades the track that a sighting shows to be taken, as in the third reason. That
-  includes the finished chart, on which the perfect day is planned.
+- The chart shades the track that a sighting shows to be taken, as in the third reason. The finished
+  chart, on which the perfect day is planned, has no shading and no key.
+- A train's departure time is written at the end where it sets out, and a short stroke joins the two.
+  Times that would run together move apart, and stay in order and on the paper.
 - A flag offers "Move it to fit" if moving the whole train, or one side of just one siding, would put it
   on the flag's sighting and lose it no other. It doesn't if another drawn train already fits that sighting.
 - Showing the stationmaster costs a day, unless the chart is complete. Par earns three bones, up to
@@ -66,6 +68,28 @@ The brief leaves these details open, so they were chosen here.
 - Every tab plays the same game. One that has missed another's save drops the player's next change,
   shows the newest game and says so.
 - On a phone, the chart scrolls to keep the picked hour in view, and a row of the notebook takes two lines.
+
+## The player's own ink
+
+"Ink it", in a pencilled train's panel, draws over the pencil. "Back to pencil" takes the ink off again.
+Each is one step for Undo and Redo, and the ink is saved with the game. New games and old saves have none.
+
+- The train is drawn solid like the stationmaster's, but with small ticks across it, and it has no handles.
+  No drag, key, button or card moves it, turns it round or rubs it out. Its cards stay, without their buttons.
+- A click on it, or on its name in the Timetable tab, opens its panel. A swipe that starts on it scrolls the
+  chart, and opens nothing. Where a pencilled train crosses it, a press goes to the pencilled one.
+- It's still a guess. **In every other rule here, it counts as pencilled, and "ink" means the stationmaster's.**
+  So it gets flags and the signalman's marks, makes nothing certain, and doesn't complete the chart.
+- Any pencilled train can be inked, even one that's flagged or refused. Of two that are just alike, only
+  the one whose panel is open is inked.
+- The stationmaster makes it his if it's right, and otherwise puts it back in pencil, so a visit leaves none
+  of the player's ink. Copies of a right train become his one train, as they do in pencil.
+
+These must always hold:
+
+- A train in the player's ink keeps its times, and stays on the chart, until it's back in pencil or the
+  game is replaced.
+- Inking a train never changes the days or the bones.
 
 ## The signalman
 
