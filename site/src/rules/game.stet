@@ -1,6 +1,7 @@
 // All that the player has done in one puzzle. This is what's saved.
 import json { Json }
 import ./outing { Plan }
+import ./own_ink { OwnTrain, keeps_own_ink }
 import ./puzzle { Number }
 import ./season { Season }
 import ./sighting { Entry, Watch, is_true_notebook, observe }
@@ -20,6 +21,9 @@ pub data Game {
   number: Number = 6,
   days: List<Day> = [],
   pencil: List<Train> = [],
+  // The positions in `pencil` of the trains that the player has inked over. They're still guesses,
+  // unlike those in `inked`, which are the stationmaster's.
+  own_ink: List<Int> = [],
   inked: List<Train> = [],
   refused: List<Train> = [],
   plan: Plan = Map(),
@@ -71,6 +75,37 @@ pub fn Game.watch(edit self, watch: Watch) {
   if not @has_watched(watch) { @days.push(:watched(watch)) }
 }
 
+pub fn Game.is_in_own_ink(self, position: Int) -> Bool { @own_ink.has(position) }
+
+pub fn Game.own_trains(self) -> List<OwnTrain> {
+  claim result.size == @pencil.size
+  claim every i, own in result { own.train == @pencil[i] and own.is_inked == @own_ink.has(i) }
+
+  List.filled_by(@pencil.size, i => OwnTrain { train: @pencil[i], is_inked: @is_in_own_ink(i) })
+}
+
+// Every change that the player makes to a train comes through here, as do Undo and Redo.
+pub fn Game.set_own_trains(edit self, trains: [OwnTrain]) {
+  require keeps_own_ink(@own_trains(), trains)
+  claim @pencil.size == trains.size
+  claim every i, own in trains { @pencil[i] == own.train and @own_ink.has(i) == own.is_inked }
+  claim identical(self, Game { ..old self, pencil: @pencil, own_ink: @own_ink })
+  claim @days == old @days and @bones() == (old self).bones()
+
+  // A train in the player's ink is still in it afterwards, unless no train's times have changed.
+  claim @pencil == old @pencil or every i, train in old @pencil {
+    if (old @own_ink).has(i) {
+      any j, kept in @pencil { kept == train and @own_ink.has(j) }
+    }
+  }
+
+  @pencil = trains.map(own => own.train)
+  @own_ink.clear()
+  for i, own in trains {
+    if own.is_inked { @own_ink.push(i) }
+  }
+}
+
 pub fn Game.is_charted(self) -> Bool { @inked.size == @season.trains }
 
 pub fn Game.has_something_new(self) -> Bool {
@@ -100,6 +135,10 @@ pub fn Game.ask_stationmaster(edit self, timetable: [Train]) {
 
   claim not @has_something_new()
 
+  // The player's ink becomes his or goes back to pencil, so none of those trains leaves the chart.
+  claim @own_ink.is_empty()
+  claim every train in old @pencil { @inked.has(train) or @pencil.has(train) }
+
   // If his earlier marks were true, a visit is offered exactly when it adds to them.
   claim if (every train in old @inked { timetable.has(train) })
       and (every train in old @refused { not timetable.has(train) }) {
@@ -115,6 +154,7 @@ pub fn Game.ask_stationmaster(edit self, timetable: [Train]) {
 
   @inked = timetable.filter(train => @inked.has(train) or @pencil.has(train))
   @pencil.retain(train => not timetable.has(train))
+  @own_ink.clear()
   @refused += @pencil.filter(train => not @refused.has(train))
   if not @is_charted() { @days.push(:asked) }
 }
