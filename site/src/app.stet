@@ -55,7 +55,9 @@ view Sidebar() {
       <RaceCard/>
     } else {
       <Roster/>
-      if drawing.selected_train is some(train) { <Editor train={train}/> }
+      if drawing.selected is some(i) and drawing.selected_train is some(train) {
+        <Editor train={train} is_inked={session.game.is_in_own_ink(i)}/>
+      }
       <Findings/>
       if drawing.selected is none { <Primer/> }
     }

@@ -63,8 +63,7 @@ pub fn drag(tab: BrowserTab, from: (F64, F64), to: (F64, F64)) {
   tab.pointer_up()
 }
 
-// This ends with the stationmaster's verdict open.
-pub fn chart_every_train(tab: BrowserTab) {
+pub fn draw_every_train(tab: BrowserTab) {
   watch(tab, "Houndsley Siding", 10)
   watch(tab, "Home Farm", 11)
   watch(tab, "Market Wagging", 12)
@@ -73,6 +72,11 @@ pub fn chart_every_train(tab: BrowserTab) {
   }
 
   tab.click("Hold the up express until 11:26")
+}
+
+// This ends with the stationmaster's verdict open.
+pub fn chart_every_train(tab: BrowserTab) {
+  draw_every_train(tab)
   tab.click("Show the stationmaster")
 }
 

@@ -152,12 +152,23 @@ test "a tab that's out of date doesn't draw a Harvest train before Spring's line
 }
 
 // These are all the ways in which the page saves.
-type Control = watch | draw | move | rub_out | undo | ask | signalman | race | hint | start_over
+type Control =
+  | watch
+  | draw
+  | move
+  | rub_out
+  | ink
+  | undo
+  | ask
+  | signalman
+  | race
+  | hint
+  | start_over
 
 // This takes the steps that lead up to a control, and stops short of the one that saves.
 fn reach_for(tab: BrowserTab, control: Control) {
   match control {
-    :move | :rub_out | :undo | :ask => tab.click(css(".roster .express"))
+    :move | :rub_out | :ink | :undo | :ask => tab.click(css(".roster .express"))
     :signalman => tab.click("Ask the signalman")
     :start_over => tab.click("New timetable")
     else => {}
@@ -170,6 +181,7 @@ fn work(tab: BrowserTab, control: Control) {
     :draw => tab.click(css(".roster .express"))
     :move => tab.press("right")
     :rub_out => tab.click("Rub out")
+    :ink => tab.click("Ink it")
     :undo => tab.click("Undo")
     :ask => tab.click("Show the stationmaster")
     :signalman => tab.click("Ask him")

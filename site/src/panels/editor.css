@@ -7,8 +7,10 @@
 
 .stepper { display: flex; align-items: center; border-radius: 6px; background: color-mix(in srgb, var(--kind) 9%, transparent); font-variant-numeric: tabular-nums; }
 .stepper button { display: grid; place-content: center; width: 25px; height: 24px; border-radius: 6px; color: var(--kind); touch-action: manipulation; }
+.stepper.fixed { padding-inline: 25px; min-height: 24px; background: none; }
 .stepper button:hover { background: color-mix(in srgb, var(--kind) 20%, transparent); }
 
 @media (pointer: coarse) and (max-width: 1000px) {
   .stepper button { width: 32px; height: 36px; }
+  .stepper.fixed { padding-inline: 32px; min-height: 36px; }
 }

@@ -1,4 +1,5 @@
-// The selected train's card, with buttons that move each of its times by a minute.
+// The selected train's card, with buttons that move each of its times by a minute, unless the
+// player has inked it.
 import icons { Icon }
 import ../rules/line { last_mile, stretch_count }
 import ../rules/pencil { Grip }
@@ -7,26 +8,28 @@ import ../state/asking
 import ../state/drawing
 import ../words
 
-pub view Editor(train: Train) {
+pub view Editor(train: Train, is_inked: Bool) {
   <section id="editor" class="panel {train.kind.name}" tabindex="-1">
     <header>
       <h2 class="kind">{words.train(train)}</h2>
-      <button
-        class="ghost icon small"
-        aria-label="Turn round"
-        data-tip="Turn round"
-        on.click={drawing.turn_round()}
-      >
-        <Icon name={icons.arrow_up_down}/>
-      </button>
-      <button
-        class="ghost icon small"
-        aria-label="Rub out"
-        data-tip="Rub out"
-        on.click={drawing.rub_out()}
-      >
-        <Icon name={icons.eraser}/>
-      </button>
+      if not is_inked {
+        <button
+          class="ghost icon small"
+          aria-label="Turn round"
+          data-tip="Turn round"
+          on.click={drawing.turn_round()}
+        >
+          <Icon name={icons.arrow_up_down}/>
+        </button>
+        <button
+          class="ghost icon small"
+          aria-label="Rub out"
+          data-tip="Rub out"
+          on.click={drawing.rub_out()}
+        >
+          <Icon name={icons.eraser}/>
+        </button>
+      }
     </header>
     <div class="times">
       if asking.standing_of(train) is some(standing) {
@@ -36,7 +39,7 @@ pub view Editor(train: Train) {
       <small class="leaves">"leaves"</small>
       origin = words.place(train.start_of(0))
       <span class="place">{origin}</span>
-      <Stepper class="leaves" label="Leave {origin}" minute={train.departure()} grip={:whole}/>
+      <Stepper class="leaves" label="Leave {origin}" minute={train.departure()} grip={:whole} is_fixed={is_inked}/>
       for leg in 1..stretch_count {
         mile = train.start_of(leg)
         siding = words.place(mile)
@@ -48,29 +51,41 @@ pub view Editor(train: Train) {
           label="Reach {siding}"
           minute={train.reaches(mile)}
           grip={:arrival(leg)}
+          is_fixed={is_inked}
         />
         <Stepper
           class="leaves"
           label="Leave {siding}"
           minute={train.leaves(mile)}
           grip={:departure(leg)}
+          is_fixed={is_inked}
         />
       }
       terminus = words.place(train.direction.along(last_mile))
       <span class="place">{terminus}</span>
-      <Stepper class="arrives" label="Reach {terminus}" minute={train.arrival()} grip={:whole}/>
+      <Stepper class="arrives" label="Reach {terminus}" minute={train.arrival()} grip={:whole} is_fixed={is_inked}/>
     </div>
+
+    // This is one button for both jobs, so that it keeps the focus.
+    <button on.click={drawing.set_inked(not is_inked)}>
+      <Icon name={if is_inked { icons.pencil } else { icons.pen_tool }}/>
+      if is_inked { "Back to pencil" } else { "Ink it" }
+    </button>
   </section>
 }
 
-view Stepper(label: Str, minute: Int, grip: Grip, ...span) {
-  <span class="stepper" ...>
-    <button class="plain" aria-label="{label} earlier" on.click={drawing.shift(grip, -1)}>
-      <Icon name={icons.chevron_left}/>
-    </button>
+view Stepper(label: Str, minute: Int, grip: Grip, is_fixed: Bool, ...span) {
+  <span class="stepper" class.fixed={is_fixed} ...>
+    if not is_fixed {
+      <button class="plain" aria-label="{label} earlier" on.click={drawing.shift(grip, -1)}>
+        <Icon name={icons.chevron_left}/>
+      </button>
+    }
     <time>{words.clock(minute)}</time>
-    <button class="plain" aria-label="{label} later" on.click={drawing.shift(grip, 1)}>
-      <Icon name={icons.chevron_right}/>
-    </button>
+    if not is_fixed {
+      <button class="plain" aria-label="{label} later" on.click={drawing.shift(grip, 1)}>
+        <Icon name={icons.chevron_right}/>
+      </button>
+    }
   </span>
 }

@@ -4,6 +4,7 @@ import widgets/toasts
 import ../chart/gesture
 import ../rules/audit
 import ../rules/flag { Flag }
+import ../rules/own_ink { OwnTrain, keeps_own_ink }
 import ../rules/pencil as rules { Grip, shifted, through, turned_round }
 import ../rules/sighting { Entry }
 import ../rules/train { Train }
@@ -13,14 +14,16 @@ import ./session
 // The selected train's position in `pencil`.
 pub var selected: Int? = none
 
-var history = History<List<Train>>.new()
+live own = session.game.own_trains()
+var history = History<List<OwnTrain>>.new()
 
 pub live can_undo = @history.can_undo()
 pub live can_redo = @history.can_redo()
 
-// The trains as they're shown, which differs from what's saved while one is being dragged.
+// The player's trains as they're shown, which differs from what's saved while one is being dragged.
+// This includes those that have the player's ink over them.
 pub live pencil = if gesture.dragged is some(train) {
-  with_selected(train)
+  with_selected(train).map(drawn => drawn.train)
 } else {
   session.game.pencil
 }
@@ -49,7 +52,7 @@ pub fn add(train: Train) {
     return
   }
 
-  if save(@pencil + [train]) { @selected = @pencil.size - 1 }
+  if save(@own + [OwnTrain { train }]) { @selected = @pencil.size - 1 }
 }
 
 fn page_of(day: Int) -> Entry {
@@ -76,44 +79,50 @@ pub fn turn_round() { redraw(turned_round(@selected_train else return)) }
 // Puts this train in the selected one's place.
 pub fn redraw(train: Train) { _ = save(with_selected(train)) }
 
-fn with_selected(train: Train) -> List<Train> {
-  var trains = session.game.pencil
-  if @selected is some(position) { trains[position] = train }
+fn with_selected(train: Train) -> List<OwnTrain> {
+  var trains = copy @own
+  if @selected is some(position) { trains[position].train = train }
   trains
+}
+
+pub fn set_inked(is_inked: Bool) {
+  position = @selected else return
+  var trains = copy @own
+  trains[position].is_inked = is_inked
+  _ = save(trains)
 }
 
 pub fn rub_out() {
   position = @selected else return
-  var trains = copy @pencil
+  var trains = copy @own
   _ = trains.remove(position)
-  select(none)
-  _ = save(trains)
+  if save(trains) { select(none) }
 }
 
-// Returns false if nothing has changed.
-fn save(trains: List<Train>) -> Bool {
+// Returns false if nothing has changed, as when the change was to a train in the player's ink.
+fn save(trains: List<OwnTrain>) -> Bool {
   gesture.cancel()
-  if trains == session.game.pencil { return false }
-  before = copy session.game.pencil
-  if not session.set_pencil(trains) { return false }
+  if trains == @own or not keeps_own_ink(@own, trains) { return false }
+  before = copy @own
+  if not session.set_own_trains(trains) { return false }
   @history.record(before)
   true
 }
 
 pub fn undo() {
-  var trains = copy session.game.pencil
+  var trains = copy @own
   if @history.undo(edit trains) { restore(trains) }
 }
 
 pub fn redo() {
-  var trains = copy session.game.pencil
+  var trains = copy @own
   if @history.redo(edit trains) { restore(trains) }
 }
 
 // When a train comes or goes, the selected position may no longer be the same train's.
-fn restore(trains: List<Train>) {
+fn restore(trains: List<OwnTrain>) {
   select(if trains.size == @pencil.size { @selected } else { none })
-  _ = session.set_pencil(trains)
+  _ = session.set_own_trains(trains)
 }
 
 // This is for when the trains have been changed from elsewhere.
