@@ -1,5 +1,8 @@
-import test_tabs { BrowserTab, css, open_tab }
-import ./helpers { draw_every_train, watch }
+import json
+import test_tabs { BrowserTab, css, open_blank_tab, open_tab }
+import ./helpers { click_at, drag, draw_every_train, point_at, start, watch }
+import ./rules/game { Game }
+import ./rules/train { nonstop }
 
 with test_tabs
 
@@ -62,4 +65,137 @@ test "only the stationmaster completes the chart, and the player's ink costs no 
   expect tab.count(css(".earned")) == 3
   tab.click("Plan her perfect day")
   expect tab.is_visible("Run the day")
+}
+
+// The departures of the trains in pencil, in the player's ink and in the stationmaster's.
+fn chart(tab: BrowserTab) -> Text {
+  ["pencilled", "own_ink", "inked"]
+    .flat_map(medium => tab.texts(css(".train.{medium} text")).map(time => "{medium} {time}"))
+    .join(", ")
+}
+
+test "an inked train has ticks and no handles, and a drag neither moves it nor rules another" {
+  tab = open_with_an_inked_local()
+  expect chart(tab) == "own_ink 10:10"
+  expect tab.count(css(".ticks")) == 1 and tab.count(css(".handle")) == 0
+  point_at(tab, 17.5, 1.5)
+  tab.pointer_down()
+  point_at(tab, 47.5, 4.5)
+  expect chart(tab) == "own_ink 10:10"
+  tab.pointer_up()
+  for key in ["left", "right", "delete"] { tab.press(key) }
+  expect chart(tab) == "own_ink 10:10" and times(tab) == local_times
+}
+
+test "the ink lasts through a reload, and a click on the train leads back to pencil" {
+  tab = open_with_an_inked_local()
+  tab.reload()
+  expect chart(tab) == "own_ink 10:10" and tab.count(css("#editor")) == 0
+  click_at(tab, 17.5, 1.5)
+  tab.click("Back to pencil")
+  expect chart(tab) == "pencilled 10:10"
+  expect tab.count(css(".ticks")) == 0 and tab.count(css(".handle")) == 6
+  tab.press("right")
+  expect chart(tab) == "pencilled 10:11"
+}
+
+test "inking is one step to undo and redo, and a new game has no ink" {
+  tab = open_with_an_inked_local()
+  for (button, shown) in [
+    ("Undo", "pencilled 10:10"), ("Undo", ""), ("Redo", "pencilled 10:10"),
+    ("Redo", "own_ink 10:10"),
+  ] {
+    tab.click(button)
+    expect chart(tab) == shown
+  }
+
+  start(tab, "spring", "7")
+  expect chart(tab) == "" and tab.is_disabled("Undo")
+  tab.click(css(".roster .local"))
+  expect chart(tab) == "pencilled 11:05"
+}
+
+test "an old save has none of the player's ink" {
+  tab = open_tab("/")
+  tab.store(
+    :local,
+    "game",
+    `{"pencil":[{"kind":"local","direction":"down","starts":[610,625,640,655]}]}`,
+  )
+  tab.reload()
+  expect chart(tab) == "pencilled 10:10"
+}
+
+test "a train that the stationmaster passes is in his ink for good" {
+  tab = open_with_an_inked_local()
+  tab.click("Show the stationmaster")
+  expect tab.texts(css("dialog h2")) == ["“1 of my 4 trains, so far.”"]
+  tab.click("Back to the line")
+  expect tab.is_visible("Day 3") and tab.is_disabled("Undo")
+  click_at(tab, 17.5, 1.5)
+  tab.press("ctrl+z")
+  expect chart(tab) == "inked 10:10" and tab.count(css("#editor, .ticks")) == 0
+}
+
+test "a train that he refuses goes back to pencil, and inking it again doesn't make it new to him" {
+  tab = open_tab("/")
+  tab.click(css(".roster .local"))
+  tab.click("Ink it")
+  tab.click("Show the stationmaster")
+  tab.click("Back to the line")
+  expect chart(tab) == "pencilled 11:05" and tab.is_disabled("Undo")
+  click_at(tab, 72.5, 1.5)
+  tab.click("Ink it")
+  expect chart(tab) == "own_ink 11:05" and tab.count(css(".refusal")) == 1
+  expect tab.is_disabled("Show the stationmaster")
+}
+
+test "a pencilled copy lies on top of an inked train, and can be dragged off it and rubbed out" {
+  tab = open_tab("/")
+  for _ in 0..2 { tab.click(css(".roster .local")) }
+  tab.click("Ink it")
+  drag(tab, (72.5, 1.5), (92.5, 1.5))
+  expect chart(tab) == "pencilled 11:25, own_ink 11:05"
+  tab.click("Rub out")
+  expect chart(tab) == "own_ink 11:05"
+}
+
+test "ink from another tab ends a drag of that train, and its history" {
+  tab = open_tab("/")
+  tab.click(css(".roster .local"))
+  point_at(tab, 72.5, 1.5)
+  tab.pointer_down()
+  point_at(tab, 92.5, 1.5)
+  inked = Game { pencil: [nonstop(:local, :down, 665)], own_ink: [0] }
+  tab.store(:local, "game", json.encode(inked), is_heard: each(true, false))
+  tab.pointer_up()
+  expect chart(tab) == "own_ink 11:05" and tab.is_disabled("Undo")
+}
+
+test "on a phone, a swipe that starts on an inked train scrolls the chart, and a tap opens its panel" {
+  set_time_limit(120s)
+  tab = open_blank_tab()
+  tab.add_touch_screen()
+  tab.resize(390, 800)
+  game = Game { season: :harvest, number: 1, pencil: [nonstop(:express, :down, 590)] }
+  tab.store(:local, "game", json.encode(game))
+  tab.visit("/")
+
+  // A minute is 1.75 wide in Harvest, so the express passes Badger Wood at x = 233.5.
+  touch(tab, 233.5, 160.0)
+  tab.tap("Ink it")
+  tab.reload()
+  before = tab.bounding_box(css("#chart")).x
+  tab.finger_down(css("#chart"), 233.5, 160.0)
+  tab.finger_move(css("#chart"), 158.0, 160.0)
+  tab.finger_up()
+  expect tab.bounding_box(css("#chart")).x < before - 20.0
+  expect chart(tab) == "own_ink 09:50" and tab.count(css("#editor")) == 0
+  touch(tab, 265.0, 340.0)
+  expect tab.texts(css("#editor h2")) == ["09:50 down express"] and tab.is_visible("Back to pencil")
+}
+
+fn touch(tab: BrowserTab, x: F64, y: F64) {
+  tab.finger_down(css("#chart"), x, y)
+  tab.finger_up()
 }

@@ -92,9 +92,18 @@ view Workings() {
     />
   }
   for i, train in session.game.inked key i {
-    <TrainLine season={@season} train={train} is_inked={true}/>
+    <TrainLine season={@season} train={train} medium={:inked}/>
   }
-  for i, train in drawing.pencil key i {
+  for i, train in drawing.pencil if session.game.is_in_own_ink(i) key i {
+    <TrainLine
+      season={@season}
+      train={train}
+      medium={:own_ink}
+      is_selected={drawing.selected == i}
+      on.pointerdown={gesture.aim_at(:own_ink(i))}
+    />
+  }
+  for i, train in drawing.pencil if not session.game.is_in_own_ink(i) key i {
     <TrainLine
       season={@season}
       train={train}
@@ -106,7 +115,7 @@ view Workings() {
     <TrainLine season={@season} train={train} is_selected={true}/>
   }
   <Standings/>
-  if drawing.selected is some(i) and drawing.selected_train is some(train) {
+  if drawing.selected is some(i) and drawing.selected_train is some(train) and not session.game.is_in_own_ink(i) {
     <Handles season={@season} train={train} on.grab={gesture.aim_at(:train(i, value))}/>
   }
   for entry in playback.notebook {

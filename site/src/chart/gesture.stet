@@ -7,7 +7,12 @@ import ../state/session
 import ../state/watching
 import ./paper { Spot }
 
-pub type Target = blank | sighting(day: Int, position: Int) | train(position: Int, grip: Grip)
+// A train in the player's ink has no grip, so all that a press can do is to open its panel.
+pub type Target =
+  | blank
+  | sighting(day: Int, position: Int)
+  | train(position: Int, grip: Grip)
+  | own_ink(position: Int)
 
 // `to` is none until the pointer has gone far enough to count as a drag.
 data Press { pointer: Int, target: Target, from: Spot, to: Spot? = none }
@@ -20,8 +25,8 @@ const wobble = 4.0
 var aimed_at = Target.blank
 var press: Press? = none
 
-// A finger scrolls the chart unless it's on a train. Styles can't say that, since browsers ignore
-// `touch-action` on the parts of an SVG.
+// A finger scrolls the chart unless it's on a train in pencil. Styles can't say that, since
+// browsers ignore `touch-action` on the parts of an SVG.
 pub live is_holding_a_train = @press?.target is some(:train(_, _))
 
 // The train that's being dragged, as it would be if it were let go now.
@@ -101,6 +106,7 @@ pub fn finish(event: PointerEvent) {
     }
     :sighting(day, position) => drawing.add_through(day, position)
     :train(_, _) => {}
+    :own_ink(position) => drawing.select(position)
   }
 }
 

@@ -25,7 +25,7 @@ pub view Route() {
     />
   }
   for i, train in session.puzzle.timetable key i {
-    <TrainLine season={@season} train={train} is_inked={true}/>
+    <TrainLine season={@season} train={train} medium={:inked}/>
     for course in 0..last_mile {
       // The race card offers the same choice to a keyboard or a screen reader.
       race = outing.race_on(course, train, i)

@@ -6,7 +6,10 @@ polyline { fill: none; stroke: var(--kind); stroke-linecap: round; stroke-linejo
 .train:hover .halo { opacity: 0.1; }
 .train.selected .halo { opacity: 0.2; }
 .inked { pointer-events: none; }
-.inked .line { stroke-width: 2.8; stroke-dasharray: none; }
+.inked .line, .own_ink .line { stroke-width: 2.8; stroke-dasharray: none; }
+
+/* Dashes that are this short and this wide are ticks across the line. */
+.ticks { stroke-width: 10; stroke-dasharray: 1.8 22; stroke-dashoffset: -11; stroke-linecap: butt; }
 
 .standing {
   fill: var(--tone); font: 700 14px var(--font-heading); text-anchor: middle; pointer-events: none;

@@ -19,16 +19,20 @@ fn points(season: Season, train: Train) -> Text {
   corners.join(" ")
 }
 
+// `inked` is the stationmaster's ink, and `own_ink` is the player's.
+pub type Medium = pencilled | own_ink | inked
+
 pub view TrainLine(
   season: Season,
   train: Train,
   is_selected: Bool = false,
-  is_inked: Bool = false,
+  medium: Medium = :pencilled,
   ...g,
 ) {
-  <g class="train {train.kind.name}" class.selected={is_selected} class.inked={is_inked} ...>
+  <g class="train {train.kind.name} {medium.name}" class.selected={is_selected} ...>
     <polyline class="halo" points={points(season, train)}/>
     <polyline class="line" points={points(season, train)}/>
+    if medium == :own_ink { <polyline class="ticks" points={points(season, train)}/> }
     <text
       x={paper.x(season, F64(train.departure()))}
       y={if train.direction == :down { paper.top - 7.0 } else { paper.bottom + 16.0 }}
