@@ -29,7 +29,7 @@ test "the only goods is flagged with the one that Fly saw, though it stays out o
 
   tab = open_after(farm_at_11, [train])
   expect cards(tab) == [
-    "On day 1, at Home Farm, the down goods passed at 11:40. That's the only goods that isn't in ink, so your {name} would have to do just that, and it doesn't.",
+    "On day 1, at Home Farm, the down goods passed at 11:40. That's the only goods that the stationmaster hasn't inked, so your {name} would have to do just that, and it doesn't.",
   ]
   expect tab.count(css(".flag")) == 1
 }
@@ -57,7 +57,7 @@ test "an express isn't flagged for missing a sighting until the other one is in 
   tab.click("Show the stationmaster")
   tab.click("Back to the line")
   expect cards(tab) == [
-    "On day 1, at Home Farm, the down express passed at 12:36. That's the only express that isn't in ink, so your 13:00 down express would have to do just that, and it doesn't.",
+    "On day 1, at Home Farm, the down express passed at 12:36. That's the only express that the stationmaster hasn't inked, so your 13:00 down express would have to do just that, and it doesn't.",
   ]
 }
 

@@ -1,8 +1,8 @@
 import json
 import test_tabs { BrowserTab, css, open_blank_tab, open_tab }
-import ./helpers { click_at, drag, draw_every_train, point_at, start, watch }
+import ./helpers { click_at, drag, draw_every_train, open_saved, point_at, start, watch }
 import ./rules/game { Game }
-import ./rules/train { nonstop }
+import ./rules/train { Train, nonstop }
 
 with test_tabs
 
@@ -198,4 +198,41 @@ test "on a phone, a swipe that starts on an inked train scrolls the chart, and a
 fn touch(tab: BrowserTab, x: F64, y: F64) {
   tab.finger_down(css("#chart"), x, y)
   tab.finger_up()
+}
+
+test "a clash's card stays, but offers to hold only a train that's in pencil" {
+  express = Train { kind: :express, direction: :up, starts: [633, 655, 664, 686] }
+  tab = open_saved(Game { pencil: [express, nonstop(:goods, :down, 670)] })
+  hold: List<Text> = ["Hold the up express until 11:31"]
+  expect tab.texts(css(".clash button")) == hold
+  click_at(tab, 37.5, 10.5)
+  tab.click("Ink it")
+  expect tab.count(css(".clash")) == 1 and tab.count(css(".clash button")) == 0
+  tab.click("Back to pencil")
+  expect tab.texts(css(".clash button")) == hold
+
+  // Ink on the other train doesn't stop this one from waiting for it.
+  click_at(tab, 143.5, 10.5)
+  tab.click("Ink it")
+  tab.click(hold[0])
+  expect chart(tab) == "pencilled 10:33, own_ink 11:10" and tab.count(css(".clash")) == 0
+}
+
+test "a wrong train keeps its flag in the player's ink, but isn't offered a move" {
+  tab = open_tab("/")
+  watch(tab, "Home Farm", 11)
+  tab.click(css(".roster .goods"))
+  expect tab.is_visible("Move it to fit")
+  tab.click("Ink it")
+  expect tab.count(css(".flag")) == 1 and tab.count(css(".contradiction")) == 1
+  expect not tab.is_visible("Move it to fit")
+}
+
+test "the player's ink makes no train certain, right or wrong, and keeps the signalman's mark" {
+  tab = open_saved(Game { pencil: [nonstop(:local, :down, each(610, 611))], signalman: :on })
+  click_at(tab, 17.5, 1.5)
+  tab.click("Ink it")
+  expect tab.texts(css(".certainty")) == ["0 of 4 trains are certain."]
+  expect tab.texts(css(".standing")) == ["possible", "possible"]
+  expect tab.count(css("#chart .taken")) == 0
 }

@@ -103,7 +103,7 @@ view Workings() {
       on.pointerdown={gesture.aim_at(:own_ink(i))}
     />
   }
-  for i, train in drawing.pencil if not session.game.is_in_own_ink(i) key i {
+  for i, train in drawing.pencil if drawing.can_change(i) key i {
     <TrainLine
       season={@season}
       train={train}
@@ -115,7 +115,7 @@ view Workings() {
     <TrainLine season={@season} train={train} is_selected={true}/>
   }
   <Standings/>
-  if drawing.selected is some(i) and drawing.selected_train is some(train) and not session.game.is_in_own_ink(i) {
+  if drawing.selected is some(i) and drawing.selected_train is some(train) and drawing.can_change(i) {
     <Handles season={@season} train={train} on.grab={gesture.aim_at(:train(i, value))}/>
   }
   for entry in playback.notebook {

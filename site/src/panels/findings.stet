@@ -52,7 +52,7 @@ view FlagCard(position: Int, train: Train, flag: Flag) {
         <h3><Icon name={icons.flag}/>"Fly has already seen that train"</h3>
         <p>
           <b>"On day {flag.day}, at {@place}, {@truth}."</b>
-          " That's the only {train.kind.name} that isn't in ink, so your {words.train(train)} would have to do just that, and it doesn't."
+          " That's the only {train.kind.name} that the stationmaster hasn't inked, so your {words.train(train)} would have to do just that, and it doesn't."
         </p>
       }
       :obstructs(_, passage) => {
@@ -65,7 +65,8 @@ view FlagCard(position: Int, train: Train, flag: Flag) {
         </p>
       }
     }
-    if audit.refitted(train, flag, drawing.all, session.notebook, session.season) is some(moved) {
+    if drawing.can_change(position)
+        and audit.refitted(train, flag, drawing.all, session.notebook, session.season) is some(moved) {
       <button class="small" on.click={mend(position, moved)}>"Move it to fit"</button>
     }
   </article>
@@ -80,7 +81,7 @@ view ClashCard(clash: Clash) {
     <p>
       "The {words.train(@first)} and the {words.train(@second)} are both {words.stretch(clash.stretch)} at {words.clock(@second.enters(clash.stretch))}."
     </p>
-    if clash.second < drawing.pencil.size
+    if drawing.can_change(clash.second)
         and audit.held(clash, drawing.all, session.notebook, session.season) is some(later) {
       <button class="small" on.click={mend(clash.second, later)}>
         "Hold the {later.direction.name} {later.kind.name} until {words.clock(later.enters(clash.stretch))}"
