@@ -236,3 +236,9 @@ test "the player's ink makes no train certain, right or wrong, and keeps the sig
   expect tab.texts(css(".standing")) == ["possible", "possible"]
   expect tab.count(css("#chart .taken")) == 0
 }
+
+test "How to play mentions the player's ink" {
+  tab = open_tab("/")
+  tab.click("How to play")
+  expect tab.has_text(css("dialog"), "“Ink it”") and tab.has_text(css("dialog"), "“Back to pencil”")
+}

@@ -40,6 +40,10 @@ pub view Help(on.close) {
       </li>
       <li>"Drag a train to retime it. Pull its ◁ ▷ handles apart to make it wait at a siding."</li>
       <li>
+        "When you've finished with a train, press “Ink it” in its panel, and nothing can knock it. That's free, and “Back to pencil” undoes it. "
+        "Your ink has ticks across it, and is still a guess until the stationmaster passes it."
+      </li>
+      <li>
         "Track is shaded where a sighting shows it to be taken. Ask the signalman to find out what else is certain, though you'll then earn two bones at most."
       </li>
     </ul>
