@@ -1,5 +1,5 @@
 import test_tabs { becomes_true, css, open_tab, wait }
-import ./helpers { chart_every_train, shaded, watch }
+import ./helpers { draw_every_train, shaded, watch }
 
 with test_tabs
 
@@ -29,10 +29,13 @@ test "a siding shows the stretches on both sides, and older watches stay while a
     == seen_at_the_farm + ["2 10:40–11:04", "3 10:33–10:42", "3 10:55–11:10"]
 }
 
-test "the finished chart keeps its shading" {
+test "the finished chart has no shading and no key" {
   set_time_limit(120s)
   tab = open_tab("/")
-  chart_every_train(tab)
+  draw_every_train(tab)
+  expect shaded(tab, "taken").size == 6 and tab.count(css(".key")) == 1
+  tab.click("Show the stationmaster")
+  tab.click("Plan her perfect day")
   expect tab.count(css(".train.inked")) == 4
-  expect shaded(tab, "taken").size == 6
+  expect shaded(tab, "taken") == [] and tab.count(css(".key")) == 0
 }

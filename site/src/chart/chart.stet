@@ -55,7 +55,7 @@ pub view Chart() {
         }
       </div>
     </div>
-    <Key/>
+    if not session.game.is_charted() { <Key/> }
   </div>
 }
 
@@ -68,7 +68,6 @@ view Plot(children: view(), ...svg) {
     ...
   >
     <Grid season={@season}/>
-    <Shading season={@season}/>
     children()
     if playback.show is not none {
       <path
@@ -79,8 +78,9 @@ view Plot(children: view(), ...svg) {
   </svg>
 }
 
-// The watches, the drawn trains and the marks on them, from the bottom layer to the top.
+// The shading, the watches, the drawn trains and their marks, from the bottom layer to the top.
 view Workings() {
+  <Shading season={@season}/>
   for entry in session.notebook { <WatchedHour season={@season} entry={entry}/> }
   <ChosenHour season={@season} watch={watching.choice}/>
   for i, clash in drawing.clashes key i {
