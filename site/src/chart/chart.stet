@@ -8,6 +8,7 @@ import ../state/session
 import ../state/watching
 import ./gesture
 import ./grid { Grid, Places }
+import ./labels
 import ./paper
 import ./route { Route }
 import ./shading { Key, Shading }
@@ -91,29 +92,7 @@ view Workings() {
       stretch={clash.stretch}
     />
   }
-  for i, train in session.game.inked key i {
-    <TrainLine season={@season} train={train} medium={:inked}/>
-  }
-  for i, train in drawing.pencil if session.game.is_in_own_ink(i) key i {
-    <TrainLine
-      season={@season}
-      train={train}
-      medium={:own_ink}
-      is_selected={drawing.selected == i}
-      on.pointerdown={gesture.aim_at(:own_ink(i))}
-    />
-  }
-  for i, train in drawing.pencil if drawing.can_change(i) key i {
-    <TrainLine
-      season={@season}
-      train={train}
-      is_selected={drawing.selected == i}
-      on.pointerdown={gesture.aim_at(:train(i, :whole))}
-    />
-  }
-  if gesture.ruled is some(train) {
-    <TrainLine season={@season} train={train} is_selected={true}/>
-  }
+  <TrainLines/>
   <Standings/>
   if drawing.selected is some(i) and drawing.selected_train is some(train) and drawing.can_change(i) {
     <Handles season={@season} train={train} on.grab={gesture.aim_at(:train(i, value))}/>
@@ -139,6 +118,38 @@ view Workings() {
     for leg in audit.unexplained_waits(train, drawing.all) {
       <ClueMarks season={@season} train={train} leg={leg}/>
     }
+  }
+}
+
+// The pencil is on top, so that it gets a press where two trains cross.
+view TrainLines() {
+  live trains = if gesture.ruled is some(train) { drawing.all + [train] } else { drawing.all }
+  live label_minutes = labels.place(@trains, @season)
+
+  for i, train in session.game.inked key i {
+    <TrainLine season={@season} train={train} label_at={@label_minutes[drawing.pencil.size + i]} medium={:inked}/>
+  }
+  for i, train in drawing.pencil if session.game.is_in_own_ink(i) key i {
+    <TrainLine
+      season={@season}
+      train={train}
+      label_at={@label_minutes[i]}
+      medium={:own_ink}
+      is_selected={drawing.selected == i}
+      on.pointerdown={gesture.aim_at(:own_ink(i))}
+    />
+  }
+  for i, train in drawing.pencil if drawing.can_change(i) key i {
+    <TrainLine
+      season={@season}
+      train={train}
+      label_at={@label_minutes[i]}
+      is_selected={drawing.selected == i}
+      on.pointerdown={gesture.aim_at(:train(i, :whole))}
+    />
+  }
+  if gesture.ruled is some(train) {
+    <TrainLine season={@season} train={train} label_at={@label_minutes[drawing.all.size]} is_selected={true}/>
   }
 }
 

@@ -4,6 +4,7 @@ import ../rules/outing { Race, Trot }
 import ../state/planning
 import ../state/session
 import ../words
+import ./labels
 import ./paper
 import ./trains { TrainLine }
 
@@ -14,6 +15,8 @@ fn path_of(race: Race) -> Text {
 }
 
 pub view Route() {
+  live label_minutes = labels.place(session.puzzle.timetable, @season)
+
   for i, race in planning.races {
     <rect
       class="used"
@@ -25,7 +28,7 @@ pub view Route() {
     />
   }
   for i, train in session.puzzle.timetable key i {
-    <TrainLine season={@season} train={train} medium={:inked}/>
+    <TrainLine season={@season} train={train} label_at={@label_minutes[i]} medium={:inked}/>
     for course in 0..last_mile {
       // The race card offers the same choice to a keyboard or a screen reader.
       race = outing.race_on(course, train, i)

@@ -1,6 +1,7 @@
 polyline { fill: none; stroke: var(--kind); stroke-linecap: round; stroke-linejoin: round; }
 .train { cursor: pointer; }
 .train text { fill: var(--kind); font-size: 11px; font-weight: 700; text-anchor: middle; }
+.leader { fill: none; stroke: var(--kind); stroke-width: 1.2; stroke-linecap: round; }
 .line { stroke-width: 2.2; stroke-dasharray: 7 4.5; }
 .halo { stroke-width: 15; opacity: 0; }
 .train:hover .halo { opacity: 0.1; }

@@ -22,21 +22,28 @@ fn points(season: Season, train: Train) -> Text {
 // `inked` is the stationmaster's ink, and `own_ink` is the player's.
 pub type Medium = pencilled | own_ink | inked
 
+// The departure time is written at the minute `label_at`, which is where there's room for it.
 pub view TrainLine(
   season: Season,
   train: Train,
+  label_at: Int,
   is_selected: Bool = false,
   medium: Medium = :pencilled,
   ...g,
 ) {
+  live label_x = paper.x(season, F64(label_at))
+  live is_down = train.direction == :down
+  live edge = if @is_down { paper.top } else { paper.bottom }
+
   <g class="train {train.kind.name} {medium.name}" class.selected={is_selected} ...>
     <polyline class="halo" points={points(season, train)}/>
     <polyline class="line" points={points(season, train)}/>
     if medium == :own_ink { <polyline class="ticks" points={points(season, train)}/> }
-    <text
-      x={paper.x(season, F64(train.departure()))}
-      y={if train.direction == :down { paper.top - 7.0 } else { paper.bottom + 16.0 }}
-    >
+    <path
+      class="leader"
+      d="M {paper.x(season, F64(train.departure()))} {@edge} L {@label_x} {@edge + (if @is_down { -7.0 } else { 7.0 })}"
+    />
+    <text x={@label_x} y={@edge + (if @is_down { -9.0 } else { 17.0 })}>
       {words.clock(train.departure())}
     </text>
   </g>

@@ -10,6 +10,8 @@
 .stepper.fixed { padding-inline: 25px; min-height: 24px; background: none; }
 .stepper button:hover { background: color-mix(in srgb, var(--kind) 20%, transparent); }
 
+.panel > button { border: 1px solid color-mix(in srgb, var(--kind) 60%, transparent); }
+
 @media (pointer: coarse) and (max-width: 1000px) {
   .stepper button { width: 32px; height: 36px; }
   .stepper.fixed { padding-inline: 32px; min-height: 36px; }
