@@ -84,6 +84,7 @@ Each is one step for Undo and Redo, and the ink is saved with the game. New game
   the one whose panel is open is inked.
 - The stationmaster makes it his if it's right, and otherwise puts it back in pencil, so a visit leaves none
   of the player's ink. Copies of a right train become his one train, as they do in pencil.
+- The save keeps an inked train among the pencilled ones, so an older build would show it in pencil.
 
 These must always hold:
 
@@ -193,6 +194,12 @@ answer, is only tested.
   as the other clears. Neither loses a sighting that it had. A hold is found whenever a wait at the
   siding before would do. No move is offered onto a sighting that a drawn train fits. When a move to fit
   is found is only tested.
+- **The player's ink.** A change to the player's trains either leaves each inked one in ink with its times,
+  or moves and removes no train at all. The rule behind that is checked on every change, including Undo and
+  Redo. It always lets ink go on or come off, and lets any step be undone. No such change touches the days, the
+  bones, the stationmaster's marks or anything else in the game. A visit to him leaves none of the player's
+  ink, and each of those trains is still on the chart, in his ink or in pencil. That the other trains can still be
+  changed, and that the page offers no way to move an inked one, is only tested.
 - **The stationmaster** inks every right train that's drawn and no other, and leaves the wrong ones in
   pencil, refused. He calls the chart complete exactly when all are drawn, and otherwise takes a day.
   A chart counts as new to him exactly when he'd ink or refuse another train.
@@ -207,7 +214,7 @@ A puzzle is made again until it has its season's number of trains, they fit the 
 wait is for one train, and it has a perfect day. So no puzzle lacks those, but that the search ends is only
 tested. A saved game is checked as it's read, for trains that go too fast and pencilled ones outside the
 line's hours. Each change is checked against the newest save before it's made, and the compiler allows no
-other way to save.
+other way to save. A change that would move or rub out a train in the player's ink is refused.
 
 ## What's only tested
 
@@ -220,6 +227,8 @@ other way to save.
   desktop machine, and so did "Where next?". The gate fails only if the two take 5 seconds. Drawing and
   dragging don't make him reason again, which was checked by hand with `stet profile`.
 - The figures in the rules above, such as the trains' speeds, par and the bones.
+- The page agrees with a plain model of the player's ink, over random steps with Undo, Redo and reloads.
+- Departure times keep apart, in order and on the paper, for generated charts.
 - Snapping, the hints and the rest of the advice.
 - Everything that the page draws or says, including the chart's scale in each season, and its dragging,
   touch, undo, saving, second tabs and the notice of a save that can't be read.
