@@ -94,7 +94,9 @@ view Workings() {
   }
   <TrainLines/>
   <Standings/>
-  if drawing.selected is some(i) and drawing.selected_train is some(train) and drawing.can_change(i) {
+  if drawing.selected is some(i)
+      and drawing.selected_train is some(train)
+      and drawing.can_change(i) {
     <Handles season={@season} train={train} on.grab={gesture.aim_at(:train(i, value))}/>
   }
   for entry in playback.notebook {
@@ -127,7 +129,12 @@ view TrainLines() {
   live label_minutes = labels.place(@trains, @season)
 
   for i, train in session.game.inked key i {
-    <TrainLine season={@season} train={train} label_at={@label_minutes[drawing.pencil.size + i]} medium={:inked}/>
+    <TrainLine
+      season={@season}
+      train={train}
+      label_at={@label_minutes[drawing.pencil.size + i]}
+      medium={:inked}
+    />
   }
   for i, train in drawing.pencil if session.game.is_in_own_ink(i) key i {
     <TrainLine
@@ -149,7 +156,12 @@ view TrainLines() {
     />
   }
   if gesture.ruled is some(train) {
-    <TrainLine season={@season} train={train} label_at={@label_minutes[drawing.all.size]} is_selected={true}/>
+    <TrainLine
+      season={@season}
+      train={train}
+      label_at={@label_minutes[drawing.all.size]}
+      is_selected={true}
+    />
   }
 }
 

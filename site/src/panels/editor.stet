@@ -39,7 +39,13 @@ pub view Editor(train: Train, is_inked: Bool) {
       <small class="leaves">"leaves"</small>
       origin = words.place(train.start_of(0))
       <span class="place">{origin}</span>
-      <Stepper class="leaves" label="Leave {origin}" minute={train.departure()} grip={:whole} is_fixed={is_inked}/>
+      <Stepper
+        class="leaves"
+        label="Leave {origin}"
+        minute={train.departure()}
+        grip={:whole}
+        is_fixed={is_inked}
+      />
       for leg in 1..stretch_count {
         mile = train.start_of(leg)
         siding = words.place(mile)
@@ -63,7 +69,13 @@ pub view Editor(train: Train, is_inked: Bool) {
       }
       terminus = words.place(train.direction.along(last_mile))
       <span class="place">{terminus}</span>
-      <Stepper class="arrives" label="Reach {terminus}" minute={train.arrival()} grip={:whole} is_fixed={is_inked}/>
+      <Stepper
+        class="arrives"
+        label="Reach {terminus}"
+        minute={train.arrival()}
+        grip={:whole}
+        is_fixed={is_inked}
+      />
     </div>
 
     // This is one button for both jobs, so that it keeps the focus.

@@ -66,7 +66,8 @@ view FlagCard(position: Int, train: Train, flag: Flag) {
       }
     }
     if drawing.can_change(position)
-        and audit.refitted(train, flag, drawing.all, session.notebook, session.season) is some(moved) {
+        and audit.refitted(train, flag, drawing.all, session.notebook, session.season)
+          is some(moved) {
       <button class="small" on.click={mend(position, moved)}>"Move it to fit"</button>
     }
   </article>

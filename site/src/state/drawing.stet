@@ -34,9 +34,7 @@ pub live clashes = audit.clashes(@all)
 pub live selected_train = if @selected is some(i) { @pencil.get(i) } else { none }
 
 // Whether the train at this position in `all` has nobody's ink on it.
-pub fn can_change(position: Int) -> Bool {
-  position < @own.size and not @own[position].is_inked
-}
+pub fn can_change(position: Int) -> Bool { position < @own.size and not @own[position].is_inked }
 
 // A watch that's still playing isn't held against a train until it's over.
 pub fn flags_on(train: Train) -> List<Flag> {
