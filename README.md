@@ -141,7 +141,7 @@ These must always hold:
 
 These are claims in site/src/rules. They cover the calls that return, and don't rule out a panic. They
 stop at the rules: that the page passes them the right trains and days, and draws all that they
-answer, is only tested.
+answer, is only tested. Here, "ink" is the stationmaster's, unless it's called the player's.
 
 - **Trains.** A train takes the same time over every mile, and waits only at sidings. Times are whole
   minutes by their type.
@@ -150,12 +150,14 @@ answer, is only tested.
   the train that asks first. Who wins a tie is only tested.
 - **Waits.** In every puzzle, a train waits at a siding only while the stretch ahead is taken, and
   leaves in the minute that another train clears it. A drawn wait gets question marks exactly when no
-  drawn train clears the stretch as it ends. If there's a minute of the wait in which no drawn train is
-  on that stretch, the first such minute is found.
-- **The advice** to show the stationmaster is given only when the drawn trains share no stretch, wait
-  only while the track is taken, include every sighting and are enough in number with none of a kind too
-  many, and no pencilled one is flagged or refused. With the signalman on, every pencilled train is
-  certain too. That the right chart gets it is only tested.
+  drawn train clears the stretch as it ends. If a drawn train stands while no drawn train is on the
+  stretch ahead, the first minute of that is found.
+- **The advice** to show the stationmaster is given only when:
+  - there are just as many drawn trains of each kind as really run, and every sighting has one that fits it;
+  - they share no stretch, and wait only while the track ahead is taken;
+  - no pencilled one is flagged or refused, and with the signalman on, each is certain.
+
+  Without the signalman, such a chart may still be wrong. That the right chart gets the advice is only tested.
 - **A watch** notes just the trains that are at its place in its hour, once each, in order and with
   their true times. While it plays, its page shows no time that's still to come, and at the end it's whole.
 - **The notebook** has one page for each day's watch, with that day's number. The same watch shows the
@@ -166,8 +168,8 @@ answer, is only tested.
   on it, or none if nothing came. It does get one:
   - if it would have been seen, and the page has no such sighting. That reason comes first, and gives
     what the train would have been seen doing and the most similar sighting.
-  - if one train of its kind is left to ink, and it isn't a copy of an inked one, and doesn't fit a
-    sighting of that train that no inked train fits.
+  - if just one real train of its kind is left to ink, and it misses a sighting of that one. A copy of an
+    inked train is let off, and a sighting that an inked train fits doesn't count.
   - if it shares a stretch with a train that Fly saw enter it, clear it or go along it, unless they have
     the same kind and direction and enter together. The times that a sighting gives for a stretch are true.
 
@@ -190,21 +192,27 @@ answer, is only tested.
   where they do, and no other pair is.
 - **Drawing.** A train that's drawn through a sighting fits it. A move keeps the train's kind and
   direction, leaves the other side of a wait alone, and goes the whole way unless the wait or the
-  line's hours run out. A train that's moved to fit then fits that sighting, and one that's held leaves
-  as the other clears. Neither loses a sighting that it had. A hold is found whenever a wait at the
-  siding before would do. No move is offered onto a sighting that a drawn train fits. When a move to fit
-  is found is only tested.
-- **The player's ink.** A change to the player's trains either leaves each inked one in ink with its times,
-  or moves and removes no train at all. The rule behind that is checked on every change, including Undo and
-  Redo. It always lets ink go on or come off, and lets any step be undone. No such change touches the days, the
-  bones, the stationmaster's marks or anything else in the game. A visit to him leaves none of the player's
-  ink, and each of those trains is still on the chart, in his ink or in pencil. That the other trains can still be
-  changed, and that the page offers no way to move an inked one, is only tested.
+  line's hours run out.
+- **The cards' buttons.** "Move it to fit" puts the train on its flag's sighting, and isn't offered if a drawn
+  train already fits that one. "Hold" makes the train leave as the other clears, and is found whenever a wait
+  at the siding before would do.
+
+  Neither should lose the train a sighting, but only part of that is proved: if it fitted a sighting from some
+  watch, it still fits one from that watch. Today that can be a different train's. It isn't proved that "Move
+  it to fit" is offered whenever it should be, and sometimes it isn't. REVIEWS.md has a case of each.
+- **The player's ink.** When any train is drawn, moved or rubbed out, those in the player's ink keep their
+  times and their ink. That rests on a rule that's checked on every change, including Undo and Redo. The rule
+  never stops ink from going on or coming off, or a step from being undone. Drawing and inking change nothing
+  else in the game, such as the days or the bones. A visit to the stationmaster leaves each train that was in
+  the player's ink on the chart, in his ink or in pencil.
+
+  It's only tested that "Ink it" and "Back to pencil" change just the chosen train, that the other trains can
+  still be changed, and that the page offers no way to move one that's in the player's ink.
 - **The stationmaster** inks every right train that's drawn and no other, and leaves the wrong ones in
   pencil, refused. He calls the chart complete exactly when all are drawn, and otherwise takes a day.
-  A chart counts as new to him exactly when he'd ink or refuse another train.
-- **A save** that has been checked against its timetable has only real trains in ink, and keeps all of
-  those. It's charted exactly when every real train was inked, and has refused none of them.
+  He can be shown a chart exactly when it has a train that he hasn't yet inked or refused.
+- **A save,** once it's opened, keeps the ink on each real train, has none on any other, and has no real
+  train marked as refused. Its chart is complete exactly when every real train was in ink.
 - **The perfect day.** A plan is accepted exactly when it races every train on a mile of its own, and
   by the trains' real times, Fly can get from the farm to each race, from each to the next, and home.
 
