@@ -210,7 +210,7 @@ answer, is only tested. Here, "ink" is the stationmaster's, unless it's called t
   still be changed, and that the page offers no way to move one that's in the player's ink.
 - **The stationmaster** inks every right train that's drawn and no other, and leaves the wrong ones in
   pencil, refused. He calls the chart complete exactly when all are drawn, and otherwise takes a day.
-  He can be shown a chart exactly when it has a train that he hasn't yet inked or refused.
+  A chart counts as new, and so worth showing him, exactly when he'd ink or refuse another train.
 - **A save,** once it's opened, keeps the ink on each real train, has none on any other, and has no real
   train marked as refused. Its chart is complete exactly when every real train was in ink.
 - **The perfect day.** A plan is accepted exactly when it races every train on a mile of its own, and
