@@ -52,3 +52,53 @@ the cards' moves. Each bug below was then seen on the page. Undo takes back what
 - **One damaged train loses the whole saved game,** with its days and its notebook. There's a notice, but the
   page has no way to get the game back. Nor has it after "New timetable", which does warn first.
 - **An older build drops the player's ink** at the first move, with no notice. The trains stay, in pencil.
+
+## 2027-01-08, a second look, of commit 2065711
+
+The code is as it was for the review above, so its bugs and gaps still stand.
+
+### What was tried
+
+In Chromium: which train gets a click on each mile of 300 finished charts; windows from 320 to 2,560 wide,
+with real scroll bars; a pinch; a drag that ends off the chart; keys with the focus on each kind of control;
+drawing and editing by keyboard; a notebook of all 104 Harvest watches, with 155 cards; storage that's
+cleared or refused; a killed browser; and the released site, served from a subfolder. In 150 random games,
+the page's notebook and Track tab agreed with a separate model, and no real train was flagged or ruled out.
+Hints stayed quick on the hardest one-race plan that a search of every Harvest puzzle found. Touch was emulated.
+
+### Bugs, worst first
+
+1. **A click right on one train's line can go to another train, and spoil a plan that has no Undo.**
+   - Input: chart Harvest No. 1, and press "Let Fly pick one" ten times, for a perfect day. Click the line of
+     the 12:03 up local, halfway between Badger Wood and Barkham Siding. A tap on a phone does the same.
+   - Right answer: the local is raced on that mile, and no other race changes. The page says "Click one mile
+     of each train to race it there", and the pointer is on the local's line and not on any other.
+   - What it did: the local's race stayed, and the 12:42 down express's moved from "13:02 Badger Wood" to
+     "12:59 Barkham Siding". A second click there removed the express's race altogether.
+   - In Harvest No. 6, no part of the 08:37 down express's line from Cider Orchard to Houndsley Siding can be
+     picked. Every click on it races the 08:47 up express. The race card's lists do work.
+   - The middle of some mile goes to the wrong train in 4, 60 and 99 of the first 100 puzzles of Spring,
+     Summer and Harvest.
+   - The same in pencil: with Harvest No. 1's ten trains drawn in order, a drag to the left from that spot on
+     the local made the 12:42 express the 12:24. Undo takes that one back.
+
+2. **A click that only selects a train can retime it, if it makes the window's scroll bar appear.**
+   - Input: in a window whose inside is 960 by 1410, with scroll bars that take up room, start Harvest No. 1.
+     Watch Home Farm at 10:00, draw the down express, and press Escape. The page just fits the window. Click the
+     express between Windmill Hill and St Bernard's, with the mouse slipping one pixel down before it's let go.
+   - Right answer: its panel opens, and it's still the 09:50, as it is in a window 1400 or 1425 high. The mouse
+     didn't move sideways at all.
+   - What it did: the chart shifted under the pointer, and the express, which was right, was saved as the 09:54.
+   - It's rare: it needs a window within about 20 pixels of the page's height, which changes as the game goes
+     on. Undo takes it back.
+
+### Known gaps, for the owner to decide
+
+- **Hints can take apart a plan that has one wrong race.** From the perfect day in bug 1, move the 08:28 up
+  local to "09:03 Home Farm". Putting that one back would do, but "Let Fly pick one" takes seven presses, and
+  moves seven races. README.md's rule allows it, and the plan has no Undo. Should a hint move as few as it can?
+- **A pinch to zoom retimes a pencilled train that's under the first finger.** On a phone, it made Harvest
+  No. 1's 09:50 express the 09:16, and didn't zoom. With that train in the player's ink, it zoomed. Should a
+  second finger put the train back?
+- **A browser that's killed loses the latest moves,** as README.md warns. Killed a second after a watch and a
+  drawn train, it came back at day 1, with no notice.
