@@ -9,7 +9,7 @@
 // On the chart, 10:00 is at x = 20 and a minute is 3.5 wide. The town is at y = 40, and a mile
 // is 30.
 import json
-import test_tabs { BrowserTab, css, open_tab }
+import test_tabs { BrowserTab, css, open_blank_tab, open_tab }
 import ./rules/game { Game }
 import ./rules/puzzle { Number, Puzzle }
 import ./rules/season { Season }
@@ -97,4 +97,34 @@ pub fn start(tab: BrowserTab, season: Str, number: Str) {
   tab.click(css(".season-{season}"))
   tab.type(css("dialog input"), number)
   tab.click("Start")
+}
+
+pub fn open_on_a_phone(game: Game) -> BrowserTab {
+  tab = open_blank_tab()
+  tab.add_touch_screen()
+  tab.resize(390, 800)
+  tab.store(:local, "game", json.encode(game))
+  tab.visit("/")
+  tab
+}
+
+// Where a time of day and a milepost are on a Harvest chart, on which a minute is 1.75 wide.
+pub fn in_harvest(hour: Int, minutes: F64, mile: F64) -> (F64, F64) {
+  (20.0 + (F64(hour - 8) * 60.0 + minutes) * 1.75, 40.0 + mile * 30.0)
+}
+
+// Clicks a point of the chart, or taps it.
+pub fn press_on(tab: BrowserTab, at: (F64, F64), is_finger: Bool = false) {
+  if is_finger {
+    tab.finger_down(css("#chart"), at.0, at.1)
+    tab.finger_up()
+  } else {
+    tab.point_at(css("#chart"), at.0, at.1)
+    tab.pointer_down()
+    tab.pointer_up()
+  }
+}
+
+pub fn saved_game(tab: BrowserTab) -> Game {
+  json.decode<Game>(tab.stored(:local, "game") else panic("nothing is saved"))
 }

@@ -1,0 +1,78 @@
+// Which train gets a press, where several are within reach of it.
+import test_tabs { BrowserTab, css, wait }
+import ./helpers { in_harvest, open_charted, open_on_a_phone, open_saved, press_on, saved_game }
+import ./rules/game { Game }
+import ./rules/puzzle { Puzzle }
+
+with test_tabs
+
+// In Harvest No. 1, this is on the 12:03 up local, just before it passes the 12:42 down express.
+const on_the_local = in_harvest(12, 56.5, 3.5)
+
+fn races(tab: BrowserTab) -> List<Text> {
+  List.filled_by(10, i => {
+    list = "#race-card label:nth-of-type({i + 1}) select"
+    tab.texts(css("{list} option[value='{tab.value(css(list))}']"))[0]
+  })
+}
+
+test "a click or a tap on one train's mile changes that race, and no other" {
+  set_time_limit(120s)
+  is_finger = each(false, true)
+  game = Game { season: :harvest, number: 1, inked: Puzzle(:harvest, 1).timetable }
+  tab = if is_finger { open_on_a_phone(game) } else { open_saved(game) }
+  for _ in 0..10 { tab.click("Let Fly pick one") }
+  var expected = races(tab)
+  expect expected[5] == "13:02 Badger Wood"
+  for race in ["12:54 Badger Wood", "Not raced yet"] {
+    press_on(tab, on_the_local, is_finger: is_finger)
+    expected[4] = race
+    expect races(tab) == expected
+  }
+}
+
+test "each of two expresses that cross can be pointed at, and raced on the same mile" {
+  set_time_limit(120s)
+  tab = open_charted(:harvest, 6)
+  (down, up) = (in_harvest(9, 2.5, 8.5), in_harvest(9, 5.5, 8.5))
+  for (at, name) in [(up, "09:04 Houndsley Siding"), (down, "09:01 Cider Orchard")] {
+    tab.point_at(css("#chart"), at.0, at.1)
+    wait(1s)
+    expect tab.texts(css("[role=tooltip]")) == [name]
+  }
+
+  press_on(tab, down)
+  expect races(tab)[..2] == ["09:01 Cider Orchard", "Not raced yet"]
+  press_on(tab, up)
+  expect races(tab)[..2] == ["09:01 Cider Orchard", "09:04 Houndsley Siding"]
+}
+
+fn drag_the_local_earlier(tab: BrowserTab) {
+  tab.point_at(css("#chart"), on_the_local.0, on_the_local.1)
+  tab.pointer_down()
+  tab.point_at(css("#chart"), on_the_local.0 - 35.0, on_the_local.1)
+  tab.pointer_up()
+}
+
+test "a drag moves the train that it starts on, whichever was drawn first" {
+  set_time_limit(120s)
+  real = Puzzle(:harvest, 1).timetable
+  (pencil, local) = each((real, 4), (real.reversed(), 5))
+  tab = open_saved(Game { season: :harvest, number: 1, pencil })
+  drag_the_local_earlier(tab)
+  var after = saved_game(tab).pencil
+  expect (after[local].departure() - (real[4].departure() - 20)).abs() <= 2
+  after[local] = real[4]
+  expect after == pencil
+}
+
+test "a press on the player's ink stays with it, though a pencilled train is close by" {
+  set_time_limit(120s)
+  game = Game { season: :harvest, number: 1, pencil: Puzzle(:harvest, 1).timetable, own_ink: [4] }
+  tab = open_saved(game)
+  drag_the_local_earlier(tab)
+  expect saved_game(tab) == game
+  tab.press("escape")
+  press_on(tab, on_the_local)
+  expect tab.texts(css("#editor h2")) == ["12:03 up local"] and tab.is_visible("Back to pencil")
+}
