@@ -58,6 +58,8 @@ The brief leaves these details open, so they were chosen here.
   at most, and its score says why.
 - On her perfect day, Fly leaves the farm when the line opens and is home by the time it closes. She
   pants for 5 minutes after a race, trots at 8 minutes a mile, and never races on the same mile twice.
+- A click on the finished chart goes to the nearest train's nearest mile, which is the one that lights up
+  and is named under the pointer. A click out along a wait picks no race.
 - A hint plans one more race. It moves one of the player's only if no perfect day has them all, and
   then says so. The plan has no Undo.
 - A saved game that can't be read gives way to a new one, and a notice says so until it's dismissed or

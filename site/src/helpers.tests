@@ -9,7 +9,7 @@
 // On the chart, 10:00 is at x = 20 and a minute is 3.5 wide. The town is at y = 40, and a mile
 // is 30.
 import json
-import test_tabs { BrowserTab, css, open_blank_tab, open_tab }
+import test_tabs { BrowserTab, css, open_blank_tab, open_tab, wait }
 import ./rules/game { Game }
 import ./rules/puzzle { Number, Puzzle }
 import ./rules/season { Season }
@@ -127,4 +127,12 @@ pub fn press_on(tab: BrowserTab, at: (F64, F64), is_finger: Bool = false) {
 
 pub fn saved_game(tab: BrowserTab) -> Game {
   json.decode<Game>(tab.stored(:local, "game") else panic("nothing is saved"))
+}
+
+// The tooltip at a point of the chart. The pointer comes to rest in two moves, since the page's
+// clock would otherwise run on before the browser had looked again at what's under it.
+pub fn tips_at(tab: BrowserTab, at: (F64, F64)) -> List<Text> {
+  for _ in 0..2 { tab.point_at(css("#chart"), at.0, at.1) }
+  wait(1s)
+  tab.texts(css("[role=tooltip]"))
 }

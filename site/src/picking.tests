@@ -1,6 +1,8 @@
 // Which train gets a press, where several are within reach of it.
 import test_tabs { BrowserTab, css, wait }
-import ./helpers { in_harvest, open_charted, open_on_a_phone, open_saved, press_on, saved_game }
+import ./helpers {
+  in_harvest, open_charted, open_on_a_phone, open_saved, press_on, saved_game, tips_at,
+}
 import ./rules/game { Game }
 import ./rules/puzzle { Puzzle }
 
@@ -22,6 +24,9 @@ test "a click or a tap on one train's mile changes that race, and no other" {
   game = Game { season: :harvest, number: 1, inked: Puzzle(:harvest, 1).timetable }
   tab = if is_finger { open_on_a_phone(game) } else { open_saved(game) }
   for _ in 0..10 { tab.click("Let Fly pick one") }
+
+  // The phone scrolls the mile to where that button was, so a tap at once would be a double press.
+  wait(1s)
   var expected = races(tab)
   expect expected[5] == "13:02 Badger Wood"
   for race in ["12:54 Badger Wood", "Not raced yet"] {
@@ -36,15 +41,21 @@ test "each of two expresses that cross can be pointed at, and raced on the same 
   tab = open_charted(:harvest, 6)
   (down, up) = (in_harvest(9, 2.5, 8.5), in_harvest(9, 5.5, 8.5))
   for (at, name) in [(up, "09:04 Houndsley Siding"), (down, "09:01 Cider Orchard")] {
-    tab.point_at(css("#chart"), at.0, at.1)
-    wait(1s)
-    expect tab.texts(css("[role=tooltip]")) == [name]
+    expect tips_at(tab, at) == [name]
+    expect tab.attribute(css(".courses:hover .pointed"), "data-tip") == name
   }
 
   press_on(tab, down)
   expect races(tab)[..2] == ["09:01 Cider Orchard", "Not raced yet"]
   press_on(tab, up)
   expect races(tab)[..2] == ["09:01 Cider Orchard", "09:04 Houndsley Siding"]
+}
+
+test "a click on a train's wait doesn't race another train that passes close by" {
+  // The 12:42 down express stands at Barkham until 12:59, when the up local comes through.
+  tab = open_charted(:harvest, 1)
+  press_on(tab, in_harvest(12, 56.0, 3.0))
+  expect races(tab)[4..6] == ["Not raced yet", "12:59 Barkham Siding"]
 }
 
 fn drag_the_local_earlier(tab: BrowserTab) {

@@ -1,8 +1,8 @@
 // Presses the chart where trains crowd together, beside a plain model of which one is nearest. The
 // model measures to a row of dots along each line, and shares no geometry with the page.
 import random
-import test_tabs { BrowserTab, css, wait }
-import ./helpers { open_charted, open_saved, press_on, saved_game }
+import test_tabs { BrowserTab, css }
+import ./helpers { open_charted, open_saved, press_on, saved_game, tips_at }
 import ./rules/game { Game }
 import ./rules/outing { Course, Plan, race_on }
 import ./rules/puzzle { Puzzle }
@@ -73,14 +73,13 @@ test "on a finished chart, the nearest mile is named, and a click changes just i
   timetable = Puzzle(season, number).timetable
   dots = dots_of(timetable, season)
   tab = open_charted(season, number)
+  tab.set_frame_rate(4)
   var rng = random.new(number), plan: Plan = Map()
   for _ in 0..12 {
     (at, nearest) = crowded_point(dots, 10.0, edit rng)
     course = nearest.course else panic("waits are at mileposts")
     tab.hover(css("h1"))
-    tab.point_at(css("#chart"), at.0, at.1)
-    wait(1s)
-    expect tab.texts(css("[role=tooltip]"))
+    expect tips_at(tab, at)
       == [words.race(race_on(course, timetable[nearest.train], nearest.train))]
 
     press_on(tab, at)

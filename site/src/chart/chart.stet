@@ -41,7 +41,14 @@ pub view Chart() {
       <div class="layout">
         <Places/>
         if session.game.is_charted() {
-          <Plot><Route/></Plot>
+          // A tap has no moves, and the browser may shift its click toward any mile close by.
+          <Plot
+            on.pointerover={route.follow(event)}
+            on.pointermove={route.follow(event)}
+            on.pointerup={route.follow(event)}
+          >
+            <Route/>
+          </Plot>
         } else {
           <Plot
             class="drawable"

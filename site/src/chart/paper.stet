@@ -1,7 +1,8 @@
 // Where things go on the chart. Time runs across it, and the mileposts run down it.
-import ../rules/line { Mile, last_mile }
+import ../rules/line { Mile, last_mile, stretch_miles }
 import ../rules/season { Season }
 import ../rules/sighting { Watch }
+import ../rules/train { Train }
 
 pub const row_height = 30.0
 pub const left = 20.0
@@ -24,6 +25,18 @@ pub fn minute_width(season: Season) -> F64 {
 // A point as SVG writes it, for a path, a polyline or a translation.
 pub fn point(season: Season, minute: Int, mile: Mile) -> Text {
   "{x(season, F64(minute)).to_fixed(1)},{y(F64(mile)).to_fixed(0)}"
+}
+
+// The minutes and mileposts at which a train's line may turn.
+pub fn corners(train: Train) -> List<(Int, Mile)> {
+  var found = List<(Int, Mile)>()
+  for gone in 0..=last_mile by stretch_miles {
+    mile = train.direction.along(gone)
+    found.push((train.reaches(mile), mile))
+    if train.wait_at(mile) > 0 { found.push((train.leaves(mile), mile)) }
+  }
+
+  found
 }
 
 // A moment and a position on the line, which may be between minutes and mileposts, or off the

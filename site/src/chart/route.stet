@@ -4,11 +4,18 @@ import ../rules/outing { Race, Trot }
 import ../state/planning
 import ../state/session
 import ../words
+import ./aim
 import ./labels
-import ./paper
+import ./paper { Spot }
 import ./trains { TrainLine }
 
 live season = session.season
+
+// Where the pointer last was on the chart, and the race that a click there would pick.
+var pointer: Spot? = none
+live pointed = aim.nearest_race(try @pointer, session.puzzle.timetable, @season)
+
+pub fn follow(event: PointerEvent) { @pointer = paper.spot_under(event, @season) }
 
 fn path_of(race: Race) -> Text {
   "M {paper.point(@season, race.starts, race.from)} L {paper.point(@season, race.ends, race.to)}"
@@ -29,18 +36,8 @@ pub view Route() {
   }
   for i, train in session.puzzle.timetable key i {
     <TrainLine season={@season} train={train} label_at={@label_minutes[i]} medium={:inked}/>
-    for course in 0..last_mile {
-      // The race card offers the same choice to a keyboard or a screen reader.
-      race = outing.race_on(course, train, i)
-      <path
-        class="course"
-        role="presentation"
-        d={path_of(race)}
-        data-tip={words.race(race)}
-        on.click={planning.toggle(i, course)}
-      />
-    }
   }
+  <Courses/>
   if not planning.races.is_empty() {
     for i, trot in planning.trots key i { <TrotLine trot={trot}/> }
   }
@@ -58,6 +55,32 @@ pub view Route() {
       d="M -9 8 v -11 h -3 l 12 -10 l 12 10 h -3 v 11 h -5 v -6 a 4 4 0 0 0 -8 0 v 6 z"
     />
   }
+}
+
+// The browser says whether a click is within reach of some mile, since it makes room for a finger.
+// The race card offers the same choice to a keyboard or a screen reader.
+view Courses() {
+  live races = List.filled_by(
+    session.puzzle.timetable.size * last_mile,
+    i => outing.race_on(i % last_mile, session.puzzle.timetable[i / last_mile], i / last_mile),
+  )
+
+  <g
+    class="courses"
+    role="presentation"
+    stroke-width={2.0 * aim.mile_reach}
+    on.click={if @pointed is some(race) { planning.toggle(race.train, race.course) }}
+  >
+    for i, race in @races key i { <path class="reach" d={path_of(race)}/> }
+    for i, race in @races key i {
+      <path
+        class="course"
+        class.pointed={@pointed == race}
+        d={path_of(race)}
+        data-tip={words.race(race)}
+      />
+    }
+  </g>
 }
 
 // She's drawn at her true pace, so a trot that's late overshoots its race by just that much.

@@ -1,6 +1,6 @@
 // A drawn train, and the marks that show what's wrong with it.
 import ../rules/flag as flags { Flag }
-import ../rules/line { Stretch, last_mile, stretch_count, stretch_miles }
+import ../rules/line { Stretch, stretch_count, stretch_miles }
 import ../rules/pencil { Grip }
 import ../rules/season { Season }
 import ../rules/signalman { Standing }
@@ -9,14 +9,7 @@ import ../words
 import ./paper
 
 fn points(season: Season, train: Train) -> Text {
-  var corners = List<Text>()
-  for gone in 0..=last_mile by stretch_miles {
-    mile = train.direction.along(gone)
-    corners.push(paper.point(season, train.reaches(mile), mile))
-    if train.wait_at(mile) > 0 { corners.push(paper.point(season, train.leaves(mile), mile)) }
-  }
-
-  corners.join(" ")
+  paper.corners(train).map(((minute, mile)) => paper.point(season, minute, mile)).join(" ")
 }
 
 // `inked` is the stationmaster's ink, and `own_ink` is the player's.

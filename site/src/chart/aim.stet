@@ -1,0 +1,54 @@
+// What a press is meant for, where several things are within its reach. The browser would give it
+// to whichever was drawn last. All distances are in the chart's units.
+import ../rules/line { Mile, last_mile }
+import ../rules/outing { Race, race_on }
+import ../rules/season { Season }
+import ../rules/train { Train }
+import ./paper { Spot }
+
+// A mile of the finished chart can be clicked from this far away.
+pub const mile_reach = 10.0
+
+data Point { x: F64, y: F64 }
+
+fn Point.new(season: Season, spot: Spot) -> Point {
+  Point { x: paper.x(season, spot.minute), y: paper.y(spot.mile) }
+}
+
+fn corner(season: Season, minute: Int, mile: Mile) -> Point {
+  Point(season, Spot { minute: F64(minute), mile: F64(mile) })
+}
+
+// This is rounded, so that strokes that lie on each other are exactly as near.
+fn Point.distance_to_stroke(self, from: Point, to: Point) -> F64 {
+  (run, rise) = (to.x - from.x, to.y - from.y)
+  (across, down) = (@x - from.x, @y - from.y)
+  along = ((across * run + down * rise) / (run * run + rise * rise)).clamp(0.0, 1.0)
+  ((across - along * run).hypot(down - along * rise) * 100.0).round() / 100.0
+}
+
+fn Point.distance_to_path(self, corners: [Point]) -> F64 {
+  List.filled_by(corners.size - 1, i => @distance_to_stroke(corners[i], corners[i + 1])).min()
+    else panic("a path has two corners")
+}
+
+fn Point.distance_to_line(self, train: Train, season: Season) -> F64 {
+  @distance_to_path(paper.corners(train).map(((minute, mile)) => corner(season, minute, mile)))
+}
+
+// The nearest mile of the nearest train. It's none out along a wait, where there's no mile to race.
+pub fn nearest_race(spot: Spot, timetable: [Train], season: Season) -> Race? {
+  point = Point(season, spot)
+  var choices = List<(F64, F64, Race)>()
+  for position, train in timetable {
+    to_line = point.distance_to_line(train, season)
+    for course in 0..last_mile {
+      race = race_on(course, train, position)
+      (from, to) = (corner(season, race.starts, race.from), corner(season, race.ends, race.to))
+      choices.push((to_line, point.distance_to_stroke(from, to), race))
+    }
+  }
+
+  (to_line, to_mile, race) = try choices.min_by(choice => (choice.0, choice.1))
+  if to_mile > to_line and to_mile > mile_reach { none } else { race }
+}
