@@ -58,6 +58,10 @@ The brief leaves these details open, so they were chosen here.
   at most, and its score says why.
 - On her perfect day, Fly leaves the farm when the line opens and is home by the time it closes. She
   pants for 5 minutes after a race, trots at 8 minutes a mile, and never races on the same mile twice.
+- Where several of the player's trains are within reach of a click, tap or drag, the nearest line gets it,
+  and lights up under the pointer. In the margin, a train's departure time and its stroke count as its
+  line. Of two in pencil that lie on each other, the later drawn gets it. A hollow dot comes before any
+  line, and a press goes through the stationmaster's ink.
 - A click on the finished chart goes to the nearest train's nearest mile, which is the one that lights up
   and is named under the pointer. A click out along a wait picks no race.
 - A hint plans one more race. It moves one of the player's only if no perfect day has them all, and
@@ -79,7 +83,7 @@ Each is one step for Undo and Redo, and the ink is saved with the game. New game
 - The train is drawn solid like the stationmaster's, but with small ticks across it, and it has no handles.
   No drag, key, button or card moves it, turns it round or rubs it out. Its cards stay, without their buttons.
 - A click on it, or on its name in the Timetable tab, opens its panel. A swipe that starts on it scrolls the
-  chart, and opens nothing. Where a pencilled train crosses it, a press goes to the pencilled one.
+  chart, and opens nothing. Where a pencilled train crosses it or lies on it, a press goes to the pencilled one.
 - It's still a guess. **In every other rule here, it counts as pencilled, and "ink" means the stationmaster's.**
   So it gets flags and the signalman's marks, makes nothing certain, and doesn't complete the chart.
 - Any pencilled train can be inked, even one that's flagged or refused. Of two that are just alike, only

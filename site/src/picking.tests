@@ -5,6 +5,7 @@ import ./helpers {
 }
 import ./rules/game { Game }
 import ./rules/puzzle { Puzzle }
+import ./rules/train { nonstop }
 
 with test_tabs
 
@@ -86,4 +87,14 @@ test "a press on the player's ink stays with it, though a pencilled train is clo
   tab.press("escape")
   press_on(tab, on_the_local)
   expect tab.texts(css("#editor h2")) == ["12:03 up local"] and tab.is_visible("Back to pencil")
+}
+
+test "a departure time picks its own train, though it has been moved beside another's line" {
+  set_time_limit(120s)
+  pencil = [600, 603, 606, 609].map(departure => nonstop(:local, :down, departure))
+  tab = open_saved(Game { season: :harvest, number: 1, pencil })
+  for time in ["10:00", "10:03", "10:06", "10:09"] {
+    tab.click(css(".train text", text: time))
+    expect tab.texts(css("#editor h2")) == ["{time} down local"]
+  }
 }

@@ -73,7 +73,6 @@ test "on a finished chart, the nearest mile is named, and a click changes just i
   timetable = Puzzle(season, number).timetable
   dots = dots_of(timetable, season)
   tab = open_charted(season, number)
-  tab.set_frame_rate(4)
   var rng = random.new(number), plan: Plan = Map()
   for _ in 0..12 {
     (at, nearest) = crowded_point(dots, 10.0, edit rng)
@@ -114,7 +113,7 @@ fn dragged_from(tab: BrowserTab, at: Point) -> List<Int> {
   List.filled_by(before.size, i => i).filter(i => after[i] != before[i])
 }
 
-test "a drag goes to the nearest drawn train, and changes no other" {
+test "the nearest drawn train lights up, and a drag changes no other" {
   set_time_limit(120s)
   (season, number) = puzzles[each(0..puzzles.size)]
   var rng = random.new(number)
@@ -123,6 +122,9 @@ test "a drag goes to the nearest drawn train, and changes no other" {
   tab = open_saved(game)
   for _ in 0..12 {
     (at, nearest) = crowded_point(dots, 7.5, edit rng)
+    tab.point_at(css("#chart"), at.0, at.1)
+    expect tab.texts(css(".trains:hover .pointed text"))
+      == [words.clock(game.pencil[nearest.train].departure())]
     expect dragged_from(tab, at) == [nearest.train].filter(i => not game.own_ink.has(i))
     expect tab.texts(css("#editor h2")) == [words.train(game.pencil[nearest.train])]
     tab.press("escape")

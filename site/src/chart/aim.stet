@@ -4,10 +4,14 @@ import ../rules/line { Mile, last_mile }
 import ../rules/outing { Race, race_on }
 import ../rules/season { Season }
 import ../rules/train { Train }
+import ./labels
 import ./paper { Spot }
 
 // A mile of the finished chart can be clicked from this far away.
 pub const mile_reach = 10.0
+
+// A press is right on a line if it's this near the middle of it.
+const on_a_line = 1.4
 
 data Point { x: F64, y: F64 }
 
@@ -51,4 +55,31 @@ pub fn nearest_race(spot: Spot, timetable: [Train], season: Season) -> Race? {
 
   (to_line, to_mile, race) = try choices.min_by(choice => (choice.0, choice.1))
   if to_mile > to_line and to_mile > mile_reach { none } else { race }
+}
+
+// One of the player's trains, and the minute at which its departure time is written.
+pub data Drawn { train: Train, is_inked: Bool, label_at: Int }
+
+// In the margin, a train's departure time and the stroke that leads to it count as well.
+fn Point.distance_to_drawn(self, drawn: Drawn, season: Season) -> F64 {
+  to_line = @distance_to_line(drawn.train, season)
+  if paper.top <= @y <= paper.bottom { return to_line }
+  start = corner(season, drawn.train.departure(), drawn.train.start_of(0))
+  (x, y) = (paper.x(season, F64(drawn.label_at)), labels.foot(drawn.train.direction))
+  to_leader = @distance_to_stroke(start, Point { x, y })
+  to_label = @distance_to_stroke(
+    Point { x: x - labels.room / 2.0, y },
+    Point { x: x + labels.room / 2.0, y },
+  )
+  min(to_line, min(to_leader, to_label))
+}
+
+// The position of the nearest train. Pencil that's right under the press, or just as near, comes
+// before the player's ink. Any other tie goes to the train that's on top.
+pub fn nearest_train(spot: Spot, trains: [Drawn], season: Season) -> Int? {
+  point = Point(season, spot)
+  List.filled_by(trains.size, i => i).min_by(i => {
+    distance = point.distance_to_drawn(trains[i], season)
+    (max(distance, on_a_line), trains[i].is_inked, distance, -i)
+  })
 }

@@ -30,3 +30,32 @@ test "the middle of a long wait picks no race, though another train's mile is wi
   expect nearest_race(Spot { minute: 619.0, mile: 3.0 }, trains, :spring) is none
   expect nearest_race(Spot { minute: 621.0, mile: 3.0 }, trains, :spring)?.train == 1
 }
+
+fn drawn(train: Train, is_inked: Bool = false) -> Drawn {
+  Drawn { train, is_inked, label_at: train.departure() }
+}
+
+test "pencil that lies on the player's ink gets every press, whichever was drawn first" (
+  season: Season,
+  number: Number,
+  minutes: i8,
+  miles: u8,
+) {
+  for train in Puzzle(season, number).timetable {
+    spot = Spot {
+      minute: F64(train.reaches(6)) + F64(minutes) / 3.0,
+      mile: F64(miles) / 19.0 - 0.7,
+    }
+
+    expect nearest_train(spot, [drawn(train), drawn(train, is_inked: true)], season) == 0
+    expect nearest_train(spot, [drawn(train, is_inked: true), drawn(train)], season) == 1
+  }
+}
+
+test "pencil gets a press on the player's ink only where it crosses" {
+  // They cross at mile 6, at 10:30.
+  trains = [drawn(nonstop(:express, :up, 612)), drawn(nonstop(:local, :down, 600), is_inked: true)]
+  for (mile, expected) in [(5.8, 1), (5.97, 0), (6.0, 0), (6.03, 0), (6.2, 1)] {
+    expect nearest_train(Spot { minute: 600.0 + 5.0 * mile, mile }, trains, :spring) == expected
+  }
+}

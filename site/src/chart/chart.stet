@@ -52,6 +52,7 @@ pub view Chart() {
         } else {
           <Plot
             class="drawable"
+            on.pointerover={gesture.hover(event)}
             on.pointerdown={gesture.begin(event)}
             on.pointermove={gesture.follow(event)}
             on.touchmove={if gesture.is_holding_a_train { event.prevent_default() }}
@@ -99,12 +100,12 @@ view Workings() {
       stretch={clash.stretch}
     />
   }
-  <TrainLines/>
+  <g class="trains" on.pointerdown={gesture.aim_at(:trains)}><TrainLines/></g>
   <Standings/>
   if drawing.selected is some(i)
       and drawing.selected_train is some(train)
       and drawing.can_change(i) {
-    <Handles season={@season} train={train} on.grab={gesture.aim_at(:train(i, value))}/>
+    <Handles season={@season} train={train} on.grab={gesture.aim_at(:handle(i, value))}/>
   }
   for entry in playback.notebook {
     for i, sighting in entry.sightings key i {
@@ -130,7 +131,7 @@ view Workings() {
   }
 }
 
-// The pencil is on top, so that it gets a press where two trains cross.
+// The pencil is on top, as it gets a press where it crosses the player's ink.
 view TrainLines() {
   live trains = if gesture.ruled is some(train) { drawing.all + [train] } else { drawing.all }
   live label_minutes = labels.place(@trains, @season)
@@ -150,7 +151,7 @@ view TrainLines() {
       label_at={@label_minutes[i]}
       medium={:own_ink}
       is_selected={drawing.selected == i}
-      on.pointerdown={gesture.aim_at(:own_ink(i))}
+      is_pointed={gesture.pointed == :own_ink(i)}
     />
   }
   for i, train in drawing.pencil if drawing.can_change(i) key i {
@@ -159,7 +160,7 @@ view TrainLines() {
       train={train}
       label_at={@label_minutes[i]}
       is_selected={drawing.selected == i}
-      on.pointerdown={gesture.aim_at(:train(i, :whole))}
+      is_pointed={gesture.pointed == :train(i, :whole)}
     />
   }
   if gesture.ruled is some(train) {

@@ -5,6 +5,8 @@ import ../rules/train { Kind, Train }
 import ../state/drawing
 import ../state/session
 import ../state/watching
+import ./aim
+import ./labels
 import ./paper { Spot }
 
 // A train in the player's ink has no grip, so all that a press can do is to open its panel.
@@ -20,10 +22,36 @@ data Press { pointer: Int, target: Target, from: Spot, to: Spot? = none }
 // A click may wander this far, in the chart's units.
 const wobble = 4.0
 
+// The browser can say that one of the player's trains is within reach, but not which is nearest.
+pub type Mark =
+  | blank
+  | sighting(day: Int, position: Int)
+  | trains
+  | handle(position: Int, grip: Grip)
+
 // A mark on the chart hears a press first, and names itself here. The press then bubbles up to the
 // chart, which can tell where it is.
-var aimed_at = Target.blank
+var aimed_at = Mark.blank
 var press: Press? = none
+
+// Where the pointer was last seen, apart from in a drag.
+var pointer: Spot? = none
+
+// What a press there would get, if one of the player's trains is within reach.
+pub live pointed = if @pointer is some(spot) { train_at(spot) } else { Target.blank }
+
+fn train_at(spot: Spot) -> Target {
+  game = session.game
+  label_minutes = labels.place(game.pencil + game.inked, session.season)
+  trains = List.filled_by(game.pencil.size, i => aim.Drawn {
+    train: game.pencil[i],
+    is_inked: game.is_in_own_ink(i),
+    label_at: label_minutes[i],
+  })
+
+  position = aim.nearest_train(spot, trains, session.season) else return :blank
+  if trains[position].is_inked { :own_ink(position) } else { :train(position, :whole) }
+}
 
 // A finger scrolls the chart unless it's on a train in pencil. Styles can't say that, since
 // browsers ignore `touch-action` on the parts of an SVG.
@@ -71,20 +99,31 @@ fn rule(from: Spot, to: Spot) -> Train? {
   magnets(session.game.pencil).drag(rough, :whole, 0)
 }
 
-pub fn aim_at(target: Target) { @aimed_at = target }
+pub fn aim_at(mark: Mark) { @aimed_at = mark }
 
 pub fn begin(event: PointerEvent) {
-  target = replace(edit @aimed_at, :blank)
+  mark = replace(edit @aimed_at, :blank)
   if event.button != 0 { return }
 
   // A second finger mustn't take over. A mouse may press again, if its release was never heard.
   if @press is some(held) and held.pointer != event.id { return }
+  from = paper.spot_under(event, session.season)
+  @pointer = from
+  target: Target = match mark {
+    :blank => :blank
+    :sighting(day, position) => :sighting(day, position)
+    :trains => @pointed
+    :handle(position, grip) => :train(position, grip)
+  }
+
   if target is :train(position, _) { drawing.select(position) }
-  @press = Press { pointer: event.id, target, from: paper.spot_under(event, session.season) }
+  @press = Press { pointer: event.id, target, from }
 }
 
+pub fn hover(event: PointerEvent) { @pointer = paper.spot_under(event, session.season) }
+
 pub fn follow(event: PointerEvent) {
-  held = @press else return
+  held = @press else return hover(event)
   if held.pointer != event.id { return }
   to = paper.spot_under(event, session.season)
   if held.to is not none or held.from.distance_to(to, session.season) > wobble {

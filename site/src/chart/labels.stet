@@ -4,7 +4,12 @@ import ../rules/train { Direction, Train }
 import ./paper
 
 // A time is about 28 wide in most fonts, and 35 in the widest.
-const room = 36.0
+pub const room = 36.0
+
+// How far down the chart a time's stroke ends, just short of the time itself.
+pub fn foot(direction: Direction) -> F64 {
+  if direction == :down { paper.top - 7.0 } else { paper.bottom + 7.0 }
+}
 
 // The minute on which each train's time is centered. Down trains have theirs above the chart and up
 // trains below it, so each way is a row of its own.

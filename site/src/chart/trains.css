@@ -4,7 +4,7 @@ polyline { fill: none; stroke: var(--kind); stroke-linecap: round; stroke-linejo
 .leader { fill: none; stroke: var(--kind); stroke-width: 1.2; stroke-linecap: round; }
 .line { stroke-width: 2.2; stroke-dasharray: 7 4.5; }
 .halo { stroke-width: 15; opacity: 0; }
-.train:hover .halo { opacity: 0.1; }
+:global(.trains:hover) .pointed .halo { opacity: 0.1; }
 .train.selected .halo { opacity: 0.2; }
 .inked { pointer-events: none; }
 .inked .line, .own_ink .line { stroke-width: 2.8; stroke-dasharray: none; }

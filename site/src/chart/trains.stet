@@ -6,6 +6,7 @@ import ../rules/season { Season }
 import ../rules/signalman { Standing }
 import ../rules/train { Leg, Train }
 import ../words
+import ./labels
 import ./paper
 
 fn points(season: Season, train: Train) -> Text {
@@ -21,20 +22,20 @@ pub view TrainLine(
   train: Train,
   label_at: Int,
   is_selected: Bool = false,
+  is_pointed: Bool = false,
   medium: Medium = :pencilled,
-  ...g,
 ) {
   live label_x = paper.x(season, F64(label_at))
   live is_down = train.direction == :down
   live edge = if @is_down { paper.top } else { paper.bottom }
 
-  <g class="train {train.kind.name} {medium.name}" class.selected={is_selected} ...>
+  <g class="train {train.kind.name} {medium.name}" class.selected={is_selected} class.pointed={is_pointed}>
     <polyline class="halo" points={points(season, train)}/>
     <polyline class="line" points={points(season, train)}/>
     if medium == :own_ink { <polyline class="ticks" points={points(season, train)}/> }
     <path
       class="leader"
-      d="M {paper.x(season, F64(train.departure()))} {@edge} L {@label_x} {@edge + (if @is_down { -7.0 } else { 7.0 })}"
+      d="M {paper.x(season, F64(train.departure()))} {@edge} L {@label_x} {labels.foot(train.direction)}"
     />
     <text x={@label_x} y={@edge + (if @is_down { -9.0 } else { 17.0 })}>
       {words.clock(train.departure())}
