@@ -5,7 +5,7 @@ import ./helpers {
 }
 import ./rules/game { Game }
 import ./rules/puzzle { Puzzle }
-import ./rules/train { nonstop }
+import ./rules/train { Train, nonstop }
 
 with test_tabs
 
@@ -97,4 +97,32 @@ test "a departure time picks its own train, though it has been moved beside anot
     tab.click(css(".train text", text: time))
     expect tab.texts(css("#editor h2")) == ["{time} down local"]
   }
+}
+
+// This swipes half an hour to the left, with the 09:50 express selected beside the inked 09:32
+// local.
+fn swipe_by_the_handle(from: (F64, F64)) -> (Bool, List<Train>) {
+  tab = open_on_a_phone(Game { season: :harvest, number: 1, pencil: neighbors, own_ink: [0] })
+  press_on(tab, in_harvest(10, 12.5, 7.5), is_finger: true)
+  expect tab.texts(css("#editor h2")) == ["09:50 down express"]
+  before = tab.bounding_box(css("#chart")).x
+  tab.finger_down(css("#chart"), from.0, from.1)
+  tab.finger_move(css("#chart"), from.0 - 52.5, from.1)
+  tab.finger_up()
+  (tab.bounding_box(css("#chart")).x < before - 10.0, saved_game(tab).pencil)
+}
+
+const neighbors: List<Train> = [nonstop(:local, :down, 572), nonstop(:express, :down, 590)]
+
+test "a swipe on the player's ink scrolls the chart, though it's beside another train's handle" {
+  set_time_limit(120s)
+  expect swipe_by_the_handle(in_harvest(9, 45.0, 2.6)) == (true, neighbors)
+}
+
+test "a swipe on a handle's triangle pulls it, though the player's ink is close by" {
+  set_time_limit(120s)
+  (x, y) = in_harvest(9, 59.0, 3.0)
+  (has_scrolled, pencil) = swipe_by_the_handle((x - 14.5, y))
+  expect not has_scrolled and pencil[0] == neighbors[0]
+  expect (pencil[1].departure() - 560).abs() <= 2 and pencil[1].leaves(3) == 599
 }
