@@ -5,9 +5,10 @@ import test_tabs { BrowserTab, css }
 import ./helpers { open_charted, open_saved, press_on, saved_game, tips_at }
 import ./rules/game { Game }
 import ./rules/outing { Course, Plan, race_on }
+import ./rules/pencil { passing }
 import ./rules/puzzle { Puzzle }
 import ./rules/season { Season }
-import ./rules/train { Train }
+import ./rules/train { Direction, Kind, Train, nonstop }
 import ./words
 
 with test_tabs
@@ -100,17 +101,15 @@ fn any_drawing(season: Season, number: Int, edit rng: random.Rng) -> Game {
   Game { season, number, pencil, own_ink }
 }
 
-// Drags from a point, and gives the positions of the trains that it changed. It's then undone.
-fn dragged_from(tab: BrowserTab, at: Point) -> List<Int> {
-  before = saved_game(tab).pencil
+// Drags across from a point, and gives the trains as they then are. The drag is then undone.
+fn dragged(tab: BrowserTab, at: Point, across: F64) -> List<Train> {
   tab.point_at(css("#chart"), at.0, at.1)
   tab.pointer_down()
-  tab.point_at(css("#chart"), at.0 + (if at.0 < 440.0 { 30.0 } else { -30.0 }), at.1)
+  tab.point_at(css("#chart"), at.0 + across, at.1)
   tab.pointer_up()
   after = saved_game(tab).pencil
   tab.press("ctrl+z")
-  expect after.size == before.size
-  List.filled_by(before.size, i => i).filter(i => after[i] != before[i])
+  after
 }
 
 test "the nearest drawn train lights up, and a drag changes no other" {
@@ -125,8 +124,72 @@ test "the nearest drawn train lights up, and a drag changes no other" {
     tab.point_at(css("#chart"), at.0, at.1)
     expect tab.texts(css(".trains:hover .pointed text"))
       == [words.clock(game.pencil[nearest.train].departure())]
-    expect dragged_from(tab, at) == [nearest.train].filter(i => not game.own_ink.has(i))
+    after = dragged(tab, at, if at.0 < 440.0 { 30.0 } else { -30.0 })
+    expect List.filled_by(after.size, i => i).filter(i => after[i] != game.pencil[i])
+      == [nearest.train].filter(i => not game.own_ink.has(i))
     expect tab.texts(css("#editor h2")) == [words.train(game.pencil[nearest.train])]
     tab.press("escape")
+  }
+}
+
+// How far a point is from a handle's triangle, given its place from the handle's siding. That's 0
+// inside it, and otherwise the distance to the nearest of some dots round its edge.
+fn from_the_triangle(out: F64, down: F64) -> F64 {
+  if out >= 9.0 and down.abs() <= (20.0 - out) * 7.0 / 11.0 { return 0.0 }
+  List
+      .filled_by(21, i => F64(i) / 20.0)
+      .flat_map(part => [(9.0, part * 7.0), (9.0 + part * 11.0, 7.0 - part * 7.0)])
+      .map(dot => between(dot, (out, down.abs())))
+      .min()
+    else panic("there are dots")
+}
+
+test "a handle gets a drag on its triangle, and beside it unless another train is nearer" {
+  set_time_limit(120s)
+  (side, is_inked) = (each(-1, 1), each(true, false))
+  var rng = random.new(side + (if is_inked { 10 } else { 20 }))
+  held = nonstop(Kind.all[rng.below(3)], Direction.all[rng.below(2)], 660)
+  mile = 3 + 3 * rng.below(3)
+  siding = place(:harvest, F64(held.reaches(mile)), F64(mile))
+
+  // The neighbor runs through the pad, some way from the held train.
+  neighbor = passing(
+    held.kind,
+    held.direction,
+    mile,
+    held.reaches(mile) + side * (8 + rng.below(7)),
+    :harvest,
+  )
+  game = Game {
+    season: :harvest,
+    number: 1,
+    pencil: [neighbor, held],
+    own_ink: [0].filter(_ => is_inked),
+  }
+
+  dots = dots_of(game.pencil, :harvest)
+  tab = open_saved(game)
+  var presses = 0
+  while presses < 12 {
+    (out, down) = (1.0 + rng.float() * 26.0, rng.float() * 28.0 - 14.0)
+    at = (siding.0 + F64(side) * out, siding.1 + down)
+    [to_neighbor, to_held] = [0, 1].map(train => {
+      dots.filter(dot => dot.train == train).map(dot => between(dot.at, at)).min()
+        else panic("it has dots")
+    }) else panic("there are two")
+
+    to_triangle = from_the_triangle(out, down)
+    is_close = (to_triangle - to_neighbor).abs() < 2.0 or (to_held - to_neighbor).abs() < 2.0
+    if to_triangle > 0.0 and (to_triangle < 2.0 or is_close) { continue }
+    presses += 1
+    tab.click(css(".train text", text: "11:00"))
+    after = dragged(tab, at, 30.0 * F64(side))
+    if to_triangle <= to_neighbor {
+      expect after[0] == neighbor and after[1].wait_at(mile) > 0
+    } else if to_neighbor < to_held {
+      expect after[1] == held and (after[0] == neighbor) == is_inked
+    } else {
+      expect after[0] == neighbor and after[1].wait_at(mile) == 0
+    }
   }
 }
