@@ -62,6 +62,8 @@ The brief leaves these details open, so they were chosen here.
   and lights up under the pointer. In the margin, a train's departure time and its stroke count as its
   line. Of two in pencil that lie on each other, the later drawn gets it. A hollow dot comes before any
   line, and a press goes through the stationmaster's ink.
+- A handle gets a press on its triangle. Beside the triangle, it gets one only if no other train of the
+  player's is nearer, and otherwise the nearest line does.
 - A click on the finished chart goes to the nearest train's nearest mile, which is the one that lights up
   and is named under the pointer. A click out along a wait picks no race.
 - A hint plans one more race. It moves one of the player's only if no perfect day has them all, and

@@ -146,20 +146,15 @@ fn from_the_triangle(out: F64, down: F64) -> F64 {
 
 test "a handle gets a drag on its triangle, and beside it unless another train is nearer" {
   set_time_limit(120s)
-  (side, is_inked) = (each(-1, 1), each(true, false))
-  var rng = random.new(side + (if is_inked { 10 } else { 20 }))
+  (minutes, is_inked) = each((-12, true), (9, false), (-3, false), (4, true))
+  side = if minutes < 0 { -1 } else { 1 }
+  var rng = random.new(minutes)
   held = nonstop(Kind.all[rng.below(3)], Direction.all[rng.below(2)], 660)
   mile = 3 + 3 * rng.below(3)
   siding = place(:harvest, F64(held.reaches(mile)), F64(mile))
 
-  // The neighbor runs through the pad, some way from the held train.
-  neighbor = passing(
-    held.kind,
-    held.direction,
-    mile,
-    held.reaches(mile) + side * (8 + rng.below(7)),
-    :harvest,
-  )
+  // The neighbor runs through the pad, that many minutes from the held train.
+  neighbor = passing(held.kind, held.direction, mile, held.reaches(mile) + minutes, :harvest)
   game = Game {
     season: :harvest,
     number: 1,
@@ -170,7 +165,7 @@ test "a handle gets a drag on its triangle, and beside it unless another train i
   dots = dots_of(game.pencil, :harvest)
   tab = open_saved(game)
   var presses = 0
-  while presses < 12 {
+  while presses < 16 {
     (out, down) = (1.0 + rng.float() * 26.0, rng.float() * 28.0 - 14.0)
     at = (siding.0 + F64(side) * out, siding.1 + down)
     [to_neighbor, to_held] = [0, 1].map(train => {

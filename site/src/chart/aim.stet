@@ -2,8 +2,10 @@
 // to whichever was drawn last. All distances are in the chart's units.
 import ../rules/line { Mile, last_mile }
 import ../rules/outing { Race, race_on }
+import ../rules/pencil { Grip }
 import ../rules/season { Season }
 import ../rules/train { Train }
+import ./handle { Handle }
 import ./labels
 import ./paper { Spot }
 
@@ -82,4 +84,37 @@ pub fn nearest_train(spot: Spot, trains: [Drawn], season: Season) -> Int? {
     distance = point.distance_to_drawn(trains[i], season)
     (max(distance, on_a_line), trains[i].is_inked, distance, -i)
   })
+}
+
+// Where this point is, measured outward from the place of a handle.
+fn Point.seen_from(self, part: Handle, season: Season) -> Point {
+  origin = corner(season, part.minute, part.mile)
+  Point { x: (@x - origin.x) * part.facing, y: (@y - origin.y).abs() }
+}
+
+fn Point.distance_to_triangle(self) -> F64 {
+  half_height = handle.half_base * (handle.tip - @x) / (handle.tip - handle.base)
+  if @x >= handle.base and @y <= half_height { return 0.0 }
+  @distance_to_path([
+    Point { x: handle.base, y: 0.0 },
+    Point { x: handle.base, y: handle.half_base },
+    Point { x: handle.tip, y: 0.0 },
+  ])
+}
+
+// The handle of the train at position `held` that gets a press, if any does. Its own train gives
+// way to it all over its pad, but another only on its triangle or where that's as near.
+pub fn grip_at(spot: Spot, trains: [Drawn], held: Int, season: Season) -> Grip? {
+  point = Point(season, spot)
+  nearest = try handle.all_on(trains[held].train)
+    .min_by(part => point.seen_from(part, season).distance_to_triangle())
+  offset = point.seen_from(nearest, season)
+  distance = offset.distance_to_triangle()
+  is_on_pad = 0.0 <= offset.x <= handle.pad_width and offset.y <= handle.pad_height / 2.0
+  for i, drawn in trains {
+    if i == held and is_on_pad { continue }
+    if max(point.distance_to_drawn(drawn, season), on_a_line) < distance { return none }
+  }
+
+  nearest.grip
 }

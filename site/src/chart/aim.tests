@@ -1,5 +1,14 @@
+import random
+import ../rules/pencil { shifted }
 import ../rules/puzzle { Number, Puzzle }
-import ../rules/train { nonstop }
+import ../rules/train { Direction, Kind, nonstop }
+
+fn along(race: Race, part: F64) -> Spot {
+  Spot {
+    minute: F64(race.starts) + part * F64(race.ends - race.starts),
+    mile: F64(race.from) + part * F64(race.to - race.from),
+  }
+}
 
 test "every mile of a finished chart can be picked, all along its line" (
   season: Season,
@@ -10,12 +19,7 @@ test "every mile of a finished chart can be picked, all along its line" (
     for course in 0..last_mile {
       race = race_on(course, train, position)
       for part in [0.05, 0.5, 0.95] {
-        spot = Spot {
-          minute: F64(race.starts) + part * F64(race.ends - race.starts),
-          mile: F64(race.from) + part * F64(race.to - race.from),
-        }
-
-        expect nearest_race(spot, timetable, season) == race
+        expect nearest_race(along(race, part), timetable, season) == race
       }
     }
   }
@@ -57,5 +61,40 @@ test "pencil gets a press on the player's ink only where it crosses" {
   trains = [drawn(nonstop(:express, :up, 612)), drawn(nonstop(:local, :down, 600), is_inked: true)]
   for (mile, expected) in [(5.8, 1), (5.97, 0), (6.0, 0), (6.03, 0), (6.2, 1)] {
     expect nearest_train(Spot { minute: 600.0 + 5.0 * mile, mile }, trains, :spring) == expected
+  }
+}
+
+// This is the harm that the rules of nearness are there to prevent, on charts as crowded as can be.
+test "a press right on one train goes to another only where that one's line or handle is drawn" (
+  seed: u32,
+) {
+  var rng = random.new(seed)
+  trains = List.filled_by(6, _ => {
+    rough = nonstop(Kind.all[rng.below(3)], Direction.all[rng.below(2)], 660 + rng.below(30))
+    drawn(
+      shifted(rough, :departure(1 + rng.below(3)), rng.below(20), :harvest),
+      is_inked: rng.below(3) == 0,
+    )
+  })
+
+  held = trains[0].train
+  for position, own in trains {
+    race = race_on(rng.below(last_mile), own.train, position)
+    spot = along(race, rng.float())
+    point = Point(:harvest, spot)
+    if position != 0 and grip_at(spot, trains, 0, :harvest) is some(grip) {
+      (x, mile) = match grip {
+        :arrival(leg) => (F64(held.reaches(held.start_of(leg))) - spot.minute, held.start_of(leg))
+        :departure(leg) => (spot.minute - F64(held.leaves(held.start_of(leg))), held.start_of(leg))
+        :whole => panic("that isn't a handle")
+      }
+
+      // The triangle runs from 9 to 20, and its edge is drawn thick.
+      expect 7.5 <= x * 1.75 <= 21.5
+      expect (spot.mile - F64(mile)).abs() * 30.0 <= (22.7 - x * 1.75) * 7.0 / 11.0
+    }
+
+    picked = nearest_train(spot, trains, :harvest) else panic("there are trains")
+    expect picked == position or point.distance_to_line(trains[picked].train, :harvest) <= 1.4
   }
 }

@@ -100,13 +100,17 @@ view Workings() {
       stretch={clash.stretch}
     />
   }
-  <g class="trains" on.pointerdown={gesture.aim_at(:trains)}><TrainLines/></g>
-  <Standings/>
-  if drawing.selected is some(i)
-      and drawing.selected_train is some(train)
-      and drawing.can_change(i) {
-    <Handles season={@season} train={train} on.grab={gesture.aim_at(:handle(i, value))}/>
-  }
+  <g class="trains" on.pointerdown={gesture.aim_at(:trains)}>
+    <TrainLines/>
+    <Standings/>
+    if drawing.handled is some(i) {
+      <Handles
+        season={@season}
+        train={drawing.pencil[i]}
+        pointed={if gesture.pointed is :train(_, grip) { grip } else { none }}
+      />
+    }
+  </g>
   for entry in playback.notebook {
     for i, sighting in entry.sightings key i {
       <SightingMark

@@ -23,11 +23,7 @@ data Press { pointer: Int, target: Target, from: Spot, to: Spot? = none }
 const wobble = 4.0
 
 // The browser can say that one of the player's trains is within reach, but not which is nearest.
-pub type Mark =
-  | blank
-  | sighting(day: Int, position: Int)
-  | trains
-  | handle(position: Int, grip: Grip)
+pub type Mark = blank | sighting(day: Int, position: Int) | trains
 
 // A mark on the chart hears a press first, and names itself here. The press then bubbles up to the
 // chart, which can tell where it is.
@@ -48,6 +44,11 @@ fn train_at(spot: Spot) -> Target {
     is_inked: game.is_in_own_ink(i),
     label_at: label_minutes[i],
   })
+
+  if drawing.handled is some(held)
+      and aim.grip_at(spot, trains, held, session.season) is some(grip) {
+    return :train(held, grip)
+  }
 
   position = aim.nearest_train(spot, trains, session.season) else return :blank
   if trains[position].is_inked { :own_ink(position) } else { :train(position, :whole) }
@@ -113,7 +114,6 @@ pub fn begin(event: PointerEvent) {
     :blank => :blank
     :sighting(day, position) => :sighting(day, position)
     :trains => @pointed
-    :handle(position, grip) => :train(position, grip)
   }
 
   if target is :train(position, _) { drawing.select(position) }

@@ -1,5 +1,5 @@
 polyline { fill: none; stroke: var(--kind); stroke-linecap: round; stroke-linejoin: round; }
-.train { cursor: pointer; }
+.train, .handle { cursor: pointer; }
 .train text { fill: var(--kind); font-size: 11px; font-weight: 700; text-anchor: middle; }
 .leader { fill: none; stroke: var(--kind); stroke-width: 1.2; stroke-linecap: round; }
 .line { stroke-width: 2.2; stroke-dasharray: 7 4.5; }
@@ -27,6 +27,6 @@ polyline { fill: none; stroke: var(--kind); stroke-linecap: round; stroke-linejo
 .clue-mark circle { fill: none; stroke: var(--dog); stroke-width: 1.6; stroke-dasharray: 2 2.7; }
 .clue-mark text { fill: var(--dog); font: 700 16px var(--font-heading); }
 
-.handle { cursor: ew-resize; }
+.handle.pointed { cursor: ew-resize; }
 .handle path { fill: var(--paper); stroke: var(--kind); stroke-width: 2; stroke-linejoin: round; }
-.handle:hover path { fill: var(--kind); }
+:global(.trains:hover) .handle.pointed path { fill: var(--kind); }

@@ -1,11 +1,12 @@
 // A drawn train, and the marks that show what's wrong with it.
 import ../rules/flag as flags { Flag }
-import ../rules/line { Stretch, stretch_count, stretch_miles }
+import ../rules/line { Stretch, stretch_miles }
 import ../rules/pencil { Grip }
 import ../rules/season { Season }
 import ../rules/signalman { Standing }
 import ../rules/train { Leg, Train }
 import ../words
+import ./handle
 import ./labels
 import ./paper
 
@@ -101,26 +102,16 @@ pub view ClueMarks(season: Season, train: Train, leg: Leg) {
   }
 }
 
-// The selected train has two handles at each siding. Pulling them apart makes it wait there.
-pub view Handles(season: Season, train: Train, on.grab: Grip) {
-  for leg in 1..stretch_count {
-    mile = train.start_of(leg)
-    <g class={train.kind.name}>
-      <Handle
-        transform="translate({paper.point(season, train.reaches(mile), mile)}) scale(-1 1)"
-        on.pointerdown={on.grab(:arrival(leg))}
-      />
-      <Handle
-        transform="translate({paper.point(season, train.leaves(mile), mile)})"
-        on.pointerdown={on.grab(:departure(leg))}
-      />
+// `pointed` is the part of the train that a press would get.
+pub view Handles(season: Season, train: Train, pointed: Grip?) {
+  for i, part in handle.all_on(train) key i {
+    <g
+      class="handle {train.kind.name}"
+      class.pointed={pointed == part.grip}
+      transform="translate({paper.point(season, part.minute, part.mile)}) scale({part.facing} 1)"
+    >
+      <rect y={-handle.pad_height / 2.0} width={handle.pad_width} height={handle.pad_height} fill="transparent"/>
+      <path d="M {handle.base} {-handle.half_base} L {handle.tip} 0 L {handle.base} {handle.half_base} z"/>
     </g>
   }
-}
-
-view Handle(...g) {
-  <g class="handle" ...>
-    <rect y="-15" width="28" height="30" fill="transparent"/>
-    <path d="M 9 -7 l 11 7 l -11 7 z"/>
-  </g>
 }

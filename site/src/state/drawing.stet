@@ -36,6 +36,9 @@ pub live selected_train = if @selected is some(i) { @pencil.get(i) } else { none
 // Whether the train at this position in `all` has nobody's ink on it.
 pub fn can_change(position: Int) -> Bool { position < @own.size and not @own[position].is_inked }
 
+// The position of the train that has handles.
+pub live handled = if @selected is some(i) and can_change(i) { some(i) } else { none }
+
 // A watch that's still playing isn't held against a train until it's over.
 pub fn flags_on(train: Train) -> List<Flag> {
   session.evidence.flags_on(train).filter(flag => not playback.is_playing(flag.watch))
