@@ -75,6 +75,8 @@ The brief leaves these details open, so they were chosen here.
   loses just those marks.
 - Every tab plays the same game. One that has missed another's save drops the player's next change,
   shows the newest game and says so.
+- A second finger that lands anywhere on the page before the first has begun to drag makes a pinch. It zooms
+  the page, and is no step for Undo. A drag that's already under way stays with its finger.
 - On a phone, the chart scrolls to keep the picked hour in view, and a row of the notebook takes two lines.
 
 ## The player's own ink

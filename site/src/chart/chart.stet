@@ -10,6 +10,7 @@ import ./gesture
 import ./grid { Grid, Places }
 import ./labels
 import ./paper
+import ./pinch
 import ./route { Route }
 import ./shading { Key, Shading }
 import ./sightings { ChosenHour, SightingMark, WatchedHour }
@@ -52,6 +53,7 @@ pub view Chart() {
         } else {
           <Plot
             class="drawable"
+            on.mount={pinch.listen()}
             on.pointerover={gesture.hover(event)}
             on.pointerdown={gesture.begin(event)}
             on.pointermove={gesture.follow(event)}

@@ -149,4 +149,9 @@ pub fn finish(event: PointerEvent) {
   }
 }
 
+// A drag that's under way stays with its finger. Any other press ends, and the browser can zoom.
+pub fn give_way_to_a_pinch() {
+  if @press is some(held) and held.to is none { cancel() }
+}
+
 pub fn cancel() { @press = none }
