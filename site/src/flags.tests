@@ -1,5 +1,5 @@
 import test_tabs { BrowserTab, css }
-import ./helpers { open_saved }
+import ./helpers { in_harvest, press_on, open_saved, watch }
 import ./rules/game { Game }
 import ./rules/sighting { Watch }
 import ./rules/train { Train, nonstop }
@@ -129,4 +129,37 @@ test "a train isn't offered a move onto a sighting until the train that has it i
 test "a train isn't offered a move onto an inked train's sighting" {
   tab = open_after(farm_at_11, [nonstop(:goods, :down, 675)], inked: [nonstop(:goods, :down, 665)])
   expect cards(tab).size == 1 and not tab.is_visible("Move it to fit")
+}
+
+test "a real train that only lacks a wait isn't offered a move onto another's sightings" {
+  set_time_limit(120s)
+  tab = open_saved(Game { season: :harvest, number: 1 })
+  watch(tab, "Fetcham Siding", 14)
+  press_on(tab, in_harvest(14, 36.0, 6.0))
+  watch(tab, "Long Pasture", 14)
+  expect tab.texts(css(".contradiction p")) == [
+    "At Long Pasture, your 14:06 down local passed at 14:56. On day 2, the down local passed at 14:22.",
+  ]
+  expect tab.count(css(".contradiction button")) == 0
+}
+
+test "a train that fits no sighting yet is still offered a move" {
+  tab = open_saved(Game { pencil: [nonstop(:goods, :down, 660)] })
+  watch(tab, "Home Farm", 11)
+  tab.click("Move it to fit")
+  expect tab.texts(css(".train text")) == ["11:05"]
+}
+
+test "no hold is offered that would swap a train's sighting for another from the same watch" {
+  set_time_limit(120s)
+  local = Train { kind: :local, direction: :down, starts: [695, 717, 732, 747] }
+  tab = open_saved(Game { season: :summer, number: 148, pencil: [local] })
+  watch(tab, "Market Wagging", 12)
+
+  // A minute is 7 / 3 wide in Summer, so this is the up express that arrived at 12:20.
+  press_on(tab, (20.0 + 200.0 * 7.0 / 3.0, 40.0))
+  expect tab.texts(css(".clash p")) == [
+    "The 11:35 down local and the 11:44 up express are both between Barkham Siding and Fetcham Siding at 12:02.",
+  ]
+  expect tab.count(css(".clash button")) == 0
 }
