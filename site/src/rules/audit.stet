@@ -104,14 +104,16 @@ fn keeps_its_sightings(was: Train, now: Train, notebook: [Entry]) -> Bool {
   notebook.all(entry => entry.confirms(now) or not entry.confirms(was))
 }
 
-// A button's mend is the same train, within the line's hours, and still fits every page that it
+// A button's mend is the same train, within the line's hours, and still fits each sighting that it
 // did.
 spec fn is_a_fair_mend(was: Train, now: Train, notebook: [Entry], season: Season) -> Bool {
   now.kind == was.kind
     and now.direction == was.direction
     and season.has_room_for(now)
     and every entry in notebook {
-      if entry.confirms(was) { entry.confirms(now) }
+      every seen in entry.sightings {
+        if sighting_of(was, entry.watch) == seen { sighting_of(now, entry.watch) == seen }
+      }
     }
 }
 
