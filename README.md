@@ -52,7 +52,9 @@ The brief leaves these details open, so they were chosen here.
 - A train's departure time is written at the end where it sets out, and a short stroke joins the two.
   Times that would run together move apart, and stay in order and on the paper.
 - A flag offers "Move it to fit" if moving the whole train, or one side of just one siding, would put it
-  on the flag's sighting and lose it no other. It doesn't if another drawn train already fits that sighting.
+  on the flag's sighting. It doesn't if another drawn train already fits that sighting. Neither it nor a
+  clash's "Hold" is offered unless the train would still fit each sighting that it fits now. Another from
+  the same watch won't do. The card stays.
 - Showing the stationmaster costs a day, unless the chart is complete. Par earns three bones, up to
   twice par earns two, and any more earns one. A game in which the signalman has ever been on earns two
   at most, and its score says why.
@@ -205,11 +207,8 @@ answer, is only tested. Here, "ink" is the stationmaster's, unless it's called t
   line's hours run out.
 - **The cards' buttons.** "Move it to fit" puts the train on its flag's sighting, and isn't offered if a drawn
   train already fits that one. "Hold" makes the train leave as the other clears, and is found whenever a wait
-  at the siding before would do.
-
-  Neither should lose the train a sighting, but only part of that is proved: if it fitted a sighting from some
-  watch, it still fits one from that watch. Today that can be a different train's. It isn't proved that "Move
-  it to fit" is offered whenever it should be, and sometimes it isn't. REVIEWS.md has a case of each.
+  at the siding before would do. After either, the train still fits each sighting that it did. That "Move it
+  to fit" is offered when it should be is only tested.
 - **The player's ink.** When any train is drawn, moved or rubbed out, those in the player's ink keep their
   times and their ink. That rests on a rule that's checked on every change, including Undo and Redo. The rule
   never stops ink from going on or coming off, or a step from being undone. Drawing and inking change nothing

@@ -101,7 +101,10 @@ fn first_shared(a: Train, b: Train) -> Stretch? {
 }
 
 fn keeps_its_sightings(was: Train, now: Train, notebook: [Entry]) -> Bool {
-  notebook.all(entry => entry.confirms(now) or not entry.confirms(was))
+  notebook.all(
+    entry => not entry.confirms(was)
+      or sighting_of(now, entry.watch) == sighting_of(was, entry.watch)
+  )
 }
 
 // A button's mend is the same train, within the line's hours, and still fits each sighting that it
