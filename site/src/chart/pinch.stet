@@ -2,7 +2,11 @@
 import browser
 import ./gesture
 
-// This is heard just after the finger's own press, so it doesn't matter which finger is on the chart.
+// This is heard just after the finger's own press, so it doesn't matter which finger is on the
+// chart.
 pub fn listen() {
-  document.on_touchstart(event => if event.touches.size > 1 { gesture.give_way_to_a_pinch() }, passive: true)
+  document.on_touchstart(
+    event => if event.touches.size > 1 { gesture.give_way_to_a_pinch() },
+    passive: true,
+  )
 }

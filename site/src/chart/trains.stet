@@ -30,7 +30,11 @@ pub view TrainLine(
   live is_down = train.direction == :down
   live edge = if @is_down { paper.top } else { paper.bottom }
 
-  <g class="train {train.kind.name} {medium.name}" class.selected={is_selected} class.pointed={is_pointed}>
+  <g
+    class="train {train.kind.name} {medium.name}"
+    class.selected={is_selected}
+    class.pointed={is_pointed}
+  >
     <polyline class="halo" points={points(season, train)}/>
     <polyline class="line" points={points(season, train)}/>
     if medium == :own_ink { <polyline class="ticks" points={points(season, train)}/> }
@@ -110,7 +114,12 @@ pub view Handles(season: Season, train: Train, pointed: Grip?) {
       class.pointed={pointed == part.grip}
       transform="translate({paper.point(season, part.minute, part.mile)}) scale({part.facing} 1)"
     >
-      <rect y={-handle.pad_height / 2.0} width={handle.pad_width} height={handle.pad_height} fill="transparent"/>
+      <rect
+        y={-handle.pad_height / 2.0}
+        width={handle.pad_width}
+        height={handle.pad_height}
+        fill="transparent"
+      />
       <path d="M {handle.base} {-handle.half_base} L {handle.tip} 0 L {handle.base} {handle.half_base} z"/>
     </g>
   }
