@@ -5,7 +5,7 @@ import ./game as games { Game }
 import ./line { stretch_count }
 import ./sighting { Entry, sighting_of }
 import ./signalman as signalmen { Signalman }
-import ./train { Kind, Train, count_of, is_taken, never_share, wait_only_for_the_track }
+import ./train { Kind, Train, count_of, is_taken, never_share, share, wait_only_for_the_track }
 
 pub type Advice =
   | watch_first
@@ -32,6 +32,15 @@ pub fn advise(
   claim if result == :show_the_stationmaster { could_be_right(game, notebook, timetable) }
   claim if result == :show_the_stationmaster and signalman is some(asked) {
     every train in game.pencil { asked.certain.has(train) }
+  }
+
+  // It never asks for a change when all the trains that it could mean are in the player's ink.
+  claim if any i in 0..game.pencil.size {
+    could_mean(result, i, game, notebook, timetable, signalman)
+  } {
+    any i in 0..game.pencil.size {
+      could_mean(result, i, game, notebook, timetable, signalman) and not game.own_ink.has(i)
+    }
   }
 
   drawn = game.pencil + game.inked
@@ -79,6 +88,31 @@ fn stands_idle(train: Train, drawn: [Train]) -> Bool {
   }
 
   false
+}
+
+// The player's train at this position has the fault that the advice speaks of.
+spec fn could_mean(
+  advice: Advice,
+  position: Int,
+  game: Game,
+  notebook: [Entry],
+  timetable: [Train],
+  signalman: read Signalman?,
+) -> Bool {
+  drawn = game.pencil + game.inked
+  train = game.pencil[position]
+  match advice {
+    :fit_a_flagged_train => any entry in notebook {
+      Evidence(notebook, game.inked, timetable).flag_from(entry, train) is not none
+    }
+    :mend_a_clash => any i, other in drawn {
+      i != position and any stretch in 0..stretch_count { share(train, other, stretch) }
+    }
+    :rub_out_an_extra_train => drawn.count(other => other.kind == train.kind)
+      > timetable.count(real => real.kind == train.kind)
+    :move_a_ruled_out_train => signalman is some(asked) and not asked.is_left(train)
+    else => false
+  }
 }
 
 spec fn could_be_right(game: Game, notebook: [Entry], timetable: [Train]) -> Bool {
