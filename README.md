@@ -92,6 +92,9 @@ Each is one step for Undo and Redo, and the ink is saved with the game. New game
   chart, and opens nothing. Where a pencilled train crosses it or lies on it, a press goes to the pencilled one.
 - It's still a guess. **In every other rule here, it counts as pencilled, and "ink" means the stationmaster's.**
   So it gets flags and the signalman's marks, makes nothing certain, and doesn't complete the chart.
+- When the advice is to change a train, and none that it could mean is in pencil, it says what's wrong and to
+  press "Back to pencil" first. It could mean any flagged train, either train of any clash, any of a kind that
+  has too many, or any that the signalman has ruled out.
 - Any pencilled train can be inked, even one that's flagged or refused. Of two that are just alike, only
   the one whose panel is open is inked.
 - The stationmaster makes it his if it's right, and otherwise puts it back in pencil, so a visit leaves none
@@ -170,6 +173,8 @@ answer, is only tested. Here, "ink" is the stationmaster's, unless it's called t
   - no pencilled one is flagged or refused, and with the signalman on, each is certain.
 
   Without the signalman, such a chart may still be wrong. That the right chart gets the advice is only tested.
+- **The advice to change a train** that's flagged, clashing, one too many or ruled out is given only if such a
+  train is free of the player's ink. It's to press "Back to pencil" first only if none is.
 - **A watch** notes just the trains that are at its place in its hour, once each, in order and with
   their true times. While it plays, its page shows no time that's still to come, and at the end it's whole.
 - **The notebook** has one page for each day's watch, with that day's number. The same watch shows the

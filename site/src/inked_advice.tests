@@ -66,3 +66,10 @@ test "so does a train that the signalman has ruled out, though the others are in
   expect advice(tab)
     == "Move a train that the signalman has ruled out, or pull its ◁ ▷ handles to change a wait."
 }
+
+test "the longest advice fits above the chart on a narrow phone" {
+  pencil = [nonstop(:express, :up, 646), nonstop(:goods, :down, 665)]
+  tab = open_saved(Game { days: [quiet_day], pencil, own_ink: [0, 1] })
+  tab.resize(320, 700)
+  expect tab.bounding_box(css(".coach span")).height <= tab.bounding_box(css(".coach")).height
+}

@@ -7,17 +7,18 @@ import ./sighting { Entry, sighting_of }
 import ./signalman as signalmen { Signalman }
 import ./train { Kind, Train, count_of, is_taken, never_share, share, wait_only_for_the_track }
 
+// What may be wrong with one of the player's trains, so that it has to be changed.
+pub type Fault = flagged | clashing | extra | ruled_out
+
 pub type Advice =
   | watch_first
-  | fit_a_flagged_train
+  | change_a_train(Fault)
+  | go_back_to_pencil(Fault)
   | draw_a_sighting
-  | mend_a_clash
   | explain_a_wait
   | end_an_idle_wait
-  | rub_out_an_extra_train
   | find_more
   | look_for_a_hidden_wait
-  | move_a_ruled_out_train
   | watch_again
   | show_the_stationmaster
 
@@ -34,12 +35,17 @@ pub fn advise(
     every train in game.pencil { asked.certain.has(train) }
   }
 
-  // It never asks for a change when all the trains that it could mean are in the player's ink.
-  claim if any i in 0..game.pencil.size {
-    could_mean(result, i, game, notebook, timetable, signalman)
-  } {
+  // It asks for a change only if a train with that fault is in pencil, and for "Back to pencil"
+  // only if none is.
+  claim if result is :change_a_train(fault) {
     any i in 0..game.pencil.size {
-      could_mean(result, i, game, notebook, timetable, signalman) and not game.own_ink.has(i)
+      has_fault(fault, i, game, notebook, timetable, signalman) and not game.own_ink.has(i)
+    }
+  }
+
+  claim if result is :go_back_to_pencil(fault) {
+    every i in 0..game.pencil.size {
+      if has_fault(fault, i, game, notebook, timetable, signalman) { game.own_ink.has(i) }
     }
   }
 
@@ -48,19 +54,19 @@ pub fn advise(
   if notebook.is_empty() {
     :watch_first
   } else if game.pencil.any(train => not evidence.flags_on(train).is_empty()) {
-    :fit_a_flagged_train
+    mend(:flagged, game, i => not evidence.flags_on(game.pencil[i]).is_empty())
   } else if notebook.any(
     entry => entry.sightings.any(seen => not entry.is_explained(seen, drawn))
   ) {
     :draw_a_sighting
   } else if not clashes(drawn).is_empty() {
-    :mend_a_clash
+    mend(:clashing, game, i => is_in_a_clash(i, drawn))
   } else if drawn.any(train => not unexplained_waits(train, drawn).is_empty()) {
     :explain_a_wait
   } else if drawn.any(train => stands_idle(train, drawn)) {
     :end_an_idle_wait
-  } else if Kind.all.any(kind => count_of(kind, drawn) > count_of(kind, timetable)) {
-    :rub_out_an_extra_train
+  } else if Kind.all.any(kind => has_too_many(kind, drawn, timetable)) {
+    mend(:extra, game, i => has_too_many(game.pencil[i].kind, drawn, timetable))
   } else if drawn.size < timetable.size {
     :find_more
   } else if game.pencil.any(train => game.refused.has(train)) {
@@ -69,11 +75,44 @@ pub fn advise(
     if game.pencil.all(train => asked.is_left(train)) {
       :watch_again
     } else {
-      :move_a_ruled_out_train
+      mend(:ruled_out, game, i => not asked.is_left(game.pencil[i]))
     }
   } else {
     :show_the_stationmaster
   }
+}
+
+// `is_meant` says whether the player's train at a position has the fault.
+fn mend(fault: Fault, game: Game, is_meant: pure fn(Int) -> Bool) -> Advice {
+  claim result
+    == if any i in 0..game.pencil.size { not game.own_ink.has(i) and is_meant(i) } {
+      Advice.change_a_train(fault)
+    } else {
+      Advice.go_back_to_pencil(fault)
+    }
+
+  for i in 0..game.pencil.size {
+    if not game.is_in_own_ink(i) and is_meant(i) { return :change_a_train(fault) }
+  }
+
+  :go_back_to_pencil(fault)
+}
+
+fn is_in_a_clash(position: Int, drawn: [Train]) -> Bool {
+  require 0 <= position < drawn.size
+  claim result == shares_track(position, drawn)
+
+  clashes(drawn).any(clash => clash.first == position or clash.second == position)
+}
+
+spec fn shares_track(position: Int, drawn: [Train]) -> Bool {
+  any i, other in drawn {
+    i != position and any stretch in 0..stretch_count { share(drawn[position], other, stretch) }
+  }
+}
+
+fn has_too_many(kind: Kind, drawn: [Train], timetable: [Train]) -> Bool {
+  count_of(kind, drawn) > count_of(kind, timetable)
 }
 
 fn stands_idle(train: Train, drawn: [Train]) -> Bool {
@@ -90,9 +129,9 @@ fn stands_idle(train: Train, drawn: [Train]) -> Bool {
   false
 }
 
-// The player's train at this position has the fault that the advice speaks of.
-spec fn could_mean(
-  advice: Advice,
+// The player's train at this position is one that advice about this fault could mean.
+spec fn has_fault(
+  fault: Fault,
   position: Int,
   game: Game,
   notebook: [Entry],
@@ -101,17 +140,14 @@ spec fn could_mean(
 ) -> Bool {
   drawn = game.pencil + game.inked
   train = game.pencil[position]
-  match advice {
-    :fit_a_flagged_train => any entry in notebook {
+  match fault {
+    :flagged => any entry in notebook {
       Evidence(notebook, game.inked, timetable).flag_from(entry, train) is not none
     }
-    :mend_a_clash => any i, other in drawn {
-      i != position and any stretch in 0..stretch_count { share(train, other, stretch) }
-    }
-    :rub_out_an_extra_train => drawn.count(other => other.kind == train.kind)
+    :clashing => shares_track(position, drawn)
+    :extra => drawn.count(other => other.kind == train.kind)
       > timetable.count(real => real.kind == train.kind)
-    :move_a_ruled_out_train => signalman is some(asked) and not asked.is_left(train)
-    else => false
+    :ruled_out => signalman is some(asked) and not asked.is_left(train)
   }
 }
 
