@@ -67,7 +67,8 @@ The brief leaves these details open, so they were chosen here.
 - A handle gets a press on its triangle. Beside the triangle, it gets one only if no other train of the
   player's is nearer, and otherwise the nearest line does.
 - A click on the finished chart goes to the nearest train's nearest mile, which is the one that lights up
-  and is named under the pointer. A click out along a wait picks no race.
+  and is named under the pointer. A click out along a wait picks no race, and nor does one that slides off
+  its mile. A tap counts where the finger landed.
 - A hint plans one more race. It moves one of the player's only if no perfect day has them all, and
   then says so. The plan has no Undo.
 - A saved game that can't be read gives way to a new one, and a notice says so until it's dismissed or

@@ -126,3 +126,22 @@ test "a swipe on a handle's triangle pulls it, though the player's ink is close 
   expect not has_scrolled and pencil[0] == neighbors[0]
   expect (pencil[1].departure() - 560).abs() <= 2 and pencil[1].leaves(3) == 599
 }
+
+test "a press on one train's mile that slips toward another never changes that one's race" {
+  set_time_limit(120s)
+  tab = open_on_a_phone(Game { season: :harvest, number: 1, inked: Puzzle(:harvest, 1).timetable })
+  chart = css("#chart")
+  (x, y) = on_the_local
+  tab.point_at(chart, x, y)
+  tab.pointer_down()
+  tab.point_at(chart, x + 7.0, y)
+  tab.pointer_up()
+  expect tab.is_visible("0 of 10 races planned")
+
+  // A finger that rolls this little has still tapped.
+  wait(1s)
+  tab.finger_down(chart, x, y)
+  tab.finger_move(chart, x + 7.0, y)
+  tab.finger_up()
+  expect races(tab)[4..6] == ["12:54 Badger Wood", "Not raced yet"]
+}

@@ -42,9 +42,10 @@ pub view Chart() {
       <div class="layout">
         <Places/>
         if session.game.is_charted() {
-          // A tap has no moves, and the browser may shift its click toward any mile close by.
+          // A click's own place won't do, since the browser may shift a tap's toward any mile close
+          // by.
           <Plot
-            on.pointerover={route.follow(event)}
+            on.pointerover={route.point(event)}
             on.pointermove={route.follow(event)}
             on.pointerup={route.follow(event)}
           >

@@ -15,7 +15,12 @@ live season = session.season
 var pointer: Spot? = none
 live pointed = aim.nearest_race(try @pointer, session.puzzle.timetable, @season)
 
-pub fn follow(event: PointerEvent) { @pointer = paper.spot_under(event, @season) }
+pub fn point(event: PointerEvent) { @pointer = paper.spot_under(event, @season) }
+
+// A tap counts where the finger landed, however it rolls.
+pub fn follow(event: PointerEvent) {
+  if not event.touch { point(event) }
+}
 
 fn path_of(race: Race) -> Text {
   "M {paper.point(@season, race.starts, race.from)} L {paper.point(@season, race.ends, race.to)}"
@@ -58,8 +63,10 @@ pub view Route() {
 }
 
 // The browser says whether a click is within reach of some mile, since it makes room for a finger.
-// The race card offers the same choice to a keyboard or a screen reader.
+// A press that slides off its mile picks nothing. The race card offers the same choice to a
+// keyboard or a screen reader.
 view Courses() {
+  var pressed: Race? = none
   live races = List.filled_by(
     session.puzzle.timetable.size * last_mile,
     i => outing.race_on(i % last_mile, session.puzzle.timetable[i / last_mile], i / last_mile),
@@ -69,7 +76,10 @@ view Courses() {
     class="courses"
     role="presentation"
     stroke-width={2.0 * aim.mile_reach}
-    on.click={if @pointed is some(race) { planning.toggle(race.train, race.course) }}
+    on.pointerdown={@pressed = @pointed}
+    on.click={
+      if @pointed is some(race) and @pressed == race { planning.toggle(race.train, race.course) }
+    }
   >
     for i, race in @races key i { <path class="reach" d={path_of(race)}/> }
     for i, race in @races key i {
