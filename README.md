@@ -52,7 +52,7 @@ The brief leaves these details open, so they were chosen here.
 - A train's departure time is written at the end where it sets out, and a short stroke joins the two.
   Times that would run together move apart, and stay in order and on the paper.
 - A flag offers "Move it to fit" if moving the whole train, or one side of just one siding, would put it
-  on the flag's sighting. It doesn't if another drawn train already fits that sighting. Neither it nor a
+  on the flag's sighting (see Limits). It doesn't if another drawn train already fits that sighting. Neither it nor a
   clash's "Hold" is offered unless the train would still fit each sighting that it fits now. Another from
   the same watch won't do. The card stays.
 - Showing the stationmaster costs a day, unless the chart is complete. Par earns three bones, up to
@@ -81,6 +81,21 @@ The brief leaves these details open, so they were chosen here.
 - A second finger that lands anywhere on the page before the first has begun to drag makes a pinch. It zooms
   the page, and is no step for Undo. A drag that's already under way stays with its finger.
 - On a phone, the chart scrolls to keep the picked hour in view, and a row of the notebook takes two lines.
+
+These must always hold:
+
+- A press right on one of the player's trains, or on a mile of the finished chart, never changes another
+  train or its race, unless that one's line or handle is drawn there too.
+- A card's button never takes a train off a sighting that it fitted.
+- A pinch never changes a train.
+
+## Limits
+
+- "Move it to fit" moves a train only to a time that Fly saw, so it won't supply the unseen end of a wait.
+- A wait that begins in the minute that another train enters the track ahead gets no card.
+- A hint may move more races than it has to.
+- One damaged train loses the whole save.
+- A click that makes the window's scroll bar appear can nudge a train, which Undo takes back.
 
 ## The player's own ink
 
@@ -175,7 +190,8 @@ answer, is only tested. Here, "ink" is the stationmaster's, unless it's called t
 
   Without the signalman, such a chart may still be wrong. That the right chart gets the advice is only tested.
 - **The advice to change a train** that's flagged, clashing, one too many or ruled out is given only if such a
-  train is free of the player's ink. It's to press "Back to pencil" first only if none is.
+  train is free of the player's ink. It's to press "Back to pencil" first only if none is. That either is
+  given when it should be, and the words for it, are only tested.
 - **A watch** notes just the trains that are at its place in its hour, once each, in order and with
   their true times. While it plays, its page shows no time that's still to come, and at the end it's whole.
 - **The notebook** has one page for each day's watch, with that day's number. The same watch shows the
@@ -251,6 +267,10 @@ other way to save. A change that would move or rub out a train in the player's i
   dragging don't make him reason again, which was checked by hand with `stet profile`.
 - The figures in the rules above, such as the trains' speeds, par and the bones.
 - The page agrees with a plain model of the player's ink, over random steps with Undo, Redo and reloads.
+- Which train, handle or mile gets a press, and lights up or is named. The page agrees with a plain model of
+  what's nearest, at random points on crowded charts. Every mile of generated puzzles can be picked.
+- No pinch changes the game, whatever its fingers land on. That it zooms was checked by hand, and so was
+  how far from a lone train a finger can land. Touch has only been tried in Chromium's emulation.
 - Departure times keep apart, in order and on the paper, for generated charts.
 - Snapping, the hints and the rest of the advice.
 - Everything that the page draws or says, including the chart's scale in each season, and its dragging,
@@ -259,8 +279,9 @@ other way to save. A change that would move or rub out a train in the player's i
 ## The code
 
 In site/src, rules/ has the railway and the game, with no vars or views. state/ has the saved game and
-what's in progress. chart/, scene/ and panels/ draw the page. A saved game holds its puzzle's season
-and number and not its trains, so a change to how puzzles are made would spoil saved games. The
+what's in progress. chart/, scene/ and panels/ draw the page. The browser says whether a press is within
+reach of a train, and chart/aim.stet says which is nearest. A saved game holds its puzzle's season and
+number and not its trains, so a change to how puzzles are made would spoil saved games. The
 fingerprints in rules/puzzle.tests are there to stop one.
 
 The page uses Stet's look, icons, dialog, toasts, tabs, tooltips, shortcuts, extra/data_table and
