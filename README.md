@@ -52,9 +52,9 @@ The brief leaves these details open, so they were chosen here.
 - A train's departure time is written at the end where it sets out, and a short stroke joins the two.
   Times that would run together move apart, and stay in order and on the paper.
 - A flag offers "Move it to fit" if moving the whole train, or one side of just one siding, would put it
-  on the flag's sighting (see Limits). It doesn't if another drawn train already fits that sighting. Neither it nor a
-  clash's "Hold" is offered unless the train would still fit each sighting that it fits now. Another from
-  the same watch won't do. The card stays.
+  on the flag's sighting (see Limits). It doesn't if another drawn train already fits that sighting.
+- Neither that button nor a clash's "Hold" is offered unless the train would still fit each sighting that it
+  fits now. Another from the same watch won't do. The card stays.
 - Showing the stationmaster costs a day, unless the chart is complete. Par earns three bones, up to
   twice par earns two, and any more earns one. A game in which the signalman has ever been on earns two
   at most, and its score says why.
