@@ -1,5 +1,5 @@
 import test_tabs { css, open_tab }
-import ./helpers { click_at, open_charted, open_saved, start, watch }
+import ./helpers { at, click_at, open_charted, open_saved, start, watch }
 import ./rules/game { Game }
 import ./rules/puzzle { Puzzle }
 
@@ -40,7 +40,7 @@ test "watching the same hour again costs no day" {
 
 test "a click on the chart picks a place and an hour, without spending the day" {
   tab = open_tab("/")
-  click_at(tab, 175.0, 7.8)
+  click_at(tab, at("12:55", 7.8))
   expect (tab.value("Wait at"), tab.value("during")) == ("orchard", "12")
   expect tab.is_visible("Day 1")
 }

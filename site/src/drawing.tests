@@ -1,5 +1,5 @@
 import test_tabs { becomes_true, css, in_row, open_tab }
-import ./helpers { click_at, corners, open_saved, watch }
+import ./helpers { at, click_at, corners, open_saved, watch }
 import ./rules/game { Game }
 import ./rules/sighting { Watch }
 import ./rules/train { Train, nonstop }
@@ -9,7 +9,7 @@ with test_tabs
 test "a click on a sighting draws a train through it" {
   tab = open_tab("/")
   watch(tab, "Houndsley Siding", 10)
-  click_at(tab, 42.0, 9.0)
+  click_at(tab, at("10:42", 9.0))
   expect corners(tab, "express") == "135.5,400 167.0,310 212.5,310 244.0,220 275.5,130 307.0,40"
   expect tab.count(css(".sighting.explained")) == 1
   expect tab.texts(css(".roster b")) == ["1 of 2", "0 of 1", "0 of 1"]
@@ -21,7 +21,7 @@ test "a click on a sighting draws a train through it" {
 test "a second click on a sighting doesn't draw its train twice" {
   tab = open_tab("/")
   watch(tab, "Home Farm", 11)
-  for _ in 0..2 { click_at(tab, 100.0, 5.0) }
+  for _ in 0..2 { click_at(tab, at("11:40", 5.0)) }
   expect tab.count(css(".train")) == 1
 }
 
@@ -92,8 +92,8 @@ test "no more trains can be drawn than run" {
 test "two trains on one stretch are pointed out, and one can be held at the siding" {
   tab = open_tab("/")
   watch(tab, "Home Farm", 11)
-  click_at(tab, 67.0, 5.0)
-  click_at(tab, 100.0, 5.0)
+  click_at(tab, at("11:07", 5.0))
+  click_at(tab, at("11:40", 5.0))
   expect tab.texts(css(".clash p")) == [
     "The 11:05 down goods and the 10:46 up express are both between Market Wagging and Barkham Siding at 11:13.",
   ]
@@ -129,12 +129,12 @@ test "every pair of trains on one stretch is pointed out, whether in pencil or i
 test "a wait points to an unseen train, until that train is drawn" {
   tab = open_tab("/")
   watch(tab, "Houndsley Siding", 10)
-  click_at(tab, 42.0, 9.0)
+  click_at(tab, at("10:42", 9.0))
   expect tab.texts(css(".clue p")) == [
     "If the 10:33 up express is held until 10:55, another train clears the track between Fetcham Siding and Houndsley Siding in that very minute.",
   ]
   expect tab.attribute(css(".clue-mark + .clue-mark"), "transform") == "translate(212.5,220)"
-  click_at(tab, 55.0, 9.0)
+  click_at(tab, at("10:55", 9.0))
   expect tab.count(css(".clue, .clue-mark")) == 0
 }
 
@@ -186,8 +186,8 @@ test "the advice follows the chart, and a flagged train can be moved to fit" {
   expect tab.has_text(css(".coach"), "Send her to watch")
   watch(tab, "Home Farm", 11)
   expect tab.has_text(css(".coach"), "Click a hollow dot")
-  click_at(tab, 67.0, 5.0)
-  click_at(tab, 100.0, 5.0)
+  click_at(tab, at("11:07", 5.0))
+  click_at(tab, at("11:40", 5.0))
   expect tab.has_text(css(".coach"), "can't share a stretch")
   tab.click("Hold the up express until 11:26")
   expect tab.has_text(css(".coach"), "more to find")
@@ -201,7 +201,7 @@ test "the advice follows the chart, and a flagged train can be moved to fit" {
 test "the advice asks about a wait that has no reason" {
   tab = open_tab("/")
   watch(tab, "Market Wagging", 12)
-  click_at(tab, 141.0, 0.0)
+  click_at(tab, at("12:21", 0.0))
   tab.click("Leave Fetcham Siding later")
   expect tab.has_text(css(".coach"), "No train waits for nothing")
 }

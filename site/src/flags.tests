@@ -1,5 +1,5 @@
 import test_tabs { BrowserTab, css }
-import ./helpers { in_harvest, press_on, open_saved, watch }
+import ./helpers { at, click_at, open_saved, watch }
 import ./rules/game { Game }
 import ./rules/sighting { Watch }
 import ./rules/train { Train, nonstop }
@@ -135,7 +135,7 @@ test "a real train that only lacks a wait isn't offered a move onto another's si
   set_time_limit(120s)
   tab = open_saved(Game { season: :harvest, number: 1 })
   watch(tab, "Fetcham Siding", 14)
-  press_on(tab, in_harvest(14, 36.0, 6.0))
+  click_at(tab, at("14:36", 6.0, season: :harvest))
   watch(tab, "Long Pasture", 14)
   expect tab.texts(css(".contradiction p")) == [
     "At Long Pasture, your 14:06 down local passed at 14:56. On day 2, the down local passed at 14:22.",
@@ -155,9 +155,7 @@ test "no hold is offered that would swap a train's sighting for another from the
   local = Train { kind: :local, direction: :down, starts: [695, 717, 732, 747] }
   tab = open_saved(Game { season: :summer, number: 148, pencil: [local] })
   watch(tab, "Market Wagging", 12)
-
-  // A minute is 7 / 3 wide in Summer, so this is the up express that arrived at 12:20.
-  press_on(tab, (20.0 + 200.0 * 7.0 / 3.0, 40.0))
+  click_at(tab, at("12:20", 0.0, season: :summer))
   expect tab.texts(css(".clash p")) == [
     "The 11:35 down local and the 11:44 up express are both between Barkham Siding and Fetcham Siding at 12:02.",
   ]

@@ -1,13 +1,11 @@
-// The page tests play the first puzzle. These are its trains, with their times at each siding.
+// What the page tests share. A test plays Spring No. 6 unless it names another puzzle. These are
+// that puzzle's trains, with their times at each siding.
 //
 //                  town    Barkham       Fetcham   Houndsley     port
 //   down local     10:10   10:25         10:40     10:55         11:10
 //   up express     11:35   11:13–11:26   11:04     10:42–10:55   10:33
 //   down goods     11:05   11:26         11:47     12:08         12:29
 //   down express   12:21   12:30         12:39     12:48         12:57
-//
-// On the chart, 10:00 is at x = 20 and a minute is 3.5 wide. The town is at y = 40, and a mile
-// is 30.
 import json
 import test_tabs { BrowserTab, css, open_blank_tab, open_tab, wait }
 import ./rules/game { Game }
@@ -20,17 +18,6 @@ pub fn watch(tab: BrowserTab, place: Str, hour: Int) {
   tab.type("during", "{hour}:00–{hour + 1}:00")
   tab.click("Watch the line")
   tab.click("Skip to the end")
-}
-
-// Moves the pointer to a milepost on the chart, at this many minutes after 10:00.
-pub fn point_at(tab: BrowserTab, minutes: F64, mile: F64) {
-  tab.point_at(css("#chart"), 20.0 + minutes * 3.5, 40.0 + mile * 30.0)
-}
-
-pub fn click_at(tab: BrowserTab, minutes: F64, mile: F64) {
-  point_at(tab, minutes, mile)
-  tab.pointer_down()
-  tab.pointer_up()
 }
 
 // The corners of the one drawn train of this kind.
@@ -56,19 +43,12 @@ pub fn shaded(tab: BrowserTab, class: Str) -> List<Text> {
   })
 }
 
-pub fn drag(tab: BrowserTab, from: (F64, F64), to: (F64, F64)) {
-  point_at(tab, from.0, from.1)
-  tab.pointer_down()
-  point_at(tab, to.0, to.1)
-  tab.pointer_up()
-}
-
 pub fn draw_every_train(tab: BrowserTab) {
   watch(tab, "Houndsley Siding", 10)
   watch(tab, "Home Farm", 11)
   watch(tab, "Market Wagging", 12)
-  for (minutes, mile) in [(42.0, 9.0), (55.0, 9.0), (100.0, 5.0), (141.0, 0.0)] {
-    click_at(tab, minutes, mile)
+  for (time, mile) in [("10:42", 9.0), ("10:55", 9.0), ("11:40", 5.0), ("12:21", 0.0)] {
+    click_at(tab, at(time, mile))
   }
 
   tab.click("Hold the up express until 11:26")
@@ -108,31 +88,71 @@ pub fn open_on_a_phone(game: Game) -> BrowserTab {
   tab
 }
 
-// Where a time of day and a milepost are on a Harvest chart, on which a minute is 1.75 wide.
-pub fn in_harvest(hour: Int, minutes: F64, mile: F64) -> (F64, F64) {
-  (20.0 + (F64(hour - 8) * 60.0 + minutes) * 1.75, 40.0 + mile * 30.0)
-}
-
-// Clicks a point of the chart, or taps it.
-pub fn press_on(tab: BrowserTab, at: (F64, F64), is_finger: Bool = false) {
-  if is_finger {
-    tab.finger_down(css("#chart"), at.0, at.1)
-    tab.finger_up()
-  } else {
-    tab.point_at(css("#chart"), at.0, at.1)
-    tab.pointer_down()
-    tab.pointer_up()
-  }
-}
-
 pub fn saved_game(tab: BrowserTab) -> Game {
   json.decode<Game>(tab.stored(:local, "game") else panic("nothing is saved"))
 }
 
+// A point of the chart, in the units of its viewBox.
+pub type Point = (F64, F64)
+
+// The tests have figures of their own for the chart, so that they check those in chart/paper.stet.
+// These are its first hour and the width of a minute.
+table scale(season: Season) -> (Int, F64) {
+  :spring  => (10, 3.5)
+  :summer  => (9, 7.0 / 3.0)
+  :harvest => (8, 1.75)
+}
+
+// Where a time, such as "10:42" or "10:42:30", and a milepost are on the chart. The line opens at
+// x = 20. The town is at y = 40, and a mile is 30.
+pub fn at(time: Str, mile: F64, season: Season = :spring) -> Point {
+  (first_hour, minute_width) = scale(season)
+  parts = time.split(':').list().map(part => part.to_int() else panic("{time} isn't a time"))
+  seconds = (parts[0] - first_hour) * 3600 + parts[1] * 60 + (parts.get(2) else 0)
+  (20.0 + F64(seconds) / 60.0 * minute_width, 40.0 + mile * 30.0)
+}
+
+pub fn point_at(tab: BrowserTab, point: Point) { tab.point_at(css("#chart"), point.0, point.1) }
+
+pub fn press_at(tab: BrowserTab, point: Point) {
+  point_at(tab, point)
+  tab.pointer_down()
+}
+
+pub fn click_at(tab: BrowserTab, point: Point) {
+  press_at(tab, point)
+  tab.pointer_up()
+}
+
+pub fn drag(tab: BrowserTab, from: Point, to: Point) {
+  press_at(tab, from)
+  point_at(tab, to)
+  tab.pointer_up()
+}
+
+pub fn finger_at(tab: BrowserTab, point: Point, finger: Int = 1) {
+  tab.finger_down(css("#chart"), point.0, point.1, finger: finger)
+}
+
+pub fn slide_to(tab: BrowserTab, point: Point, finger: Int = 1) {
+  tab.finger_move(css("#chart"), point.0, point.1, finger: finger)
+}
+
+pub fn tap_at(tab: BrowserTab, point: Point) {
+  finger_at(tab, point)
+  tab.finger_up()
+}
+
+pub fn swipe(tab: BrowserTab, from: Point, to: Point) {
+  finger_at(tab, from)
+  slide_to(tab, to)
+  tab.finger_up()
+}
+
 // The tooltip at a point of the chart. The pointer comes to rest in two moves, since the page's
 // clock would otherwise run on before the browser had looked again at what's under it.
-pub fn tips_at(tab: BrowserTab, at: (F64, F64)) -> List<Text> {
-  for _ in 0..2 { tab.point_at(css("#chart"), at.0, at.1) }
+pub fn tips_at(tab: BrowserTab, point: Point) -> List<Text> {
+  for _ in 0..2 { point_at(tab, point) }
   wait(1s)
   tab.texts(css("[role=tooltip]"))
 }

@@ -1,6 +1,6 @@
 // What the advice says when the train that's at fault is in the player's ink.
 import test_tabs { BrowserTab, css }
-import ./helpers { click_at, open_saved, watch }
+import ./helpers { at, click_at, open_saved, watch }
 import ./rules/game { Day, Game }
 import ./rules/sighting { Watch }
 import ./rules/train { Train, nonstop }
@@ -17,7 +17,7 @@ fn asks_for_pencil(tab: BrowserTab, fault: Str) -> Bool {
 test "a flagged train in the player's ink has to go back to pencil first" {
   tab = open_saved(Game { pencil: [nonstop(:goods, :down, 660)] })
   watch(tab, "Home Farm", 11)
-  click_at(tab, 70.5, 1.5)
+  click_at(tab, at("11:10:30", 1.5))
   tab.click("Ink it")
   expect asks_for_pencil(tab, "A red flag")
   tab.click("Back to pencil")
@@ -32,7 +32,7 @@ test "so does a train too many, unless another of its kind is in pencil" {
   pencil = [nonstop(:local, :down, 610), nonstop(:local, :down, 680)]
   tab = open_saved(Game { days: [quiet_day], pencil, own_ink: [0, 1] })
   expect asks_for_pencil(tab, "too many of one kind")
-  click_at(tab, each(17.5, 87.5), 1.5)
+  click_at(tab, at(each("10:17:30", "11:27:30"), 1.5))
   tab.click("Back to pencil")
   expect advice(tab) == "You've drawn more of one kind of train than run each day. Rub one out."
 }
@@ -41,7 +41,7 @@ test "so does one of a clash, unless the other is in pencil" {
   pencil = [nonstop(:express, :up, 646), nonstop(:goods, :down, 665)]
   tab = open_saved(Game { days: [quiet_day], pencil, own_ink: [0, 1] })
   expect asks_for_pencil(tab, "can't share a stretch")
-  click_at(tab, each(50.5, 138.5), 10.5)
+  click_at(tab, at(each("10:50:30", "12:18:30"), 10.5))
   tab.click("Back to pencil")
   expect advice(tab)
     == "Two trains can't share a stretch, so one of them must wait at a siding. Click it, and pull its ◁ ▷ handles."
@@ -61,7 +61,7 @@ test "so does a train that the signalman has ruled out, though the others are in
   })
 
   expect asks_for_pencil(tab, "ruled out")
-  click_at(tab, 59.5, 7.5)
+  click_at(tab, at("10:59:30", 7.5))
   tab.click("Back to pencil")
   expect advice(tab)
     == "Move a train that the signalman has ruled out, or pull its ◁ ▷ handles to change a wait."

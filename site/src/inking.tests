@@ -1,6 +1,8 @@
 import json
 import test_tabs { BrowserTab, css, open_blank_tab, open_tab }
-import ./helpers { click_at, drag, draw_every_train, open_saved, point_at, start, watch }
+import ./helpers {
+  at, click_at, drag, draw_every_train, open_saved, point_at, press_at, start, swipe, tap_at, watch,
+}
 import ./rules/game { Game }
 import ./rules/train { Train, nonstop }
 
@@ -78,9 +80,8 @@ test "an inked train has ticks and no handles, and a drag neither moves it nor r
   tab = open_with_an_inked_local()
   expect chart(tab) == "own_ink 10:10"
   expect tab.count(css(".ticks")) == 1 and tab.count(css(".handle")) == 0
-  point_at(tab, 17.5, 1.5)
-  tab.pointer_down()
-  point_at(tab, 47.5, 4.5)
+  press_at(tab, at("10:17:30", 1.5))
+  point_at(tab, at("10:47:30", 4.5))
   expect chart(tab) == "own_ink 10:10"
   tab.pointer_up()
   for key in ["left", "right", "delete"] { tab.press(key) }
@@ -91,7 +92,7 @@ test "the ink lasts through a reload, and a click on the train leads back to pen
   tab = open_with_an_inked_local()
   tab.reload()
   expect chart(tab) == "own_ink 10:10" and tab.count(css("#editor")) == 0
-  click_at(tab, 17.5, 1.5)
+  click_at(tab, at("10:17:30", 1.5))
   tab.click("Back to pencil")
   expect chart(tab) == "pencilled 10:10"
   expect tab.count(css(".ticks")) == 0 and tab.count(css(".handle")) == 6
@@ -132,7 +133,7 @@ test "a train that the stationmaster passes is in his ink for good" {
   expect tab.texts(css("dialog h2")) == ["“1 of my 4 trains, so far.”"]
   tab.click("Back to the line")
   expect tab.is_visible("Day 3") and tab.is_disabled("Undo")
-  click_at(tab, 17.5, 1.5)
+  click_at(tab, at("10:17:30", 1.5))
   tab.press("ctrl+z")
   expect chart(tab) == "inked 10:10" and tab.count(css("#editor, .ticks")) == 0
 }
@@ -144,7 +145,7 @@ test "a train that he refuses goes back to pencil, and inking it again doesn't m
   tab.click("Show the stationmaster")
   tab.click("Back to the line")
   expect chart(tab) == "pencilled 11:05" and tab.is_disabled("Undo")
-  click_at(tab, 72.5, 1.5)
+  click_at(tab, at("11:12:30", 1.5))
   tab.click("Ink it")
   expect chart(tab) == "own_ink 11:05" and tab.count(css(".refusal")) == 1
   expect tab.is_disabled("Show the stationmaster")
@@ -154,7 +155,7 @@ test "a pencilled copy lies on top of an inked train, and can be dragged off it 
   tab = open_tab("/")
   for _ in 0..2 { tab.click(css(".roster .local")) }
   tab.click("Ink it")
-  drag(tab, (72.5, 1.5), (92.5, 1.5))
+  drag(tab, at("11:12:30", 1.5), at("11:32:30", 1.5))
   expect chart(tab) == "pencilled 11:25, own_ink 11:05"
   tab.click("Rub out")
   expect chart(tab) == "own_ink 11:05"
@@ -163,9 +164,8 @@ test "a pencilled copy lies on top of an inked train, and can be dragged off it 
 test "ink from another tab ends a drag of that train, and its history" {
   tab = open_tab("/")
   tab.click(css(".roster .local"))
-  point_at(tab, 72.5, 1.5)
-  tab.pointer_down()
-  point_at(tab, 92.5, 1.5)
+  press_at(tab, at("11:12:30", 1.5))
+  point_at(tab, at("11:32:30", 1.5))
   inked = Game { pencil: [nonstop(:local, :down, 665)], own_ink: [0] }
   tab.store(:local, "game", json.encode(inked), is_heard: each(true, false))
   tab.pointer_up()
@@ -180,24 +180,16 @@ test "on a phone, a swipe that starts on an inked train scrolls the chart, and a
   game = Game { season: :harvest, number: 1, pencil: [nonstop(:express, :down, 590)] }
   tab.store(:local, "game", json.encode(game))
   tab.visit("/")
-
-  // A minute is 1.75 wide in Harvest, so the express passes Badger Wood at x = 233.5.
-  touch(tab, 233.5, 160.0)
+  at_badger_wood = at("10:02", 4.0, season: :harvest)
+  tap_at(tab, at_badger_wood)
   tab.tap("Ink it")
   tab.reload()
   before = tab.bounding_box(css("#chart")).x
-  tab.finger_down(css("#chart"), 233.5, 160.0)
-  tab.finger_move(css("#chart"), 158.0, 160.0)
-  tab.finger_up()
+  swipe(tab, at_badger_wood, at("09:19", 4.0, season: :harvest))
   expect tab.bounding_box(css("#chart")).x < before - 20.0
   expect chart(tab) == "own_ink 09:50" and tab.count(css("#editor")) == 0
-  touch(tab, 265.0, 340.0)
+  tap_at(tab, at("10:20", 10.0, season: :harvest))
   expect tab.texts(css("#editor h2")) == ["09:50 down express"] and tab.is_visible("Back to pencil")
-}
-
-fn touch(tab: BrowserTab, x: F64, y: F64) {
-  tab.finger_down(css("#chart"), x, y)
-  tab.finger_up()
 }
 
 test "a clash's card stays, but offers to hold only a train that's in pencil" {
@@ -205,14 +197,14 @@ test "a clash's card stays, but offers to hold only a train that's in pencil" {
   tab = open_saved(Game { pencil: [express, nonstop(:goods, :down, 670)] })
   hold: List<Text> = ["Hold the up express until 11:31"]
   expect tab.texts(css(".clash button")) == hold
-  click_at(tab, 37.5, 10.5)
+  click_at(tab, at("10:37:30", 10.5))
   tab.click("Ink it")
   expect tab.count(css(".clash")) == 1 and tab.count(css(".clash button")) == 0
   tab.click("Back to pencil")
   expect tab.texts(css(".clash button")) == hold
 
   // Ink on the other train doesn't stop this one from waiting for it.
-  click_at(tab, 143.5, 10.5)
+  click_at(tab, at("12:23:30", 10.5))
   tab.click("Ink it")
   tab.click(hold[0])
   expect chart(tab) == "pencilled 10:33, own_ink 11:10" and tab.count(css(".clash")) == 0
@@ -230,7 +222,7 @@ test "a wrong train keeps its flag in the player's ink, but isn't offered a move
 
 test "the player's ink makes no train certain, right or wrong, and keeps the signalman's mark" {
   tab = open_saved(Game { pencil: [nonstop(:local, :down, each(610, 611))], signalman: :on })
-  click_at(tab, 17.5, 1.5)
+  click_at(tab, at("10:17:30", 1.5))
   tab.click("Ink it")
   expect tab.texts(css(".certainty")) == ["0 of 4 trains are certain."]
   expect tab.texts(css(".standing")) == ["possible", "possible"]

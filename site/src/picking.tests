@@ -1,7 +1,8 @@
 // Which train gets a press, where several are within reach of it.
 import test_tabs { BrowserTab, css, wait }
 import ./helpers {
-  in_harvest, open_charted, open_on_a_phone, open_saved, press_on, saved_game, tips_at,
+  Point, at, click_at, drag, open_charted, open_on_a_phone, open_saved, saved_game, swipe, tap_at,
+  tips_at,
 }
 import ./rules/game { Game }
 import ./rules/puzzle { Puzzle }
@@ -10,7 +11,7 @@ import ./rules/train { Train, nonstop }
 with test_tabs
 
 // In Harvest No. 1, this is on the 12:03 up local, just before it passes the 12:42 down express.
-const on_the_local = in_harvest(12, 56.5, 3.5)
+const on_the_local = at("12:56:30", 3.5, season: :harvest)
 
 fn races(tab: BrowserTab) -> List<Text> {
   List.filled_by(10, i => {
@@ -31,7 +32,7 @@ test "a click or a tap on one train's mile changes that race, and no other" {
   var expected = races(tab)
   expect expected[5] == "13:02 Badger Wood"
   for race in ["12:54 Badger Wood", "Not raced yet"] {
-    press_on(tab, on_the_local, is_finger: is_finger)
+    if is_finger { tap_at(tab, on_the_local) } else { click_at(tab, on_the_local) }
     expected[4] = race
     expect races(tab) == expected
   }
@@ -40,30 +41,27 @@ test "a click or a tap on one train's mile changes that race, and no other" {
 test "each of two expresses that cross can be pointed at, and raced on the same mile" {
   set_time_limit(120s)
   tab = open_charted(:harvest, 6)
-  (down, up) = (in_harvest(9, 2.5, 8.5), in_harvest(9, 5.5, 8.5))
-  for (at, name) in [(up, "09:04 Houndsley Siding"), (down, "09:01 Cider Orchard")] {
-    expect tips_at(tab, at) == [name]
+  (down, up) = (at("09:02:30", 8.5, season: :harvest), at("09:05:30", 8.5, season: :harvest))
+  for (point, name) in [(up, "09:04 Houndsley Siding"), (down, "09:01 Cider Orchard")] {
+    expect tips_at(tab, point) == [name]
     expect tab.attribute(css(".courses:hover .pointed"), "data-tip") == name
   }
 
-  press_on(tab, down)
+  click_at(tab, down)
   expect races(tab)[..2] == ["09:01 Cider Orchard", "Not raced yet"]
-  press_on(tab, up)
+  click_at(tab, up)
   expect races(tab)[..2] == ["09:01 Cider Orchard", "09:04 Houndsley Siding"]
 }
 
 test "a click on a train's wait doesn't race another train that passes close by" {
   // The 12:42 down express stands at Barkham until 12:59, when the up local comes through.
   tab = open_charted(:harvest, 1)
-  press_on(tab, in_harvest(12, 56.0, 3.0))
+  click_at(tab, at("12:56", 3.0, season: :harvest))
   expect races(tab)[4..6] == ["Not raced yet", "12:59 Barkham Siding"]
 }
 
 fn drag_the_local_earlier(tab: BrowserTab) {
-  tab.point_at(css("#chart"), on_the_local.0, on_the_local.1)
-  tab.pointer_down()
-  tab.point_at(css("#chart"), on_the_local.0 - 35.0, on_the_local.1)
-  tab.pointer_up()
+  drag(tab, on_the_local, at("12:36:30", 3.5, season: :harvest))
 }
 
 test "a drag moves the train that it starts on, whichever was drawn first" {
@@ -85,7 +83,7 @@ test "a press on the player's ink stays with it, though a pencilled train is clo
   drag_the_local_earlier(tab)
   expect saved_game(tab) == game
   tab.press("escape")
-  press_on(tab, on_the_local)
+  click_at(tab, on_the_local)
   expect tab.texts(css("#editor h2")) == ["12:03 up local"] and tab.is_visible("Back to pencil")
 }
 
@@ -101,14 +99,12 @@ test "a departure time picks its own train, though it has been moved beside anot
 
 // This swipes half an hour to the left, with the 09:50 express selected beside the inked 09:32
 // local.
-fn swipe_by_the_handle(from: (F64, F64)) -> (Bool, List<Train>) {
+fn swipe_by_the_handle(from: Point) -> (Bool, List<Train>) {
   tab = open_on_a_phone(Game { season: :harvest, number: 1, pencil: neighbors, own_ink: [0] })
-  press_on(tab, in_harvest(10, 12.5, 7.5), is_finger: true)
+  tap_at(tab, at("10:12:30", 7.5, season: :harvest))
   expect tab.texts(css("#editor h2")) == ["09:50 down express"]
   before = tab.bounding_box(css("#chart")).x
-  tab.finger_down(css("#chart"), from.0, from.1)
-  tab.finger_move(css("#chart"), from.0 - 52.5, from.1)
-  tab.finger_up()
+  swipe(tab, from, (from.0 - 52.5, from.1))
   (tab.bounding_box(css("#chart")).x < before - 10.0, saved_game(tab).pencil)
 }
 
@@ -116,12 +112,12 @@ const neighbors: List<Train> = [nonstop(:local, :down, 572), nonstop(:express, :
 
 test "a swipe on the player's ink scrolls the chart, though it's beside another train's handle" {
   set_time_limit(120s)
-  expect swipe_by_the_handle(in_harvest(9, 45.0, 2.6)) == (true, neighbors)
+  expect swipe_by_the_handle(at("09:45", 2.6, season: :harvest)) == (true, neighbors)
 }
 
 test "a swipe on a handle's triangle pulls it, though the player's ink is close by" {
   set_time_limit(120s)
-  (x, y) = in_harvest(9, 59.0, 3.0)
+  (x, y) = at("09:59", 3.0, season: :harvest)
   (has_scrolled, pencil) = swipe_by_the_handle((x - 14.5, y))
   expect not has_scrolled and pencil[0] == neighbors[0]
   expect (pencil[1].departure() - 560).abs() <= 2 and pencil[1].leaves(3) == 599
@@ -130,18 +126,12 @@ test "a swipe on a handle's triangle pulls it, though the player's ink is close 
 test "a press on one train's mile that slips toward another never changes that one's race" {
   set_time_limit(120s)
   tab = open_on_a_phone(Game { season: :harvest, number: 1, inked: Puzzle(:harvest, 1).timetable })
-  chart = css("#chart")
-  (x, y) = on_the_local
-  tab.point_at(chart, x, y)
-  tab.pointer_down()
-  tab.point_at(chart, x + 7.0, y)
-  tab.pointer_up()
+  toward_the_express = at("13:00:30", 3.5, season: :harvest)
+  drag(tab, on_the_local, toward_the_express)
   expect tab.is_visible("0 of 10 races planned")
 
   // A finger that rolls this little has still tapped.
   wait(1s)
-  tab.finger_down(chart, x, y)
-  tab.finger_move(chart, x + 7.0, y)
-  tab.finger_up()
+  swipe(tab, on_the_local, toward_the_express)
   expect races(tab)[4..6] == ["12:54 Badger Wood", "Not raced yet"]
 }

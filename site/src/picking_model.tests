@@ -2,7 +2,7 @@
 // model measures to a row of dots along each line, and shares no geometry with the page.
 import random
 import test_tabs { BrowserTab, css }
-import ./helpers { open_charted, open_saved, press_on, saved_game, tips_at }
+import ./helpers { Point, click_at, drag, open_charted, open_saved, point_at, saved_game, tips_at }
 import ./rules/game { Game }
 import ./rules/outing { Course, Plan, race_on }
 import ./rules/pencil { passing }
@@ -12,8 +12,6 @@ import ./rules/train { Direction, Kind, Train, nonstop }
 import ./words
 
 with test_tabs
-
-type Point = (F64, F64)
 
 // A dot on one train's line. It has no course if the train is waiting there.
 data Dot { train: Int, course: Course?, at: Point }
@@ -82,7 +80,7 @@ test "on a finished chart, the nearest mile is named, and a click changes just i
     expect tips_at(tab, at)
       == [words.race(race_on(course, timetable[nearest.train], nearest.train))]
 
-    press_on(tab, at)
+    click_at(tab, at)
     if plan.get(nearest.train) == course {
       _ = plan.swap_remove(nearest.train)
     } else {
@@ -103,10 +101,7 @@ fn any_drawing(season: Season, number: Int, edit rng: random.Rng) -> Game {
 
 // Drags across from a point, and gives the trains as they then are. The drag is then undone.
 fn dragged(tab: BrowserTab, at: Point, across: F64) -> List<Train> {
-  tab.point_at(css("#chart"), at.0, at.1)
-  tab.pointer_down()
-  tab.point_at(css("#chart"), at.0 + across, at.1)
-  tab.pointer_up()
+  drag(tab, at, (at.0 + across, at.1))
   after = saved_game(tab).pencil
   tab.press("ctrl+z")
   after
@@ -121,7 +116,7 @@ test "the nearest drawn train lights up, and a drag changes no other" {
   tab = open_saved(game)
   for _ in 0..12 {
     (at, nearest) = crowded_point(dots, 7.5, edit rng)
-    tab.point_at(css("#chart"), at.0, at.1)
+    point_at(tab, at)
     expect tab.texts(css(".trains:hover .pointed text"))
       == [words.clock(game.pencil[nearest.train].departure())]
     after = dragged(tab, at, if at.0 < 440.0 { 30.0 } else { -30.0 })

@@ -1,6 +1,6 @@
 // A second finger that lands before the first has begun to drag makes a pinch.
 import test_tabs { BrowserTab, css }
-import ./helpers { in_harvest, open_on_a_phone, saved_game }
+import ./helpers { Point, at, drag, finger_at, open_on_a_phone, saved_game, slide_to }
 import ./rules/game { Game }
 import ./rules/sighting { Watch }
 import ./rules/train { nonstop }
@@ -10,19 +10,13 @@ with test_tabs
 test "a pinch that starts on a pencilled train leaves it alone, and is no step to undo" {
   set_time_limit(120s)
   tab = open_on_a_phone(Game { season: :harvest, number: 1 })
-  chart = css("#chart")
-  (from, to) = (in_harvest(9, 50.0, 0.0), in_harvest(10, 8.0, 6.0))
-  tab.point_at(chart, from.0, from.1)
-  tab.pointer_down()
-  tab.point_at(chart, to.0, to.1)
-  tab.pointer_up()
+  drag(tab, at("09:50", 0.0, season: :harvest), at("10:08", 6.0, season: :harvest))
   expect tab.texts(css(".train text")) == ["09:50"]
 
-  (first, second) = (in_harvest(9, 54.5, 1.5), in_harvest(10, 30.0, 1.5))
-  tab.finger_down(chart, first.0, first.1)
-  tab.finger_down(chart, second.0, second.1, finger: 2)
-  tab.finger_move(chart, first.0 - 52.5, first.1)
-  tab.finger_move(chart, second.0 + 52.5, second.1, finger: 2)
+  finger_at(tab, at("09:54:30", 1.5, season: :harvest))
+  finger_at(tab, at("10:30", 1.5, season: :harvest), finger: 2)
+  slide_to(tab, at("09:24:30", 1.5, season: :harvest))
+  slide_to(tab, at("11:00", 1.5, season: :harvest), finger: 2)
   tab.finger_up()
   tab.finger_up(finger: 2)
   expect tab.texts(css(".train text")) == ["09:50"]
@@ -31,13 +25,13 @@ test "a pinch that starts on a pencilled train leaves it alone, and is no step t
 }
 
 // Each kind of thing that a finger can land on, while the 09:50 express is selected.
-const landings: List<(Text, (F64, F64))> = [
-  ("#chart", in_harvest(9, 54.5, 1.5)),    // its line
-  ("#chart", in_harvest(10, 16.0, 6.0)),   // its ▷ at Fetcham
-  ("#chart", in_harvest(9, 27.5, 1.5)),    // the player's ink
-  ("#chart", in_harvest(10, 37.0, 3.0)),   // a hollow dot
-  ("#chart", in_harvest(10, 40.0, 10.0)),  // blank paper
-  (".coach", (200.0, 30.0)),               // the page outside the chart
+const landings: List<(Text, Point)> = [
+  ("#chart", at("09:54:30", 1.5, season: :harvest)),  // its line
+  ("#chart", at("10:16", 6.0, season: :harvest)),     // its ▷ at Fetcham
+  ("#chart", at("09:27:30", 1.5, season: :harvest)),  // the player's ink
+  ("#chart", at("10:37", 3.0, season: :harvest)),     // a hollow dot
+  ("#chart", at("10:40", 10.0, season: :harvest)),    // blank paper
+  (".coach", (200.0, 30.0)),                          // the page outside the chart
 ]
 
 test "no pinch changes the game, wherever each finger lands and whether or not they spread" {
@@ -52,16 +46,16 @@ test "no pinch changes the game, wherever each finger lands and whether or not t
 
   tab = open_on_a_phone(game)
   (first, (x, y)) = landings[each(0..landings.size)]
-  for (second, at) in landings {
-    if at == (x, y) { continue }
+  for (second, other) in landings {
+    if other == (x, y) { continue }
     for spread in [0.0, 40.0] {
       tab.tap(css(".train.express text"))
       tab.finger_down(css(first), x, y)
-      tab.finger_down(css(second), at.0, at.1, finger: 2)
+      tab.finger_down(css(second), other.0, other.1, finger: 2)
       if spread > 0.0 {
-        away = if x < at.0 { spread } else { -spread }
+        away = if x < other.0 { spread } else { -spread }
         tab.finger_move(css(first), x - away, y)
-        tab.finger_move(css(second), at.0 + away, at.1, finger: 2)
+        tab.finger_move(css(second), other.0 + away, other.1, finger: 2)
       }
 
       tab.finger_up(finger: 2)

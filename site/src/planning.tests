@@ -1,14 +1,14 @@
 import test_tabs { BrowserTab, becomes_true, css, wait }
-import ./helpers { click_at, open_charted }
+import ./helpers { at, click_at, open_charted }
 
 with test_tabs
 
 test "a click on a train's mile plans a race there, and another takes it back" {
   tab = open_charted(:spring, 6)
-  click_at(tab, 37.5, 5.5)
+  click_at(tab, at("10:37:30", 5.5))
   expect tab.attribute(css(".race"), "d") == "M 142.5,190 L 160.0,220"
   expect tab.value("10:10 down local") == "5" and tab.is_visible("1 of 4 races planned")
-  click_at(tab, 37.5, 5.5)
+  click_at(tab, at("10:37:30", 5.5))
   expect tab.count(css(".race")) == 0
 }
 

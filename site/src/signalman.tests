@@ -1,6 +1,6 @@
 import json
 import test_tabs { BrowserTab, css, open_tab }
-import ./helpers { click_at, open_saved, point_at, shaded, start, watch }
+import ./helpers { at, click_at, open_saved, point_at, press_at, shaded, start, watch }
 import ./rules/game { Day, Game, Switch }
 import ./rules/puzzle { Puzzle }
 import ./rules/sighting { Watch }
@@ -145,7 +145,7 @@ fn advice(tab: BrowserTab) -> Text { tab.texts(css(".coach")).join("") }
 
 test "a pencilled train is marked on the chart and in its panel, though it has no flag" {
   tab = open_with_the_express_at(632)
-  click_at(tab, 59.5, 7.5)
+  click_at(tab, at("10:59:30", 7.5))
   expect marks(tab) == "certain, certain, certain, possible"
   expect tab.texts(css("#editor .standing")) == ["possible"]
   tab.click("Reach Houndsley Siding earlier")
@@ -158,17 +158,15 @@ test "a pencilled train is marked on the chart and in its panel, though it has n
 
 test "a train's mark follows it as it's dragged, or ruled across the paper" {
   tab = open_with_the_express_at(646)
-  point_at(tab, 17.5, 1.5)
-  tab.pointer_down()
+  press_at(tab, at("10:17:30", 1.5))
   expect tab.texts(css("#editor .standing")) == ["certain"]
-  point_at(tab, 25.0, 1.5)
+  point_at(tab, at("10:25", 1.5))
   expect marks(tab) == "ruled out, certain, certain, possible"
   expect tab.texts(css("#editor .standing")) == ["ruled out"]
-  point_at(tab, 17.5, 1.5)
+  point_at(tab, at("10:17:30", 1.5))
   tab.pointer_up()
-  point_at(tab, 190.0, 1.0)
-  tab.pointer_down()
-  point_at(tab, 205.0, 4.0)
+  press_at(tab, at("13:10", 1.0))
+  point_at(tab, at("13:25", 4.0))
   expect marks(tab) == "certain, certain, certain, possible, ruled out"
 }
 

@@ -1,5 +1,5 @@
 import test_tabs { css, open_tab }
-import ./helpers { chart_every_train, click_at, drag, open_saved, watch }
+import ./helpers { at, chart_every_train, click_at, drag, open_saved, watch }
 import ./rules/game { Game }
 import ./rules/sighting { Watch }
 import ./rules/train { Train, nonstop }
@@ -18,8 +18,8 @@ test "the first puzzle can be charted in three days" {
 test "a chart that's partly right costs a day, and its right trains can't be moved again" {
   tab = open_tab("/")
   watch(tab, "Home Farm", 11)
-  click_at(tab, 67.0, 5.0)
-  click_at(tab, 100.0, 5.0)
+  click_at(tab, at("11:07", 5.0))
+  click_at(tab, at("11:40", 5.0))
   tab.click("Show the stationmaster")
   expect tab.texts(css("dialog h2")) == ["“1 of my 4 trains, so far.”"]
   tab.click("Back to the line")
@@ -27,7 +27,7 @@ test "a chart that's partly right costs a day, and its right trains can't be mov
   expect tab.texts(css(".train.inked text")) == ["11:05"]
   expect tab.texts(css(".roster b")) == ["1 of 2", "0 of 1", "1 of 1"]
   expect tab.has_text(css(".refusal"), "10:46 up express")
-  drag(tab, (135.0, 10.0), (150.0, 10.0))
+  drag(tab, at("12:15", 10.0), at("12:30", 10.0))
   expect tab.texts(css(".train text")) == ["11:05", "10:46"]
 
   // He won't look at the same chart twice, and a clash with an inked train can still be mended.
@@ -39,7 +39,7 @@ test "a chart that's partly right costs a day, and its right trains can't be mov
 test "the notebook counts the day at the station, and the limit on trains counts those in ink" {
   tab = open_tab("/")
   watch(tab, "Home Farm", 11)
-  click_at(tab, 100.0, 5.0)
+  click_at(tab, at("11:40", 5.0))
   tab.click("Show the stationmaster")
   tab.click("Back to the line")
   watch(tab, "Home Farm", 13)

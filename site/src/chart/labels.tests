@@ -1,5 +1,5 @@
 import test_tabs { BrowserTab, css }
-import ../helpers { open_charted, open_saved, point_at }
+import ../helpers { at, open_charted, open_saved, point_at, press_at }
 import ../rules/game { Game }
 import ../rules/train { nonstop }
 
@@ -76,9 +76,8 @@ test "times keep apart in pencil, in either ink, and while a train is being rule
 
   expect ["10:08", "10:10", "10:12"].map(time => tab.attribute(css(".train text", text: time), "x"))
     == ["20", "58.5", "97"]
-  point_at(tab, 55.0, 5.0)
-  tab.pointer_down()
-  point_at(tab, 70.0, 8.0)
+  press_at(tab, at("10:55", 5.0))
+  point_at(tab, at("11:10", 8.0))
   expect tab.count(css(".train text")) == 4
   expect_none_to_touch(tab)
 }

@@ -1,5 +1,5 @@
 import test_tabs { css }
-import ../helpers { open_saved }
+import ../helpers { at, click_at, drag, open_saved }
 import ../rules/game { Game }
 
 test "each season's day runs from one edge of the chart to the other" {
@@ -28,14 +28,14 @@ test "a click in the chart's margin picks the nearest hour and place" {
 // The chart runs from x = 20 to 860. An hour is 140 wide in Summer, and 105 in Harvest.
 test "a longer day's last hour can be picked, watched and drawn in" with test_tabs {
   set_time_limit(120s)
-  (season, hour, begins, hour_width, dragged_to) =
-    each((Season.summer, 14, 720, 140, "13:30"), (Season.harvest, 15, 755, 105, "14:20"))
+  (season, hour, begins, hour_width, let_go_at, dragged_to) = each(
+    (Season.summer, 14, 720, 140, "13:33", "13:30"),
+    (Season.harvest, 15, 755, 105, "14:23", "14:20"),
+  )
   tab = open_saved(Game { season, number: 42 })
   expect tab.attribute(css(".hour", text: "{hour + 1}:00"), "x") == "860"
 
-  tab.point_at(css("#chart"), 850.0, 340.0)
-  tab.pointer_down()
-  tab.pointer_up()
+  click_at(tab, at("{hour}:55", 10.0, season: season))
   expect (tab.value("Wait at"), tab.value("during")) == ("pasture", "{hour}")
   tab.click("Watch the line")
   tab.click("Skip to the end")
@@ -45,9 +45,6 @@ test "a longer day's last hour can be picked, watched and drawn in" with test_ta
   // This express leaves the town on the hour.
   tab.click(css(".roster .express"))
   expect tab.attribute(css(".train text"), "x") == "{begins}"
-  tab.point_at(css("#chart"), F64(begins) + 7.0, 75.0)
-  tab.pointer_down()
-  tab.point_at(css("#chart"), F64(begins) - 63.0, 75.0)
-  tab.pointer_up()
+  drag(tab, at("{hour}:03", 1.0, season: season), at(let_go_at, 1.0, season: season))
   expect tab.texts(css(".train text")) == [dragged_to]
 }
