@@ -1,5 +1,5 @@
 import test_tabs { css, open_tab }
-import ./helpers { at, click_at, open_charted, open_saved, start, watch }
+import ./helpers { at, charted, click_at, open_saved, open_text, start, watch }
 import ./rules/game { Game }
 import ./rules/puzzle { Puzzle }
 
@@ -71,13 +71,7 @@ test "a number that's out of range can't be started, and Cancel keeps the game" 
 }
 
 test "a saved game that's damaged gives way to a new one" {
-  tab = open_tab("/")
-  tab.store(
-    :local,
-    "game",
-    `{"number":3,"pencil":[{"kind":"local","direction":"up","starts":[0,15,30,45]}]}`,
-  )
-  tab.reload()
+  tab = open_text(`{"number":3,"pencil":[{"kind":"local","direction":"up","starts":[0,15,30,45]}]}`)
   expect tab.is_visible("Spring No. 6 · par 5 days")
 }
 
@@ -109,7 +103,7 @@ test "someone who wants less motion gets a watch's sightings at once" {
 
 test "random clicks and keys break nothing, while charting or while planning" {
   set_time_limit(5m)
-  tab = if each(true, false) { open_tab("/") } else { open_charted(:harvest, 42) }
+  tab = if each(true, false) { open_tab("/") } else { open_saved(charted(:harvest, 42)) }
   tab.set_frame_rate(4)
   tab.run_random_steps(60)
 }

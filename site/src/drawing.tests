@@ -1,5 +1,5 @@
 import test_tabs { becomes_true, css, in_row, open_tab }
-import ./helpers { at, click_at, corners, open_saved, watch }
+import ./helpers { at, click_at, corners, departures, down_local, open_saved, up_express, watch }
 import ./rules/game { Game }
 import ./rules/sighting { Watch }
 import ./rules/train { Train, nonstop }
@@ -34,7 +34,7 @@ test "a train can be drawn from the notebook, and rubbed out from the timetable"
   tab.click("Timetable")
   tab.click("11:05 down goods")
   tab.click("Rub out")
-  expect tab.texts(css(".train text")) == ["10:46"]
+  expect departures(tab) == ["10:46"]
 }
 
 test "a drawn train that contradicts a sighting is flagged with that sighting" {
@@ -107,7 +107,7 @@ test "two trains on one stretch are pointed out, and one can be held at the sidi
 test "every pair of trains on one stretch is pointed out, whether in pencil or in ink" {
   tab = open_saved(Game {
     pencil: [nonstop(:goods, :down, 600), nonstop(:express, :up, 610), nonstop(:local, :up, 640)],
-    inked: [nonstop(:local, :down, 610)],
+    inked: [down_local],
   })
 
   expect tab.texts(css(".clash p")) == [
@@ -140,11 +140,8 @@ test "a wait points to an unseen train, until that train is drawn" {
 
 test "every wait that has no reason gets a clue, and a train in ink is a reason" {
   tab = open_saved(Game {
-    pencil: [
-      Train { kind: :express, direction: :up, starts: [633, 655, 664, 686] },
-      Train { kind: :express, direction: :down, starts: [741, 755, 764, 780] },
-    ],
-    inked: [nonstop(:local, :down, 610)],
+    pencil: [up_express, Train { kind: :express, direction: :down, starts: [741, 755, 764, 780] }],
+    inked: [down_local],
   })
 
   expect tab.texts(css(".clue p")).map(clue => clue.cut(',').0.replace("If the ", "")) == [
@@ -156,10 +153,7 @@ test "every wait that has no reason gets a clue, and a train in ink is a reason"
 }
 
 test "a train's clue stays once it's in ink" {
-  tab = open_saved(Game {
-    pencil: [nonstop(:local, :down, 610)],
-    inked: [Train { kind: :express, direction: :up, starts: [633, 655, 664, 686] }],
-  })
+  tab = open_saved(Game { pencil: [down_local], inked: [up_express] })
 
   expect tab.has_text(css(".clue"), "10:33 up express is held until 11:26")
   expect tab.count(css(".clue")) == 1 and tab.count(css(".clue-mark")) == 2
@@ -168,7 +162,7 @@ test "a train's clue stays once it's in ink" {
 test "a train that waits for one that comes later is pointed out" {
   tab = open_saved(Game {
     pencil: [Train { kind: :express, direction: :up, starts: [630, 655, 664, 673] }],
-    inked: [nonstop(:local, :down, 610)],
+    inked: [down_local],
   })
 
   expect tab.texts(css(".clue p")) == [

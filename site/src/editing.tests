@@ -1,4 +1,5 @@
 import test_tabs { BrowserTab, css, open_tab }
+import ./helpers { departures, times }
 
 with test_tabs
 
@@ -8,8 +9,6 @@ fn open_with_a_local() -> BrowserTab {
   tab.click(css(".roster .local"))
   tab
 }
-
-fn times(tab: BrowserTab) -> Text { tab.texts(css("#editor time")).join(" ") }
 
 test "the card's buttons hold a train at a siding, from either side" {
   tab = open_with_a_local()
@@ -30,20 +29,20 @@ test "the keys move a train and rub it out, and each change can be undone" {
   tab.press(each("delete", "backspace"))
   expect tab.count(css(".train")) == 0
   tab.click("Undo")
-  expect tab.texts(css(".train text")) == ["11:06"]
+  expect departures(tab) == ["11:06"]
   tab.press("ctrl+z")
-  expect tab.texts(css(".train text")) == ["11:05"]
+  expect departures(tab) == ["11:05"]
   tab.click("Redo")
-  expect tab.texts(css(".train text")) == ["11:06"]
+  expect departures(tab) == ["11:06"]
 }
 
 test "the left key moves a train earlier, and a key redoes that" {
   tab = open_with_a_local()
   tab.press("left")
   tab.press("ctrl+z")
-  expect tab.texts(css(".train text")) == ["11:05"]
+  expect departures(tab) == ["11:05"]
   tab.press("ctrl+shift+z")
-  expect tab.texts(css(".train text")) == ["11:04"]
+  expect departures(tab) == ["11:04"]
 }
 
 test "a change in another tab can't be undone from this one" {
@@ -55,7 +54,7 @@ test "a change in another tab can't be undone from this one" {
 test "the arrow keys don't move a train while they're working the tabs" {
   tab = open_with_a_local()
   tab.press_in("Fly's notebook", "right")
-  expect tab.count(css("#timetable")) == 1 and tab.texts(css(".train text")) == ["11:05"]
+  expect tab.count(css("#timetable")) == 1 and departures(tab) == ["11:05"]
 }
 
 test "an undo that brings back a train doesn't pass the selection to it" {

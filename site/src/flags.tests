@@ -1,5 +1,5 @@
 import test_tabs { BrowserTab, css }
-import ./helpers { at, click_at, open_saved, watch }
+import ./helpers { at, click_at, departures, down_goods, open_saved, up_express, watch }
 import ./rules/game { Game }
 import ./rules/sighting { Watch }
 import ./rules/train { Train, nonstop }
@@ -11,8 +11,6 @@ const farm_at_11 = Watch { mile: 5, hour: 11 }
 
 // At 12:00 she sees the down express pass at 12:36.
 const farm_at_12 = Watch { mile: 5, hour: 12 }
-
-const up_express = Train { kind: :express, direction: :up, starts: [633, 655, 664, 686] }
 
 fn open_after(watch: Watch, pencil: List<Train>, inked: List<Train> = []) -> BrowserTab {
   open_saved(Game { days: [:watched(watch)], pencil, inked })
@@ -115,7 +113,7 @@ test "no flag shows while its watch plays, whatever its reason" {
 }
 
 test "a train isn't offered a move onto a sighting until the train that has it is rubbed out" {
-  tab = open_after(farm_at_11, [nonstop(:goods, :down, 665), nonstop(:goods, :down, 675)])
+  tab = open_after(farm_at_11, [down_goods, nonstop(:goods, :down, 675)])
   flagged: List<Text> = [
     "At Home Farm, your 11:15 down goods passed at 11:50. On day 1, the down goods passed at 11:40.",
   ]
@@ -127,7 +125,7 @@ test "a train isn't offered a move onto a sighting until the train that has it i
 }
 
 test "a train isn't offered a move onto an inked train's sighting" {
-  tab = open_after(farm_at_11, [nonstop(:goods, :down, 675)], inked: [nonstop(:goods, :down, 665)])
+  tab = open_after(farm_at_11, [nonstop(:goods, :down, 675)], inked: [down_goods])
   expect cards(tab).size == 1 and not tab.is_visible("Move it to fit")
 }
 
@@ -147,7 +145,7 @@ test "a train that fits no sighting yet is still offered a move" {
   tab = open_saved(Game { pencil: [nonstop(:goods, :down, 660)] })
   watch(tab, "Home Farm", 11)
   tab.click("Move it to fit")
-  expect tab.texts(css(".train text")) == ["11:05"]
+  expect departures(tab) == ["11:05"]
 }
 
 test "no hold is offered that would swap a train's sighting for another from the same watch" {

@@ -1,96 +1,55 @@
-// What the page tests share. A test plays Spring No. 6 unless it names another puzzle. These are
-// that puzzle's trains, with their times at each siding.
+// What the page tests share. A test plays Spring No. 6 unless it names another puzzle.
+import json
+import test_tabs { BrowserTab, css, open_blank_tab, open_tab, wait }
+import ./rules/game { Game }
+import ./rules/puzzle { Number, Puzzle }
+import ./rules/season { Season }
+import ./rules/train { Train, nonstop }
+import ./words
+
+// These are Spring No. 6's trains, with their times at each siding.
 //
 //                  town    Barkham       Fetcham   Houndsley     port
 //   down local     10:10   10:25         10:40     10:55         11:10
 //   up express     11:35   11:13–11:26   11:04     10:42–10:55   10:33
 //   down goods     11:05   11:26         11:47     12:08         12:29
 //   down express   12:21   12:30         12:39     12:48         12:57
-import json
-import test_tabs { BrowserTab, css, open_blank_tab, open_tab, wait }
-import ./rules/game { Game }
-import ./rules/puzzle { Number, Puzzle }
-import ./rules/season { Season }
-import ./words
+pub const down_local = nonstop(:local, :down, 610)
+pub const up_express = Train { kind: :express, direction: :up, starts: [633, 655, 664, 686] }
+pub const down_goods = nonstop(:goods, :down, 665)
+pub const down_express = nonstop(:express, :down, 741)
 
-pub fn watch(tab: BrowserTab, place: Str, hour: Int) {
-  tab.type("Wait at", place)
-  tab.type("during", "{hour}:00–{hour + 1}:00")
-  tab.click("Watch the line")
-  tab.click("Skip to the end")
+// A game in which every train has been found.
+pub fn charted(season: Season, number: Number) -> Game {
+  Game { season, number, inked: Puzzle(season, number).timetable }
 }
 
-// The corners of the one drawn train of this kind.
-pub fn corners(tab: BrowserTab, kind: Str) -> Text? {
-  tab.attribute(css(".train.{kind} .line"), "points")
-}
+// Opening the page
 
-// Reads a Spring chart's shading of this class back from where it's drawn. Each span is given after
-// the number of its stretch, as in "1 11:04–11:13".
-pub fn shaded(tab: BrowserTab, class: Str) -> List<Text> {
-  List.filled_by(tab.count(css("#chart .{class}")), i => {
-    shade = css("#chart :nth-child({i + 1} of .{class})")
-    [x, y, width, height] = ["x", "y", "width", "height"].map(name => {
-      tab.attribute(shade, name)?.to_float() else panic("a shade has no {name}")
-    }) else panic("there are four")
-
-    expect height == 90.0
-    [from, to] = [x, x + width].map(edge => {
-      words.clock(600 + ((edge - 20.0) / 3.5).round().to_int_clamped(0, 240))
-    }) else panic("there are two")
-
-    "{(y - 40.0) / 90.0} {from}–{to}"
-  })
-}
-
-pub fn draw_every_train(tab: BrowserTab) {
-  watch(tab, "Houndsley Siding", 10)
-  watch(tab, "Home Farm", 11)
-  watch(tab, "Market Wagging", 12)
-  for (time, mile) in [("10:42", 9.0), ("10:55", 9.0), ("11:40", 5.0), ("12:21", 0.0)] {
-    click_at(tab, at(time, mile))
-  }
-
-  tab.click("Hold the up express until 11:26")
-}
-
-// This ends with the stationmaster's verdict open.
-pub fn chart_every_train(tab: BrowserTab) {
-  draw_every_train(tab)
-  tab.click("Show the stationmaster")
-}
-
-pub fn open_saved(game: Game) -> BrowserTab {
+pub fn open_text(saved: Str) -> BrowserTab {
   tab = open_tab("/")
-  tab.store(:local, "game", json.encode(game))
+  tab.store(:local, "game", saved)
   tab.reload()
   tab
 }
 
-// Opens a saved game in which every train has been found.
-pub fn open_charted(season: Season, number: Number) -> BrowserTab {
-  open_saved(Game { season, number, inked: Puzzle(season, number).timetable })
-}
+pub fn open_saved(game: Game) -> BrowserTab { open_text(json.encode(game)) }
 
-pub fn start(tab: BrowserTab, season: Str, number: Str) {
-  tab.click("New timetable")
-  tab.click(css(".season-{season}"))
-  tab.type(css("dialog input"), number)
-  tab.click("Start")
-}
-
-pub fn open_on_a_phone(game: Game) -> BrowserTab {
+pub fn open_on_a_phone(game: Game, size: (Int, Int) = (390, 800)) -> BrowserTab {
   tab = open_blank_tab()
   tab.add_touch_screen()
-  tab.resize(390, 800)
-  tab.store(:local, "game", json.encode(game))
+  tab.resize(size.0, size.1)
+  save_from_elsewhere(tab, game)
   tab.visit("/")
   tab
 }
 
-pub fn saved_game(tab: BrowserTab) -> Game {
-  json.decode<Game>(tab.stored(:local, "game") else panic("nothing is saved"))
+// Another tab saves this game. A tab that's frozen, or is just being clicked, doesn't hear of it.
+pub fn save_from_elsewhere(tab: BrowserTab, game: Game, is_heard: Bool = true) {
+  tab.store(:local, "game", json.encode(game), is_heard: is_heard)
 }
+
+// Pointing at the chart
 
 // A point of the chart, in the units of its viewBox.
 pub type Point = (F64, F64)
@@ -147,6 +106,78 @@ pub fn swipe(tab: BrowserTab, from: Point, to: Point) {
   finger_at(tab, from)
   slide_to(tab, to)
   tab.finger_up()
+}
+
+// Playing
+
+pub fn start(tab: BrowserTab, season: Str, number: Str) {
+  tab.click("New timetable")
+  tab.click(css(".season-{season}"))
+  tab.type(css("dialog input"), number)
+  tab.click("Start")
+}
+
+pub fn watch(tab: BrowserTab, place: Str, hour: Int) {
+  tab.type("Wait at", place)
+  tab.type("during", "{hour}:00–{hour + 1}:00")
+  tab.click("Watch the line")
+  tab.click("Skip to the end")
+}
+
+pub fn draw_every_train(tab: BrowserTab) {
+  watch(tab, "Houndsley Siding", 10)
+  watch(tab, "Home Farm", 11)
+  watch(tab, "Market Wagging", 12)
+  for (time, mile) in [("10:42", 9.0), ("10:55", 9.0), ("11:40", 5.0), ("12:21", 0.0)] {
+    click_at(tab, at(time, mile))
+  }
+
+  tab.click("Hold the up express until 11:26")
+}
+
+// This ends with the stationmaster's verdict open.
+pub fn chart_every_train(tab: BrowserTab) {
+  draw_every_train(tab)
+  tab.click("Show the stationmaster")
+}
+
+// Reading the page back
+
+pub fn saved_text(tab: BrowserTab) -> Text {
+  tab.stored(:local, "game") else panic("nothing is saved")
+}
+
+pub fn saved_game(tab: BrowserTab) -> Game { json.decode<Game>(saved_text(tab)) }
+
+pub fn advice(tab: BrowserTab) -> Text { tab.texts(css(".coach")).join("") }
+
+// The selected train's times, as its panel gives them.
+pub fn times(tab: BrowserTab) -> Text { tab.texts(css("#editor time")).join(" ") }
+
+// The departure times that are written on the chart.
+pub fn departures(tab: BrowserTab) -> List<Text> { tab.texts(css(".train text")) }
+
+// The corners of the one drawn train of this kind.
+pub fn corners(tab: BrowserTab, kind: Str) -> Text? {
+  tab.attribute(css(".train.{kind} .line"), "points")
+}
+
+// Reads a Spring chart's shading of this class back from where it's drawn. Each span is given after
+// the number of its stretch, as in "1 11:04–11:13".
+pub fn shaded(tab: BrowserTab, class: Str) -> List<Text> {
+  List.filled_by(tab.count(css("#chart .{class}")), i => {
+    shade = css("#chart :nth-child({i + 1} of .{class})")
+    [x, y, width, height] = ["x", "y", "width", "height"].map(name => {
+      tab.attribute(shade, name)?.to_float() else panic("a shade has no {name}")
+    }) else panic("there are four")
+
+    expect height == 90.0
+    [from, to] = [x, x + width].map(edge => {
+      words.clock(600 + ((edge - 20.0) / 3.5).round().to_int_clamped(0, 240))
+    }) else panic("there are two")
+
+    "{(y - 40.0) / 90.0} {from}–{to}"
+  })
 }
 
 // The tooltip at a point of the chart. The pointer comes to rest in two moves, since the page's

@@ -1,13 +1,11 @@
 // What the advice says when the train that's at fault is in the player's ink.
 import test_tabs { BrowserTab, css }
-import ./helpers { at, click_at, open_saved, watch }
+import ./helpers { advice, at, click_at, down_express, down_goods, down_local, open_saved, watch }
 import ./rules/game { Day, Game }
 import ./rules/sighting { Watch }
 import ./rules/train { Train, nonstop }
 
 with test_tabs
-
-fn advice(tab: BrowserTab) -> Text { tab.texts(css(".coach")).join("") }
 
 fn asks_for_pencil(tab: BrowserTab, fault: Str) -> Bool {
   said = advice(tab)
@@ -29,7 +27,7 @@ test "a flagged train in the player's ink has to go back to pencil first" {
 const quiet_day = Day.watched(Watch { mile: 0, hour: 13 })
 
 test "so does a train too many, unless another of its kind is in pencil" {
-  pencil = [nonstop(:local, :down, 610), nonstop(:local, :down, 680)]
+  pencil = [down_local, nonstop(:local, :down, 680)]
   tab = open_saved(Game { days: [quiet_day], pencil, own_ink: [0, 1] })
   expect asks_for_pencil(tab, "too many of one kind")
   click_at(tab, at(each("10:17:30", "11:27:30"), 1.5))
@@ -38,7 +36,7 @@ test "so does a train too many, unless another of its kind is in pencil" {
 }
 
 test "so does one of a clash, unless the other is in pencil" {
-  pencil = [nonstop(:express, :up, 646), nonstop(:goods, :down, 665)]
+  pencil = [nonstop(:express, :up, 646), down_goods]
   tab = open_saved(Game { days: [quiet_day], pencil, own_ink: [0, 1] })
   expect asks_for_pencil(tab, "can't share a stretch")
   click_at(tab, at(each("10:50:30", "12:18:30"), 10.5))
@@ -51,9 +49,9 @@ test "so does a train that the signalman has ruled out, though the others are in
   tab = open_saved(Game {
     days: [10, 11, 12].map(hour => Day.watched(Watch { mile: 5, hour })),
     pencil: [
-      nonstop(:local, :down, 610),
-      nonstop(:goods, :down, 665),
-      nonstop(:express, :down, 741),
+      down_local,
+      down_goods,
+      down_express,
       Train { kind: :express, direction: :up, starts: [631, 655, 664, 686] },
     ],
     own_ink: [3],
@@ -68,7 +66,7 @@ test "so does a train that the signalman has ruled out, though the others are in
 }
 
 test "the longest advice fits above the chart on a narrow phone" {
-  pencil = [nonstop(:express, :up, 646), nonstop(:goods, :down, 665)]
+  pencil = [nonstop(:express, :up, 646), down_goods]
   tab = open_saved(Game { days: [quiet_day], pencil, own_ink: [0, 1] })
   tab.resize(320, 700)
   expect tab.bounding_box(css(".coach span")).height <= tab.bounding_box(css(".coach")).height

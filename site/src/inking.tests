@@ -1,10 +1,10 @@
-import json
-import test_tabs { BrowserTab, css, open_blank_tab, open_tab }
+import test_tabs { BrowserTab, css, open_tab }
 import ./helpers {
-  at, click_at, drag, draw_every_train, open_saved, point_at, press_at, start, swipe, tap_at, watch,
+  at, click_at, drag, draw_every_train, open_on_a_phone, open_saved, open_text, point_at, press_at,
+  save_from_elsewhere, start, swipe, tap_at, times, up_express, watch,
 }
 import ./rules/game { Game }
-import ./rules/train { Train, nonstop }
+import ./rules/train { nonstop }
 
 with test_tabs
 
@@ -18,8 +18,6 @@ fn open_with_an_inked_local() -> BrowserTab {
   tab.click("Ink it")
   tab
 }
-
-fn times(tab: BrowserTab) -> Text { tab.texts(css("#editor time")).join(" ") }
 
 test "inking a train costs no day, and no key or button then changes it" {
   tab = open_with_an_inked_local()
@@ -117,13 +115,7 @@ test "inking is one step to undo and redo, and a new game has no ink" {
 }
 
 test "an old save has none of the player's ink" {
-  tab = open_tab("/")
-  tab.store(
-    :local,
-    "game",
-    `{"pencil":[{"kind":"local","direction":"down","starts":[610,625,640,655]}]}`,
-  )
-  tab.reload()
+  tab = open_text(`{"pencil":[{"kind":"local","direction":"down","starts":[610,625,640,655]}]}`)
   expect chart(tab) == "pencilled 10:10"
 }
 
@@ -167,19 +159,19 @@ test "ink from another tab ends a drag of that train, and its history" {
   press_at(tab, at("11:12:30", 1.5))
   point_at(tab, at("11:32:30", 1.5))
   inked = Game { pencil: [nonstop(:local, :down, 665)], own_ink: [0] }
-  tab.store(:local, "game", json.encode(inked), is_heard: each(true, false))
+  save_from_elsewhere(tab, inked, is_heard: each(true, false))
   tab.pointer_up()
   expect chart(tab) == "own_ink 11:05" and tab.is_disabled("Undo")
 }
 
 test "on a phone, a swipe that starts on an inked train scrolls the chart, and a tap opens its panel" {
   set_time_limit(120s)
-  tab = open_blank_tab()
-  tab.add_touch_screen()
-  tab.resize(390, 800)
-  game = Game { season: :harvest, number: 1, pencil: [nonstop(:express, :down, 590)] }
-  tab.store(:local, "game", json.encode(game))
-  tab.visit("/")
+  tab = open_on_a_phone(Game {
+    season: :harvest,
+    number: 1,
+    pencil: [nonstop(:express, :down, 590)],
+  })
+
   at_badger_wood = at("10:02", 4.0, season: :harvest)
   tap_at(tab, at_badger_wood)
   tab.tap("Ink it")
@@ -193,8 +185,7 @@ test "on a phone, a swipe that starts on an inked train scrolls the chart, and a
 }
 
 test "a clash's card stays, but offers to hold only a train that's in pencil" {
-  express = Train { kind: :express, direction: :up, starts: [633, 655, 664, 686] }
-  tab = open_saved(Game { pencil: [express, nonstop(:goods, :down, 670)] })
+  tab = open_saved(Game { pencil: [up_express, nonstop(:goods, :down, 670)] })
   hold: List<Text> = ["Hold the up express until 11:31"]
   expect tab.texts(css(".clash button")) == hold
   click_at(tab, at("10:37:30", 10.5))

@@ -1,7 +1,7 @@
 // Which train gets a press, where several are within reach of it.
 import test_tabs { BrowserTab, css, wait }
 import ./helpers {
-  Point, at, click_at, drag, open_charted, open_on_a_phone, open_saved, saved_game, swipe, tap_at,
+  Point, at, charted, click_at, drag, open_on_a_phone, open_saved, saved_game, swipe, tap_at,
   tips_at,
 }
 import ./rules/game { Game }
@@ -23,7 +23,7 @@ fn races(tab: BrowserTab) -> List<Text> {
 test "a click or a tap on one train's mile changes that race, and no other" {
   set_time_limit(120s)
   is_finger = each(false, true)
-  game = Game { season: :harvest, number: 1, inked: Puzzle(:harvest, 1).timetable }
+  game = charted(:harvest, 1)
   tab = if is_finger { open_on_a_phone(game) } else { open_saved(game) }
   for _ in 0..10 { tab.click("Let Fly pick one") }
 
@@ -40,7 +40,7 @@ test "a click or a tap on one train's mile changes that race, and no other" {
 
 test "each of two expresses that cross can be pointed at, and raced on the same mile" {
   set_time_limit(120s)
-  tab = open_charted(:harvest, 6)
+  tab = open_saved(charted(:harvest, 6))
   (down, up) = (at("09:02:30", 8.5, season: :harvest), at("09:05:30", 8.5, season: :harvest))
   for (point, name) in [(up, "09:04 Houndsley Siding"), (down, "09:01 Cider Orchard")] {
     expect tips_at(tab, point) == [name]
@@ -55,7 +55,7 @@ test "each of two expresses that cross can be pointed at, and raced on the same 
 
 test "a click on a train's wait doesn't race another train that passes close by" {
   // The 12:42 down express stands at Barkham until 12:59, when the up local comes through.
-  tab = open_charted(:harvest, 1)
+  tab = open_saved(charted(:harvest, 1))
   click_at(tab, at("12:56", 3.0, season: :harvest))
   expect races(tab)[4..6] == ["Not raced yet", "12:59 Barkham Siding"]
 }
@@ -125,7 +125,7 @@ test "a swipe on a handle's triangle pulls it, though the player's ink is close 
 
 test "a press on one train's mile that slips toward another never changes that one's race" {
   set_time_limit(120s)
-  tab = open_on_a_phone(Game { season: :harvest, number: 1, inked: Puzzle(:harvest, 1).timetable })
+  tab = open_on_a_phone(charted(:harvest, 1))
   toward_the_express = at("13:00:30", 3.5, season: :harvest)
   drag(tab, on_the_local, toward_the_express)
   expect tab.is_visible("0 of 10 races planned")

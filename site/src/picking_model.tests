@@ -2,7 +2,7 @@
 // model measures to a row of dots along each line, and shares no geometry with the page.
 import random
 import test_tabs { BrowserTab, css }
-import ./helpers { Point, click_at, drag, open_charted, open_saved, point_at, saved_game, tips_at }
+import ./helpers { Point, charted, click_at, drag, open_saved, point_at, saved_game, tips_at }
 import ./rules/game { Game }
 import ./rules/outing { Course, Plan, race_on }
 import ./rules/pencil { passing }
@@ -71,7 +71,7 @@ test "on a finished chart, the nearest mile is named, and a click changes just i
   (season, number) = puzzles[each(0..puzzles.size)]
   timetable = Puzzle(season, number).timetable
   dots = dots_of(timetable, season)
-  tab = open_charted(season, number)
+  tab = open_saved(charted(season, number))
   var rng = random.new(number), plan: Plan = Map()
   for _ in 0..12 {
     (at, nearest) = crowded_point(dots, 10.0, edit rng)

@@ -1,6 +1,6 @@
 // A second finger that lands before the first has begun to drag makes a pinch.
-import test_tabs { BrowserTab, css }
-import ./helpers { Point, at, drag, finger_at, open_on_a_phone, saved_game, slide_to }
+import test_tabs { css }
+import ./helpers { Point, at, departures, drag, finger_at, open_on_a_phone, saved_game, slide_to }
 import ./rules/game { Game }
 import ./rules/sighting { Watch }
 import ./rules/train { nonstop }
@@ -11,7 +11,7 @@ test "a pinch that starts on a pencilled train leaves it alone, and is no step t
   set_time_limit(120s)
   tab = open_on_a_phone(Game { season: :harvest, number: 1 })
   drag(tab, at("09:50", 0.0, season: :harvest), at("10:08", 6.0, season: :harvest))
-  expect tab.texts(css(".train text")) == ["09:50"]
+  expect departures(tab) == ["09:50"]
 
   finger_at(tab, at("09:54:30", 1.5, season: :harvest))
   finger_at(tab, at("10:30", 1.5, season: :harvest), finger: 2)
@@ -19,7 +19,7 @@ test "a pinch that starts on a pencilled train leaves it alone, and is no step t
   slide_to(tab, at("11:00", 1.5, season: :harvest), finger: 2)
   tab.finger_up()
   tab.finger_up(finger: 2)
-  expect tab.texts(css(".train text")) == ["09:50"]
+  expect departures(tab) == ["09:50"]
   tab.click("Undo")
   expect tab.count(css(".train")) == 0
 }

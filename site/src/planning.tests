@@ -1,10 +1,10 @@
 import test_tabs { BrowserTab, becomes_true, css, wait }
-import ./helpers { at, click_at, open_charted }
+import ./helpers { at, charted, click_at, open_saved }
 
 with test_tabs
 
 test "a click on a train's mile plans a race there, and another takes it back" {
-  tab = open_charted(:spring, 6)
+  tab = open_saved(charted(:spring, 6))
   click_at(tab, at("10:37:30", 5.5))
   expect tab.attribute(css(".race"), "d") == "M 142.5,190 L 160.0,220"
   expect tab.value("10:10 down local") == "5" and tab.is_visible("1 of 4 races planned")
@@ -13,7 +13,7 @@ test "a click on a train's mile plans a race there, and another takes it back" {
 }
 
 test "each snag in a plan is explained" {
-  tab = open_charted(:spring, 6)
+  tab = open_saved(charted(:spring, 6))
   tab.type("10:10 down local", "11:05 Castle Mound")
   tab.type("10:33 up express", "11:04 Fetcham Siding")
   tab.type("12:21 down express", "12:54 Castle Mound")
@@ -30,7 +30,7 @@ test "each snag in a plan is explained" {
 }
 
 test "hints turn a bad plan into a perfect one" {
-  tab = open_charted(:spring, 6)
+  tab = open_saved(charted(:spring, 6))
   tab.type("10:10 down local", "10:10 Market Wagging")
   for _ in 0..4 { tab.click("Let Fly pick one") }
   expect tab.is_visible("4 of 4 races planned") and tab.count(css(".snag")) == 0
@@ -38,7 +38,7 @@ test "hints turn a bad plan into a perfect one" {
 }
 
 fn open_with_a_perfect_day() -> BrowserTab {
-  tab = open_charted(:spring, 6)
+  tab = open_saved(charted(:spring, 6))
   tab.type("10:10 down local", "10:40 Fetcham Siding")
   tab.type("10:33 up express", "11:04 Fetcham Siding")
   tab.type("11:05 down goods", "11:33 Badger Wood")
@@ -88,7 +88,7 @@ test "changing the plan stops the day, and skipping ends it" {
 
 test "a plan that gets the dog home late says so" {
   // This express reaches the port at 13:47, which is seven miles from the farm.
-  tab = open_charted(:spring, 7)
+  tab = open_saved(charted(:spring, 7))
   tab.type("12:36 down express", "13:44 Castle Mound")
   expect tab.texts(css(".snag")) == ["She gets to Home Farm at 14:48, 48 minutes late."]
   expect tab.has_text(css(".coach"), "can't manage")

@@ -1,6 +1,7 @@
-import json
 import test_tabs { BrowserTab, css, open_tab, wait }
-import ./helpers { open_saved }
+import ./helpers {
+  charted, down_goods, down_local, open_saved, open_text, save_from_elsewhere, saved_game,
+}
 import ./rules/game { Game }
 import ./rules/puzzle { Puzzle }
 import ./rules/sighting { Watch }
@@ -8,20 +9,11 @@ import ./rules/train { nonstop }
 
 with test_tabs
 
-// These are two of the first puzzle's trains, and one that doesn't run.
-const local = nonstop(:local, :down, 610)
-const goods = nonstop(:goods, :down, 665)
+// This train doesn't run.
 const phantom = nonstop(:local, :up, 600)
 
-fn open_text(saved: Str) -> BrowserTab {
-  tab = open_tab("/")
-  tab.store(:local, "game", saved)
-  tab.reload()
-  tab
-}
-
 test "a save isn't charted by inking a train that doesn't run, or a real one four times" {
-  (train, shown) = each((phantom, 0), (local, 1))
+  (train, shown) = each((phantom, 0), (down_local, 1))
   tab = open_saved(Game { inked: List.filled(4, train) })
   expect tab.is_visible("4 trains to find") and not tab.is_visible("Run the day")
   expect tab.count(css(".train.inked")) == shown
@@ -30,9 +22,9 @@ test "a save isn't charted by inking a train that doesn't run, or a real one fou
 test "a save keeps its days and its true ink, and a right train that it refused can be inked" {
   tab = open_saved(Game {
     days: [:watched(Watch { mile: 5, hour: 11 })],
-    pencil: [goods],
-    inked: [phantom, local],
-    refused: [goods],
+    pencil: [down_goods],
+    inked: [phantom, down_local],
+    refused: [down_goods],
   })
 
   expect tab.is_visible("Day 2") and tab.texts(css(".train.inked text")) == ["10:10"]
@@ -42,13 +34,9 @@ test "a save keeps its days and its true ink, and a right train that it refused 
 }
 
 test "another tab's ink is checked too" {
-  tab = open_saved(Game { inked: Puzzle(:spring, 6).timetable })
+  tab = open_saved(charted(:spring, 6))
   expect tab.is_visible("Run the day")
-  tab.store(
-    :local,
-    "game",
-    (tab.stored(:local, "game") else "").replace(`"number":6`, `"number":7`),
-  )
+  save_from_elsewhere(tab, Game { ..saved_game(tab), number: 7 })
   expect tab.is_visible("Spring No. 7 · par 5 days") and not tab.is_visible("Run the day")
 }
 
@@ -110,43 +98,36 @@ test "the notice goes when the same timetable is started again, which changes no
 test "there's no notice on a first visit, or while the player still has their game" {
   tab = open_tab("/")
   expect tab.count(css(".toast")) == 0
-  tab.store(:local, "game", json.encode(Game { pencil: [goods], inked: [phantom] }))
+  save_from_elsewhere(tab, Game { pencil: [down_goods], inked: [phantom] })
   tab.reload()
   expect tab.count(css(".toast")) == 0
   tab.store(:local, "game", damaged)
   expect tab.count(css(".train")) == 1 and tab.count(css(".toast")) == 0
 }
 
-// Another tab saves this game while this tab is frozen, or just before it's clicked.
-fn save_unheard(tab: BrowserTab, game: Game) {
-  tab.store(:local, "game", json.encode(game), is_heard: false)
-}
-
-fn saved_game(tab: BrowserTab) -> Game? { json.try_decode<Game>(try tab.stored(:local, "game")) }
-
 test "a tab that's out of date doesn't have another tab's game marked against its own timetable" {
-  tab = open_saved(Game { pencil: [goods] })
+  tab = open_saved(Game { pencil: [down_goods] })
   trains = Puzzle(:spring, 7).timetable
   newest = Game { number: 7, inked: [trains[0], trains[1]], pencil: [trains[2]] }
-  save_unheard(tab, newest)
+  save_from_elsewhere(tab, newest, is_heard: false)
   tab.click("Show the stationmaster")
   expect saved_game(tab) == newest
 }
 
 test "a tab that's out of date doesn't rub out a train that another tab drew" {
-  tab = open_saved(Game { pencil: [goods] })
-  save_unheard(tab, Game { pencil: [goods, phantom] })
+  tab = open_saved(Game { pencil: [down_goods] })
+  save_from_elsewhere(tab, Game { pencil: [down_goods, phantom] }, is_heard: false)
   tab.click(css(".roster .express"))
-  expect saved_game(tab)?.pencil.has(phantom) == true
+  expect saved_game(tab).pencil.has(phantom)
 
   // It has now caught up, so the next try works.
   tab.click(css(".roster .express"))
-  expect saved_game(tab)?.pencil == [goods, phantom, nonstop(:express, :down, 675)]
+  expect saved_game(tab).pencil == [down_goods, phantom, nonstop(:express, :down, 675)]
 }
 
 test "a tab that's out of date doesn't draw a Harvest train before Spring's line opens" {
   tab = open_saved(Game { season: :harvest })
-  save_unheard(tab, Game {})
+  save_from_elsewhere(tab, Game {}, is_heard: false)
   tab.click(css(".roster .express"))
   expect saved_game(tab) == Game {}
 }
@@ -197,9 +178,9 @@ test "no control changes a game that its tab hasn't shown, and the tab then catc
   inked = if control is :race | :hint { Puzzle(:spring, 6).timetable } else { [] }
   tab = open_saved(Game { inked })
   reach_for(tab, control)
-  seen = saved_game(tab) else panic("nothing is saved")
+  seen = saved_game(tab)
   newest = each(Game { ..seen, days: [:asked] }, Game { number: 7 })
-  save_unheard(tab, newest)
+  save_from_elsewhere(tab, newest, is_heard: false)
   work(tab, control)
   expect saved_game(tab) == newest
   expect tab.is_visible("Spring No. {newest.number} · par 5 days")

@@ -1,10 +1,13 @@
 import json
 import test_tabs { BrowserTab, css, open_tab }
-import ./helpers { at, click_at, open_saved, point_at, press_at, shaded, start, watch }
+import ./helpers {
+  advice, at, click_at, down_express, down_goods, down_local, open_saved, open_text, point_at,
+  press_at, save_from_elsewhere, saved_game, shaded, start, watch,
+}
 import ./rules/game { Day, Game, Switch }
 import ./rules/puzzle { Puzzle }
 import ./rules/sighting { Watch }
-import ./rules/train { Train, nonstop }
+import ./rules/train { Train }
 
 with test_tabs
 
@@ -15,7 +18,7 @@ fn bones_to_be_had(tab: BrowserTab) -> Int {
   game = json.decode<Game>(tab.stored(:local, "game") else "\{}")
   other = open_tab("/", browser: "other")
   pencil = Puzzle(game.season, game.number).timetable
-  other.store(:local, "game", json.encode(Game { ..game, pencil }))
+  save_from_elsewhere(other, Game { ..game, pencil })
   other.click("Show the stationmaster")
   bones = other.count(css(".earned"))
   expect other.has_text(css(".score"), "You asked the signalman") == (bones == 2)
@@ -50,9 +53,7 @@ test "the signalman's cost is warned of once, and is saved with the game" {
 
 test "a save from before the signalman has had no help" {
   set_time_limit(120s)
-  tab = open_tab("/")
-  tab.store(:local, "game", `{"season":"summer","number":3,"days":["asked"],"pencil":[]}`)
-  tab.reload()
+  tab = open_text(`{"season":"summer","number":3,"days":["asked"],"pencil":[]}`)
   expect tab.is_visible("Day 2") and not tab.is_checked(switch) and bones_to_be_had(tab) == 3
 }
 
@@ -130,9 +131,9 @@ fn open_with_the_express_at(departure: Int) -> BrowserTab {
   open_saved(Game {
     days: [10, 11, 12].map(hour => Day.watched(Watch { mile: 5, hour })),
     pencil: [
-      nonstop(:local, :down, 610),
-      nonstop(:goods, :down, 665),
-      nonstop(:express, :down, 741),
+      down_local,
+      down_goods,
+      down_express,
       Train { kind: :express, direction: :up, starts: [departure, 655, 664, 686] },
     ],
     signalman: :on,
@@ -140,8 +141,6 @@ fn open_with_the_express_at(departure: Int) -> BrowserTab {
 }
 
 fn marks(tab: BrowserTab) -> Text { tab.texts(css("#chart .standing")).join(", ") }
-
-fn advice(tab: BrowserTab) -> Text { tab.texts(css(".coach")).join("") }
 
 test "a pencilled train is marked on the chart and in its panel, though it has no flag" {
   tab = open_with_the_express_at(632)
@@ -203,17 +202,12 @@ test "four days of watching where he says make every train certain, and earn two
   }
 
   expect shaded(tab, "open") == [] and tab.is_disabled("Where next?")
-  game = json.decode<Game>(tab.stored(:local, "game") else "")
+  game = saved_game(tab)
   (signalman, bones, reason) = each(
     (Switch.on, 2, " You asked the signalman, so this game earns two bones at most."),
     (Switch.unasked, 3, ""),
   )
-  tab.store(:local, "game", json.encode(Game {
-    ..game,
-    pencil: Puzzle(:spring, 6).timetable,
-    signalman,
-  }))
-
+  save_from_elsewhere(tab, Game { ..game, pencil: Puzzle(:spring, 6).timetable, signalman })
   expect advice(tab).ends_with("show the stationmaster.")
   tab.click("Show the stationmaster")
   expect tab.texts(css(".score")) == ["You charted 4 trains in 4 days. Par is 5.{reason}"]

@@ -1,12 +1,15 @@
 import test_tabs { css, open_tab }
-import ./helpers { at, chart_every_train, click_at, drag, open_saved, watch }
+import ./helpers {
+  advice, at, chart_every_train, click_at, departures, down_goods, down_local, drag, open_saved,
+  up_express, watch,
+}
 import ./rules/game { Game }
 import ./rules/sighting { Watch }
 import ./rules/train { Train, nonstop }
 
 with test_tabs
 
-test "the first puzzle can be charted in three days" {
+test "Spring No. 6 can be charted in three days" {
   set_time_limit(120s)
   tab = open_tab("/")
   expect tab.is_disabled("Show the stationmaster")
@@ -28,7 +31,7 @@ test "a chart that's partly right costs a day, and its right trains can't be mov
   expect tab.texts(css(".roster b")) == ["1 of 2", "0 of 1", "1 of 1"]
   expect tab.has_text(css(".refusal"), "10:46 up express")
   drag(tab, at("12:15", 10.0), at("12:30", 10.0))
-  expect tab.texts(css(".train text")) == ["11:05", "10:46"]
+  expect departures(tab) == ["11:05", "10:46"]
 
   // He won't look at the same chart twice, and a clash with an inked train can still be mended.
   expect tab.is_disabled("Show the stationmaster")
@@ -60,7 +63,7 @@ test "a day over par loses a bone" {
 test "each wrong train is refused, and the advice doesn't then say that everything fits" {
   tab = open_saved(Game {
     pencil: [
-      nonstop(:local, :down, 610),
+      down_local,
       nonstop(:express, :up, 670),
       nonstop(:goods, :down, 706),
       nonstop(:express, :down, 790),
@@ -79,11 +82,11 @@ test "each wrong train is refused, and the advice doesn't then say that everythi
 fn advice_on(pencil: List<Train>, inked: List<Train> = []) -> Text {
   tab = open_saved(Game {
     days: [:watched(Watch { mile: 0, hour: 10 })],
-    pencil: pencil + [nonstop(:local, :down, 610)],
+    pencil: pencil + [down_local],
     inked,
   })
 
-  tab.texts(css(".coach")).join("")
+  advice(tab)
 }
 
 const last_express = nonstop(:express, :down, 800)
@@ -91,14 +94,12 @@ const last_express = nonstop(:express, :down, 800)
 test "the advice questions a train that stops at a siding when the track ahead is empty" {
   // It gets to Houndsley at 10:29, and the local doesn't take the stretch ahead until 10:40.
   early = Train { kind: :express, direction: :up, starts: [620, 655, 664, 686] }
-  expect advice_on([early, nonstop(:goods, :down, 665), last_express])
-    .starts_with("No train waits for nothing")
+  expect advice_on([early, down_goods, last_express]).starts_with("No train waits for nothing")
 }
 
 test "the advice questions an inked train's wait, if no drawn train is the reason" {
-  // It waits at Barkham for the goods, which is drawn an hour late.
-  real = Train { kind: :express, direction: :up, starts: [633, 655, 664, 686] }
-  expect advice_on([nonstop(:goods, :down, 725), last_express], inked: [real])
+  // The up express waits at Barkham for the goods, which is drawn an hour late.
+  expect advice_on([nonstop(:goods, :down, 725), last_express], inked: [up_express])
     .starts_with("No train waits for nothing")
 }
 

@@ -1,13 +1,12 @@
-import test_tabs { BrowserTab, css, open_blank_tab, open_tab }
+import test_tabs { BrowserTab, css, open_tab }
 import ../helpers {
-  at, click_at, corners, drag, finger_at, open_saved, point_at, press_at, slide_to, watch,
+  at, click_at, corners, departures, down_goods, drag, finger_at, open_on_a_phone, open_saved,
+  point_at, press_at, slide_to, times, watch,
 }
 import ../rules/game { Game }
 import ../rules/train { nonstop }
 
 with test_tabs
-
-fn departures(tab: BrowserTab) -> List<Text> { tab.texts(css(".train text")) }
 
 // This draws the 11:05 down local, and leaves it held twenty minutes later.
 fn open_in_a_drag() -> BrowserTab {
@@ -71,10 +70,7 @@ test "the handles at a siding pull a wait out on either side" {
 
 // This leaves a finger holding the 11:05 down local twenty minutes later.
 fn open_in_a_finger_drag() -> BrowserTab {
-  tab = open_blank_tab()
-  tab.add_touch_screen()
-  tab.resize(700, 1000)
-  tab.visit("/")
+  tab = open_on_a_phone(Game {}, size: (700, 1000))
   tab.click(css(".roster .local"))
   finger_at(tab, at("11:30", 5.0))
   for time in ["11:34", "11:43", "11:50"] { slide_to(tab, at(time, 5.0)) }
@@ -103,17 +99,13 @@ test "a drag belongs to its finger, wherever another lands and whichever lifts f
   finger_at(tab, each(at("10:51:30", 10.3), at("12:00", 7.0), at("12:14:20", 9.0)), finger: 2)
   slide_to(tab, at("12:00", 5.0))
   for finger in each([1, 2], [2, 1]) { tab.finger_up(finger: finger) }
-  expect tab.texts(css("#editor time")).join(" ")
-    == "11:35 11:50 11:50 12:05 12:05 12:20 12:20 12:35"
+  expect times(tab) == "11:35 11:50 11:50 12:05 12:05 12:20 12:20 12:35"
   expect (tab.value("Wait at"), tab.value("during")) == ("farm", "11")
 }
 
 test "a wait snaps to the minute that an inked train clears the stretch" {
   // The goods gets to Barkham at 11:26, and the express is let go there at 11:25.
-  tab = open_saved(Game {
-    pencil: [nonstop(:express, :up, 646)],
-    inked: [nonstop(:goods, :down, 665)],
-  })
+  tab = open_saved(Game { pencil: [nonstop(:express, :up, 646)], inked: [down_goods] })
 
   click_at(tab, at("10:50:30", 10.5))
   drag(tab, at("11:17", 3.0), at("11:29", 3.0))
@@ -122,10 +114,9 @@ test "a wait snaps to the minute that an inked train clears the stretch" {
 
 test "every gesture snaps to another train, whether that's in pencil or in ink" {
   set_time_limit(120s)
-  goods = nonstop(:goods, :down, 665)
   express = nonstop(:express, :up, 640)
   tab = open_saved(
-    each(Game { pencil: [express, goods] }, Game { pencil: [express], inked: [goods] })
+    each(Game { pencil: [express, down_goods] }, Game { pencil: [express], inked: [down_goods] })
   )
 
   // The goods is between the town and Barkham from 11:05 to 11:26. Each gesture ends a minute out.

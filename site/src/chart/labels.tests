@@ -1,5 +1,5 @@
 import test_tabs { BrowserTab, css }
-import ../helpers { at, open_charted, open_saved, point_at, press_at }
+import ../helpers { at, charted, down_local, open_saved, point_at, press_at }
 import ../rules/game { Game }
 import ../rules/train { nonstop }
 
@@ -52,7 +52,7 @@ fn expect_none_to_touch(tab: BrowserTab) {
 test "Harvest No. 1's close times can each be read, and a stroke leads to its own train"
     with test_tabs {
   set_time_limit(120s)
-  tab = open_charted(:harvest, 1)
+  tab = open_saved(charted(:harvest, 1))
   tab.resize(each(1280, 390), 800)
   expect_none_to_touch(tab)
 
@@ -71,7 +71,7 @@ test "times keep apart in pencil, in either ink, and while a train is being rule
   tab = open_saved(Game {
     pencil: [nonstop(:goods, :down, 612), nonstop(:express, :down, 608)],
     own_ink: [0],
-    inked: [nonstop(:local, :down, 610)],
+    inked: [down_local],
   })
 
   expect ["10:08", "10:10", "10:12"].map(time => tab.attribute(css(".train text", text: time), "x"))

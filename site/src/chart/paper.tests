@@ -1,5 +1,5 @@
 import test_tabs { css }
-import ../helpers { at, click_at, drag, open_saved }
+import ../helpers { at, click_at, departures, drag, open_saved }
 import ../rules/game { Game }
 
 test "each season's day runs from one edge of the chart to the other" {
@@ -46,5 +46,5 @@ test "a longer day's last hour can be picked, watched and drawn in" with test_ta
   tab.click(css(".roster .express"))
   expect tab.attribute(css(".train text"), "x") == "{begins}"
   drag(tab, at("{hour}:03", 1.0, season: season), at(let_go_at, 1.0, season: season))
-  expect tab.texts(css(".train text")) == [dragged_to]
+  expect departures(tab) == [dragged_to]
 }
