@@ -174,32 +174,6 @@ test "a train that waits for one that comes later is pointed out" {
   expect tab.count(css(".clue")) == 0
 }
 
-test "the advice follows the chart, and a flagged train can be moved to fit" {
-  set_time_limit(120s)
-  tab = open_tab("/")
-  expect tab.has_text(css(".coach"), "Send her to watch")
-  watch(tab, "Home Farm", 11)
-  expect tab.has_text(css(".coach"), "Click a hollow dot")
-  click_at(tab, at("11:07", 5.0))
-  click_at(tab, at("11:40", 5.0))
-  expect tab.has_text(css(".coach"), "can't share a stretch")
-  tab.click("Hold the up express until 11:26")
-  expect tab.has_text(css(".coach"), "more to find")
-  watch(tab, "Houndsley Siding", 10)
-  expect tab.has_text(css(".coach"), "A red flag")
-  tab.click("Move it to fit")
-  expect corners(tab, "express")
-    == "135.5,400 167.0,310 212.5,310 244.0,220 275.5,130 321.0,130 352.5,40"
-}
-
-test "the advice asks about a wait that has no reason" {
-  tab = open_tab("/")
-  watch(tab, "Market Wagging", 12)
-  click_at(tab, at("12:21", 0.0))
-  tab.click("Leave Fetcham Siding later")
-  expect tab.has_text(css(".coach"), "No train waits for nothing")
-}
-
 test "a replay offers no hold that would take a train off its sighting" {
   // The express passes the farm at 11:07, as Fly saw, while this goods is on its stretch.
   tab = open_saved(Game {

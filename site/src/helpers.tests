@@ -1,9 +1,10 @@
 // What the page tests share. A test plays Spring No. 6 unless it names another puzzle.
 import json
 import test_tabs { BrowserTab, css, open_blank_tab, open_tab, wait }
-import ./rules/game { Game }
+import ./rules/game { Day, Game }
 import ./rules/puzzle { Number, Puzzle }
 import ./rules/season { Season }
+import ./rules/sighting { Watch }
 import ./rules/train { Train, nonstop }
 import ./words
 
@@ -22,6 +23,22 @@ pub const down_express = nonstop(:express, :down, 741)
 // A game in which every train has been found.
 pub fn charted(season: Season, number: Number) -> Game {
   Game { season, number, inked: Puzzle(season, number).timetable }
+}
+
+// The signalman is on, and Fly has watched Home Farm from 10:00 to 13:00. The three trains that
+// this makes certain are drawn, and so is the up express, which may set out at any time from 10:32
+// to 10:46.
+pub fn with_the_express_at(departure: Int) -> Game {
+  Game {
+    days: [10, 11, 12].map(hour => Day.watched(Watch { mile: 5, hour })),
+    pencil: [
+      down_local,
+      down_goods,
+      down_express,
+      Train { ..up_express, starts: [departure, 655, 664, 686] },
+    ],
+    signalman: :on,
+  }
 }
 
 // Opening the page

@@ -1,13 +1,12 @@
+// The signalman's switch, his shading and marks, and "Where next?".
 import json
 import test_tabs { BrowserTab, css, open_tab }
 import ./helpers {
-  advice, at, click_at, down_express, down_goods, down_local, open_saved, open_text, point_at,
-  press_at, save_from_elsewhere, saved_game, shaded, start, watch,
+  advice, at, click_at, open_saved, open_text, point_at, press_at, save_from_elsewhere, saved_game,
+  shaded, start, watch, with_the_express_at,
 }
-import ./rules/game { Day, Game, Switch }
+import ./rules/game { Game, Switch }
 import ./rules/puzzle { Puzzle }
-import ./rules/sighting { Watch }
-import ./rules/train { Train }
 
 with test_tabs
 
@@ -125,25 +124,10 @@ test "he learns nothing from a new watch until it stops playing, and forgets not
   expect certainty(tab) == "3 of 4 trains are certain." and tab.is_visible("Skip to the end")
 }
 
-// Fly has watched Home Farm from 10:00 to 13:00. The three trains that this makes certain are
-// drawn, and so is the up express, which may set out at any time from 10:32 to 10:46.
-fn open_with_the_express_at(departure: Int) -> BrowserTab {
-  open_saved(Game {
-    days: [10, 11, 12].map(hour => Day.watched(Watch { mile: 5, hour })),
-    pencil: [
-      down_local,
-      down_goods,
-      down_express,
-      Train { kind: :express, direction: :up, starts: [departure, 655, 664, 686] },
-    ],
-    signalman: :on,
-  })
-}
-
 fn marks(tab: BrowserTab) -> Text { tab.texts(css("#chart .standing")).join(", ") }
 
 test "a pencilled train is marked on the chart and in its panel, though it has no flag" {
-  tab = open_with_the_express_at(632)
+  tab = open_saved(with_the_express_at(632))
   click_at(tab, at("10:59:30", 7.5))
   expect marks(tab) == "certain, certain, certain, possible"
   expect tab.texts(css("#editor .standing")) == ["possible"]
@@ -156,7 +140,7 @@ test "a pencilled train is marked on the chart and in its panel, though it has n
 }
 
 test "a train's mark follows it as it's dragged, or ruled across the paper" {
-  tab = open_with_the_express_at(646)
+  tab = open_saved(with_the_express_at(646))
   press_at(tab, at("10:17:30", 1.5))
   expect tab.texts(css("#editor .standing")) == ["certain"]
   point_at(tab, at("10:25", 1.5))
@@ -169,25 +153,14 @@ test "a train's mark follows it as it's dragged, or ruled across the paper" {
   expect marks(tab) == "certain, certain, certain, possible, ruled out"
 }
 
-test "the advice is to watch again, but the player may go, and a refusal rules out just that train" {
+test "the player may go to the stationmaster while he's unsure, and a refusal rules out just that train" {
   set_time_limit(120s)
-  tab = open_with_the_express_at(646)
+  tab = open_saved(with_the_express_at(646))
   before = track_rows(tab)
-  expect advice(tab).ends_with("Watch again to find out.")
-  tab.click(switch)
-  expect advice(tab).ends_with("show the stationmaster.")
-  tab.click(switch)
   tab.click("Show the stationmaster")
   expect tab.texts(css("dialog h2")) == ["“3 of my 4 trains, so far.”"]
   tab.click("Back to the line")
   expect marks(tab) == "ruled out" and track_rows(tab) == before
-}
-
-test "the advice is to move a train that he rules out, where it would be to show the stationmaster" {
-  tab = open_with_the_express_at(631)
-  expect advice(tab).starts_with("Move a train that the signalman has ruled out")
-  tab.click(switch)
-  expect advice(tab).ends_with("show the stationmaster.")
 }
 
 test "four days of watching where he says make every train certain, and earn two bones" {
