@@ -1,4 +1,5 @@
-import test_tabs { BrowserTab, css }
+// The flags on a train that the notebook rules out, and their "Move it to fit".
+import test_tabs { BrowserTab, css, open_tab }
 import ./helpers { at, click_at, departures, down_goods, open_saved, up_express, watch }
 import ./rules/game { Game }
 import ./rules/sighting { Watch }
@@ -17,6 +18,52 @@ fn open_after(watch: Watch, pencil: List<Train>, inked: List<Train> = []) -> Bro
 }
 
 fn cards(tab: BrowserTab) -> List<Text> { tab.texts(css(".contradiction p")) }
+
+test "a drawn train that contradicts a sighting is flagged with that sighting" {
+  tab = open_tab("/")
+  tab.click(css(".roster .goods"))
+  tab.click("Watch the line")
+  expect tab.count(css(".flag")) == 0
+  tab.click("Skip to the end")
+  expect cards(tab) == [
+    "At Home Farm, your 10:55 down goods passed at 11:30. On day 1, the down goods passed at 11:40.",
+  ]
+  expect tab.attribute(css(".flag"), "transform") == "translate(335.0,190)"
+  expect tab.attribute(css(".flag circle"), "cx") == "35"
+}
+
+test "every train is flagged by every day that it contradicts, even while another watch plays" {
+  set_time_limit(120s)
+  tab = open_saved(Game {
+    days: [
+      :watched(Watch { mile: 5, hour: 11 }),
+      :asked,
+      :watched(Watch { mile: 12, hour: 12 }),
+      :watched(Watch { mile: 0, hour: 13 }),
+    ],
+    pencil: [nonstop(:goods, :down, 655), nonstop(:express, :down, 742)],
+  })
+
+  flags: List<Text> = [
+    "At Home Farm, your 10:55 down goods passed at 11:30. On day 1, the down goods passed at 11:40.",
+    "At Port Biscuit, your 10:55 down goods arrived at 12:19. On day 3, the down goods arrived at 12:29.",
+    "At Port Biscuit, your 12:22 down express arrived at 12:58. On day 3, the down express arrived at 12:57.",
+  ]
+  expect cards(tab) == flags and tab.count(css(".flag")) == 3
+  tab.type("Wait at", "Duck Pond")
+  tab.click("Watch the line")
+  expect cards(tab) == flags and tab.count(css(".flag")) == 3
+  tab.click("Skip to the end")
+  expect tab.texts(css(".contradiction b"))[2] == "On day 5, the down goods passed at 11:54."
+  expect tab.count(css(".flag")) == 4
+}
+
+test "a train that's drawn through an empty hour is flagged with that hour" {
+  tab = open_tab("/")
+  watch(tab, "Home Farm", 13)
+  tab.click(css(".roster .express"))
+  expect tab.texts(css(".contradiction b")) == ["On day 1, nothing came during 13:00–14:00."]
+}
 
 test "the only goods is flagged with the one that Fly saw, though it stays out of her hour" {
   (train, name) = each(
@@ -135,7 +182,7 @@ test "a real train that only lacks a wait isn't offered a move onto another's si
   watch(tab, "Fetcham Siding", 14)
   click_at(tab, at("14:36", 6.0, season: :harvest))
   watch(tab, "Long Pasture", 14)
-  expect tab.texts(css(".contradiction p")) == [
+  expect cards(tab) == [
     "At Long Pasture, your 14:06 down local passed at 14:56. On day 2, the down local passed at 14:22.",
   ]
   expect tab.count(css(".contradiction button")) == 0
@@ -148,14 +195,12 @@ test "a train that fits no sighting yet is still offered a move" {
   expect departures(tab) == ["11:05"]
 }
 
-test "no hold is offered that would swap a train's sighting for another from the same watch" {
-  set_time_limit(120s)
-  local = Train { kind: :local, direction: :down, starts: [695, 717, 732, 747] }
-  tab = open_saved(Game { season: :summer, number: 148, pencil: [local] })
-  watch(tab, "Market Wagging", 12)
-  click_at(tab, at("12:20", 0.0, season: :summer))
-  expect tab.texts(css(".clash p")) == [
-    "The 11:35 down local and the 11:44 up express are both between Barkham Siding and Fetcham Siding at 12:02.",
-  ]
-  expect tab.count(css(".clash button")) == 0
+test "a wrong train keeps its flag in the player's ink, but isn't offered a move" {
+  tab = open_tab("/")
+  watch(tab, "Home Farm", 11)
+  tab.click(css(".roster .goods"))
+  expect tab.is_visible("Move it to fit")
+  tab.click("Ink it")
+  expect tab.count(css(".flag")) == 1 and tab.count(css(".contradiction")) == 1
+  expect not tab.is_visible("Move it to fit")
 }

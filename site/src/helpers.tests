@@ -174,6 +174,13 @@ pub fn times(tab: BrowserTab) -> Text { tab.texts(css("#editor time")).join(" ")
 // The departure times that are written on the chart.
 pub fn departures(tab: BrowserTab) -> List<Text> { tab.texts(css(".train text")) }
 
+// The departures of the trains in pencil, in the player's ink and in the stationmaster's.
+pub fn trains_by_medium(tab: BrowserTab) -> Text {
+  ["pencilled", "own_ink", "inked"]
+    .flat_map(medium => tab.texts(css(".train.{medium} text")).map(time => "{medium} {time}"))
+    .join(", ")
+}
+
 // The corners of the one drawn train of this kind.
 pub fn corners(tab: BrowserTab, kind: Str) -> Text? {
   tab.attribute(css(".train.{kind} .line"), "points")

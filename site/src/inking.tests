@@ -1,7 +1,7 @@
 import test_tabs { BrowserTab, css, open_tab }
 import ./helpers {
   at, click_at, drag, draw_every_train, open_on_a_phone, open_saved, open_text, point_at, press_at,
-  save_from_elsewhere, start, swipe, tap_at, times, up_express, watch,
+  save_from_elsewhere, start, swipe, tap_at, times, trains_by_medium, watch,
 }
 import ./rules/game { Game }
 import ./rules/train { nonstop }
@@ -67,35 +67,28 @@ test "only the stationmaster completes the chart, and the player's ink costs no 
   expect tab.is_visible("Run the day")
 }
 
-// The departures of the trains in pencil, in the player's ink and in the stationmaster's.
-fn chart(tab: BrowserTab) -> Text {
-  ["pencilled", "own_ink", "inked"]
-    .flat_map(medium => tab.texts(css(".train.{medium} text")).map(time => "{medium} {time}"))
-    .join(", ")
-}
-
 test "an inked train has ticks and no handles, and a drag neither moves it nor rules another" {
   tab = open_with_an_inked_local()
-  expect chart(tab) == "own_ink 10:10"
+  expect trains_by_medium(tab) == "own_ink 10:10"
   expect tab.count(css(".ticks")) == 1 and tab.count(css(".handle")) == 0
   press_at(tab, at("10:17:30", 1.5))
   point_at(tab, at("10:47:30", 4.5))
-  expect chart(tab) == "own_ink 10:10"
+  expect trains_by_medium(tab) == "own_ink 10:10"
   tab.pointer_up()
   for key in ["left", "right", "delete"] { tab.press(key) }
-  expect chart(tab) == "own_ink 10:10" and times(tab) == local_times
+  expect trains_by_medium(tab) == "own_ink 10:10" and times(tab) == local_times
 }
 
 test "the ink lasts through a reload, and a click on the train leads back to pencil" {
   tab = open_with_an_inked_local()
   tab.reload()
-  expect chart(tab) == "own_ink 10:10" and tab.count(css("#editor")) == 0
+  expect trains_by_medium(tab) == "own_ink 10:10" and tab.count(css("#editor")) == 0
   click_at(tab, at("10:17:30", 1.5))
   tab.click("Back to pencil")
-  expect chart(tab) == "pencilled 10:10"
+  expect trains_by_medium(tab) == "pencilled 10:10"
   expect tab.count(css(".ticks")) == 0 and tab.count(css(".handle")) == 6
   tab.press("right")
-  expect chart(tab) == "pencilled 10:11"
+  expect trains_by_medium(tab) == "pencilled 10:11"
 }
 
 test "inking is one step to undo and redo, and a new game has no ink" {
@@ -105,18 +98,18 @@ test "inking is one step to undo and redo, and a new game has no ink" {
     ("Redo", "own_ink 10:10"),
   ] {
     tab.click(button)
-    expect chart(tab) == shown
+    expect trains_by_medium(tab) == shown
   }
 
   start(tab, "spring", "7")
-  expect chart(tab) == "" and tab.is_disabled("Undo")
+  expect trains_by_medium(tab) == "" and tab.is_disabled("Undo")
   tab.click(css(".roster .local"))
-  expect chart(tab) == "pencilled 11:05"
+  expect trains_by_medium(tab) == "pencilled 11:05"
 }
 
 test "an old save has none of the player's ink" {
   tab = open_text(`{"pencil":[{"kind":"local","direction":"down","starts":[610,625,640,655]}]}`)
-  expect chart(tab) == "pencilled 10:10"
+  expect trains_by_medium(tab) == "pencilled 10:10"
 }
 
 test "a train that the stationmaster passes is in his ink for good" {
@@ -127,7 +120,7 @@ test "a train that the stationmaster passes is in his ink for good" {
   expect tab.is_visible("Day 3") and tab.is_disabled("Undo")
   click_at(tab, at("10:17:30", 1.5))
   tab.press("ctrl+z")
-  expect chart(tab) == "inked 10:10" and tab.count(css("#editor, .ticks")) == 0
+  expect trains_by_medium(tab) == "inked 10:10" and tab.count(css("#editor, .ticks")) == 0
 }
 
 test "a train that he refuses goes back to pencil, and inking it again doesn't make it new to him" {
@@ -136,10 +129,10 @@ test "a train that he refuses goes back to pencil, and inking it again doesn't m
   tab.click("Ink it")
   tab.click("Show the stationmaster")
   tab.click("Back to the line")
-  expect chart(tab) == "pencilled 11:05" and tab.is_disabled("Undo")
+  expect trains_by_medium(tab) == "pencilled 11:05" and tab.is_disabled("Undo")
   click_at(tab, at("11:12:30", 1.5))
   tab.click("Ink it")
-  expect chart(tab) == "own_ink 11:05" and tab.count(css(".refusal")) == 1
+  expect trains_by_medium(tab) == "own_ink 11:05" and tab.count(css(".refusal")) == 1
   expect tab.is_disabled("Show the stationmaster")
 }
 
@@ -148,9 +141,9 @@ test "a pencilled copy lies on top of an inked train, and can be dragged off it 
   for _ in 0..2 { tab.click(css(".roster .local")) }
   tab.click("Ink it")
   drag(tab, at("11:12:30", 1.5), at("11:32:30", 1.5))
-  expect chart(tab) == "pencilled 11:25, own_ink 11:05"
+  expect trains_by_medium(tab) == "pencilled 11:25, own_ink 11:05"
   tab.click("Rub out")
-  expect chart(tab) == "own_ink 11:05"
+  expect trains_by_medium(tab) == "own_ink 11:05"
 }
 
 test "ink from another tab ends a drag of that train, and its history" {
@@ -161,7 +154,7 @@ test "ink from another tab ends a drag of that train, and its history" {
   inked = Game { pencil: [nonstop(:local, :down, 665)], own_ink: [0] }
   save_from_elsewhere(tab, inked, is_heard: each(true, false))
   tab.pointer_up()
-  expect chart(tab) == "own_ink 11:05" and tab.is_disabled("Undo")
+  expect trains_by_medium(tab) == "own_ink 11:05" and tab.is_disabled("Undo")
 }
 
 test "on a phone, a swipe that starts on an inked train scrolls the chart, and a tap opens its panel" {
@@ -179,36 +172,9 @@ test "on a phone, a swipe that starts on an inked train scrolls the chart, and a
   before = tab.bounding_box(css("#chart")).x
   swipe(tab, at_badger_wood, at("09:19", 4.0, season: :harvest))
   expect tab.bounding_box(css("#chart")).x < before - 20.0
-  expect chart(tab) == "own_ink 09:50" and tab.count(css("#editor")) == 0
+  expect trains_by_medium(tab) == "own_ink 09:50" and tab.count(css("#editor")) == 0
   tap_at(tab, at("10:20", 10.0, season: :harvest))
   expect tab.texts(css("#editor h2")) == ["09:50 down express"] and tab.is_visible("Back to pencil")
-}
-
-test "a clash's card stays, but offers to hold only a train that's in pencil" {
-  tab = open_saved(Game { pencil: [up_express, nonstop(:goods, :down, 670)] })
-  hold: List<Text> = ["Hold the up express until 11:31"]
-  expect tab.texts(css(".clash button")) == hold
-  click_at(tab, at("10:37:30", 10.5))
-  tab.click("Ink it")
-  expect tab.count(css(".clash")) == 1 and tab.count(css(".clash button")) == 0
-  tab.click("Back to pencil")
-  expect tab.texts(css(".clash button")) == hold
-
-  // Ink on the other train doesn't stop this one from waiting for it.
-  click_at(tab, at("12:23:30", 10.5))
-  tab.click("Ink it")
-  tab.click(hold[0])
-  expect chart(tab) == "pencilled 10:33, own_ink 11:10" and tab.count(css(".clash")) == 0
-}
-
-test "a wrong train keeps its flag in the player's ink, but isn't offered a move" {
-  tab = open_tab("/")
-  watch(tab, "Home Farm", 11)
-  tab.click(css(".roster .goods"))
-  expect tab.is_visible("Move it to fit")
-  tab.click("Ink it")
-  expect tab.count(css(".flag")) == 1 and tab.count(css(".contradiction")) == 1
-  expect not tab.is_visible("Move it to fit")
 }
 
 test "the player's ink makes no train certain, right or wrong, and keeps the signalman's mark" {

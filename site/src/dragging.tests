@@ -1,10 +1,11 @@
+// Dragging a train or its handles, and ruling a new one across the paper.
 import test_tabs { BrowserTab, css, open_tab }
-import ../helpers {
+import ./helpers {
   at, click_at, corners, departures, down_goods, drag, finger_at, open_on_a_phone, open_saved,
   point_at, press_at, slide_to, times, watch,
 }
-import ../rules/game { Game }
-import ../rules/train { nonstop }
+import ./rules/game { Game }
+import ./rules/train { nonstop }
 
 with test_tabs
 
