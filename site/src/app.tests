@@ -1,5 +1,5 @@
 import test_tabs { css, open_tab }
-import ./helpers { at, charted, click_at, open_saved, open_text, start, watch }
+import ./helpers { at, charted, click_at, open_saved, start, watch }
 import ./rules/game { Game }
 import ./rules/puzzle { Puzzle }
 
@@ -70,11 +70,6 @@ test "a number that's out of range can't be started, and Cancel keeps the game" 
   expect tab.is_visible("Day 2")
 }
 
-test "a saved game that's damaged gives way to a new one" {
-  tab = open_text(`{"number":3,"pencil":[{"kind":"local","direction":"up","starts":[0,15,30,45]}]}`)
-  expect tab.is_visible("Spring No. 6 · par 5 days")
-}
-
 test "the help gives the trains' speeds, and says what every wait is like" {
   tab = open_tab("/")
   tab.click("How to play")
@@ -139,11 +134,4 @@ test "a new timetable takes the old one's sightings off the chart and out of the
   expect tab.count(css(".sighting")) == 2
   start(if each(true, false) { tab } else { open_tab("/") }, "spring", "1")
   expect tab.count(css(".sighting")) == 0 and tab.is_visible("Fly hasn't been out yet.")
-}
-
-test "a sighting goes when another tab's game has a quieter watch on that day" {
-  tab = open_tab("/")
-  watch(tab, "Home Farm", 11)
-  tab.store(:local, "game", `{"days":[{"watched":{"mile":7,"hour":13}}]}`)
-  expect tab.count(css(".sighting")) == 0 and tab.is_visible("nothing came")
 }

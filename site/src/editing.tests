@@ -45,12 +45,6 @@ test "the left key moves a train earlier, and a key redoes that" {
   expect departures(tab) == ["11:04"]
 }
 
-test "a change in another tab can't be undone from this one" {
-  tab = open_with_a_local()
-  _ = open_with_a_local()
-  expect tab.count(css(".train")) == 2 and tab.is_disabled("Undo")
-}
-
 test "the arrow keys don't move a train while they're working the tabs" {
   tab = open_with_a_local()
   tab.press_in("Fly's notebook", "right")

@@ -20,6 +20,9 @@ pub const up_express = Train { kind: :express, direction: :up, starts: [633, 655
 pub const down_goods = nonstop(:goods, :down, 665)
 pub const down_express = nonstop(:express, :down, 741)
 
+// This one doesn't run.
+pub const phantom = nonstop(:local, :up, 600)
+
 // A game in which every train has been found.
 pub fn charted(season: Season, number: Number) -> Game {
   Game { season, number, inked: Puzzle(season, number).timetable }
@@ -210,4 +213,18 @@ pub fn tips_at(tab: BrowserTab, point: Point) -> List<Text> {
   for _ in 0..2 { point_at(tab, point) }
   wait(1s)
   tab.texts(css("[role=tooltip]"))
+}
+
+// The bones that this tab's game would earn if the right chart were shown now.
+pub fn bones_to_be_had(tab: BrowserTab) -> Int {
+  game = json.decode<Game>(tab.stored(:local, "game") else "\{}")
+  other = open_tab("/", browser: "other")
+  pencil = Puzzle(game.season, game.number).timetable
+  save_from_elsewhere(other, Game { ..game, pencil })
+  other.click("Show the stationmaster")
+  bones = other.count(css(".earned"))
+  expect other.has_text(css(".score"), "You asked the signalman") == (bones == 2)
+  expect other.count(css("[role=switch]")) == 0
+  other.close()
+  bones
 }

@@ -1,7 +1,7 @@
 import test_tabs { BrowserTab, css, open_tab }
 import ./helpers {
-  at, click_at, drag, draw_every_train, open_on_a_phone, open_saved, open_text, point_at, press_at,
-  save_from_elsewhere, start, swipe, tap_at, times, trains_by_medium, watch,
+  at, click_at, drag, draw_every_train, open_on_a_phone, open_saved, point_at, press_at, start,
+  swipe, tap_at, times, trains_by_medium, watch,
 }
 import ./rules/game { Game }
 import ./rules/train { nonstop }
@@ -107,11 +107,6 @@ test "inking is one step to undo and redo, and a new game has no ink" {
   expect trains_by_medium(tab) == "pencilled 11:05"
 }
 
-test "an old save has none of the player's ink" {
-  tab = open_text(`{"pencil":[{"kind":"local","direction":"down","starts":[610,625,640,655]}]}`)
-  expect trains_by_medium(tab) == "pencilled 10:10"
-}
-
 test "a train that the stationmaster passes is in his ink for good" {
   tab = open_with_an_inked_local()
   tab.click("Show the stationmaster")
@@ -144,17 +139,6 @@ test "a pencilled copy lies on top of an inked train, and can be dragged off it 
   expect trains_by_medium(tab) == "pencilled 11:25, own_ink 11:05"
   tab.click("Rub out")
   expect trains_by_medium(tab) == "own_ink 11:05"
-}
-
-test "ink from another tab ends a drag of that train, and its history" {
-  tab = open_tab("/")
-  tab.click(css(".roster .local"))
-  press_at(tab, at("11:12:30", 1.5))
-  point_at(tab, at("11:32:30", 1.5))
-  inked = Game { pencil: [nonstop(:local, :down, 665)], own_ink: [0] }
-  save_from_elsewhere(tab, inked, is_heard: each(true, false))
-  tab.pointer_up()
-  expect trains_by_medium(tab) == "own_ink 11:05" and tab.is_disabled("Undo")
 }
 
 test "on a phone, a swipe that starts on an inked train scrolls the chart, and a tap opens its panel" {

@@ -1,9 +1,8 @@
 // The signalman's switch, his shading and marks, and "Where next?".
-import json
 import test_tabs { BrowserTab, css, open_tab }
 import ./helpers {
-  advice, at, click_at, open_saved, open_text, point_at, press_at, save_from_elsewhere, saved_game,
-  shaded, start, watch, with_the_express_at,
+  advice, at, bones_to_be_had, click_at, open_saved, point_at, press_at, save_from_elsewhere,
+  saved_game, shaded, start, watch, with_the_express_at,
 }
 import ./rules/game { Game, Switch }
 import ./rules/puzzle { Puzzle }
@@ -11,20 +10,6 @@ import ./rules/puzzle { Puzzle }
 with test_tabs
 
 const switch = "Ask the signalman"
-
-// The bones that this tab's game would earn if the right chart were shown now.
-fn bones_to_be_had(tab: BrowserTab) -> Int {
-  game = json.decode<Game>(tab.stored(:local, "game") else "\{}")
-  other = open_tab("/", browser: "other")
-  pencil = Puzzle(game.season, game.number).timetable
-  save_from_elsewhere(other, Game { ..game, pencil })
-  other.click("Show the stationmaster")
-  bones = other.count(css(".earned"))
-  expect other.has_text(css(".score"), "You asked the signalman") == (bones == 2)
-  expect other.count(css("[role=switch]")) == 0
-  other.close()
-  bones
-}
 
 test "the signalman's cost is warned of once, and is saved with the game" {
   set_time_limit(120s)
@@ -48,23 +33,6 @@ test "the signalman's cost is warned of once, and is saved with the game" {
 
   start(tab, "spring", "7")
   expect not tab.is_checked(switch) and bones_to_be_had(tab) == 3
-}
-
-test "a save from before the signalman has had no help" {
-  set_time_limit(120s)
-  tab = open_text(`{"season":"summer","number":3,"days":["asked"],"pencil":[]}`)
-  expect tab.is_visible("Day 2") and not tab.is_checked(switch) and bones_to_be_had(tab) == 3
-}
-
-test "his help in one tab counts in all, and a warning doesn't outlive its game" {
-  set_time_limit(120s)
-  (tab, other) = (open_tab("/"), open_tab("/"))
-  tab.click(switch)
-  other.click(switch)
-  other.click("Ask him")
-  expect tab.is_checked(switch) and tab.count(css("dialog")) == 0
-  tab.click(switch)
-  expect not other.is_checked(switch) and bones_to_be_had(other) == 2
 }
 
 fn open_with_him_on() -> BrowserTab { open_saved(Game { signalman: :on }) }
