@@ -1,3 +1,4 @@
+// Changing the selected train with its panel or the keys, and Undo and Redo.
 import test_tabs { BrowserTab, css, open_tab }
 import ./helpers { departures, times }
 

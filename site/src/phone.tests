@@ -1,3 +1,4 @@
+// The layout on a narrow screen.
 import test_tabs { BrowserTab, css, open_tab, wait }
 import ./helpers { open_saved, start }
 import ./rules/game { Day, Game }
@@ -16,6 +17,16 @@ fn scroll_away(tab: BrowserTab) {
   tab.scroll_by(css("#scroller"), 500.0, 0.0)
   wait(1s)
   expect not is_hour_in_view(tab)
+}
+
+test "the page fits a phone, where the chart scrolls to the hour that's picked" {
+  tab = open_tab("/")
+  tab.resize(390, 800)
+  tab.click(css(".roster .goods"))
+  tab.type("during", "13:00–14:00")
+  expect not tab.overflows_horizontally(css("html"))
+  chosen = tab.bounding_box(css(".chosen"))
+  expect 120.0 < chosen.x and chosen.x + chosen.width < 390.0
 }
 
 test "the picked hour comes into view when the window narrows, but not when only its height changes" {

@@ -1,3 +1,4 @@
+// Planning the perfect day, its hints, and running it.
 import test_tabs { BrowserTab, becomes_true, css, wait }
 import ./helpers { at, charted, click_at, open_saved }
 

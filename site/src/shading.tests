@@ -1,3 +1,4 @@
+// The track that the sightings show to be taken, with the signalman off.
 import test_tabs { becomes_true, css, open_tab, wait }
 import ./helpers { draw_every_train, shaded, watch }
 

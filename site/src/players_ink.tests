@@ -1,3 +1,4 @@
+// "Ink it" and "Back to pencil", and what can't be done to a train in the player's ink.
 import test_tabs { BrowserTab, css, open_tab }
 import ./helpers {
   at, click_at, drag, draw_every_train, open_on_a_phone, open_saved, point_at, press_at, start,
