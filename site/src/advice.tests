@@ -1,7 +1,7 @@
 // The line of advice above the chart, while there are trains to find.
 import test_tabs { BrowserTab, css, open_tab }
 import ./helpers {
-  advice, at, click_at, corners, down_goods, down_local, open_saved, up_express, watch,
+  advice, at, click_at, corners, down_goods, down_local, open_saved, saved_game, up_express, watch,
   with_the_express_at,
 }
 import ./rules/game { Day, Game }
@@ -119,6 +119,21 @@ test "a flagged train in the player's ink has to go back to pencil first" {
   tab.click("Back to pencil")
   expect advice(tab)
     == "A red flag marks a train that Fly's notebook rules out. Move it, or pull its ◁ ▷ handles to make it wait at a siding."
+}
+
+test "a flagged train in pencil is advised on before one in the player's ink" {
+  goods = nonstop(:goods, :down, 660)
+  tab = open_saved(Game { pencil: [goods, nonstop(:express, :up, 650)], own_ink: [0] })
+  watch(tab, "Home Farm", 11)
+  expect tab.count(css(".flag")) == 2 and tab.count(css(".contradiction button")) == 1
+  expect tab.has_text(css(".contradiction:has(button)"), "your 10:50 up express")
+  expect advice(tab).contains("Move it, or pull its ◁ ▷ handles")
+
+  tab.click("Move it to fit")
+  expect saved_game(tab).pencil == [goods, nonstop(:express, :up, 646)]
+  expect tab.count(css(".flag")) == 1
+    and tab.has_text(css(".contradiction"), "your 11:00 down goods")
+  expect asks_for_pencil(tab, "A red flag")
 }
 
 // Nothing leaves the town in this hour, or arrives there.

@@ -1,8 +1,8 @@
 // Dragging a train or its handles, and ruling a new one across the paper.
 import test_tabs { BrowserTab, css, open_tab }
 import ./helpers {
-  at, click_at, corners, departures, down_goods, drag, finger_at, open_on_a_phone, open_saved,
-  point_at, press_at, slide_to, times, watch,
+  at, click_at, corners, departures, down_goods, drag, finger_at, next_watch, open_on_a_phone,
+  open_saved, point_at, press_at, saved_game, selected, slide_to, times, watch,
 }
 import ./rules/game { Game }
 import ./rules/train { nonstop }
@@ -23,9 +23,19 @@ fn open_in_a_drag() -> BrowserTab {
 test "a stroke on blank paper rules a train, whose kind and direction follow its slope" {
   tab = open_tab("/")
   drag(tab, at("11:00", 10.0), at("11:26", 6.0))
-  expect tab.texts(css("#editor h2")) == ["10:46 up goods"]
+  expect selected(tab) == "10:46 up goods"
   drag(tab, at("13:20", 8.0), at("13:06", 4.0))
-  expect tab.texts(css("#editor h2")) == ["12:56 down express"]
+  expect selected(tab) == "12:56 down express"
+}
+
+test "a stroke of under a mile rules no train, and picks the watch where it began" {
+  tab = open_tab("/")
+  at_the_orchard = at("12:10", 8.0)
+  drag(tab, at_the_orchard, at("13:10", 8.5))
+  expect departures(tab) == [] and tab.is_disabled("Undo") and next_watch(tab) == "orchard 12"
+  drag(tab, at_the_orchard, at("12:20", 10.0))
+  expect selected(tab) == "11:30 down local"
+  expect saved_game(tab).pencil == [nonstop(:local, :down, 690)]
 }
 
 test "a whole drag is one step to undo" {
@@ -101,7 +111,7 @@ test "a drag belongs to its finger, wherever another lands and whichever lifts f
   slide_to(tab, at("12:00", 5.0))
   for finger in each([1, 2], [2, 1]) { tab.finger_up(finger: finger) }
   expect times(tab) == "11:35 11:50 11:50 12:05 12:05 12:20 12:20 12:35"
-  expect (tab.value("Wait at"), tab.value("during")) == ("farm", "11")
+  expect next_watch(tab) == "farm 11"
 }
 
 test "a wait snaps to the minute that an inked train clears the stretch" {
@@ -122,9 +132,9 @@ test "every gesture snaps to another train, whether that's in pencil or in ink" 
 
   // The goods is between the town and Barkham from 11:05 to 11:26. Each gesture ends a minute out.
   drag(tab, at("10:44:30", 10.5), at("10:32:30", 10.5))
-  expect tab.texts(css("#editor h2")) == ["10:29 up express"]
+  expect selected(tab) == "10:29 up express"
   drag(tab, at("11:00", 3.0), at("11:29", 3.0))
   expect tab.texts(css("#editor time"))[6] == "11:26"
   drag(tab, at("11:27", 0.0), at("11:47", 4.0))
-  expect tab.texts(css("#editor h2")) == ["11:26 down local"]
+  expect selected(tab) == "11:26 down local"
 }

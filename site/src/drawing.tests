@@ -1,7 +1,10 @@
 // Drawing a train from a sighting or with a button. Ruling one across the paper is in
 // dragging.tests.
 import test_tabs { becomes_true, css, in_row, open_tab }
-import ./helpers { at, click_at, corners, departures, watch }
+import ./helpers {
+  at, click_at, corners, departures, next_watch, open_saved, selected, start, times, watch,
+}
+import ./rules/game { Game }
 
 with test_tabs
 
@@ -34,6 +37,34 @@ test "a train can be drawn from the notebook, and rubbed out from the timetable"
   tab.click("11:05 down goods")
   tab.click("Rub out")
   expect departures(tab) == ["10:46"]
+}
+
+test "a train that was seen for only part of its wait is drawn waiting to the edge of the hour" {
+  set_time_limit(120s)
+  tab = open_saved(Game { number: 2 })
+  watch(tab, "Fetcham Siding", 11)
+  tab.click(in_row("stopped at 11:50 and stayed", "Draw it"))
+  expect selected(tab) == "11:32 down express"
+  expect times(tab) == "11:32 11:41 11:41 11:50 12:00 12:09 12:09 12:18"
+
+  start(tab, "spring", "2")
+  watch(tab, "Fetcham Siding", 12)
+  tab.click(in_row("was waiting, and left at 12:07", "Draw it"))
+  expect selected(tab) == "11:41 down express"
+  expect times(tab) == "11:41 11:50 11:50 11:59 12:07 12:16 12:16 12:25"
+}
+
+test "a kind's button draws a train that arrives before the line closes, and can go no later" {
+  tab = open_tab("/")
+  click_at(tab, at("13:30", 0.0))
+  expect next_watch(tab) == "town 13"
+  tab.click(css(".roster .goods"))
+  latest = "12:35 12:56 12:56 13:17 13:17 13:38 13:38 13:59"
+  expect selected(tab) == "12:35 down goods" and times(tab) == latest
+  tab.press("right")
+  expect times(tab) == latest
+  tab.click("Undo")
+  expect departures(tab) == []
 }
 
 test "no more trains can be drawn than run" {

@@ -1,6 +1,6 @@
 // Changing the selected train with its panel or the keys, and Undo and Redo.
 import test_tabs { BrowserTab, css, open_tab }
-import ./helpers { departures, times }
+import ./helpers { at, click_at, departures, selected, times, watch }
 
 with test_tabs
 
@@ -19,9 +19,24 @@ test "the card's buttons hold a train at a siding, from either side" {
   tab.click("Leave Fetcham Siding earlier")
   expect times(tab) == "11:04 11:19 11:20 11:35 11:35 11:50 11:51 12:06"
   tab.click("Turn round")
-  expect tab.texts(css("#editor h2")) == ["11:04 up local"]
+  expect selected(tab) == "11:04 up local"
   expect tab.texts(css("#editor .place"))
     == ["Port Biscuit", "Houndsley", "Fetcham", "Barkham", "Market Wagging"]
+}
+
+test "a train that's turned round keeps its times, so its wait moves to another siding" {
+  tab = open_tab("/")
+  watch(tab, "Houndsley Siding", 10)
+  click_at(tab, at("10:42", 9.0))
+  tab.click("Turn round")
+  expect selected(tab) == "10:33 down express" and tab.count(css(".flag")) == 0
+  expect times(tab) == "10:33 10:42 10:55 11:04 11:04 11:13 11:13 11:22"
+  expect tab.texts(css("#editor .place.kind")) == ["Barkham"]
+  expect tab.texts(css("#editor .place")).last() == "Port Biscuit"
+  tab.click("Undo")
+  expect selected(tab) == "10:33 up express"
+  expect times(tab) == "10:33 10:42 10:55 11:04 11:04 11:13 11:13 11:22"
+  expect tab.texts(css("#editor .place.kind")) == ["Houndsley"]
 }
 
 test "the keys move a train and rub it out, and each change can be undone" {

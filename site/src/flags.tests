@@ -1,6 +1,6 @@
 // The flags on a train that the notebook rules out, and their "Move it to fit".
 import test_tabs { BrowserTab, css, open_tab }
-import ./helpers { at, click_at, departures, down_goods, open_saved, up_express, watch }
+import ./helpers { at, click_at, departures, down_goods, open_saved, selected, up_express, watch }
 import ./rules/game { Game }
 import ./rules/sighting { Watch }
 import ./rules/train { Train, nonstop }
@@ -92,7 +92,7 @@ test "a train that misses its sighting is tied to it on the chart, and can be mo
   expect tab.attribute(css(".flag"), "transform") == "translate(510.0,190)"
   expect tab.attribute(css(".flag circle"), "cx") == "-140"
   tab.click("Move it to fit")
-  expect tab.texts(css("#editor h2")) == ["11:05 down goods"]
+  expect selected(tab) == "11:05 down goods"
   expect tab.count(css(".flag, .contradiction")) == 0
 }
 
@@ -146,7 +146,7 @@ test "a train that's in the way of the one that it's meant for can be moved to f
   tab = open_after(farm_at_11, [nonstop(:express, :up, 638)])
   expect tab.has_text(css(".contradiction"), "was taken from 11:04 to 11:13")
   tab.click("Move it to fit")
-  expect tab.texts(css("#editor h2")) == ["10:46 up express"] and tab.count(css(".flag")) == 0
+  expect selected(tab) == "10:46 up express" and tab.count(css(".flag")) == 0
 }
 
 test "no flag shows while its watch plays, whatever its reason" {

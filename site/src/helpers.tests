@@ -171,6 +171,12 @@ pub fn saved_game(tab: BrowserTab) -> Game { json.decode<Game>(saved_text(tab)) 
 
 pub fn advice(tab: BrowserTab) -> Text { tab.texts(css(".coach")).join("") }
 
+// The place and the hour that are picked, as in "farm 11".
+pub fn next_watch(tab: BrowserTab) -> Text { "{tab.value("Wait at")} {tab.value("during")}" }
+
+// The name of the train whose panel is open.
+pub fn selected(tab: BrowserTab) -> Text? { tab.texts(css("#editor h2")).first() }
+
 // The selected train's times, as its panel gives them.
 pub fn times(tab: BrowserTab) -> Text { tab.texts(css("#editor time")).join(" ") }
 

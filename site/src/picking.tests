@@ -1,8 +1,8 @@
 // Which train gets a press, where several are within reach of it.
 import test_tabs { BrowserTab, css, wait }
 import ./helpers {
-  Point, at, charted, click_at, drag, open_on_a_phone, open_saved, saved_game, swipe, tap_at,
-  tips_at,
+  Point, at, charted, click_at, down_goods, down_local, drag, next_watch, open_on_a_phone,
+  open_saved, saved_game, selected, swipe, tap_at, tips_at, watch,
 }
 import ./rules/game { Game }
 import ./rules/puzzle { Puzzle }
@@ -84,7 +84,25 @@ test "a press on the player's ink stays with it, though a pencilled train is clo
   expect saved_game(tab) == game
   tab.press("escape")
   click_at(tab, on_the_local)
-  expect tab.texts(css("#editor h2")) == ["12:03 up local"] and tab.is_visible("Back to pencil")
+  expect selected(tab) == "12:03 up local" and tab.is_visible("Back to pencil")
+}
+
+test "a hollow dot gets a click before a line that runs through it" {
+  early = nonstop(:goods, :down, 664)
+  tab = open_saved(Game { pencil: [early] })
+  watch(tab, "Home Farm", 11)
+  click_at(tab, at("11:39", 5.0))
+  expect selected(tab) == "11:05 down goods" and saved_game(tab).pencil == [early, down_goods]
+  expect tab.texts(css(".roster .goods b")) == ["2 of 1"]
+}
+
+test "a click goes through the stationmaster's ink, to the paper" {
+  game = Game { pencil: [down_goods], inked: [down_local] }
+  tab = open_saved(game)
+  click_at(tab, at("11:15:30", 1.5))
+  expect selected(tab) == "11:05 down goods"
+  click_at(tab, at("10:50", 8.0))
+  expect selected(tab) is none and saved_game(tab) == game and next_watch(tab) == "orchard 10"
 }
 
 test "a departure time picks its own train, though it has been moved beside another's line" {
@@ -93,7 +111,7 @@ test "a departure time picks its own train, though it has been moved beside anot
   tab = open_saved(Game { season: :harvest, number: 1, pencil })
   for time in ["10:00", "10:03", "10:06", "10:09"] {
     tab.click(css(".train text", text: time))
-    expect tab.texts(css("#editor h2")) == ["{time} down local"]
+    expect selected(tab) == "{time} down local"
   }
 }
 
@@ -102,7 +120,7 @@ test "a departure time picks its own train, though it has been moved beside anot
 fn swipe_by_the_handle(from: Point) -> (Bool, List<Train>) {
   tab = open_on_a_phone(Game { season: :harvest, number: 1, pencil: neighbors, own_ink: [0] })
   tap_at(tab, at("10:12:30", 7.5, season: :harvest))
-  expect tab.texts(css("#editor h2")) == ["09:50 down express"]
+  expect selected(tab) == "09:50 down express"
   before = tab.bounding_box(css("#chart")).x
   swipe(tab, from, (from.0 - 52.5, from.1))
   (tab.bounding_box(css("#chart")).x < before - 10.0, saved_game(tab).pencil)

@@ -2,7 +2,9 @@
 // model measures to a row of dots along each line, and shares no geometry with the page.
 import random
 import test_tabs { BrowserTab, css }
-import ./helpers { Point, charted, click_at, drag, open_saved, point_at, saved_game, tips_at }
+import ./helpers {
+  Point, charted, click_at, drag, open_saved, point_at, saved_game, selected, tips_at,
+}
 import ./rules/game { Game }
 import ./rules/outing { Course, Plan, race_on }
 import ./rules/pencil { passing }
@@ -122,7 +124,7 @@ test "the nearest drawn train lights up, and a drag changes no other" {
     after = dragged(tab, at, if at.0 < 440.0 { 30.0 } else { -30.0 })
     expect List.filled_by(after.size, i => i).filter(i => after[i] != game.pencil[i])
       == [nearest.train].filter(i => not game.own_ink.has(i))
-    expect tab.texts(css("#editor h2")) == [words.train(game.pencil[nearest.train])]
+    expect selected(tab) == words.train(game.pencil[nearest.train])
     tab.press("escape")
   }
 }

@@ -1,8 +1,8 @@
 // "Ink it" and "Back to pencil", and what can't be done to a train in the player's ink.
 import test_tabs { BrowserTab, css, open_tab }
 import ./helpers {
-  at, click_at, drag, draw_every_train, open_on_a_phone, open_saved, point_at, press_at, start,
-  swipe, tap_at, times, trains_by_medium, watch,
+  at, click_at, drag, draw_every_train, open_on_a_phone, open_saved, point_at, press_at, selected,
+  start, swipe, tap_at, times, trains_by_medium, watch,
 }
 import ./rules/game { Game }
 import ./rules/train { nonstop }
@@ -27,7 +27,7 @@ test "inking a train costs no day, and no key or button then changes it" {
   expect tab.texts(css("#editor button")) == ["Back to pencil"] and tab.is_focused("Back to pencil")
   for key in ["left", "right", "delete", "backspace"] {
     tab.press(key)
-    expect tab.texts(css("#editor h2")) == ["10:10 down local"] and times(tab) == local_times
+    expect selected(tab) == "10:10 down local" and times(tab) == local_times
   }
 
   // None of those keys was a step to undo.
@@ -46,7 +46,7 @@ test "a train's name in the timetable opens its panel, from which it goes back t
   expect tab.is_visible("Back to pencil")
   tab.click("Redo")
   tab.click("Leave Market Wagging later")
-  expect tab.texts(css("#editor h2")) == ["10:11 down local"]
+  expect selected(tab) == "10:11 down local"
 }
 
 test "only the stationmaster completes the chart, and the player's ink costs no bone" {
@@ -159,7 +159,7 @@ test "on a phone, a swipe that starts on an inked train scrolls the chart, and a
   expect tab.bounding_box(css("#chart")).x < before - 20.0
   expect trains_by_medium(tab) == "own_ink 09:50" and tab.count(css("#editor")) == 0
   tap_at(tab, at("10:20", 10.0, season: :harvest))
-  expect tab.texts(css("#editor h2")) == ["09:50 down express"] and tab.is_visible("Back to pencil")
+  expect selected(tab) == "09:50 down express" and tab.is_visible("Back to pencil")
 }
 
 test "the player's ink makes no train certain, right or wrong, and keeps the signalman's mark" {

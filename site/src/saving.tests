@@ -2,12 +2,26 @@
 import test_tabs { BrowserTab, css, open_tab, wait }
 import ./helpers {
   bones_to_be_had, down_goods, down_local, open_saved, open_text, phantom, save_from_elsewhere,
-  trains_by_medium,
+  saved_text, trains_by_medium,
 }
 import ./rules/game { Game }
 import ./rules/sighting { Watch }
 
 with test_tabs
+
+const every_field = `{"season":"spring","number":6,"days":[{"watched":{"mile":5,"hour":10}},"asked"],"pencil":[{"kind":"express","direction":"down","starts":[740,749,758,767]},{"kind":"goods","direction":"down","starts":[665,686,707,728]}],"own_ink":[1],"inked":[{"kind":"local","direction":"down","starts":[610,625,640,655]}],"refused":[{"kind":"express","direction":"down","starts":[740,749,758,767]}],"plan":[],"signalman":"off"}`
+
+// Players have saves like this one, so its text must never have to change.
+test "a save with every field opens, and is written back in the same layout" {
+  tab = open_text(every_field)
+  expect tab.is_visible("Day 3")
+  expect trains_by_medium(tab) == "pencilled 12:20, own_ink 11:05, inked 10:10"
+  expect tab.texts(css(".finding p"))
+    == ["The stationmaster has no 12:20 down express that runs just like yours."]
+  tab.click("Ask the signalman")
+  expect tab.count(css("dialog")) == 0
+  expect saved_text(tab) == every_field.replace(`"off"`, `"on"`)
+}
 
 test "an old save has none of the player's ink" {
   tab = open_text(`{"pencil":[{"kind":"local","direction":"down","starts":[610,625,640,655]}]}`)

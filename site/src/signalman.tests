@@ -1,8 +1,8 @@
 // The signalman's switch, his shading and marks, and "Where next?".
 import test_tabs { BrowserTab, css, open_tab }
 import ./helpers {
-  advice, at, bones_to_be_had, click_at, open_saved, point_at, press_at, save_from_elsewhere,
-  saved_game, shaded, start, watch, with_the_express_at,
+  advice, at, bones_to_be_had, click_at, next_watch, open_saved, point_at, press_at,
+  save_from_elsewhere, saved_game, selected, shaded, start, watch, with_the_express_at,
 }
 import ./rules/game { Game, Switch }
 import ./rules/puzzle { Puzzle }
@@ -46,7 +46,7 @@ fn certainty(tab: BrowserTab) -> Text { tab.texts(css(".certainty")).join("") }
 
 fn where_next(tab: BrowserTab) -> Text {
   tab.click("Where next?")
-  "{tab.value("Wait at")} {tab.value("during")}"
+  next_watch(tab)
 }
 
 test "he shades the track and lists it, only while he's on" {
@@ -100,7 +100,7 @@ test "a pencilled train is marked on the chart and in its panel, though it has n
   expect marks(tab) == "certain, certain, certain, possible"
   expect tab.texts(css("#editor .standing")) == ["possible"]
   tab.click("Reach Houndsley Siding earlier")
-  expect tab.texts(css("#editor h2")) == ["10:31 up express"] and tab.count(css(".flag")) == 0
+  expect selected(tab) == "10:31 up express" and tab.count(css(".flag")) == 0
   expect marks(tab) == "certain, certain, certain, ruled out"
   expect tab.texts(css("#editor .standing")) == ["ruled out"]
   tab.click(switch)

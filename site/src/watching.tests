@@ -1,6 +1,6 @@
 // Picking a place and an hour, and what a watch costs and notes.
 import test_tabs { css, open_tab }
-import ./helpers { at, click_at, watch }
+import ./helpers { at, click_at, next_watch, watch }
 
 with test_tabs
 
@@ -40,7 +40,7 @@ test "watching the same hour again costs no day" {
 test "a click on the chart picks a place and an hour, without spending the day" {
   tab = open_tab("/")
   click_at(tab, at("12:55", 7.8))
-  expect (tab.value("Wait at"), tab.value("during")) == ("orchard", "12")
+  expect next_watch(tab) == "orchard 12"
   expect tab.is_visible("Day 1")
 }
 

@@ -1,5 +1,5 @@
 import test_tabs { css }
-import ../helpers { at, click_at, departures, drag, open_saved }
+import ../helpers { at, click_at, departures, drag, next_watch, open_saved }
 import ../rules/game { Game }
 
 test "each season's day runs from one edge of the chart to the other" {
@@ -36,7 +36,7 @@ test "a longer day's last hour can be picked, watched and drawn in" with test_ta
   expect tab.attribute(css(".hour", text: "{hour + 1}:00"), "x") == "860"
 
   click_at(tab, at("{hour}:55", 10.0, season: season))
-  expect (tab.value("Wait at"), tab.value("during")) == ("pasture", "{hour}")
+  expect next_watch(tab) == "pasture {hour}"
   tab.click("Watch the line")
   tab.click("Skip to the end")
   expect tab.attribute(css(".watched"), "transform") == "translate({begins}.0,340)"
