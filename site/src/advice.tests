@@ -37,11 +37,11 @@ test "the advice asks about a wait that has no reason" {
 }
 
 // All that Fly has seen is the down local setting out at 10:10, so that's drawn beside these.
-fn advice_on(pencil: List<Train>, inked: List<Train> = []) -> Text {
+fn advice_on(pencil: List<Train>, stationmasters_ink: List<Train> = []) -> Text {
   tab = open_saved(Game {
     days: [:watched(Watch { mile: 0, hour: 10 })],
     pencil: pencil + [down_local],
-    inked,
+    stationmasters_ink,
   })
 
   advice(tab)
@@ -55,9 +55,9 @@ test "the advice questions a train that stops at a siding when the track ahead i
   expect advice_on([early, down_goods, last_express]).starts_with("No train waits for nothing")
 }
 
-test "the advice questions an inked train's wait, if no drawn train is the reason" {
+test "the advice questions a wait in the stationmaster's ink, if no drawn train is the reason" {
   // The up express waits at Barkham for the goods, which is drawn an hour late.
-  expect advice_on([nonstop(:goods, :down, 725), last_express], inked: [up_express])
+  expect advice_on([nonstop(:goods, :down, 725), last_express], stationmasters_ink: [up_express])
     .starts_with("No train waits for nothing")
 }
 

@@ -24,10 +24,10 @@ test "two trains on one stretch are pointed out, and one can be held at the sidi
   expect tab.count(css(".finding")) == 0
 }
 
-test "every pair of trains on one stretch is pointed out, whether in pencil or in ink" {
+test "every pair of trains on one stretch is pointed out, whether in pencil or in the stationmaster's ink" {
   tab = open_saved(Game {
     pencil: [nonstop(:goods, :down, 600), nonstop(:express, :up, 610), nonstop(:local, :up, 640)],
-    inked: [down_local],
+    stationmasters_ink: [down_local],
   })
 
   expect tab.texts(css(".clash p")) == [
@@ -38,7 +38,7 @@ test "every pair of trains on one stretch is pointed out, whether in pencil or i
   ]
   expect tab.count(css(".clash-zone")) == 4
 
-  // The third has no button, since the train that would have to wait is in ink.
+  // The third has no button, since the train that would have to wait is in the stationmaster's ink.
   expect tab.texts(css(".clash button")) == [
     "Hold the up express until 10:42",
     "Hold the up local until 11:03",
@@ -80,7 +80,7 @@ test "a clash's card stays, but offers to hold only a train that's in pencil" {
   tab.click("Back to pencil")
   expect tab.texts(css(".clash button")) == hold
 
-  // Ink on the other train doesn't stop this one from waiting for it.
+  // The player's ink on the other train doesn't stop this one from waiting for it.
   click_at(tab, at("12:23:30", 10.5))
   tab.click("Ink it")
   tab.click(hold[0])

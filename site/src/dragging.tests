@@ -114,20 +114,23 @@ test "a drag belongs to its finger, wherever another lands and whichever lifts f
   expect next_watch(tab) == "farm 11"
 }
 
-test "a wait snaps to the minute that an inked train clears the stretch" {
+test "a wait snaps to the minute that a train in the stationmaster's ink clears the stretch" {
   // The goods gets to Barkham at 11:26, and the express is let go there at 11:25.
-  tab = open_saved(Game { pencil: [nonstop(:express, :up, 646)], inked: [down_goods] })
+  tab = open_saved(Game { pencil: [nonstop(:express, :up, 646)], stationmasters_ink: [down_goods] })
 
   click_at(tab, at("10:50:30", 10.5))
   drag(tab, at("11:17", 3.0), at("11:29", 3.0))
   expect corners(tab, "express") == "181.0,400 212.5,310 244.0,220 275.5,130 321.0,130 352.5,40"
 }
 
-test "every gesture snaps to another train, whether that's in pencil or in ink" {
+test "every gesture snaps to another train, whether that's in pencil or in the stationmaster's ink" {
   set_time_limit(120s)
   express = nonstop(:express, :up, 640)
   tab = open_saved(
-    each(Game { pencil: [express, down_goods] }, Game { pencil: [express], inked: [down_goods] })
+    each(
+      Game { pencil: [express, down_goods] },
+      Game { pencil: [express], stationmasters_ink: [down_goods] },
+    )
   )
 
   // The goods is between the town and Barkham from 11:05 to 11:26. Each gesture ends a minute out.

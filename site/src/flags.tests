@@ -13,8 +13,12 @@ const farm_at_11 = Watch { mile: 5, hour: 11 }
 // At 12:00 she sees the down express pass at 12:36.
 const farm_at_12 = Watch { mile: 5, hour: 12 }
 
-fn open_after(watch: Watch, pencil: List<Train>, inked: List<Train> = []) -> BrowserTab {
-  open_saved(Game { days: [:watched(watch)], pencil, inked })
+fn open_after(
+  watch: Watch,
+  pencil: List<Train>,
+  stationmasters_ink: List<Train> = [],
+) -> BrowserTab {
+  open_saved(Game { days: [:watched(watch)], pencil, stationmasters_ink })
 }
 
 fn cards(tab: BrowserTab) -> List<Text> { tab.texts(css(".contradiction p")) }
@@ -96,7 +100,7 @@ test "a train that misses its sighting is tied to it on the chart, and can be mo
   expect tab.count(css(".flag, .contradiction")) == 0
 }
 
-test "an express isn't flagged for missing a sighting until the other one is in ink" {
+test "an express isn't flagged for missing a sighting until the other one is in the stationmaster's ink" {
   tab = open_after(farm_at_12, [nonstop(:express, :down, 780), up_express])
   expect tab.count(css(".flag, .contradiction")) == 0
   tab.click("Show the stationmaster")
@@ -106,8 +110,8 @@ test "an express isn't flagged for missing a sighting until the other one is in 
   ]
 }
 
-test "a pencil copy of an inked train isn't flagged" {
-  tab = open_after(farm_at_12, [up_express], inked: [up_express])
+test "a pencil copy of a train in the stationmaster's ink isn't flagged" {
+  tab = open_after(farm_at_12, [up_express], stationmasters_ink: [up_express])
   expect tab.count(css(".train")) == 2 and tab.count(css(".flag, .contradiction")) == 0
 }
 
@@ -171,8 +175,8 @@ test "a train isn't offered a move onto a sighting until the train that has it i
   expect cards(tab) == flagged and tab.is_visible("Move it to fit")
 }
 
-test "a train isn't offered a move onto an inked train's sighting" {
-  tab = open_after(farm_at_11, [nonstop(:goods, :down, 675)], inked: [down_goods])
+test "a train isn't offered a move onto the sighting of one in the stationmaster's ink" {
+  tab = open_after(farm_at_11, [nonstop(:goods, :down, 675)], stationmasters_ink: [down_goods])
   expect cards(tab).size == 1 and not tab.is_visible("Move it to fit")
 }
 

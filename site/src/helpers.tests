@@ -25,7 +25,7 @@ pub const phantom = nonstop(:local, :up, 600)
 
 // A game in which every train has been found.
 pub fn charted(season: Season, number: Number) -> Game {
-  Game { season, number, inked: Puzzle(season, number).timetable }
+  Game { season, number, stationmasters_ink: Puzzle(season, number).timetable }
 }
 
 // The signalman is on, and Fly has watched Home Farm from 10:00 to 13:00. The three trains that
@@ -185,7 +185,7 @@ pub fn departures(tab: BrowserTab) -> List<Text> { tab.texts(css(".train text"))
 
 // The departures of the trains in pencil, in the player's ink and in the stationmaster's.
 pub fn trains_by_medium(tab: BrowserTab) -> Text {
-  ["pencilled", "own_ink", "inked"]
+  ["pencilled", "own_ink", "stationmasters_ink"]
     .flat_map(medium => tab.texts(css(".train.{medium} text")).map(time => "{medium} {time}"))
     .join(", ")
 }

@@ -54,7 +54,7 @@ test "a new timetable warns exactly when the game holds any of the player's work
     fresh,
     Game { ..fresh, days: [:asked] },
     Game { ..fresh, pencil: [timetable[0]] },
-    Game { ..fresh, inked: timetable },
+    Game { ..fresh, stationmasters_ink: timetable },
     Game { ..fresh, signalman: :off },
     Game { ..fresh, plan: Puzzle(:summer, 42).perfect_day },
   )

@@ -10,7 +10,7 @@ import ./rules/train { nonstop }
 
 with test_tabs
 
-test "another tab's ink is checked too" {
+test "the stationmaster's ink is checked in another tab's save too" {
   tab = open_saved(charted(:spring, 6))
   expect tab.is_visible("Run the day")
   save_from_elsewhere(tab, Game { ..saved_game(tab), number: 7 })
@@ -31,13 +31,13 @@ test "a change in another tab can't be undone from this one" {
   expect tab.count(css(".train")) == 2 and tab.is_disabled("Undo")
 }
 
-test "ink from another tab ends a drag of that train, and its history" {
+test "the player's ink from another tab ends a drag of that train, and its history" {
   tab = open_tab("/")
   tab.click(css(".roster .local"))
   press_at(tab, at("11:12:30", 1.5))
   point_at(tab, at("11:32:30", 1.5))
-  inked = Game { pencil: [nonstop(:local, :down, 665)], own_ink: [0] }
-  save_from_elsewhere(tab, inked, is_heard: each(true, false))
+  newest = Game { pencil: [nonstop(:local, :down, 665)], own_ink: [0] }
+  save_from_elsewhere(tab, newest, is_heard: each(true, false))
   tab.pointer_up()
   expect trains_by_medium(tab) == "own_ink 11:05" and tab.is_disabled("Undo")
 }
@@ -57,7 +57,7 @@ test "the signalman's help in one tab counts in all, and a warning doesn't outli
 test "a tab that's out of date doesn't have another tab's game marked against its own timetable" {
   tab = open_saved(Game { pencil: [down_goods] })
   trains = Puzzle(:spring, 7).timetable
-  newest = Game { number: 7, inked: [trains[0], trains[1]], pencil: [trains[2]] }
+  newest = Game { number: 7, stationmasters_ink: [trains[0], trains[1]], pencil: [trains[2]] }
   save_from_elsewhere(tab, newest, is_heard: false)
   tab.click("Show the stationmaster")
   expect saved_game(tab) == newest
@@ -124,8 +124,8 @@ fn work(tab: BrowserTab, control: Control) {
 test "no control changes a game that its tab hasn't shown, and the tab then catches up" {
   set_time_limit(5m)
   control = Control.all[each(0..Control.all.size)]
-  inked = if control is :race | :hint { Puzzle(:spring, 6).timetable } else { [] }
-  tab = open_saved(Game { inked })
+  stationmasters_ink = if control is :race | :hint { Puzzle(:spring, 6).timetable } else { [] }
+  tab = open_saved(Game { stationmasters_ink })
   reach_for(tab, control)
   seen = saved_game(tab)
   newest = each(Game { ..seen, days: [:asked] }, Game { number: 7 })

@@ -97,7 +97,7 @@ test "a hollow dot gets a click before a line that runs through it" {
 }
 
 test "a click goes through the stationmaster's ink, to the paper" {
-  game = Game { pencil: [down_goods], inked: [down_local] }
+  game = Game { pencil: [down_goods], stationmasters_ink: [down_local] }
   tab = open_saved(game)
   click_at(tab, at("11:15:30", 1.5))
   expect selected(tab) == "11:05 down goods"
@@ -115,8 +115,8 @@ test "a departure time picks its own train, though it has been moved beside anot
   }
 }
 
-// This swipes half an hour to the left, with the 09:50 express selected beside the inked 09:32
-// local.
+// This swipes half an hour to the left, with the 09:50 express selected beside the 09:32 local,
+// which is in the player's ink.
 fn swipe_by_the_handle(from: Point) -> (Bool, List<Train>) {
   tab = open_on_a_phone(Game { season: :harvest, number: 1, pencil: neighbors, own_ink: [0] })
   tap_at(tab, at("10:12:30", 7.5, season: :harvest))

@@ -12,7 +12,7 @@ with test_tabs
 const local_times = "10:10 10:25 10:25 10:40 10:40 10:55 10:55 11:10"
 
 // This draws the 10:10 down local from its sighting, and inks it.
-fn open_with_an_inked_local() -> BrowserTab {
+fn open_with_a_local_in_players_ink() -> BrowserTab {
   tab = open_tab("/")
   watch(tab, "Home Farm", 10)
   tab.click("Draw it")
@@ -21,7 +21,7 @@ fn open_with_an_inked_local() -> BrowserTab {
 }
 
 test "inking a train costs no day, and no key or button then changes it" {
-  tab = open_with_an_inked_local()
+  tab = open_with_a_local_in_players_ink()
   expect tab.is_visible("Day 2") and tab.is_visible("Drawn")
   expect tab.texts(css(".roster .local b")) == ["1 of 1"]
   expect tab.texts(css("#editor button")) == ["Back to pencil"] and tab.is_focused("Back to pencil")
@@ -36,7 +36,7 @@ test "inking a train costs no day, and no key or button then changes it" {
 }
 
 test "a train's name in the timetable opens its panel, from which it goes back to pencil" {
-  tab = open_with_an_inked_local()
+  tab = open_with_a_local_in_players_ink()
   tab.reload()
   tab.click("Timetable")
   tab.click("10:10 down local")
@@ -68,8 +68,8 @@ test "only the stationmaster completes the chart, and the player's ink costs no 
   expect tab.is_visible("Run the day")
 }
 
-test "an inked train has ticks and no handles, and a drag neither moves it nor rules another" {
-  tab = open_with_an_inked_local()
+test "a train in the player's ink has ticks and no handles, and a drag neither moves it nor rules another" {
+  tab = open_with_a_local_in_players_ink()
   expect trains_by_medium(tab) == "own_ink 10:10"
   expect tab.count(css(".ticks")) == 1 and tab.count(css(".handle")) == 0
   press_at(tab, at("10:17:30", 1.5))
@@ -81,7 +81,7 @@ test "an inked train has ticks and no handles, and a drag neither moves it nor r
 }
 
 test "the ink lasts through a reload, and a click on the train leads back to pencil" {
-  tab = open_with_an_inked_local()
+  tab = open_with_a_local_in_players_ink()
   tab.reload()
   expect trains_by_medium(tab) == "own_ink 10:10" and tab.count(css("#editor")) == 0
   click_at(tab, at("10:17:30", 1.5))
@@ -93,7 +93,7 @@ test "the ink lasts through a reload, and a click on the train leads back to pen
 }
 
 test "inking is one step to undo and redo, and a new game has no ink" {
-  tab = open_with_an_inked_local()
+  tab = open_with_a_local_in_players_ink()
   for (button, shown) in [
     ("Undo", "pencilled 10:10"), ("Undo", ""), ("Redo", "pencilled 10:10"),
     ("Redo", "own_ink 10:10"),
@@ -109,14 +109,15 @@ test "inking is one step to undo and redo, and a new game has no ink" {
 }
 
 test "a train that the stationmaster passes is in his ink for good" {
-  tab = open_with_an_inked_local()
+  tab = open_with_a_local_in_players_ink()
   tab.click("Show the stationmaster")
   expect tab.texts(css("dialog h2")) == ["“1 of my 4 trains, so far.”"]
   tab.click("Back to the line")
   expect tab.is_visible("Day 3") and tab.is_disabled("Undo")
   click_at(tab, at("10:17:30", 1.5))
   tab.press("ctrl+z")
-  expect trains_by_medium(tab) == "inked 10:10" and tab.count(css("#editor, .ticks")) == 0
+  expect trains_by_medium(tab) == "stationmasters_ink 10:10"
+    and tab.count(css("#editor, .ticks")) == 0
 }
 
 test "a train that he refuses goes back to pencil, and inking it again doesn't make it new to him" {
@@ -132,7 +133,7 @@ test "a train that he refuses goes back to pencil, and inking it again doesn't m
   expect tab.is_disabled("Show the stationmaster")
 }
 
-test "a pencilled copy lies on top of an inked train, and can be dragged off it and rubbed out" {
+test "a pencilled copy lies on top of the player's ink, and can be dragged off it and rubbed out" {
   tab = open_tab("/")
   for _ in 0..2 { tab.click(css(".roster .local")) }
   tab.click("Ink it")
@@ -142,7 +143,7 @@ test "a pencilled copy lies on top of an inked train, and can be dragged off it 
   expect trains_by_medium(tab) == "own_ink 11:05"
 }
 
-test "on a phone, a swipe that starts on an inked train scrolls the chart, and a tap opens its panel" {
+test "on a phone, a swipe that starts on the player's ink scrolls the chart, and a tap opens its panel" {
   set_time_limit(120s)
   tab = open_on_a_phone(Game {
     season: :harvest,

@@ -15,7 +15,7 @@ const every_field = `{"season":"spring","number":6,"days":[{"watched":{"mile":5,
 test "a save with every field opens, and is written back in the same layout" {
   tab = open_text(every_field)
   expect tab.is_visible("Day 3")
-  expect trains_by_medium(tab) == "pencilled 12:20, own_ink 11:05, inked 10:10"
+  expect trains_by_medium(tab) == "pencilled 12:20, own_ink 11:05, stationmasters_ink 10:10"
   expect tab.texts(css(".finding p"))
     == ["The stationmaster has no 12:20 down express that runs just like yours."]
   tab.click("Ask the signalman")
@@ -41,22 +41,22 @@ test "a saved game that's damaged gives way to a new one" {
   expect tab.is_visible("Spring No. 6 · par 5 days")
 }
 
-test "a save isn't charted by inking a train that doesn't run, or a real one four times" {
+test "a save isn't charted by the stationmaster's ink on a train that doesn't run, or on a real one four times" {
   (train, shown) = each((phantom, 0), (down_local, 1))
-  tab = open_saved(Game { inked: List.filled(4, train) })
+  tab = open_saved(Game { stationmasters_ink: List.filled(4, train) })
   expect tab.is_visible("4 trains to find") and not tab.is_visible("Run the day")
-  expect tab.count(css(".train.inked")) == shown
+  expect tab.count(css(".train.stationmasters_ink")) == shown
 }
 
-test "a save keeps its days and its true ink, and a right train that it refused can be inked" {
+test "a save keeps its days and the stationmaster's true ink, and he can ink a right train that it has as refused" {
   tab = open_saved(Game {
     days: [:watched(Watch { mile: 5, hour: 11 })],
     pencil: [down_goods],
-    inked: [phantom, down_local],
+    stationmasters_ink: [phantom, down_local],
     refused: [down_goods],
   })
 
-  expect tab.is_visible("Day 2") and tab.texts(css(".train.inked text")) == ["10:10"]
+  expect tab.is_visible("Day 2") and tab.texts(css(".train.stationmasters_ink text")) == ["10:10"]
   expect tab.count(css(".refusal")) == 0
   tab.click("Show the stationmaster")
   expect tab.texts(css("dialog h2")) == ["“2 of my 4 trains, so far.”"]
@@ -120,7 +120,7 @@ test "the notice goes when the same timetable is started again, which changes no
 test "there's no notice on a first visit, or while the player still has their game" {
   tab = open_tab("/")
   expect tab.count(css(".toast")) == 0
-  save_from_elsewhere(tab, Game { pencil: [down_goods], inked: [phantom] })
+  save_from_elsewhere(tab, Game { pencil: [down_goods], stationmasters_ink: [phantom] })
   tab.reload()
   expect tab.count(css(".toast")) == 0
   tab.store(:local, "game", damaged)

@@ -37,6 +37,6 @@ test "the finished chart has no shading and no key" {
   expect shaded(tab, "taken").size == 6 and tab.count(css(".key")) == 1
   tab.click("Show the stationmaster")
   tab.click("Plan her perfect day")
-  expect tab.count(css(".train.inked")) == 4
+  expect tab.count(css(".train.stationmasters_ink")) == 4
   expect shaded(tab, "taken") == [] and tab.count(css(".key")) == 0
 }

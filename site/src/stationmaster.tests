@@ -10,7 +10,7 @@ test "Spring No. 6 can be charted in three days" {
   expect tab.is_disabled("Show the stationmaster")
   chart_every_train(tab)
   expect tab.texts(css("dialog .score")) == ["You charted 4 trains in 3 days. Par is 5."]
-  expect tab.count(css(".earned")) == 3 and tab.count(css(".train.inked")) == 4
+  expect tab.count(css(".earned")) == 3 and tab.count(css(".train.stationmasters_ink")) == 4
 }
 
 test "a chart that's partly right costs a day, and its right trains can't be moved again" {
@@ -22,19 +22,19 @@ test "a chart that's partly right costs a day, and its right trains can't be mov
   expect tab.texts(css("dialog h2")) == ["“1 of my 4 trains, so far.”"]
   tab.click("Back to the line")
   expect tab.is_visible("Day 3") and tab.is_disabled("Undo")
-  expect tab.texts(css(".train.inked text")) == ["11:05"]
+  expect tab.texts(css(".train.stationmasters_ink text")) == ["11:05"]
   expect tab.texts(css(".roster b")) == ["1 of 2", "0 of 1", "1 of 1"]
   expect tab.has_text(css(".refusal"), "10:46 up express")
   drag(tab, at("12:15", 10.0), at("12:30", 10.0))
   expect departures(tab) == ["11:05", "10:46"]
 
-  // He won't look at the same chart twice, and a clash with an inked train can still be mended.
+  // He won't look at the same chart twice, and a clash with a train in his ink can still be mended.
   expect tab.is_disabled("Show the stationmaster")
   tab.click("Hold the up express until 11:26")
   expect not tab.is_disabled("Show the stationmaster") and tab.count(css(".refusal")) == 0
 }
 
-test "the notebook counts the day at the station, and the limit on trains counts those in ink" {
+test "the notebook counts the day at the station, and the limit on trains counts those in his ink" {
   tab = open_tab("/")
   watch(tab, "Home Farm", 11)
   click_at(tab, at("11:40", 5.0))

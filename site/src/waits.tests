@@ -18,10 +18,10 @@ test "a wait points to an unseen train, until that train is drawn" {
   expect tab.count(css(".clue, .clue-mark")) == 0
 }
 
-test "every wait that has no reason gets a clue, and a train in ink is a reason" {
+test "every wait that has no reason gets a clue, and a train in the stationmaster's ink is a reason" {
   tab = open_saved(Game {
     pencil: [up_express, Train { kind: :express, direction: :down, starts: [741, 755, 764, 780] }],
-    inked: [down_local],
+    stationmasters_ink: [down_local],
   })
 
   expect tab.texts(css(".clue p")).map(clue => clue.cut(',').0.replace("If the ", "")) == [
@@ -32,8 +32,8 @@ test "every wait that has no reason gets a clue, and a train in ink is a reason"
   expect tab.count(css(".clue-mark")) == 6
 }
 
-test "a train's clue stays once it's in ink" {
-  tab = open_saved(Game { pencil: [down_local], inked: [up_express] })
+test "a train's clue stays once it's in the stationmaster's ink" {
+  tab = open_saved(Game { pencil: [down_local], stationmasters_ink: [up_express] })
 
   expect tab.has_text(css(".clue"), "10:33 up express is held until 11:26")
   expect tab.count(css(".clue")) == 1 and tab.count(css(".clue-mark")) == 2
@@ -42,7 +42,7 @@ test "a train's clue stays once it's in ink" {
 test "a train that waits for one that comes later is pointed out" {
   tab = open_saved(Game {
     pencil: [Train { kind: :express, direction: :up, starts: [630, 655, 664, 673] }],
-    inked: [down_local],
+    stationmasters_ink: [down_local],
   })
 
   expect tab.texts(css(".clue p")) == [

@@ -143,12 +143,12 @@ view TrainLines() {
   live trains = if gesture.ruled is some(train) { drawing.all + [train] } else { drawing.all }
   live label_minutes = labels.place(@trains, @season)
 
-  for i, train in session.game.inked key i {
+  for i, train in session.game.stationmasters_ink key i {
     <TrainLine
       season={@season}
       train={train}
       label_at={@label_minutes[drawing.pencil.size + i]}
-      medium={:inked}
+      medium={:stationmasters_ink}
     />
   }
   for i, train in drawing.pencil if session.game.is_in_own_ink(i) key i {

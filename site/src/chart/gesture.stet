@@ -38,7 +38,7 @@ pub live pointed = if @pointer is some(spot) { train_at(spot) } else { Target.bl
 
 fn train_at(spot: Spot) -> Target {
   game = session.game
-  label_minutes = labels.place(game.pencil + game.inked, session.season)
+  label_minutes = labels.place(game.pencil + game.stationmasters_ink, session.season)
   trains = List.filled_by(game.pencil.size, i => aim.Drawn {
     train: game.pencil[i],
     is_inked: game.is_in_own_ink(i),
@@ -74,7 +74,7 @@ pub live ruled: Train? = match @press {
 fn whole(minutes: F64) -> Int { minutes.round().to_int_clamped(-1440, 1440) }
 
 fn magnets(in_pencil: List<Train>) -> Magnets {
-  others = in_pencil + session.game.inked
+  others = in_pencil + session.game.stationmasters_ink
   Magnets { notebook: session.notebook, others, season: session.season }
 }
 

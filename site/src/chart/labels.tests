@@ -71,7 +71,7 @@ test "times keep apart in pencil, in either ink, and while a train is being rule
   tab = open_saved(Game {
     pencil: [nonstop(:goods, :down, 612), nonstop(:express, :down, 608)],
     own_ink: [0],
-    inked: [down_local],
+    stationmasters_ink: [down_local],
   })
 
   expect ["10:08", "10:10", "10:12"].map(time => tab.attribute(css(".train text", text: time), "x"))

@@ -40,7 +40,12 @@ pub view Route() {
     />
   }
   for i, train in session.puzzle.timetable key i {
-    <TrainLine season={@season} train={train} label_at={@label_minutes[i]} medium={:inked}/>
+    <TrainLine
+      season={@season}
+      train={train}
+      label_at={@label_minutes[i]}
+      medium={:stationmasters_ink}
+    />
   }
   <Courses/>
   if not planning.races.is_empty() {

@@ -14,8 +14,7 @@ fn points(season: Season, train: Train) -> Text {
   paper.corners(train).map(((minute, mile)) => paper.point(season, minute, mile)).join(" ")
 }
 
-// `inked` is the stationmaster's ink, and `own_ink` is the player's.
-pub type Medium = pencilled | own_ink | inked
+pub type Medium = pencilled | own_ink | stationmasters_ink
 
 // The departure time is written at the minute `label_at`, which is where there's room for it.
 pub view TrainLine(

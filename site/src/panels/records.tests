@@ -22,7 +22,7 @@ test "the notebook and the chart keep every day's sightings, and say which are d
       :watched(Watch { mile: 6, hour: 12 }),
       :watched(Watch { mile: 0, hour: 10 }),
     ],
-    inked: [express],
+    stationmasters_ink: [express],
   })
 
   expect rows(tab, "notebook") == [
@@ -40,11 +40,11 @@ test "the notebook and the chart keep every day's sightings, and say which are d
   expect tab.attribute(css(`.sighting[data-tip*="waiting"] .stood`), "d") == "M 0 0 h 24.5"
 }
 
-test "the timetable lists the trains in ink and in pencil, by their departures" {
+test "the timetable lists the trains in the stationmaster's ink and in pencil, by their departures" {
   tab = open_saved(Game {
     number: 2,
     pencil: [nonstop(:goods, :up, 685), nonstop(:local, :up, 656)],
-    inked: [express],
+    stationmasters_ink: [express],
   })
 
   tab.click("Timetable")

@@ -17,7 +17,7 @@ pub view Verdict(on.close) {
       <p>"Now Fly knows when every train runs. Can she race them all in one day?"</p>
       <button class="primary" on.click={on.close()}>"Plan her perfect day"</button>
     } else {
-      <h2>"“{@game.inked.size} of my {@game.season.trains} trains, so far.”"</h2>
+      <h2>"“{@game.stationmasters_ink.size} of my {@game.season.trains} trains, so far.”"</h2>
       <p>
         "The stationmaster inks in each train that's exactly right. "
         if @game.pencil.is_empty() {

@@ -49,8 +49,8 @@ pub fn advise(
     }
   }
 
-  drawn = game.pencil + game.inked
-  evidence = Evidence(notebook, game.inked, timetable)
+  drawn = game.pencil + game.stationmasters_ink
+  evidence = Evidence(notebook, game.stationmasters_ink, timetable)
   if notebook.is_empty() {
     :watch_first
   } else if game.pencil.any(train => not evidence.flags_on(train).is_empty()) {
@@ -138,11 +138,11 @@ spec fn has_fault(
   timetable: [Train],
   signalman: read Signalman?,
 ) -> Bool {
-  drawn = game.pencil + game.inked
+  drawn = game.pencil + game.stationmasters_ink
   train = game.pencil[position]
   match fault {
     :flagged => any entry in notebook {
-      Evidence(notebook, game.inked, timetable).flag_from(entry, train) is not none
+      Evidence(notebook, game.stationmasters_ink, timetable).flag_from(entry, train) is not none
     }
     :clashing => shares_track(position, drawn)
     :extra => drawn.count(other => other.kind == train.kind)
@@ -152,8 +152,8 @@ spec fn has_fault(
 }
 
 spec fn could_be_right(game: Game, notebook: [Entry], timetable: [Train]) -> Bool {
-  drawn = game.pencil + game.inked
-  evidence = Evidence(notebook, game.inked, timetable)
+  drawn = game.pencil + game.stationmasters_ink
+  evidence = Evidence(notebook, game.stationmasters_ink, timetable)
   never_share(drawn)
     and wait_only_for_the_track(drawn)
     and drawn.size >= timetable.size

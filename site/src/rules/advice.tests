@@ -3,7 +3,7 @@ import ./season { Season }
 import ./sighting { Watch }
 import ./line { Mile }
 
-test "the right chart is sent to the stationmaster, however much of it is in ink" (
+test "the right chart is sent to the stationmaster, however much of it is in his ink" (
   season: Season,
   number: Number,
   mile: Mile,
@@ -16,7 +16,7 @@ test "the right chart is sent to the stationmaster, however much of it is in ink
     number,
     days: [:watched(Watch { mile, hour: 11 })],
     pencil: timetable[split..],
-    inked: timetable[..split],
+    stationmasters_ink: timetable[..split],
   }
 
   expect advise(game, games.notebook(game.days, timetable), timetable) == :show_the_stationmaster

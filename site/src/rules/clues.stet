@@ -12,12 +12,22 @@ pub const longest_wait = Kind.goods.stretch_minutes() - 1
 pub type Clues {
   pub readonly season: Season,
   pub readonly notebook: List<Entry>,
-  pub readonly inked: List<Train>,
+  pub readonly stationmasters_ink: List<Train>,
   pub readonly numbers: List<Int>,
 }
 
-pub fn Clues.new(season: Season, notebook: [Entry], inked: [Train], timetable: [Train]) -> Clues {
-  Clues { season, notebook, inked, numbers: Kind.all.map(kind => count_of(kind, timetable)) }
+pub fn Clues.new(
+  season: Season,
+  notebook: [Entry],
+  stationmasters_ink: [Train],
+  timetable: [Train],
+) -> Clues {
+  Clues {
+    season,
+    notebook,
+    stationmasters_ink,
+    numbers: Kind.all.map(kind => count_of(kind, timetable)),
+  }
 }
 
 // For all that he's told, this could be the real timetable.
@@ -29,7 +39,7 @@ pub spec fn Clues.fit(self, timetable: [Train]) -> Bool {
     })
     and waits_are_for_one_train(timetable)
     and is_true_notebook(@notebook, timetable)
-    and (every train in @inked { timetable.has(train) })
+    and (every train in @stationmasters_ink { timetable.has(train) })
     and every kind: Kind {
       @numbers.get(Int(kind)) == timetable.count(train => train.kind == kind)
     }
@@ -93,7 +103,7 @@ pub fn Clues.allow(self, visit: Visit) -> Bool {
 pub proof fn he_gives_nothing_away(
   season: Season,
   notebook: [Entry],
-  inked: [Train],
+  stationmasters_ink: [Train],
   one: [Train],
   other: [Train],
 ) {
@@ -101,5 +111,8 @@ pub proof fn he_gives_nothing_away(
     one.count(real => real.kind == kind) == other.count(real => real.kind == kind)
   }
 
-  claim identical(Clues(season, notebook, inked, one), Clues(season, notebook, inked, other))
+  claim identical(
+    Clues(season, notebook, stationmasters_ink, one),
+    Clues(season, notebook, stationmasters_ink, other),
+  )
 }

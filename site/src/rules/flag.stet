@@ -1,5 +1,5 @@
 // The flags on a pencilled train, each of which says why a page of the notebook rules it out.
-import ./game as games { Game, is_true_ink }
+import ./game as games { Game, could_be_stationmasters_ink }
 import ./line { Stretch, stretch_miles }
 import ./sighting {
   Contradiction, Entry, Passage, Sighting, Watch, contradiction, observe, sighting_of,
@@ -7,12 +7,17 @@ import ./sighting {
 import ./train { Kind, Train, count_of, never_share, share }
 
 // All that a flag may be worked out from. `one_left` has the kinds of which just one train isn't
-// yet in ink.
-pub type Evidence { notebook: List<Entry>, inked: List<Train>, one_left: List<Kind> }
+// yet in the stationmaster's ink.
+pub type Evidence { notebook: List<Entry>, stationmasters_ink: List<Train>, one_left: List<Kind> }
 
-pub fn Evidence.new(notebook: [Entry], inked: [Train], timetable: [Train]) -> Evidence {
-  one_left = Kind.all.filter(kind => count_of(kind, timetable) - count_of(kind, inked) == 1)
-  Evidence { notebook, inked, one_left }
+pub fn Evidence.new(
+  notebook: [Entry],
+  stationmasters_ink: [Train],
+  timetable: [Train],
+) -> Evidence {
+  one_left =
+    Kind.all.filter(kind => count_of(kind, timetable) - count_of(kind, stationmasters_ink) == 1)
+  Evidence { notebook, stationmasters_ink, one_left }
 }
 
 pub data Flag { day: Int, watch: Watch, reason: Reason }
@@ -54,13 +59,13 @@ pub fn Evidence.flag_from(self, entry: Entry, train: Train) -> Flag? {
   Flag { day: entry.day, watch: entry.watch, reason }
 }
 
-// With one train of a kind left to ink, a sighting of that kind that no inked train fits is of that
-// one.
+// With one train of a kind left for the stationmaster to ink, a sighting of that kind that none of
+// his fits is of that one.
 fn Evidence.first_missed(self, entry: Entry, train: Train) -> Sighting? {
-  if not @one_left.has(train.kind) or @inked.has(train) { return none }
+  if not @one_left.has(train.kind) or @stationmasters_ink.has(train) { return none }
   entry.sightings.first_where(
     seen => seen.kind == train.kind
-      and not entry.is_explained(seen, @inked)
+      and not entry.is_explained(seen, @stationmasters_ink)
       and sighting_of(train, entry.watch) != seen
   )
 }
@@ -95,29 +100,37 @@ pub fn Evidence.flags_on(self, train: Train) -> List<Flag> {
   @notebook.filter_map(entry => @flag_from(entry, train))
 }
 
-spec fn left_to_ink(kind: Kind, inked: [Train], timetable: [Train]) -> [Train] {
-  timetable.filter(real => real.kind == kind and not inked.has(real))
+spec fn left_for_the_stationmaster(
+  kind: Kind,
+  stationmasters_ink: [Train],
+  timetable: [Train],
+) -> [Train] {
+  timetable.filter(real => real.kind == kind and not stationmasters_ink.has(real))
 }
 
-// The numbers that the player is told do show how many trains of a kind are left to ink.
-proof fn counts_those_left(kind: Kind, inked: [Train], timetable: [Train]) {
-  claim count_of(kind, timetable) - count_of(kind, timetable.filter(real => inked.has(real)))
-    == left_to_ink(kind, inked, timetable).size
+// The numbers that the player is told do show how many trains of a kind are left for the
+// stationmaster to ink.
+proof fn counts_those_left(kind: Kind, stationmasters_ink: [Train], timetable: [Train]) {
+  claim count_of(kind, timetable)
+      - count_of(kind, timetable.filter(real => stationmasters_ink.has(real)))
+    == left_for_the_stationmaster(kind, stationmasters_ink, timetable).size
 }
 
 // A flag on a train that's right would send the player away from the answer.
 pub proof fn a_right_train_is_never_flagged(
   timetable: [Train],
-  inked: [Train],
+  stationmasters_ink: [Train],
   notebook: [Entry],
   entry: Entry,
   train: Train,
 ) {
-  require never_share(timetable) and is_true_ink(inked, timetable) and timetable.has(train)
+  require never_share(timetable)
+    and could_be_stationmasters_ink(stationmasters_ink, timetable)
+    and timetable.has(train)
   require entry.sightings == observe(timetable, entry.watch)
-  claim Evidence(notebook, inked, timetable).flag_from(entry, train) is none
+  claim Evidence(notebook, stationmasters_ink, timetable).flag_from(entry, train) is none
 
-  counts_those_left(train.kind, inked, timetable)
+  counts_those_left(train.kind, stationmasters_ink, timetable)
 
   // If it were in the way of one that Fly saw, two real trains would share a stretch.
   if first_obstruction(entry, train) returns some(:obstructs(seen, passage)) {
@@ -132,32 +145,32 @@ pub proof fn a_right_train_is_never_flagged(
   }
 }
 
-// Once the rest of its kind are in ink, a new train of that kind can only be meant for `last`. So
-// it has to do all that Fly saw `last` do, wherever and whenever it's drawn.
+// Once the rest of its kind are in the stationmaster's ink, a new train of that kind can only be
+// meant for `last`. So it has to do all that Fly saw `last` do, wherever and whenever it's drawn.
 pub proof fn the_last_of_a_kind_has_to_fit(
   timetable: [Train],
-  inked: [Train],
+  stationmasters_ink: [Train],
   notebook: [Entry],
   last: Train,
   train: Train,
 ) {
-  require is_true_ink(inked, timetable)
-  require left_to_ink(train.kind, inked, timetable) == [last]
-  require not inked.has(train)
+  require could_be_stationmasters_ink(stationmasters_ink, timetable)
+  require left_for_the_stationmaster(train.kind, stationmasters_ink, timetable) == [last]
+  require not stationmasters_ink.has(train)
   claim every entry in notebook {
     if entry.sightings == observe(timetable, entry.watch)
         and sighting_of(last, entry.watch) is some(seen)
-        and every other in inked { sighting_of(other, entry.watch) != seen } {
+        and every other in stationmasters_ink { sighting_of(other, entry.watch) != seen } {
       sighting_of(train, entry.watch) == seen
-        or Evidence(notebook, inked, timetable).flag_from(entry, train) is not none
+        or Evidence(notebook, stationmasters_ink, timetable).flag_from(entry, train) is not none
     }
   }
 
-  counts_those_left(train.kind, inked, timetable)
+  counts_those_left(train.kind, stationmasters_ink, timetable)
 
   // The notebook has each of its sightings, and the evidence says that it's the last of its kind.
   prove timetable.has(last) and last.kind == train.kind
-  prove Evidence(notebook, inked, timetable).one_left.has(train.kind)
+  prove Evidence(notebook, stationmasters_ink, timetable).one_left.has(train.kind)
 }
 
 // During this watch, Fly sees the train enter the stretch, clear it or go along it.
@@ -190,6 +203,6 @@ pub proof fn flags_give_nothing_away(game: Game, one: [Train], other: [Train], t
     one.count(real => real.kind == kind) == other.count(real => real.kind == kind)
   }
 
-  claim Evidence(games.notebook(game.days, one), game.inked, one).flags_on(train)
-    == Evidence(games.notebook(game.days, other), game.inked, other).flags_on(train)
+  claim Evidence(games.notebook(game.days, one), game.stationmasters_ink, one).flags_on(train)
+    == Evidence(games.notebook(game.days, other), game.stationmasters_ink, other).flags_on(train)
 }

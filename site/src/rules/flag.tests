@@ -5,11 +5,18 @@ import ./season { Season }
 import ./train { Direction, nonstop }
 
 // This is a slow model of the rules for flags. It looks at the real trains, which the code can't.
-fn expected_reason(train: Train, entry: Entry, inked: [Train], timetable: [Train]) -> Reason? {
+fn expected_reason(
+  train: Train,
+  entry: Entry,
+  stationmasters_ink: [Train],
+  timetable: [Train],
+) -> Reason? {
   if contradiction(train, entry) is some(found) { return :unseen(found) }
 
-  left = timetable.filter(real => real.kind == train.kind and not inked.has(real))
-  if left is [last] and not inked.has(train) and sighting_of(last, entry.watch) is some(seen) {
+  left = timetable.filter(real => real.kind == train.kind and not stationmasters_ink.has(real))
+  if left is [last]
+      and not stationmasters_ink.has(train)
+      and sighting_of(last, entry.watch) is some(seen) {
     if sighting_of(train, entry.watch) != seen { return :misses(seen) }
   }
 
@@ -64,7 +71,7 @@ fn trains_to_try(
   trains
 }
 
-test "the flags agree with a slow model, whatever is watched, drawn or inked" (
+test "the flags agree with a slow model, whatever is watched, drawn or in the stationmaster's ink" (
   season: Season,
   number: Number,
   mile: Mile,
@@ -73,20 +80,20 @@ test "the flags agree with a slow model, whatever is watched, drawn or inked" (
   wait: u8,
 ) {
   timetable = Puzzle(season, number).timetable
-  var inked = List<Train>(), days = List<games.Day>()
+  var stationmasters_ink = List<Train>(), days = List<games.Day>()
   for i, real in timetable {
-    if (ink >> i) & 1 == 0 { inked.push(real) }
+    if (ink >> i) & 1 == 0 { stationmasters_ink.push(real) }
   }
 
   for hour in season.first_hour..season.end_hour { days.push(:watched(Watch { mile, hour })) }
   notebook = games.notebook(days, timetable)
-  evidence = Evidence(notebook, inked, timetable)
+  evidence = Evidence(notebook, stationmasters_ink, timetable)
   for train in trains_to_try(timetable, season, leg, wait) {
     expect evidence.flags_on(train) == notebook.filter_map(entry => {
       Flag {
         day: entry.day,
         watch: entry.watch,
-        reason: try expected_reason(train, entry, inked, timetable),
+        reason: try expected_reason(train, entry, stationmasters_ink, timetable),
       }
     })
   }

@@ -21,41 +21,46 @@ pub data Game {
   number: Number = 6,
   days: List<Day> = [],
   pencil: List<Train> = [],
-  // The positions in `pencil` of the trains that the player has inked over. They're still guesses,
-  // unlike those in `inked`, which are the stationmaster's.
+  // The positions in `pencil` of the trains that the player has inked over. They're still guesses.
   own_ink: List<Int> = [],
-  inked: List<Train> = [],
+  stationmasters_ink: List<Train> = [],
   refused: List<Train> = [],
   plan: Plan = Map(),
   signalman: Switch = :unasked,
 } where pencil.all(train => season.has_room_for(train))
 
-pub Game is Json
+// Players have saves under these names.
+pub Game is Json { stationmasters_ink as "inked" }
 
 // The stationmaster inks only trains that run, and each of them once.
-pub spec fn is_true_ink(inked: [Train], timetable: [Train]) -> Bool {
-  inked == timetable.filter(train => inked.has(train))
+pub spec fn could_be_stationmasters_ink(stationmasters_ink: [Train], timetable: [Train]) -> Bool {
+  stationmasters_ink == timetable.filter(train => stationmasters_ink.has(train))
 }
 
-// A save may have been damaged, or written by hand. This drops any ink or refusal that the
-// stationmaster couldn't have given, and keeps the rest of the player's work.
+// A save may have been damaged, or written by hand. This drops any mark of the
+// stationmaster's that he couldn't have made, and keeps the rest of the player's work.
 pub fn Game.checked_against(self, timetable: [Train]) -> Game {
   require timetable.size == @season.trains
   claim every train: Train {
-    result.inked.has(train) == (@inked.has(train) and timetable.has(train))
+    result.stationmasters_ink.has(train)
+      == (@stationmasters_ink.has(train) and timetable.has(train))
   }
 
-  claim is_true_ink(result.inked, timetable)
-  claim result.is_charted() == every train in timetable { @inked.has(train) }
+  claim could_be_stationmasters_ink(result.stationmasters_ink, timetable)
+  claim result.is_charted() == every train in timetable { @stationmasters_ink.has(train) }
   claim every train: Train {
     result.refused.has(train) == (@refused.has(train) and not timetable.has(train))
   }
 
-  claim identical(result, Game { ..self, inked: result.inked, refused: result.refused })
+  claim identical(result, Game {
+    ..self,
+    stationmasters_ink: result.stationmasters_ink,
+    refused: result.refused,
+  })
 
   Game {
     ..self,
-    inked: timetable.filter(train => @inked.has(train)),
+    stationmasters_ink: timetable.filter(train => @stationmasters_ink.has(train)),
     refused: @refused.filter(train => not timetable.has(train)),
   }
 }
@@ -106,25 +111,28 @@ pub fn Game.set_own_trains(edit self, trains: [OwnTrain]) {
   }
 }
 
-pub fn Game.is_charted(self) -> Bool { @inked.size == @season.trains }
+pub fn Game.is_charted(self) -> Bool { @stationmasters_ink.size == @season.trains }
 
 pub fn Game.has_something_new(self) -> Bool {
-  @pencil.any(train => not @refused.has(train) and not @inked.has(train))
+  @pencil.any(train => not @refused.has(train) and not @stationmasters_ink.has(train))
 }
 
 // He inks the trains that are exactly right, and refuses the rest.
 pub fn Game.ask_stationmaster(edit self, timetable: [Train]) {
   require timetable.size == @season.trains
-  claim every train in @inked { timetable.has(train) }
+  claim every train in @stationmasters_ink { timetable.has(train) }
   claim every train in @pencil { not timetable.has(train) }
-  claim @is_charted()
-    == every train in timetable { (old @inked).has(train) or (old @pencil).has(train) }
+  claim @is_charted() == every train in timetable {
+    (old @stationmasters_ink).has(train) or (old @pencil).has(train)
+  }
+
   claim @days.size == old @days.size + (if @is_charted() { 0 } else { 1 })
 
   // Every right train is inked, even if others are missing, and he gives away none that wasn't
   // drawn.
   claim every train in timetable {
-    @inked.has(train) == ((old @inked).has(train) or (old @pencil).has(train))
+    @stationmasters_ink.has(train)
+      == ((old @stationmasters_ink).has(train) or (old @pencil).has(train))
   }
 
   // The wrong trains stay in pencil as they were, and are the only new ones that he refuses.
@@ -137,13 +145,13 @@ pub fn Game.ask_stationmaster(edit self, timetable: [Train]) {
 
   // The player's ink becomes his or goes back to pencil, so none of those trains leaves the chart.
   claim @own_ink.is_empty()
-  claim every train in old @pencil { @inked.has(train) or @pencil.has(train) }
+  claim every train in old @pencil { @stationmasters_ink.has(train) or @pencil.has(train) }
 
   // If his earlier marks were true, a visit is offered exactly when it adds to them.
-  claim if (every train in old @inked { timetable.has(train) })
+  claim if (every train in old @stationmasters_ink { timetable.has(train) })
       and (every train in old @refused { not timetable.has(train) }) {
     (old self).has_something_new() == any train in old @pencil {
-      (@inked.has(train) and not (old @inked).has(train))
+      (@stationmasters_ink.has(train) and not (old @stationmasters_ink).has(train))
         or (@refused.has(train) and not (old @refused).has(train))
     }
   }
@@ -152,7 +160,8 @@ pub fn Game.ask_stationmaster(edit self, timetable: [Train]) {
   claim @season == old @season and @number == old @number and identical(@plan, old @plan)
   claim @signalman == old @signalman
 
-  @inked = timetable.filter(train => @inked.has(train) or @pencil.has(train))
+  @stationmasters_ink =
+    timetable.filter(train => @stationmasters_ink.has(train) or @pencil.has(train))
   @pencil.retain(train => not timetable.has(train))
   @own_ink.clear()
   @refused += @pencil.filter(train => not @refused.has(train))

@@ -9,7 +9,7 @@ fn next_after(take game: Game, watches: [Watch]) -> Watch? {
   for watch in watches { game.watch(watch) }
   timetable = Puzzle(game.season, game.number).timetable
   notebook = games.notebook(game.days, timetable)
-  where_next(Signalman(Clues(game.season, notebook, game.inked, timetable)), game)
+  where_next(Signalman(Clues(game.season, notebook, game.stationmasters_ink, timetable)), game)
 }
 
 test "a tie goes to the place that's nearest the town" {
@@ -22,7 +22,7 @@ test "a tie goes to the earliest hour, though a later one has a nearer place" {
 }
 
 test "there's nowhere to go once every train is certain" {
-  expect next_after(Game { inked: Puzzle(:spring, 6).timetable }, []) is none
+  expect next_after(Game { stationmasters_ink: Puzzle(:spring, 6).timetable }, []) is none
 }
 
 // The first leaves him the most trains, and a search found the others to take him the most turns.

@@ -39,5 +39,6 @@ test "ink that a damaged save has on no train doesn't fall on the next one that'
 test "the stationmaster takes over a right train in the player's ink, and frees a wrong one" {
   var game = Game { pencil: [later, local], own_ink: [0, 1] }
   game.ask_stationmaster(Puzzle(:spring, 6).timetable)
-  expect game == Game { days: [:asked], pencil: [later], inked: [local], refused: [later] }
+  expect game
+    == Game { days: [:asked], pencil: [later], stationmasters_ink: [local], refused: [later] }
 }

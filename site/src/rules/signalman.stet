@@ -52,7 +52,7 @@ pub fn Signalman.new(clues: Clues) -> Signalman {
   }
 
   var signalman = Signalman { clues, certain: [], known: Set(), runs }
-  for train in clues.inked { signalman.add_certain(train) }
+  for train in clues.stationmasters_ink { signalman.add_certain(train) }
   seen = seen_runs(clues.notebook)
   loop {
     for run in seen { signalman.follow(run) }
@@ -347,15 +347,15 @@ proof fn no_run_is_left_over(timetable: [Train], made: [Run], run: Run) {
 pub proof fn he_is_never_wrong(
   season: Season,
   notebook: [Entry],
-  inked: [Train],
+  stationmasters_ink: [Train],
   refused: [Train],
   timetable: List<Train>,
 ) {
   require never_share(timetable) and waits_are_for_one_train(timetable)
   require every train in timetable { season.has_room_for(train) and not refused.has(train) }
   require is_true_notebook(notebook, timetable)
-  require every train in inked { timetable.has(train) }
-  claim if Clues(season, notebook, inked, timetable) returns clues
+  require every train in stationmasters_ink { timetable.has(train) }
+  claim if Clues(season, notebook, stationmasters_ink, timetable) returns clues
       and Signalman(clues) returns signalman {
     (every train in timetable { signalman.standing_of(train, refused) != :ruled_out })
       and (every train: Train {
@@ -369,5 +369,7 @@ pub proof fn he_is_never_wrong(
     every b in timetable { a == b or keep_apart(a, b) }
   }
 
-  prove if Clues(season, notebook, inked, timetable) returns clues { clues.fit(timetable) }
+  prove if Clues(season, notebook, stationmasters_ink, timetable) returns clues {
+    clues.fit(timetable)
+  }
 }

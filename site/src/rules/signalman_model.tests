@@ -63,8 +63,8 @@ fn list_trains(season: Season, evidence: Evidence, limit: Int) -> List<Train>? {
   trains.filter(train => season.has_room_for(train) and evidence.flags_on(train).is_empty())
 }
 
-fn conclude(take left: List<Train>, notebook: [Entry], inked: [Train]) -> Model {
-  var certain = Set.of(inked), known = trips(inked)
+fn conclude(take left: List<Train>, notebook: [Entry], stationmasters_ink: [Train]) -> Model {
+  var certain = Set.of(stationmasters_ink), known = trips(stationmasters_ink)
   for entry in notebook {
     for seen in entry.sightings {
       fitting = left.filter(train => sighting_of(train, entry.watch) == seen)
@@ -101,8 +101,13 @@ fn Model.strikes(self, train: Train, stretch: line.Stretch, made: Set<Trip>, num
   }))
 }
 
-fn reason(trains: [Train], notebook: [Entry], inked: [Train], timetable: [Train]) -> Model {
-  var model = conclude(trains, notebook, inked)
+fn reason(
+  trains: [Train],
+  notebook: [Entry],
+  stationmasters_ink: [Train],
+  timetable: [Train],
+) -> Model {
+  var model = conclude(trains, notebook, stationmasters_ink)
   loop {
     made = trips(model.left)
     left = model.left.filter(train => {
@@ -111,7 +116,7 @@ fn reason(trains: [Train], notebook: [Entry], inked: [Train], timetable: [Train]
     })
 
     if left.size == model.left.size { return model }
-    model = conclude(left, notebook, inked)
+    model = conclude(left, notebook, stationmasters_ink)
   }
 }
 
@@ -140,7 +145,7 @@ fn covers(spans: [Span], minute: Int) -> Bool { spans.any(span => span.from <= m
 fn compare(season: Season, number: Number, limit: Int) {
   timetable = Puzzle(season, number).timetable
   var rng = random.new(number), days = List<Day>()
-  inked = timetable.filter(_ => rng.below(5) == 0)
+  stationmasters_ink = timetable.filter(_ => rng.below(5) == 0)
   near = 4 + rng.below(4)
   for hour in season.first_hour..season.end_hour - 1 {
     days.push(:watched(Watch { mile: near + rng.below(2), hour }))
@@ -150,13 +155,14 @@ fn compare(season: Season, number: Number, limit: Int) {
     hour = season.first_hour + rng.below(season.end_hour - season.first_hour)
     days.push(:watched(Watch { mile: rng.below(last_mile + 1), hour }))
     notebook = games.notebook(days, timetable)
-    trains = list_trains(season, Evidence(notebook, inked, timetable), limit) else continue
-    model = reason(trains, notebook, inked, timetable)
-    signalman = Signalman(Clues(season, notebook, inked, timetable))
+    trains =
+      list_trains(season, Evidence(notebook, stationmasters_ink, timetable), limit) else continue
+    model = reason(trains, notebook, stationmasters_ink, timetable)
+    signalman = Signalman(Clues(season, notebook, stationmasters_ink, timetable))
     expect signalman.certain.size == model.certain.size
     expect model.certain.all(train => signalman.certain.has(train))
     expect trains.filter(train => signalman.is_left(train)) == model.left
-    game = Game { season, number, days, inked }
+    game = Game { season, number, days, stationmasters_ink }
     expect where_next(signalman, game) == model.where_next(game)
 
     made = trips(model.left)

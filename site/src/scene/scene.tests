@@ -42,7 +42,7 @@ test "whatever is playing waits for any dialog, and goes on once it's closed" {
   puzzle = Puzzle(:spring, 6)
   (game, button) = each(
     (Game {}, "Watch the line"),
-    (Game { inked: puzzle.timetable, plan: puzzle.perfect_day }, "Run the day"),
+    (Game { stationmasters_ink: puzzle.timetable, plan: puzzle.perfect_day }, "Run the day"),
   )
 
   tab = open_saved(game)

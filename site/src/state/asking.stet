@@ -9,8 +9,10 @@ import ./session
 import ./watching
 
 // He reasons again only when these change, which the pencil never makes them do.
-live clues =
-  Clues(session.season, watching.finished_pages, session.game.inked, session.puzzle.timetable)
+live clues = Clues(
+  session.season, watching.finished_pages, session.game.stationmasters_ink,
+  session.puzzle.timetable,
+)
 
 pub live is_on = session.game.is_signalman_on()
 pub live signalman: Signalman? = if @is_on { Signalman(@clues) } else { none }

@@ -29,7 +29,7 @@ pub live pencil = if gesture.dragged is some(train) {
 }
 
 // The pencilled trains come first, so each has the same position here as in `pencil`.
-pub live all = @pencil + session.game.inked
+pub live all = @pencil + session.game.stationmasters_ink
 pub live clashes = audit.clashes(@all)
 pub live selected_train = if @selected is some(i) { @pencil.get(i) } else { none }
 

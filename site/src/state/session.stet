@@ -19,7 +19,7 @@ pub live number = @saved.value.number
 pub live puzzle = Puzzle(@season, @number)
 pub live game = @saved.value.checked_against(@puzzle.timetable)
 pub live notebook = rules.notebook(@game.days, @puzzle.timetable)
-pub live evidence = Evidence(@notebook, @game.inked, @puzzle.timetable)
+pub live evidence = Evidence(@notebook, @game.stationmasters_ink, @puzzle.timetable)
 
 var has_moved = false
 
