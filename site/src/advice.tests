@@ -37,10 +37,10 @@ test "the advice asks about a wait that has no reason" {
 }
 
 // All that Fly has seen is the down local setting out at 10:10, so that's drawn beside these.
-fn advice_on(pencil: List<Train>, stationmasters_ink: List<Train> = []) -> Text {
+fn advice_on(guessed: List<Train>, stationmasters_ink: List<Train> = []) -> Text {
   tab = open_saved(Game {
     days: [:watched(Watch { mile: 0, hour: 10 })],
-    pencil: pencil + [down_local],
+    guessed: guessed + [down_local],
     stationmasters_ink,
   })
 
@@ -73,7 +73,7 @@ test "the advice points to the flag on a second local, when Fly has seen the onl
 
 test "each wrong train is refused, and the advice doesn't then say that everything fits" {
   tab = open_saved(Game {
-    pencil: [
+    guessed: [
       down_local,
       nonstop(:express, :up, 670),
       nonstop(:goods, :down, 706),
@@ -111,7 +111,7 @@ fn asks_for_pencil(tab: BrowserTab, fault: Str) -> Bool {
 }
 
 test "a flagged train in the player's ink has to go back to pencil first" {
-  tab = open_saved(Game { pencil: [nonstop(:goods, :down, 660)] })
+  tab = open_saved(Game { guessed: [nonstop(:goods, :down, 660)] })
   watch(tab, "Home Farm", 11)
   click_at(tab, at("11:10:30", 1.5))
   tab.click("Ink it")
@@ -123,14 +123,14 @@ test "a flagged train in the player's ink has to go back to pencil first" {
 
 test "a flagged train in pencil is advised on before one in the player's ink" {
   goods = nonstop(:goods, :down, 660)
-  tab = open_saved(Game { pencil: [goods, nonstop(:express, :up, 650)], own_ink: [0] })
+  tab = open_saved(Game { guessed: [goods, nonstop(:express, :up, 650)], players_ink: [0] })
   watch(tab, "Home Farm", 11)
   expect tab.count(css(".flag")) == 2 and tab.count(css(".contradiction button")) == 1
   expect tab.has_text(css(".contradiction:has(button)"), "your 10:50 up express")
   expect advice(tab).contains("Move it, or pull its ◁ ▷ handles")
 
   tab.click("Move it to fit")
-  expect saved_game(tab).pencil == [goods, nonstop(:express, :up, 646)]
+  expect saved_game(tab).guessed == [goods, nonstop(:express, :up, 646)]
   expect tab.count(css(".flag")) == 1
     and tab.has_text(css(".contradiction"), "your 11:00 down goods")
   expect asks_for_pencil(tab, "A red flag")
@@ -140,8 +140,8 @@ test "a flagged train in pencil is advised on before one in the player's ink" {
 const quiet_day = Day.watched(Watch { mile: 0, hour: 13 })
 
 test "so does a train too many, unless another of its kind is in pencil" {
-  pencil = [down_local, nonstop(:local, :down, 680)]
-  tab = open_saved(Game { days: [quiet_day], pencil, own_ink: [0, 1] })
+  guessed = [down_local, nonstop(:local, :down, 680)]
+  tab = open_saved(Game { days: [quiet_day], guessed, players_ink: [0, 1] })
   expect asks_for_pencil(tab, "too many of one kind")
   click_at(tab, at(each("10:17:30", "11:27:30"), 1.5))
   tab.click("Back to pencil")
@@ -149,8 +149,8 @@ test "so does a train too many, unless another of its kind is in pencil" {
 }
 
 test "so does one of a clash, unless the other is in pencil" {
-  pencil = [nonstop(:express, :up, 646), down_goods]
-  tab = open_saved(Game { days: [quiet_day], pencil, own_ink: [0, 1] })
+  guessed = [nonstop(:express, :up, 646), down_goods]
+  tab = open_saved(Game { days: [quiet_day], guessed, players_ink: [0, 1] })
   expect asks_for_pencil(tab, "can't share a stretch")
   click_at(tab, at(each("10:50:30", "12:18:30"), 10.5))
   tab.click("Back to pencil")
@@ -159,7 +159,7 @@ test "so does one of a clash, unless the other is in pencil" {
 }
 
 test "so does a train that the signalman has ruled out, though the others are in pencil" {
-  tab = open_saved(Game { ..with_the_express_at(631), own_ink: [3] })
+  tab = open_saved(Game { ..with_the_express_at(631), players_ink: [3] })
   expect asks_for_pencil(tab, "ruled out")
   click_at(tab, at("10:59:30", 7.5))
   tab.click("Back to pencil")
@@ -168,8 +168,8 @@ test "so does a train that the signalman has ruled out, though the others are in
 }
 
 test "the longest advice fits above the chart on a narrow phone" {
-  pencil = [nonstop(:express, :up, 646), down_goods]
-  tab = open_saved(Game { days: [quiet_day], pencil, own_ink: [0, 1] })
+  guessed = [nonstop(:express, :up, 646), down_goods]
+  tab = open_saved(Game { days: [quiet_day], guessed, players_ink: [0, 1] })
   tab.resize(320, 700)
   expect tab.bounding_box(css(".coach span")).height <= tab.bounding_box(css(".coach")).height
 }

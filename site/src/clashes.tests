@@ -26,7 +26,7 @@ test "two trains on one stretch are pointed out, and one can be held at the sidi
 
 test "every pair of trains on one stretch is pointed out, whether in pencil or in the stationmaster's ink" {
   tab = open_saved(Game {
-    pencil: [nonstop(:goods, :down, 600), nonstop(:express, :up, 610), nonstop(:local, :up, 640)],
+    guessed: [nonstop(:goods, :down, 600), nonstop(:express, :up, 610), nonstop(:local, :up, 640)],
     stationmasters_ink: [down_local],
   })
 
@@ -50,7 +50,7 @@ test "a replay offers no hold that would take a train off its sighting" {
   // The express passes the farm at 11:07, as Fly saw, while this goods is on its stretch.
   tab = open_saved(Game {
     days: [:watched(Watch { mile: 5, hour: 11 })],
-    pencil: [nonstop(:express, :up, 646), nonstop(:goods, :down, 640)],
+    guessed: [nonstop(:express, :up, 646), nonstop(:goods, :down, 640)],
   })
 
   expect tab.count(css(".clash")) == 1 and tab.count(css(".clash button")) == 0
@@ -61,7 +61,7 @@ test "a replay offers no hold that would take a train off its sighting" {
 test "no hold is offered that would swap a train's sighting for another from the same watch" {
   set_time_limit(120s)
   local = Train { kind: :local, direction: :down, starts: [695, 717, 732, 747] }
-  tab = open_saved(Game { season: :summer, number: 148, pencil: [local] })
+  tab = open_saved(Game { season: :summer, number: 148, guessed: [local] })
   watch(tab, "Market Wagging", 12)
   click_at(tab, at("12:20", 0.0, season: :summer))
   expect tab.texts(css(".clash p")) == [
@@ -71,7 +71,7 @@ test "no hold is offered that would swap a train's sighting for another from the
 }
 
 test "a clash's card stays, but offers to hold only a train that's in pencil" {
-  tab = open_saved(Game { pencil: [up_express, nonstop(:goods, :down, 670)] })
+  tab = open_saved(Game { guessed: [up_express, nonstop(:goods, :down, 670)] })
   hold: List<Text> = ["Hold the up express until 11:31"]
   expect tab.texts(css(".clash button")) == hold
   click_at(tab, at("10:37:30", 10.5))

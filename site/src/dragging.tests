@@ -35,7 +35,7 @@ test "a stroke of under a mile rules no train, and picks the watch where it bega
   expect departures(tab) == [] and tab.is_disabled("Undo") and next_watch(tab) == "orchard 12"
   drag(tab, at_the_orchard, at("12:20", 10.0))
   expect selected(tab) == "11:30 down local"
-  expect saved_game(tab).pencil == [nonstop(:local, :down, 690)]
+  expect saved_game(tab).guessed == [nonstop(:local, :down, 690)]
 }
 
 test "a whole drag is one step to undo" {
@@ -116,7 +116,10 @@ test "a drag belongs to its finger, wherever another lands and whichever lifts f
 
 test "a wait snaps to the minute that a train in the stationmaster's ink clears the stretch" {
   // The goods gets to Barkham at 11:26, and the express is let go there at 11:25.
-  tab = open_saved(Game { pencil: [nonstop(:express, :up, 646)], stationmasters_ink: [down_goods] })
+  tab = open_saved(Game {
+    guessed: [nonstop(:express, :up, 646)],
+    stationmasters_ink: [down_goods],
+  })
 
   click_at(tab, at("10:50:30", 10.5))
   drag(tab, at("11:17", 3.0), at("11:29", 3.0))
@@ -128,8 +131,8 @@ test "every gesture snaps to another train, whether that's in pencil or in the s
   express = nonstop(:express, :up, 640)
   tab = open_saved(
     each(
-      Game { pencil: [express, down_goods] },
-      Game { pencil: [express], stationmasters_ink: [down_goods] },
+      Game { guessed: [express, down_goods] },
+      Game { guessed: [express], stationmasters_ink: [down_goods] },
     )
   )
 

@@ -15,10 +15,10 @@ const farm_at_12 = Watch { mile: 5, hour: 12 }
 
 fn open_after(
   watch: Watch,
-  pencil: List<Train>,
+  guessed: List<Train>,
   stationmasters_ink: List<Train> = [],
 ) -> BrowserTab {
-  open_saved(Game { days: [:watched(watch)], pencil, stationmasters_ink })
+  open_saved(Game { days: [:watched(watch)], guessed, stationmasters_ink })
 }
 
 fn cards(tab: BrowserTab) -> List<Text> { tab.texts(css(".contradiction p")) }
@@ -45,7 +45,7 @@ test "every train is flagged by every day that it contradicts, even while anothe
       :watched(Watch { mile: 12, hour: 12 }),
       :watched(Watch { mile: 0, hour: 13 }),
     ],
-    pencil: [nonstop(:goods, :down, 655), nonstop(:express, :down, 742)],
+    guessed: [nonstop(:goods, :down, 655), nonstop(:express, :down, 742)],
   })
 
   flags: List<Text> = [
@@ -154,7 +154,7 @@ test "a train that's in the way of the one that it's meant for can be moved to f
 }
 
 test "no flag shows while its watch plays, whatever its reason" {
-  tab = open_saved(Game { pencil: [nonstop(:goods, :down, 705), nonstop(:local, :up, 624)] })
+  tab = open_saved(Game { guessed: [nonstop(:goods, :down, 705), nonstop(:local, :up, 624)] })
   for control in ["Watch the line", "Replay for free"] {
     tab.click(control)
     expect tab.count(css(".flag, .contradiction")) == 0
@@ -193,7 +193,7 @@ test "a real train that only lacks a wait isn't offered a move onto another's si
 }
 
 test "a train that fits no sighting yet is still offered a move" {
-  tab = open_saved(Game { pencil: [nonstop(:goods, :down, 660)] })
+  tab = open_saved(Game { guessed: [nonstop(:goods, :down, 660)] })
   watch(tab, "Home Farm", 11)
   tab.click("Move it to fit")
   expect departures(tab) == ["11:05"]

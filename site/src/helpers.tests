@@ -34,7 +34,7 @@ pub fn charted(season: Season, number: Number) -> Game {
 pub fn with_the_express_at(departure: Int) -> Game {
   Game {
     days: [10, 11, 12].map(hour => Day.watched(Watch { mile: 5, hour })),
-    pencil: [
+    guessed: [
       down_local,
       down_goods,
       down_express,
@@ -225,8 +225,8 @@ pub fn tips_at(tab: BrowserTab, point: Point) -> List<Text> {
 pub fn bones_to_be_had(tab: BrowserTab) -> Int {
   game = json.decode<Game>(tab.stored(:local, "game") else "\{}")
   other = open_tab("/", browser: "other")
-  pencil = Puzzle(game.season, game.number).timetable
-  save_from_elsewhere(other, Game { ..game, pencil })
+  guessed = Puzzle(game.season, game.number).timetable
+  save_from_elsewhere(other, Game { ..game, guessed })
   other.click("Show the stationmaster")
   bones = other.count(css(".earned"))
   expect other.has_text(css(".score"), "You asked the signalman") == (bones == 2)

@@ -53,7 +53,7 @@ test "a new timetable warns exactly when the game holds any of the player's work
   game = each(
     fresh,
     Game { ..fresh, days: [:asked] },
-    Game { ..fresh, pencil: [timetable[0]] },
+    Game { ..fresh, guessed: [timetable[0]] },
     Game { ..fresh, stationmasters_ink: timetable },
     Game { ..fresh, signalman: :off },
     Game { ..fresh, plan: Puzzle(:summer, 42).perfect_day },

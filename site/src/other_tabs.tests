@@ -36,7 +36,7 @@ test "the player's ink from another tab ends a drag of that train, and its histo
   tab.click(css(".roster .local"))
   press_at(tab, at("11:12:30", 1.5))
   point_at(tab, at("11:32:30", 1.5))
-  newest = Game { pencil: [nonstop(:local, :down, 665)], own_ink: [0] }
+  newest = Game { guessed: [nonstop(:local, :down, 665)], players_ink: [0] }
   save_from_elsewhere(tab, newest, is_heard: each(true, false))
   tab.pointer_up()
   expect trains_by_medium(tab) == "own_ink 11:05" and tab.is_disabled("Undo")
@@ -55,23 +55,23 @@ test "the signalman's help in one tab counts in all, and a warning doesn't outli
 }
 
 test "a tab that's out of date doesn't have another tab's game marked against its own timetable" {
-  tab = open_saved(Game { pencil: [down_goods] })
+  tab = open_saved(Game { guessed: [down_goods] })
   trains = Puzzle(:spring, 7).timetable
-  newest = Game { number: 7, stationmasters_ink: [trains[0], trains[1]], pencil: [trains[2]] }
+  newest = Game { number: 7, stationmasters_ink: [trains[0], trains[1]], guessed: [trains[2]] }
   save_from_elsewhere(tab, newest, is_heard: false)
   tab.click("Show the stationmaster")
   expect saved_game(tab) == newest
 }
 
 test "a tab that's out of date doesn't rub out a train that another tab drew" {
-  tab = open_saved(Game { pencil: [down_goods] })
-  save_from_elsewhere(tab, Game { pencil: [down_goods, phantom] }, is_heard: false)
+  tab = open_saved(Game { guessed: [down_goods] })
+  save_from_elsewhere(tab, Game { guessed: [down_goods, phantom] }, is_heard: false)
   tab.click(css(".roster .express"))
-  expect saved_game(tab).pencil.has(phantom)
+  expect saved_game(tab).guessed.has(phantom)
 
   // It has now caught up, so the next try works.
   tab.click(css(".roster .express"))
-  expect saved_game(tab).pencil == [down_goods, phantom, nonstop(:express, :down, 675)]
+  expect saved_game(tab).guessed == [down_goods, phantom, nonstop(:express, :down, 675)]
 }
 
 test "a tab that's out of date doesn't draw a Harvest train before Spring's line opens" {

@@ -67,18 +67,24 @@ fn drag_the_local_earlier(tab: BrowserTab) {
 test "a drag moves the train that it starts on, whichever was drawn first" {
   set_time_limit(120s)
   real = Puzzle(:harvest, 1).timetable
-  (pencil, local) = each((real, 4), (real.reversed(), 5))
-  tab = open_saved(Game { season: :harvest, number: 1, pencil })
+  (guessed, local) = each((real, 4), (real.reversed(), 5))
+  tab = open_saved(Game { season: :harvest, number: 1, guessed })
   drag_the_local_earlier(tab)
-  var after = saved_game(tab).pencil
+  var after = saved_game(tab).guessed
   expect (after[local].departure() - (real[4].departure() - 20)).abs() <= 2
   after[local] = real[4]
-  expect after == pencil
+  expect after == guessed
 }
 
 test "a press on the player's ink stays with it, though a pencilled train is close by" {
   set_time_limit(120s)
-  game = Game { season: :harvest, number: 1, pencil: Puzzle(:harvest, 1).timetable, own_ink: [4] }
+  game = Game {
+    season: :harvest,
+    number: 1,
+    guessed: Puzzle(:harvest, 1).timetable,
+    players_ink: [4],
+  }
+
   tab = open_saved(game)
   drag_the_local_earlier(tab)
   expect saved_game(tab) == game
@@ -89,15 +95,15 @@ test "a press on the player's ink stays with it, though a pencilled train is clo
 
 test "a hollow dot gets a click before a line that runs through it" {
   early = nonstop(:goods, :down, 664)
-  tab = open_saved(Game { pencil: [early] })
+  tab = open_saved(Game { guessed: [early] })
   watch(tab, "Home Farm", 11)
   click_at(tab, at("11:39", 5.0))
-  expect selected(tab) == "11:05 down goods" and saved_game(tab).pencil == [early, down_goods]
+  expect selected(tab) == "11:05 down goods" and saved_game(tab).guessed == [early, down_goods]
   expect tab.texts(css(".roster .goods b")) == ["2 of 1"]
 }
 
 test "a click goes through the stationmaster's ink, to the paper" {
-  game = Game { pencil: [down_goods], stationmasters_ink: [down_local] }
+  game = Game { guessed: [down_goods], stationmasters_ink: [down_local] }
   tab = open_saved(game)
   click_at(tab, at("11:15:30", 1.5))
   expect selected(tab) == "11:05 down goods"
@@ -107,8 +113,8 @@ test "a click goes through the stationmaster's ink, to the paper" {
 
 test "a departure time picks its own train, though it has been moved beside another's line" {
   set_time_limit(120s)
-  pencil = [600, 603, 606, 609].map(departure => nonstop(:local, :down, departure))
-  tab = open_saved(Game { season: :harvest, number: 1, pencil })
+  guessed = [600, 603, 606, 609].map(departure => nonstop(:local, :down, departure))
+  tab = open_saved(Game { season: :harvest, number: 1, guessed })
   for time in ["10:00", "10:03", "10:06", "10:09"] {
     tab.click(css(".train text", text: time))
     expect selected(tab) == "{time} down local"
@@ -118,12 +124,12 @@ test "a departure time picks its own train, though it has been moved beside anot
 // This swipes half an hour to the left, with the 09:50 express selected beside the 09:32 local,
 // which is in the player's ink.
 fn swipe_by_the_handle(from: Point) -> (Bool, List<Train>) {
-  tab = open_on_a_phone(Game { season: :harvest, number: 1, pencil: neighbors, own_ink: [0] })
+  tab = open_on_a_phone(Game { season: :harvest, number: 1, guessed: neighbors, players_ink: [0] })
   tap_at(tab, at("10:12:30", 7.5, season: :harvest))
   expect selected(tab) == "09:50 down express"
   before = tab.bounding_box(css("#chart")).x
   swipe(tab, from, (from.0 - 52.5, from.1))
-  (tab.bounding_box(css("#chart")).x < before - 10.0, saved_game(tab).pencil)
+  (tab.bounding_box(css("#chart")).x < before - 10.0, saved_game(tab).guessed)
 }
 
 const neighbors: List<Train> = [nonstop(:local, :down, 572), nonstop(:express, :down, 590)]
@@ -136,9 +142,9 @@ test "a swipe on the player's ink scrolls the chart, though it's beside another 
 test "a swipe on a handle's triangle pulls it, though the player's ink is close by" {
   set_time_limit(120s)
   (x, y) = at("09:59", 3.0, season: :harvest)
-  (has_scrolled, pencil) = swipe_by_the_handle((x - 14.5, y))
-  expect not has_scrolled and pencil[0] == neighbors[0]
-  expect (pencil[1].departure() - 560).abs() <= 2 and pencil[1].leaves(3) == 599
+  (has_scrolled, guessed) = swipe_by_the_handle((x - 14.5, y))
+  expect not has_scrolled and guessed[0] == neighbors[0]
+  expect (guessed[1].departure() - 560).abs() <= 2 and guessed[1].leaves(3) == 599
 }
 
 test "a press on one train's mile that slips toward another never changes that one's race" {

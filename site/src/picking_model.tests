@@ -95,16 +95,16 @@ test "on a finished chart, the nearest mile is named, and a click changes just i
 
 // The real trains, drawn in any order, with some in the player's ink.
 fn any_drawing(season: Season, number: Int, edit rng: random.Rng) -> Game {
-  var pencil = copy Puzzle(season, number).timetable
-  rng.shuffle(edit pencil)
-  own_ink = List.filled_by(pencil.size, i => i).filter(_ => rng.below(3) == 0)
-  Game { season, number, pencil, own_ink }
+  var guessed = copy Puzzle(season, number).timetable
+  rng.shuffle(edit guessed)
+  players_ink = List.filled_by(guessed.size, i => i).filter(_ => rng.below(3) == 0)
+  Game { season, number, guessed, players_ink }
 }
 
 // Drags across from a point, and gives the trains as they then are. The drag is then undone.
 fn dragged(tab: BrowserTab, at: Point, across: F64) -> List<Train> {
   drag(tab, at, (at.0 + across, at.1))
-  after = saved_game(tab).pencil
+  after = saved_game(tab).guessed
   tab.press("ctrl+z")
   after
 }
@@ -114,17 +114,17 @@ test "the nearest drawn train lights up, and a drag changes no other" {
   (season, number) = puzzles[each(0..puzzles.size)]
   var rng = random.new(number)
   game = any_drawing(season, number, edit rng)
-  dots = dots_of(game.pencil, season)
+  dots = dots_of(game.guessed, season)
   tab = open_saved(game)
   for _ in 0..12 {
     (at, nearest) = crowded_point(dots, 7.5, edit rng)
     point_at(tab, at)
     expect tab.texts(css(".trains:hover .pointed text"))
-      == [words.clock(game.pencil[nearest.train].departure())]
+      == [words.clock(game.guessed[nearest.train].departure())]
     after = dragged(tab, at, if at.0 < 440.0 { 30.0 } else { -30.0 })
-    expect List.filled_by(after.size, i => i).filter(i => after[i] != game.pencil[i])
-      == [nearest.train].filter(i => not game.own_ink.has(i))
-    expect selected(tab) == words.train(game.pencil[nearest.train])
+    expect List.filled_by(after.size, i => i).filter(i => after[i] != game.guessed[i])
+      == [nearest.train].filter(i => not game.players_ink.has(i))
+    expect selected(tab) == words.train(game.guessed[nearest.train])
     tab.press("escape")
   }
 }
@@ -155,11 +155,11 @@ test "a handle gets a drag on its triangle, and beside it unless another train i
   game = Game {
     season: :harvest,
     number: 1,
-    pencil: [neighbor, held],
-    own_ink: [0].filter(_ => is_inked),
+    guessed: [neighbor, held],
+    players_ink: [0].filter(_ => is_inked),
   }
 
-  dots = dots_of(game.pencil, :harvest)
+  dots = dots_of(game.guessed, :harvest)
   tab = open_saved(game)
   var presses = 0
   while presses < 16 {

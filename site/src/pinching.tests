@@ -40,8 +40,8 @@ test "no pinch changes the game, wherever each finger lands and whether or not t
     season: :harvest,
     number: 1,
     days: [:watched(Watch { mile: 3, hour: 10 })],
-    pencil: [nonstop(:express, :down, 590), nonstop(:local, :down, 560)],
-    own_ink: [1],
+    guessed: [nonstop(:express, :down, 590), nonstop(:local, :down, 560)],
+    players_ink: [1],
   }
 
   tab = open_on_a_phone(game)

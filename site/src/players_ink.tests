@@ -148,7 +148,7 @@ test "on a phone, a swipe that starts on the player's ink scrolls the chart, and
   tab = open_on_a_phone(Game {
     season: :harvest,
     number: 1,
-    pencil: [nonstop(:express, :down, 590)],
+    guessed: [nonstop(:express, :down, 590)],
   })
 
   at_badger_wood = at("10:02", 4.0, season: :harvest)
@@ -164,7 +164,7 @@ test "on a phone, a swipe that starts on the player's ink scrolls the chart, and
 }
 
 test "the player's ink makes no train certain, right or wrong, and keeps the signalman's mark" {
-  tab = open_saved(Game { pencil: [nonstop(:local, :down, each(610, 611))], signalman: :on })
+  tab = open_saved(Game { guessed: [nonstop(:local, :down, each(610, 611))], signalman: :on })
   click_at(tab, at("10:17:30", 1.5))
   tab.click("Ink it")
   expect tab.texts(css(".certainty")) == ["0 of 4 trains are certain."]

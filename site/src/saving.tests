@@ -51,7 +51,7 @@ test "a save isn't charted by the stationmaster's ink on a train that doesn't ru
 test "a save keeps its days and the stationmaster's true ink, and he can ink a right train that it has as refused" {
   tab = open_saved(Game {
     days: [:watched(Watch { mile: 5, hour: 11 })],
-    pencil: [down_goods],
+    guessed: [down_goods],
     stationmasters_ink: [phantom, down_local],
     refused: [down_goods],
   })
@@ -120,7 +120,7 @@ test "the notice goes when the same timetable is started again, which changes no
 test "there's no notice on a first visit, or while the player still has their game" {
   tab = open_tab("/")
   expect tab.count(css(".toast")) == 0
-  save_from_elsewhere(tab, Game { pencil: [down_goods], stationmasters_ink: [phantom] })
+  save_from_elsewhere(tab, Game { guessed: [down_goods], stationmasters_ink: [phantom] })
   tab.reload()
   expect tab.count(css(".toast")) == 0
   tab.store(:local, "game", damaged)

@@ -148,7 +148,7 @@ test "four days of watching where he says make every train certain, and earn two
     (Switch.on, 2, " You asked the signalman, so this game earns two bones at most."),
     (Switch.unasked, 3, ""),
   )
-  save_from_elsewhere(tab, Game { ..game, pencil: Puzzle(:spring, 6).timetable, signalman })
+  save_from_elsewhere(tab, Game { ..game, guessed: Puzzle(:spring, 6).timetable, signalman })
   expect advice(tab).ends_with("show the stationmaster.")
   tab.click("Show the stationmaster")
   expect tab.texts(css(".score")) == ["You charted 4 trains in 4 days. Par is 5.{reason}"]

@@ -20,7 +20,7 @@ test "a wait points to an unseen train, until that train is drawn" {
 
 test "every wait that has no reason gets a clue, and a train in the stationmaster's ink is a reason" {
   tab = open_saved(Game {
-    pencil: [up_express, Train { kind: :express, direction: :down, starts: [741, 755, 764, 780] }],
+    guessed: [up_express, Train { kind: :express, direction: :down, starts: [741, 755, 764, 780] }],
     stationmasters_ink: [down_local],
   })
 
@@ -33,7 +33,7 @@ test "every wait that has no reason gets a clue, and a train in the stationmaste
 }
 
 test "a train's clue stays once it's in the stationmaster's ink" {
-  tab = open_saved(Game { pencil: [down_local], stationmasters_ink: [up_express] })
+  tab = open_saved(Game { guessed: [down_local], stationmasters_ink: [up_express] })
 
   expect tab.has_text(css(".clue"), "10:33 up express is held until 11:26")
   expect tab.count(css(".clue")) == 1 and tab.count(css(".clue-mark")) == 2
@@ -41,7 +41,7 @@ test "a train's clue stays once it's in the stationmaster's ink" {
 
 test "a train that waits for one that comes later is pointed out" {
   tab = open_saved(Game {
-    pencil: [Train { kind: :express, direction: :up, starts: [630, 655, 664, 673] }],
+    guessed: [Train { kind: :express, direction: :up, starts: [630, 655, 664, 673] }],
     stationmasters_ink: [down_local],
   })
 

@@ -109,7 +109,7 @@ view Workings() {
     if drawing.handled is some(i) {
       <Handles
         season={@season}
-        train={drawing.pencil[i]}
+        train={drawing.guessed[i]}
         pointed={if gesture.pointed is :train(_, grip) { grip } else { none }}
       />
     }
@@ -126,7 +126,7 @@ view Workings() {
       />
     }
   }
-  for i, train in drawing.pencil key i {
+  for i, train in drawing.guessed key i {
     for flag in drawing.flags_on(train) key flag.day {
       <FlagMark season={@season} train={train} flag={flag}/>
     }
@@ -147,11 +147,11 @@ view TrainLines() {
     <TrainLine
       season={@season}
       train={train}
-      label_at={@label_minutes[drawing.pencil.size + i]}
+      label_at={@label_minutes[drawing.guessed.size + i]}
       medium={:stationmasters_ink}
     />
   }
-  for i, train in drawing.pencil if session.game.is_in_own_ink(i) key i {
+  for i, train in drawing.guessed if session.game.is_in_own_ink(i) key i {
     <TrainLine
       season={@season}
       train={train}
@@ -161,7 +161,7 @@ view TrainLines() {
       is_pointed={gesture.pointed == :own_ink(i)}
     />
   }
-  for i, train in drawing.pencil if drawing.can_change(i) key i {
+  for i, train in drawing.guessed if drawing.can_change(i) key i {
     <TrainLine
       season={@season}
       train={train}
@@ -181,7 +181,11 @@ view TrainLines() {
 }
 
 view Standings() {
-  live trains = if gesture.ruled is some(train) { drawing.pencil + [train] } else { drawing.pencil }
+  live trains = if gesture.ruled is some(train) {
+    drawing.guessed + [train]
+  } else {
+    drawing.guessed
+  }
 
   for i, train in @trains key i {
     if asking.standing_of(train) is some(standing) {

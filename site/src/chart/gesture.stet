@@ -38,9 +38,9 @@ pub live pointed = if @pointer is some(spot) { train_at(spot) } else { Target.bl
 
 fn train_at(spot: Spot) -> Target {
   game = session.game
-  label_minutes = labels.place(game.pencil + game.stationmasters_ink, session.season)
-  trains = List.filled_by(game.pencil.size, i => aim.Drawn {
-    train: game.pencil[i],
+  label_minutes = labels.place(game.guessed + game.stationmasters_ink, session.season)
+  trains = List.filled_by(game.guessed.size, i => aim.Drawn {
+    train: game.guessed[i],
     is_inked: game.is_in_own_ink(i),
     label_at: label_minutes[i],
   })
@@ -79,7 +79,7 @@ fn magnets(in_pencil: List<Train>) -> Magnets {
 }
 
 fn slide(position: Int, grip: Grip, minutes: F64) -> Train {
-  var others = copy session.game.pencil
+  var others = copy session.game.guessed
   held = others.remove(position)
   magnets(others).drag(held, grip, whole(minutes))
 }
@@ -97,7 +97,7 @@ fn rule(from: Spot, to: Spot) -> Train? {
     whole(from.minute),
     session.season,
   )
-  magnets(session.game.pencil).drag(rough, :whole, 0)
+  magnets(session.game.guessed).drag(rough, :whole, 0)
 }
 
 pub fn aim_at(mark: Mark) { @aimed_at = mark }

@@ -69,8 +69,8 @@ test "Harvest No. 1's close times can each be read, and a stroke leads to its ow
 
 test "times keep apart in pencil, in either ink, and while a train is being ruled" with test_tabs {
   tab = open_saved(Game {
-    pencil: [nonstop(:goods, :down, 612), nonstop(:express, :down, 608)],
-    own_ink: [0],
+    guessed: [nonstop(:goods, :down, 612), nonstop(:express, :down, 608)],
+    players_ink: [0],
     stationmasters_ink: [down_local],
   })
 

@@ -11,7 +11,7 @@ import ../words
 
 pub view Findings() {
   <div class="findings">
-    for i, train in drawing.pencil key i {
+    for i, train in drawing.guessed key i {
       for flag in drawing.flags_on(train) key flag.day {
         <FlagCard position={i} train={train} flag={flag}/>
       }
@@ -20,7 +20,7 @@ pub view Findings() {
     for i, train in drawing.all key i {
       for leg in 1..stretch_count { <WaitFinding train={train} leg={leg}/> }
     }
-    for i, train in drawing.pencil if session.game.refused.has(train) key i {
+    for i, train in drawing.guessed if session.game.refused.has(train) key i {
       <RefusalCard train={train}/>
     }
   </div>

@@ -43,7 +43,7 @@ test "the notebook and the chart keep every day's sightings, and say which are d
 test "the timetable lists the trains in the stationmaster's ink and in pencil, by their departures" {
   tab = open_saved(Game {
     number: 2,
-    pencil: [nonstop(:goods, :up, 685), nonstop(:local, :up, 656)],
+    guessed: [nonstop(:goods, :up, 685), nonstop(:local, :up, 656)],
     stationmasters_ink: [express],
   })
 

@@ -59,7 +59,7 @@ pub view Timetable() {
     empty="The trains that you draw are listed here."
   >
     view cell(row, field) {
-      if field == "train" and row.position < drawing.pencil.size {
+      if field == "train" and row.position < drawing.guessed.size {
         <button class="link" on.click={open_editor(row.position)}>{row.train}</button>
       } else {
         {@table.cell_text(row, field)}

@@ -20,10 +20,10 @@ pub view Verdict(on.close) {
       <h2>"“{@game.stationmasters_ink.size} of my {@game.season.trains} trains, so far.”"</h2>
       <p>
         "The stationmaster inks in each train that's exactly right. "
-        if @game.pencil.is_empty() {
+        if @game.guessed.is_empty() {
           "All of yours are, but there's more to find."
         } else {
-          "He shakes his head at {@game.pencil.size.with_noun("train", "trains")} of yours. Could a wait be hiding at a siding that Fly hasn't watched?"
+          "He shakes his head at {@game.guessed.size.with_noun("train", "trains")} of yours. Could a wait be hiding at a siding that Fly hasn't watched?"
         }
       </p>
       <button class="primary" on.click={on.close()}>"Back to the line"</button>

@@ -32,29 +32,29 @@ pub fn advise(
   // A visit costs a day, so it's advised only for a chart that fits all that the player is told.
   claim if result == :show_the_stationmaster { could_be_right(game, notebook, timetable) }
   claim if result == :show_the_stationmaster and signalman is some(asked) {
-    every train in game.pencil { asked.certain.has(train) }
+    every train in game.guessed { asked.certain.has(train) }
   }
 
   // It asks for a change only if a train with that fault is in pencil, and for "Back to pencil"
   // only if none is.
   claim if result is :change_a_train(fault) {
-    any i in 0..game.pencil.size {
-      has_fault(fault, i, game, notebook, timetable, signalman) and not game.own_ink.has(i)
+    any i in 0..game.guessed.size {
+      has_fault(fault, i, game, notebook, timetable, signalman) and not game.players_ink.has(i)
     }
   }
 
   claim if result is :go_back_to_pencil(fault) {
-    every i in 0..game.pencil.size {
-      if has_fault(fault, i, game, notebook, timetable, signalman) { game.own_ink.has(i) }
+    every i in 0..game.guessed.size {
+      if has_fault(fault, i, game, notebook, timetable, signalman) { game.players_ink.has(i) }
     }
   }
 
-  drawn = game.pencil + game.stationmasters_ink
+  drawn = game.guessed + game.stationmasters_ink
   evidence = Evidence(notebook, game.stationmasters_ink, timetable)
   if notebook.is_empty() {
     :watch_first
-  } else if game.pencil.any(train => not evidence.flags_on(train).is_empty()) {
-    mend(:flagged, game, i => not evidence.flags_on(game.pencil[i]).is_empty())
+  } else if game.guessed.any(train => not evidence.flags_on(train).is_empty()) {
+    mend(:flagged, game, i => not evidence.flags_on(game.guessed[i]).is_empty())
   } else if notebook.any(
     entry => entry.sightings.any(seen => not entry.is_explained(seen, drawn))
   ) {
@@ -66,16 +66,16 @@ pub fn advise(
   } else if drawn.any(train => stands_idle(train, drawn)) {
     :end_an_idle_wait
   } else if Kind.all.any(kind => has_too_many(kind, drawn, timetable)) {
-    mend(:extra, game, i => has_too_many(game.pencil[i].kind, drawn, timetable))
+    mend(:extra, game, i => has_too_many(game.guessed[i].kind, drawn, timetable))
   } else if drawn.size < timetable.size {
     :find_more
-  } else if game.pencil.any(train => game.refused.has(train)) {
+  } else if game.guessed.any(train => game.refused.has(train)) {
     :look_for_a_hidden_wait
-  } else if signalman is some(asked) and not game.pencil.all(train => asked.certain.has(train)) {
-    if game.pencil.all(train => asked.is_left(train)) {
+  } else if signalman is some(asked) and not game.guessed.all(train => asked.certain.has(train)) {
+    if game.guessed.all(train => asked.is_left(train)) {
       :watch_again
     } else {
-      mend(:ruled_out, game, i => not asked.is_left(game.pencil[i]))
+      mend(:ruled_out, game, i => not asked.is_left(game.guessed[i]))
     }
   } else {
     :show_the_stationmaster
@@ -85,13 +85,13 @@ pub fn advise(
 // `is_meant` says whether the player's train at a position has the fault.
 fn mend(fault: Fault, game: Game, is_meant: pure fn(Int) -> Bool) -> Advice {
   claim result
-    == if any i in 0..game.pencil.size { not game.own_ink.has(i) and is_meant(i) } {
+    == if any i in 0..game.guessed.size { not game.players_ink.has(i) and is_meant(i) } {
       Advice.change_a_train(fault)
     } else {
       Advice.go_back_to_pencil(fault)
     }
 
-  for i in 0..game.pencil.size {
+  for i in 0..game.guessed.size {
     if not game.is_in_own_ink(i) and is_meant(i) { return :change_a_train(fault) }
   }
 
@@ -138,8 +138,8 @@ spec fn has_fault(
   timetable: [Train],
   signalman: read Signalman?,
 ) -> Bool {
-  drawn = game.pencil + game.stationmasters_ink
-  train = game.pencil[position]
+  drawn = game.guessed + game.stationmasters_ink
+  train = game.guessed[position]
   match fault {
     :flagged => any entry in notebook {
       Evidence(notebook, game.stationmasters_ink, timetable).flag_from(entry, train) is not none
@@ -152,7 +152,7 @@ spec fn has_fault(
 }
 
 spec fn could_be_right(game: Game, notebook: [Entry], timetable: [Train]) -> Bool {
-  drawn = game.pencil + game.stationmasters_ink
+  drawn = game.guessed + game.stationmasters_ink
   evidence = Evidence(notebook, game.stationmasters_ink, timetable)
   never_share(drawn)
     and wait_only_for_the_track(drawn)
@@ -160,7 +160,7 @@ spec fn could_be_right(game: Game, notebook: [Entry], timetable: [Train]) -> Boo
     and (every kind: Kind {
       drawn.count(train => train.kind == kind) <= timetable.count(train => train.kind == kind)
     })
-    and (every train in game.pencil {
+    and (every train in game.guessed {
       not game.refused.has(train)
         and every entry in notebook { evidence.flag_from(entry, train) is none }
     })

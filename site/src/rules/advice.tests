@@ -15,7 +15,7 @@ test "the right chart is sent to the stationmaster, however much of it is in his
     season,
     number,
     days: [:watched(Watch { mile, hour: 11 })],
-    pencil: timetable[split..],
+    guessed: timetable[split..],
     stationmasters_ink: timetable[..split],
   }
 

@@ -1,4 +1,5 @@
-// The flags on a pencilled train, each of which says why a page of the notebook rules it out.
+// The flags on one of the player's trains, each of which says why a page of the notebook rules it
+// out.
 import ./game as games { Game, could_be_stationmasters_ink }
 import ./line { Stretch, stretch_miles }
 import ./sighting {

@@ -20,17 +20,22 @@ pub data Game {
   season: Season = :spring,
   number: Number = 6,
   days: List<Day> = [],
-  pencil: List<Train> = [],
-  // The positions in `pencil` of the trains that the player has inked over. They're still guesses.
-  own_ink: List<Int> = [],
+  // The trains that the player has drawn and the stationmaster hasn't inked. Those at the positions
+  // in `players_ink` are in the player's ink, and the rest are in pencil.
+  guessed: List<Train> = [],
+  players_ink: List<Int> = [],
   stationmasters_ink: List<Train> = [],
   refused: List<Train> = [],
   plan: Plan = Map(),
   signalman: Switch = :unasked,
-} where pencil.all(train => season.has_room_for(train))
+} where guessed.all(train => season.has_room_for(train))
 
 // Players have saves under these names.
-pub Game is Json { stationmasters_ink as "inked" }
+pub Game is Json {
+  guessed as "pencil"
+  players_ink as "own_ink"
+  stationmasters_ink as "inked"
+}
 
 // The stationmaster inks only trains that run, and each of them once.
 pub spec fn could_be_stationmasters_ink(stationmasters_ink: [Train], timetable: [Train]) -> Bool {
@@ -80,50 +85,55 @@ pub fn Game.watch(edit self, watch: Watch) {
   if not @has_watched(watch) { @days.push(:watched(watch)) }
 }
 
-pub fn Game.is_in_own_ink(self, position: Int) -> Bool { @own_ink.has(position) }
+pub fn Game.is_in_own_ink(self, position: Int) -> Bool { @players_ink.has(position) }
 
 pub fn Game.own_trains(self) -> List<OwnTrain> {
-  claim result.size == @pencil.size
-  claim every i, own in result { own.train == @pencil[i] and own.is_inked == @own_ink.has(i) }
+  claim result.size == @guessed.size
+  claim every i, own in result {
+    own.train == @guessed[i] and own.is_inked == @players_ink.has(i)
+  }
 
-  List.filled_by(@pencil.size, i => OwnTrain { train: @pencil[i], is_inked: @is_in_own_ink(i) })
+  List.filled_by(@guessed.size, i => OwnTrain { train: @guessed[i], is_inked: @is_in_own_ink(i) })
 }
 
 // Every change that the player makes to a train comes through here, as do Undo and Redo.
 pub fn Game.set_own_trains(edit self, trains: [OwnTrain]) {
   require keeps_own_ink(@own_trains(), trains)
-  claim @pencil.size == trains.size
-  claim every i, own in trains { @pencil[i] == own.train and @own_ink.has(i) == own.is_inked }
-  claim identical(self, Game { ..old self, pencil: @pencil, own_ink: @own_ink })
+  claim @guessed.size == trains.size
+  claim every i, own in trains {
+    @guessed[i] == own.train and @players_ink.has(i) == own.is_inked
+  }
+
+  claim identical(self, Game { ..old self, guessed: @guessed, players_ink: @players_ink })
   claim @days == old @days and @bones() == (old self).bones()
 
   // A train in the player's ink is still in it afterwards, unless no train's times have changed.
-  claim @pencil == old @pencil or every i, train in old @pencil {
-    if (old @own_ink).has(i) {
-      any j, kept in @pencil { kept == train and @own_ink.has(j) }
+  claim @guessed == old @guessed or every i, train in old @guessed {
+    if (old @players_ink).has(i) {
+      any j, kept in @guessed { kept == train and @players_ink.has(j) }
     }
   }
 
-  @pencil = trains.map(own => own.train)
-  @own_ink.clear()
+  @guessed = trains.map(own => own.train)
+  @players_ink.clear()
   for i, own in trains {
-    if own.is_inked { @own_ink.push(i) }
+    if own.is_inked { @players_ink.push(i) }
   }
 }
 
 pub fn Game.is_charted(self) -> Bool { @stationmasters_ink.size == @season.trains }
 
 pub fn Game.has_something_new(self) -> Bool {
-  @pencil.any(train => not @refused.has(train) and not @stationmasters_ink.has(train))
+  @guessed.any(train => not @refused.has(train) and not @stationmasters_ink.has(train))
 }
 
 // He inks the trains that are exactly right, and refuses the rest.
 pub fn Game.ask_stationmaster(edit self, timetable: [Train]) {
   require timetable.size == @season.trains
   claim every train in @stationmasters_ink { timetable.has(train) }
-  claim every train in @pencil { not timetable.has(train) }
+  claim every train in @guessed { not timetable.has(train) }
   claim @is_charted() == every train in timetable {
-    (old @stationmasters_ink).has(train) or (old @pencil).has(train)
+    (old @stationmasters_ink).has(train) or (old @guessed).has(train)
   }
 
   claim @days.size == old @days.size + (if @is_charted() { 0 } else { 1 })
@@ -132,25 +142,25 @@ pub fn Game.ask_stationmaster(edit self, timetable: [Train]) {
   // drawn.
   claim every train in timetable {
     @stationmasters_ink.has(train)
-      == ((old @stationmasters_ink).has(train) or (old @pencil).has(train))
+      == ((old @stationmasters_ink).has(train) or (old @guessed).has(train))
   }
 
   // The wrong trains stay in pencil as they were, and are the only new ones that he refuses.
-  claim @pencil == (old @pencil).filter(train => not timetable.has(train))
+  claim @guessed == (old @guessed).filter(train => not timetable.has(train))
   claim every train: Train {
-    @refused.has(train) == ((old @refused).has(train) or @pencil.has(train))
+    @refused.has(train) == ((old @refused).has(train) or @guessed.has(train))
   }
 
   claim not @has_something_new()
 
   // The player's ink becomes his or goes back to pencil, so none of those trains leaves the chart.
-  claim @own_ink.is_empty()
-  claim every train in old @pencil { @stationmasters_ink.has(train) or @pencil.has(train) }
+  claim @players_ink.is_empty()
+  claim every train in old @guessed { @stationmasters_ink.has(train) or @guessed.has(train) }
 
   // If his earlier marks were true, a visit is offered exactly when it adds to them.
   claim if (every train in old @stationmasters_ink { timetable.has(train) })
       and (every train in old @refused { not timetable.has(train) }) {
-    (old self).has_something_new() == any train in old @pencil {
+    (old self).has_something_new() == any train in old @guessed {
       (@stationmasters_ink.has(train) and not (old @stationmasters_ink).has(train))
         or (@refused.has(train) and not (old @refused).has(train))
     }
@@ -161,10 +171,10 @@ pub fn Game.ask_stationmaster(edit self, timetable: [Train]) {
   claim @signalman == old @signalman
 
   @stationmasters_ink =
-    timetable.filter(train => @stationmasters_ink.has(train) or @pencil.has(train))
-  @pencil.retain(train => not timetable.has(train))
-  @own_ink.clear()
-  @refused += @pencil.filter(train => not @refused.has(train))
+    timetable.filter(train => @stationmasters_ink.has(train) or @guessed.has(train))
+  @guessed.retain(train => not timetable.has(train))
+  @players_ink.clear()
+  @refused += @guessed.filter(train => not @refused.has(train))
   if not @is_charted() { @days.push(:asked) }
 }
 

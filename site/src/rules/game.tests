@@ -3,7 +3,7 @@ import ./train { nonstop }
 
 test "drawing one right train four times doesn't chart the line" {
   timetable = Puzzle(:spring, 6).timetable
-  var game = Game { pencil: List.filled(4, timetable[0]) }
+  var game = Game { guessed: List.filled(4, timetable[0]) }
   game.ask_stationmaster(timetable)
   expect game.stationmasters_ink == [timetable[0]] and not game.is_charted() and game.days.size == 1
 }
@@ -16,12 +16,12 @@ test "par earns three bones, and up to twice par earns two" {
 test "he won't look at a chart again until one of its trains is new to him" {
   timetable = Puzzle(:spring, 6).timetable
   wrong = nonstop(:local, :up, 600)
-  var game = Game { pencil: [wrong, timetable[2]] }
+  var game = Game { guessed: [wrong, timetable[2]] }
   game.ask_stationmaster(timetable)
   expect game.stationmasters_ink == [timetable[2]]
-    and game.pencil == [wrong]
+    and game.guessed == [wrong]
     and not game.has_something_new()
-  game.pencil.push(timetable[0])
+  game.guessed.push(timetable[0])
   expect game.has_something_new()
 }
 
@@ -31,7 +31,7 @@ test "par is one day more than there are trains" {
 
 test "a pencilled copy of a train that he has inked isn't new to him" {
   real = Puzzle(:spring, 6).timetable[0]
-  expect not Game { pencil: [real], stationmasters_ink: [real] }.has_something_new()
+  expect not Game { guessed: [real], stationmasters_ink: [real] }.has_something_new()
 }
 
 test "the signalman's help costs only the third bone, even once he's off again" {

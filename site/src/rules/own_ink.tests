@@ -25,20 +25,20 @@ test "the trains beside an inked one can be drawn, moved and rubbed out" {
 }
 
 test "the ink stays with its train when one before it is rubbed out" {
-  var game = Game { pencil: [later, local, later], own_ink: [1] }
+  var game = Game { guessed: [later, local, later], players_ink: [1] }
   game.set_own_trains([inked(local), pencilled(later)])
-  expect game == Game { pencil: [local, later], own_ink: [0] }
+  expect game == Game { guessed: [local, later], players_ink: [0] }
 }
 
 test "ink that a damaged save has on no train doesn't fall on the next one that's drawn" {
-  var game = Game { pencil: [local], own_ink: [-1, 0, 0, 1] }
+  var game = Game { guessed: [local], players_ink: [-1, 0, 0, 1] }
   game.set_own_trains(game.own_trains() + [pencilled(later)])
-  expect game == Game { pencil: [local, later], own_ink: [0] }
+  expect game == Game { guessed: [local, later], players_ink: [0] }
 }
 
 test "the stationmaster takes over a right train in the player's ink, and frees a wrong one" {
-  var game = Game { pencil: [later, local], own_ink: [0, 1] }
+  var game = Game { guessed: [later, local], players_ink: [0, 1] }
   game.ask_stationmaster(Puzzle(:spring, 6).timetable)
   expect game
-    == Game { days: [:asked], pencil: [later], stationmasters_ink: [local], refused: [later] }
+    == Game { days: [:asked], guessed: [later], stationmasters_ink: [local], refused: [later] }
 }

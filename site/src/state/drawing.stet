@@ -11,7 +11,7 @@ import ../rules/train { Train }
 import ./playback
 import ./session
 
-// The selected train's position in `pencil`.
+// The selected train's position in `guessed`.
 pub var selected: Int? = none
 
 live own = session.game.own_trains()
@@ -21,17 +21,16 @@ pub live can_undo = @history.can_undo()
 pub live can_redo = @history.can_redo()
 
 // The player's trains as they're shown, which differs from what's saved while one is being dragged.
-// This includes those that have the player's ink over them.
-pub live pencil = if gesture.dragged is some(train) {
+pub live guessed = if gesture.dragged is some(train) {
   with_selected(train).map(drawn => drawn.train)
 } else {
-  session.game.pencil
+  session.game.guessed
 }
 
-// The pencilled trains come first, so each has the same position here as in `pencil`.
-pub live all = @pencil + session.game.stationmasters_ink
+// The player's trains come first, so each has the same position here as in `guessed`.
+pub live all = @guessed + session.game.stationmasters_ink
 pub live clashes = audit.clashes(@all)
-pub live selected_train = if @selected is some(i) { @pencil.get(i) } else { none }
+pub live selected_train = if @selected is some(i) { @guessed.get(i) } else { none }
 
 // Whether the train at this position in `all` has nobody's ink on it.
 pub fn can_change(position: Int) -> Bool { position < @own.size and not @own[position].is_inked }
@@ -58,7 +57,7 @@ pub fn add(train: Train) {
     return
   }
 
-  if save(@own + [OwnTrain { train }]) { @selected = @pencil.size - 1 }
+  if save(@own + [OwnTrain { train }]) { @selected = @guessed.size - 1 }
 }
 
 fn page_of(day: Int) -> Entry {
@@ -127,7 +126,7 @@ pub fn redo() {
 
 // When a train comes or goes, the selected position may no longer be the same train's.
 fn restore(trains: List<OwnTrain>) {
-  select(if trains.size == @pencil.size { @selected } else { none })
+  select(if trains.size == @guessed.size { @selected } else { none })
   _ = session.set_own_trains(trains)
 }
 
