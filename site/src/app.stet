@@ -55,8 +55,8 @@ view Sidebar() {
       <RaceCard/>
     } else {
       <Roster/>
-      if drawing.selected is some(i) and drawing.selected_train is some(train) {
-        <Editor train={train} is_inked={session.game.is_in_own_ink(i)}/>
+      if drawing.selected_guess is some(guess) {
+        <Editor train={guess.train} medium={guess.medium}/>
       }
       <Findings/>
       if drawing.selected is none { <Primer/> }

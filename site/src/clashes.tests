@@ -84,5 +84,6 @@ test "a clash's card stays, but offers to hold only a train that's in pencil" {
   click_at(tab, at("12:23:30", 10.5))
   tab.click("Ink it")
   tab.click(hold[0])
-  expect trains_by_medium(tab) == "pencilled 10:33, own_ink 11:10" and tab.count(css(".clash")) == 0
+  expect trains_by_medium(tab) == "pencil 10:33, players_ink 11:10"
+    and tab.count(css(".clash")) == 0
 }

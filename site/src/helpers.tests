@@ -185,7 +185,7 @@ pub fn departures(tab: BrowserTab) -> List<Text> { tab.texts(css(".train text"))
 
 // The departures of the trains in pencil, in the player's ink and in the stationmaster's.
 pub fn trains_by_medium(tab: BrowserTab) -> Text {
-  ["pencilled", "own_ink", "stationmasters_ink"]
+  ["pencil", "players_ink", "stationmasters_ink"]
     .flat_map(medium => tab.texts(css(".train.{medium} text")).map(time => "{medium} {time}"))
     .join(", ")
 }

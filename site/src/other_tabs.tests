@@ -39,7 +39,7 @@ test "the player's ink from another tab ends a drag of that train, and its histo
   newest = Game { guessed: [nonstop(:local, :down, 665)], players_ink: [0] }
   save_from_elsewhere(tab, newest, is_heard: each(true, false))
   tab.pointer_up()
-  expect trains_by_medium(tab) == "own_ink 11:05" and tab.is_disabled("Undo")
+  expect trains_by_medium(tab) == "players_ink 11:05" and tab.is_disabled("Undo")
 }
 
 test "the signalman's help in one tab counts in all, and a warning doesn't outlive its game" {

@@ -143,7 +143,7 @@ fn from_the_triangle(out: F64, down: F64) -> F64 {
 
 test "a handle gets a drag on its triangle, and beside it unless another train is nearer" {
   set_time_limit(120s)
-  (minutes, is_inked) = each((-12, true), (9, false), (-3, false), (4, true))
+  (minutes, is_in_players_ink) = each((-12, true), (9, false), (-3, false), (4, true))
   side = if minutes < 0 { -1 } else { 1 }
   var rng = random.new(minutes)
   held = nonstop(Kind.all[rng.below(3)], Direction.all[rng.below(2)], 660)
@@ -156,7 +156,7 @@ test "a handle gets a drag on its triangle, and beside it unless another train i
     season: :harvest,
     number: 1,
     guessed: [neighbor, held],
-    players_ink: [0].filter(_ => is_inked),
+    players_ink: [0].filter(_ => is_in_players_ink),
   }
 
   dots = dots_of(game.guessed, :harvest)
@@ -179,7 +179,7 @@ test "a handle gets a drag on its triangle, and beside it unless another train i
     if to_triangle <= to_neighbor {
       expect after[0] == neighbor and after[1].wait_at(mile) > 0
     } else if to_neighbor < to_held {
-      expect after[1] == held and (after[0] == neighbor) == is_inked
+      expect after[1] == held and (after[0] == neighbor) == is_in_players_ink
     } else {
       expect after[0] == neighbor and after[1].wait_at(mile) == 0
     }

@@ -70,33 +70,33 @@ test "only the stationmaster completes the chart, and the player's ink costs no 
 
 test "a train in the player's ink has ticks and no handles, and a drag neither moves it nor rules another" {
   tab = open_with_a_local_in_players_ink()
-  expect trains_by_medium(tab) == "own_ink 10:10"
+  expect trains_by_medium(tab) == "players_ink 10:10"
   expect tab.count(css(".ticks")) == 1 and tab.count(css(".handle")) == 0
   press_at(tab, at("10:17:30", 1.5))
   point_at(tab, at("10:47:30", 4.5))
-  expect trains_by_medium(tab) == "own_ink 10:10"
+  expect trains_by_medium(tab) == "players_ink 10:10"
   tab.pointer_up()
   for key in ["left", "right", "delete"] { tab.press(key) }
-  expect trains_by_medium(tab) == "own_ink 10:10" and times(tab) == local_times
+  expect trains_by_medium(tab) == "players_ink 10:10" and times(tab) == local_times
 }
 
 test "the ink lasts through a reload, and a click on the train leads back to pencil" {
   tab = open_with_a_local_in_players_ink()
   tab.reload()
-  expect trains_by_medium(tab) == "own_ink 10:10" and tab.count(css("#editor")) == 0
+  expect trains_by_medium(tab) == "players_ink 10:10" and tab.count(css("#editor")) == 0
   click_at(tab, at("10:17:30", 1.5))
   tab.click("Back to pencil")
-  expect trains_by_medium(tab) == "pencilled 10:10"
+  expect trains_by_medium(tab) == "pencil 10:10"
   expect tab.count(css(".ticks")) == 0 and tab.count(css(".handle")) == 6
   tab.press("right")
-  expect trains_by_medium(tab) == "pencilled 10:11"
+  expect trains_by_medium(tab) == "pencil 10:11"
 }
 
 test "inking is one step to undo and redo, and a new game has no ink" {
   tab = open_with_a_local_in_players_ink()
   for (button, shown) in [
-    ("Undo", "pencilled 10:10"), ("Undo", ""), ("Redo", "pencilled 10:10"),
-    ("Redo", "own_ink 10:10"),
+    ("Undo", "pencil 10:10"), ("Undo", ""), ("Redo", "pencil 10:10"),
+    ("Redo", "players_ink 10:10"),
   ] {
     tab.click(button)
     expect trains_by_medium(tab) == shown
@@ -105,7 +105,7 @@ test "inking is one step to undo and redo, and a new game has no ink" {
   start(tab, "spring", "7")
   expect trains_by_medium(tab) == "" and tab.is_disabled("Undo")
   tab.click(css(".roster .local"))
-  expect trains_by_medium(tab) == "pencilled 11:05"
+  expect trains_by_medium(tab) == "pencil 11:05"
 }
 
 test "a train that the stationmaster passes is in his ink for good" {
@@ -126,10 +126,10 @@ test "a train that he refuses goes back to pencil, and inking it again doesn't m
   tab.click("Ink it")
   tab.click("Show the stationmaster")
   tab.click("Back to the line")
-  expect trains_by_medium(tab) == "pencilled 11:05" and tab.is_disabled("Undo")
+  expect trains_by_medium(tab) == "pencil 11:05" and tab.is_disabled("Undo")
   click_at(tab, at("11:12:30", 1.5))
   tab.click("Ink it")
-  expect trains_by_medium(tab) == "own_ink 11:05" and tab.count(css(".refusal")) == 1
+  expect trains_by_medium(tab) == "players_ink 11:05" and tab.count(css(".refusal")) == 1
   expect tab.is_disabled("Show the stationmaster")
 }
 
@@ -138,9 +138,9 @@ test "a pencilled copy lies on top of the player's ink, and can be dragged off i
   for _ in 0..2 { tab.click(css(".roster .local")) }
   tab.click("Ink it")
   drag(tab, at("11:12:30", 1.5), at("11:32:30", 1.5))
-  expect trains_by_medium(tab) == "pencilled 11:25, own_ink 11:05"
+  expect trains_by_medium(tab) == "pencil 11:25, players_ink 11:05"
   tab.click("Rub out")
-  expect trains_by_medium(tab) == "own_ink 11:05"
+  expect trains_by_medium(tab) == "players_ink 11:05"
 }
 
 test "on a phone, a swipe that starts on the player's ink scrolls the chart, and a tap opens its panel" {
@@ -158,7 +158,7 @@ test "on a phone, a swipe that starts on the player's ink scrolls the chart, and
   before = tab.bounding_box(css("#chart")).x
   swipe(tab, at_badger_wood, at("09:19", 4.0, season: :harvest))
   expect tab.bounding_box(css("#chart")).x < before - 20.0
-  expect trains_by_medium(tab) == "own_ink 09:50" and tab.count(css("#editor")) == 0
+  expect trains_by_medium(tab) == "players_ink 09:50" and tab.count(css("#editor")) == 0
   tap_at(tab, at("10:20", 10.0, season: :harvest))
   expect selected(tab) == "09:50 down express" and tab.is_visible("Back to pencil")
 }

@@ -9,7 +9,7 @@ with test_tabs
 
 type Step = switch_ink | later | rub_out | undo | redo | reload
 
-data Drawn { departure: Int, is_inked: Bool = false }
+data Drawn { departure: Int, is_in_players_ink: Bool = false }
 
 // Each version of the chart has a place for each kind. `now` is the one that's shown.
 data Model { versions: List<List<Drawn?>> = [[none, none, none]], now: Int = 0 }
@@ -41,18 +41,18 @@ fn play(tab: BrowserTab, edit model: Model, step: Step, kind: Kind) {
   match step {
     :switch_ink => {
       train = pick(tab, edit model, kind)
-      tab.click(if train.is_inked { "Back to pencil" } else { "Ink it" })
-      model.put(kind, Drawn { ..train, is_inked: not train.is_inked })
+      tab.click(if train.is_in_players_ink { "Back to pencil" } else { "Ink it" })
+      model.put(kind, Drawn { ..train, is_in_players_ink: not train.is_in_players_ink })
     }
     :later => {
       train = pick(tab, edit model, kind)
       tab.press("right")
-      if not train.is_inked { model.put(kind, Drawn { departure: train.departure + 1 }) }
+      if not train.is_in_players_ink { model.put(kind, Drawn { departure: train.departure + 1 }) }
     }
     :rub_out => {
       train = pick(tab, edit model, kind)
       tab.press("delete")
-      if not train.is_inked { model.put(kind, none) }
+      if not train.is_in_players_ink { model.put(kind, none) }
     }
     :undo => {
       tab.press("ctrl+z")
@@ -85,7 +85,7 @@ test "whatever the player does, each train and its ink are as the model has them
       train = model.train(kind)
       expect tab.texts(css(".train.{kind.name} text")).first()
         == train.map(drawn => words.clock(drawn.departure))
-      expect (tab.count(css(".own_ink.{kind.name}")) == 1) == (train?.is_inked == true)
+      expect (tab.count(css(".players_ink.{kind.name}")) == 1) == (train?.is_in_players_ink == true)
     }
 
     expect tab.is_visible("Day 1")

@@ -15,7 +15,7 @@ const every_field = `{"season":"spring","number":6,"days":[{"watched":{"mile":5,
 test "a save with every field opens, and is written back in the same layout" {
   tab = open_text(every_field)
   expect tab.is_visible("Day 3")
-  expect trains_by_medium(tab) == "pencilled 12:20, own_ink 11:05, stationmasters_ink 10:10"
+  expect trains_by_medium(tab) == "pencil 12:20, players_ink 11:05, stationmasters_ink 10:10"
   expect tab.texts(css(".finding p"))
     == ["The stationmaster has no 12:20 down express that runs just like yours."]
   tab.click("Ask the signalman")
@@ -25,7 +25,7 @@ test "a save with every field opens, and is written back in the same layout" {
 
 test "an old save has none of the player's ink" {
   tab = open_text(`{"pencil":[{"kind":"local","direction":"down","starts":[610,625,640,655]}]}`)
-  expect trains_by_medium(tab) == "pencilled 10:10"
+  expect trains_by_medium(tab) == "pencil 10:10"
 }
 
 test "a save from before the signalman has had no help" {

@@ -1,5 +1,6 @@
 // What a press is meant for, where several things are within its reach. The browser would give it
 // to whichever was drawn last. All distances are in the chart's units.
+import ../rules/ink { Medium }
 import ../rules/line { Mile, last_mile }
 import ../rules/outing { Race, race_on }
 import ../rules/pencil { Grip }
@@ -60,10 +61,10 @@ pub fn nearest_race(spot: Spot, timetable: [Train], season: Season) -> Race? {
 }
 
 // One of the player's trains, and the minute at which its departure time is written.
-pub data Drawn { train: Train, is_inked: Bool, label_at: Int }
+pub data Labeled { train: Train, medium: Medium, label_at: Int }
 
 // In the margin, a train's departure time and the stroke that leads to it count as well.
-fn Point.distance_to_drawn(self, drawn: Drawn, season: Season) -> F64 {
+fn Point.distance_to_drawn(self, drawn: Labeled, season: Season) -> F64 {
   to_line = @distance_to_line(drawn.train, season)
   if paper.top <= @y <= paper.bottom { return to_line }
   start = corner(season, drawn.train.departure(), drawn.train.start_of(0))
@@ -78,11 +79,11 @@ fn Point.distance_to_drawn(self, drawn: Drawn, season: Season) -> F64 {
 
 // The position of the nearest train. Pencil that's right under the press, or just as near, comes
 // before the player's ink. Any other tie goes to the train that's on top.
-pub fn nearest_train(spot: Spot, trains: [Drawn], season: Season) -> Int? {
+pub fn nearest_train(spot: Spot, trains: [Labeled], season: Season) -> Int? {
   point = Point(season, spot)
   List.filled_by(trains.size, i => i).min_by(i => {
     distance = point.distance_to_drawn(trains[i], season)
-    (max(distance, on_a_line), trains[i].is_inked, distance, -i)
+    (max(distance, on_a_line), trains[i].medium == :players_ink, distance, -i)
   })
 }
 
@@ -104,7 +105,7 @@ fn Point.distance_to_triangle(self) -> F64 {
 
 // The handle of the train at position `held` that gets a press, if any does. Its own train gives
 // way to it all over its pad, but another only on its triangle or where that's as near.
-pub fn grip_at(spot: Spot, trains: [Drawn], held: Int, season: Season) -> Grip? {
+pub fn grip_at(spot: Spot, trains: [Labeled], held: Int, season: Season) -> Grip? {
   point = Point(season, spot)
   nearest = try handle.all_on(trains[held].train)
     .min_by(part => point.seen_from(part, season).distance_to_triangle())

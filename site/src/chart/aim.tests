@@ -35,8 +35,8 @@ test "the middle of a long wait picks no race, though another train's mile is wi
   expect nearest_race(Spot { minute: 621.0, mile: 3.0 }, trains, :spring)?.train == 1
 }
 
-fn drawn(train: Train, is_inked: Bool = false) -> Drawn {
-  Drawn { train, is_inked, label_at: train.departure() }
+fn drawn(train: Train, medium: Medium = :pencil) -> Labeled {
+  Labeled { train, medium, label_at: train.departure() }
 }
 
 test "pencil that lies on the player's ink gets every press, whichever was drawn first" (
@@ -51,14 +51,17 @@ test "pencil that lies on the player's ink gets every press, whichever was drawn
       mile: F64(miles) / 19.0 - 0.7,
     }
 
-    expect nearest_train(spot, [drawn(train), drawn(train, is_inked: true)], season) == 0
-    expect nearest_train(spot, [drawn(train, is_inked: true), drawn(train)], season) == 1
+    expect nearest_train(spot, [drawn(train), drawn(train, medium: :players_ink)], season) == 0
+    expect nearest_train(spot, [drawn(train, medium: :players_ink), drawn(train)], season) == 1
   }
 }
 
 test "pencil gets a press on the player's ink only where it crosses" {
   // They cross at mile 6, at 10:30.
-  trains = [drawn(nonstop(:express, :up, 612)), drawn(nonstop(:local, :down, 600), is_inked: true)]
+  trains = [
+    drawn(nonstop(:express, :up, 612)),
+    drawn(nonstop(:local, :down, 600), medium: :players_ink),
+  ]
   for (mile, expected) in [(5.8, 1), (5.97, 0), (6.0, 0), (6.03, 0), (6.2, 1)] {
     expect nearest_train(Spot { minute: 600.0 + 5.0 * mile, mile }, trains, :spring) == expected
   }
@@ -73,7 +76,7 @@ test "a press right on one train goes to another only where that one's line or h
     rough = nonstop(Kind.all[rng.below(3)], Direction.all[rng.below(2)], 660 + rng.below(30))
     drawn(
       shifted(rough, :departure(1 + rng.below(3)), rng.below(20), :harvest),
-      is_inked: rng.below(3) == 0,
+      medium: if rng.below(3) == 0 { :players_ink } else { :pencil },
     )
   })
 

@@ -98,8 +98,8 @@ view Workings() {
   for i, clash in drawing.clashes key i {
     <ClashZone
       season={@season}
-      first={drawing.all[clash.first]}
-      second={drawing.all[clash.second]}
+      first={drawing.trains[clash.first]}
+      second={drawing.trains[clash.second]}
       stretch={clash.stretch}
     />
   }
@@ -109,7 +109,7 @@ view Workings() {
     if drawing.handled is some(i) {
       <Handles
         season={@season}
-        train={drawing.guessed[i]}
+        train={drawing.trains[i]}
         pointed={if gesture.pointed is :train(_, grip) { grip } else { none }}
       />
     }
@@ -126,13 +126,13 @@ view Workings() {
       />
     }
   }
-  for i, train in drawing.guessed key i {
-    for flag in drawing.flags_on(train) key flag.day {
-      <FlagMark season={@season} train={train} flag={flag}/>
+  for i, guess in drawing.guesses key i {
+    for flag in drawing.flags_on(guess.train) key flag.day {
+      <FlagMark season={@season} train={guess.train} flag={flag}/>
     }
   }
-  for i, train in drawing.all key i {
-    for leg in audit.unexplained_waits(train, drawing.all) {
+  for i, train in drawing.trains key i {
+    for leg in audit.unexplained_waits(train, drawing.trains) {
       <ClueMarks season={@season} train={train} leg={leg}/>
     }
   }
@@ -140,31 +140,31 @@ view Workings() {
 
 // The pencil is on top, as it gets a press where it crosses the player's ink.
 view TrainLines() {
-  live trains = if gesture.ruled is some(train) { drawing.all + [train] } else { drawing.all }
+  live trains = if gesture.ruled is some(train) { drawing.trains + [train] } else { drawing.trains }
   live label_minutes = labels.place(@trains, @season)
 
   for i, train in session.game.stationmasters_ink key i {
     <TrainLine
       season={@season}
       train={train}
-      label_at={@label_minutes[drawing.guessed.size + i]}
+      label_at={@label_minutes[drawing.guesses.size + i]}
       medium={:stationmasters_ink}
     />
   }
-  for i, train in drawing.guessed if session.game.is_in_own_ink(i) key i {
+  for i, guess in drawing.guesses if guess.medium == :players_ink key i {
     <TrainLine
       season={@season}
-      train={train}
+      train={guess.train}
       label_at={@label_minutes[i]}
-      medium={:own_ink}
+      medium={:players_ink}
       is_selected={drawing.selected == i}
-      is_pointed={gesture.pointed == :own_ink(i)}
+      is_pointed={gesture.pointed == :players_ink(i)}
     />
   }
-  for i, train in drawing.guessed if drawing.can_change(i) key i {
+  for i, guess in drawing.guesses if guess.medium == :pencil key i {
     <TrainLine
       season={@season}
-      train={train}
+      train={guess.train}
       label_at={@label_minutes[i]}
       is_selected={drawing.selected == i}
       is_pointed={gesture.pointed == :train(i, :whole)}
@@ -174,18 +174,15 @@ view TrainLines() {
     <TrainLine
       season={@season}
       train={train}
-      label_at={@label_minutes[drawing.all.size]}
+      label_at={@label_minutes[drawing.trains.size]}
       is_selected={true}
     />
   }
 }
 
 view Standings() {
-  live trains = if gesture.ruled is some(train) {
-    drawing.guessed + [train]
-  } else {
-    drawing.guessed
-  }
+  live guessed = drawing.guesses.map(guess => guess.train)
+  live trains = if gesture.ruled is some(train) { @guessed + [train] } else { @guessed }
 
   for i, train in @trains key i {
     if asking.standing_of(train) is some(standing) {

@@ -14,7 +14,7 @@ pub type Target =
   | blank
   | sighting(day: Int, position: Int)
   | train(position: Int, grip: Grip)
-  | own_ink(position: Int)
+  | players_ink(position: Int)
 
 // `to` is none until the pointer has gone far enough to count as a drag.
 data Press { pointer: Int, target: Target, from: Spot, to: Spot? = none }
@@ -39,9 +39,10 @@ pub live pointed = if @pointer is some(spot) { train_at(spot) } else { Target.bl
 fn train_at(spot: Spot) -> Target {
   game = session.game
   label_minutes = labels.place(game.guessed + game.stationmasters_ink, session.season)
-  trains = List.filled_by(game.guessed.size, i => aim.Drawn {
-    train: game.guessed[i],
-    is_inked: game.is_in_own_ink(i),
+  guesses = game.guesses()
+  trains = List.filled_by(guesses.size, i => aim.Labeled {
+    train: guesses[i].train,
+    medium: guesses[i].medium,
     label_at: label_minutes[i],
   })
 
@@ -51,7 +52,11 @@ fn train_at(spot: Spot) -> Target {
   }
 
   position = aim.nearest_train(spot, trains, session.season) else return :blank
-  if trains[position].is_inked { :own_ink(position) } else { :train(position, :whole) }
+  if trains[position].medium == :players_ink {
+    :players_ink(position)
+  } else {
+    :train(position, :whole)
+  }
 }
 
 // A finger scrolls the chart unless it's on a train in pencil. Styles can't say that, since
@@ -73,8 +78,8 @@ pub live ruled: Train? = match @press {
 
 fn whole(minutes: F64) -> Int { minutes.round().to_int_clamped(-1440, 1440) }
 
-fn magnets(in_pencil: List<Train>) -> Magnets {
-  others = in_pencil + session.game.stationmasters_ink
+fn magnets(guessed: List<Train>) -> Magnets {
+  others = guessed + session.game.stationmasters_ink
   Magnets { notebook: session.notebook, others, season: session.season }
 }
 
@@ -145,7 +150,7 @@ pub fn finish(event: PointerEvent) {
     }
     :sighting(day, position) => drawing.add_through(day, position)
     :train(_, _) => {}
-    :own_ink(position) => drawing.select(position)
+    :players_ink(position) => drawing.select(position)
   }
 }
 

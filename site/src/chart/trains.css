@@ -7,7 +7,7 @@ polyline { fill: none; stroke: var(--kind); stroke-linecap: round; stroke-linejo
 :global(.trains:hover) .pointed .halo { opacity: 0.1; }
 .train.selected .halo { opacity: 0.2; }
 .stationmasters_ink { pointer-events: none; }
-.stationmasters_ink .line, .own_ink .line { stroke-width: 2.8; stroke-dasharray: none; }
+.stationmasters_ink .line, .players_ink .line { stroke-width: 2.8; stroke-dasharray: none; }
 
 /* Dashes that are this short and this wide are ticks across the line. */
 .ticks { stroke-width: 10; stroke-dasharray: 1.8 22; stroke-dashoffset: -11; stroke-linecap: butt; }

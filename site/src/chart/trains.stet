@@ -1,5 +1,6 @@
 // A drawn train, and the marks that show what's wrong with it.
 import ../rules/flag as flags { Flag }
+import ../rules/ink { Medium }
 import ../rules/line { Stretch, stretch_miles }
 import ../rules/pencil { Grip }
 import ../rules/season { Season }
@@ -14,8 +15,6 @@ fn points(season: Season, train: Train) -> Text {
   paper.corners(train).map(((minute, mile)) => paper.point(season, minute, mile)).join(" ")
 }
 
-pub type Medium = pencilled | own_ink | stationmasters_ink
-
 // The departure time is written at the minute `label_at`, which is where there's room for it.
 pub view TrainLine(
   season: Season,
@@ -23,7 +22,7 @@ pub view TrainLine(
   label_at: Int,
   is_selected: Bool = false,
   is_pointed: Bool = false,
-  medium: Medium = :pencilled,
+  medium: Medium = :pencil,
 ) {
   live label_x = paper.x(season, F64(label_at))
   live is_down = train.direction == :down
@@ -36,7 +35,7 @@ pub view TrainLine(
   >
     <polyline class="halo" points={points(season, train)}/>
     <polyline class="line" points={points(season, train)}/>
-    if medium == :own_ink { <polyline class="ticks" points={points(season, train)}/> }
+    if medium == :players_ink { <polyline class="ticks" points={points(season, train)}/> }
     <path
       class="leader"
       d="M {paper.x(season, F64(train.departure()))} {@edge} L {@label_x} {labels.foot(train.direction)}"

@@ -22,7 +22,7 @@ fn charting_advice() -> Str {
     return "Fly is watching. Each train goes on the chart as it comes by."
   }
 
-  game = Game { ..session.game, guessed: drawing.guessed }
+  game = Game { ..session.game, guessed: drawing.guesses.map(guess => guess.train) }
   match advise(game, session.notebook, session.puzzle.timetable, asking.signalman) {
     :watch_first => "Fly wants to race every train, but can't read the timetable. Send her to watch the line, and work it out for her."
     :change_a_train(:flagged) => "A red flag marks a train that Fly's notebook rules out. Move it, or pull its ◁ ▷ handles to make it wait at a siding."

@@ -1,6 +1,7 @@
-// The selected train's card, with buttons that move each of its times by a minute, unless the
-// player has inked it.
+// The selected train's card, with buttons that move each of its times by a minute, unless it's
+// in the player's ink.
 import icons { Icon }
+import ../rules/ink { Medium }
 import ../rules/line { last_mile, stretch_count }
 import ../rules/pencil { Grip }
 import ../rules/train { Train }
@@ -8,11 +9,13 @@ import ../state/asking
 import ../state/drawing
 import ../words
 
-pub view Editor(train: Train, is_inked: Bool) {
+pub view Editor(train: Train, medium: Medium) {
+  live is_in_pencil = medium == :pencil
+
   <section id="editor" class="panel {train.kind.name}" tabindex="-1">
     <header>
       <h2 class="kind">{words.train(train)}</h2>
-      if not is_inked {
+      if @is_in_pencil {
         <button
           class="ghost icon small"
           aria-label="Turn round"
@@ -44,7 +47,7 @@ pub view Editor(train: Train, is_inked: Bool) {
         label="Leave {origin}"
         minute={train.departure()}
         grip={:whole}
-        is_fixed={is_inked}
+        is_fixed={not @is_in_pencil}
       />
       for leg in 1..stretch_count {
         mile = train.start_of(leg)
@@ -57,14 +60,14 @@ pub view Editor(train: Train, is_inked: Bool) {
           label="Reach {siding}"
           minute={train.reaches(mile)}
           grip={:arrival(leg)}
-          is_fixed={is_inked}
+          is_fixed={not @is_in_pencil}
         />
         <Stepper
           class="leaves"
           label="Leave {siding}"
           minute={train.leaves(mile)}
           grip={:departure(leg)}
-          is_fixed={is_inked}
+          is_fixed={not @is_in_pencil}
         />
       }
       terminus = words.place(train.direction.along(last_mile))
@@ -74,14 +77,14 @@ pub view Editor(train: Train, is_inked: Bool) {
         label="Reach {terminus}"
         minute={train.arrival()}
         grip={:whole}
-        is_fixed={is_inked}
+        is_fixed={not @is_in_pencil}
       />
     </div>
 
     // This is one button for both jobs, so that it keeps the focus.
-    <button on.click={drawing.set_inked(not is_inked)}>
-      <Icon name={if is_inked { icons.pencil } else { icons.pen_tool }}/>
-      if is_inked { "Back to pencil" } else { "Ink it" }
+    <button on.click={drawing.set_medium(if @is_in_pencil { :players_ink } else { :pencil })}>
+      <Icon name={if @is_in_pencil { icons.pen_tool } else { icons.pencil }}/>
+      if @is_in_pencil { "Ink it" } else { "Back to pencil" }
     </button>
   </section>
 }

@@ -11,17 +11,17 @@ import ../words
 
 pub view Findings() {
   <div class="findings">
-    for i, train in drawing.guessed key i {
-      for flag in drawing.flags_on(train) key flag.day {
-        <FlagCard position={i} train={train} flag={flag}/>
+    for i, guess in drawing.guesses key i {
+      for flag in drawing.flags_on(guess.train) key flag.day {
+        <FlagCard position={i} train={guess.train} flag={flag}/>
       }
     }
     for clash in drawing.clashes key "{clash.first}-{clash.second}" { <ClashCard clash={clash}/> }
-    for i, train in drawing.all key i {
+    for i, train in drawing.trains key i {
       for leg in 1..stretch_count { <WaitFinding train={train} leg={leg}/> }
     }
-    for i, train in drawing.guessed if session.game.refused.has(train) key i {
-      <RefusalCard train={train}/>
+    for i, guess in drawing.guesses if session.game.refused.has(guess.train) key i {
+      <RefusalCard train={guess.train}/>
     }
   </div>
 }
@@ -65,8 +65,8 @@ view FlagCard(position: Int, train: Train, flag: Flag) {
         </p>
       }
     }
-    if drawing.can_change(position)
-        and audit.refitted(train, flag, drawing.all, session.notebook, session.season)
+    if drawing.all[position].medium == :pencil
+        and audit.refitted(train, flag, drawing.trains, session.notebook, session.season)
           is some(moved) {
       <button class="small" on.click={mend(position, moved)}>"Move it to fit"</button>
     }
@@ -74,16 +74,16 @@ view FlagCard(position: Int, train: Train, flag: Flag) {
 }
 
 view ClashCard(clash: Clash) {
-  live first = drawing.all[clash.first]
-  live second = drawing.all[clash.second]
+  live first = drawing.trains[clash.first]
+  live second = drawing.trains[clash.second]
 
   <article class="finding clash">
     <h3><Icon name={icons.triangle_alert}/>"Two trains on one track"</h3>
     <p>
       "The {words.train(@first)} and the {words.train(@second)} are both {words.stretch(clash.stretch)} at {words.clock(@second.enters(clash.stretch))}."
     </p>
-    if drawing.can_change(clash.second)
-        and audit.held(clash, drawing.all, session.notebook, session.season) is some(later) {
+    if drawing.all[clash.second].medium == :pencil
+        and audit.held(clash, drawing.trains, session.notebook, session.season) is some(later) {
       <button class="small" on.click={mend(clash.second, later)}>
         "Hold the {later.direction.name} {later.kind.name} until {words.clock(later.enters(clash.stretch))}"
       </button>
@@ -92,9 +92,9 @@ view ClashCard(clash: Clash) {
 }
 
 view WaitFinding(train: Train, leg: LaterLeg) {
-  if audit.unexplained_waits(train, drawing.all).has(leg) {
+  if audit.unexplained_waits(train, drawing.trains).has(leg) {
     <ClueCard train={train} leg={leg}/>
-  } else if audit.first_idle_minute(train, leg, drawing.all) is some(minute) {
+  } else if audit.first_idle_minute(train, leg, drawing.trains) is some(minute) {
     <IdleCard train={train} leg={leg} minute={minute}/>
   }
 }

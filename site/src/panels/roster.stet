@@ -38,7 +38,7 @@ pub view Roster() {
     </header>
     <div class="roster">
       for kind in Kind.all {
-        drawn = drawing.all.count(train => train.kind == kind)
+        drawn = drawing.trains.count(train => train.kind == kind)
         real = session.puzzle.timetable.count(train => train.kind == kind)
         <button
           class="plain {kind.name}"

@@ -49,7 +49,7 @@ pub view Timetable() {
     column("houndsley", "Houndsley"),
     column("port", "Port Biscuit"),
   ]
-  live rows = List.filled_by(drawing.all.size, i => row_of(drawing.all[i], i))
+  live rows = List.filled_by(drawing.trains.size, i => row_of(drawing.trains[i], i))
   live table = data_table.table(@rows, row => "{row.position}", @columns, default_sort: "train")
 
   <data_table.Table
@@ -59,7 +59,7 @@ pub view Timetable() {
     empty="The trains that you draw are listed here."
   >
     view cell(row, field) {
-      if field == "train" and row.position < drawing.guessed.size {
+      if field == "train" and row.position < drawing.guesses.size {
         <button class="link" on.click={open_editor(row.position)}>{row.train}</button>
       } else {
         {@table.cell_text(row, field)}

@@ -92,7 +92,7 @@ fn mend(fault: Fault, game: Game, is_meant: pure fn(Int) -> Bool) -> Advice {
     }
 
   for i in 0..game.guessed.size {
-    if not game.is_in_own_ink(i) and is_meant(i) { return :change_a_train(fault) }
+    if not game.players_ink.has(i) and is_meant(i) { return :change_a_train(fault) }
   }
 
   :go_back_to_pencil(fault)

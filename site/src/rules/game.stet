@@ -1,7 +1,7 @@
 // All that the player has done in one puzzle. This is what's saved.
 import json { Json }
+import ./ink { Drawn, Guess, keeps_players_ink }
 import ./outing { Plan }
-import ./own_ink { OwnTrain, keeps_own_ink }
 import ./puzzle { Number }
 import ./season { Season }
 import ./sighting { Entry, Watch, is_true_notebook, observe }
@@ -21,7 +21,8 @@ pub data Game {
   number: Number = 6,
   days: List<Day> = [],
   // The trains that the player has drawn and the stationmaster hasn't inked. Those at the positions
-  // in `players_ink` are in the player's ink, and the rest are in pencil.
+  // in `players_ink` are in the player's ink, and the rest are in pencil. That's only the save's
+  // layout, and other files go through `guesses` and `set_guesses`.
   guessed: List<Train> = [],
   players_ink: List<Int> = [],
   stationmasters_ink: List<Train> = [],
@@ -85,23 +86,24 @@ pub fn Game.watch(edit self, watch: Watch) {
   if not @has_watched(watch) { @days.push(:watched(watch)) }
 }
 
-pub fn Game.is_in_own_ink(self, position: Int) -> Bool { @players_ink.has(position) }
-
-pub fn Game.own_trains(self) -> List<OwnTrain> {
+pub fn Game.guesses(self) -> List<Guess> {
   claim result.size == @guessed.size
-  claim every i, own in result {
-    own.train == @guessed[i] and own.is_inked == @players_ink.has(i)
+  claim every i, guess in result {
+    guess.train == @guessed[i] and (guess.medium == :players_ink) == @players_ink.has(i)
   }
 
-  List.filled_by(@guessed.size, i => OwnTrain { train: @guessed[i], is_inked: @is_in_own_ink(i) })
+  List.filled_by(@guessed.size, i => Drawn {
+    train: @guessed[i],
+    medium: if @players_ink.has(i) { :players_ink } else { :pencil },
+  })
 }
 
 // Every change that the player makes to a train comes through here, as do Undo and Redo.
-pub fn Game.set_own_trains(edit self, trains: [OwnTrain]) {
-  require keeps_own_ink(@own_trains(), trains)
-  claim @guessed.size == trains.size
-  claim every i, own in trains {
-    @guessed[i] == own.train and @players_ink.has(i) == own.is_inked
+pub fn Game.set_guesses(edit self, guesses: [Guess]) {
+  require keeps_players_ink(@guesses(), guesses)
+  claim @guessed.size == guesses.size
+  claim every i, guess in guesses {
+    @guessed[i] == guess.train and @players_ink.has(i) == (guess.medium == :players_ink)
   }
 
   claim identical(self, Game { ..old self, guessed: @guessed, players_ink: @players_ink })
@@ -114,10 +116,10 @@ pub fn Game.set_own_trains(edit self, trains: [OwnTrain]) {
     }
   }
 
-  @guessed = trains.map(own => own.train)
+  @guessed = guesses.map(guess => guess.train)
   @players_ink.clear()
-  for i, own in trains {
-    if own.is_inked { @players_ink.push(i) }
+  for i, guess in guesses {
+    if guess.medium == :players_ink { @players_ink.push(i) }
   }
 }
 

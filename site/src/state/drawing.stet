@@ -4,39 +4,35 @@ import widgets/toasts
 import ../chart/gesture
 import ../rules/audit
 import ../rules/flag { Flag }
-import ../rules/own_ink { OwnTrain, keeps_own_ink }
+import ../rules/ink { Drawn, Guess, Medium, keeps_players_ink }
 import ../rules/pencil as rules { Grip, shifted, through, turned_round }
 import ../rules/sighting { Entry }
 import ../rules/train { Train }
 import ./playback
 import ./session
 
-// The selected train's position in `guessed`.
+// The selected train's position in `guesses`.
 pub var selected: Int? = none
 
-live own = session.game.own_trains()
-var history = History<List<OwnTrain>>.new()
+live saved = session.game.guesses()
+var history = History<List<Guess>>.new()
 
 pub live can_undo = @history.can_undo()
 pub live can_redo = @history.can_redo()
 
 // The player's trains as they're shown, which differs from what's saved while one is being dragged.
-pub live guessed = if gesture.dragged is some(train) {
-  with_selected(train).map(drawn => drawn.train)
-} else {
-  session.game.guessed
-}
+pub live guesses = if gesture.dragged is some(train) { with_selected(train) } else { @saved }
+pub live selected_guess = if @selected is some(i) { @guesses.get(i) } else { none }
 
-// The player's trains come first, so each has the same position here as in `guessed`.
-pub live all = @guessed + session.game.stationmasters_ink
-pub live clashes = audit.clashes(@all)
-pub live selected_train = if @selected is some(i) { @guessed.get(i) } else { none }
+// Every train that's shown, with its medium and without. A guess has the same position in each
+// list.
+pub live all = ink.chart_of(@guesses, session.game.stationmasters_ink)
+pub live trains = @all.map(drawn => drawn.train)
 
-// Whether the train at this position in `all` has nobody's ink on it.
-pub fn can_change(position: Int) -> Bool { position < @own.size and not @own[position].is_inked }
+pub live clashes = audit.clashes(@trains)
 
 // The position of the train that has handles.
-pub live handled = if @selected is some(i) and can_change(i) { some(i) } else { none }
+pub live handled = if @selected_guess?.medium == :pencil { @selected } else { none }
 
 // A watch that's still playing isn't held against a train until it's over.
 pub fn flags_on(train: Train) -> List<Flag> {
@@ -57,7 +53,7 @@ pub fn add(train: Train) {
     return
   }
 
-  if save(@own + [OwnTrain { train }]) { @selected = @guessed.size - 1 }
+  if save(@saved + [Drawn { train }]) { @selected = @saved.size - 1 }
 }
 
 fn page_of(day: Int) -> Entry {
@@ -72,62 +68,62 @@ pub fn add_through(day: Int, position: Int) {
 
 pub fn is_drawn(day: Int, position: Int) -> Bool {
   entry = page_of(day)
-  entry.is_explained(entry.sightings[position], @all)
+  entry.is_explained(entry.sightings[position], @trains)
 }
 
 pub fn shift(grip: Grip, minutes: Int) {
-  redraw(shifted(@selected_train else return, grip, minutes, session.season))
+  redraw(shifted(@selected_guess?.train else return, grip, minutes, session.season))
 }
 
-pub fn turn_round() { redraw(turned_round(@selected_train else return)) }
+pub fn turn_round() { redraw(turned_round(@selected_guess?.train else return)) }
 
 // Puts this train in the selected one's place.
 pub fn redraw(train: Train) { _ = save(with_selected(train)) }
 
-fn with_selected(train: Train) -> List<OwnTrain> {
-  var trains = copy @own
-  if @selected is some(position) { trains[position].train = train }
-  trains
+fn with_selected(train: Train) -> List<Guess> {
+  var changed = copy @saved
+  if @selected is some(position) { changed[position].train = train }
+  changed
 }
 
-pub fn set_inked(is_inked: Bool) {
+pub fn set_medium(medium: Medium) {
   position = @selected else return
-  var trains = copy @own
-  trains[position].is_inked = is_inked
-  _ = save(trains)
+  var changed = copy @saved
+  changed[position].medium = medium
+  _ = save(changed)
 }
 
 pub fn rub_out() {
   position = @selected else return
-  var trains = copy @own
-  _ = trains.remove(position)
-  if save(trains) { select(none) }
+  var changed = copy @saved
+  _ = changed.remove(position)
+  if save(changed) { select(none) }
 }
 
 // Returns false if nothing has changed, as when the change was to a train in the player's ink.
-fn save(trains: List<OwnTrain>) -> Bool {
+fn save(changed: List<Guess>) -> Bool {
   gesture.cancel()
-  if trains == @own or not keeps_own_ink(@own, trains) { return false }
-  before = copy @own
-  if not session.set_own_trains(trains) { return false }
+  if changed == @saved or not keeps_players_ink(@saved, changed) { return false }
+  before = copy @saved
+  if not session.set_guesses(changed) { return false }
   @history.record(before)
   true
 }
 
 pub fn undo() {
-  var trains = copy @own
-  if @history.undo(edit trains) { restore(trains) }
+  var changed = copy @saved
+  if @history.undo(edit changed) { restore(changed) }
 }
 
 pub fn redo() {
-  var trains = copy @own
-  if @history.redo(edit trains) { restore(trains) }
+  var changed = copy @saved
+  if @history.redo(edit changed) { restore(changed) }
 }
 
 // When a train comes or goes, the selected position may no longer be the same train's.
-fn restore(trains: List<OwnTrain>) {
-  select(if trains.size == @guessed.size { @selected } else { none })
-  _ = session.set_own_trains(trains)
+fn restore(changed: List<Guess>) {
+  select(if changed.size == @saved.size { @selected } else { none })
+  _ = session.set_guesses(changed)
 }
 
 // This is for when the trains have been changed from elsewhere.

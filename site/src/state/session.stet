@@ -3,8 +3,8 @@ import storage
 import widgets/toasts
 import ../rules/flag { Evidence }
 import ../rules/game as rules { Game }
+import ../rules/ink { Guess }
 import ../rules/outing { Course }
-import ../rules/own_ink { OwnTrain }
 import ../rules/puzzle as puzzles { Number, Puzzle }
 import ../rules/season as seasons { Season }
 import ../rules/sighting { Watch }
@@ -70,7 +70,7 @@ pub fn start_over(next_season: Season, next_number: Number) {
 
 pub fn record_watch(watch: Watch) -> Bool { change(it => it.watch(watch)) }
 
-pub fn set_own_trains(trains: List<OwnTrain>) -> Bool { change(it => it.set_own_trains(trains)) }
+pub fn set_guesses(guesses: List<Guess>) -> Bool { change(it => it.set_guesses(guesses)) }
 
 pub fn ask_stationmaster() {
   timetable = @puzzle.timetable
