@@ -1,7 +1,6 @@
 // One line above the chart, which says what to try next.
 import icons { Icon }
 import ../rules/advice { advise }
-import ../rules/game as games { Game }
 import ../state/asking
 import ../state/drawing
 import ../state/planning
@@ -22,8 +21,12 @@ fn charting_advice() -> Str {
     return "Fly is watching. Each train goes on the chart as it comes by."
   }
 
-  game = Game { ..session.game, guessed: drawing.guesses.map(guess => guess.train) }
-  match advise(game, session.notebook, session.puzzle.timetable, asking.signalman) {
+  next = advise(
+    drawing.guesses, session.game.stationmasters_ink, session.game.refused, session.notebook,
+    session.puzzle.timetable, asking.signalman,
+  )
+
+  match next {
     :watch_first => "Fly wants to race every train, but can't read the timetable. Send her to watch the line, and work it out for her."
     :change_a_train(:flagged) => "A red flag marks a train that Fly's notebook rules out. Move it, or pull its ◁ ▷ handles to make it wait at a siding."
     :go_back_to_pencil(:flagged) => "A red flag marks a train that Fly's notebook rules out. It's in your ink, so press “Back to pencil” first."

@@ -1,7 +1,7 @@
 // What the player should try next, while there are trains to find.
 import ./audit { clashes, first_idle_minute, unexplained_waits }
 import ./flag { Evidence }
-import ./game as games { Game }
+import ./ink { Drawn, Guess }
 import ./line { stretch_count }
 import ./sighting { Entry, sighting_of }
 import ./signalman as signalmen { Signalman }
@@ -22,97 +22,108 @@ pub type Advice =
   | watch_again
   | show_the_stationmaster
 
-// Of the timetable, this uses only what the player is told: how many there are of each kind.
+// Gives the first advice that applies. Of the timetable, this uses only what the player is told:
+// how many there are of each kind.
 pub fn advise(
-  game: Game,
+  guesses: [Guess],
+  stationmasters_ink: [Train],
+  refused: [Train],
   notebook: [Entry],
   timetable: [Train],
   signalman: read Signalman? = none,
 ) -> Advice {
   // A visit costs a day, so it's advised only for a chart that fits all that the player is told.
-  claim if result == :show_the_stationmaster { could_be_right(game, notebook, timetable) }
+  claim if result == :show_the_stationmaster {
+    could_be_right(guesses, stationmasters_ink, refused, notebook, timetable)
+  }
+
   claim if result == :show_the_stationmaster and signalman is some(asked) {
-    every train in game.guessed { asked.certain.has(train) }
+    every guess in guesses { asked.certain.has(guess.train) }
   }
 
   // It asks for a change only if a train with that fault is in pencil, and for "Back to pencil"
   // only if none is.
   claim if result is :change_a_train(fault) {
-    any i in 0..game.guessed.size {
-      has_fault(fault, i, game, notebook, timetable, signalman) and not game.players_ink.has(i)
+    any i in 0..guesses.size {
+      has_fault(fault, i, guesses, stationmasters_ink, notebook, timetable, signalman)
+        and guesses[i].medium == :pencil
     }
   }
 
   claim if result is :go_back_to_pencil(fault) {
-    every i in 0..game.guessed.size {
-      if has_fault(fault, i, game, notebook, timetable, signalman) { game.players_ink.has(i) }
+    every i in 0..guesses.size {
+      if has_fault(fault, i, guesses, stationmasters_ink, notebook, timetable, signalman) {
+        guesses[i].medium == :players_ink
+      }
     }
   }
 
-  drawn = game.guessed + game.stationmasters_ink
-  evidence = Evidence(notebook, game.stationmasters_ink, timetable)
-  if notebook.is_empty() {
-    :watch_first
-  } else if game.guessed.any(train => not evidence.flags_on(train).is_empty()) {
-    mend(:flagged, game, i => not evidence.flags_on(game.guessed[i]).is_empty())
-  } else if notebook.any(
-    entry => entry.sightings.any(seen => not entry.is_explained(seen, drawn))
-  ) {
-    :draw_a_sighting
-  } else if not clashes(drawn).is_empty() {
-    mend(:clashing, game, i => is_in_a_clash(i, drawn))
-  } else if drawn.any(train => not unexplained_waits(train, drawn).is_empty()) {
-    :explain_a_wait
-  } else if drawn.any(train => stands_idle(train, drawn)) {
-    :end_an_idle_wait
-  } else if Kind.all.any(kind => has_too_many(kind, drawn, timetable)) {
-    mend(:extra, game, i => has_too_many(game.guessed[i].kind, drawn, timetable))
-  } else if drawn.size < timetable.size {
-    :find_more
-  } else if game.guessed.any(train => game.refused.has(train)) {
-    :look_for_a_hidden_wait
-  } else if signalman is some(asked) and not game.guessed.all(train => asked.certain.has(train)) {
-    if game.guessed.all(train => asked.is_left(train)) {
-      :watch_again
-    } else {
-      mend(:ruled_out, game, i => not asked.is_left(game.guessed[i]))
-    }
-  } else {
-    :show_the_stationmaster
+  if notebook.is_empty() { return :watch_first }
+
+  chart = ink.chart_of(guesses, stationmasters_ink)
+  drawn = guesses.map(guess => guess.train) + stationmasters_ink
+  evidence = Evidence(notebook, stationmasters_ink, timetable)
+
+  flagged = guesses.filter(guess => not evidence.flags_on(guess.train).is_empty())
+  if not flagged.is_empty() { return about(:flagged, flagged) }
+  if has_an_undrawn_sighting(notebook, drawn) { return :draw_a_sighting }
+
+  clashing = in_a_clash(drawn).map(position => chart[position])
+  if not clashing.is_empty() { return about(:clashing, clashing) }
+  if drawn.any(train => not unexplained_waits(train, drawn).is_empty()) { return :explain_a_wait }
+  if drawn.any(train => stands_idle(train, drawn)) { return :end_an_idle_wait }
+
+  too_many = Kind.all.filter(kind => count_of(kind, drawn) > count_of(kind, timetable))
+  extra = guesses.filter(guess => too_many.has(guess.train.kind))
+  if not too_many.is_empty() { return about(:extra, extra) }
+  if drawn.size < timetable.size { return :find_more }
+  if guesses.any(guess => refused.has(guess.train)) { return :look_for_a_hidden_wait }
+
+  if signalman is some(asked) {
+    ruled_out = guesses.filter(guess => not asked.is_left(guess.train))
+    if not ruled_out.is_empty() { return about(:ruled_out, ruled_out) }
+    if guesses.any(guess => not asked.certain.has(guess.train)) { return :watch_again }
   }
+
+  :show_the_stationmaster
 }
 
-// `is_meant` says whether the player's train at a position has the fault.
-fn mend(fault: Fault, game: Game, is_meant: pure fn(Int) -> Bool) -> Advice {
+fn about(fault: Fault, at_fault: [Drawn]) -> Advice {
   claim result
-    == if any i in 0..game.guessed.size { not game.players_ink.has(i) and is_meant(i) } {
+    == if any drawn in at_fault { drawn.medium == :pencil } {
       Advice.change_a_train(fault)
     } else {
       Advice.go_back_to_pencil(fault)
     }
 
-  for i in 0..game.guessed.size {
-    if not game.players_ink.has(i) and is_meant(i) { return :change_a_train(fault) }
+  if at_fault.any(drawn => drawn.medium == :pencil) {
+    :change_a_train(fault)
+  } else {
+    :go_back_to_pencil(fault)
   }
-
-  :go_back_to_pencil(fault)
 }
 
-fn is_in_a_clash(position: Int, drawn: [Train]) -> Bool {
-  require 0 <= position < drawn.size
-  claim result == shares_track(position, drawn)
+fn has_an_undrawn_sighting(notebook: [Entry], drawn: [Train]) -> Bool {
+  notebook.any(entry => entry.sightings.any(seen => not entry.is_explained(seen, drawn)))
+}
 
-  clashes(drawn).any(clash => clash.first == position or clash.second == position)
+// The positions of the trains that share a stretch with another.
+fn in_a_clash(drawn: [Train]) -> List<Int> {
+  claim every position in result { 0 <= position < drawn.size }
+  claim every position in 0..drawn.size { result.has(position) == shares_track(position, drawn) }
+
+  found = clashes(drawn)
+  prove every clash in found {
+    shares_track(clash.first, drawn) and shares_track(clash.second, drawn)
+  }
+
+  found.map(clash => clash.first) + found.map(clash => clash.second)
 }
 
 spec fn shares_track(position: Int, drawn: [Train]) -> Bool {
   any i, other in drawn {
     i != position and any stretch in 0..stretch_count { share(drawn[position], other, stretch) }
   }
-}
-
-fn has_too_many(kind: Kind, drawn: [Train], timetable: [Train]) -> Bool {
-  count_of(kind, drawn) > count_of(kind, timetable)
 }
 
 fn stands_idle(train: Train, drawn: [Train]) -> Bool {
@@ -133,16 +144,17 @@ fn stands_idle(train: Train, drawn: [Train]) -> Bool {
 spec fn has_fault(
   fault: Fault,
   position: Int,
-  game: Game,
+  guesses: [Guess],
+  stationmasters_ink: [Train],
   notebook: [Entry],
   timetable: [Train],
   signalman: read Signalman?,
 ) -> Bool {
-  drawn = game.guessed + game.stationmasters_ink
-  train = game.guessed[position]
+  drawn = guesses.map(guess => guess.train) + stationmasters_ink
+  train = guesses[position].train
   match fault {
     :flagged => any entry in notebook {
-      Evidence(notebook, game.stationmasters_ink, timetable).flag_from(entry, train) is not none
+      Evidence(notebook, stationmasters_ink, timetable).flag_from(entry, train) is not none
     }
     :clashing => shares_track(position, drawn)
     :extra => drawn.count(other => other.kind == train.kind)
@@ -151,18 +163,24 @@ spec fn has_fault(
   }
 }
 
-spec fn could_be_right(game: Game, notebook: [Entry], timetable: [Train]) -> Bool {
-  drawn = game.guessed + game.stationmasters_ink
-  evidence = Evidence(notebook, game.stationmasters_ink, timetable)
+spec fn could_be_right(
+  guesses: [Guess],
+  stationmasters_ink: [Train],
+  refused: [Train],
+  notebook: [Entry],
+  timetable: [Train],
+) -> Bool {
+  drawn = guesses.map(guess => guess.train) + stationmasters_ink
+  evidence = Evidence(notebook, stationmasters_ink, timetable)
   never_share(drawn)
     and wait_only_for_the_track(drawn)
     and drawn.size >= timetable.size
     and (every kind: Kind {
       drawn.count(train => train.kind == kind) <= timetable.count(train => train.kind == kind)
     })
-    and (every train in game.guessed {
-      not game.refused.has(train)
-        and every entry in notebook { evidence.flag_from(entry, train) is none }
+    and (every guess in guesses {
+      not refused.has(guess.train)
+        and every entry in notebook { evidence.flag_from(entry, guess.train) is none }
     })
     and every entry in notebook {
       every seen in entry.sightings {

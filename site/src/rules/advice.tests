@@ -1,3 +1,4 @@
+import ./game as games
 import ./puzzle { Number, Puzzle }
 import ./season { Season }
 import ./sighting { Watch }
@@ -7,17 +8,11 @@ test "the right chart is sent to the stationmaster, however much of it is in his
   season: Season,
   number: Number,
   mile: Mile,
-  ink: u8,
+  his_share: u8,
 ) {
   timetable = Puzzle(season, number).timetable
-  split = Int(ink) % timetable.size
-  game = Game {
-    season,
-    number,
-    days: [:watched(Watch { mile, hour: 11 })],
-    guessed: timetable[split..],
-    stationmasters_ink: timetable[..split],
-  }
-
-  expect advise(game, games.notebook(game.days, timetable), timetable) == :show_the_stationmaster
+  split = Int(his_share) % timetable.size
+  guesses: List<Guess> = timetable[split..].map(train => Drawn { train })
+  notebook = games.notebook([:watched(Watch { mile, hour: 11 })], timetable)
+  expect advise(guesses, timetable[..split], [], notebook, timetable) == :show_the_stationmaster
 }
