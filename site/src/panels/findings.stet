@@ -55,12 +55,12 @@ view FlagCard(position: Int, train: Train, flag: Flag) {
           " That's the only {train.kind.name} that the stationmaster hasn't inked, so your {words.train(train)} would have to do just that, and it doesn't."
         </p>
       }
-      :obstructs(_, passage) => {
+      :obstructs(_, run) => {
         <h3><Icon name={icons.flag}/>"That track was taken"</h3>
         <p>
           <b>"On day {flag.day}, at {@place}, {@truth}."</b>
-          " So the track {words.stretch(passage.stretch)} was taken from {words.clock(passage.enters)} to {words.clock(passage.clears)}. "
-          "Your {words.train(train)} is on it from {words.clock(train.enters(passage.stretch))} to {words.clock(train.clears(passage.stretch))}, "
+          " So the track {words.stretch(run.stretch())} was taken from {words.clock(run.enters)} to {words.clock(run.clears())}. "
+          "Your {words.train(train)} is on it from {words.clock(train.enters(run.stretch()))} to {words.clock(train.clears(run.stretch()))}, "
           "and two trains can't share it."
         </p>
       }

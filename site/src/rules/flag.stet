@@ -2,9 +2,8 @@
 // out.
 import ./game as games { Game, could_be_stationmasters_ink }
 import ./line { Stretch, stretch_miles }
-import ./sighting {
-  Contradiction, Entry, Passage, Sighting, Watch, contradiction, observe, sighting_of,
-}
+import ./run as runs { Run, run_of, runs_shown_by }
+import ./sighting { Contradiction, Entry, Sighting, Watch, contradiction, observe, sighting_of }
 import ./train { Kind, Train, count_of, never_share, share }
 
 // All that a flag may be worked out from. `one_left` has the kinds of which just one train isn't
@@ -29,7 +28,7 @@ pub type Reason =
   // This sighting has to be of the train, which doesn't fit it.
   | misses(Sighting)
   // The train is on a stretch while the one that was seen had it.
-  | obstructs(Sighting, Passage)
+  | obstructs(Sighting, Run)
 
 // The sighting that the flag names, which is none if nothing came in that hour.
 pub fn Flag.seen(self) -> Sighting? {
@@ -73,13 +72,11 @@ fn Evidence.first_missed(self, entry: Entry, train: Train) -> Sighting? {
 
 fn first_obstruction(entry: Entry, train: Train) -> Reason? {
   for seen in entry.sightings {
-    for passage in seen.passages() {
-      (enters, clears) = (train.enters(passage.stretch), train.clears(passage.stretch))
-      could_be_it =
-        train.kind == seen.kind and train.direction == seen.direction and enters == passage.enters
-      if enters < passage.clears and passage.enters < clears and not could_be_it {
-        return :obstructs(seen, passage)
-      }
+    for shown in runs_shown_by(seen) {
+      own = run_of(train, train.direction.stretch(shown.stretch()))
+
+      // If the runs are the same, this could be the very train that Fly saw.
+      if own.overlaps(shown) and own != shown { return :obstructs(seen, shown) }
     }
   }
 
@@ -134,14 +131,14 @@ pub proof fn a_right_train_is_never_flagged(
   counts_those_left(train.kind, stationmasters_ink, timetable)
 
   // If it were in the way of one that Fly saw, two real trains would share a stretch.
-  if first_obstruction(entry, train) returns some(:obstructs(seen, passage)) {
+  if first_obstruction(entry, train) returns some(:obstructs(seen, shown)) {
     real = timetable.first_where(other => sighting_of(other, entry.watch) == seen) else return
-    sighting.a_passage_has_its_true_times(real, entry.watch)
-    prove share(train, real, passage.stretch)
+    runs.a_run_that_is_shown_has_its_true_times(real, entry.watch)
+    prove share(train, real, shown.stretch())
     prove train != real
     i = timetable.find(train) else return
     j = timetable.find(real) else return
-    prove not share(timetable[i], timetable[j], passage.stretch)
+    prove not share(timetable[i], timetable[j], shown.stretch())
     prove false
   }
 }

@@ -32,7 +32,10 @@ fn expected_reason(
 
       for minute in enters..clears {
         if train.enters(stretch) <= minute < train.clears(stretch) {
-          return :obstructs(seen, Passage { stretch, enters, clears })
+          leg = real.direction.stretch(stretch)
+          run = Run { kind: real.kind, direction: real.direction, leg, enters }
+          expect run.stretch() == stretch and run.clears() == clears
+          return :obstructs(seen, run)
         }
       }
     }
@@ -109,16 +112,20 @@ fn reason_at_fetcham(hour: Int, train: Train) -> Reason? {
   Evidence([entry], [], [goods, express]).flag_from(entry, train)?.reason
 }
 
+// The stretch that a train is flagged for being on, and when it was taken.
+fn taken_at_fetcham(hour: Int, train: Train) -> (Int, Int, Int)? {
+  :obstructs(_, run) = try reason_at_fetcham(hour, train) else return none
+  (run.stretch(), run.enters, run.clears())
+}
+
 test "an arrival shows the stretch behind, and a departure that Fly didn't see shows nothing" {
   // The express has the stretch behind from 10:49 to 10:58, and the one ahead from 11:12 to 11:21.
-  expect reason_at_fetcham(10, nonstop(:local, :up, 630))
-    is some(:obstructs(_, Passage { stretch: 2, enters: 649, clears: 658 }))
+  expect taken_at_fetcham(10, nonstop(:local, :up, 630)) == some((2, 649, 658))
   expect reason_at_fetcham(10, nonstop(:local, :down, 655)) is none
 }
 
 test "a missed sighting comes before a stretch that was taken" {
   // Both come to Fetcham at 10:59, while the real goods has the stretch behind them.
   expect reason_at_fetcham(11, nonstop(:goods, :down, 617)) is some(:misses(_))
-  expect reason_at_fetcham(11, nonstop(:local, :down, 629))
-    is some(:obstructs(_, Passage { stretch: 1, enters: 651, clears: 672 }))
+  expect taken_at_fetcham(11, nonstop(:local, :down, 629)) == some((1, 651, 672))
 }

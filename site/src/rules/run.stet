@@ -1,7 +1,7 @@
 // A run is a train's trip over one stretch.
 import ./line { Stretch, is_siding, stretch_count, stretch_miles }
 import ./season { Season }
-import ./sighting { Entry, Visit, is_true_notebook, visit_of }
+import ./sighting { Entry, Sighting, Visit, Watch, is_true_notebook, sighting_of, visit_of }
 import ./train { Direction, Kind, Leg, Train }
 
 pub data Run { kind: Kind, direction: Direction, leg: Leg, enters: Int }
@@ -95,6 +95,30 @@ fn runs_of(kind: Kind, direction: Direction, season: Season) -> List<Run> {
   runs
 }
 
+// Speeds are steady, so one time on a stretch gives the whole run. At a siding or a terminus, an
+// arrival is on the stretch behind, and a departure is on the one ahead.
+pub fn runs_shown_by(seen: Sighting) -> List<Run> {
+  var runs = List<Run>()
+  for leg in 0..stretch_count {
+    miles_in = seen.direction.along(seen.mile) - leg * stretch_miles
+    if miles_in < 0 or miles_in > stretch_miles { continue }
+    minute = (if miles_in == 0 { seen.left } else { seen.arrived }) else continue
+    enters = minute - miles_in * seen.kind.pace
+    runs.push(Run { kind: seen.kind, direction: seen.direction, leg, enters })
+  }
+
+  runs
+}
+
+// A flag's card gives these times, so they have to be the real train's.
+pub proof fn a_run_that_is_shown_has_its_true_times(real: Train, watch: Watch) {
+  claim if sighting_of(real, watch) is some(seen) {
+    every run in runs_shown_by(seen) {
+      run.enters == real.enters(run.stretch()) and run.clears() == real.clears(run.stretch())
+    }
+  }
+}
+
 // The runs that the sightings show, each of which is a real train's.
 pub fn seen_runs(notebook: [Entry]) -> Set<Run> {
   claim every timetable: List<Train> {
@@ -106,10 +130,7 @@ pub fn seen_runs(notebook: [Entry]) -> Set<Run> {
   var runs = Set<Run>()
   for entry in notebook {
     for seen in entry.sightings {
-      for passage in seen.passages() {
-        leg = seen.direction.stretch(passage.stretch)
-        runs.add(Run { kind: seen.kind, direction: seen.direction, leg, enters: passage.enters })
-      }
+      for run in runs_shown_by(seen) { runs.add(run) }
     }
   }
 

@@ -1,6 +1,6 @@
 // What the dog sees in an hour beside the line, and when a drawn train contradicts it.
 import json { Json }
-import ./line { Mile, Stretch, stretch_count, stretch_miles }
+import ./line { Mile }
 import ./train { Direction, Kind, Train }
 
 pub type Hour = Int where 0 <= it < 24
@@ -62,25 +62,6 @@ pub fn Visit.seen_in(self, watch: Watch) -> Sighting? {
 }
 
 pub fn Watch.first_minute_of(self, sighting: Sighting) -> Int { sighting.arrived else @begins() }
-
-// The minutes in which a train entered a stretch and cleared it.
-pub data Passage { stretch: Stretch, enters: Int, clears: Int }
-
-// Speeds are steady, so one time on a stretch gives both of its ends. At a siding or a terminus, an
-// arrival is on the stretch behind, and a departure is on the one ahead.
-pub fn Sighting.passages(self) -> List<Passage> {
-  var found = List<Passage>()
-  for leg in 0..stretch_count {
-    miles_in = @direction.along(@mile) - leg * stretch_miles
-    if miles_in < 0 or miles_in > stretch_miles { continue }
-    minute = (if miles_in == 0 { @left } else { @arrived }) else continue
-    enters = minute - miles_in * @kind.pace
-    clears = enters + @kind.stretch_minutes()
-    found.push(Passage { stretch: @direction.stretch(leg), enters, clears })
-  }
-
-  found
-}
 
 pub fn observe(timetable: [Train], watch: Watch) -> List<Sighting> {
   claim every train in timetable {
@@ -188,16 +169,6 @@ fn difference(a: Sighting, b: Sighting, watch: Watch) -> (Int, Int) {
   details = [a.kind == b.kind, a.direction == b.direction, shares_a_time]
   minutes = (watch.first_minute_of(a) - watch.first_minute_of(b)).abs()
   (details.count(is_same => not is_same), minutes)
-}
-
-// A flag's card gives these times, so they have to be the real train's.
-pub proof fn a_passage_has_its_true_times(real: Train, watch: Watch) {
-  claim if sighting_of(real, watch) is some(seen) {
-    every passage in seen.passages() {
-      passage.enters == real.enters(passage.stretch)
-        and passage.clears == real.clears(passage.stretch)
-    }
-  }
 }
 
 // The page is always drawn through `as_of`, so that mustn't change one whose watch is over.

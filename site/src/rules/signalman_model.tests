@@ -35,7 +35,7 @@ fn trips(trains: [Train]) -> Set<Trip> {
 fn is_lost_by(leg: Int, train: Train, evidence: Evidence) -> Bool {
   evidence.flags_on(train).any(flag => match flag.reason {
     :unseen(_) => train.direction.along(flag.watch.mile) < 3 * leg + 3
-    :obstructs(_, passage) => train.direction.stretch(passage.stretch) <= leg
+    :obstructs(_, run) => train.direction.stretch(run.stretch()) <= leg
     :misses(_) => false
   })
 }
