@@ -23,7 +23,7 @@ pub fn train(drawn: Train) -> Text {
 
 pub fn train_in(sighting: Sighting) -> Text { "{sighting.direction.name} {sighting.kind.name}" }
 
-pub fn race(run: Race) -> Text { "{clock(run.starts)} {place(run.from)}" }
+pub fn race(planned: Race) -> Text { "{clock(planned.starts)} {place(planned.from)}" }
 
 // What the train did, as in "waited from 10:42 to 10:55".
 pub fn movement(sighting: Sighting) -> Text {

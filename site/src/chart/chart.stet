@@ -14,7 +14,7 @@ import ./pinch
 import ./route { Route }
 import ./shading { Key, Shading }
 import ./sightings { ChosenHour, SightingMark, WatchedHour }
-import ./trains { ClashZone, ClueMarks, FlagMark, Handles, StandingMark, TrainLine }
+import ./trains { ClashZone, QuestionMarks, FlagMark, Handles, StandingMark, TrainLine }
 
 // This is how far chart.css lets the chart shrink before it scrolls.
 const smallest_scale = 0.73
@@ -133,7 +133,7 @@ view Workings() {
   }
   for i, train in drawing.trains key i {
     for leg in audit.unexplained_waits(train, drawing.trains) {
-      <ClueMarks season={@season} train={train} leg={leg}/>
+      <QuestionMarks season={@season} train={train} leg={leg}/>
     }
   }
 }

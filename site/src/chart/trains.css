@@ -23,9 +23,9 @@ polyline { fill: none; stroke: var(--kind); stroke-linecap: round; stroke-linejo
 
 .clash-zone { fill: var(--trouble); fill-opacity: 0.2; stroke: var(--trouble); pointer-events: none; }
 
-.clue-mark { pointer-events: none; }
-.clue-mark circle { fill: none; stroke: var(--dog); stroke-width: 1.6; stroke-dasharray: 2 2.7; }
-.clue-mark text { fill: var(--dog); font: 700 16px var(--font-heading); }
+.question-mark { pointer-events: none; }
+.question-mark circle { fill: none; stroke: var(--dog); stroke-width: 1.6; stroke-dasharray: 2 2.7; }
+.question-mark text { fill: var(--dog); font: 700 16px var(--font-heading); }
 
 .handle.pointed { cursor: ew-resize; }
 .handle path { fill: var(--paper); stroke: var(--kind); stroke-width: 2; stroke-linejoin: round; }

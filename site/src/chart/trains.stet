@@ -92,10 +92,10 @@ pub view ClashZone(season: Season, first: Train, second: Train, stretch: Stretch
 }
 
 // The unseen train clears the stretch at one end or the other, so both ends are marked.
-pub view ClueMarks(season: Season, train: Train, leg: Leg) {
+pub view QuestionMarks(season: Season, train: Train, leg: Leg) {
   for gone in [leg * stretch_miles, (leg + 1) * stretch_miles] {
     <g
-      class="clue-mark"
+      class="question-mark"
       transform="translate({paper.point(season, train.starts[leg], train.direction.along(gone))})"
     >
       <circle r="9"/>

@@ -7,7 +7,7 @@
 }
 h3 { display: flex; align-items: center; gap: 6px; margin: 0; color: var(--tone); font: 700 1rem var(--font-heading); }
 p { margin: 0; }
-.clue { --tone: var(--dog); }
+.wait { --tone: var(--dog); }
 
 /* The look's button is as dark as a card is, so these have an edge and a fill of their own. */
 button { margin-top: 2px; border: 1px solid var(--tone); background: color-mix(in srgb, var(--tone) 14%, var(--paper)); }

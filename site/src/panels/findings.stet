@@ -93,14 +93,14 @@ view ClashCard(clash: Clash) {
 
 view WaitFinding(train: Train, leg: LaterLeg) {
   if audit.unexplained_waits(train, drawing.trains).has(leg) {
-    <ClueCard train={train} leg={leg}/>
+    <UnexplainedWaitCard train={train} leg={leg}/>
   } else if audit.first_idle_minute(train, leg, drawing.trains) is some(minute) {
-    <IdleCard train={train} leg={leg} minute={minute}/>
+    <IdleWaitCard train={train} leg={leg} minute={minute}/>
   }
 }
 
-view ClueCard(train: Train, leg: Leg) {
-  <article class="finding clue">
+view UnexplainedWaitCard(train: Train, leg: Leg) {
+  <article class="finding wait">
     <h3><Icon name={icons.search}/>"What is it waiting for?"</h3>
     <p>
       "If the {words.train(train)} is held until {words.clock(train.starts[leg])}, another train "
@@ -109,8 +109,8 @@ view ClueCard(train: Train, leg: Leg) {
   </article>
 }
 
-view IdleCard(train: Train, leg: Leg, minute: Int) {
-  <article class="finding clue">
+view IdleWaitCard(train: Train, leg: Leg, minute: Int) {
+  <article class="finding wait">
     <h3><Icon name={icons.search}/>"Why doesn't it go on?"</h3>
     <p>
       "The {words.train(train)} stands at {words.place(train.start_of(leg))} at {words.clock(minute)}, "

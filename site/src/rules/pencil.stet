@@ -79,11 +79,12 @@ spec fn start_after(train: Train, grip: Grip, minutes: Int, leg: Int) -> Int {
 // After this move, the train would be within the line's hours and leave no siding before it got
 // there.
 spec fn can_move(train: Train, grip: Grip, minutes: Int, season: Season) -> Bool {
-  run = train.kind.stretch_minutes()
+  each_leg = train.kind.stretch_minutes()
   season.opens() <= start_after(train, grip, minutes, 0)
-    and start_after(train, grip, minutes, stretch_count - 1) + run < season.closes()
+    and start_after(train, grip, minutes, stretch_count - 1) + each_leg < season.closes()
     and every leg in 1..stretch_count {
-      start_after(train, grip, minutes, leg - 1) + run <= start_after(train, grip, minutes, leg)
+      start_after(train, grip, minutes, leg - 1) + each_leg
+        <= start_after(train, grip, minutes, leg)
     }
 }
 

@@ -1,12 +1,12 @@
-// The scheduler works as a signalman would. Each stretch goes to the train that asks for it first,
-// and a train that finds it occupied is held until it's clear.
+// Turns bookings into trains. Each stretch goes to the train that asks for it first, and a train
+// that finds it occupied is held until it's clear.
 import ./line { stretch_count }
 import ./train { Direction, Kind, Train, is_taken, never_share, wait_only_for_the_track }
 
 pub data Booking { kind: Kind, direction: Direction, departure: Int }
 
 // A train that has been given some of its legs, and wants the next one at the minute `ready`.
-type Run { kind: Kind, direction: Direction, booked: Int, starts: List<Int>, ready: Int }
+type Journey { kind: Kind, direction: Direction, booked: Int, starts: List<Int>, ready: Int }
   claim @starts.size <= stretch_count
   claim every leg in 1..@starts.size { @starts[leg - 1] + @kind.stretch_minutes() <= @starts[leg] }
   claim if @starts.is_empty() {
@@ -15,14 +15,14 @@ type Run { kind: Kind, direction: Direction, booked: Int, starts: List<Int>, rea
     @starts[0] >= @booked and @ready == @starts[@starts.size - 1] + @kind.stretch_minutes()
   }
 
-fn Run.new(booking: Booking) -> Run {
+fn Journey.new(booking: Booking) -> Journey {
   Booking { kind, direction, departure } = booking
-  Run { kind, direction, booked: departure, starts: [], ready: departure }
+  Journey { kind, direction, booked: departure, starts: [], ready: departure }
 }
 
-fn Run.is_finished(self) -> Bool { @starts.size == stretch_count }
+fn Journey.is_finished(self) -> Bool { @starts.size == stretch_count }
 
-fn Run.go_on(edit self, clear_from: Int) {
+fn Journey.go_on(edit self, clear_from: Int) {
   require not @is_finished()
 
   start = max(@ready, clear_from)
@@ -30,37 +30,39 @@ fn Run.go_on(edit self, clear_from: Int) {
   @ready = start + @kind.stretch_minutes()
 }
 
-spec fn Run.has_entered(self, stretch: Int) -> Bool { @direction.stretch(stretch) < @starts.size }
+spec fn Journey.has_entered(self, stretch: Int) -> Bool {
+  @direction.stretch(stretch) < @starts.size
+}
 
-spec fn Run.enters(self, stretch: Int) -> Int { @starts[@direction.stretch(stretch)] }
+spec fn Journey.enters(self, stretch: Int) -> Int { @starts[@direction.stretch(stretch)] }
 
-spec fn Run.clears(self, stretch: Int) -> Int { @enters(stretch) + @kind.stretch_minutes() }
+spec fn Journey.clears(self, stretch: Int) -> Int { @enters(stretch) + @kind.stretch_minutes() }
 
-spec fn Run.asks_for(self, stretch: Int) -> Int {
+spec fn Journey.asks_for(self, stretch: Int) -> Int {
   leg = @direction.stretch(stretch)
   if leg == 0 { @booked } else { @starts[leg - 1] + @kind.stretch_minutes() }
 }
 
-spec fn is_given_out(runs: [Run], stretch: Int, minute: Int) -> Bool {
-  any run in runs {
-    run.has_entered(stretch) and run.enters(stretch) <= minute < run.clears(stretch)
+spec fn is_given_out(journeys: [Journey], stretch: Int, minute: Int) -> Bool {
+  any journey in journeys {
+    journey.has_entered(stretch) and journey.enters(stretch) <= minute < journey.clears(stretch)
   }
 }
 
-// Finds the run that has been ready longest. A tie goes to the one that was listed first.
-fn next_to_move(runs: [Run]) -> Int? {
+// Finds the journey that has been ready longest. A tie goes to the one that was listed first.
+fn next_to_move(journeys: [Journey]) -> Int? {
   claim if result is some(i) {
-    0 <= i < runs.size
-      and not runs[i].is_finished()
-      and every run in runs { run.is_finished() or runs[i].ready <= run.ready }
+    0 <= i < journeys.size
+      and not journeys[i].is_finished()
+      and every journey in journeys { journey.is_finished() or journeys[i].ready <= journey.ready }
   } else {
-    every run in runs { run.is_finished() }
+    every journey in journeys { journey.is_finished() }
   }
 
   var first: Int? = none
-  for i, run in runs {
-    if run.is_finished() { continue }
-    if first is some(other) and runs[other].ready <= run.ready { continue }
+  for i, journey in journeys {
+    if journey.is_finished() { continue }
+    if first is some(other) and journeys[other].ready <= journey.ready { continue }
     first = i
   }
 
@@ -105,23 +107,23 @@ pub fn schedule(bookings: [Booking]) -> List<Train> {
     }
   }
 
-  var runs = bookings.map(booking => Run(booking))
+  var journeys = bookings.map(booking => Journey(booking))
   var clear_from = [Int.min_value(); stretch_count]
-  while next_to_move(runs) is some(next) {
+  while next_to_move(journeys) is some(next) {
     invariant every i, booking in bookings {
-      runs[i].kind == booking.kind
-        and runs[i].direction == booking.direction
-        and runs[i].booked == booking.departure
+      journeys[i].kind == booking.kind
+        and journeys[i].direction == booking.direction
+        and journeys[i].booked == booking.departure
     }
 
-    invariant every run in runs {
+    invariant every journey in journeys {
       every stretch in 0..stretch_count {
-        if run.has_entered(stretch) { run.clears(stretch) <= clear_from[stretch] }
+        if journey.has_entered(stretch) { journey.clears(stretch) <= clear_from[stretch] }
       }
     }
 
-    invariant every i, a in runs {
-      every j, b in runs {
+    invariant every i, a in journeys {
+      every j, b in journeys {
         every stretch in 0..stretch_count {
           if i != j and a.has_entered(stretch) and b.has_entered(stretch) {
             a.clears(stretch) <= b.enters(stretch) or b.clears(stretch) <= a.enters(stretch)
@@ -130,36 +132,38 @@ pub fn schedule(bookings: [Booking]) -> List<Train> {
       }
     }
 
-    // The run that's been ready longest moves first, so no gap is left that another could have
+    // The journey that's been ready longest moves first, so no gap is left that another could have
     // used.
-    invariant every run in runs {
+    invariant every journey in journeys {
       every stretch in 0..stretch_count {
-        if not run.is_finished() {
-          every minute in run.ready..clear_from[stretch] { is_given_out(runs, stretch, minute) }
-        }
-      }
-    }
-
-    invariant every run in runs {
-      every stretch in 0..stretch_count {
-        if run.has_entered(stretch) {
-          every minute in run.asks_for(stretch)..run.enters(stretch) {
-            is_given_out(runs, stretch, minute)
+        if not journey.is_finished() {
+          every minute in journey.ready..clear_from[stretch] {
+            is_given_out(journeys, stretch, minute)
           }
         }
       }
     }
 
-    invariant every a in runs {
-      every b in runs {
+    invariant every journey in journeys {
+      every stretch in 0..stretch_count {
+        if journey.has_entered(stretch) {
+          every minute in journey.asks_for(stretch)..journey.enters(stretch) {
+            is_given_out(journeys, stretch, minute)
+          }
+        }
+      }
+    }
+
+    invariant every a in journeys {
+      every b in journeys {
         every stretch in 0..stretch_count {
           if a.has_entered(stretch) and not b.is_finished() { a.asks_for(stretch) <= b.ready }
         }
       }
     }
 
-    invariant every a in runs {
-      every b in runs {
+    invariant every a in journeys {
+      every b in journeys {
         every stretch in 0..stretch_count {
           if a.has_entered(stretch)
               and b.has_entered(stretch)
@@ -170,11 +174,15 @@ pub fn schedule(bookings: [Booking]) -> List<Train> {
       }
     }
 
-    edit run = runs[next]
-    ahead = run.direction.stretch(run.starts.size)
-    run.go_on(clear_from[ahead])
-    clear_from[ahead] = run.ready
+    edit journey = journeys[next]
+    ahead = journey.direction.stretch(journey.starts.size)
+    journey.go_on(clear_from[ahead])
+    clear_from[ahead] = journey.ready
   }
 
-  runs.map(run => Train { kind: run.kind, direction: run.direction, starts: run.starts })
+  journeys.map(journey => Train {
+    kind: journey.kind,
+    direction: journey.direction,
+    starts: journey.starts,
+  })
 }

@@ -1,4 +1,4 @@
-// One train's journey from end to end. Every time is in whole minutes since midnight.
+// One train, from one end of the line to the other. Every time is in whole minutes since midnight.
 import json { Json }
 import ./line { Mile, Stretch, last_mile, stretch_count, stretch_miles }
 
