@@ -78,7 +78,6 @@ pub fn Game.has_watched(self, watch: Watch) -> Bool { @days.has(:watched(watch))
 // The timetable repeats, so a second look at the same hour shows nothing new, and costs nothing.
 pub fn Game.watch(edit self, watch: Watch) {
   claim @has_watched(watch)
-  claim @days.size == old @days.size + (if old @has_watched(watch) { 0 } else { 1 })
   claim @days
     == if (old @days).has(:watched(watch)) { old @days } else { old @days + [Day.watched(watch)] }
   claim identical(self, Game { ..old self, days: @days })
@@ -132,34 +131,34 @@ pub fn Game.has_something_new(self) -> Bool {
 // He inks the trains that are exactly right, and refuses the rest.
 pub fn Game.ask_stationmaster(edit self, timetable: [Train]) {
   require timetable.size == @season.trains
+
+  // He inks only real trains. He inks each one that's drawn, even if others are missing, and gives
+  // away none that wasn't.
   claim every train in @stationmasters_ink { timetable.has(train) }
-  claim every train in @guessed { not timetable.has(train) }
-  claim @is_charted() == every train in timetable {
-    (old @stationmasters_ink).has(train) or (old @guessed).has(train)
-  }
-
-  claim @days.size == old @days.size + (if @is_charted() { 0 } else { 1 })
-
-  // Every right train is inked, even if others are missing, and he gives away none that wasn't
-  // drawn.
   claim every train in timetable {
     @stationmasters_ink.has(train)
       == ((old @stationmasters_ink).has(train) or (old @guessed).has(train))
   }
 
-  // The wrong trains stay in pencil as they were, and are the only new ones that he refuses.
+  // The wrong trains stay as they were, and are the only new ones that he refuses.
   claim @guessed == (old @guessed).filter(train => not timetable.has(train))
   claim every train: Train {
     @refused.has(train) == ((old @refused).has(train) or @guessed.has(train))
   }
 
-  claim not @has_something_new()
-
-  // The player's ink becomes his or goes back to pencil, so none of those trains leaves the chart.
+  // The player's ink becomes his or goes back to pencil, so no train leaves the chart.
   claim @players_ink.is_empty()
   claim every train in old @guessed { @stationmasters_ink.has(train) or @guessed.has(train) }
 
-  // If his earlier marks were true, a visit is offered exactly when it adds to them.
+  // The visit costs a day, unless every real train was drawn.
+  claim @is_charted() == every train in timetable {
+    (old @stationmasters_ink).has(train) or (old @guessed).has(train)
+  }
+
+  claim @days == if @is_charted() { old @days } else { old @days + [Day.asked] }
+
+  // If his earlier marks were true, a visit is offered exactly when it adds to them. So he isn't
+  // shown the same chart twice.
   claim if (every train in old @stationmasters_ink { timetable.has(train) })
       and (every train in old @refused { not timetable.has(train) }) {
     (old self).has_something_new() == any train in old @guessed {
@@ -168,7 +167,9 @@ pub fn Game.ask_stationmaster(edit self, timetable: [Train]) {
     }
   }
 
-  claim @days == if @is_charted() { old @days } else { old @days + [Day.asked] }
+  claim not @has_something_new()
+
+  // Nothing else changes.
   claim @season == old @season and @number == old @number and identical(@plan, old @plan)
   claim @signalman == old @signalman
 
