@@ -14,9 +14,8 @@ import ./train {
 pub const last_number = 999
 pub type Number = Int where 1 <= it <= last_number, "Choose a number from 1 to 999."
 
-// A shorter hold is too small to see on the chart, and a longer one would look like a breakdown.
+// A shorter hold is too small to see on the chart.
 const shortest_hold = 5
-const longest_hold = 30
 
 pub type Puzzle {
   pub readonly season: Season,
@@ -75,7 +74,7 @@ fn is_fair(bookings: [Booking], season: Season) -> Bool {
   trains = schedule(bookings)
   for i, train in trains {
     if train.departure() != bookings[i].departure or not season.has_room_for(train) { return false }
-    if holds(train).any(hold => hold < shortest_hold or hold > longest_hold) { return false }
+    if holds(train).any(hold => hold < shortest_hold) { return false }
     if trains[..i].any(other => are_confusing(train, other)) { return false }
   }
 

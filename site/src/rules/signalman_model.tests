@@ -1,5 +1,5 @@
-// A slow model of the signalman, from the ticket's words. It lists whole trains, and strikes them
-// out one at a time.
+// A slow model of the signalman, from his rules in README.md. It lists whole trains, and strikes
+// them out one at a time.
 import random
 import ./clues { Clues }
 import ./flag { Evidence }
