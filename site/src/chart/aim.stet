@@ -1,8 +1,8 @@
 // What a press is meant for, where several things are within its reach. The browser would give it
 // to whichever was drawn last. All distances are in the chart's units.
 import ../rules/ink { Medium }
-import ../rules/line { Mile, last_mile }
-import ../rules/outing { Race, race_on }
+import ../rules/line { Mile }
+import ../rules/outing { Race, races_with }
 import ../rules/pencil { Grip }
 import ../rules/season { Season }
 import ../rules/train { Train }
@@ -43,21 +43,27 @@ fn Point.distance_to_line(self, train: Train, season: Season) -> F64 {
   @distance_to_path(paper.corners(train).map(((minute, mile)) => corner(season, minute, mile)))
 }
 
+fn Point.distance_to_mile(self, race: Race, season: Season) -> F64 {
+  @distance_to_stroke(corner(season, race.starts, race.from), corner(season, race.ends, race.to))
+}
+
+// A race, and how far a press is from its train's whole line and from its own mile.
+data Candidate { race: Race, to_line: F64, to_mile: F64 }
+
 // The nearest mile of the nearest train. It's none out along a wait, where there's no mile to race.
 pub fn nearest_race(spot: Spot, timetable: [Train], season: Season) -> Race? {
   point = Point(season, spot)
-  var choices = List<(F64, F64, Race)>()
+  var candidates = List<Candidate>()
   for position, train in timetable {
     to_line = point.distance_to_line(train, season)
-    for course in 0..last_mile {
-      race = race_on(course, train, position)
-      (from, to) = (corner(season, race.starts, race.from), corner(season, race.ends, race.to))
-      choices.push((to_line, point.distance_to_stroke(from, to), race))
+    for race in races_with(train, position) {
+      candidates.push(Candidate { race, to_line, to_mile: point.distance_to_mile(race, season) })
     }
   }
 
-  (to_line, to_mile, race) = try choices.min_by(choice => (choice.0, choice.1))
-  if to_mile > to_line and to_mile > mile_reach { none } else { race }
+  nearest = try candidates.min_by(candidate => (candidate.to_line, candidate.to_mile))
+  is_along_a_wait = nearest.to_mile > nearest.to_line and nearest.to_mile > mile_reach
+  if is_along_a_wait { none } else { nearest.race }
 }
 
 // One of the player's trains, and the minute at which its departure time is written.

@@ -1,4 +1,6 @@
 import random
+import ../rules/line { last_mile }
+import ../rules/outing { race_on }
 import ../rules/pencil { shifted }
 import ../rules/puzzle { Number, Puzzle }
 import ../rules/train { Direction, Kind, nonstop }

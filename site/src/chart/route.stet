@@ -1,5 +1,5 @@
 // The chart on which the dog's day is planned.
-import ../rules/line { last_mile }
+import ../rules/line
 import ../rules/outing { Race, Trot }
 import ../state/planning
 import ../state/session
@@ -72,10 +72,7 @@ pub view Route() {
 // keyboard or a screen reader.
 view Courses() {
   var pressed: Race? = none
-  live races = List.filled_by(
-    session.puzzle.timetable.size * last_mile,
-    i => outing.race_on(i % last_mile, session.puzzle.timetable[i / last_mile], i / last_mile),
-  )
+  live races = outing.every_race(session.puzzle.timetable)
 
   <g
     class="courses"

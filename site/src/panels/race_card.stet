@@ -1,5 +1,4 @@
 // The plan as a list, with a choice of mile for each train and the reason for each snag.
-import ../rules/line { last_mile }
 import ../rules/outing { Course, Trot, panting_minutes, trotting_pace }
 import ../rules/train { Train }
 import ../state/planning
@@ -30,9 +29,7 @@ fn parse_course(text: Str) -> Course? { Course.of(try text.to_int()) }
 
 view Entrant(train: Train, position: Int) {
   live chosen = session.game.plan.get(position).map(course => "{course}") else ""
-  live choices = List
-    .filled_by(last_mile, course => outing.race_on(course, train, position))
-    .sorted_by(race => race.starts)
+  live choices = outing.races_with(train, position).sorted_by(race => race.starts)
 
   <label class={train.kind.name}>
     <span class="kind">{words.train(train)}</span>

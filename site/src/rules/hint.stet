@@ -1,5 +1,4 @@
 // The race that the dog picks when the player asks for help with her day.
-import ./line { last_mile }
 import ./outing { Plan, Race }
 import ./puzzle { Puzzle }
 
@@ -25,8 +24,7 @@ pub fn next_hint(puzzle: Puzzle, plan: Plan) -> Race? {
 // Lists the races that are open to each train, which is just one if it's in the plan.
 fn choices(puzzle: Puzzle, plan: Plan) -> List<List<Race>> {
   List.filled_by(puzzle.timetable.size, train => {
-    List
-      .filled_by(last_mile, course => outing.race_on(course, puzzle.timetable[train], train))
+    outing.races_with(puzzle.timetable[train], train)
       .filter(race => (plan.get(train) else race.course) == race.course)
       .filter(race => outing.is_possible([race], puzzle.season))
   })

@@ -21,6 +21,17 @@ pub fn race_on(course: Course, train: Train, position: Int) -> Race {
   Race { train: position, course, from, to, starts: train.leaves(from), ends: train.reaches(to) }
 }
 
+// The races that this train offers, one on each mile, from the town to the port.
+pub fn races_with(train: Train, position: Int) -> List<Race> {
+  List.filled_by(last_mile, course => race_on(course, train, position))
+}
+
+pub fn every_race(timetable: [Train]) -> List<Race> {
+  var found = List<Race>()
+  for position, train in timetable { found.append(races_with(train, position)) }
+  found
+}
+
 // Where the dog is, and the minute from which she's free to go somewhere else.
 pub data Rest { mile: Mile, minute: Int }
 

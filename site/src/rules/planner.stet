@@ -1,6 +1,6 @@
 // Searches for a perfect day. Nothing here needs a proof, since a puzzle checks the plan it's
 // given.
-import ./line { farm_mile, last_mile }
+import ./line { farm_mile }
 import ./outing { Plan, Race, Rest }
 import ./season { Season }
 import ./train { Train }
@@ -9,14 +9,8 @@ type Search { races: List<Race>, train_count: Int, closes: Int, plan: Plan, trie
 
 // Gives up after a few hundred tries, since it's quicker to make another timetable.
 pub fn find_plan(timetable: [Train], season: Season) -> Plan? {
-  var races = List<Race>()
-  for position, train in timetable {
-    for course in 0..last_mile { races.push(outing.race_on(course, train, position)) }
-  }
-
-  races.sort_by(race => race.ends)
   var search = Search {
-    races,
+    races: outing.every_race(timetable).sorted_by(race => race.ends),
     train_count: timetable.size,
     closes: season.closes(),
     plan: Map(),
