@@ -1,13 +1,12 @@
 // What a press is meant for, where several things are within its reach. The browser would give it
 // to whichever was drawn last. All distances are in the chart's units.
-import ../rules/ink { Medium }
 import ../rules/line { Mile }
 import ../rules/outing { Race, races_with }
 import ../rules/pencil { Grip }
 import ../rules/season { Season }
 import ../rules/train { Train }
 import ./handle { Handle }
-import ./labels
+import ./labels { Labeled }
 import ./paper { Spot }
 
 // A mile of the finished chart can be clicked from this far away.
@@ -66,15 +65,12 @@ pub fn nearest_race(spot: Spot, timetable: [Train], season: Season) -> Race? {
   if is_along_a_wait { none } else { nearest.race }
 }
 
-// One of the player's trains, and the minute at which its departure time is written.
-pub data Labeled { train: Train, medium: Medium, label_at: Int }
-
 // In the margin, a train's departure time and the stroke that leads to it count as well.
-fn Point.distance_to_drawn(self, drawn: Labeled, season: Season) -> F64 {
-  to_line = @distance_to_line(drawn.train, season)
+fn Point.distance_to_labeled(self, labeled: Labeled, season: Season) -> F64 {
+  to_line = @distance_to_line(labeled.train, season)
   if paper.top <= @y <= paper.bottom { return to_line }
-  start = corner(season, drawn.train.departure(), drawn.train.start_of(0))
-  (x, y) = (paper.x(season, F64(drawn.label_at)), labels.foot(drawn.train.direction))
+  start = corner(season, labeled.train.departure(), labeled.train.start_of(0))
+  (x, y) = (paper.x(season, F64(labeled.label_at)), labels.foot(labeled.train.direction))
   to_leader = @distance_to_stroke(start, Point { x, y })
   to_label = @distance_to_stroke(
     Point { x: x - labels.room / 2.0, y },
@@ -88,7 +84,7 @@ fn Point.distance_to_drawn(self, drawn: Labeled, season: Season) -> F64 {
 pub fn nearest_train(spot: Spot, trains: [Labeled], season: Season) -> Int? {
   point = Point(season, spot)
   List.filled_by(trains.size, i => i).min_by(i => {
-    distance = point.distance_to_drawn(trains[i], season)
+    distance = point.distance_to_labeled(trains[i], season)
     (max(distance, on_a_line), trains[i].medium == :players_ink, distance, -i)
   })
 }
@@ -118,9 +114,9 @@ pub fn grip_at(spot: Spot, trains: [Labeled], held: Int, season: Season) -> Grip
   offset = point.seen_from(nearest, season)
   distance = offset.distance_to_triangle()
   is_on_pad = 0.0 <= offset.x <= handle.pad_width and offset.y <= handle.pad_height / 2.0
-  for i, drawn in trains {
+  for i, labeled in trains {
     if i == held and is_on_pad { continue }
-    if max(point.distance_to_drawn(drawn, season), on_a_line) < distance { return none }
+    if max(point.distance_to_labeled(labeled, season), on_a_line) < distance { return none }
   }
 
   nearest.grip

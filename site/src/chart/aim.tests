@@ -1,4 +1,5 @@
 import random
+import ../rules/ink { Medium }
 import ../rules/line { last_mile }
 import ../rules/outing { race_on }
 import ../rules/pencil { shifted }

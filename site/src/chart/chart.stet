@@ -1,6 +1,7 @@
 // The time-and-distance chart.
 import ../panels/coach { Coach }
 import ../rules/audit
+import ../rules/ink { Medium }
 import ../state/asking
 import ../state/drawing
 import ../state/playback
@@ -8,7 +9,7 @@ import ../state/session
 import ../state/watching
 import ./gesture
 import ./grid { Grid, Places }
-import ./labels
+import ./lines
 import ./paper
 import ./pinch
 import ./route { Route }
@@ -139,54 +140,26 @@ view Workings() {
 }
 
 // The pencil is on top, as it gets a press where it crosses the player's ink.
-view TrainLines() {
-  live trains = if gesture.ruled is some(train) { drawing.trains + [train] } else { drawing.trains }
-  live label_minutes = labels.place(@trains, @season)
+const layers: List<Medium> = [:stationmasters_ink, :players_ink, :pencil]
 
-  for i, train in session.game.stationmasters_ink key i {
-    <TrainLine
-      season={@season}
-      train={train}
-      label_at={@label_minutes[drawing.guesses.size + i]}
-      medium={:stationmasters_ink}
-    />
-  }
-  for i, guess in drawing.guesses if guess.medium == :players_ink key i {
-    <TrainLine
-      season={@season}
-      train={guess.train}
-      label_at={@label_minutes[i]}
-      medium={:players_ink}
-      is_selected={drawing.selected == i}
-      is_pointed={gesture.pointed == :players_ink(i)}
-    />
-  }
-  for i, guess in drawing.guesses if guess.medium == :pencil key i {
-    <TrainLine
-      season={@season}
-      train={guess.train}
-      label_at={@label_minutes[i]}
-      is_selected={drawing.selected == i}
-      is_pointed={gesture.pointed == :train(i, :whole)}
-    />
-  }
-  if gesture.ruled is some(train) {
-    <TrainLine
-      season={@season}
-      train={train}
-      label_at={@label_minutes[drawing.trains.size]}
-      is_selected={true}
-    />
+view TrainLines() {
+  for medium in layers {
+    for i, line in lines.shown if line.medium == medium key i {
+      is_being_ruled = i == drawing.all.size
+      <TrainLine
+        season={@season}
+        line={line}
+        is_selected={drawing.selected == i or is_being_ruled}
+        is_pointed={gesture.pointed == :train(i, :whole) or gesture.pointed == :players_ink(i)}
+      />
+    }
   }
 }
 
 view Standings() {
-  live guessed = drawing.guesses.map(guess => guess.train)
-  live trains = if gesture.ruled is some(train) { @guessed + [train] } else { @guessed }
-
-  for i, train in @trains key i {
-    if asking.standing_of(train) is some(standing) {
-      <StandingMark season={@season} train={train} standing={standing}/>
+  for i, line in lines.shown if line.medium != :stationmasters_ink key i {
+    if asking.standing_of(line.train) is some(standing) {
+      <StandingMark season={@season} train={line.train} standing={standing}/>
     }
   }
 }

@@ -6,7 +6,7 @@ import ../state/drawing
 import ../state/session
 import ../state/watching
 import ./aim
-import ./labels
+import ./lines
 import ./paper { Spot }
 
 // A train in the player's ink has no grip, so all that a press can do is to open its panel.
@@ -37,15 +37,7 @@ var pointer: Spot? = none
 pub live pointed = if @pointer is some(spot) { train_at(spot) } else { Target.blank }
 
 fn train_at(spot: Spot) -> Target {
-  game = session.game
-  label_minutes = labels.place(game.guessed + game.stationmasters_ink, session.season)
-  guesses = game.guesses()
-  trains = List.filled_by(guesses.size, i => aim.Labeled {
-    train: guesses[i].train,
-    medium: guesses[i].medium,
-    label_at: label_minutes[i],
-  })
-
+  trains = lines.at_rest.filter(line => line.medium != :stationmasters_ink)
   if drawing.handled is some(held)
       and aim.grip_at(spot, trains, held, session.season) is some(grip) {
     return :train(held, grip)

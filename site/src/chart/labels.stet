@@ -1,4 +1,5 @@
 // Where the trains' departure times are written, so that neighbors don't run together.
+import ../rules/ink { Drawn, Medium }
 import ../rules/season { Season }
 import ../rules/train { Direction, Train }
 import ./paper
@@ -11,9 +12,22 @@ pub fn foot(direction: Direction) -> F64 {
   if direction == :down { paper.top - 7.0 } else { paper.bottom + 7.0 }
 }
 
+// A train's line on the chart, and the minute on which its departure time is centered.
+pub data Labeled { train: Train, medium: Medium, label_at: Int }
+
+// Each train keeps its position. Two that set out together have their times in that order.
+pub fn label(chart: [Drawn], season: Season) -> List<Labeled> {
+  minutes = place(chart.map(drawn => drawn.train), season)
+  List.filled_by(chart.size, i => Labeled {
+    train: chart[i].train,
+    medium: chart[i].medium,
+    label_at: minutes[i],
+  })
+}
+
 // The minute on which each train's time is centered. Down trains have theirs above the chart and up
 // trains below it, so each way is a row of its own.
-pub fn place(trains: [Train], season: Season) -> List<Int> {
+fn place(trains: [Train], season: Season) -> List<Int> {
   gap = (room / paper.minute_width(season)).ceil().to_int_clamped(1, 60)
   var minutes = trains.map(train => train.departure())
   for direction in Direction.all {

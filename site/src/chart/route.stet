@@ -1,4 +1,5 @@
 // The chart on which the dog's day is planned.
+import ../rules/ink
 import ../rules/line
 import ../rules/outing { Race, Trot }
 import ../state/planning
@@ -27,7 +28,7 @@ fn path_of(race: Race) -> Text {
 }
 
 pub view Route() {
-  live label_minutes = labels.place(session.puzzle.timetable, @season)
+  live lines = labels.label(ink.chart_of([], session.puzzle.timetable), @season)
 
   for i, race in planning.races {
     <rect
@@ -39,14 +40,7 @@ pub view Route() {
       height={paper.row_height}
     />
   }
-  for i, train in session.puzzle.timetable key i {
-    <TrainLine
-      season={@season}
-      train={train}
-      label_at={@label_minutes[i]}
-      medium={:stationmasters_ink}
-    />
-  }
+  for i, labeled in @lines key i { <TrainLine season={@season} line={labeled}/> }
   <Courses/>
   if not planning.races.is_empty() {
     for i, trot in planning.trots key i { <TrotLine trot={trot}/> }

@@ -1,6 +1,5 @@
 // A drawn train, and the marks that show what's wrong with it.
 import ../rules/flag as flags { Flag }
-import ../rules/ink { Medium }
 import ../rules/line { Stretch, stretch_miles }
 import ../rules/pencil { Grip }
 import ../rules/season { Season }
@@ -8,40 +7,38 @@ import ../rules/signalman { Standing }
 import ../rules/train { Leg, Train }
 import ../words
 import ./handle
-import ./labels
+import ./labels { Labeled }
 import ./paper
 
 fn points(season: Season, train: Train) -> Text {
   paper.corners(train).map(((minute, mile)) => paper.point(season, minute, mile)).join(" ")
 }
 
-// The departure time is written at the minute `label_at`, which is where there's room for it.
 pub view TrainLine(
   season: Season,
-  train: Train,
-  label_at: Int,
+  line: Labeled,
   is_selected: Bool = false,
   is_pointed: Bool = false,
-  medium: Medium = :pencil,
 ) {
-  live label_x = paper.x(season, F64(label_at))
-  live is_down = train.direction == :down
+  live train = line.train
+  live label_x = paper.x(season, F64(line.label_at))
+  live is_down = @train.direction == :down
   live edge = if @is_down { paper.top } else { paper.bottom }
 
   <g
-    class="train {train.kind.name} {medium.name}"
+    class="train {@train.kind.name} {line.medium.name}"
     class.selected={is_selected}
     class.pointed={is_pointed}
   >
-    <polyline class="halo" points={points(season, train)}/>
-    <polyline class="line" points={points(season, train)}/>
-    if medium == :players_ink { <polyline class="ticks" points={points(season, train)}/> }
+    <polyline class="halo" points={points(season, @train)}/>
+    <polyline class="line" points={points(season, @train)}/>
+    if line.medium == :players_ink { <polyline class="ticks" points={points(season, @train)}/> }
     <path
       class="leader"
-      d="M {paper.x(season, F64(train.departure()))} {@edge} L {@label_x} {labels.foot(train.direction)}"
+      d="M {paper.x(season, F64(@train.departure()))} {@edge} L {@label_x} {labels.foot(@train.direction)}"
     />
     <text x={@label_x} y={@edge + (if @is_down { -9.0 } else { 17.0 })}>
-      {words.clock(train.departure())}
+      {words.clock(@train.departure())}
     </text>
   </g>
 }

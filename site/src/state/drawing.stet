@@ -15,6 +15,8 @@ import ./session
 pub var selected: Int? = none
 
 live saved = session.game.guesses()
+pub live saved_chart = ink.chart_of(@saved, session.game.stationmasters_ink)
+
 var history = History<List<Guess>>.new()
 
 pub live can_undo = @history.can_undo()
