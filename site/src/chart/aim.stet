@@ -4,10 +4,11 @@ import ../rules/line { Mile }
 import ../rules/outing { Race, races_with }
 import ../rules/pencil { Grip }
 import ../rules/season { Season }
+import ../rules/spot { Spot }
 import ../rules/train { Train }
 import ./handle { Handle }
 import ./labels { Labeled }
-import ./paper { Spot }
+import ./paper
 
 // A mile of the finished chart can be clicked from this far away.
 pub const mile_reach = 10.0

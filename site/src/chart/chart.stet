@@ -5,6 +5,7 @@ import ../rules/ink { Medium }
 import ../state/asking
 import ../state/drawing
 import ../state/playback
+import ../state/press
 import ../state/session
 import ../state/watching
 import ./gesture
@@ -61,7 +62,7 @@ pub view Chart() {
             on.pointermove={gesture.follow(event)}
             on.touchmove={if gesture.is_holding_a_train { event.prevent_default() }}
             on.pointerup={gesture.finish(event)}
-            on.pointercancel={gesture.cancel()}
+            on.pointercancel={press.end()}
           >
             <Workings/>
           </Plot>
@@ -111,7 +112,7 @@ view Workings() {
       <Handles
         season={@season}
         train={drawing.trains[i]}
-        pointed={if gesture.pointed is :train(_, grip) { grip } else { none }}
+        pointed={if gesture.pointed is :in_pencil(_, grip) { grip } else { none }}
       />
     }
   </g>
@@ -150,7 +151,9 @@ view TrainLines() {
         season={@season}
         line={line}
         is_selected={drawing.selected == i or is_being_ruled}
-        is_pointed={gesture.pointed == :train(i, :whole) or gesture.pointed == :players_ink(i)}
+        is_pointed={
+          gesture.pointed == :in_pencil(i, :whole) or gesture.pointed == :in_players_ink(i)
+        }
       />
     }
   }

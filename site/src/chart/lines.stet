@@ -2,17 +2,17 @@
 // from here, so they agree on where each departure time is.
 import ../rules/ink { Drawn }
 import ../state/drawing
+import ../state/press
 import ../state/session
-import ./gesture
 import ./labels
 
 // A line has the same position as its train has in `drawing.all`.
 pub live at_rest = labels.label(drawing.saved_chart, session.season)
 
 // A train that's being ruled comes after the rest.
-pub live shown = if gesture.ruled is some(train) {
+pub live shown = if press.ruled is some(train) {
   labels.label(drawing.all + [Drawn { train }], session.season)
-} else if gesture.dragged is not none {
+} else if press.dragged is not none {
   labels.label(drawing.all, session.season)
 } else {
   @at_rest

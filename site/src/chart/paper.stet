@@ -1,7 +1,7 @@
 // Where things go on the chart. Time runs across it, and the mileposts run down it.
 import ../rules/line { Mile, last_mile, stretch_miles }
 import ../rules/season { Season }
-import ../rules/sighting { Watch }
+import ../rules/spot { Spot }
 import ../rules/train { Train }
 
 pub const row_height = 30.0
@@ -39,10 +39,6 @@ pub fn corners(train: Train) -> List<(Int, Mile)> {
   found
 }
 
-// A moment and a position on the line, which may be between minutes and mileposts, or off the
-// chart.
-pub data Spot { minute: F64, mile: F64 }
-
 pub fn spot_under(event: PointerEvent, season: Season) -> Spot {
   scale = width / event.width
   Spot {
@@ -51,13 +47,6 @@ pub fn spot_under(event: PointerEvent, season: Season) -> Spot {
   }
 }
 
-pub fn Spot.nearest_mile(self) -> Mile { @mile.round().to_int_clamped(0, last_mile) }
-
-pub fn Spot.watch(self, season: Season) -> Watch {
-  hour = (@minute / 60.0).floor().to_int_clamped(season.first_hour, season.end_hour - 1)
-  Watch { mile: @nearest_mile(), hour }
-}
-
-pub fn Spot.distance_to(self, other: Spot, season: Season) -> F64 {
-  ((other.minute - @minute) * minute_width(season)).hypot((other.mile - @mile) * row_height)
+pub fn distance(a: Spot, b: Spot, season: Season) -> F64 {
+  ((b.minute - a.minute) * minute_width(season)).hypot((b.mile - a.mile) * row_height)
 }

@@ -2,12 +2,13 @@
 import ../rules/ink
 import ../rules/line
 import ../rules/outing { Race, Trot }
+import ../rules/spot { Spot }
 import ../state/planning
 import ../state/session
 import ../words
 import ./aim
 import ./labels
-import ./paper { Spot }
+import ./paper
 import ./trains { TrainLine }
 
 live season = session.season

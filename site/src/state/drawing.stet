@@ -1,7 +1,6 @@
 // The trains that the player has drawn. Only those that are still in pencil can be changed.
 import extra/undo as histories { History }
 import widgets/toasts
-import ../chart/gesture
 import ../rules/audit
 import ../rules/flag { Flag }
 import ../rules/ink { Drawn, Guess, Medium, keeps_players_ink }
@@ -9,6 +8,7 @@ import ../rules/pencil as rules { Grip, shifted, through, turned_round }
 import ../rules/sighting { Entry }
 import ../rules/train { Train }
 import ./playback
+import ./press
 import ./session
 
 // The selected train's position in `guesses`.
@@ -23,7 +23,7 @@ pub live can_undo = @history.can_undo()
 pub live can_redo = @history.can_redo()
 
 // The player's trains as they're shown, which differs from what's saved while one is being dragged.
-pub live guesses = if gesture.dragged is some(train) { with_selected(train) } else { @saved }
+pub live guesses = if press.dragged is some(train) { with_selected(train) } else { @saved }
 pub live selected_guess = if @selected is some(i) { @guesses.get(i) } else { none }
 
 // Every train that's shown, with its medium and without. A guess has the same position in each
@@ -43,7 +43,7 @@ pub fn flags_on(train: Train) -> List<Flag> {
 
 // This ends any drag, as every change to the trains does, so a drag never outlives its train.
 pub fn select(position: Int?) {
-  gesture.cancel()
+  press.end()
   @selected = position
 }
 
@@ -104,7 +104,7 @@ pub fn rub_out() {
 
 // Returns false if nothing has changed, as when the change was to a train in the player's ink.
 fn save(changed: List<Guess>) -> Bool {
-  gesture.cancel()
+  press.end()
   if changed == @saved or not keeps_players_ink(@saved, changed) { return false }
   before = copy @saved
   if not session.set_guesses(changed) { return false }
