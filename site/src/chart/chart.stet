@@ -10,9 +10,11 @@ import ../state/session
 import ../state/watching
 import ./gesture
 import ./grid { Grid, Places }
+import ./hover
 import ./lines
 import ./paper
 import ./pinch
+import ./pointer
 import ./route { Route }
 import ./shading { Key, Shading }
 import ./sightings { ChosenHour, SightingMark, WatchedHour }
@@ -44,12 +46,9 @@ pub view Chart() {
       <div class="layout">
         <Places/>
         if session.game.is_charted() {
-          // A click's own place won't do, since the browser may shift a tap's toward any mile close
-          // by.
           <Plot
-            on.pointerover={route.point(event)}
-            on.pointermove={route.follow(event)}
-            on.pointerup={route.follow(event)}
+            on.pointermove={pointer.note_unless_a_finger(event)}
+            on.pointerup={pointer.note_unless_a_finger(event)}
           >
             <Route/>
           </Plot>
@@ -57,7 +56,6 @@ pub view Chart() {
           <Plot
             class="drawable"
             on.mount={pinch.listen()}
-            on.pointerover={gesture.hover(event)}
             on.pointerdown={gesture.begin(event)}
             on.pointermove={gesture.follow(event)}
             on.touchmove={if gesture.is_holding_a_train { event.prevent_default() }}
@@ -79,6 +77,7 @@ view Plot(children: view(), ...svg) {
     viewBox="0 0 {paper.width} {paper.height}"
     role="img"
     aria-label="The time-and-distance chart"
+    on.pointerover={pointer.note(event)}
     ...
   >
     <Grid season={@season}/>
@@ -105,15 +104,11 @@ view Workings() {
       stretch={clash.stretch}
     />
   }
-  <g class="trains" on.pointerdown={gesture.aim_at(:trains)}>
+  <g class="trains" on.pointerdown={gesture.aim_at_the_nearest_train()}>
     <TrainLines/>
     <Standings/>
     if drawing.handled is some(i) {
-      <Handles
-        season={@season}
-        train={drawing.trains[i]}
-        pointed={if gesture.pointed is :in_pencil(_, grip) { grip } else { none }}
-      />
+      <Handles season={@season} train={drawing.trains[i]} pointed={hover.grip}/>
     }
   </g>
   for entry in playback.notebook {
@@ -151,9 +146,7 @@ view TrainLines() {
         season={@season}
         line={line}
         is_selected={drawing.selected == i or is_being_ruled}
-        is_pointed={
-          gesture.pointed == :in_pencil(i, :whole) or gesture.pointed == :in_players_ink(i)
-        }
+        is_pointed={hover.is_on_the_line_of(i)}
       />
     }
   }

@@ -1,72 +1,42 @@
-// What a press on the chart does. Nothing is saved until the pointer is let go.
-import ../rules/spot { Spot }
+// A press on the chart while it's being drawn, from when the pointer goes down until it's let go.
 import ../state/drawing
 import ../state/press { Target }
 import ../state/session
 import ../state/watching
-import ./aim
-import ./lines
+import ./hover
 import ./paper
+import ./pointer
 
 // A click may wander this far, in the chart's units.
 const wobble = 4.0
 
-// The browser can say that one of the player's trains is within reach, but not which is nearest.
-pub type Mark = blank | sighting(day: Int, position: Int) | trains
+// What's under a press hears it first, and says so here. The press then bubbles up to the chart,
+// which can tell where it is, and so which train is nearest.
+var aimed_at = Target.blank
+var is_near_a_train = false
 
-// A mark on the chart hears a press first, and names itself here. The press then bubbles up to the
-// chart, which can tell where it is.
-var aimed_at = Mark.blank
+pub fn aim_at(target: Target) { @aimed_at = target }
 
-// Where the pointer was last seen, apart from in a drag.
-var pointer: Spot? = none
+pub fn aim_at_the_nearest_train() { @is_near_a_train = true }
 
-// What a press there would get, if one of the player's trains is within reach.
-pub live pointed = if @pointer is some(spot) { train_at(spot) } else { Target.blank }
+pub fn begin(event: PointerEvent) {
+  (named, is_near) = (replace(edit @aimed_at, :blank), replace(edit @is_near_a_train, false))
+  if event.button != 0 { return }
 
-fn train_at(spot: Spot) -> Target {
-  trains = lines.at_rest.filter(line => line.medium != :stationmasters_ink)
-  if drawing.handled is some(held)
-      and aim.grip_at(spot, trains, held, session.season) is some(grip) {
-    return :in_pencil(held, grip)
-  }
-
-  position = aim.nearest_train(spot, trains, session.season) else return :blank
-  if trains[position].medium == :players_ink {
-    :in_players_ink(position)
-  } else {
-    :in_pencil(position, :whole)
-  }
+  // A second finger mustn't take over. A mouse may press again, if its release was never heard.
+  if press.current is some(held) and held.pointer != event.id { return }
+  pointer.note(event)
+  target = if is_near { hover.target } else { named }
+  if target is :in_pencil(position, _) { drawing.select(position) }
+  press.begin(event.id, target, paper.spot_under(event, session.season))
 }
 
 // A finger scrolls the chart unless it's on a train in pencil. Styles can't say that, since
 // browsers ignore `touch-action` on the parts of an SVG.
 pub live is_holding_a_train = press.current?.target is some(:in_pencil(_, _))
 
-pub fn aim_at(mark: Mark) { @aimed_at = mark }
-
-pub fn begin(event: PointerEvent) {
-  mark = replace(edit @aimed_at, :blank)
-  if event.button != 0 { return }
-
-  // A second finger mustn't take over. A mouse may press again, if its release was never heard.
-  if press.current is some(held) and held.pointer != event.id { return }
-  from = paper.spot_under(event, session.season)
-  @pointer = from
-  target: Target = match mark {
-    :blank => :blank
-    :sighting(day, position) => :sighting(day, position)
-    :trains => @pointed
-  }
-
-  if target is :in_pencil(position, _) { drawing.select(position) }
-  press.begin(event.id, target, from)
-}
-
-pub fn hover(event: PointerEvent) { @pointer = paper.spot_under(event, session.season) }
-
 pub fn follow(event: PointerEvent) {
-  held = press.current else return hover(event)
+  held = press.current else return pointer.note(event)
   if held.pointer != event.id { return }
   to = paper.spot_under(event, session.season)
   if held.to is not none or paper.distance(held.from, to, session.season) > wobble {
@@ -90,9 +60,4 @@ pub fn finish(event: PointerEvent) {
     :in_pencil(_, _) => {}
     :in_players_ink(position) => drawing.select(position)
   }
-}
-
-// A drag that's under way stays with its finger. Any other press ends, and the browser can zoom.
-pub fn give_way_to_a_pinch() {
-  if press.current is some(held) and held.to is none { press.end() }
 }

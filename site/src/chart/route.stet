@@ -2,27 +2,19 @@
 import ../rules/ink
 import ../rules/line
 import ../rules/outing { Race, Trot }
-import ../rules/spot { Spot }
 import ../state/planning
 import ../state/session
 import ../words
 import ./aim
 import ./labels
 import ./paper
+import ./pointer
 import ./trains { TrainLine }
 
 live season = session.season
 
-// Where the pointer last was on the chart, and the race that a click there would pick.
-var pointer: Spot? = none
-live pointed = aim.nearest_race(try @pointer, session.puzzle.timetable, @season)
-
-pub fn point(event: PointerEvent) { @pointer = paper.spot_under(event, @season) }
-
-// A tap counts where the finger landed, however it rolls.
-pub fn follow(event: PointerEvent) {
-  if not event.touch { point(event) }
-}
+// The race that a click would pick.
+live pointed = aim.nearest_race(try pointer.spot, session.puzzle.timetable, @season)
 
 fn path_of(race: Race) -> Text {
   "M {paper.point(@season, race.starts, race.from)} L {paper.point(@season, race.ends, race.to)}"
