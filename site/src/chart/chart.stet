@@ -141,11 +141,10 @@ const layers: List<Medium> = [:stationmasters_ink, :players_ink, :pencil]
 view TrainLines() {
   for medium in layers {
     for i, line in lines.shown if line.medium == medium key i {
-      is_being_ruled = i == drawing.all.size
       <TrainLine
         season={@season}
         line={line}
-        is_selected={drawing.selected == i or is_being_ruled}
+        is_selected={drawing.selected == i or lines.being_ruled == i}
         is_pointed={hover.is_on_the_line_of(i)}
       />
     }

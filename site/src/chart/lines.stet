@@ -9,7 +9,9 @@ import ./labels
 // A line has the same position as its train has in `drawing.all`.
 pub live at_rest = labels.label(drawing.saved_chart, session.season)
 
-// A train that's being ruled comes after the rest.
+// A train that's being ruled comes after the rest, at this position.
+pub live being_ruled = press.ruled.map(_ => @at_rest.size)
+
 pub live shown = if press.ruled is some(train) {
   labels.label(drawing.all + [Drawn { train }], session.season)
 } else if press.dragged is not none {

@@ -64,8 +64,7 @@ pub fn advise(
   drawn = guesses.map(guess => guess.train) + stationmasters_ink
   evidence = Evidence(notebook, stationmasters_ink, timetable)
 
-  flagged = guesses.filter(guess => not evidence.flags_on(guess.train).is_empty())
-  if not flagged.is_empty() { return about(:flagged, flagged) }
+  if first_flagged(guesses, evidence) is some(flagged) { return about(:flagged, [flagged]) }
   if has_an_undrawn_sighting(notebook, drawn) { return :draw_a_sighting }
 
   clashing = in_a_clash(drawn).map(position => chart[position])
@@ -88,6 +87,7 @@ pub fn advise(
   :show_the_stationmaster
 }
 
+// The player can change one of the trains at fault only if it's in pencil.
 fn about(fault: Fault, at_fault: [Drawn]) -> Advice {
   claim result
     == if any drawn in at_fault { drawn.medium == :pencil } {
@@ -101,6 +101,14 @@ fn about(fault: Fault, at_fault: [Drawn]) -> Advice {
   } else {
     :go_back_to_pencil(fault)
   }
+}
+
+// Flags are the slowest thing to work out in a drag, so this stops at one train. It's in pencil if
+// any flagged train is.
+fn first_flagged(guesses: [Guess], evidence: Evidence) -> Guess? {
+  guesses
+    .sorted_by(guess => guess.medium != :pencil)
+    .first_where(guess => not evidence.flags_on(guess.train).is_empty())
 }
 
 fn has_an_undrawn_sighting(notebook: [Entry], drawn: [Train]) -> Bool {
